@@ -1,0 +1,18 @@
+# Notes
+
+## Open questions about the spec
+- Does the sofa have to start and finish at a given angle? The spec doesn't say. Here it may face
+  any way on the start mark and on the goal mark, since a mover would turn it round outside.
+- May the sofa touch a wall? A route never does, and a barrier is only made of boxes where the sofa
+  is truly inside a wall. So an exact fit, such as 900 mm in 900 mm, is undecided.
+- A stairwell that passes over itself has no single plan view. Such a plan is refused, and has to be
+  asked a storey at a time.
+
+## Rules that must always hold
+1. If I follow the route, the sofa gets from the start to the goal and never touches a wall.
+2. If I'm told that it won't fit, there's no way through in this plan: no blocked box hides a legal
+   position, and the barrier has no hole.
+3. Rounding never flatters an answer, even in a sine or a cosine.
+4. I get the same route or proof, byte for byte, on any number of threads.
+5. The search stays within the memory that I allow it.
+6. If the resolution or the memory runs out, I'm told that it's undecided, and never given a guess.
