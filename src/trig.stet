@@ -1,0 +1,82 @@
+// Sines and cosines in fixed point, with bounds on their error. There are no floats here or in the
+// rest of the search, so this is the only place where a bound on the sofa's position is rounded.
+
+// Angles are counted in thousandths of a degree.
+pub const quarter_turn = 90_000
+pub const half_turn = 2 * quarter_turn
+pub const full_turn = 4 * quarter_turn
+
+// The fixed-point 1 of a sine or a cosine.
+pub const one = 1 << 30
+
+pub type Acute = Int where 0 <= it <= quarter_turn
+
+// The series is summed with 30 more bits than are kept, so that its rounding errors stay small.
+const fine_one = i128(1) << 60
+const fine_pi_low = 3_622_009_729_038_561_421  // This is pi * 2^60, rounded down.
+const series_terms = 9
+
+// Bounds on a real number, in units of 1 / `one`.
+data Bounds { low: Int, high: Int }
+
+// Sums x * (1 - x^2 / (2 * 3) * (1 - x^2 / (4 * 5) * (1 - ...))) from the inside, rounding each
+// lower bound down and each upper bound up. Up to a quarter turn, every bracket is between 0 and 1,
+// which bounds the terms that are left out.
+fn sine_bounds(angle: Acute) -> Bounds {
+  x_low = i128(angle) * fine_pi_low / half_turn
+  x_high = divide_up(i128(angle) * (fine_pi_low + 1), half_turn)
+  square_low = x_low * x_low / fine_one
+  square_high = divide_up(x_high * x_high, fine_one)
+
+  var low: i128 = 0, high = fine_one
+  for term in reverse 1..=series_terms {
+    divisor = fine_one * (2 * term * (2 * term + 1))
+    (low, high) =
+      (fine_one - divide_up(square_high * high, divisor), fine_one - square_low * low / divisor)
+  }
+
+  scale = fine_one * fine_one / one
+  Bounds { low: Int(x_low * low / scale), high: Int(divide_up(x_high * high, scale)) }
+}
+
+fn divide_up(n: i128, divisor: i128) -> i128 { (n + divisor - 1) / divisor }
+
+// No entry of the table is further than this from the true sine.
+const table_error = 1
+
+fn table_entry(angle: Acute) -> i32 {
+  bounds = sine_bounds(angle)
+  entry = bounds.high - table_error
+  if entry - bounds.low > table_error { panic("a sine is less exact than table_error says") }
+  i32(entry)
+}
+
+const sines: List<i32> = List.filled_by(quarter_turn + 1, angle => table_entry(angle))
+
+// A point near the unit circle, in units of 1 / `one`.
+pub data Direction { cos: Int, sin: Int }
+
+pub fn direction(angle: Acute) -> Direction {
+  Direction { cos: sines[quarter_turn - angle], sin: sines[angle] }
+}
+
+// An arc of the unit circle. Each point of it is within `slack`, in both coordinates, of a point on
+// the chord from `first` to `last`. That's much tighter than one interval for the sine and another
+// for the cosine, because it remembers that the two move together.
+pub data Arc { first: Direction, last: Direction, slack: Int }
+
+pub fn Arc.between(first: Acute, last: Acute) -> Arc {
+  // Over w radians, a sine strays at most w^2 / 8 from its chord. In our units that's the squared
+  // angle over 24.46.
+  bulge = ((last - first) * (last - first)).ceil_div(24)
+  Arc { first: direction(first), last: direction(last), slack: table_error + bulge }
+}
+
+// A lower bound on a * cos + b * sin over the arc.
+pub fn Arc.least(self, a: Int, b: Int) -> Int {
+  at_ends = min(a * @first.cos + b * @first.sin, a * @last.cos + b * @last.sin)
+  at_ends - @slack * (a.abs() + b.abs())
+}
+
+// An upper bound on a * cos + b * sin over the arc.
+pub fn Arc.most(self, a: Int, b: Int) -> Int { -@least(-a, -b) }
