@@ -1,0 +1,155 @@
+// The plan's rectangles, and the space that's searched: the sofa's poses, and boxes of them.
+// Lengths are counted in hundredths of a millimetre, and x runs east and y north.
+import ./trig { full_turn, quarter_turn }
+
+pub const units_per_mm = 100
+
+// No coordinate is further than this from 0. At that distance, the error in a sine still moves a
+// point by less than one unit.
+pub const max_mm = 100_000
+pub type Coordinate = Int where -max_mm * units_per_mm <= it <= max_mm * units_per_mm
+
+// The real numbers from low to high, including both. They're i32s to keep a million boxes small.
+pub data Span { low: i32, high: i32 } where low <= high
+
+pub fn span(low: Int, high: Int) -> Span { Span { low: i32(low), high: i32(high) } }
+
+pub fn Span.width(self) -> Int { Int(@high) - @low }
+pub fn Span.middle(self) -> Int { @low + @width() / 2 }
+pub fn Span.has(self, n: Int) -> Bool { @low <= n <= @high }
+pub fn Span.negated(self) -> Span { span(-@high, -@low) }
+pub fn Span.hull(self, other: Span) -> Span { span(min(@low, other.low), max(@high, other.high)) }
+
+// Whether the two have more than a point in common, given that neither is a point.
+pub fn Span.overlaps(self, other: Span) -> Bool { @low < other.high and other.low < @high }
+
+pub data Point { x: Coordinate, y: Coordinate }
+
+// A rectangle whose sides are parallel to the axes. It may have no thickness, as a wall doesn't.
+pub data Rect { x: Span, y: Span }
+
+pub fn Rect.has(self, point: Point) -> Bool { @x.has(point.x) and @y.has(point.y) }
+pub fn Rect.overlaps(self, other: Rect) -> Bool { @x.overlaps(other.x) and @y.overlaps(other.y) }
+pub fn Rect.hull(self, other: Rect) -> Rect { Rect { x: @x.hull(other.x), y: @y.hull(other.y) } }
+
+// Turns it a quarter turn anticlockwise about the origin.
+pub fn Rect.turned(self) -> Rect { Rect { x: @y.negated(), y: @x } }
+
+pub type Angle = Int where 0 <= it < full_turn
+
+// Where the middle of the sofa is, and how far it has been turned anticlockwise.
+pub data Pose { at: Point, angle: Angle }
+
+pub type Axis = x | y | angle
+
+// A box of poses, including its faces. Its angles lie within one of the four quarter turns.
+pub data PoseBox { x: Span, y: Span, angle: Span }
+
+// The four boxes that hold every pose over an area.
+pub fn boxes_over(area: Rect) -> List<PoseBox> {
+  List.filled_by(4, quarter => {
+    PoseBox {
+      x: area.x,
+      y: area.y,
+      angle: span(quarter * quarter_turn, (quarter + 1) * quarter_turn),
+    }
+  })
+}
+
+pub fn PoseBox.along(self, axis: Axis) -> Span {
+  match axis {
+    :x => @x
+    :y => @y
+    :angle => @angle
+  }
+}
+
+pub fn PoseBox.can_halve(self, axis: Axis) -> Bool { @along(axis).width() >= 2 }
+
+pub fn PoseBox.halves(self, axis: Axis) -> (PoseBox, PoseBox) {
+  require @can_halve(axis)
+
+  // The halves meet, and reach the box's ends, so that no pose is lost or added.
+  claim result.0.along(axis).high == result.1.along(axis).low
+  claim result.0.along(axis).low == @along(axis).low
+  claim result.1.along(axis).high == @along(axis).high
+  claim every other: Axis {
+    other == axis or (result.0.along(other) == @along(other) == result.1.along(other))
+  }
+
+  // Both are smaller than the box, so that splitting can't go on forever.
+  claim max(result.0.along(axis).width(), result.1.along(axis).width()) < @along(axis).width()
+
+  whole = @along(axis)
+  (lower, upper) = (span(whole.low, whole.middle()), span(whole.middle(), whole.high))
+  (@replacing(axis, lower), @replacing(axis, upper))
+}
+
+fn PoseBox.replacing(self, axis: Axis, part: Span) -> PoseBox {
+  match axis {
+    :x => PoseBox { ..self, x: part }
+    :y => PoseBox { ..self, y: part }
+    :angle => PoseBox { ..self, angle: part }
+  }
+}
+
+// Whether the box has a pose at this point, at any angle.
+pub fn PoseBox.is_over(self, point: Point) -> Bool { @x.has(point.x) and @y.has(point.y) }
+
+pub fn PoseBox.centre(self) -> Pose {
+  Pose { at: Point { x: @x.middle(), y: @y.middle() }, angle: @angle.middle() % full_turn }
+}
+
+// Whether two boxes have a patch of a face in common, and not just an edge or a corner. A path that
+// crosses at an edge is in every box around that edge, and those are joined by their faces.
+pub fn PoseBox.shares_face(self, other: PoseBox) -> Bool {
+  in_x = shared_width(@x, other.x)
+  in_y = shared_width(@y, other.y)
+  in_angle = shared_turn(@angle, other.angle)
+  (min(in_x, min(in_y, in_angle)) == 0) & (Int(in_x > 0) + Int(in_y > 0) + Int(in_angle > 0) == 2)
+}
+
+// This is 0 if the two only meet, and negative if they're apart.
+fn shared_width(a: Span, b: Span) -> Int { Int(min(a.high, b.high)) - max(a.low, b.low) }
+
+// The same for angles, where a full turn meets 0.
+fn shared_turn(a: Span, b: Span) -> Int {
+  if a.hull(b).width() == full_turn { 0 } else { shared_width(a, b) }
+}
+
+// The middle of the face between two boxes, which is a pose of both.
+pub fn PoseBox.doorway(self, other: PoseBox) -> Pose {
+  require @shares_face(other)
+
+  angle = if @angle.hull(other.angle).width() == full_turn {
+    span(0, 0)
+  } else {
+    common(@angle, other.angle)
+  }
+
+  PoseBox { x: common(@x, other.x), y: common(@y, other.y), angle }.centre()
+}
+
+fn common(a: Span, b: Span) -> Span { Span { low: max(a.low, b.low), high: min(a.high, b.high) } }
+
+// Two boxes are neighbors exactly when they meet along one axis and overlap along the other two.
+pub proof fn faces_are_shared_as_described(a: PoseBox, b: PoseBox) {
+  require is_proper(a), is_proper(b)
+
+  claim a.shares_face(b)
+    == ((meet(a.x, b.x) and a.y.overlaps(b.y) and a.angle.overlaps(b.angle))
+      or (a.x.overlaps(b.x) and meet(a.y, b.y) and a.angle.overlaps(b.angle))
+      or (a.x.overlaps(b.x) and a.y.overlaps(b.y) and angles_meet(a.angle, b.angle)))
+}
+
+spec fn meet(a: Span, b: Span) -> Bool { a.high == b.low or b.high == a.low }
+
+spec fn angles_meet(a: Span, b: Span) -> Bool {
+  meet(a, b) or (a.low == 0 and b.high == full_turn) or (b.low == 0 and a.high == full_turn)
+}
+
+spec fn is_proper(box: PoseBox) -> Bool {
+  box.x.low < box.x.high
+    and box.y.low < box.y.high
+    and 0 <= box.angle.low < box.angle.high <= min(box.angle.low + quarter_turn, full_turn)
+}
