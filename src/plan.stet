@@ -1,0 +1,159 @@
+// A sofa and a staircase in plan view, and the text that describes them. README.md has the format.
+import ./space { Coordinate, Point, Rect, Span, max_mm, span, units_per_mm }
+
+pub type Heading = north | east | south | west
+
+// A flight, with the way that it climbs, or else a landing or a room.
+pub data Floor { area: Rect, climbs: Heading? }
+
+// The sofa is its body and any chaises, as they lie at an angle of 0 with the body's middle at the
+// origin. Its back is then to the north.
+pub data Plan {
+  sofa: List<Rect>,
+  floors: List<Floor>,
+  obstacles: List<Rect>,
+  start: Point,
+  goal: Point,
+}
+
+pub table Problem | message: Str {
+  unknown_line    | "expected sofa, chaise, room, landing, flight, obstacle, start or goal"
+  bad_sofa        | "expected sofa LENGTH DEPTH"
+  bad_chaise      | "expected chaise left|right WIDTH DEPTH"
+  bad_area        | "expected two ranges, as in 0..900 2000..4500"
+  bad_flight      | "expected flight X1..X2 Y1..Y2 north|east|south|west"
+  bad_mark        | "expected a position, X Y"
+  bad_number      | "expected whole millimetres, from -100000 to 100000"
+  backward_range  | "a range has to run from low to high"
+  no_size         | "a sofa or a floor has to be more than 0 mm each way"
+  early_chaise    | "a chaise has to come after its sofa"
+  misfit_chaise   | "a chaise has to be deeper than its sofa, and no wider than the sofa is long"
+  repeated        | "a plan has only one sofa, one start and one goal"
+  overlap         | "this floor overlaps an earlier one, and a plan can only have one storey there"
+  no_sofa         | "there's no sofa"
+  no_start        | "there's no start"
+  no_goal         | "there's no goal"
+  start_off_floor | "the start isn't on any floor"
+  goal_off_floor  | "the goal isn't on any floor"
+}
+
+pub data PlanError { line_number: Int?, problem: Problem }
+
+pub fn parse(text: Str) -> Plan {
+  var draft = Draft {}
+  for index, line in text.lines() {
+    draft.add(words_of(line)) catch problem { fail PlanError { line_number: index + 1, problem } }
+  }
+
+  draft.finish() catch problem { fail PlanError { line_number: none, problem } }
+}
+
+// A line's words, without any comment.
+pub fn words_of(line: Str) -> List<Str> { line.cut('#').0.words().list() }
+
+// The smallest rectangle that holds every floor.
+pub fn Plan.extent(self) -> Rect {
+  var extent = @floors[0].area
+  for floor in @floors { extent = extent.hull(floor.area) }
+  extent
+}
+
+type Draft {
+  sofa: List<Rect> = [],
+  floors: List<Floor> = [],
+  obstacles: List<Rect> = [],
+  start: Point? = none,
+  goal: Point? = none,
+}
+
+fn Draft.add(edit self, words: [Str]) {
+  keyword = words.first() else return
+  values = words[1..]
+  match keyword {
+    "sofa" => @add_body(values)
+    "chaise" => @add_chaise(values)
+    "room" | "landing" => @add_floor(Floor { area: parse_area(values), climbs: none })
+    "flight" => @add_floor(parse_flight(values))
+    "obstacle" => @obstacles.push(parse_area(values))
+    "start" => set_mark(edit @start, values)
+    "goal" => set_mark(edit @goal, values)
+    else => fail Problem.unknown_line
+  }
+}
+
+fn Draft.add_body(edit self, values: [Str]) {
+  [length, depth] = values else fail Problem.bad_sofa
+  if not @sofa.is_empty() { fail Problem.repeated }
+
+  (half_length, half_depth) = (parse_size(length) / 2, parse_size(depth) / 2)
+  @sofa.push(Rect { x: span(-half_length, half_length), y: span(-half_depth, half_depth) })
+}
+
+// A chaise reaches right to the sofa's back. If it were only joined on at the front, a thin wall
+// could lie along the seam without being inside either part.
+fn Draft.add_chaise(edit self, values: [Str]) {
+  [side, width_text, depth_text] = values else fail Problem.bad_chaise
+  body = @sofa.first() else fail Problem.early_chaise
+  (width, depth) = (parse_size(width_text), parse_size(depth_text))
+  if width > body.x.width() or depth <= body.y.width() { fail Problem.misfit_chaise }
+
+  x = match side {
+    "left" => span(body.x.low, body.x.low + width)
+    "right" => span(body.x.high - width, body.x.high)
+    else => fail Problem.bad_chaise
+  }
+
+  @sofa.push(Rect { x, y: span(body.y.high - depth, body.y.high) })
+}
+
+fn Draft.add_floor(edit self, floor: Floor) {
+  if floor.area.x.width() == 0 or floor.area.y.width() == 0 { fail Problem.no_size }
+  if @floors.any(other => other.area.overlaps(floor.area)) { fail Problem.overlap }
+  @floors.push(floor)
+}
+
+fn Draft.finish(self) -> Plan {
+  if @sofa.is_empty() { fail Problem.no_sofa }
+  start = @start else fail Problem.no_start
+  goal = @goal else fail Problem.no_goal
+  if not @floors.any(floor => floor.area.has(start)) { fail Problem.start_off_floor }
+  if not @floors.any(floor => floor.area.has(goal)) { fail Problem.goal_off_floor }
+
+  Plan { sofa: @sofa, floors: @floors, obstacles: @obstacles, start, goal }
+}
+
+fn set_mark(edit mark: Point?, values: [Str]) {
+  [x, y] = values else fail Problem.bad_mark
+  if mark is not none { fail Problem.repeated }
+  mark = Point { x: parse_coordinate(x), y: parse_coordinate(y) }
+}
+
+fn parse_flight(values: [Str]) -> Floor {
+  [_, _, word] = values else fail Problem.bad_flight
+  heading = Heading.from_name(word) else fail Problem.bad_flight
+  Floor { area: parse_area(values[..2]), climbs: heading }
+}
+
+fn parse_area(values: [Str]) -> Rect {
+  [x, y] = values else fail Problem.bad_area
+  Rect { x: parse_range(x), y: parse_range(y) }
+}
+
+fn parse_range(word: Str) -> Span {
+  (low_text, some(high_text)) = word.cut_text("..") else fail Problem.bad_area
+  (low, high) = (parse_coordinate(low_text), parse_coordinate(high_text))
+  if low > high { fail Problem.backward_range }
+  span(low, high)
+}
+
+fn parse_size(word: Str) -> Int {
+  size = parse_coordinate(word)
+  if size <= 0 { fail Problem.no_size }
+  size
+}
+
+fn parse_coordinate(word: Str) -> Coordinate {
+  mm = word.to_int() else fail Problem.bad_number
+  if not (-max_mm <= mm <= max_mm) { fail Problem.bad_number }
+  mm * units_per_mm
+}

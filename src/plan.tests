@@ -1,0 +1,74 @@
+import ./helpers { mm_point, mm_rect }
+
+const whole_plan = """
+  # Up one flight.
+  sofa 2000 800
+  chaise left 700 1500
+  chaise right 600 1000
+
+  room -1500..1500 -3000..0   # the hall
+  flight -450..450 0..2500 north
+  landing -450..3000 2500..5000
+  obstacle 400..450 0..0
+  start 0 -1500
+  goal 1500 3800
+  """
+
+test "every kind of line is read" {
+  plan = parse(whole_plan)
+  expect plan.sofa == [
+    mm_rect(-1000, 1000, -400, 400),
+    mm_rect(-1000, -300, -1100, 400),
+    mm_rect(400, 1000, -600, 400),
+  ]
+  expect plan.floors.map(floor => floor.climbs) == [none, :north, none]
+  expect plan.floors[1].area == mm_rect(-450, 450, 0, 2500)
+  expect plan.obstacles == [mm_rect(400, 450, 0, 0)]
+  expect (plan.start, plan.goal) == (mm_point(0, -1500), mm_point(1500, 3800))
+  expect plan.extent() == mm_rect(-1500, 3000, -3000, 5000)
+}
+
+test "an odd length isn't rounded" {
+  plan = parse("sofa 2001 1\nroom 0..9 0..9\nstart 0 0\ngoal 9 9")
+  expect plan.sofa == [Rect { x: span(-100_050, 100_050), y: span(-50, 50) }]
+}
+
+fn expect_refusal(text: Str, line_number: Int?, problem: Problem) {
+  _ = parse(text) catch found {
+    expect found == PlanError { line_number, problem }
+    return
+  }
+
+  panic("the plan was accepted")
+}
+
+test "a mistake in a line is reported with its number" {
+  expect_refusal("\ncouch 1 1", 2, :unknown_line)
+  expect_refusal("sofa 1", 1, :bad_sofa)
+  expect_refusal(each("sofa 0 1", "sofa 1 -1", "room 0..0 0..1"), 1, :no_size)
+  expect_refusal(each("sofa 1.5 1", "start 100001 0", "room -100001..0 0..1"), 1, :bad_number)
+  expect_refusal(each("sofa 1 1\nsofa 1 1", "goal 1 1\ngoal 1 1"), 2, :repeated)
+  expect_refusal("chaise left 1 2", 1, :early_chaise)
+  expect_refusal("sofa 5 2\nchaise up 1 3", 2, :bad_chaise)
+  expect_refusal("sofa 5 2\nchaise left {each("6 3", "5 2")}", 2, :misfit_chaise)
+  expect_refusal(each("room 0..1", "obstacle 0 1"), 1, :bad_area)
+  expect_refusal("room 1..0 0..1", 1, :backward_range)
+  expect_refusal(each("flight 0..1 0..1", "flight 0..1 0..1 up"), 1, :bad_flight)
+  expect_refusal("start 1", 1, :bad_mark)
+  expect_refusal("room 0..2 0..2\nflight 1..3 1..3 east", 2, :overlap)
+}
+
+test "a plan needs a sofa, and both marks on its floors" {
+  expect_refusal("", none, :no_sofa)
+  expect_refusal("sofa 1 1", none, :no_start)
+  expect_refusal("sofa 1 1\nstart 0 0", none, :no_goal)
+  expect_refusal("sofa 1 1\nstart 0 0\ngoal 0 0", none, :start_off_floor)
+  expect_refusal("sofa 1 1\nroom 0..1 0..1\nstart 0 0\ngoal 2 0", none, :goal_off_floor)
+}
+
+test "a damaged plan is read or refused, without a panic" (position: u16, new_byte: u8?) {
+  var bytes = copy whole_plan.bytes
+  index = Int(position) % bytes.size
+  if new_byte is some(byte) { bytes[index] = byte } else { bytes.truncate(index) }
+  _ = parse(bytes.utf8_lossy()) catch _ { return }
+}
