@@ -1,0 +1,47 @@
+// A plain model of the geometry for the tests. It works on one pose at a time, in floats, by
+// clipping one polygon to another, and shares no arithmetic with the program.
+import ./space { Rect }
+
+// A pose in units of length and thousandths of a degree, which needn't be whole.
+pub data RealPose { x: F64, y: F64, angle: F64 }
+
+type Corner = (F64, F64)
+
+// Whether the sofa meets a wall, once it has grown by this many units on every side.
+pub fn hits_wall(sofa: [Rect], walls: [Rect], pose: RealPose, growth: F64) -> Bool {
+  radians = (pose.angle / 1000.0).to_radians()
+  (cos, sin) = (radians.cos(), radians.sin())
+  walls.any(wall => {
+    seen_from_sofa = corners(wall).map(((x, y)) => {
+      (cos * (x - pose.x) + sin * (y - pose.y), cos * (y - pose.y) - sin * (x - pose.x))
+    })
+
+    sofa.any(part => {
+      var inside = clipped(seen_from_sofa, ((x, _)) => x - F64(part.x.low) + growth)
+      inside = clipped(inside, ((x, _)) => F64(part.x.high) - x + growth)
+      inside = clipped(inside, ((_, y)) => y - F64(part.y.low) + growth)
+      not clipped(inside, ((_, y)) => F64(part.y.high) - y + growth).is_empty()
+    })
+  })
+}
+
+fn corners(area: Rect) -> List<Corner> {
+  (west, east) = (F64(area.x.low), F64(area.x.high))
+  (south, north) = (F64(area.y.low), F64(area.y.high))
+  [(west, south), (east, south), (east, north), (west, north)]
+}
+
+// The part of a polygon where `depth` isn't negative.
+fn clipped(polygon: [Corner], depth: fn(Corner) -> F64) -> List<Corner> {
+  var kept = List<Corner>()
+  for index, from in polygon {
+    to = polygon[(index + 1) % polygon.size]
+    if depth(from) >= 0.0 { kept.push(from) }
+    if (depth(from) >= 0.0) != (depth(to) >= 0.0) {
+      share = depth(from) / (depth(from) - depth(to))
+      kept.push((from.0 + share * (to.0 - from.0), from.1 + share * (to.1 - from.1)))
+    }
+  }
+
+  kept
+}

@@ -1,0 +1,155 @@
+// Judges a whole box of poses at once: clear, blocked or uncertain.
+//
+// Two rectangles are apart exactly when there's a gap beyond a side of one of them, so a part of
+// the sofa and a wall have eight gaps to look at. Each is a * cos + b * sin + c, which an Arc
+// bounds. The rest of the arithmetic is exact, in units of length times `one`.
+import ./plan { Plan }
+import ./space { Axis, Point, PoseBox, Rect, boxes_over }
+import ./trig { Arc, one, quarter_turn }
+import ./walls { walls_of }
+
+pub type Scene {
+  // The sofa's parts after 0 to 3 quarter turns. What's left of an angle is then acute, so its sine
+  // and cosine are never negative.
+  turned_sofas: List<List<Rect>>,
+  pub readonly walls: List<Rect>,
+  pub readonly extent: Rect,
+  pub readonly start: Point,
+  pub readonly goal: Point,
+}
+
+pub fn Scene.of(plan: Plan) -> Scene {
+  var turned_sofas: List<List<Rect>> = [plan.sofa]
+  for quarter in 0..3 {
+    turned_sofas.push(turned_sofas[quarter].map(part => part.turned()))
+  }
+
+  Scene {
+    turned_sofas,
+    walls: walls_of(plan),
+    extent: plan.extent(),
+    start: plan.start,
+    goal: plan.goal,
+  }
+}
+
+// The boxes that every search and every proof starts from. The sofa's middle can't leave them
+// without crossing a wall.
+pub fn Scene.first_boxes(self) -> List<PoseBox> { boxes_over(@extent) }
+
+pub type Verdict =
+  | clear            // In every pose, the sofa is more than `clear_margin` from every wall.
+  | blocked          // In every pose, a wall cuts into the sofa.
+  | uncertain(Axis)  // Halving the box along this axis would help most.
+  | too_fine         // It's uncertain, and already as fine as the resolution asks.
+
+// A clear box has this many units to spare. That's more than rounding can cost a smaller box, so a
+// move that stays in clear boxes always passes the route's check.
+const clear_margin = 1
+
+// `resolution` is in units of length. A box is too fine once each gap in doubt is known that well.
+pub fn Scene.judge(self, box: PoseBox, resolution: Int) -> Verdict {
+  (quarter, arc) = quarter_and_arc(box)
+  var is_clear = true, worst_doubt = Doubt { x: 0, y: 0, angle: 0 }
+  for part in @turned_sofas[quarter] {
+    for wall in @walls {
+      if is_apart(part, wall, box, arc, clear_margin) { continue }
+      is_clear = false
+
+      best_cases = gaps(part, Offsets.furthest(wall, box))
+      var widest = 0, widest_bound = Int.min_value()
+      for index, gap in best_cases {
+        bound = gap.most(arc)
+        if bound > widest_bound { (widest, widest_bound) = (index, bound) }
+      }
+
+      if widest_bound < 0 { return :blocked }
+      doubt = doubt_about(widest, best_cases[widest], box, arc)
+      if doubt.total() > worst_doubt.total() { worst_doubt = doubt }
+    }
+  }
+
+  if is_clear { return :clear }
+  if worst_doubt.total() <= resolution * one { :too_fine } else { :uncertain(worst_doubt.axis()) }
+}
+
+// True only if the sofa is more than `margin` units from every wall, in every pose of the box.
+pub fn Scene.is_clear(self, box: PoseBox, margin: Int) -> Bool {
+  (quarter, arc) = quarter_and_arc(box)
+  @turned_sofas[quarter].all(part => @walls.all(wall => is_apart(part, wall, box, arc, margin)))
+}
+
+fn quarter_and_arc(box: PoseBox) -> (Int, Arc) {
+  quarter = box.angle.low / quarter_turn
+  turned = quarter * quarter_turn
+  (quarter, Arc.between(box.angle.low - turned, box.angle.high - turned))
+}
+
+inline fn is_apart(part: Rect, wall: Rect, box: PoseBox, arc: Arc, margin: Int) -> Bool {
+  gaps(part, Offsets.nearest(wall, box)).any(gap => gap.least(arc) > margin * one)
+}
+
+// Where a wall's sides are, measured from the sofa's middle. Every gap grows with `west` and
+// `south` and shrinks with `east` and `north`, so one choice of them is the worst case for all
+// eight.
+data Offsets { west: Int, east: Int, south: Int, north: Int }
+
+fn Offsets.nearest(wall: Rect, box: PoseBox) -> Offsets {
+  Offsets {
+    west: wall.x.low - box.x.high,
+    east: wall.x.high - box.x.low,
+    south: wall.y.low - box.y.high,
+    north: wall.y.high - box.y.low,
+  }
+}
+
+fn Offsets.furthest(wall: Rect, box: PoseBox) -> Offsets {
+  Offsets {
+    west: wall.x.low - box.x.low,
+    east: wall.x.high - box.x.high,
+    south: wall.y.low - box.y.low,
+    north: wall.y.high - box.y.high,
+  }
+}
+
+data Gap { per_cos: Int, per_sin: Int, fixed: Int }
+
+fn Gap.least(self, arc: Arc) -> Int { arc.least(@per_cos, @per_sin) + @fixed * one }
+fn Gap.most(self, arc: Arc) -> Int { arc.most(@per_cos, @per_sin) + @fixed * one }
+
+// Two gaps each, measured along x, along y, along the part's own x and along its own y.
+inline fn gaps(part: Rect, wall: Offsets) -> [Gap; 8] {
+  (left, right) = (Int(part.x.low), Int(part.x.high))
+  (front, back) = (Int(part.y.low), Int(part.y.high))
+  [
+    Gap { per_cos: left, per_sin: -back, fixed: -wall.east },
+    Gap { per_cos: -right, per_sin: front, fixed: wall.west },
+    Gap { per_cos: front, per_sin: left, fixed: -wall.north },
+    Gap { per_cos: -back, per_sin: -right, fixed: wall.south },
+    Gap { per_cos: wall.west, per_sin: wall.south, fixed: -right },
+    Gap { per_cos: -wall.east, per_sin: -wall.north, fixed: left },
+    Gap { per_cos: wall.south, per_sin: -wall.east, fixed: -back },
+    Gap { per_cos: -wall.north, per_sin: wall.west, fixed: front },
+  ]
+}
+
+// How much of a gap's uncertainty comes from each axis of a box. This only steers the splitting, so
+// no answer's truth depends on it.
+data Doubt { x: Int, y: Int, angle: Int }
+
+fn Doubt.total(self) -> Int { @x + @y + @angle }
+
+fn Doubt.axis(self) -> Axis {
+  if @angle > max(@x, @y) { :angle } else if @y > @x { :y } else { :x }
+}
+
+// An axis that doesn't move the gap gets no blame, so boxes stay long beside a straight wall.
+fn doubt_about(gap_index: Int, gap: Gap, box: PoseBox, arc: Arc) -> Doubt {
+  (cos, sin) = (arc.first.cos, arc.last.sin)
+  (per_x, per_y) = [(one, 0), (0, one), (cos, sin), (sin, cos)][gap_index / 2]
+  Doubt {
+    x: if box.can_halve(:x) { per_x * box.x.width() } else { 0 },
+    y: if box.can_halve(:y) { per_y * box.y.width() } else { 0 },
+    angle: if box.can_halve(:angle) { gap.most(arc) - gap.least(arc) } else { 0 },
+  }
+}

@@ -1,0 +1,90 @@
+import random
+import ./helpers { corner_stairs, mm_rect, plan_from }
+import ./oracle { RealPose, hits_wall }
+import ./space { Span, span }
+
+fn box_at(area: Rect, first_angle: Int, last_angle: Int) -> PoseBox {
+  PoseBox { x: area.x, y: area.y, angle: span(first_angle, last_angle) }
+}
+
+test "a sofa on a flight is clear along it and blocked across it" {
+  scene = Scene.of(plan_from("sofa 2000 800\n{corner_stairs}"))
+  on_flight = mm_rect(480, 520, -2500, -500)
+  expect scene.judge(box_at(on_flight, 90_000, 92_000), 100) == :clear
+  expect scene.judge(box_at(on_flight, 0, 45_000), 100) == :blocked
+  expect scene.judge(box_at(on_flight, 90_000, 120_000), 100) is :uncertain(_)
+}
+
+test "the axis to halve is the one that leaves most in doubt" {
+  scene = Scene.of(plan_from("sofa 2000 800\n{corner_stairs}"))
+  expect scene.judge(box_at(mm_rect(480, 520, -1520, -1480), 90_000, 120_000), 100)
+    == :uncertain(:angle)
+  expect scene.judge(box_at(mm_rect(300, 700, -1900, -1100), 90_000, 90_100), 100) == :uncertain(:x)
+}
+
+test "a sofa that just touches a wall is neither clear nor blocked" {
+  scene = Scene.of(plan_from("sofa 2000 800\n{corner_stairs}"))
+  angle = each(90_000, 270_000)
+  touching = box_at(mm_rect(400, 400, -1500, -1500), angle, angle)
+  expect scene.judge(touching, 100) == :too_fine
+  expect not scene.is_clear(touching, 0)
+}
+
+fn point_in(range: Span, edit rng: random.Rng) -> F64 {
+  F64(range.low) + F64(range.width()) * [0.0, 1.0, rng.float()][rng.below(3)]
+}
+
+// Splits as the search would, but down one random branch, and so ends close to a wall.
+fn random_leaf(scene: Scene, edit rng: random.Rng) -> (PoseBox, Verdict) {
+  var box = scene.first_boxes()[rng.below(4)]
+  loop {
+    verdict = scene.judge(box, 0)
+    :uncertain(axis) = verdict else return (box, verdict)
+    (low, high) = box.halves(axis)
+    is_open = [low, high].map(half => scene.judge(half, 0) is :uncertain(_))
+    wants_open = rng.below(12) > 0
+    takes_low = if is_open[0] == is_open[1] { rng.below(2) == 0 } else { is_open[0] == wants_open }
+    box = if takes_low { low } else { high }
+  }
+}
+
+table Example | text: Str {
+  straight    | "sofa 2000 800\nobstacle 900..1100 -100..100"
+  chaises     | "sofa 2401 700\nchaise left 600 1300\nchaise right 500 901"
+  largest     | "sofa 100000 70000\nroom -100000..-2000 -100000..100000\nobstacle 9..100000 9..100000"
+}
+
+test "every pose of a clear box is legal, and none of a blocked one is" (
+  example: Example,
+  seed: u32,
+) {
+  plan = plan_from("{example.text}\n{corner_stairs}")
+  scene = Scene.of(plan)
+  var rng = random.new(seed)
+  (box, verdict) = random_leaf(scene, edit rng)
+  for _ in 0..20 {
+    pose = RealPose {
+      x: point_in(box.x, edit rng),
+      y: point_in(box.y, edit rng),
+      angle: point_in(box.angle, edit rng),
+    }
+
+    if verdict is :clear { expect not hits_wall(plan.sofa, scene.walls, pose, 0.7) }
+    if verdict is :blocked { expect hits_wall(plan.sofa, scene.walls, pose, 0.0) }
+  }
+}
+
+test "a single pose is decided unless it's within a few units of touching" (
+  example: Example,
+  seed: u32,
+) {
+  plan = plan_from("{example.text}\n{corner_stairs}")
+  scene = Scene.of(plan)
+  var rng = random.new(seed)
+  centre = random_leaf(scene, edit rng).0.centre()
+  area = Rect { x: span(centre.at.x, centre.at.x), y: span(centre.at.y, centre.at.y) }
+  verdict = scene.judge(box_at(area, centre.angle, centre.angle), 0)
+  pose = RealPose { x: F64(centre.at.x), y: F64(centre.at.y), angle: F64(centre.angle) }
+  if not hits_wall(plan.sofa, scene.walls, pose, 2.0) { expect verdict == :clear }
+  if hits_wall(plan.sofa, scene.walls, pose, -1.0) { expect verdict == :blocked }
+}
