@@ -1,6 +1,6 @@
 // A plain model of the geometry for the tests. It works on one pose at a time, in floats, by
 // clipping one polygon to another, and shares no arithmetic with the program.
-import ./space { Rect }
+import ./space { Pose, Rect }
 
 // A pose in units of length and thousandths of a degree, which needn't be whole.
 pub data RealPose { x: F64, y: F64, angle: F64 }
@@ -21,6 +21,26 @@ pub fn hits_wall(sofa: [Rect], walls: [Rect], pose: RealPose, growth: F64) -> Bo
       inside = clipped(inside, ((x, _)) => F64(part.x.high) - x + growth)
       inside = clipped(inside, ((_, y)) => y - F64(part.y.low) + growth)
       not clipped(inside, ((_, y)) => F64(part.y.high) - y + growth).is_empty()
+    })
+  })
+}
+
+// Whether the sofa meets a wall at any of 50 moments in each move of a route.
+pub fn hits_wall_on(route: [Pose], sofa: [Rect], walls: [Rect]) -> Bool {
+  (route.size - 1).any_below(index => {
+    (from, to) = (route[index], route[index + 1])
+    var turn = to.angle - from.angle
+    if turn >= 180_000 { turn -= 360_000 } else if turn < -180_000 { turn += 360_000 }
+
+    50.any_below(moment => {
+      share = F64(moment) / 49.0
+      pose = RealPose {
+        x: F64(from.at.x) + share * F64(to.at.x - from.at.x),
+        y: F64(from.at.y) + share * F64(to.at.y - from.at.y),
+        angle: F64(from.angle) + share * F64(turn),
+      }
+
+      hits_wall(sofa, walls, pose, 0.0)
     })
   })
 }

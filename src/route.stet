@@ -1,0 +1,103 @@
+// A route is a list of poses. From each to the next, the sofa slides in a straight line while it
+// turns steadily the shorter way round, or clockwise if that's exactly a half turn.
+import ./scene { Scene }
+import ./space { Pose, PoseBox, Span, span }
+import ./trig { full_turn, half_turn, quarter_turn }
+
+pub type Flaw = wrong_start | wrong_goal | may_touch(move_number: Int)
+
+// Checks a route from scratch, using nothing that the search found out.
+pub fn flaw_in(route: [Pose], scene: Scene) -> Flaw? {
+  if route.first()?.at != scene.start { return :wrong_start }
+  if route.last()?.at != scene.goal { return :wrong_goal }
+
+  // A route of one pose is checked as a move that goes nowhere.
+  for number in 1..max(route.size, 2) {
+    move = Move.between(route[number - 1], route[min(number, route.size - 1)])
+    if not move.is_clear(scene) { return :may_touch(number) }
+  }
+
+  none
+}
+
+// Leaves out the poses that a straight move can skip, since a chain of boxes has far more of them
+// than a mover wants to read.
+pub fn shortened(take route: List<Pose>, scene: Scene) -> List<Pose> {
+  loop {
+    shorter = with_shortcuts(route, scene)
+    if shorter.size == route.size { return route }
+    route = shorter
+  }
+}
+
+// From each pose, this tries skipping twice as far until a wall is in the way.
+fn with_shortcuts(route: [Pose], scene: Scene) -> List<Pose> {
+  var kept: List<Pose> = [route[0]], from = 0
+  last = route.size - 1
+  while from < last {
+    var to = from + 1
+    while to < last {
+      further = min(to + (to - from), last)
+      if not Move.between(route[from], route[further]).is_clear(scene) { break }
+      to = further
+    }
+
+    kept.push(route[to])
+    from = to
+  }
+
+  kept
+}
+
+// The turn from one pose to another, which is positive if it's anticlockwise.
+pub fn turn_between(from: Pose, to: Pose) -> Int {
+  claim -half_turn <= result < half_turn
+  claim (from.angle + result).floor_mod(full_turn) == to.angle
+
+  (to.angle - from.angle + half_turn).floor_mod(full_turn) - half_turn
+}
+
+// A move is divided into ticks, in each of which no coordinate changes by more than one unit.
+data Move { from: Pose, east: Int, north: Int, turn: Int, ticks: Int }
+
+fn Move.between(from: Pose, to: Pose) -> Move {
+  (east, north, turn) = (to.at.x - from.at.x, to.at.y - from.at.y, turn_between(from, to))
+  Move { from, east, north, turn, ticks: max(max(east.abs(), north.abs()), max(turn.abs(), 1)) }
+}
+
+fn Move.is_clear(self, scene: Scene) -> Bool { @is_clear_during(0, @ticks, scene) }
+
+fn Move.is_clear_during(self, first: Int, last: Int, scene: Scene) -> Bool {
+  x = passed(@from.at.x, @east, first, last, @ticks)
+  y = passed(@from.at.y, @north, first, last, @ticks)
+  angles = passed(@from.angle, @turn, first, last, @ticks)
+  if every_quarter(angles, angle => scene.is_clear(PoseBox { x, y, angle }, 0)) { return true }
+  if last - first == 1 { return false }
+
+  middle = (first + last) / 2
+  @is_clear_during(first, middle, scene) and @is_clear_during(middle, last, scene)
+}
+
+// The values that a coordinate passes through from one tick to another, rounded outward.
+fn passed(start: Int, change: Int, first: Int, last: Int, ticks: Int) -> Span {
+  require 0 <= first <= last, ticks > 0
+
+  claim every tick in first..=last {
+    (result.low - start) * ticks <= change * tick <= (result.high - start) * ticks
+  }
+
+  (least, most) = (min(change * first, change * last), max(change * first, change * last))
+  span(start + least.floor_div(ticks), start + most.ceil_div(ticks))
+}
+
+// Cuts a span of angles at each quarter turn, and tests the pieces as angles from 0 to a full turn.
+fn every_quarter(angles: Span, test: fn(Span) -> Bool) -> Bool {
+  var low = Int(angles.low)
+  loop {
+    high = min(Int(angles.high), low.round_down(quarter_turn) + quarter_turn)
+    turns = low.round_down(full_turn)
+    if not test(span(low - turns, high - turns)) { return false }
+    if high == angles.high { return true }
+    low = high
+  }
+}

@@ -1,0 +1,68 @@
+import ./helpers { corner_stairs, mm_point, plan_from }
+import ./oracle { hits_wall_on }
+import ./space { Angle }
+
+fn pose(x: Int, y: Int, degrees: Int) -> Pose { Pose { at: mm_point(x, y), angle: degrees * 1000 } }
+
+fn stairs_with(lines: Str) -> Scene { Scene.of(plan_from("{lines}\n{corner_stairs}")) }
+
+fn round_the_corner() -> List<Pose> { [pose(500, -5500, 0), pose(500, 500, 0), pose(6500, 500, 0)] }
+
+test "a route has to join the marks" {
+  scene = stairs_with("sofa 900 900")
+  route = round_the_corner()
+  expect flaw_in(route, scene) == none
+  expect flaw_in([], scene) == :wrong_start
+  expect flaw_in(route[1..], scene) == :wrong_start
+  expect flaw_in(route[..2], scene) == :wrong_goal
+}
+
+test "a route mustn't cut a corner, touch a wall or pass over a pin" {
+  route = round_the_corner()
+  expect flaw_in([route[0], route[2]], stairs_with("sofa 900 900")) == :may_touch(1)
+  expect flaw_in(route, stairs_with("sofa 999 999")) == none
+  expect flaw_in(route, stairs_with("sofa 900 1000")) == :may_touch(1)
+  expect flaw_in(route, stairs_with("sofa 900 900\nobstacle 2345..2345 949..949")) == :may_touch(2)
+}
+
+test "a route that stays put is still checked" {
+  room = "room 0..1000 0..3000\nstart 500 1500\ngoal 500 1500"
+  scene = Scene.of(plan_from("sofa 2000 800\n{room}"))
+  expect flaw_in([pose(500, 1500, 90)], scene) == none
+  expect flaw_in([pose(500, 1500, 0)], scene) == :may_touch(1)
+}
+
+test "a turn is checked all the way round, including past 0" {
+  room = "room 0..1000 0..3000\nstart 500 1500\ngoal 500 1500"
+  upright = Scene.of(plan_from("sofa 2000 100\n{room}"))
+  expect flaw_in([pose(500, 1500, 80), pose(500, 1500, 100)], upright) == none
+  expect flaw_in([pose(500, 1500, 100), pose(500, 1500, 260)], upright) == :may_touch(1)
+  expect flaw_in([pose(500, 1500, 80), pose(500, 1500, 280)], upright) == :may_touch(1)
+
+  flat = Scene.of(plan_from("sofa 100 2000\n{room}"))
+  expect flaw_in([pose(500, 1500, 350), pose(500, 1500, 10), pose(500, 1500, 350)], flat) == none
+}
+
+type Offset = Int where -1500 <= it <= 1500
+
+test "a move that passes the check never meets a wall" (
+  x: Offset,
+  y: Offset,
+  first: Angle,
+  second: Angle,
+) {
+  plan = plan_from(
+    "sofa 1500 500\nchaise left 400 900\nobstacle 1500..1500 -5500..-5000\n{corner_stairs}"
+  )
+  scene = Scene.of(plan)
+  route = [Pose { at: plan.start, angle: first }, Pose { at: mm_point(x, y - 4800), angle: second }]
+  if Move.between(route[0], route[1]).is_clear(scene) {
+    expect not hits_wall_on(route, plan.sofa, scene.walls)
+  }
+}
+
+test "shortening keeps only the poses that are needed" {
+  up = List.filled_by(6, i => pose(500, -5500 + 1000 * i, 0))
+  along = List.filled_by(7, i => pose(500 + 1000 * i, 500, 0))
+  expect shortened(up + along, stairs_with("sofa 900 900")) == round_the_corner()
+}
