@@ -60,22 +60,23 @@ pub fn direction(angle: Acute) -> Direction {
   Direction { cos: sines[quarter_turn - angle], sin: sines[angle] }
 }
 
-// An arc of the unit circle. Each point of it is within `slack`, in both coordinates, of a point on
-// the chord from `first` to `last`. That's much tighter than one interval for the sine and another
-// for the cosine, because it remembers that the two move together.
-pub data Arc { first: Direction, last: Direction, slack: Int }
+// An arc of the unit circle, which bulges out from the chord between its ends by no more than
+// `bulge` in each coordinate. That's much tighter than one interval for the sine and another for
+// the cosine, because it remembers that the two move together.
+pub data Arc { first: Direction, last: Direction, bulge: Size }
 
 pub fn Arc.between(first: Acute, last: Acute) -> Arc {
   // Over w radians, a sine strays at most w^2 / 8 from its chord. In our units that's the squared
   // angle over 24.46.
   bulge = ((last - first) * (last - first)).ceil_div(24)
-  Arc { first: direction(first), last: direction(last), slack: table_error + bulge }
+  Arc { first: direction(first), last: direction(last), bulge }
 }
 
-// A lower bound on a * cos + b * sin over the arc.
+// A lower bound on a * cos + b * sin over the arc. The sine and cosine of an acute angle are never
+// below their chords, so the bulge can only lower a term whose factor is negative.
 pub fn Arc.least(self, a: Int, b: Int) -> Int {
   at_ends = min(a * @first.cos + b * @first.sin, a * @last.cos + b * @last.sin)
-  at_ends - @slack * (a.abs() + b.abs())
+  at_ends + @bulge * (min(a, 0) + min(b, 0)) - table_error * (a.abs() + b.abs())
 }
 
 // An upper bound on a * cos + b * sin over the arc.

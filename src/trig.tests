@@ -33,10 +33,10 @@ test "an arc's bounds hold at every angle on it" (p: Acute, q: Acute, a: i16, b:
   }
 }
 
-test "the slack covers the bulge of an arc of every width, where the sine bends most" {
+test "the bulge is enough for an arc of every width, where the sine bends most" {
   for width in 2..=quarter_turn by 2 {
     arc = Arc.between(quarter_turn - width, quarter_turn)
     chord = F64(arc.first.sin + arc.last.sin) / 2.0
-    expect true_sine(quarter_turn - width / 2) - chord <= F64(arc.slack) + float_error
+    expect true_sine(quarter_turn - width / 2) - chord <= F64(arc.bulge + table_error) + float_error
   }
 }
