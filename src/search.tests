@@ -1,0 +1,100 @@
+import ./helpers { corner_stairs, plan_from }
+import ./oracle { hits_wall_on }
+
+const usual = Limits { resolution: 100, memory: 1 << 30 }
+
+type Kind = fits | no_route | too_fine | out_of_memory
+
+// Solves a plan, and tries any route on the oracle.
+fn answer_to(text: Str, limits: Limits = usual) -> Kind {
+  plan = plan_from(text)
+  scene = Scene.of(plan)
+  match solve(scene, limits).answer {
+    :fits(poses) => {
+      expect not hits_wall_on(poses, plan.sofa, scene.walls)
+      :fits
+    }
+    :no_route(_) => :no_route
+    :undecided(:resolution) => :too_fine
+    :undecided(:memory) => :out_of_memory
+  }
+}
+
+test "the longest sofa that turns a corner is 2 * (sqrt(2) * width - depth), or 1228.4 mm" {
+  expect answer_to("sofa 1222 800\n{corner_stairs}") == :fits
+  expect answer_to("sofa 1235 800\n{corner_stairs}") == :no_route
+}
+
+test "a finer resolution decides a tighter fit" {
+  expect answer_to("sofa 1228 800\n{corner_stairs}", Limits { ..usual, resolution: 2000 })
+    == :too_fine
+  expect answer_to("sofa 1227 800\n{corner_stairs}", Limits { ..usual, resolution: 10 }) == :fits
+  expect answer_to("sofa 1229 800\n{corner_stairs}", Limits { ..usual, resolution: 10 })
+    == :no_route
+}
+
+test "an exact fit is undecided" {
+  expect answer_to("sofa 1000 1000\n{corner_stairs}") == :too_fine
+}
+
+test "an exact fit doesn't hide a barrier further on" {
+  expect answer_to("sofa 1000 1000\nobstacle 2000..2100 0..50\n{corner_stairs}") == :no_route
+}
+
+test "an exact fit doesn't hide a longer way round" {
+  detour = "flight 3000..8000 -8000..-6900 east\nlanding 8000..9100 -8000..-6900"
+  last_flight = "flight 8000..9100 -6900..-2000 north"
+  wider_room = "room 9000..9100 -2000..3000"
+  expect answer_to("sofa 1000 1000\n{corner_stairs}\n{detour}\n{last_flight}\n{wider_room}")
+    == :fits
+}
+
+test "too little memory leaves it undecided" {
+  expect answer_to("sofa 1222 800\n{corner_stairs}", Limits { ..usual, memory: each(0, 50_000) })
+    == :out_of_memory
+}
+
+test "a sofa that can't stand on a mark has no route" {
+  expect answer_to("sofa 9000 9000\n{corner_stairs}") == :no_route
+  expect answer_to("sofa 500 500\nobstacle 6500..6500 400..400\n{corner_stairs}") == :no_route
+}
+
+test "the marks may be the same" {
+  expect answer_to("sofa 2000 800\nroom 0..900 0..2100\nstart 450 1050\ngoal 450 1050") == :fits
+}
+
+test "a banister with no thickness keeps two flights apart" {
+  flights = "flight 0..1000 0..3000 north\nflight 1000..2000 0..3000 south"
+  plan = "sofa 600 400\n{flights}\nstart 500 500\ngoal 1500 500"
+  expect answer_to(plan) == :no_route
+  expect answer_to("{plan}\nlanding 0..2000 3000..4000") == :fits
+}
+
+test "a corner sofa hooks round a doorway that's narrower than it is either way" {
+  rooms = "room 0..4000 0..4000\nroom 0..4000 4000..8000\nstart 2000 2000\ngoal 2000 6000"
+  door = "obstacle 0..1600 4000..4000\nobstacle 2400..4000 4000..4000"
+  expect answer_to("sofa 1600 400\nchaise left 400 1400\n{rooms}\n{door}") == :fits
+  expect answer_to("sofa 1600 1400\n{rooms}\n{door}") == :no_route
+}
+
+type Length = Int where 1 <= it <= 3000
+type Depth = Int where 1 <= it <= 1100
+
+test "any sofa at a corner gets the textbook's answer" (length: Length, depth: Depth) {
+  set_time_limit(120s)
+  (long, short) = (F64(max(length, depth)), F64(min(length, depth)))
+  room_to_turn = min(1000.0 - short, 2.0.sqrt() * 1000.0 - long / 2.0 - short)
+
+  // Going sideways through a wall only overlaps it by half the sofa's depth, so a sofa that's
+  // thinner than the resolution is a tight fit anywhere.
+  room_to_spare = max(max(1000.0 - long, room_to_turn), -short / 2.0)
+
+  found = answer_to("sofa {length} {depth}\n{corner_stairs}", Limits { ..usual, resolution: 1000 })
+  if room_to_spare > 30.0 {
+    expect found == :fits
+  } else if room_to_spare < -30.0 {
+    expect found == :no_route
+  } else {
+    expect found == :too_fine or found == if room_to_spare > 0.0 { :fits } else { :no_route }
+  }
+}
