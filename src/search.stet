@@ -6,17 +6,13 @@ import ./scene { Scene }
 import ./space { Pose, PoseBox }
 import ./survey { Aim, Survey }
 
-pub type Shortage = resolution | memory
+pub type Answer =
+  | fits(route: List<Pose>)
+  | no_route(proof_letters: List<u8>)
+  | too_tight(near: Pose)  // It's undecided at this resolution.
+  | out_of_memory          // It's undecided within this much memory.
 
-pub type Answer = fits(route: List<Pose>) | no_route(proof_letters: List<u8>) | undecided(Shortage)
-
-pub data Outcome {
-  answer: Answer,
-  // Where the last hope of a route was. It's a hint for the reader, and no part of a proof.
-  crux: Pose,
-  boxes: Size,
-  generations: Size,
-}
+pub data Outcome { answer: Answer, boxes: Size, generations: Size }
 
 // Searches, and then checks what it found. A wrong answer would be a bug, and is never returned.
 pub fn solve(scene: Scene, limits: Limits) -> Outcome {
@@ -29,30 +25,21 @@ pub fn solve(scene: Scene, limits: Limits) -> Outcome {
     :no_route(letters) => if barrier.flaw_in(letters, scene) is not none {
       panic("the barrier is flawed")
     }
-    :undecided(_) => {}
+    :too_tight(_) | :out_of_memory => {}
   }
 
   outcome
 }
 
 fn search(scene: Scene, limits: Limits) -> Outcome {
-  var state = Search {
-    chart: Chart.first(scene, limits.resolution),
-    crux: Pose { at: scene.start, angle: 0 },
-  }
-
+  var state = Search { chart: Chart.first(scene, limits.resolution) }
   loop {
     answer = state.advance(scene, limits) else continue
-    return Outcome {
-      answer,
-      crux: state.crux,
-      boxes: state.chart.boxes_judged,
-      generations: state.generations,
-    }
+    return Outcome { answer, boxes: state.chart.boxes_judged, generations: state.generations }
   }
 }
 
-type Search { chart: Chart, crux: Pose, aim: Aim = :route, generations: Size = 0 }
+type Search { chart: Chart, aim: Aim = :route, generations: Size = 0 }
 
 // The search aims for a route until cells that are too fine rule one out, and then for a barrier
 // until they rule that out too.
@@ -64,13 +51,11 @@ fn Search.advance(edit self, scene: Scene, limits: Limits) -> Answer? {
       return :fits(route.shortened(poses, scene))
     }
     (:route, none) => @aim = :barrier
-    (:barrier, some(0)) => return :undecided(:resolution)
+    (:barrier, some(0)) => return :too_tight(tight_spot(@chart, survey))
     (:barrier, none) => return :no_route(write_proof(@chart, survey, scene, limits.resolution))
     (_, some(_)) => {
-      chosen = survey.cells_that_matter()
-      @crux = @chart.cells[survey.crux(chosen) else panic("a chain has a middle")].box.centre()
-      @chart = @chart.refined(chosen, scene, limits) catch OutOfMemory {} {
-        return :undecided(:memory)
+      @chart = @chart.refined(survey.cells_that_matter(), scene, limits) catch OutOfMemory {} {
+        return :out_of_memory
       }
 
       @generations += 1
@@ -78,6 +63,15 @@ fn Search.advance(edit self, scene: Scene, limits: Limits) -> Answer? {
   }
 
   none
+}
+
+// A pose on the way to the goal where the sofa is about as close to a wall as the resolution.
+fn tight_spot(chart: Chart, survey: Survey) -> Pose {
+  for index, cell in chart.cells {
+    if cell.verdict is :too_fine and survey.cost_through(index) == 0 { return cell.box.centre() }
+  }
+
+  panic("a free chain with no cell that's too fine would have been a route")
 }
 
 // The fewest clear boxes that lead from the start to the goal, given that some do.

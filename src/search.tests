@@ -3,7 +3,7 @@ import ./oracle { hits_wall_on }
 
 const usual = Limits { resolution: 100, memory: 1 << 30 }
 
-type Kind = fits | no_route | too_fine | out_of_memory
+type Kind = fits | no_route | too_tight | out_of_memory
 
 // Solves a plan, and tries any route on the oracle.
 fn answer_to(text: Str, limits: Limits = usual) -> Kind {
@@ -15,8 +15,8 @@ fn answer_to(text: Str, limits: Limits = usual) -> Kind {
       :fits
     }
     :no_route(_) => :no_route
-    :undecided(:resolution) => :too_fine
-    :undecided(:memory) => :out_of_memory
+    :too_tight(_) => :too_tight
+    :out_of_memory => :out_of_memory
   }
 }
 
@@ -27,14 +27,14 @@ test "the longest sofa that turns a corner is 2 * (sqrt(2) * width - depth), or 
 
 test "a finer resolution decides a tighter fit" {
   expect answer_to("sofa 1228 800\n{corner_stairs}", Limits { ..usual, resolution: 2000 })
-    == :too_fine
+    == :too_tight
   expect answer_to("sofa 1227 800\n{corner_stairs}", Limits { ..usual, resolution: 10 }) == :fits
   expect answer_to("sofa 1229 800\n{corner_stairs}", Limits { ..usual, resolution: 10 })
     == :no_route
 }
 
 test "an exact fit is undecided" {
-  expect answer_to("sofa 1000 1000\n{corner_stairs}") == :too_fine
+  expect answer_to("sofa 1000 1000\n{corner_stairs}") == :too_tight
 }
 
 test "an exact fit doesn't hide a barrier further on" {
@@ -95,6 +95,6 @@ test "any sofa at a corner gets the textbook's answer" (length: Length, depth: D
   } else if room_to_spare < -30.0 {
     expect found == :no_route
   } else {
-    expect found == :too_fine or found == if room_to_spare > 0.0 { :fits } else { :no_route }
+    expect found == :too_tight or found == if room_to_spare > 0.0 { :fits } else { :no_route }
   }
 }

@@ -49,7 +49,7 @@ pub fn Survey.of(chart: Chart, scene: Scene, aim: Aim) -> Survey {
 pub fn Survey.is_on_start_side(self, index: Int) -> Bool { @from_start[index] != unreached }
 
 // The cost of the cheapest chain that joins the marks by way of this cell.
-fn Survey.cost_through(self, index: Int) -> Int? {
+pub fn Survey.cost_through(self, index: Int) -> Int? {
   if @from_start[index] == unreached or @from_goal[index] == unreached { return none }
   Int(@from_start[index]) + @from_goal[index] - Int(@tolls[index] == :paid)
 }
@@ -99,10 +99,4 @@ pub fn Survey.cells_that_matter(self) -> List<u32> {
   }
 
   found
-}
-
-// One of the cells that matter which is halfway along its chain.
-pub fn Survey.crux(self, cells_that_matter: [u32]) -> u32? {
-  halfway = (try @cheapest).ceil_div(2)
-  cells_that_matter.first_where(index => @from_start[index] == halfway)
 }

@@ -1,0 +1,84 @@
+// Puts an outcome into words.
+import ./barrier
+import ./route { turn_between }
+import ./search { Outcome }
+import ./space { Pose }
+
+// These hold the search's units exactly, so a printed route is the very one that was checked.
+pub type Millimetres = Decimal(2)
+pub type Degrees = Decimal(3)
+
+pub fn headline(outcome: Outcome) -> Str {
+  match outcome.answer {
+    :fits(_) => "The sofa fits."
+    :no_route(_) => "The sofa won't fit."
+    :too_tight(_) => "Undecided: the fit is too tight to call at this resolution."
+    :out_of_memory => "Undecided: the search reached its memory cap."
+  }
+}
+
+pub fn describe(outcome: Outcome) -> Text {
+  details = match outcome.answer {
+    :fits(poses) => route_table(poses)
+    :no_route(letters) => {
+      blocked = letters.count(letter => letter == barrier.blocked_letter).with_commas()
+      "A barrier of {blocked} blocked boxes cuts the start off from the goal.\n"
+    }
+    :too_tight(pose) => "It's tight near {roughly(pose)}.\n"
+    :out_of_memory => ""
+  }
+
+  generations = outcome.generations.with_noun("generation")
+  "{headline(outcome)}\n{details}Searched {outcome.boxes.with_commas()} boxes in {generations}.\n"
+}
+
+fn roughly(pose: Pose) -> Text {
+  x = Millimetres.units(pose.at.x).to_int(:half_even)
+  y = Millimetres.units(pose.at.y).to_int(:half_even)
+  "x {x}, y {y}, angle {Degrees.units(pose.angle).to_int(:half_even)}"
+}
+
+pub fn pose_columns(pose: Pose) -> Text {
+  columns(
+    Millimetres.units(pose.at.x).text(),
+    Millimetres.units(pose.at.y).text(),
+    Degrees.units(pose.angle).text(),
+  )
+}
+
+fn columns(x: Str, y: Str, angle: Str) -> Text {
+  "{x.pad_start(10)} {y.pad_start(10)} {angle.pad_start(8)}"
+}
+
+fn route_table(poses: [Pose]) -> Text {
+  var rows = "{columns("x", "y", "angle")}\n{pose_columns(poses[0])}  start\n"
+  for index in 1..poses.size {
+    rows.add("{pose_columns(poses[index])}  {move_in_words(poses[index - 1], poses[index])}\n")
+  }
+
+  rows
+}
+
+const compass = [
+  "east", "north-east", "north", "north-west", "west", "south-west", "south", "south-east",
+]
+
+// This is rounded for the reader. The columns beside it are exact.
+fn move_in_words(from: Pose, to: Pose) -> Text {
+  (east, north) = (F64(to.at.x - from.at.x), F64(to.at.y - from.at.y))
+  distance = (east * east + north * north).sqrt() / F64(space.units_per_mm)
+  eighths = (north.atan2(east).to_degrees() / 45.0).round().to_int() else panic("it's from -4 to 4")
+  turn = turn_between(from, to)
+
+  var parts = List<Text>()
+  if from.at != to.at {
+    parts.push("slide {distance.to_fixed(1)} mm {compass[eighths.floor_mod(8)]}")
+  }
+
+  if turn != 0 {
+    way = if turn > 0 { "anticlockwise" } else { "clockwise" }
+    parts.push("turn {(F64(turn.abs()) / 1000.0).to_fixed(1)} degrees {way}")
+  }
+
+  if parts.is_empty() { "stay there" } else { parts.join(" as you ") }
+}
