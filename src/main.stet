@@ -4,6 +4,7 @@ import cores
 import io
 import system
 import ./chart { Limits }
+import ./evidence
 import ./plan { Plan }
 import ./report { Millimetres }
 import ./scene { Scene }
@@ -11,9 +12,11 @@ import ./search { Answer }
 
 // Finds a sofa's route up a staircase, or proves that there's none.
 type Command =
-  | solve(plan: cli.FileOrDash, Solve)  // search for a route or a proof
+  | solve(plan: cli.FileOrDash, Solve)               // search for a route or a proof
+  | check(plan: cli.FileOrDash, evidence: cli.File)  // check a saved route or proof against a plan
 
 data Solve {
+  evidence: cli.File?,           // save the route or the proof here
   resolution: Resolution = 0.1,  // stop splitting once a gap is known this well
   memory: Mebibytes = 1024,      // stop before using more than this
   threads: Threads?,             // use at most this many (default: one for each core)
@@ -26,12 +29,16 @@ type Threads = Int where it >= 1, "has to be at least 1"
 Command is cli.Cli
 
 Solve is cli.Cli {
-  resolution as "--resolution MM", memory as "--memory MIB", threads as "--threads N"
+  evidence as "--evidence FILE",
+  resolution as "--resolution MM",
+  memory as "--memory MIB",
+  threads as "--threads N"
 }
 
 // The part of the memory cap that's set aside for the program's code, stacks and tables.
 const fixed_memory = 12 << 20
 
+const exit_rejected = 1
 const exit_trouble = 2
 
 table exit_code(answer: Answer) -> u8 {
@@ -58,11 +65,15 @@ fn main() -> u8 {
 fn run(command: Command) -> u8 {
   match command {
     :solve(plan_file, options) => solve(plan_file.path(), options)
+    :check(plan_file, evidence_file) => check(plan_file.path(), evidence_file.path())
   }
 }
 
 fn solve(plan_file: Path?, options: Solve) -> u8 {
   layout = read_plan(plan_file)
+  evidence_file = options.evidence?.path()
+  ensure_different(plan_file, evidence_file)
+
   if options.threads is some(count) { cores.at_most(count) }
   limits = Limits {
     resolution: options.resolution.units,
@@ -71,8 +82,34 @@ fn solve(plan_file: Path?, options: Solve) -> u8 {
 
   outcome = search.solve(Scene.of(layout), limits)
 
+  if evidence_file is not none {
+    io.save_or_print(evidence_file, add => evidence.write(outcome.answer, add))
+  }
+
   io.write_stdout(report.describe(outcome))
   exit_code(outcome.answer)
+}
+
+fn check(plan_file: Path?, evidence_file: Path) -> u8 {
+  scene = Scene.of(read_plan(plan_file))
+  text = io.reader(evidence_file).read_all().into_text_lossy()
+  finding = evidence.check(text, scene) catch rejected {
+    io.write_stdout("The evidence doesn't hold: {rejected.reason}.\n")
+    return exit_rejected
+  }
+
+  io.write_stdout(match finding {
+    :route_holds => "The route holds: the sofa fits.\n"
+    :barrier_holds => "The barrier holds: the sofa won't fit.\n"
+  })
+
+  0
+}
+
+fn ensure_different(first: Path?, second: Path?) {
+  if first is some(a) and second is some(b) and io.is_same_file(a, b) {
+    fail Trouble { message: "an output would overwrite {a}" }
+  }
 }
 
 fn read_plan(file: Path?) -> Plan {

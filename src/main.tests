@@ -1,5 +1,5 @@
 // These tests run the real main on a simulated machine.
-import server/scenarios { CommandResult, run_command }
+import server/scenarios { CommandResult, read_file, run_command }
 import ./helpers { corner_stairs }
 
 const hall = "room 0..5000 0..1000\nstart 1000 500\ngoal 4000 500"
@@ -69,5 +69,32 @@ test "an option that's out of range is refused" with scenarios {
       found = run_command("solve easy {option}")
       expect (found.exit_code, found.stdout) == (2, "")
     }
+  })
+}
+
+test "saved evidence holds for its own plan, and not for another" with scenarios {
+  with_tool(() => {
+    expect_answer("solve easy --evidence route", 0, "The sofa fits.")
+    expect_answer("solve wide --evidence proof", 1, "The sofa won't fit.")
+    expect_answer("check easy route", 0, "The route holds: the sofa fits.")
+    expect_answer("check wide proof", 0, "The barrier holds: the sofa won't fit.")
+    expect_answer("check wide route", 1, "The evidence doesn't hold: move 1 may touch a wall.")
+    expect run_command("check easy proof").exit_code == 1
+    expect run_command("check easy x") == trouble("\"x\": no such file or folder")
+  })
+}
+
+test "an undecided run doesn't leave earlier evidence in place" with scenarios {
+  with_tool(() => {
+    expect run_command("solve easy --evidence saved").exit_code == 0
+    expect run_command("solve exact --evidence saved").exit_code == 3
+    expect read_file("saved") == "undecided\n"
+  })
+}
+
+test "an output never overwrites the plan" with scenarios {
+  with_tool(() => {
+    expect run_command("solve easy --evidence ./easy") == trouble("an output would overwrite easy")
+    expect read_file("easy") == "sofa 1500 800\n{hall}"
   })
 }

@@ -32,7 +32,7 @@ pub fn describe(outcome: Outcome) -> Text {
   "{headline(outcome)}\n{details}Searched {outcome.boxes.with_commas()} boxes in {generations}.\n"
 }
 
-fn roughly(pose: Pose) -> Text {
+pub fn roughly(pose: Pose) -> Text {
   x = Millimetres.units(pose.at.x).to_int(:half_even)
   y = Millimetres.units(pose.at.y).to_int(:half_even)
   "x {x}, y {y}, angle {Degrees.units(pose.angle).to_int(:half_even)}"
