@@ -120,3 +120,17 @@ fn Tree.children(self, node: Node) -> (Node, Node)? {
   first = node.index + 1
   (Node { index: first, box: lower }, Node { index: @summaries[first].end, box: upper })
 }
+
+// Visits each box that isn't cut, with its letter. The proof has to have passed its check.
+pub fn each_leaf(letters: [u8], scene: Scene, visit: fn(u8, PoseBox)) {
+  var waiting = scene.first_boxes().reversed()
+  for letter in letters {
+    box = waiting.pop() else panic("a checked proof has a box for each letter")
+    if axis_of(letter) is some(axis) {
+      (lower, upper) = box.halves(axis)
+      waiting.extend([upper, lower])
+    } else {
+      visit(letter, box)
+    }
+  }
+}

@@ -80,13 +80,14 @@ fn solve(plan_file: Path?, options: Solve) -> u8 {
     memory: (options.memory << 20) - fixed_memory,
   }
 
-  outcome = search.solve(Scene.of(layout), limits)
+  scene = Scene.of(layout)
+  outcome = search.solve(scene, limits)
 
   if evidence_file is not none {
     io.save_or_print(evidence_file, add => evidence.write(outcome.answer, add))
   }
 
-  io.write_stdout(report.describe(outcome))
+  io.write_stdout(report.describe(outcome, layout, scene))
   exit_code(outcome.answer)
 }
 

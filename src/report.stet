@@ -1,8 +1,10 @@
 // Puts an outcome into words.
-import ./barrier
+import ./barrier { blocked_letter, goal_letter, start_letter }
+import ./plan { Floor, Plan }
 import ./route { turn_between }
+import ./scene { Scene }
 import ./search { Outcome }
-import ./space { Pose }
+import ./space { Pose, Span, units_per_mm }
 
 // These hold the search's units exactly, so a printed route is the very one that was checked.
 pub type Millimetres = Decimal(2)
@@ -17,13 +19,10 @@ pub fn headline(outcome: Outcome) -> Str {
   }
 }
 
-pub fn describe(outcome: Outcome) -> Text {
+pub fn describe(outcome: Outcome, layout: Plan, scene: Scene) -> Text {
   details = match outcome.answer {
     :fits(poses) => route_table(poses)
-    :no_route(letters) => {
-      blocked = letters.count(letter => letter == barrier.blocked_letter).with_commas()
-      "A barrier of {blocked} blocked boxes cuts the start off from the goal.\n"
-    }
+    :no_route(letters) => barrier_summary(letters, layout, scene)
     :too_tight(pose) => "It's tight near {roughly(pose)}.\n"
     :out_of_memory => ""
   }
@@ -31,6 +30,38 @@ pub fn describe(outcome: Outcome) -> Text {
   generations = outcome.generations.with_noun("generation")
   "{headline(outcome)}\n{details}Searched {outcome.boxes.with_commas()} boxes in {generations}.\n"
 }
+
+// Says what the proof shows about where the sofa is stopped.
+fn barrier_summary(letters: [u8], layout: Plan, scene: Scene) -> Text {
+  var blocked = 0, may_start = false, may_finish = false, out_of_reach = copy layout.floors
+  barrier.each_leaf(letters, scene, (letter, box) => {
+    if letter == blocked_letter { blocked += 1 }
+    if letter == goal_letter and box.is_over(scene.goal) { may_finish = true }
+    if letter == start_letter {
+      if box.is_over(scene.start) { may_start = true }
+      out_of_reach.retain(floor => not floor.area.overlaps(box.area()))
+    }
+  })
+
+  reason: Text = if not may_start {
+    "It can't stand on the start mark at any angle.\n"
+  } else if not may_finish {
+    "It can't stand on the goal mark at any angle.\n"
+  } else if out_of_reach.first() is some(floor) {
+    "Its middle can't get onto {floor_in_words(floor)}.\n"
+  } else {
+    ""
+  }
+
+  "A barrier of {blocked.with_commas()} blocked boxes cuts the start off from the goal.\n{reason}"
+}
+
+fn floor_in_words(floor: Floor) -> Text {
+  kind = if floor.climbs is none { "floor" } else { "flight" }
+  "the {kind} at {range_in_mm(floor.area.x)} {range_in_mm(floor.area.y)}"
+}
+
+fn range_in_mm(range: Span) -> Text { "{range.low / units_per_mm}..{range.high / units_per_mm}" }
 
 pub fn roughly(pose: Pose) -> Text {
   x = Millimetres.units(pose.at.x).to_int(:half_even)
@@ -66,7 +97,7 @@ const compass = [
 // This is rounded for the reader. The columns beside it are exact.
 fn move_in_words(from: Pose, to: Pose) -> Text {
   (east, north) = (F64(to.at.x - from.at.x), F64(to.at.y - from.at.y))
-  distance = (east * east + north * north).sqrt() / F64(space.units_per_mm)
+  distance = (east * east + north * north).sqrt() / F64(units_per_mm)
   eighths = (north.atan2(east).to_degrees() / 45.0).round().to_int() else panic("it's from -4 to 4")
   turn = turn_between(from, to)
 

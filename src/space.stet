@@ -56,6 +56,8 @@ pub fn boxes_over(area: Rect) -> List<PoseBox> {
   })
 }
 
+pub fn PoseBox.area(self) -> Rect { Rect { x: @x, y: @y } }
+
 pub fn PoseBox.along(self, axis: Axis) -> Span {
   match axis {
     :x => @x
@@ -94,7 +96,7 @@ fn PoseBox.replacing(self, axis: Axis, part: Span) -> PoseBox {
 }
 
 // Whether the box has a pose at this point, at any angle.
-pub fn PoseBox.is_over(self, point: Point) -> Bool { @x.has(point.x) and @y.has(point.y) }
+pub fn PoseBox.is_over(self, point: Point) -> Bool { @area().has(point) }
 
 pub fn PoseBox.centre(self) -> Pose {
   Pose { at: Point { x: @x.middle(), y: @y.middle() }, angle: @angle.middle() % full_turn }
