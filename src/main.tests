@@ -13,7 +13,7 @@ fn with_tool(scene: fn()) {
       ("wide", "sofa 1500 1001\n{hall}"),
       ("exact", "sofa 1500 1000\n{hall}"),
       ("tight", "sofa 1229 800\n{corner_stairs}"),
-      ("needle", "sofa 2827 1\n{corner_stairs}"),
+      ("needle", "sofa 2825 1\n{corner_stairs}"),
     ],
     scene,
   )

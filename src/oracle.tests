@@ -1,11 +1,19 @@
 // A plain model of the geometry for the tests. It works on one pose at a time, in floats, by
 // clipping one polygon to another, and shares no arithmetic with the program.
+import ./plan { Floor }
 import ./space { Pose, Rect }
 
 // A pose in units of length and thousandths of a degree, which needn't be whole.
 pub data RealPose { x: F64, y: F64, angle: F64 }
 
 type Corner = (F64, F64)
+
+pub fn is_off_floor(floors: [Floor], pose: RealPose) -> Bool {
+  not floors.any(floor => {
+    area = floor.area
+    F64(area.x.low) <= pose.x <= F64(area.x.high) and F64(area.y.low) <= pose.y <= F64(area.y.high)
+  })
+}
 
 // Whether the sofa meets a wall, once it has grown by this many units on every side.
 pub fn hits_wall(sofa: [Rect], walls: [Rect], pose: RealPose, growth: F64) -> Bool {

@@ -34,7 +34,8 @@ fn reason_for(lines: Str) -> Text {
 }
 
 test "a barrier says where the sofa is stopped" {
-  expect reason_for("sofa 9000 9000") == "It can't stand on the start mark at any angle."
+  expect reason_for("sofa 500 500\nobstacle 0..1000 -6000..-5000")
+    == "It can't stand on the start mark at any angle."
   expect reason_for("sofa 500 500\nobstacle 5000..8000 -1000..2000")
     == "It can't stand on the goal mark at any angle."
   expect reason_for("sofa 1500 1200") == "Its middle can't get onto the floor at 0..1000 0..1000."

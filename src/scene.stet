@@ -12,8 +12,9 @@ pub type Scene {
   // The sofa's parts after 0 to 3 quarter turns. What's left of an angle is then acute, so its sine
   // and cosine are never negative.
   turned_sofas: List<List<Rect>>,
+  floors: List<Rect>,
   pub readonly walls: List<Rect>,
-  pub readonly extent: Rect,
+  extent: Rect,
   pub readonly start: Point,
   pub readonly goal: Point,
 }
@@ -26,6 +27,7 @@ pub fn Scene.of(plan: Plan) -> Scene {
 
   Scene {
     turned_sofas,
+    floors: plan.floors.map(floor => floor.area),
     walls: walls_of(plan),
     extent: plan.extent(),
     start: plan.start,
@@ -39,7 +41,7 @@ pub fn Scene.first_boxes(self) -> List<PoseBox> { boxes_over(@extent) }
 
 pub type Verdict =
   | clear            // In every pose, the sofa is more than `clear_margin` from every wall.
-  | blocked          // In every pose, a wall cuts into the sofa.
+  | blocked          // In every pose, a wall cuts into the sofa, or its middle is off the floor.
   | uncertain(Axis)  // Halving the box along this axis would help most.
   | too_fine         // It's uncertain, and already as fine as the resolution asks.
 
@@ -49,6 +51,8 @@ const clear_margin = 1
 
 // `resolution` is in units of length. A box is too fine once each gap in doubt is known that well.
 pub fn Scene.judge(self, box: PoseBox, resolution: Int) -> Verdict {
+  if not @floors.any(floor => floor.touches(box.area())) { return :blocked }
+
   (quarter, arc) = quarter_and_arc(box)
   var is_clear = true, worst_doubt = Doubt { x: 0, y: 0, angle: 0 }
   for part in @turned_sofas[quarter] {

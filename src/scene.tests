@@ -1,6 +1,6 @@
 import random
 import ./helpers { corner_stairs, mm_rect, plan_from }
-import ./oracle { RealPose, hits_wall }
+import ./oracle { RealPose, hits_wall, is_off_floor }
 import ./space { Span, span }
 
 fn box_at(area: Rect, first_angle: Int, last_angle: Int) -> PoseBox {
@@ -20,6 +20,11 @@ test "the axis to halve is the one that leaves most in doubt" {
   expect scene.judge(box_at(mm_rect(480, 520, -1520, -1480), 90_000, 120_000), 100)
     == :uncertain(:angle)
   expect scene.judge(box_at(mm_rect(300, 700, -1900, -1100), 90_000, 90_100), 100) == :uncertain(:x)
+}
+
+test "outside the building is blocked, however much room there is" {
+  scene = Scene.of(plan_from("sofa 200 200\n{corner_stairs}"))
+  expect scene.judge(box_at(mm_rect(5000, 8000, -7000, -4000), 0, 90_000), 100) == :blocked
 }
 
 test "a sofa that just touches a wall is neither clear nor blocked" {
@@ -69,8 +74,14 @@ test "every pose of a clear box is legal, and none of a blocked one is" (
       angle: point_in(box.angle, edit rng),
     }
 
-    if verdict is :clear { expect not hits_wall(plan.sofa, scene.walls, pose, 0.7) }
-    if verdict is :blocked { expect hits_wall(plan.sofa, scene.walls, pose, 0.0) }
+    is_outside = is_off_floor(plan.floors, pose)
+    if verdict is :clear {
+      expect not is_outside and not hits_wall(plan.sofa, scene.walls, pose, 0.7)
+    }
+
+    if verdict is :blocked {
+      expect is_outside or hits_wall(plan.sofa, scene.walls, pose, 0.0)
+    }
   }
 }
 
@@ -85,6 +96,9 @@ test "a single pose is decided unless it's within a few units of touching" (
   area = Rect { x: span(centre.at.x, centre.at.x), y: span(centre.at.y, centre.at.y) }
   verdict = scene.judge(box_at(area, centre.angle, centre.angle), 0)
   pose = RealPose { x: F64(centre.at.x), y: F64(centre.at.y), angle: F64(centre.angle) }
-  if not hits_wall(plan.sofa, scene.walls, pose, 2.0) { expect verdict == :clear }
-  if hits_wall(plan.sofa, scene.walls, pose, -1.0) { expect verdict == :blocked }
+  if is_off_floor(plan.floors, pose) or hits_wall(plan.sofa, scene.walls, pose, -1.0) {
+    expect verdict == :blocked
+  } else if not hits_wall(plan.sofa, scene.walls, pose, 2.0) {
+    expect verdict == :clear
+  }
 }

@@ -23,6 +23,8 @@ pub fn Span.hull(self, other: Span) -> Span { span(min(@low, other.low), max(@hi
 // Whether the two have more than a point in common, given that neither is a point.
 pub fn Span.overlaps(self, other: Span) -> Bool { @low < other.high and other.low < @high }
 
+pub fn Span.touches(self, other: Span) -> Bool { @low <= other.high and other.low <= @high }
+
 pub data Point { x: Coordinate, y: Coordinate }
 
 // A rectangle whose sides are parallel to the axes. It may have no thickness, as a wall doesn't.
@@ -30,6 +32,7 @@ pub data Rect { x: Span, y: Span }
 
 pub fn Rect.has(self, point: Point) -> Bool { @x.has(point.x) and @y.has(point.y) }
 pub fn Rect.overlaps(self, other: Rect) -> Bool { @x.overlaps(other.x) and @y.overlaps(other.y) }
+pub fn Rect.touches(self, other: Rect) -> Bool { @x.touches(other.x) and @y.touches(other.y) }
 pub fn Rect.hull(self, other: Rect) -> Rect { Rect { x: @x.hull(other.x), y: @y.hull(other.y) } }
 
 // Turns it a quarter turn anticlockwise about the origin.
