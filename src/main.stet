@@ -5,6 +5,7 @@ import io
 import system
 import ./chart { Limits }
 import ./evidence
+import ./picture
 import ./plan { Plan }
 import ./report { Millimetres }
 import ./scene { Scene }
@@ -17,6 +18,7 @@ type Command =
 
 data Solve {
   evidence: cli.File?,           // save the route or the proof here
+  picture: cli.File?,            // draw the answer here, as SVG
   resolution: Resolution = 0.1,  // stop splitting once a gap is known this well
   memory: Mebibytes = 1024,      // stop before using more than this
   threads: Threads?,             // use at most this many (default: one for each core)
@@ -30,6 +32,7 @@ Command is cli.Cli
 
 Solve is cli.Cli {
   evidence as "--evidence FILE",
+  picture as "--picture FILE",
   resolution as "--resolution MM",
   memory as "--memory MIB",
   threads as "--threads N"
@@ -72,7 +75,9 @@ fn run(command: Command) -> u8 {
 fn solve(plan_file: Path?, options: Solve) -> u8 {
   layout = read_plan(plan_file)
   evidence_file = options.evidence?.path()
+  picture_file = options.picture?.path()
   ensure_different(plan_file, evidence_file)
+  ensure_different(plan_file, picture_file)
 
   if options.threads is some(count) { cores.at_most(count) }
   limits = Limits {
@@ -85,6 +90,11 @@ fn solve(plan_file: Path?, options: Solve) -> u8 {
 
   if evidence_file is not none {
     io.save_or_print(evidence_file, add => evidence.write(outcome.answer, add))
+  }
+
+  if picture_file is not none {
+    ensure_different(evidence_file, picture_file)  // This can only tell once the first exists.
+    io.save_or_print(picture_file, add => add(picture.draw(outcome, layout, scene).text()))
   }
 
   io.write_stdout(report.describe(outcome, layout, scene))

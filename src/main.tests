@@ -92,9 +92,27 @@ test "an undecided run doesn't leave earlier evidence in place" with scenarios {
   })
 }
 
-test "an output never overwrites the plan" with scenarios {
+test "an output never overwrites the plan or the other output" with scenarios {
   with_tool(() => {
     expect run_command("solve easy --evidence ./easy") == trouble("an output would overwrite easy")
+    expect run_command("solve easy --picture easy") == trouble("an output would overwrite easy")
+    expect run_command("solve easy --evidence a --picture a")
+      == trouble("an output would overwrite a")
     expect read_file("easy") == "sofa 1500 800\n{hall}"
+  })
+}
+
+test "each kind of answer can be drawn" with scenarios {
+  with_tool(() => {
+    (arguments, mark) = each(
+      ("easy", "<polyline"),
+      ("tight", "#f3b6b0"),
+      ("exact", "#d80"),
+      ("needle --memory 16", "memory cap"),
+    )
+
+    expect run_command("solve {arguments} --picture out.svg").stderr == ""
+    svg = read_file("out.svg") else panic("there's no picture")
+    expect svg.starts_with("<svg ") and svg.contains(mark) and svg.ends_with("</svg>\n")
   })
 }

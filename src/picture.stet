@@ -1,0 +1,145 @@
+// Draws a plan and its answer as SVG. A picture is no part of a proof, so it's free to use floats.
+import markup
+import ./barrier { start_letter }
+import ./plan { Floor, Plan }
+import ./report { headline }
+import ./scene { Scene }
+import ./search { Outcome }
+import ./space { Point, Pose, Rect, Span, span, units_per_mm }
+
+const plan_pixels = 800.0
+const margin = 20.0
+const caption_pixels = 50.0
+const tread = 250 * units_per_mm
+
+pub fn draw(outcome: Outcome, layout: Plan, scene: Scene) -> Html {
+  view = View.of(layout.extent())
+  floors = layout.floors.map(floor => view.floor(floor))
+  walls = scene.walls.map(wall => view.rect(wall, "#333", "#333", 3))
+  marks = [view.mark(layout.start, "start"), view.mark(layout.goal, "goal")]
+  (answer, key): (List<Html>, Str) = match outcome.answer {
+    :fits(poses) => (view.route(poses, layout.sofa), "The line follows its middle.")
+    :no_route(letters) =>
+      (view.barrier(letters, layout, scene), "Its middle can't get onto the red, at any angle.")
+    :too_tight(pose) => (view.sofa(layout.sofa, pose, "#d80"), "This is where it's tight.")
+    :out_of_memory => ([], "")
+  }
+
+  width = plan_pixels + 2.0 * margin
+  bottom = view.y(F64(view.extent.y.low)) + margin
+  """
+    <svg xmlns="http://www.w3.org/2000/svg" width="{width}" height="{pixels(bottom + caption_pixels)}" font-family="sans-serif">
+    <rect width="100%" height="100%" fill="#fff"/>
+    {floors}{answer}{walls}{marks}<text x="{margin}" y="{pixels(bottom + 12.0)}" font-size="18">{headline(outcome)}</text>
+    <text x="{margin}" y="{pixels(bottom + 34.0)}" font-size="13">{key}</text>
+    </svg>
+
+    """
+}
+
+// Maps the plan onto the page, with north at the top.
+type View { extent: Rect, scale: F64 }
+
+fn View.of(extent: Rect) -> View {
+  View { extent, scale: plan_pixels / F64(max(extent.x.width(), extent.y.width())) }
+}
+
+fn View.x(self, x: F64) -> F64 { margin + (x - F64(@extent.x.low)) * @scale }
+fn View.y(self, y: F64) -> F64 { margin + (F64(@extent.y.high) - y) * @scale }
+fn pixels(n: F64) -> Text { n.to_fixed(1) }
+
+fn View.points(self, points: [(F64, F64)]) -> Text {
+  points.map(((x, y)) => "{pixels(@x(x))},{pixels(@y(y))}").join(" ")
+}
+
+fn corners(area: Rect) -> List<(F64, F64)> {
+  (x, y) = (area.x, area.y)
+  [(x.low, y.low), (x.high, y.low), (x.high, y.high), (x.low, y.high)].map(
+    ((a, b)) => (F64(a), F64(b))
+  )
+}
+
+fn View.rect(self, area: Rect, fill: Str, stroke: Str, width: Int) -> Html {
+  "<polygon points='{@points(corners(area))}' fill='{fill}' stroke='{stroke}' stroke-width='{width}'/>\n"
+}
+
+fn View.floor(self, floor: Floor) -> Html {
+  area = floor.area
+  var shapes: List<Html> = [@rect(area, "#f4efe4", "#ccc", 1)]
+  match floor.climbs {
+    some(:north | :south) => for y in area.y.low..area.y.high by tread {
+      shapes.push(@rect(Rect { x: area.x, y: span(y, y) }, "none", "#bbb", 1))
+    }
+    some(:east | :west) => for x in area.x.low..area.x.high by tread {
+      shapes.push(@rect(Rect { x: span(x, x), y: area.y }, "none", "#bbb", 1))
+    }
+    none => {}
+  }
+
+  "{shapes}"
+}
+
+fn View.mark(self, at: Point, label: Str) -> Html {
+  (x, y) = (@x(F64(at.x)), @y(F64(at.y)))
+  "<circle cx='{pixels(x)}' cy='{pixels(y)}' r='4'/><text x='{pixels(x + 7.0)}' y='{pixels(y + 5.0)}'>{label}</text>\n"
+}
+
+fn View.sofa(self, parts: [Rect], pose: Pose, colour: Str) -> List<Html> {
+  radians = (F64(pose.angle) / 1000.0).to_radians()
+  (cos, sin) = (radians.cos(), radians.sin())
+  parts.map(part => {
+    placed = corners(part).map(((x, y)) => {
+      (F64(pose.at.x) + cos * x - sin * y, F64(pose.at.y) + sin * x + cos * y)
+    })
+
+    shape: Html = "<polygon points='{@points(placed)}' fill='{colour}' fill-opacity='0.15' stroke='{colour}'/>\n"
+    shape
+  })
+}
+
+fn View.route(self, poses: [Pose], parts: [Rect]) -> List<Html> {
+  var shapes = poses.flat_map(pose => @sofa(parts, pose, "#26b"))
+  line = @points(poses.map(pose => (F64(pose.at.x), F64(pose.at.y))))
+  shapes.push("<polyline points='{line}' fill='none' stroke='#c22' stroke-width='2'/>\n")
+  shapes
+}
+
+// The proof is seen from above on a grid, so that its picture stays small however many boxes it
+// has.
+const grid_size = 200
+
+fn View.barrier(self, letters: [u8], layout: Plan, scene: Scene) -> List<Html> {
+  step = max(@extent.x.width(), @extent.y.width()).ceil_div(grid_size)
+  var may_reach = List.filled(grid_size, List.filled(grid_size, false))
+  barrier.each_leaf(letters, scene, (letter, box) => {
+    if letter != start_letter { return }
+    (across, up) = (squares(box.x, @extent.x, step), squares(box.y, @extent.y, step))
+    for edit row in may_reach[up.low..=up.high] { row[across.low..=across.high].fill(true) }
+  })
+
+  layout.floors.flat_map(floor => @shade(floor.area, may_reach, step))
+}
+
+// The squares of the grid that a span overlaps, along one axis.
+fn squares(range: Span, extent: Span, step: Int) -> Span {
+  span((Int(range.low) - extent.low) / step, (Int(range.high) - extent.low - 1) / step)
+}
+
+// Shades what's out of reach on one floor, with a rectangle for each run of squares in a row.
+fn View.shade(self, area: Rect, may_reach: [List<Bool>], step: Int) -> List<Html> {
+  var shapes = List<Html>()
+  (across, up) = (squares(area.x, @extent.x, step), squares(area.y, @extent.y, step))
+  for row in up.low..=up.high {
+    south = @extent.y.low + row * step
+    y = span(max(south, area.y.low), min(south + step, area.y.high))
+    var west = @extent.x.low + across.low * step
+    for run in may_reach[row][across.low..=across.high].chunks_by(square => square) {
+      east = west + run.size * step
+      x = span(max(west, area.x.low), min(east, area.x.high))
+      if not run[0] { shapes.push(@rect(Rect { x, y }, "#f3b6b0", "#f3b6b0", 1)) }
+      west = east
+    }
+  }
+
+  shapes
+}
