@@ -6,6 +6,7 @@ import ./report { headline }
 import ./scene { Scene }
 import ./search { Outcome }
 import ./space { Point, Pose, Rect, Span, span, units_per_mm }
+import ./walls { walls_of }
 
 const plan_pixels = 800.0
 const margin = 20.0
@@ -15,7 +16,7 @@ const tread = 250 * units_per_mm
 pub fn draw(outcome: Outcome, layout: Plan, scene: Scene) -> Html {
   view = View.of(layout.extent())
   floors = layout.floors.map(floor => view.floor(floor))
-  walls = scene.walls.map(wall => view.rect(wall, "#333", "#333", 3))
+  walls = walls_of(layout).map(wall => view.rect(wall, "#333", "#333", 3))
   marks = [view.mark(layout.start, "start"), view.mark(layout.goal, "goal")]
   (answer, key): (List<Html>, Str) = match outcome.answer {
     :fits(poses) => (view.route(poses, layout.sofa), "The line follows its middle.")

@@ -1,6 +1,7 @@
 import ./helpers { corner_stairs, mm_point, plan_from }
 import ./oracle { hits_wall_on }
 import ./space { Angle }
+import ./walls { walls_of }
 
 fn pose(x: Int, y: Int, degrees: Int) -> Pose { Pose { at: mm_point(x, y), angle: degrees * 1000 } }
 
@@ -57,7 +58,7 @@ test "a move that passes the check never meets a wall" (
   scene = Scene.of(plan)
   route = [Pose { at: plan.start, angle: first }, Pose { at: mm_point(x, y - 4800), angle: second }]
   if Move.between(route[0], route[1]).is_clear(scene) {
-    expect not hits_wall_on(route, plan.sofa, scene.walls)
+    expect not hits_wall_on(route, plan.sofa, walls_of(plan))
   }
 }
 

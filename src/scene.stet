@@ -4,7 +4,8 @@
 // the sofa and a wall have eight gaps to look at. Each is a * cos + b * sin + c, which an Arc
 // bounds. The rest of the arithmetic is exact, in units of length times `one`.
 import ./plan { Plan }
-import ./space { Axis, Point, PoseBox, Rect, boxes_over }
+import ./rect_tree { RectTree }
+import ./space { Axis, Point, PoseBox, Rect, Span, boxes_over, span }
 import ./trig { Arc, one, quarter_turn }
 import ./walls { walls_of }
 
@@ -12,8 +13,8 @@ pub type Scene {
   // The sofa's parts after 0 to 3 quarter turns. What's left of an angle is then acute, so its sine
   // and cosine are never negative.
   turned_sofas: List<List<Rect>>,
-  floors: List<Rect>,
-  pub readonly walls: List<Rect>,
+  floors: RectTree,
+  walls: RectTree,
   extent: Rect,
   pub readonly start: Point,
   pub readonly goal: Point,
@@ -27,8 +28,8 @@ pub fn Scene.of(plan: Plan) -> Scene {
 
   Scene {
     turned_sofas,
-    floors: plan.floors.map(floor => floor.area),
-    walls: walls_of(plan),
+    floors: RectTree.of(plan.floors.map(floor => floor.area)),
+    walls: RectTree.of(walls_of(plan)),
     extent: plan.extent(),
     start: plan.start,
     goal: plan.goal,
@@ -51,26 +52,20 @@ const clear_margin = 1
 
 // `resolution` is in units of length. A box is too fine once each gap in doubt is known that well.
 pub fn Scene.judge(self, box: PoseBox, resolution: Int) -> Verdict {
-  if not @floors.any(floor => floor.touches(box.area())) { return :blocked }
+  if not @floors.any_touching(box.area(), _ => true) { return :blocked }
 
   (quarter, arc) = quarter_and_arc(box)
   var is_clear = true, worst_doubt = Doubt { x: 0, y: 0, angle: 0 }
   for part in @turned_sofas[quarter] {
-    for wall in @walls {
-      if is_apart(part, wall, box, arc, clear_margin) { continue }
+    is_blocked = @walls.any_touching(reach(part, box, arc, clear_margin), wall => {
+      if is_apart(part, wall, box, arc, clear_margin) { return false }
       is_clear = false
-
-      best_cases = gaps(part, Offsets.furthest(wall, box))
-      var widest = 0, widest_bound = Int.min_value()
-      for index, gap in best_cases {
-        bound = gap.most(arc)
-        if bound > widest_bound { (widest, widest_bound) = (index, bound) }
-      }
-
-      if widest_bound < 0 { return :blocked }
-      doubt = doubt_about(widest, best_cases[widest], box, arc)
+      doubt = doubt_unless_blocked(part, wall, box, arc) else return true
       if doubt.total() > worst_doubt.total() { worst_doubt = doubt }
-    }
+      false
+    })
+
+    if is_blocked { return :blocked }
   }
 
   if is_clear { return :clear }
@@ -80,7 +75,12 @@ pub fn Scene.judge(self, box: PoseBox, resolution: Int) -> Verdict {
 // True only if the sofa is more than `margin` units from every wall, in every pose of the box.
 pub fn Scene.is_clear(self, box: PoseBox, margin: Int) -> Bool {
   (quarter, arc) = quarter_and_arc(box)
-  @turned_sofas[quarter].all(part => @walls.all(wall => is_apart(part, wall, box, arc, margin)))
+  not @turned_sofas[quarter].any(part => {
+    @walls.any_touching(
+      reach(part, box, arc, margin),
+      wall => not is_apart(part, wall, box, arc, margin),
+    )
+  })
 }
 
 fn quarter_and_arc(box: PoseBox) -> (Int, Arc) {
@@ -89,8 +89,34 @@ fn quarter_and_arc(box: PoseBox) -> (Int, Arc) {
   (quarter, Arc.between(box.angle.low - turned, box.angle.high - turned))
 }
 
+// A rectangle that holds a part of the sofa, and a margin around it, in every pose of the box.
+fn reach(part: Rect, box: PoseBox, arc: Arc, margin: Int) -> Rect {
+  (x, y) = (part.x, part.y)
+  Rect {
+    x: widened(box.x, arc.least(x.low, -y.high), arc.most(x.high, -y.low), margin),
+    y: widened(box.y, arc.least(y.low, x.low), arc.most(y.high, x.high), margin),
+  }
+}
+
+fn widened(range: Span, least: Int, most: Int, margin: Int) -> Span {
+  span(range.low + least.floor_div(one) - margin, range.high + most.ceil_div(one) + margin)
+}
+
 inline fn is_apart(part: Rect, wall: Rect, box: PoseBox, arc: Arc, margin: Int) -> Bool {
   gaps(part, Offsets.nearest(wall, box)).any(gap => gap.least(arc) > margin * one)
+}
+
+// Returns none if no gap can open in any pose. Otherwise the doubt is about the gap that might be
+// widest. Going by the one that's surest to be wide can take a hundred times the boxes.
+inline fn doubt_unless_blocked(part: Rect, wall: Rect, box: PoseBox, arc: Arc) -> Doubt? {
+  best_cases = gaps(part, Offsets.furthest(wall, box))
+  var widest = 0, widest_bound = Int.min_value()
+  for index, gap in best_cases {
+    bound = gap.most(arc)
+    if bound > widest_bound { (widest, widest_bound) = (index, bound) }
+  }
+
+  if widest_bound < 0 { none } else { doubt_about(widest, best_cases[widest], box, arc) }
 }
 
 // Where a wall's sides are, measured from the sofa's middle. Every gap grows with `west` and

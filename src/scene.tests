@@ -1,7 +1,6 @@
 import random
 import ./helpers { corner_stairs, mm_rect, plan_from }
 import ./oracle { RealPose, hits_wall, is_off_floor }
-import ./space { Span, span }
 
 fn box_at(area: Rect, first_angle: Int, last_angle: Int) -> PoseBox {
   PoseBox { x: area.x, y: area.y, angle: span(first_angle, last_angle) }
@@ -76,11 +75,11 @@ test "every pose of a clear box is legal, and none of a blocked one is" (
 
     is_outside = is_off_floor(plan.floors, pose)
     if verdict is :clear {
-      expect not is_outside and not hits_wall(plan.sofa, scene.walls, pose, 0.7)
+      expect not is_outside and not hits_wall(plan.sofa, walls_of(plan), pose, 0.7)
     }
 
     if verdict is :blocked {
-      expect is_outside or hits_wall(plan.sofa, scene.walls, pose, 0.0)
+      expect is_outside or hits_wall(plan.sofa, walls_of(plan), pose, 0.0)
     }
   }
 }
@@ -96,9 +95,9 @@ test "a single pose is decided unless it's within a few units of touching" (
   area = Rect { x: span(centre.at.x, centre.at.x), y: span(centre.at.y, centre.at.y) }
   verdict = scene.judge(box_at(area, centre.angle, centre.angle), 0)
   pose = RealPose { x: F64(centre.at.x), y: F64(centre.at.y), angle: F64(centre.angle) }
-  if is_off_floor(plan.floors, pose) or hits_wall(plan.sofa, scene.walls, pose, -1.0) {
+  if is_off_floor(plan.floors, pose) or hits_wall(plan.sofa, walls_of(plan), pose, -1.0) {
     expect verdict == :blocked
-  } else if not hits_wall(plan.sofa, scene.walls, pose, 2.0) {
+  } else if not hits_wall(plan.sofa, walls_of(plan), pose, 2.0) {
     expect verdict == :clear
   }
 }

@@ -1,5 +1,6 @@
 import ./helpers { corner_stairs, plan_from }
 import ./oracle { hits_wall_on }
+import ./walls { walls_of }
 
 const usual = Limits { resolution: 100, memory: 1 << 30 }
 
@@ -11,7 +12,7 @@ fn answer_to(text: Str, limits: Limits = usual) -> Kind {
   scene = Scene.of(plan)
   match solve(scene, limits).answer {
     :fits(poses) => {
-      expect not hits_wall_on(poses, plan.sofa, scene.walls)
+      expect not hits_wall_on(poses, plan.sofa, walls_of(plan))
       :fits
     }
     :no_route(_) => :no_route
