@@ -1,0 +1,76 @@
+#!/usr/bin/env python3
+"""Tries what only the built program can show: real threads, a million boxes and real memory."""
+import os
+import pathlib
+import random
+import re
+import subprocess
+import time
+
+PROGRAM = os.environ["PROGRAM"]
+FITS, NO_ROUTE, UNDECIDED = 0, 1, 3
+
+
+def zigzag(sofa, pairs_of_flights):
+    lines = [f"sofa {sofa}", "room -2000..3000 -5000..0", "start 500 -2500"]
+    for at in range(0, 2000 * pairs_of_flights, 2000):
+        first, second, third = (f"{at + n}..{at + n + 1000}" for n in (0, 1000, 2000))
+        lines += [
+            f"flight {first} {first} north",
+            f"landing {first} {second}",
+            f"flight {second} {second} east",
+            f"landing {third} {second}",
+        ]
+    end = 2000 * pairs_of_flights
+    lines += [f"room {end - 2000}..{end + 3000} {end}..{end + 5000}", f"goal {end + 500} {end + 2500}"]
+    return "\n".join(lines)
+
+
+def hall_of_posts():
+    rng = random.Random(2)
+    lines = ["sofa 2500 900", "room 0..46000 0..30000", "start 1500 5000", "goal 44500 5000"]
+    for _ in range(1500):
+        x, y = 3000 + int(rng.random() * 40000), int(rng.random() * 30000)
+        lines.append(f"obstacle {x}..{x + 50} {y}..{y + 50}")
+    return "\n".join(lines)
+
+
+def solve(threads, options):
+    """Returns the exit code, everything that was written, and the peak memory in MiB."""
+    command = [PROGRAM, "solve", "plan", "--evidence", "evidence", "--picture", "picture"]
+    # STET_CORES starts that many threads even on a smaller machine, which shakes up their order.
+    with open("out", "w") as out:
+        child = subprocess.Popen(
+            command + options + ["--threads", str(threads)],
+            stdout=out,
+            env={**os.environ, "STET_CORES": str(threads)},
+        )
+        _, status, usage = os.wait4(child.pid, 0)
+    written = [pathlib.Path(name).read_text() for name in ("out", "evidence", "picture")]
+    return os.waitstatus_to_exitcode(status), written, usage.ru_maxrss / 1024
+
+
+def expect_same_on_any_threads(plan, expected_code, least_boxes, memory):
+    pathlib.Path("plan").write_text(plan)
+    first = None
+    for threads in (1, 2, 3, 7):
+        began = time.monotonic()
+        code, written, peak = solve(threads, ["--memory", str(memory)])
+        seconds = time.monotonic() - began
+        boxes = int(re.search(r"Searched ([\d,]+)", written[0])[1].replace(",", ""))
+        print(f"{boxes} boxes on {threads} threads: {seconds:.1f} s, {peak:.0f} of {memory} MiB")
+
+        first = first or written
+        assert code == expected_code, written[0]
+        assert written == first, f"{threads} threads gave a different answer from one"
+        assert boxes >= least_boxes, "this plan no longer tries a large search"
+        assert peak <= memory, "it went over its memory cap"
+        assert seconds < 60, "it should take seconds, even on a busy machine"
+
+    if expected_code != UNDECIDED:
+        subprocess.run([PROGRAM, "check", "plan", "evidence"], check=True)
+
+
+expect_same_on_any_threads(zigzag("1227 800", 45), FITS, 1_000_000, memory=256)
+expect_same_on_any_threads(hall_of_posts(), NO_ROUTE, 500_000, memory=256)
+expect_same_on_any_threads(zigzag("1227 800", 45), UNDECIDED, 200_000, memory=64)
