@@ -15,7 +15,8 @@ pub type Answer =
 pub data Outcome { answer: Answer, boxes: Size, generations: Size }
 
 // Searches, and then checks what it found. A wrong answer would be a bug, and is never returned.
-pub fn solve(scene: Scene, limits: Limits) -> Outcome {
+// With no ports, it can't see the clock or how many threads there are.
+pub fn solve(scene: Scene, limits: Limits) -> Outcome uses nothing {
   claim if result.answer is :fits(poses) { route.flaw_in(poses, scene) is none }
   claim if result.answer is :no_route(letters) { barrier.flaw_in(letters, scene) is none }
 

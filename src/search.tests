@@ -99,3 +99,41 @@ test "any sofa at a corner gets the textbook's answer" (length: Length, depth: D
     expect found == :too_tight or found == if room_to_spare > 0.0 { :fits } else { :no_route }
   }
 }
+
+type Side = Int where 200 <= it <= 1800
+type Place = Int where 0 <= it <= 2000
+data Post { x: Place, y: Place, width: u8, depth: u8 }
+
+// A room with posts in it, seen as it is or in a mirror, and crossed one way or the other.
+fn room_of_posts(sofa: [Side; 4], posts: [Post], is_mirrored: Bool, is_reversed: Bool) -> Text {
+  [length, depth, chaise_width, chaise_depth] = sofa
+  chaise = "{if is_mirrored { "right" } else { "left" }} {min(chaise_width / 2, length)}"
+  var text = "sofa {length} {depth / 2}\nchaise {chaise} {(depth + chaise_depth) / 2}\n"
+  text.add("room 0..2000 -2500..4500\n")
+  text.add(
+    if is_reversed {
+      "goal 1000 -1400\nstart 1000 3400\n"
+    } else {
+      "start 1000 -1400\ngoal 1000 3400\n"
+    }
+  )
+  for post in posts {
+    west = if is_mirrored { 2000 - post.x - post.width } else { post.x }
+    text.add("obstacle {west}..{west + post.width} {post.y}..{post.y + post.depth}\n")
+  }
+
+  text
+}
+
+test "a route and a barrier are never both found, in a mirror or going back" (
+  sofa: [Side; 4],
+  posts: [Post; 3],
+) {
+  set_time_limit(120s)
+  coarse = Limits { ..usual, resolution: 4000 }
+  answers = [(false, false), (true, true)].map(((is_mirrored, is_reversed)) => {
+    answer_to(room_of_posts(sofa, posts, is_mirrored, is_reversed), coarse)
+  })
+
+  expect not (answers.has(:fits) and answers.has(:no_route))
+}

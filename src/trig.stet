@@ -81,3 +81,74 @@ pub fn Arc.least(self, a: Int, b: Int) -> Int {
 
 // An upper bound on a * cos + b * sin over the arc.
 pub fn Arc.most(self, a: Int, b: Int) -> Int { -@least(-a, -b) }
+
+// Takes any point that's `part` / `whole` of the way along the chord, and moves it as far as the
+// bulge and the table's error allow. `cos` and `sin` are its coordinates times `whole`.
+pub proof fn bounds_hold_around_the_chord(
+  arc: Arc,
+  a: Int,
+  b: Int,
+  part: Int,
+  whole: Int,
+  cos: Int,
+  sin: Int,
+) {
+  require 0 <= part <= whole
+  require is_near_chord(cos, arc.first.cos, arc.last.cos, arc.bulge, part, whole)
+  require is_near_chord(sin, arc.first.sin, arc.last.sin, arc.bulge, part, whole)
+
+  claim arc.least(a, b) * whole <= a * cos + b * sin <= arc.most(a, b) * whole
+
+  least_holds(arc, a, b, part, whole, cos, sin)
+  least_holds(arc, -a, -b, part, whole, cos, sin)
+}
+
+proof fn least_holds(arc: Arc, a: Int, b: Int, part: Int, whole: Int, cos: Int, sin: Int) {
+  require 0 <= part <= whole
+  require is_near_chord(cos, arc.first.cos, arc.last.cos, arc.bulge, part, whole)
+  require is_near_chord(sin, arc.first.sin, arc.last.sin, arc.bulge, part, whole)
+
+  claim exact_least(arc, a, b) * whole <= a * cos + b * sin
+
+  at_first = a * arc.first.cos + b * arc.first.sin
+  at_last = a * arc.last.cos + b * arc.last.sin
+  mul_monotonic(min(at_first, at_last), at_first, whole - part)
+  mul_monotonic(min(at_first, at_last), at_last, part)
+  straying_costs_at_most(
+    a,
+    cos - (arc.first.cos * (whole - part) + arc.last.cos * part),
+    arc.bulge,
+    whole,
+  )
+  straying_costs_at_most(
+    b,
+    sin - (arc.first.sin * (whole - part) + arc.last.sin * part),
+    arc.bulge,
+    whole,
+  )
+}
+
+proof fn straying_costs_at_most(factor: Int, stray: Int, bulge: Int, whole: Int) {
+  require -table_error * whole <= stray <= (bulge + table_error) * whole
+
+  claim (bulge * min(factor, 0) - table_error * max(factor, -factor)) * whole <= factor * stray
+}
+
+// `Arc.least` with no limit on its numbers, which the lemmas need in order to negate theirs.
+spec fn exact_least(arc: Arc, a: Int, b: Int) -> Int {
+  min(a * arc.first.cos + b * arc.first.sin, a * arc.last.cos + b * arc.last.sin)
+    + arc.bulge * (min(a, 0) + min(b, 0))
+    - table_error * (max(a, -a) + max(b, -b))
+}
+
+spec fn is_near_chord(
+  value: Int,
+  first: Int,
+  last: Int,
+  bulge: Int,
+  part: Int,
+  whole: Int,
+) -> Bool {
+  on_chord = first * (whole - part) + last * part
+  -table_error * whole <= value - on_chord <= (bulge + table_error) * whole
+}
