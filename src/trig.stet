@@ -114,24 +114,6 @@ proof fn least_holds(arc: Arc, a: Int, b: Int, part: Int, whole: Int, cos: Int, 
   at_last = a * arc.last.cos + b * arc.last.sin
   mul_monotonic(min(at_first, at_last), at_first, whole - part)
   mul_monotonic(min(at_first, at_last), at_last, part)
-  straying_costs_at_most(
-    a,
-    cos - (arc.first.cos * (whole - part) + arc.last.cos * part),
-    arc.bulge,
-    whole,
-  )
-  straying_costs_at_most(
-    b,
-    sin - (arc.first.sin * (whole - part) + arc.last.sin * part),
-    arc.bulge,
-    whole,
-  )
-}
-
-proof fn straying_costs_at_most(factor: Int, stray: Int, bulge: Int, whole: Int) {
-  require -table_error * whole <= stray <= (bulge + table_error) * whole
-
-  claim (bulge * min(factor, 0) - table_error * max(factor, -factor)) * whole <= factor * stray
 }
 
 // `Arc.least` with no limit on its numbers, which the lemmas need in order to negate theirs.
