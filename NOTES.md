@@ -16,3 +16,15 @@
 4. I get the same route or proof, byte for byte, on any number of threads.
 5. The search stays within the memory that I allow it.
 6. If the resolution or the memory runs out, I'm told that it's undecided, and never given a guess.
+
+## Other rules
+- A route may pass within a hundredth of a millimetre of a wall, and needn't be the shortest or the
+  roomiest. To leave room for fingers, give a larger sofa.
+- A sofa that's thinner than the resolution may be undecided anywhere, since going sideways through
+  a wall is then a tight fit.
+- An exact fit in one place doesn't stop the search from finding a route or a barrier elsewhere.
+- The memory cap is at least 16 MiB. It goes by a cautious count of boxes, so a search usually gives
+  up at 60 to 75% of it. It doesn't cover the plan itself, or `check`.
+- An undecided run writes `undecided` to its evidence file, so that no earlier answer stays there.
+- An output that would overwrite the plan's file or the other output is refused.
+- `check` may reject a route that clears a wall by only a few hundredths of a millimetre.
