@@ -1,0 +1,46 @@
+#!/usr/bin/env python3
+"""Solves a stairwell of 80 flights for six sofas that only just fit or don't, and times each."""
+import hashlib
+import os
+import pathlib
+import subprocess
+import time
+
+PROGRAM = os.environ["PROGRAM"]
+FITS, NO_ROUTE, UNDECIDED = 0, 1, 3
+CHAISE = "\nchaise left 500 850"
+
+# The digests are of all that the first, untuned search wrote.
+CASES = [
+    ("1569 650", FITS, "824677dd34750b9e"),
+    ("1570 650", UNDECIDED, "9747a731dbe8ae2e"),
+    ("1571 650", NO_ROUTE, "1354b378e8b34c82"),
+    ("1389 550" + CHAISE, FITS, "241b681b0a990576"),
+    ("1390 550" + CHAISE, UNDECIDED, "9efdc247299aff04"),
+    ("1391 550" + CHAISE, NO_ROUTE, "921bfc0e1e32748b"),
+]
+
+
+def stairwell(sofa, flights=80):
+    lines = [f"sofa {sofa}", "room -3000..1000 -4000..0", "start -1000 -2000"]
+    for number in range(flights):
+        x = 1100 * number
+        heading, top, landing = ("south", 0, "-1100..0") if number % 2 else ("north", 2500, "2500..3600")
+        lines.append(f"flight {x}..{x + 1000} 0..2500 {heading}")
+        if number < flights - 1:
+            lines.append(f"landing {x}..{x + 2100} {landing}")
+            lines.append(f"obstacle {x + 990}..{x + 1110} {top - 60}..{top + 60}")
+    return "\n".join(lines + [f"room {x}..{x + 4000} -4000..0", f"goal {x + 2000} -2000"])
+
+
+for sofa, expected_code, expected_digest in CASES:
+    pathlib.Path("plan").write_text(stairwell(sofa))
+    began = time.monotonic()
+    run = subprocess.run([PROGRAM, "solve", "plan", "--evidence", "evidence"], stdout=subprocess.PIPE)
+    print(f"{' '.join(sofa.split())}: {time.monotonic() - began:.3f} s")
+
+    written = run.stdout + pathlib.Path("evidence").read_bytes()
+    assert run.returncode == expected_code, run.stdout
+    assert hashlib.sha256(written).hexdigest()[:16] == expected_digest, f"{sofa}: the answer changed"
+    if expected_code != UNDECIDED:
+        subprocess.run([PROGRAM, "check", "plan", "evidence"], check=True, stdout=subprocess.DEVNULL)
