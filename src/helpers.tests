@@ -1,4 +1,5 @@
 // Helpers that several modules' tests share.
+import random
 import ./plan { Plan }
 import ./space { Point, Rect, span, units_per_mm }
 
@@ -25,3 +26,28 @@ pub const corner_stairs = """
   start 500 -5500
   goal 6500 500
   """
+
+// A sofa with up to two chaises, in a few rooms with doors, a missing corner and posts. The marks
+// can be anywhere, even in a wall or on the same spot.
+pub fn random_plan(edit rng: random.Rng) -> Text {
+  (length, depth) = (400 + rng.below(1400), 200 + rng.below(600))
+  var text = "sofa {length} {depth}\n"
+  for side in ["left", "right"] {
+    if rng.below(3) > 0 { continue }
+    text.add("chaise {side} {100 + rng.below(300)} {depth + 1 + rng.below(500)}\n")
+  }
+
+  (east, north) = (1800 + rng.below(1000), 1800 + rng.below(1000))
+  text.add("room -2400..0 -2400..0\nroom -2400..0 0..{north}\nroom 0..{east} 0..{north}\n")
+  door = -2400 + rng.below(1000)
+  text.add("obstacle -2400..{door} 0..0\nobstacle {door + 400 + rng.below(1000)}..0 0..0\n")
+  for _ in 0..rng.below(4) {
+    (x, y) = (rng.below(3000) - 2000, rng.below(north))
+    text.add("obstacle {x}..{x + rng.below(200)} {y}..{y + rng.below(200)}\n")
+  }
+
+  places = ["-1200 -1200", "{east / 2} {north / 2}", "{-rng.below(2400)} {rng.below(north)}"]
+  text.add("start {places[[0, 0, 0, 1, 2][rng.below(5)]]}\n")
+  text.add("goal {places[[1, 1, 1, 0, 2][rng.below(5)]]}\n")
+  text
+}

@@ -1,5 +1,7 @@
-import ./helpers { corner_stairs, plan_from }
+import random
+import ./helpers { corner_stairs, plan_from, random_plan }
 import ./oracle { hits_wall_on }
+import ./plain
 import ./walls { walls_of }
 
 const usual = Limits { resolution: 100, memory: 1 << 30 }
@@ -136,4 +138,28 @@ test "a route and a barrier are never both found, in a mirror or going back" (
   })
 
   expect not (answers.has(:fits) and answers.has(:no_route))
+}
+
+fn expect_plain_outcome(text: Str, resolution: Int) {
+  scene = Scene.of(plan_from(text))
+  expect solve(scene, Limits { ..usual, resolution }) == plain.solve(scene, resolution)
+}
+
+test "each kind of answer at a corner is exactly the plain search's" {
+  sofa = each(
+    "1222 800",
+    "1235 800",
+    "1000 1000",
+    "9000 9000",
+    "1500 500\nchaise left 400 900",
+    "1900 500\nchaise right 600 990",
+  )
+
+  expect_plain_outcome("sofa {sofa}\n{corner_stairs}", 300)
+}
+
+test "any plan's outcome is exactly the plain search's" (seed: u32) {
+  set_time_limit(120s)
+  var rng = random.new(seed)
+  expect_plain_outcome(random_plan(edit rng), [2000, 6000, 30_000][rng.below(3)])
 }

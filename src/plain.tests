@@ -1,0 +1,203 @@
+// The search as it's plainest to write: a list of cells that's made afresh in each generation, on
+// one thread and with no memory cap. The program has to give exactly its outcomes.
+import ./barrier { blocked_letter, cut_letter, goal_letter, start_letter }
+import ./route
+import ./scene { Scene, Verdict }
+import ./search { Answer, Outcome }
+import ./space { Axis, Point, Pose, PoseBox }
+import ./survey { Aim }
+
+pub fn solve(scene: Scene, resolution: Int) -> Outcome {
+  var chart = Chart.first(scene, resolution), aim = Aim.route, generations = 0
+  loop {
+    survey = Survey.of(chart, scene, aim)
+    answer: Answer = match (aim, survey.cheapest) {
+      (:route, some(0)) => :fits(route.shortened(chart.route(scene), scene))
+      (:route, none) => {
+        aim = :barrier
+        continue
+      }
+      (:barrier, some(0)) => :too_tight(chart.tight_spot(survey))
+      (:barrier, none) => :no_route(chart.proof_letters(survey, scene, resolution))
+      (_, some(_)) => {
+        chart = chart.refined(index => survey.matters(index), scene, resolution)
+        generations += 1
+        continue
+      }
+    }
+
+    return Outcome { answer, boxes: chart.boxes_judged, generations }
+  }
+}
+
+pub data Cell { box: PoseBox, verdict: Verdict }
+
+// The cells are in the order of a proof's letters.
+pub data Chart { cells: List<Cell> = [], neighbors: List<List<Int>> = [], boxes_judged: Int = 0 }
+
+pub fn Chart.first(scene: Scene, resolution: Int) -> Chart {
+  var chart = Chart {}
+  for box in scene.first_boxes() { chart.add_pieces(box, 0, scene, resolution) }
+  everything = List.filled_by(chart.cells.size, index => index)
+  chart.neighbors = everything.map(index => chart.beside(index, everything))
+  chart
+}
+
+// Halves each chosen cell, and then the halves that are still uncertain, three times in all.
+pub fn Chart.refined(self, is_chosen: fn(Int) -> Bool, scene: Scene, resolution: Int) -> Chart {
+  var next = Chart { boxes_judged: @boxes_judged }, heirs = List<List<Int>>()
+  for index, cell in @cells {
+    first = next.cells.size
+    if cell.verdict is :uncertain(axis) and is_chosen(index) {
+      next.add_halves(cell.box, axis, 2, scene, resolution)
+    } else {
+      next.cells.push(cell)
+    }
+
+    heirs.push(List.filled_by(next.cells.size - first, offset => first + offset))
+  }
+
+  for index, own in heirs {
+    nearby = own + @neighbors[index].flat_map(neighbor => copy heirs[neighbor])
+    for heir in own { next.neighbors.push(next.beside(heir, nearby)) }
+  }
+
+  next
+}
+
+fn Chart.add_halves(edit self, box: PoseBox, axis: Axis, cuts: Int, scene: Scene, resolution: Int) {
+  (lower, upper) = box.halves(axis)
+  for half in [lower, upper] { @add_pieces(half, cuts, scene, resolution) }
+}
+
+fn Chart.add_pieces(edit self, box: PoseBox, cuts: Int, scene: Scene, resolution: Int) {
+  @boxes_judged += 1
+  match scene.judge(box, resolution) {
+    :uncertain(axis) if cuts > 0 => @add_halves(box, axis, cuts - 1, scene, resolution)
+    :blocked => {}
+    verdict => @cells.push(Cell { box, verdict })
+  }
+}
+
+fn Chart.beside(self, index: Int, others: [Int]) -> List<Int> {
+  others.filter(other => @cells[index].box.shares_face(@cells[other].box))
+}
+
+// What each cell costs to pass through, if it's open, and the cheapest chain to it from each mark.
+pub data Survey {
+  tolls: List<Int?>,
+  from_start: List<Int?>,
+  from_goal: List<Int?>,
+  cheapest: Int? = none,
+}
+
+table toll(verdict: Verdict, aim: Aim) -> Int? {
+  :clear        | _        => 0
+  :uncertain(_) | _        => 1
+  :too_fine     | :barrier => 0
+  _             | _        => none
+}
+
+pub fn Survey.of(chart: Chart, scene: Scene, aim: Aim) -> Survey {
+  tolls = chart.cells.map(cell => toll(cell.verdict, aim))
+  var survey = Survey {
+    tolls,
+    from_start: chart.costs_from(scene.start, tolls),
+    from_goal: chart.costs_from(scene.goal, tolls),
+  }
+
+  for index in 0..tolls.size {
+    if survey.cost_through(index) is some(cost) {
+      survey.cheapest = min(cost, survey.cheapest else cost)
+    }
+  }
+
+  survey
+}
+
+fn Survey.cost_through(self, index: Int) -> Int? {
+  (try @from_start[index]) + (try @from_goal[index]) - (try @tolls[index])
+}
+
+pub fn Survey.matters(self, index: Int) -> Bool {
+  @tolls[index] == 1 and @cheapest is not none and @cost_through(index) == @cheapest
+}
+
+fn Chart.costs_from(self, mark: Point, tolls: [Int?]) -> List<Int?> {
+  var costs = List<Int?>.filled(tolls.size, none), waiting = Deque<(Int, Int)>()
+  for index, cell in @cells {
+    if cell.box.is_over(mark) { waiting.push_back((index, 0)) }
+  }
+
+  // The cheapest ways into a cell are at the front.
+  while waiting.pop_front() is some((index, cost_before)) {
+    if costs[index] is not none { continue }
+    cell_toll = tolls[index] else continue
+    costs[index] = cost_before + cell_toll
+    for neighbor in @neighbors[index] {
+      way_in = (neighbor, cost_before + cell_toll)
+      if cell_toll == 0 { waiting.push_front(way_in) } else { waiting.push_back(way_in) }
+    }
+  }
+
+  costs
+}
+
+fn Chart.tight_spot(self, survey: Survey) -> Pose {
+  for index, cell in @cells {
+    if cell.verdict is :too_fine and survey.cost_through(index) == 0 { return cell.box.centre() }
+  }
+
+  panic("a free chain with no cell that's too fine would have been a route")
+}
+
+// Goes through the fewest clear cells, from the middle of one face to the middle of the next.
+fn Chart.route(self, scene: Scene) -> List<Pose> {
+  var toward_goal = List<Int?>.filled(@cells.size, none), waiting = Deque<Int>()
+  for index, cell in @cells {
+    if cell.verdict is :clear and cell.box.is_over(scene.goal) {
+      toward_goal[index] = index
+      waiting.push_back(index)
+    }
+  }
+
+  var at = waiting.pop_front() else panic("a clear chain ends at the goal")
+  while not @cells[at].box.is_over(scene.start) {
+    for neighbor in @neighbors[at] {
+      if toward_goal[neighbor] is none and @cells[neighbor].verdict is :clear {
+        toward_goal[neighbor] = at
+        waiting.push_back(neighbor)
+      }
+    }
+
+    at = waiting.pop_front() else panic("a clear chain begins at the start")
+  }
+
+  var poses: List<Pose> = [Pose { at: scene.start, angle: @cells[at].box.centre().angle }]
+  while toward_goal[at] is some(next) and next != at {
+    poses.push(@cells[at].box.doorway(@cells[next].box))
+    at = next
+  }
+
+  poses.push(Pose { at: scene.goal, angle: @cells[at].box.centre().angle })
+  poses
+}
+
+// The chart doesn't keep its cuts or its blocked boxes. Judging the boxes again finds them.
+fn Chart.proof_letters(self, survey: Survey, scene: Scene, resolution: Int) -> List<u8> {
+  var letters = List<u8>(), next_cell = 0, waiting = scene.first_boxes().reversed()
+  while waiting.pop() is some(box) {
+    if @cells.get(next_cell)?.box == box {
+      letters.push(if survey.from_start[next_cell] is none { goal_letter } else { start_letter })
+      next_cell += 1
+    } else if scene.judge(box, resolution) is :uncertain(axis) {
+      letters.push(cut_letter(axis))
+      (lower, upper) = box.halves(axis)
+      waiting.extend([upper, lower])
+    } else {
+      letters.push(blocked_letter)
+    }
+  }
+
+  letters
+}
