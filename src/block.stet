@@ -1,0 +1,190 @@
+// A block is a box that one generation has split, with the cells that came of it. A box is halved
+// up to three times over, so a block has eight slots, and a set of its cells is one byte.
+import ./scene { Scene, Verdict }
+import ./space { Axis, PoseBox }
+import ./trig { full_turn }
+
+pub const cuts_per_generation = 3
+pub const slot_count = 1 << cuts_per_generation
+
+pub type Slot = Int where 0 <= it < slot_count
+
+// A bit for each slot. A cell that took fewer than three cuts is in the first slot that it covers.
+pub type Slots = u8
+
+pub inline fn only(slot: Slot) -> Slots { u8(1) << slot }
+
+pub inline fn each_slot(slots: Slots, visit: fn(Slot)) {
+  var left = slots
+  while left != 0 {
+    visit(left.trailing_zeros())
+    left &= left - 1
+  }
+}
+
+// The tree of cuts is numbered as a heap is. Node 1 is the whole box, the halves of node n are 2n
+// and 2n + 1, and the slots are 8 to 15.
+pub type Node = Int where 1 <= it < 2 * slot_count
+
+// Two bits for each node: 0, or else one more than the position of the axis that it's halved along.
+// For a slot, that's the axis that a later generation would use.
+pub type Cuts = u32
+
+pub inline fn cut_at(node: Node, axis: Axis) -> Cuts { u32(Int(axis) + 1) << (2 * node) }
+
+pub data Block { box: PoseBox, cuts: Cuts }
+
+pub inline fn Block.axis_at(self, node: Node) -> Axis? {
+  Axis.all.get(Int((@cuts >> (2 * node)) & 3) - 1)
+}
+
+// A block, and what its cells were judged to be. Those that are in none of these are blocked.
+pub data Split { block: Block, clear: Slots = 0, too_fine: Slots = 0, uncertain: Slots = 0 }
+
+pub fn Split.of(box: PoseBox, axis: Axis, scene: Scene, resolution: Int) -> Split {
+  var split = Split { block: Block { box, cuts: 0 } }
+  split.add(1, box, :uncertain(axis), scene, resolution)
+  split
+}
+
+fn Split.add(edit self, node: Node, box: PoseBox, verdict: Verdict, scene: Scene, resolution: Int) {
+  if verdict is :uncertain(axis) and node < slot_count {
+    @block.cuts |= cut_at(node, axis)
+    (lower, upper) = box.halves(axis)
+    @add(2 * node, lower, scene.judge(lower, resolution), scene, resolution)
+    @add(2 * node + 1, upper, scene.judge(upper, resolution), scene, resolution)
+  } else {
+    @set(first_slot(node), verdict)
+  }
+}
+
+pub fn Split.set(edit self, slot: Slot, verdict: Verdict) {
+  match verdict {
+    :clear => @clear |= only(slot)
+    :too_fine => @too_fine |= only(slot)
+    :uncertain(axis) => {
+      @uncertain |= only(slot)
+      @block.cuts |= cut_at(slot_count + slot, axis)
+    }
+    :blocked => {}
+  }
+}
+
+pub inline fn first_slot(node: Node) -> Slot {
+  (node << (cuts_per_generation + 1 - u8(node).bit_width())) - slot_count
+}
+
+// How many boxes were judged to make the block: two for each cut.
+pub fn Block.boxes_judged(self) -> Size { 2 * ((@cuts | (@cuts >> 1)) & 0x5554).count_ones() }
+
+pub fn Block.cell(self, slot: Slot) -> PoseBox {
+  var box = @box
+  for below in reverse 0..cuts_per_generation {
+    axis = @axis_at((slot_count + slot) >> (below + 1)) else break
+    (lower, upper) = box.halves(axis)
+    box = if (slot >> below) & 1 == 0 { lower } else { upper }
+  }
+
+  box
+}
+
+// A number for each slot, which is one vector.
+pub type Lanes = [i32; slot_count]
+
+pub data Spans { low: Lanes, high: Lanes }
+
+// The box that each slot is in.
+pub data Boxes { x: Spans, y: Spans, angle: Spans }
+
+pub inline fn Boxes.all(box: PoseBox) -> Boxes {
+  Boxes {
+    x: Spans { low: [box.x.low; slot_count], high: [box.x.high; slot_count] },
+    y: Spans { low: [box.y.low; slot_count], high: [box.y.high; slot_count] },
+    angle: Spans { low: [box.angle.low; slot_count], high: [box.angle.high; slot_count] },
+  }
+}
+
+// Makes one round of cuts, after which `below` more are left.
+pub inline fn Boxes.halve(edit self, cuts: Cuts, below: Int) {
+  require 0 <= below < cuts_per_generation
+
+  var axes = [u32(0); slot_count]
+  for slot in 0..slot_count {
+    axes[slot] = (cuts >> (2 * ((slot_count + slot) >> (below + 1)))) & 3
+  }
+
+  @x.halve(axes, 1, below)
+  @y.halve(axes, 2, below)
+  @angle.halve(axes, 3, below)
+}
+
+inline fn Spans.halve(edit self, axes: [u32; slot_count], axis: u32, below: Int) {
+  require 0 <= below < cuts_per_generation
+
+  for slot in 0..slot_count {
+    middle = (@low[slot] + @high[slot]) >> 1
+    is_upper = (slot >> below) & 1 == 1
+    @low[slot] = if (axes[slot] == axis) & is_upper { middle } else { @low[slot] }
+    @high[slot] = if (axes[slot] == axis) & (not is_upper) { middle } else { @high[slot] }
+  }
+}
+
+pub inline fn Block.boxes(self) -> Boxes {
+  var boxes = Boxes.all(@box)
+  boxes.halve(@cuts, 2)
+  boxes.halve(@cuts, 1)
+  boxes.halve(@cuts, 0)
+  boxes
+}
+
+// Which cells of one block share a face with which of another. Byte n has the first block's cells
+// that are beside the other's slot n.
+pub type Contacts = u64
+
+// This is `PoseBox.shares_face` for all 64 pairs of slots.
+pub inline fn Boxes.contacts(self, other: Boxes) -> Contacts {
+  var found: Contacts = 0
+  for theirs in 0..slot_count {
+    var beside: u32 = 0
+    for slot in 0..slot_count {
+      in_x = min(@x.high[slot], other.x.high[theirs]) - max(@x.low[slot], other.x.low[theirs])
+      in_y = min(@y.high[slot], other.y.high[theirs]) - max(@y.low[slot], other.y.low[theirs])
+      (high, other_high) = (@angle.high[slot], other.angle.high[theirs])
+      (low, other_low) = (@angle.low[slot], other.angle.low[theirs])
+      wraps = max(high, other_high) - min(low, other_low) == full_turn
+      in_angle = if wraps { 0 } else { min(high, other_high) - max(low, other_low) }
+      (less, more) = (min(in_x, in_y), max(in_x, in_y))
+      shares_face = (min(less, in_angle) == 0) & (max(less, min(more, in_angle)) > 0)
+      beside |= if shares_face { u32(1) << slot } else { 0 }
+    }
+
+    found |= u64(beside) << (8 * theirs)
+  }
+
+  found
+}
+
+const each_byte: u64 = 0x0101_0101_0101_0101
+
+// The same contacts, as the other block sees them. This transposes a matrix of 8 by 8 bits.
+pub inline fn reversed(contacts: Contacts) -> Contacts {
+  swap_bits(
+    swap_bits(swap_bits(contacts, 0x00aa_00aa_00aa_00aa, 7), 0x0000_cccc_0000_cccc, 14),
+    0x0000_0000_f0f0_f0f0,
+    28,
+  )
+}
+
+inline fn swap_bits(bits: u64, lower: u64, distance: Int) -> u64 {
+  require 0 <= distance < 64
+
+  different = (bits ^ (bits >> distance)) & lower
+  bits ^ different ^ (different <<% distance)
+}
+
+const whole_bytes: List<u64> = List.filled_by(256, slots => reversed(each_byte * u64(slots)))
+
+// Every contact that there could be between these cells of two blocks.
+pub inline fn between(own: Slots, other: Slots) -> Contacts {
+  (each_byte * u64(own)) & whole_bytes[other]
+}
