@@ -1,0 +1,104 @@
+// Which blocks are beside which, and the cells that share a face there.
+import masks
+import ./block { Contacts, Slots, between }
+
+// Some cells of one block.
+pub data Cells { block: u32, slots: Slots }
+
+pub data Link { from: u32, to: u32, contacts: Contacts }
+
+pub const row_size = 8
+pub type Place = Int where 0 <= it < row_size
+
+// A block's links, laid out so that they can all be followed at once. Place 0 has the contacts
+// within the block, so `others[0]` is free to say which spare row has more, or 0 if none does. A
+// place with no contacts is unused, and any place may still list cells that have been split since.
+pub type Row { others: [u32; row_size], contacts: [u8; 8 * row_size] }
+
+pub const bytes_per_row = 12 * row_size
+
+pub inline fn Row.new(block: u32, within: Contacts) -> Row {
+  var row = Row { others: [block; row_size], contacts: [0; 8 * row_size] }
+  row.put(0, 0, within)
+  row
+}
+
+inline fn Row.put(edit self, place: Place, other: u32, contacts: Contacts) {
+  @others[place] = other
+  @contacts.store_le64(8 * place, contacts)
+}
+
+// Returns false if the row is full.
+pub inline fn Row.add(edit self, link: Link) -> Bool {
+  var unused: u32 = 0
+  for place in 1..row_size { unused |= u32(@contacts.load_le64(8 * place) == 0) << place }
+  if unused == 0 { return false }
+
+  @put(unused.trailing_zeros(), link.to, link.contacts)
+  true
+}
+
+// Makes room if it has to, by forgetting the cells that aren't in `live` any more.
+inline fn Row.squeeze_in(edit self, link: Link, live: [Slots]) -> Bool {
+  if @add(link) { return true }
+  for place in 1..row_size {
+    wanted = between(live[link.from], live[@others[place]])
+    @contacts.store_le64(8 * place, @contacts.load_le64(8 * place) & wanted)
+  }
+
+  @add(link)
+}
+
+// Byte n has the cells of the block in place n that are beside any of these.
+inline fn Row.beside(self, slots: Slots) -> u64 {
+  masks.bitmask_x64(index => @contacts[index] & slots != 0)
+}
+
+// Spare row 0 is never used.
+pub type Links { rows: List<Row> = [], spares: List<Row> = [Row(0, 0)] }
+
+pub fn Links.new() -> Links { Links {} }
+
+pub fn Links.row_count(self) -> Size { @rows.size + @spares.size }
+
+pub fn Links.add_blocks(edit self, rows: [Row]) { @rows.extend(rows) }
+
+// `live` has the cells of each block that haven't been split.
+pub simd fn Links.add(edit self, links: [Link], live: [Slots]) {
+  for index, link in links {
+    if links.get(index + 8) is some(later) { @rows.prefetch(later.from) }
+    edit row = @rows[link.from]
+    if row.squeeze_in(link, live) { continue }
+
+    // Only the newest spare row is tried, since one large cell can have any number of neighbors.
+    newest = row.others[0]
+    if newest != 0 and @spares[newest].squeeze_in(link, live) { continue }
+
+    var spare = Row(link.from, 0)
+    spare.others[0] = newest
+    spare.put(1, link.to, link.contacts)
+    row.others[0] = u32(@spares.size)
+    @spares.push(spare)
+  }
+}
+
+pub inline fn Links.prefetch(self, block: u32) { @rows.prefetch(block) }
+
+// Visits the cells that share a face with any of these, a block at a time. Some may have been
+// split. It also makes visits with no cells, which is quicker than a branch for a caller that has
+// none.
+pub inline fn Links.each_beside(self, cells: Cells, visit: fn(Cells)) {
+  var spare = @rows[cells.block].visit_places(cells, visit)
+  while spare != 0 { spare = @spares[spare].visit_places(cells, visit) }
+}
+
+// Returns the spare row that comes next.
+inline fn Row.visit_places(self, cells: Cells, visit: fn(Cells)) -> u32 {
+  beside = @beside(cells.slots)
+  for place in 0..row_size {
+    block = if place == 0 { cells.block } else { @others[place] }
+    visit(Cells { block, slots: u8.wrap(beside >> (8 * place)) })
+  }
+
+  @others[0]
+}
