@@ -1,222 +1,223 @@
-// The boxes that aren't blocked, and which of them share a face. Each generation makes a new chart.
+// The boxes that aren't blocked, and which of them share a face. A generation adds a block for each
+// cell that it splits, and leaves the rest of the chart where it is.
 //
-// Threads only compute pure functions of the last chart, each into a place that's fixed beforehand,
-// so the new chart is the same however the work is shared out.
+// Threads only compute pure functions of the chart, each into a place that's fixed beforehand, so
+// the chart is the same however the work is shared out.
 import parallel
 import ./barrier { bytes_per_letter }
-import ./scene { Scene, Verdict }
-import ./space { PoseBox }
+import ./block { Block, Slot, Slots, Split, between, cut_at, each_slot, only, reversed, slot_count }
+import ./links { Cells, Link, Links, Row, bytes_per_row }
+import ./scene { Scene }
+import ./space { Axis, Point, PoseBox, span }
+import ./trig { full_turn }
 
-pub data Cell { box: PoseBox, verdict: Verdict }
+// A cell's block and slot in one number.
+pub type CellId = u32
 
+pub inline fn cell_id(block: Int, slot: Slot) -> CellId { u32(block * slot_count + slot) }
+pub inline fn block_of(cell: CellId) -> u32 { cell / slot_count }
+pub inline fn slot_of(cell: CellId) -> Slot { Int(cell % slot_count) }
+
+// The cells of this block are the scene's first boxes.
+pub const root = 0
+
+// Each list that's not about a mark has an item for each block.
 pub type Chart {
-  // These are in the order of a proof's letters, so that neighbors tend to be close in memory too.
-  pub readonly cells: List<Cell>,
-  // Cell i's neighbors are links[link_starts[i]..link_starts[i + 1]].
-  link_starts: List<Size>,
-  links: List<u32>,
+  pub readonly blocks: List<Block> = [],
+  // The cell that the block was made from. It's always in an earlier block, except for the root's.
+  pub readonly parents: List<CellId> = [],
+  // The cells that are neither blocked nor split, and then those of them that are clear or
+  // uncertain. The rest are too fine.
+  pub readonly live: List<Slots> = [],
+  pub readonly clear: List<Slots> = [],
+  pub readonly uncertain: List<Slots> = [],
+  pub readonly links: Links = Links(),
+  // The cells that are over each mark, some of which may have been split.
+  pub readonly over_start: List<Cells> = [],
+  pub readonly over_goal: List<Cells> = [],
   // This counts every box so far, including those that were blocked or have been split.
-  pub readonly boxes_judged: Size,
+  pub readonly boxes_judged: Size = 0,
+  cell_count: Size = 0,
+  // The cells that are being split just now, and the block that the first of them becomes.
+  splitting: List<Slots> = [],
+  first_child: List<u32> = [],
 }
 
 pub data Limits { resolution: Size, memory: Size }
 pub type OutOfMemory {}
 
-// A generation halves a chosen box, and then the halves that are still uncertain, this many times.
-const cuts_per_generation = 3
-const most_pieces = 1 << cuts_per_generation
+// A generation is done in rounds, so that the lists that threads hand back stay small.
+const round_size = 4096
 
 // How many cells a thread takes at a time.
-const splitting_batch = 64
-const linking_batch = 1024
+const batch_size = 64
 
 pub fn Chart.first(scene: Scene, resolution: Int) -> Chart {
-  var cells = List<Cell>()
   boxes = scene.first_boxes()
-  for box in boxes { _ = add_pieces(edit cells, box, 0, scene, resolution) }
+  whole = PoseBox { ..boxes[0], angle: span(0, full_turn) }
+  cuts = cut_at(1, :angle) | cut_at(2, :angle) | cut_at(3, :angle)
+  var split = Split { block: Block { box: whole, cuts } }
+  for quarter, box in boxes { split.set(2 * quarter, scene.judge(box, resolution)) }
 
-  var link_starts: List<Size> = [0], links = List<u32>()
-  for cell in cells {
-    for index, other in cells {
-      if cell.box.shares_face(other.box) { links.push(u32(index)) }
-    }
+  var chart = Chart { parents: [0] }
+  chart.add(split, scene)
+  chart.boxes_judged = boxes.size
+  cells = split.block.boxes()
+  chart.links.add_blocks([Row(root, cells.contacts(cells))])
+  chart
+}
 
-    link_starts.push(links.size)
+pub inline fn Chart.box_of(self, cell: CellId) -> PoseBox {
+  @blocks[block_of(cell)].cell(slot_of(cell))
+}
+
+// Splits the chosen cells, which have to be uncertain. If that might take more memory than is
+// allowed, it fails before allocating it.
+pub fn Chart.refine(edit self, chosen: [Cells], scene: Scene, limits: Limits) {
+  for round in chosen.chunks(round_size) {
+    first = @blocks.size
+    @number_children(round)
+    @ensure_room(0, limits)
+    @add_children(first, scene, limits.resolution)
+    @link_children(first, limits)
+    for cells in round { @splitting[cells.block] = 0 }
+  }
+}
+
+// A block's new children are numbered in a row, so that `child_of` can count its way to one.
+fn Chart.number_children(edit self, chosen: [Cells]) {
+  first = @parents.size
+  for cells in chosen { @splitting[cells.block] |= cells.slots }
+  for Cells { block, slots } in chosen {
+    @live[block] &= ~slots
+    @uncertain[block] &= ~slots
+    if @first_child[block] >= first { continue }
+    @first_child[block] = u32(@parents.size)
+    each_slot(@splitting[block], slot => @parents.push(cell_id(block, slot)))
   }
 
-  Chart { cells, link_starts, links, boxes_judged: boxes.size }
+  @cell_count -= @parents.size - first
 }
 
-pub inline fn Chart.neighbors(self, index: Int) -> [u32] {
-  @links[@link_starts[index]..@link_starts[index + 1]]
+inline fn Chart.child_of(self, block: u32, slot: Slot) -> u32 {
+  @first_child[block] + u32((@splitting[block] & (only(slot) - 1)).count_ones())
 }
 
-// Splits the chosen cells, which have to be uncertain and in order. If that might take more memory
-// than is allowed, it fails before allocating it.
-pub fn Chart.refined(self, chosen: [u32], scene: Scene, limits: Limits) -> Chart {
-  most_added = chosen.size * most_pieces
-  ensure_room(@boxes_judged + 2 * most_added, @cells.size + most_added, @links.size, limits)
-
-  batches = parallel.filled_by(chosen.size.ceil_div(splitting_batch), number => {
-    @split(chosen.chunk_up_to(number, splitting_batch), scene, limits.resolution)
+fn Chart.add_children(edit self, first: Int, scene: Scene, resolution: Int) {
+  parents = @parents[first..]
+  batches = parallel.filled_by(parents.size.ceil_div(batch_size), number => {
+    parents.chunk_up_to(number, batch_size).map(cell => {
+      axis = @blocks[block_of(cell)].axis_at(slot_count + slot_of(cell))
+        else panic("only uncertain cells are chosen")
+      Split.of(@box_of(cell), axis, scene, resolution)
+    })
   })
 
-  boxes_judged = @boxes_judged + batches.sum(batch => batch.boxes_judged)
-  successors = @successors(chosen, batches)
-  link_starts = @count_links(successors)
-  ensure_room(boxes_judged, successors.cells.size, link_starts[successors.cells.size], limits)
-
-  links = @fill_links(successors, link_starts)
-  Chart { cells: take successors.cells, link_starts, links, boxes_judged }
+  for batch in batches {
+    for split in batch { @add(split, scene) }
+  }
 }
 
-// A cell takes 36 bytes in each of two charts, and the rest is for the lists that are made from a
-// chart. A link takes 4 bytes in each.
-const bytes_per_cell = 100
-const bytes_per_link = 8
+inline fn Chart.add(edit self, split: Split, scene: Scene) {
+  block = split.block
+  live = split.clear | split.too_fine | split.uncertain
+  note_cells_over(scene.start, block, @blocks.size, edit @over_start)
+  note_cells_over(scene.goal, block, @blocks.size, edit @over_goal)
+  @blocks.push(block)
+  @live.push(live)
+  @clear.push(split.clear)
+  @uncertain.push(split.uncertain)
+  @splitting.push(0)
+  @first_child.push(0)
+  @boxes_judged += block.boxes_judged()
+  @cell_count += live.count_ones()
+}
+
+inline fn note_cells_over(mark: Point, block: Block, number: Int, edit found: List<Cells>) {
+  if not block.box.is_over(mark) { return }
+  var slots: Slots = 0
+  for slot in 0..slot_count {
+    if block.cell(slot).is_over(mark) { slots |= only(slot) }
+  }
+
+  found.push(Cells { block: u32(number), slots })
+}
+
+// The rows of some new blocks, and the links that they need in other rows.
+type Linked { rows: List<Row> = [], others: List<Link> = [] }
+
+fn Chart.link_children(edit self, first: Int, limits: Limits) {
+  batches = parallel.filled_by((@blocks.size - first).ceil_div(batch_size), number => {
+    from = first + number * batch_size
+    @linked(from, min(from + batch_size, @blocks.size))
+  })
+
+  @ensure_room(batches.sum(batch => batch.others.size), limits)
+  for batch in batches { @links.add_blocks(batch.rows) }
+  for batch in batches { @links.add(batch.others, @live) }
+}
+
+// A new block's neighbors are all in the cells that were beside its parent.
+simd fn Chart.linked(self, first: Int, end: Int) -> Linked {
+  var linked = Linked {}, nearby = List<u32>()
+  linked.rows.reserve_exact(end - first)
+  for block in u32(first)..u32(end) {
+    parent = @parents[block]
+    nearby.clear()
+    @links.each_beside(Cells { block: block_of(parent), slots: only(slot_of(parent)) }, cells => {
+      if cells.slots & @live[cells.block] != 0 { nearby.push(cells.block) }
+      each_slot(cells.slots & @splitting[cells.block], slot => {
+        nearby.push(@child_of(cells.block, slot))
+      })
+    })
+
+    boxes = @blocks[block].boxes()
+    var row = Row(block, boxes.contacts(boxes))
+    for other in nearby {
+      contacts = boxes.contacts(@blocks[other].boxes()) & between(@live[block], @live[other])
+      if contacts == 0 { continue }
+      link = Link { from: block, to: other, contacts }
+      if not row.add(link) { linked.others.push(link) }
+      if other < @links.block_count() {
+        linked.others.push(Link { from: other, to: block, contacts: reversed(contacts) })
+      }
+    }
+
+    linked.rows.push(row)
+  }
+
+  linked
+}
+
+// Apart from its row, a block takes 44 bytes here and 10 in a survey. A survey may also list every
+// cell twice.
+const bytes_per_block = 54
+const bytes_per_cell = 16
 
 // This goes by counts and not by asking the system, so that it gives up at the same point in every
-// run. It leaves room to write out a proof and check it.
-fn ensure_room(boxes_judged: Int, cell_count: Int, link_count: Int, limits: Limits) {
-  bytes =
-    boxes_judged * bytes_per_letter + cell_count * bytes_per_cell + link_count * bytes_per_link
-  if bytes > limits.memory or u32.of(boxes_judged) is none { fail OutOfMemory {} }
-}
-
-// The pieces of several cells, and how many of them came from each.
-type Batch { pieces: List<Cell>, counts: List<u8>, boxes_judged: Size }
-
-fn Chart.split(self, chosen: [u32], scene: Scene, resolution: Int) -> Batch {
-  var batch = Batch { pieces: [], counts: [], boxes_judged: 0 }
-  for index in chosen {
-    Cell { box, verdict } = @cells[index]
-    :uncertain(axis) = verdict else panic("only uncertain cells are chosen")
-    before = batch.pieces.size
-    (lower, upper) = box.halves(axis)
-    for half in [lower, upper] {
-      batch.boxes_judged += add_pieces(
-        edit batch.pieces,
-        half,
-        cuts_per_generation - 1,
-        scene,
-        resolution,
-      )
-    }
-
-    batch.counts.push(u8(batch.pieces.size - before))
-  }
-
-  batch
-}
-
-// Adds the pieces of a box that aren't blocked, and returns how many boxes it judged.
-fn add_pieces(
-  edit pieces: List<Cell>,
-  box: PoseBox,
-  cuts: Int,
-  scene: Scene,
-  resolution: Int,
-) -> Size {
-  verdict = scene.judge(box, resolution)
-  if verdict is :uncertain(axis) and cuts > 0 {
-    (lower, upper) = box.halves(axis)
-    in_lower = add_pieces(edit pieces, lower, cuts - 1, scene, resolution)
-    return 1 + in_lower + add_pieces(edit pieces, upper, cuts - 1, scene, resolution)
-  }
-
-  if verdict is not :blocked { pieces.push(Cell { box, verdict }) }
-  1
-}
-
-// The next chart's cells. Those that come from old cell i are cells[starts[i]..starts[i + 1]].
-type Successors { cells: List<Cell>, starts: List<u32>, was_split: List<Bool> }
-
-fn Chart.successors(self, chosen: [u32], batches: [Batch]) -> Successors {
-  var next = Successors { cells: [], starts: [], was_split: List.filled(@cells.size, false) }
-  next.cells.reserve_exact(@cells.size - chosen.size + batches.sum(batch => batch.pieces.size))
-  next.starts.reserve_exact(@cells.size + 1)
-
-  for number, batch in batches {
-    var first_piece = 0
-    for position, index in chosen.chunk_up_to(number, splitting_batch) {
-      next.keep(@cells[next.starts.size..index])
-      count = batch.counts[position]
-      next.was_split[index] = true
-      next.starts.push(u32(next.cells.size))
-      next.cells.extend(batch.pieces[first_piece..first_piece + count])
-      first_piece += count
-    }
-  }
-
-  next.keep(@cells[next.starts.size..])
-  next.starts.push(u32(next.cells.size))
-  next
-}
-
-fn Successors.keep(edit self, cells: [Cell]) {
-  for offset in 0..cells.size { @starts.push(u32(@cells.size + offset)) }
-  @cells.extend(cells)
-}
-
-// Visits the neighbors of a new cell, all of which come from its old cell or that one's neighbors.
-inline fn Chart.each_link(self, next: Successors, parent: Int, child: Int, visit: fn(u32)) {
-  is_piece = next.was_split[parent]
-  if is_piece { next.each_piece_beside(child, parent, visit) }
-  for neighbor in @neighbors(parent) {
-    if is_piece or next.was_split[neighbor] {
-      next.each_piece_beside(child, neighbor, visit)
-    } else {
-      visit(next.starts[neighbor])
-    }
+// run. It leaves room to write out a proof, and to check it once the chart is gone.
+fn Chart.ensure_room(self, more_links: Int, limits: Limits) {
+  block_count = @parents.size
+  most_cells = (block_count - @blocks.size) * slot_count
+  boxes = @boxes_judged + 2 * most_cells
+  rows = block_count + @links.spare_count() + more_links
+  bytes = block_count * bytes_per_block
+    + rows * bytes_per_row
+    + (@cell_count + most_cells) * bytes_per_cell
+    + boxes
+  is_countable =
+    u32.of(max(boxes, (block_count + round_size * slot_count) * slot_count)) is not none
+  if max(bytes, boxes * bytes_per_letter) > limits.memory or not is_countable {
+    fail OutOfMemory {}
   }
 }
 
-inline fn Successors.each_piece_beside(self, child: Int, old_cell: Int, visit: fn(u32)) {
-  box = @cells[child].box
-  for piece in @starts[old_cell]..@starts[old_cell + 1] {
-    if box.shares_face(@cells[piece].box) { visit(piece) }
+// Where two cells' lines of descent part: the last block that holds both, and the slot of each.
+pub fn Chart.fork(self, first: CellId, second: CellId) -> (CellId, CellId) {
+  var a = first, b = second
+  while block_of(a) != block_of(b) {
+    if a > b { a = @parents[block_of(a)] } else { b = @parents[block_of(b)] }
   }
-}
 
-// Where each batch of old cells begins, followed by their end.
-fn Chart.batch_bounds(self) -> List<Int> {
-  List.filled_by(@cells.size.ceil_div(linking_batch) + 1, n => min(n * linking_batch, @cells.size))
-}
-
-// Links are counted before they're stored, so that the memory they need is known exactly.
-fn Chart.count_links(self, next: Successors) -> List<Size> {
-  parents = @batch_bounds()
-  children = parents.map(parent => Int(next.starts[parent]))
-  var link_starts = List<Size>.filled(next.cells.size + 1, 0)
-  parallel.parts(edit link_starts[1..], children, (number, edit counts) => {
-    for parent in parents[number]..parents[number + 1] {
-      for child in next.starts[parent]..next.starts[parent + 1] {
-        var count = 0
-        @each_link(next, parent, child, _ => { count += 1 })
-        counts[child - children[number]] = count
-      }
-    }
-  })
-
-  for index in 1..link_starts.size { link_starts[index] += link_starts[index - 1] }
-  link_starts
-}
-
-fn Chart.fill_links(self, next: Successors, link_starts: [Size]) -> List<u32> {
-  parents = @batch_bounds()
-  bounds: List<Int> = parents.map(parent => Int(link_starts[next.starts[parent]]))
-  var links = List<u32>.filled(link_starts[next.cells.size], 0)
-  parallel.parts(edit links, bounds, (number, edit part) => {
-    var filled = 0
-    for parent in parents[number]..parents[number + 1] {
-      for child in next.starts[parent]..next.starts[parent + 1] {
-        @each_link(next, parent, child, neighbor => {
-          part[filled] = neighbor
-          filled += 1
-        })
-      }
-    }
-  })
-
-  links
+  (a, b)
 }

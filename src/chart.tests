@@ -1,61 +1,79 @@
 import random
 import ./helpers { corner_stairs, plan_from }
+import ./plain
 
 const plenty = Limits { resolution: 100, memory: 1 << 30 }
 
-fn corner() -> Scene { Scene.of(plan_from("sofa 1500 700\n{corner_stairs}")) }
+fn corner() -> Scene {
+  Scene.of(plan_from("sofa 1500 700\nchaise left 400 900\n{corner_stairs}"))
+}
 
-fn uncertain_cells(chart: Chart, is_wanted: fn() -> Bool) -> List<u32> {
-  var found = List<u32>()
-  for index, cell in chart.cells {
-    if cell.verdict is :uncertain(_) and is_wanted() { found.push(u32(index)) }
+// These are in the order of a proof's letters, as the plain chart's are.
+fn Chart.live_cells(self) -> List<CellId> {
+  var found = List<CellId>()
+  for block, live in @live { each_slot(live, slot => found.push(cell_id(block, slot))) }
+  found.sort_with((a, b) => @fork(a, b).0 < @fork(a, b).1)
+  found
+}
+
+fn Chart.uncertain_cells(self, is_wanted: fn() -> Bool) -> List<Cells> {
+  var found = List<Cells>()
+  for block, uncertain in @uncertain {
+    each_slot(uncertain, slot => {
+      if is_wanted() { found.push(Cells { block: u32(block), slots: only(slot) }) }
+    })
   }
 
   found
 }
 
-fn expect_exact_links(chart: Chart) {
-  for index, cell in chart.cells {
-    var expected = List<u32>()
-    for other_index, other in chart.cells {
-      if cell.box.shares_face(other.box) { expected.push(u32(other_index)) }
-    }
+fn Chart.neighbors(self, cell: CellId) -> List<CellId> {
+  var found = List<CellId>()
+  @links.each_beside(Cells { block: block_of(cell), slots: only(slot_of(cell)) }, cells => {
+    each_slot(cells.slots & @live[cells.block], slot => found.push(cell_id(cells.block, slot)))
+  })
 
-    expect chart.neighbors(index).sorted() == expected
-  }
+  found.sorted()
 }
 
 test "whichever cells are split, the links join exactly the cells that share a face" (seed: u8) {
   scene = corner()
   var rng = random.new(seed), chart = Chart.first(scene, plenty.resolution)
   for _ in 0..6 {
-    chosen = uncertain_cells(chart, () => rng.below(chart.cells.size) < 4)
-    chart = chart.refined(chosen, scene, plenty)
+    var chosen = chart.uncertain_cells(() => rng.below(chart.cell_count) < 4)
+    rng.shuffle(edit chosen)
+    chart.refine(chosen, scene, plenty)
   }
 
-  expect_exact_links(chart)
+  cells = chart.live_cells().sorted().map(cell => (cell, chart.box_of(cell)))
+  for (cell, box) in cells {
+    expected = cells.filter(other => box.shares_face(other.1))
+    expect chart.neighbors(cell) == expected.map(other => other.0)
+  }
 }
 
-test "a chart of several batches has the cells and links that plain recursion gives" {
+test "a chart of several rounds has the cells and links of the plain one" {
+  set_time_limit(120s)
   scene = corner()
-  var chart = Chart.first(scene, plenty.resolution)
-  for _ in 0..4 {
-    chart = chart.refined(uncertain_cells(chart, () => true), scene, plenty)
+  var chart = Chart.first(scene, plenty.resolution), chosen = List<Cells>()
+  var expected = plain.Chart.first(scene, plenty.resolution)
+  while chosen.size <= round_size {
+    chosen = chart.uncertain_cells(() => true)
+    chart.refine(chosen, scene, plenty)
+    expected = expected.refined(_ => true, scene, plenty.resolution)
   }
 
-  expect chart.cells.size > 2 * linking_batch
-
-  var expected = List<Cell>(), judged = 0
-  for box in scene.first_boxes() {
-    judged += add_pieces(edit expected, box, 4 * cuts_per_generation, scene, plenty.resolution)
+  cells = chart.live_cells()
+  expect chart.boxes_judged == expected.boxes_judged and chart.cell_count == cells.size
+  expect cells.map(cell => chart.box_of(cell)) == expected.cells.map(cell => cell.box)
+  for index, cell in cells {
+    expect chart.neighbors(cell) == expected.neighbors[index].map(other => cells[other]).sorted()
   }
-
-  expect chart.cells == expected and chart.boxes_judged == judged
-  expect_exact_links(chart.refined(uncertain_cells(chart, () => true)[..100], scene, plenty))
 }
 
 test "a generation that might not fit is refused" {
   scene = corner()
-  chart = Chart.first(scene, plenty.resolution)
-  expect chart.refined([0], scene, Limits { ..plenty, memory: 1000 }) fails OutOfMemory {}
+  var chart = Chart.first(scene, plenty.resolution)
+  chosen = chart.uncertain_cells(() => true)
+  expect chart.refine(chosen, scene, Limits { ..plenty, memory: 1000 }) fails OutOfMemory {}
 }

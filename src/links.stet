@@ -59,7 +59,8 @@ pub type Links { rows: List<Row> = [], spares: List<Row> = [Row(0, 0)] }
 
 pub fn Links.new() -> Links { Links {} }
 
-pub fn Links.row_count(self) -> Size { @rows.size + @spares.size }
+pub inline fn Links.block_count(self) -> Size { @rows.size }
+pub fn Links.spare_count(self) -> Size { @spares.size }
 
 pub fn Links.add_blocks(edit self, rows: [Row]) { @rows.extend(rows) }
 
@@ -90,6 +91,48 @@ pub inline fn Links.prefetch(self, block: u32) { @rows.prefetch(block) }
 pub inline fn Links.each_beside(self, cells: Cells, visit: fn(Cells)) {
   var spare = @rows[cells.block].visit_places(cells, visit)
   while spare != 0 { spare = @spares[spare].visit_places(cells, visit) }
+}
+
+// Takes the cells that are beside the wave out of `open`, and stores them in `found` from `first`
+// on. Returns where they end. The list is lengthened as needed, and what's beyond them means
+// nothing.
+pub inline fn Links.reach(
+  self,
+  wave: [Cells],
+  edit open: [Slots],
+  edit found: List<Cells>,
+  first: Size,
+) -> Size {
+  var end = first
+  for cells in wave {
+    var spare = @rows[cells.block].reach(cells, edit open, edit found, edit end)
+    while spare != 0 {
+      spare = @spares[spare].reach(cells, edit open, edit found, edit end)
+    }
+  }
+
+  end
+}
+
+inline fn Row.reach(
+  self,
+  from: Cells,
+  edit open: [Slots],
+  edit found: List<Cells>,
+  edit end: Size,
+) -> u32 {
+  if found.size < end + row_size { found.grow_to(2 * end + row_size, from) }
+  edit room = found[end..end + row_size]
+  var count = 0
+  spare = @visit_places(from, cells => {
+    slots = cells.slots & open[cells.block]
+    open[cells.block] ^= slots
+    room[count] = Cells { ..cells, slots }
+    count += Int(slots != 0)
+  })
+
+  end += count
+  spare
 }
 
 // Returns the spare row that comes next.

@@ -4,6 +4,19 @@ import ./helpers { corner_stairs }
 
 const hall = "room 0..5000 0..1000\nstart 1000 500\ngoal 4000 500"
 
+// Ten corners in a row, which take more boxes than the lowest memory cap has room for.
+fn zigzag() -> Text {
+  var text = "room -2000..3000 -5000..0\nstart 500 -2500\n"
+  for at in 0..20_000 by 4000 {
+    (west, south) = ("{at}..{at + 1000}", "{at + 3000}..{at + 4000}")
+    text.add("flight {west} {at}..{at + 3000} north\nlanding {west} {south}\n")
+    text.add("flight {at + 1000}..{at + 4000} {south} east\n")
+    text.add("landing {at + 4000}..{at + 5000} {south}\n")
+  }
+
+  text + "room 20000..21000 20000..24000\ngoal 20500 22000"
+}
+
 fn with_tool(scene: fn()) {
   scenarios.run(
     main,
@@ -13,7 +26,7 @@ fn with_tool(scene: fn()) {
       ("wide", "sofa 1500 1001\n{hall}"),
       ("exact", "sofa 1500 1000\n{hall}"),
       ("tight", "sofa 1229 800\n{corner_stairs}"),
-      ("needle", "sofa 2825 1\n{corner_stairs}"),
+      ("needle", "sofa 2825 1\n{zigzag()}"),
     ],
     scene,
   )

@@ -73,4 +73,4 @@ def expect_same_on_any_threads(plan, expected_code, least_boxes, memory):
 
 expect_same_on_any_threads(zigzag("1227 800", 45), FITS, 1_000_000, memory=256)
 expect_same_on_any_threads(hall_of_posts(), NO_ROUTE, 500_000, memory=256)
-expect_same_on_any_threads(zigzag("1227 800", 45), UNDECIDED, 200_000, memory=64)
+expect_same_on_any_threads(zigzag("1227 800", 45), UNDECIDED, 200_000, memory=20)
