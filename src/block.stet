@@ -2,7 +2,6 @@
 // up to three times over, so a block has eight slots, and a set of its cells is one byte.
 import ./scene { Scene, Verdict }
 import ./space { Axis, PoseBox }
-import ./trig { full_turn }
 
 pub const cuts_per_generation = 3
 pub const slot_count = 1 << cuts_per_generation
@@ -141,8 +140,8 @@ pub inline fn Block.boxes(self) -> Boxes {
 // that are beside the other's slot n.
 pub type Contacts = u64
 
-// This is `PoseBox.shares_face` for all 64 pairs of slots.
-pub inline fn Boxes.contacts(self, other: Boxes) -> Contacts {
+// This is `PoseBox.shares_face` for all 64 pairs of slots, where the angle `period` meets 0.
+pub inline fn Boxes.contacts(self, other: Boxes, period: i32) -> Contacts {
   var found: Contacts = 0
   for theirs in 0..slot_count {
     var beside: u32 = 0
@@ -151,7 +150,7 @@ pub inline fn Boxes.contacts(self, other: Boxes) -> Contacts {
       in_y = min(@y.high[slot], other.y.high[theirs]) - max(@y.low[slot], other.y.low[theirs])
       (high, other_high) = (@angle.high[slot], other.angle.high[theirs])
       (low, other_low) = (@angle.low[slot], other.angle.low[theirs])
-      wraps = max(high, other_high) - min(low, other_low) == full_turn
+      wraps = max(high, other_high) - min(low, other_low) == period
       in_angle = if wraps { 0 } else { min(high, other_high) - max(low, other_low) }
       (less, more) = (min(in_x, in_y), max(in_x, in_y))
       shares_face = (min(less, in_angle) == 0) & (max(less, min(more, in_angle)) > 0)

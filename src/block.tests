@@ -1,6 +1,7 @@
 import random
 import ./helpers { corner_stairs, plan_from }
 import ./plain
+import ./trig { full_turn }
 
 fn corner() -> Scene {
   Scene.of(plan_from("sofa 1500 700\nchaise left 400 900\n{corner_stairs}"))
@@ -60,8 +61,8 @@ test "the contacts between two blocks are the pairs of cells that share a face" 
   blocks = (descent(scene, edit rng) + descent(scene, edit rng)).map(split => split.block)
   for _ in 0..20 {
     (own, other) = (blocks[rng.below(blocks.size)], blocks[rng.below(blocks.size)])
-    contacts = own.boxes().contacts(other.boxes())
-    expect reversed(contacts) == other.boxes().contacts(own.boxes())
+    contacts = own.boxes().contacts(other.boxes(), full_turn)
+    expect reversed(contacts) == other.boxes().contacts(own.boxes(), full_turn)
     for bit in 0..64 {
       expect (contacts >> bit) & 1 == u64(own.cell(bit % 8).shares_face(other.cell(bit / 8)))
     }

@@ -21,8 +21,13 @@ pub inline fn slot_of(cell: CellId) -> Slot { Int(cell % slot_count) }
 // The cells of this block are the scene's first boxes.
 pub const root = 0
 
+type Copies = Int where 1 <= it <= 2
+
 // Each list that's not about a mark has an item for each block.
 pub type Chart {
+  // A symmetric sofa's chart would repeat after half a turn, so only the first copy is kept, with
+  // its ends joined. A chain costs the same there, since the marks are at every angle.
+  pub readonly copies: Copies,
   pub readonly blocks: List<Block> = [],
   // The cell that the block was made from. It's always in an earlier block, except for the root's.
   pub readonly parents: List<CellId> = [],
@@ -35,7 +40,8 @@ pub type Chart {
   // The cells that are over each mark, some of which may have been split.
   pub readonly over_start: List<Cells> = [],
   pub readonly over_goal: List<Cells> = [],
-  // This counts every box so far, including those that were blocked or have been split.
+  // This counts every box so far in every copy, including those that were blocked or have been
+  // split.
   pub readonly boxes_judged: Size = 0,
   cell_count: Size = 0,
   // The cells that are being split just now, and the block that the first of them becomes.
@@ -57,15 +63,20 @@ pub fn Chart.first(scene: Scene, resolution: Int) -> Chart {
   whole = PoseBox { ..boxes[0], angle: span(0, full_turn) }
   cuts = cut_at(1, :angle) | cut_at(2, :angle) | cut_at(3, :angle)
   var split = Split { block: Block { box: whole, cuts } }
-  for quarter, box in boxes { split.set(2 * quarter, scene.judge(box, resolution)) }
+  copies = if scene.is_symmetric() { 2 } else { 1 }
+  for quarter, box in boxes[..boxes.size / copies] {
+    split.set(2 * quarter, scene.judge(box, resolution))
+  }
 
-  var chart = Chart { parents: [0] }
+  var chart = Chart { copies, parents: [0] }
   chart.add(split, scene)
   chart.boxes_judged = boxes.size
   cells = split.block.boxes()
-  chart.links.add_blocks([Row(root, cells.contacts(cells))])
+  chart.links.add_blocks([Row(root, cells.contacts(cells, chart.period()))])
   chart
 }
+
+pub fn Chart.period(self) -> i32 { i32(full_turn / @copies) }
 
 pub inline fn Chart.box_of(self, cell: CellId) -> PoseBox {
   @blocks[block_of(cell)].cell(slot_of(cell))
@@ -129,7 +140,7 @@ inline fn Chart.add(edit self, split: Split, scene: Scene) {
   @uncertain.push(split.uncertain)
   @splitting.push(0)
   @first_child.push(0)
-  @boxes_judged += block.boxes_judged()
+  @boxes_judged += @copies * block.boxes_judged()
   @cell_count += live.count_ones()
 }
 
@@ -160,6 +171,7 @@ fn Chart.link_children(edit self, first: Int, limits: Limits) {
 // A new block's neighbors are all in the cells that were beside its parent.
 simd fn Chart.linked(self, first: Int, end: Int) -> Linked {
   var linked = Linked {}, nearby = List<u32>()
+  period = @period()
   linked.rows.reserve_exact(end - first)
   for block in u32(first)..u32(end) {
     parent = @parents[block]
@@ -172,9 +184,10 @@ simd fn Chart.linked(self, first: Int, end: Int) -> Linked {
     })
 
     boxes = @blocks[block].boxes()
-    var row = Row(block, boxes.contacts(boxes))
+    var row = Row(block, boxes.contacts(boxes, period))
     for other in nearby {
-      contacts = boxes.contacts(@blocks[other].boxes()) & between(@live[block], @live[other])
+      contacts =
+        boxes.contacts(@blocks[other].boxes(), period) & between(@live[block], @live[other])
       if contacts == 0 { continue }
       link = Link { from: block, to: other, contacts }
       if not row.add(link) { linked.others.push(link) }
@@ -199,7 +212,7 @@ const bytes_per_cell = 16
 fn Chart.ensure_room(self, more_links: Int, limits: Limits) {
   block_count = @parents.size
   most_cells = (block_count - @blocks.size) * slot_count
-  boxes = @boxes_judged + 2 * most_cells
+  boxes = @boxes_judged + @copies * 2 * most_cells
   rows = block_count + @links.spare_count() + more_links
   bytes = block_count * bytes_per_block
     + rows * bytes_per_row

@@ -5,7 +5,7 @@ import ./block { Node, Slots, each_slot, first_slot, only, slot_count }
 import ./chart { CellId, Chart, block_of, cell_id, root, slot_of }
 import ./links { Cells }
 import ./scene { Scene }
-import ./space { Pose, PoseBox }
+import ./space { Pose, PoseBox, span }
 
 // A pose on the way to the goal where the sofa is about as close to a wall as the resolution. It's
 // in the first cell of a free chain that's too fine, in the order of a proof's letters.
@@ -37,53 +37,85 @@ pub fn route(chart: Chart, scene: Scene) -> List<Pose> {
   poses
 }
 
+// A cell in one of the chart's copies.
+data Place { cell: CellId, turns: u8 }
+
+fn Place.box(self, chart: Chart) -> PoseBox {
+  box = chart.box_of(@cell)
+  turned = Int(@turns) * chart.period()
+  PoseBox { ..box, angle: span(box.angle.low + turned, box.angle.high + turned) }
+}
+
 // A clear cell, and which earlier step leads from it toward the goal.
-data Step { cell: CellId, toward_goal: u32 }
+data Step { place: Place, toward_goal: u32 }
 
 // The fewest clear boxes that lead from the start to the goal, given that some do.
 fn clear_chain(chart: Chart, scene: Scene) -> List<PoseBox> {
-  var unreached = copy chart.clear, found = List<CellId>(), steps = List<Step>()
-  for cells in chart.over_goal { take_cells(cells, edit unreached, edit found) }
+  var unreached = List.filled(chart.copies, chart.clear)
+  var found = List<Place>(), steps = List<Step>()
+  for cells in chart.over_goal { take_places(cells, edit unreached, edit found, _ => true) }
   found.sort_with((a, b) => is_earlier(chart, a, b))
-  for cell in found { steps.push(Step { cell, toward_goal: u32(steps.size) }) }
+  for place in found { steps.push(Step { place, toward_goal: u32(steps.size) }) }
 
   var at = 0
-  while not chart.box_of(steps[at].cell).is_over(scene.start) {
-    cell = steps[at].cell
+  loop {
+    place = steps[at].place
+    box = place.box(chart)
+    if box.is_over(scene.start) { break }
+
     found.clear()
-    chart.links.each_beside(Cells { block: block_of(cell), slots: only(slot_of(cell)) }, cells => {
-      take_cells(cells, edit unreached, edit found)
+    own = Cells { block: block_of(place.cell), slots: only(slot_of(place.cell)) }
+    chart.links.each_beside(own, cells => {
+      take_places(cells, edit unreached, edit found, other => other.box(chart).shares_face(box))
     })
 
-    found.sort_with((a, b) => is_closer_kin(chart, cell, a, b))
-    for neighbor in found { steps.push(Step { cell: neighbor, toward_goal: u32(at) }) }
+    found.sort_with((a, b) => is_closer_kin(chart, place, a, b))
+    for neighbor in found { steps.push(Step { place: neighbor, toward_goal: u32(at) }) }
     at += 1
   }
 
-  var chain: List<PoseBox> = [chart.box_of(steps[at].cell)]
+  var chain: List<PoseBox> = [steps[at].place.box(chart)]
   while steps[at].toward_goal != at {
     at = steps[at].toward_goal
-    chain.push(chart.box_of(steps[at].cell))
+    chain.push(steps[at].place.box(chart))
   }
 
   chain
 }
 
-inline fn take_cells(cells: Cells, edit unreached: [Slots], edit found: List<CellId>) {
-  each_slot(cells.slots & unreached[cells.block], slot => found.push(cell_id(cells.block, slot)))
-  unreached[cells.block] &= ~cells.slots
+// Moves the wanted copies of some cells from `unreached` to `found`.
+fn take_places(
+  cells: Cells,
+  edit unreached: [List<Slots>],
+  edit found: List<Place>,
+  is_wanted: fn(Place) -> Bool,
+) {
+  for turns, edit left in unreached {
+    each_slot(cells.slots & left[cells.block], slot => {
+      place = Place { cell: cell_id(cells.block, slot), turns: u8(turns) }
+      if is_wanted(place) {
+        found.push(place)
+        left[cells.block] ^= only(slot)
+      }
+    })
+  }
 }
 
 // Whether one cell's letter comes before another's in a proof.
-fn is_earlier(chart: Chart, a: CellId, b: CellId) -> Bool {
-  (above_a, above_b) = chart.fork(a, b)
+fn is_earlier(chart: Chart, a: Place, b: Place) -> Bool {
+  if a.turns != b.turns { return a.turns < b.turns }
+  (above_a, above_b) = chart.fork(a.cell, b.cell)
   above_a < above_b
 }
 
 // A cell's neighbors are tried in order of how lately they were split from it.
-fn is_closer_kin(chart: Chart, cell: CellId, a: CellId, b: CellId) -> Bool {
-  (with_a, with_b) = (block_of(chart.fork(cell, a).0), block_of(chart.fork(cell, b).0))
+fn is_closer_kin(chart: Chart, place: Place, a: Place, b: Place) -> Bool {
+  (with_a, with_b) = (last_shared_block(chart, place, a), last_shared_block(chart, place, b))
   if with_a == with_b { is_earlier(chart, a, b) } else { with_a > with_b }
+}
+
+fn last_shared_block(chart: Chart, a: Place, b: Place) -> u32 {
+  if a.turns == b.turns { block_of(chart.fork(a.cell, b.cell).0) } else { root }
 }
 
 pub fn proof_letters(chart: Chart, start_side: [Slots]) -> List<u8> {
@@ -92,7 +124,7 @@ pub fn proof_letters(chart: Chart, start_side: [Slots]) -> List<u8> {
 
   var writer = Writer { chart, start_side, children, letters: [] }
   writer.letters.reserve_exact(chart.boxes_judged)
-  for quarter in 0..4 { writer.write(root, 4 + quarter) }
+  for quarter in 0..4 { writer.write(root, 4 + quarter % (4 / chart.copies)) }
   take writer.letters
 }
 

@@ -40,6 +40,10 @@ pub fn Scene.of(plan: Plan) -> Scene {
 // without crossing a wall.
 pub fn Scene.first_boxes(self) -> List<PoseBox> { boxes_over(@extent) }
 
+// Whether a half turn leaves the sofa as it was, as it does one with no chaise. Every box is then
+// judged just as the one that's half a turn from it.
+pub fn Scene.is_symmetric(self) -> Bool { @turned_sofas[2] == @turned_sofas[0] }
+
 pub type Verdict =
   | clear            // In every pose, the sofa is more than `clear_margin` from every wall.
   | blocked          // In every pose, a wall cuts into the sofa, or its middle is off the floor.

@@ -163,3 +163,10 @@ test "any plan's outcome is exactly the plain search's" (seed: u32) {
   var rng = random.new(seed)
   expect_plain_outcome(random_plan(edit rng), [2000, 6000, 30_000][rng.below(3)])
 }
+
+test "a symmetric sofa that has to turn past a half turn takes the plain search's route" {
+  flights = "flight 0..1000 0..2500 north\nflight 1100..2100 0..2500 south"
+  landings = "landing 0..2100 2500..3600\nlanding 1100..3200 -1100..0"
+  last = "flight 2200..3200 0..2500 north\nstart 500 1000\ngoal {each(1600, 2700)} 1200"
+  expect_plain_outcome("sofa {each("1600 650", "300 300")}\n{flights}\n{landings}\n{last}", 300)
+}
