@@ -1,6 +1,7 @@
 // A block is a box that one generation has split, with the cells that came of it. A box is halved
 // up to three times over, so a block has eight slots, and a set of its cells is one byte.
-import ./scene { Scene, Verdict }
+import ./lanes { Ordinates }
+import ./scene { Verdict }
 import ./space { Axis, PoseBox }
 
 pub const cuts_per_generation = 3
@@ -40,23 +41,6 @@ pub inline fn Block.axis_at(self, node: Node) -> Axis? {
 // A block, and what its cells were judged to be. Those that are in none of these are blocked.
 pub data Split { block: Block, clear: Slots = 0, too_fine: Slots = 0, uncertain: Slots = 0 }
 
-pub fn Split.of(box: PoseBox, axis: Axis, scene: Scene, resolution: Int) -> Split {
-  var split = Split { block: Block { box, cuts: 0 } }
-  split.add(1, box, :uncertain(axis), scene, resolution)
-  split
-}
-
-fn Split.add(edit self, node: Node, box: PoseBox, verdict: Verdict, scene: Scene, resolution: Int) {
-  if verdict is :uncertain(axis) and node < slot_count {
-    @block.cuts |= cut_at(node, axis)
-    (lower, upper) = box.halves(axis)
-    @add(2 * node, lower, scene.judge(lower, resolution), scene, resolution)
-    @add(2 * node + 1, upper, scene.judge(upper, resolution), scene, resolution)
-  } else {
-    @set(first_slot(node), verdict)
-  }
-}
-
 pub fn Split.set(edit self, slot: Slot, verdict: Verdict) {
   match verdict {
     :clear => @clear |= only(slot)
@@ -87,10 +71,24 @@ pub fn Block.cell(self, slot: Slot) -> PoseBox {
   box
 }
 
-// A number for each slot, which is one vector.
-pub type Lanes = [i32; slot_count]
+pub data Spans { low: Ordinates, high: Ordinates }
 
-pub data Spans { low: Lanes, high: Lanes }
+pub inline fn Spans.middles(self) -> Ordinates {
+  var middles = @low
+  for slot in 0..slot_count { middles[slot] = (@low[slot] + @high[slot]) >> 1 }
+  middles
+}
+
+// A span that's too narrow to halve counts as 0.
+pub inline fn Spans.widths_to_halve(self) -> [i32; slot_count] {
+  var widths = [i32(0); slot_count]
+  for slot in 0..slot_count {
+    width = @high[slot] - @low[slot]
+    widths[slot] = if width >= 2 { width } else { 0 }
+  }
+
+  widths
+}
 
 // The box that each slot is in.
 pub data Boxes { x: Spans, y: Spans, angle: Spans }
@@ -120,8 +118,9 @@ pub inline fn Boxes.halve(edit self, cuts: Cuts, below: Int) {
 inline fn Spans.halve(edit self, axes: [u32; slot_count], axis: u32, below: Int) {
   require 0 <= below < cuts_per_generation
 
+  middles = @middles()
   for slot in 0..slot_count {
-    middle = (@low[slot] + @high[slot]) >> 1
+    middle = middles[slot]
     is_upper = (slot >> below) & 1 == 1
     @low[slot] = if (axes[slot] == axis) & is_upper { middle } else { @low[slot] }
     @high[slot] = if (axes[slot] == axis) & (not is_upper) { middle } else { @high[slot] }

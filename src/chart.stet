@@ -9,6 +9,7 @@ import ./block { Block, Slot, Slots, Split, between, cut_at, each_slot, only, re
 import ./links { Cells, Link, Links, Row, bytes_per_row }
 import ./scene { Scene }
 import ./space { Axis, Point, PoseBox, span }
+import ./splitter { Splitter }
 import ./trig { full_turn }
 
 // A cell's block and slot in one number.
@@ -117,16 +118,25 @@ inline fn Chart.child_of(self, block: u32, slot: Slot) -> u32 {
 fn Chart.add_children(edit self, first: Int, scene: Scene, resolution: Int) {
   parents = @parents[first..]
   batches = parallel.filled_by(parents.size.ceil_div(batch_size), number => {
-    parents.chunk_up_to(number, batch_size).map(cell => {
-      axis = @blocks[block_of(cell)].axis_at(slot_count + slot_of(cell))
-        else panic("only uncertain cells are chosen")
-      Split.of(@box_of(cell), axis, scene, resolution)
-    })
+    @splits(parents.chunk_up_to(number, batch_size), scene, resolution)
   })
 
   for batch in batches {
     for split in batch { @add(split, scene) }
   }
+}
+
+simd fn Chart.splits(self, cells: [CellId], scene: Scene, resolution: Int) -> List<Split> {
+  for cell in cells { @blocks.prefetch(block_of(cell)) }
+  var splitter = Splitter(scene, resolution), splits = List<Split>()
+  splits.reserve_exact(cells.size)
+  for cell in cells {
+    axis = @blocks[block_of(cell)].axis_at(slot_count + slot_of(cell))
+      else panic("only uncertain cells are chosen")
+    splits.push(splitter.split(@box_of(cell), axis))
+  }
+
+  splits
 }
 
 inline fn Chart.add(edit self, split: Split, scene: Scene) {

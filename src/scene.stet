@@ -12,9 +12,9 @@ import ./walls { walls_of }
 pub type Scene {
   // The sofa's parts after 0 to 3 quarter turns. What's left of an angle is then acute, so its sine
   // and cosine are never negative.
-  turned_sofas: List<List<Rect>>,
-  floors: RectTree,
-  walls: RectTree,
+  pub readonly turned_sofas: List<List<Rect>>,
+  pub readonly floors: RectTree,
+  pub readonly walls: RectTree,
   extent: Rect,
   pub readonly start: Point,
   pub readonly goal: Point,
@@ -52,7 +52,7 @@ pub type Verdict =
 
 // A clear box has this many units to spare. That's more than rounding can cost a smaller box, so a
 // move that stays in clear boxes always passes the route's check.
-const clear_margin = 1
+pub const clear_margin = 1
 
 // `resolution` is in units of length. A box is too fine once each gap in doubt is known that well.
 pub fn Scene.judge(self, box: PoseBox, resolution: Int) -> Verdict {
@@ -87,14 +87,14 @@ pub fn Scene.is_clear(self, box: PoseBox, margin: Int) -> Bool {
   })
 }
 
-fn quarter_and_arc(box: PoseBox) -> (Int, Arc) {
+pub fn quarter_and_arc(box: PoseBox) -> (Int, Arc) {
   quarter = box.angle.low / quarter_turn
   turned = quarter * quarter_turn
   (quarter, Arc.between(box.angle.low - turned, box.angle.high - turned))
 }
 
 // A rectangle that holds a part of the sofa, and a margin around it, in every pose of the box.
-fn reach(part: Rect, box: PoseBox, arc: Arc, margin: Int) -> Rect {
+pub fn reach(part: Rect, box: PoseBox, arc: Arc, margin: Int) -> Rect {
   (x, y) = (part.x, part.y)
   Rect {
     x: widened(box.x, arc.least(x.low, -y.high), arc.most(x.high, -y.low), margin),
@@ -106,7 +106,7 @@ fn widened(range: Span, least: Int, most: Int, margin: Int) -> Span {
   span(range.low + least.floor_div(one) - margin, range.high + most.ceil_div(one) + margin)
 }
 
-inline fn is_apart(part: Rect, wall: Rect, box: PoseBox, arc: Arc, margin: Int) -> Bool {
+pub inline fn is_apart(part: Rect, wall: Rect, box: PoseBox, arc: Arc, margin: Int) -> Bool {
   gaps(part, Offsets.nearest(wall, box)).any(gap => gap.least(arc) > margin * one)
 }
 
@@ -126,9 +126,9 @@ inline fn doubt_unless_blocked(part: Rect, wall: Rect, box: PoseBox, arc: Arc) -
 // Where a wall's sides are, measured from the sofa's middle. Every gap grows with `west` and
 // `south` and shrinks with `east` and `north`, so one choice of them is the worst case for all
 // eight.
-data Offsets { west: Int, east: Int, south: Int, north: Int }
+pub data Offsets { west: Int, east: Int, south: Int, north: Int }
 
-fn Offsets.nearest(wall: Rect, box: PoseBox) -> Offsets {
+pub fn Offsets.nearest(wall: Rect, box: PoseBox) -> Offsets {
   Offsets {
     west: wall.x.low - box.x.high,
     east: wall.x.high - box.x.low,
@@ -137,7 +137,7 @@ fn Offsets.nearest(wall: Rect, box: PoseBox) -> Offsets {
   }
 }
 
-fn Offsets.furthest(wall: Rect, box: PoseBox) -> Offsets {
+pub fn Offsets.furthest(wall: Rect, box: PoseBox) -> Offsets {
   Offsets {
     west: wall.x.low - box.x.low,
     east: wall.x.high - box.x.high,
@@ -146,13 +146,13 @@ fn Offsets.furthest(wall: Rect, box: PoseBox) -> Offsets {
   }
 }
 
-data Gap { per_cos: Int, per_sin: Int, fixed: Int }
+pub data Gap { per_cos: Int, per_sin: Int, fixed: Int }
 
-fn Gap.least(self, arc: Arc) -> Int { arc.least(@per_cos, @per_sin) + @fixed * one }
-fn Gap.most(self, arc: Arc) -> Int { arc.most(@per_cos, @per_sin) + @fixed * one }
+pub fn Gap.least(self, arc: Arc) -> Int { arc.least(@per_cos, @per_sin) + @fixed * one }
+pub fn Gap.most(self, arc: Arc) -> Int { arc.most(@per_cos, @per_sin) + @fixed * one }
 
 // Two gaps each, measured along x, along y, along the part's own x and along its own y.
-inline fn gaps(part: Rect, wall: Offsets) -> [Gap; 8] {
+pub inline fn gaps(part: Rect, wall: Offsets) -> [Gap; 8] {
   (left, right) = (Int(part.x.low), Int(part.x.high))
   (front, back) = (Int(part.y.low), Int(part.y.high))
   [

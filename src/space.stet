@@ -25,6 +25,8 @@ pub fn Span.overlaps(self, other: Span) -> Bool { @low < other.high and other.lo
 
 pub fn Span.touches(self, other: Span) -> Bool { @low <= other.high and other.low <= @high }
 
+pub inline fn Span.holds(self, inner: Span) -> Bool { (@low <= inner.low) & (inner.high <= @high) }
+
 pub data Point { x: Coordinate, y: Coordinate }
 
 // A rectangle whose sides are parallel to the axes. It may have no thickness, as a wall doesn't.
@@ -60,6 +62,10 @@ pub fn boxes_over(area: Rect) -> List<PoseBox> {
 }
 
 pub fn PoseBox.area(self) -> Rect { Rect { x: @x, y: @y } }
+
+pub inline fn PoseBox.holds(self, inner: PoseBox) -> Bool {
+  @x.holds(inner.x) & @y.holds(inner.y) & @angle.holds(inner.angle)
+}
 
 pub fn PoseBox.along(self, axis: Axis) -> Span {
   match axis {

@@ -42,16 +42,20 @@ fn sine_bounds(angle: Acute) -> Bounds {
 fn divide_up(n: i128, divisor: i128) -> i128 { (n + divisor - 1) / divisor }
 
 // No entry of the table is further than this from the true sine.
-const table_error = 1
+pub const table_error = 1
 
-fn table_entry(angle: Acute) -> i32 {
+pub type Sine = i32 where -table_error <= it <= one
+
+fn table_entry(angle: Acute) -> Sine {
   bounds = sine_bounds(angle)
   entry = bounds.high - table_error
   if entry - bounds.low > table_error { panic("a sine is less exact than table_error says") }
   i32(entry)
 }
 
-const sines: List<i32> = List.filled_by(quarter_turn + 1, angle => table_entry(angle))
+const sines: List<Sine> = List.filled_by(quarter_turn + 1, angle => table_entry(angle))
+
+pub inline fn sine(angle: Acute) -> Sine { sines[angle] }
 
 // A point near the unit circle, in units of 1 / `one`.
 pub data Direction { cos: Int, sin: Int }

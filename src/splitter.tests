@@ -1,0 +1,60 @@
+import random
+import ./block { each_slot, only }
+import ./helpers { corner_stairs, plan_from, random_plan }
+import ./plain
+import ./scene { Verdict }
+
+fn cells_of(split: Split) -> List<plain.Cell> {
+  var cells = List<plain.Cell>()
+  each_slot(split.clear | split.too_fine | split.uncertain, slot => {
+    verdict: Verdict = if split.uncertain & only(slot) != 0 {
+      :uncertain(split.block.axis_at(slot_count + slot) else panic("it has no axis"))
+    } else if split.clear & only(slot) != 0 {
+      :clear
+    } else {
+      :too_fine
+    }
+
+    cells.push(plain.Cell { box: split.block.cell(slot), verdict })
+  })
+
+  cells
+}
+
+// Splits one random uncertain cell after another, down to the resolution, from each first box.
+fn expect_plain_cells(plan: Str, edit rng: random.Rng) {
+  scene = Scene.of(plan_from(plan))
+  resolution = [0, 1, 10, 1000][rng.below(4)]
+  var splitter = Splitter(scene, resolution)
+  for first in scene.first_boxes().repeat(2) {
+    var cell = plain.Cell { box: first, verdict: scene.judge(first, resolution) }
+    while cell.verdict is :uncertain(axis) {
+      split = splitter.split(cell.box, axis)
+      expected =
+        plain.Chart { cells: [cell], neighbors: [[]] }.refined(_ => true, scene, resolution)
+      expect cells_of(split) == expected.cells
+      expect split.block.boxes_judged() == expected.boxes_judged
+
+      open = expected.cells.filter(piece => piece.verdict is :uncertain(_))
+      cell = rng.choice(open) else break
+    }
+  }
+}
+
+test "a block holds the cells that plain recursion gives, in any plan" (seed: u32) {
+  var rng = random.new(seed)
+  expect_plain_cells(random_plan(edit rng), edit rng)
+}
+
+table Extreme | text: Str {
+  needle      | "sofa 2825 1"
+  speck       | "sofa 1 1\nobstacle 500..500 500..500"
+  exact       | "sofa 1000 1000"
+  largest     | "sofa 100000 70000\nroom -100000..-2000 -100000..100000\nobstacle 9..100000 9..100000"
+  furthest    | "sofa 900 900\nchaise left 1 100000\nroom 9000..100000 -100000..100000"
+}
+
+test "so it does with the smallest and largest shapes" (extreme: Extreme, seed: u32) {
+  var rng = random.new(seed)
+  expect_plain_cells("{extreme.text}\n{corner_stairs}", edit rng)
+}

@@ -1,0 +1,112 @@
+// Narrows a scene down to what can affect the verdict on any box inside a given one.
+//
+// A smaller box's bounds aren't always tighter. Its own chord can lie anywhere in the larger box's
+// bulge, with a bulge of its own beyond that, and its sines are rounded differently. So these
+// bounds count the bulge twice, and keep a unit of length in hand, which is more than any rounding.
+import ./block { each_slot }
+import ./lanes { Arcs, Ordinate, Terms, lane_count, lanes_where }
+import ./scene { Offsets, Scene, clear_margin, gaps, is_apart, quarter_and_arc, reach }
+import ./space { PoseBox, Rect, span }
+import ./trig { Arc, one, quarter_turn }
+
+const spare_units = 1
+
+// Boxes that are judged one after another tend to be close together, so one vicinity serves
+// several.
+pub type Vicinity {
+  covered: PoseBox? = none,
+  pub readonly floors: List<Rect> = [],
+  // The eight gaps between each part and each wall that it may come close to, with the sofa's
+  // middle at the origin. They're in the order that `Scene.judge` tries them, since it breaks ties
+  // by that.
+  pairs: List<Terms> = [],
+}
+
+pub fn Vicinity.new() -> Vicinity { Vicinity {} }
+
+// How much more a vicinity takes in than it's asked for. These change no answer.
+const extra_angle = 3000
+const extra_share_of_sofa = 24
+
+// Makes sure that the vicinity covers a box.
+pub inline fn Vicinity.move_to(edit self, box: PoseBox, scene: Scene) {
+  if @covered is some(covered) and covered.holds(box) { return }
+  @look_around(box, scene)
+}
+
+fn Vicinity.look_around(edit self, inner: PoseBox, scene: Scene) {
+  quarter = inner.angle.low / quarter_turn
+  parts = scene.turned_sofas[quarter]
+  extra = max(parts[0].x.width(), parts[0].y.width()) / extra_share_of_sofa
+  box = PoseBox {
+    x: span(inner.x.low - extra, inner.x.high + extra),
+    y: span(inner.y.low - extra, inner.y.high + extra),
+    angle: span(
+      max(inner.angle.low - extra_angle, quarter * quarter_turn),
+      min(inner.angle.high + extra_angle, (quarter + 1) * quarter_turn),
+    ),
+  }
+
+  @covered = box
+  @floors.clear()
+  _ = scene.floors.any_touching(box.area(), floor => {
+    @floors.push(floor)
+    false
+  })
+
+  @pairs.clear()
+  tight = quarter_and_arc(box).1
+  (arc, margin) = (Arc { ..tight, bulge: 2 * tight.bulge }, clear_margin + spare_units)
+  for part in parts {
+    _ = scene.walls.any_touching(reach(part, box, arc, margin), wall => {
+      if not is_apart(part, wall, box, arc, margin) {
+        @pairs.push(terms_of(part, Offsets.nearest(wall, at_origin)))
+      }
+
+      false
+    })
+  }
+}
+
+const nothing = Rect { x: span(0, 0), y: span(0, 0) }
+const at_origin = PoseBox { x: span(0, 0), y: span(0, 0), angle: span(0, 0) }
+
+inline fn terms_of(part: Rect, wall: Offsets) -> Terms {
+  var terms = Terms { per_cos: [0; lane_count], per_sin: [0; lane_count], fixed: [0; lane_count] }
+  all = gaps(part, wall)
+  for k in 0..lane_count {
+    terms.per_cos[k] = i32(all[k].per_cos)
+    terms.per_sin[k] = i32(all[k].per_sin)
+    terms.fixed[k] = i32(all[k].fixed)
+  }
+
+  terms
+}
+
+// A gap that may be the widest of its pair's eight. `index` says which it is, and `is_last` that
+// the pair has no more.
+pub data Rival { per_cos: Ordinate, per_sin: Ordinate, fixed: Ordinate, index: u8, is_last: Bool }
+
+// Lists the gaps that matter inside a box, which the vicinity has to cover. `arcs` has the box's
+// arc in every lane.
+pub inline fn Vicinity.find_rivals(self, box: PoseBox, arcs: Arcs, edit rivals: List<Rival>) {
+  var loose = arcs
+  for k in 0..lane_count { loose.bulge[k] *= 2 }
+  nearest = terms_of(nothing, Offsets.nearest(nothing, box))
+  furthest = terms_of(nothing, Offsets.furthest(nothing, box))
+
+  rivals.clear()
+  for pair in @pairs {
+    worst_cases = pair.plus(nearest)
+    var surest = Int.min_value()
+    for k in 0..lane_count { surest = max(surest, worst_cases.least(loose, k)) }
+    if surest > (clear_margin + spare_units) * one { continue }
+
+    best_cases = pair.plus(furthest)
+    wanted = lanes_where(k => best_cases.most(loose, k) + 2 * spare_units * one >= surest)
+    each_slot(wanted, k => {
+      (per_cos, per_sin, fixed) = (pair.per_cos[k], pair.per_sin[k], pair.fixed[k])
+      rivals.push(Rival { per_cos, per_sin, fixed, index: u8(k), is_last: wanted >> k == 1 })
+    })
+  }
+}
