@@ -186,3 +186,16 @@ const whole_bytes: List<u64> = List.filled_by(256, slots => reversed(each_byte *
 pub inline fn between(own: Slots, other: Slots) -> Contacts {
   (each_byte * u64(own)) & whole_bytes[other]
 }
+
+// The first block's cells that are beside one slot of the other.
+pub inline fn beside_slot(contacts: Contacts, slot: Slot) -> Slots {
+  u8.wrap(contacts >> (8 * slot))
+}
+
+// The other block's cells that are beside any of these.
+pub inline fn touched(contacts: Contacts, own: Slots) -> Slots {
+  low_bits = each_byte * 0x7f
+  wanted = contacts & (each_byte * u64(own))
+  nonzero = (((wanted & low_bits) + low_bits) | wanted) & ~low_bits
+  u8((nonzero *% 0x0002_0408_1020_4081) >> 56)
+}

@@ -38,3 +38,10 @@ test "contacts can be cut down to some of the cells on each side" (own: Slots, o
     expect (between(own, other) >> bit) & 1 == u64((own >> (bit % 8)) & (other >> (bit / 8)) & 1)
   }
 }
+
+test "contacts can be read from either side" (contacts: Contacts, own: Slots) {
+  for slot in 0..slot_count {
+    is_beside = beside_slot(contacts, slot) & own != 0
+    expect (touched(contacts, own) & only(slot) != 0) == is_beside
+  }
+}

@@ -85,6 +85,20 @@ pub simd fn Links.add(edit self, links: [Link], live: [Slots]) {
 
 pub inline fn Links.prefetch(self, block: u32) { @rows.prefetch(block) }
 
+// Visits a block's links, including the one to itself. Some may list cells that have been split.
+pub inline fn Links.each_link(self, block: u32, visit: fn(u32, Contacts)) {
+  var spare = @rows[block].visit_links(block, visit)
+  while spare != 0 { spare = @spares[spare].visit_links(block, visit) }
+}
+
+inline fn Row.visit_links(self, block: u32, visit: fn(u32, Contacts)) -> u32 {
+  for place in 0..row_size {
+    visit(if place == 0 { block } else { @others[place] }, @contacts.load_le64(8 * place))
+  }
+
+  @others[0]
+}
+
 // Visits the cells that share a face with any of these, a block at a time. Some may have been
 // split. It also makes visits with no cells, which is quicker than a branch for a caller that has
 // none.
@@ -104,7 +118,8 @@ pub inline fn Links.reach(
   first: Size,
 ) -> Size {
   var end = first
-  for cells in wave {
+  for index, cells in wave {
+    if wave.get(index + 12) is some(later) { @rows.prefetch(later.block) }
     var spare = @rows[cells.block].reach(cells, edit open, edit found, edit end)
     while spare != 0 {
       spare = @spares[spare].reach(cells, edit open, edit found, edit end)

@@ -1,11 +1,11 @@
 // The search as it's plainest to write: a list of cells that's made afresh in each generation, on
 // one thread and with no memory cap. The program has to give exactly its outcomes.
 import ./barrier { blocked_letter, cut_letter, goal_letter, start_letter }
+import ./islands { Aim }
 import ./route
 import ./scene { Scene, Verdict }
 import ./search { Answer, Outcome }
 import ./space { Axis, Point, Pose, PoseBox }
-import ./survey { Aim }
 
 pub fn solve(scene: Scene, resolution: Int) -> Outcome {
   var chart = Chart.first(scene, resolution), aim = Aim.route, generations = 0

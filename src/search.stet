@@ -2,10 +2,11 @@
 import ./barrier
 import ./chart { Chart, Limits, OutOfMemory }
 import ./findings
+import ./islands { Islands }
 import ./route
 import ./scene { Scene }
 import ./space { Pose }
-import ./survey { Aim, Survey }
+import ./survey { Survey }
 
 pub type Answer =
   | fits(route: List<Pose>)
@@ -37,16 +38,18 @@ pub fn solve(scene: Scene, limits: Limits) -> Outcome uses nothing {
 // rule that out too.
 fn search(scene: Scene, limits: Limits) -> Outcome {
   var chart = Chart.first(scene, limits.resolution), survey = Survey()
-  var aim = Aim.route, generations = 0
+  var islands = Islands(:route), generations = 0
   loop {
-    answer: Answer = match (aim, survey.cheapest_chains(chart, aim)) {
+    islands.catch_up(chart)
+    answer: Answer = match (islands.aim, survey.cheapest_chains(chart, islands)) {
       (:route, :free) => :fits(route.shortened(findings.route(chart, scene), scene))
       (:route, :broken) => {
-        aim = :barrier
+        islands = Islands(:barrier)
         continue
       }
       (:barrier, :free) => :too_tight(findings.tight_spot(chart, survey.on_free_chains(chart)))
-      (:barrier, :broken) => :no_route(findings.proof_letters(chart, survey.start_side(chart)))
+      (:barrier, :broken) =>
+        :no_route(findings.proof_letters(chart, survey.start_side(chart, islands)))
       (_, :paid(cells)) => {
         chart.refine(cells, scene, limits) catch OutOfMemory {} {
           return Outcome { answer: :out_of_memory, boxes: chart.boxes_judged, generations }

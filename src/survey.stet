@@ -4,12 +4,10 @@
 // A walk sets out from each mark, on a thread of its own. Once they've met, each retraces its steps
 // from where they did.
 import parallel
-import ./block { Slots }
+import ./block { Slots, each_slot, only }
 import ./chart { Chart }
-import ./links { Cells, Links }
-
-// A cell that's too fine can't be in a route, but nor can it be in a barrier.
-pub type Aim = route | barrier
+import ./islands { Islands }
+import ./links { Cells }
 
 pub type Chains =
   | broken  // No chain joins the marks.
@@ -30,22 +28,22 @@ const first_percent = 47
 const later_percent = 3
 const fewest_steps = 256
 
-pub fn Survey.cheapest_chains(edit self, chart: Chart, aim: Aim) -> Chains {
+pub fn Survey.cheapest_chains(edit self, chart: Chart, islands: Islands) -> Chains {
   last_steps = @from_start.steps + @from_goal.steps
   var steps = last_steps * first_percent / 100
   _ = parallel.both_complete(
-    () => @from_start.set_out(chart, aim, chart.over_start, chart.over_goal, steps),
-    () => @from_goal.set_out(chart, aim, chart.over_goal, chart.over_start, steps),
+    () => @from_start.set_out(chart, islands, chart.over_start, chart.over_goal, steps),
+    () => @from_goal.set_out(chart, islands, chart.over_goal, chart.over_start, steps),
   )
 
   if @from_start.has_free_chain { return :free }
   loop {
-    if @meeting(chart) is some(meeting) { return :paid(@retraced(meeting, chart)) }
+    if @meeting(chart) is some(meeting) { return :paid(@retraced(meeting, chart, islands)) }
     if @from_start.is_over() or @from_goal.is_over() { return :broken }
     steps += max(max(last_steps, steps) * later_percent / 100, fewest_steps)
     _ = parallel.both_complete(
-      () => @from_start.go_on(chart, steps),
-      () => @from_goal.go_on(chart, steps),
+      () => @from_start.go_on(chart, islands, steps),
+      () => @from_goal.go_on(chart, islands, steps),
     )
   }
 }
@@ -66,18 +64,18 @@ fn Survey.meeting(edit self, chart: Chart) -> Meeting? {
   Meeting { cells, from_start: furthest, from_goal: cost }
 }
 
-fn Survey.retraced(edit self, meeting: Meeting, chart: Chart) -> List<Cells> {
+fn Survey.retraced(edit self, meeting: Meeting, chart: Chart, islands: Islands) -> List<Cells> {
   (before, after) = parallel.both_complete(
-    () => @from_start.retraced(chart, meeting.cells, meeting.from_start),
-    () => @from_goal.retraced(chart, meeting.cells, meeting.from_goal),
+    () => @from_start.retraced(chart, islands, meeting.cells, meeting.from_start),
+    () => @from_goal.retraced(chart, islands, meeting.cells, meeting.from_goal),
   )
 
   meeting.cells + before + after
 }
 
 // The cells that can be reached from the start, for each block. The chains have to be broken.
-pub fn Survey.start_side(edit self, chart: Chart) -> List<Slots> {
-  @from_start.go_on(chart, Int.max_value())
+pub fn Survey.start_side(edit self, chart: Chart, islands: Islands) -> List<Slots> {
+  @from_start.go_on(chart, islands, Int.max_value())
   List.filled_by(chart.live.size, block => chart.live[block] & ~@from_start.unreached[block])
 }
 
@@ -105,17 +103,11 @@ type Walk {
   has_free_chain: Bool = false,
 }
 
-fn Walk.set_out(edit self, chart: Chart, aim: Aim, from: [Cells], to: [Cells], steps: Int) {
+fn Walk.set_out(edit self, chart: Chart, islands: Islands, from: [Cells], to: [Cells], steps: Int) {
   count = chart.live.size
   @unreached.clear()
-  match aim {
-    :route => {
-      @unreached.extend(chart.clear)
-      for block in 0..count { @unreached[block] |= chart.uncertain[block] }
-    }
-    :barrier => @unreached.extend(chart.live)
-  }
-
+  @unreached.extend(islands.free)
+  for block in 0..count { @unreached[block] |= chart.uncertain[block] }
   for edit cells in @by_cost {
     cells.clear()
     cells.grow_to(count, 0)
@@ -126,10 +118,10 @@ fn Walk.set_out(edit self, chart: Chart, aim: Aim, from: [Cells], to: [Cells], s
   @rings.clear()
   @ring_ends = [0]
   @steps = 0
-  @add_ring(chart)
+  @add_ring(chart, islands)
 
   @has_free_chain = to.any(cells => @by_cost[0][cells.block] & cells.slots != 0)
-  if not @has_free_chain { @go_on(chart, steps) }
+  if not @has_free_chain { @go_on(chart, islands, steps) }
 }
 
 fn Walk.last_cost(self) -> Int { @ring_ends.size - 1 }
@@ -140,15 +132,15 @@ fn Walk.has_reached_any(self, wanted: [Cells]) -> Bool {
   wanted.any(cells => @by_cost.any(reached => reached[cells.block] & cells.slots != 0))
 }
 
-simd fn Walk.go_on(edit self, chart: Chart, steps: Int) {
-  while @steps < steps and not @is_over() { @add_ring(chart) }
+simd fn Walk.go_on(edit self, chart: Chart, islands: Islands, steps: Int) {
+  while @steps < steps and not @is_over() { @add_ring(chart, islands) }
 }
 
-inline fn Walk.add_ring(edit self, chart: Chart) {
+inline fn Walk.add_ring(edit self, chart: Chart, islands: Islands) {
   edit reached = @by_cost[@last_cost() % 3][..]
-  @flood.spread(chart, edit @unreached, edit @rings, wave => {
-    for cells in wave { reached[cells.block] |= cells.slots }
-    @steps += wave.size
+  @steps += @flood.wave_size
+  @flood.spread(chart, islands, edit @unreached, edit @rings, cells => {
+    reached[cells.block] |= cells.slots
   })
 
   @ring_ends.push(@rings.size)
@@ -173,11 +165,17 @@ fn Walk.first_among(edit self, wanted: [Cells]) -> (Int, List<Cells>)? {
 }
 
 // The uncertain cells on the cheapest ways back to the mark, from some cells of one ring.
-simd fn Walk.retraced(edit self, chart: Chart, from: [Cells], from_cost: Int) -> List<Cells> {
+simd fn Walk.retraced(
+  edit self,
+  chart: Chart,
+  islands: Islands,
+  from: [Cells],
+  from_cost: Int,
+) -> List<Cells> {
   var found = List<Cells>()
   @flood.begin_beyond(from)
   for cost in reverse 1..from_cost {
-    @flood.spread(chart, edit @by_cost[cost % 3], edit found, _ => {})
+    @flood.spread(chart, islands, edit @by_cost[cost % 3], edit found, _ => {})
   }
 
   found
@@ -195,6 +193,8 @@ type Flood {
   // The next ring's cells for each block, which is 0 between rings, and the blocks that have any.
   waiting: List<Slots> = [],
   next: List<u32> = [],
+  // The free cells that have just been reached.
+  landings: List<Cells> = [],
 }
 
 fn Flood.begin_at(edit self, first: [Cells], edit unreached: [Slots]) {
@@ -213,33 +213,43 @@ fn Flood.begin_beyond(edit self, first: [Cells]) {
 inline fn Flood.spread(
   edit self,
   chart: Chart,
+  islands: Islands,
   edit open: [Slots],
   edit ring: List<Cells>,
-  visit: fn([Cells]),
+  visit: fn(Cells),
 ) {
-  var wave_size = @wave_size, found_size = @found_size, next_size = 0
-  loop {
-    visit(@wave[..wave_size])
-    found_size = chart.links.reach(@wave[..wave_size], edit open, edit @found, found_size)
-    if @next.size < next_size + found_size { @next.grow_to(next_size + found_size, 0) }
-
-    if @wave.size < @next.size { @wave.grow_to(@next.size, Cells { block: 0, slots: 0 }) }
-    wave_size = 0
-    edit wave = @wave[..]
-    edit next = @next[..]
-    edit waiting = @waiting[..]
-    for Cells { block, slots } in @found[..found_size] {
-      chart.links.prefetch(block)
-      paid = slots & chart.uncertain[block]
-      wave[wave_size] = Cells { block, slots: slots ^ paid }
-      wave_size += Int(slots != paid)
-      next[next_size] = block
-      next_size += Int((waiting[block] == 0) & (paid != 0))
-      waiting[block] |= paid
+  for cells in @wave[..@wave_size] { visit(cells) }
+  found_size = chart.links.reach(@wave[..@wave_size], edit open, edit @found, @found_size)
+  var next_size = 0
+  @make_room(found_size)
+  for Cells { block, slots } in @found[..found_size] {
+    chart.links.prefetch(block)
+    free = slots & islands.free[block]
+    if free != 0 {
+      open[block] |= free
+      @landings.push(Cells { block, slots: free })
     }
 
-    found_size = 0
-    if wave_size == 0 { break }
+    @next[next_size] = block
+    next_size += Int((@waiting[block] == 0) & (slots != free))
+    @waiting[block] |= slots ^ free
+  }
+
+  while @landings.pop() is some(landing) {
+    each_slot(landing.slots, slot => {
+      if open[landing.block] & only(slot) == 0 { return }
+      island = islands.around(landing.block, slot)
+      @make_room(next_size + island.size)
+      for Cells { block, slots } in island {
+        new = slots & open[block]
+        open[block] ^= new
+        free = new & islands.free[block]
+        visit(Cells { block, slots: free })
+        @next[next_size] = block
+        next_size += Int((@waiting[block] == 0) & (new != free))
+        @waiting[block] |= new ^ free
+      }
+    })
   }
 
   for index, block in @next[..next_size] {
@@ -249,4 +259,9 @@ inline fn Flood.spread(
 
   ring.extend(@wave[..next_size])
   (@wave_size, @found_size) = (next_size, 0)
+}
+
+inline fn Flood.make_room(edit self, size: Int) {
+  if @next.size < size { @next.grow_to(size, 0) }
+  if @wave.size < size { @wave.grow_to(size, Cells { block: 0, slots: 0 }) }
 }

@@ -1,0 +1,55 @@
+import random
+import ./chart { CellId, Limits, block_of, cell_id, slot_of }
+import ./helpers { plan_from, random_plan }
+import ./scene { Scene }
+
+fn live_cells(chart: Chart, cells: Cells) -> List<CellId> {
+  var found = List<CellId>()
+  each_slot(cells.slots & chart.live[cells.block], slot => found.push(cell_id(cells.block, slot)))
+  found
+}
+
+// The free cells that are joined to one, and the uncertain cells beside them.
+fn flooded(chart: Chart, free: [Slots], first: CellId) -> List<CellId> {
+  var found = Set.of([first]), waiting: List<CellId> = [first]
+  while waiting.pop() is some(from) {
+    chart.links.each_beside(Cells { block: block_of(from), slots: only(slot_of(from)) }, cells => {
+      slots = cells.slots & (free[cells.block] | chart.uncertain[cells.block])
+      for cell in live_cells(chart, Cells { ..cells, slots }) {
+        if not found.has(cell) and free[cells.block] & only(slot_of(cell)) != 0 {
+          waiting.push(cell)
+        }
+
+        found.add(cell)
+      }
+    })
+  }
+
+  found.keys().sorted()
+}
+
+test "however a chart grows, an island and its shore are what a flood finds" (seed: u32, aim: Aim) {
+  set_time_limit(120s)
+  var rng = random.new(seed), islands = Islands(aim)
+  scene = Scene.of(plan_from(random_plan(edit rng)))
+  limits = Limits { resolution: 60_000, memory: 1 << 30 }
+  var chart = Chart.first(scene, limits.resolution)
+  for _ in 0..12 {
+    var chosen = List<Cells>()
+    for block, slots in chart.uncertain {
+      if rng.below(chart.uncertain.size) < 8 { chosen.push(Cells { block: u32(block), slots }) }
+    }
+
+    chart.refine(chosen, scene, limits)
+    if rng.below(3) > 0 { islands.catch_up(chart) }
+  }
+
+  islands.catch_up(chart)
+  for block, free in islands.free {
+    each_slot(free, slot => {
+      if rng.below(islands.island_of.size) >= 20 { return }
+      listed = islands.around(u32(block), slot).flat_map(cells => live_cells(chart, cells))
+      expect Set.of(listed).keys().sorted() == flooded(chart, islands.free, cell_id(block, slot))
+    })
+  }
+}
