@@ -107,22 +107,17 @@ pub inline fn Links.each_beside(self, cells: Cells, visit: fn(Cells)) {
   while spare != 0 { spare = @spares[spare].visit_places(cells, visit) }
 }
 
-// Takes the cells that are beside the wave out of `open`, and stores them in `found` from `first`
-// on. Returns where they end. The list is lengthened as needed, and what's beyond them means
+// Stores the `open` cells that are beside the wave in `found`, and returns how many items that
+// takes. A cell may be there twice. The list is lengthened as needed, and the rest of it means
 // nothing.
-pub inline fn Links.reach(
-  self,
-  wave: [Cells],
-  edit open: [Slots],
-  edit found: List<Cells>,
-  first: Size,
-) -> Size {
-  var end = first
+pub inline fn Links.reach(self, wave: [Cells], open: [Slots], edit found: List<Cells>) -> Size {
+  var end: Size = 0
   for index, cells in wave {
-    if wave.get(index + 12) is some(later) { @rows.prefetch(later.block) }
-    var spare = @rows[cells.block].reach(cells, edit open, edit found, edit end)
+    if wave.get(index + 16) is some(later) { @rows.prefetch(later.block) }
+    if wave.get(index + 6) is some(later) { @spares.prefetch(@rows[later.block].others[0]) }
+    var spare = @rows[cells.block].reach(cells, open, edit found, edit end)
     while spare != 0 {
-      spare = @spares[spare].reach(cells, edit open, edit found, edit end)
+      spare = @spares[spare].reach(cells, open, edit found, edit end)
     }
   }
 
@@ -132,7 +127,7 @@ pub inline fn Links.reach(
 inline fn Row.reach(
   self,
   from: Cells,
-  edit open: [Slots],
+  open: [Slots],
   edit found: List<Cells>,
   edit end: Size,
 ) -> u32 {
@@ -141,7 +136,6 @@ inline fn Row.reach(
   var count = 0
   spare = @visit_places(from, cells => {
     slots = cells.slots & open[cells.block]
-    open[cells.block] ^= slots
     room[count] = Cells { ..cells, slots }
     count += Int(slots != 0)
   })

@@ -4,8 +4,9 @@
 // A walk sets out from each mark, on a thread of its own. Once they've met, each retraces its steps
 // from where they did.
 import parallel
-import ./block { Slots, each_slot, only }
+import ./block { Slots }
 import ./chart { Chart }
+import ./flood { Flood }
 import ./islands { Islands }
 import ./links { Cells }
 
@@ -29,22 +30,23 @@ const later_percent = 3
 const fewest_steps = 256
 
 pub fn Survey.cheapest_chains(edit self, chart: Chart, islands: Islands) -> Chains {
-  last_steps = @from_start.steps + @from_goal.steps
-  var steps = last_steps * first_percent / 100
+  last_steps = @from_start.steps() + @from_goal.steps()
   _ = parallel.both_complete(
-    () => @from_start.set_out(chart, islands, chart.over_start, chart.over_goal, steps),
-    () => @from_goal.set_out(chart, islands, chart.over_goal, chart.over_start, steps),
+    () => @from_start.set_out(chart, islands, chart.over_start),
+    () => @from_goal.set_out(chart, islands, chart.over_goal),
   )
 
-  if @from_start.has_free_chain { return :free }
+  if @from_start.has_passed_any(chart.over_goal) { return :free }
+  var steps = last_steps * first_percent / 100
   loop {
-    if @meeting(chart) is some(meeting) { return :paid(@retraced(meeting, chart, islands)) }
-    if @from_start.is_over() or @from_goal.is_over() { return :broken }
-    steps += max(max(last_steps, steps) * later_percent / 100, fewest_steps)
     _ = parallel.both_complete(
       () => @from_start.go_on(chart, islands, steps),
       () => @from_goal.go_on(chart, islands, steps),
     )
+
+    if @meeting(chart) is some(meeting) { return :paid(@retraced(meeting, chart, islands)) }
+    if @from_start.is_over() or @from_goal.is_over() { return :broken }
+    steps += max(max(last_steps, steps) * later_percent / 100, fewest_steps)
   }
 }
 
@@ -53,8 +55,8 @@ data Meeting { cells: List<Cells>, from_start: Int, from_goal: Int }
 
 // Every cheapest chain has just one uncertain cell in each of a walk's rings, up to its own cost.
 // Those are the cells of that ring which the other walk came to first.
-fn Survey.meeting(edit self, chart: Chart) -> Meeting? {
-  if @from_start.has_reached_any(chart.over_goal) {
+fn Survey.meeting(self, chart: Chart) -> Meeting? {
+  if @from_start.has_passed_any(chart.over_goal) {
     (cost, cells) = try @from_start.first_among(@from_goal.ring(1))
     return Meeting { cells, from_start: cost, from_goal: 1 }
   }
@@ -70,7 +72,7 @@ fn Survey.retraced(edit self, meeting: Meeting, chart: Chart, islands: Islands) 
     () => @from_goal.retraced(chart, islands, meeting.cells, meeting.from_goal),
   )
 
-  meeting.cells + before + after
+  before + after[meeting.cells.size..]
 }
 
 // The cells that can be reached from the start, for each block. The chains have to be broken.
@@ -98,12 +100,11 @@ type Walk {
   // Ring n is rings[ring_ends[n - 1]..ring_ends[n]].
   rings: List<Cells> = [],
   ring_ends: List<Size> = [],
-  flood: Flood = Flood {},
-  steps: Size = 0,
-  has_free_chain: Bool = false,
+  flood: Flood = Flood(),
 }
 
-fn Walk.set_out(edit self, chart: Chart, islands: Islands, from: [Cells], to: [Cells], steps: Int) {
+// Goes as far as the first ring.
+simd fn Walk.set_out(edit self, chart: Chart, islands: Islands, from: [Cells]) {
   count = chart.live.size
   @unreached.clear()
   @unreached.extend(islands.free)
@@ -113,44 +114,44 @@ fn Walk.set_out(edit self, chart: Chart, islands: Islands, from: [Cells], to: [C
     cells.grow_to(count, 0)
   }
 
-  @flood.waiting.grow_to(count, 0)
-  @flood.begin_at(from, edit @unreached)
   @rings.clear()
-  @ring_ends = [0]
-  @steps = 0
-  @add_ring(chart, islands)
+  edit reached = @by_cost[0][..]
+  @flood.begin(from, islands, edit @rings, edit @unreached, cells => {
+    reached[cells.block] |= cells.slots
+  })
 
-  @has_free_chain = to.any(cells => @by_cost[0][cells.block] & cells.slots != 0)
-  if not @has_free_chain { @go_on(chart, islands, steps) }
+  @ring_ends = [0, @rings.size]
 }
 
 fn Walk.last_cost(self) -> Int { @ring_ends.size - 1 }
 fn Walk.ring(self, cost: Int) -> [Cells] { @rings[@ring_ends[cost - 1]..@ring_ends[cost]] }
 fn Walk.is_over(self) -> Bool { @ring(@last_cost()).is_empty() }
 
-fn Walk.has_reached_any(self, wanted: [Cells]) -> Bool {
+// How much work it has done.
+fn Walk.steps(self) -> Size { @ring_ends.get(@ring_ends.size - 2) else 0 }
+
+fn Walk.has_passed_any(self, wanted: [Cells]) -> Bool {
   wanted.any(cells => @by_cost.any(reached => reached[cells.block] & cells.slots != 0))
 }
 
 simd fn Walk.go_on(edit self, chart: Chart, islands: Islands, steps: Int) {
-  while @steps < steps and not @is_over() { @add_ring(chart, islands) }
+  while @steps() < steps and not @is_over() {
+    (cost, first) = (@last_cost(), @steps())
+    edit reached = @by_cost[cost % 3][..]
+    for cells in @rings[first..] { reached[cells.block] |= cells.slots }
+    @flood.spread(chart, islands, edit @rings, first, edit @unreached, cells => {
+      reached[cells.block] |= cells.slots
+    })
+
+    @ring_ends.push(@rings.size)
+  }
 }
 
-inline fn Walk.add_ring(edit self, chart: Chart, islands: Islands) {
-  edit reached = @by_cost[@last_cost() % 3][..]
-  @steps += @flood.wave_size
-  @flood.spread(chart, islands, edit @unreached, edit @rings, cells => {
-    reached[cells.block] |= cells.slots
-  })
-
-  @ring_ends.push(@rings.size)
-}
-
-// The first ring that has any of these cells, and which of them it has.
-fn Walk.first_among(edit self, wanted: [Cells]) -> (Int, List<Cells>)? {
+// The first ring that has any of these uncertain cells, and which of them it has.
+fn Walk.first_among(self, wanted: [Cells]) -> (Int, List<Cells>)? {
   if wanted.all(cells => @unreached[cells.block] & cells.slots == cells.slots) { return none }
 
-  edit marked = @flood.waiting
+  var marked = List<Slots>.filled(@unreached.size, 0)
   for cells in wanted { marked[cells.block] = cells.slots }
   first = @rings.find_where(cells => marked[cells.block] & cells.slots != 0)
     else panic("an uncertain cell that's been reached is in a ring")
@@ -160,11 +161,10 @@ fn Walk.first_among(edit self, wanted: [Cells]) -> (Int, List<Cells>)? {
     if slots == 0 { none } else { Cells { ..cells, slots } }
   })
 
-  for cells in wanted { marked[cells.block] = 0 }
   (cost, found)
 }
 
-// The uncertain cells on the cheapest ways back to the mark, from some cells of one ring.
+// Some cells of one ring, and then the uncertain cells on the cheapest ways from them to the mark.
 simd fn Walk.retraced(
   edit self,
   chart: Chart,
@@ -172,96 +172,11 @@ simd fn Walk.retraced(
   from: [Cells],
   from_cost: Int,
 ) -> List<Cells> {
-  var found = List<Cells>()
-  @flood.begin_beyond(from)
+  var found = copy from, first: Size = 0
   for cost in reverse 1..from_cost {
-    @flood.spread(chart, islands, edit @by_cost[cost % 3], edit found, _ => {})
+    ring_start = replace(edit first, found.size)
+    @flood.spread(chart, islands, edit found, ring_start, edit @by_cost[cost % 3], _ => {})
   }
 
   found
-}
-
-// Scratch space for finding one ring after another. The lists only grow, and have room to spare, so
-// that cells can be stored first and counted afterward, with no branch.
-type Flood {
-  // The cells to go on from.
-  wave: List<Cells> = [],
-  wave_size: Size = 0,
-  // The cells that have just been reached.
-  found: List<Cells> = [],
-  found_size: Size = 0,
-  // The next ring's cells for each block, which is 0 between rings, and the blocks that have any.
-  waiting: List<Slots> = [],
-  next: List<u32> = [],
-  // The free cells that have just been reached.
-  landings: List<Cells> = [],
-}
-
-fn Flood.begin_at(edit self, first: [Cells], edit unreached: [Slots]) {
-  @found = first.map(cells => Cells { ..cells, slots: cells.slots & unreached[cells.block] })
-  for cells in first { unreached[cells.block] &= ~cells.slots }
-  (@wave_size, @found_size) = (0, first.size)
-}
-
-fn Flood.begin_beyond(edit self, first: [Cells]) {
-  @wave = copy first
-  (@wave_size, @found_size) = (first.size, 0)
-}
-
-// Spreads from the wave through all the free cells that are `open`. The uncertain ones that it
-// stops at are added to `ring`, and become the next wave.
-inline fn Flood.spread(
-  edit self,
-  chart: Chart,
-  islands: Islands,
-  edit open: [Slots],
-  edit ring: List<Cells>,
-  visit: fn(Cells),
-) {
-  for cells in @wave[..@wave_size] { visit(cells) }
-  found_size = chart.links.reach(@wave[..@wave_size], edit open, edit @found, @found_size)
-  var next_size = 0
-  @make_room(found_size)
-  for Cells { block, slots } in @found[..found_size] {
-    chart.links.prefetch(block)
-    free = slots & islands.free[block]
-    if free != 0 {
-      open[block] |= free
-      @landings.push(Cells { block, slots: free })
-    }
-
-    @next[next_size] = block
-    next_size += Int((@waiting[block] == 0) & (slots != free))
-    @waiting[block] |= slots ^ free
-  }
-
-  while @landings.pop() is some(landing) {
-    each_slot(landing.slots, slot => {
-      if open[landing.block] & only(slot) == 0 { return }
-      island = islands.around(landing.block, slot)
-      @make_room(next_size + island.size)
-      for Cells { block, slots } in island {
-        new = slots & open[block]
-        open[block] ^= new
-        free = new & islands.free[block]
-        visit(Cells { block, slots: free })
-        @next[next_size] = block
-        next_size += Int((@waiting[block] == 0) & (new != free))
-        @waiting[block] |= new ^ free
-      }
-    })
-  }
-
-  for index, block in @next[..next_size] {
-    @wave[index] = Cells { block, slots: @waiting[block] }
-    @waiting[block] = 0
-  }
-
-  ring.extend(@wave[..next_size])
-  (@wave_size, @found_size) = (next_size, 0)
-}
-
-inline fn Flood.make_room(edit self, size: Int) {
-  if @next.size < size { @next.grow_to(size, 0) }
-  if @wave.size < size { @wave.grow_to(size, Cells { block: 0, slots: 0 }) }
 }
