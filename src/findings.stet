@@ -29,8 +29,8 @@ pub fn tight_spot(chart: Chart, take wanted: List<Slots>) -> Pose {
 }
 
 // Each move runs between two poses of one clear box, and so stays inside it.
-pub fn route(chart: Chart, scene: Scene) -> List<Pose> {
-  chain = clear_chain(chart, scene)
+pub fn route(chart: Chart, shortest: [Cells], scene: Scene) -> List<Pose> {
+  chain = clear_chain(chart, shortest, scene)
   var poses: List<Pose> = [Pose { at: scene.start, angle: chain[0].centre().angle }]
   for index in 1..chain.size { poses.push(chain[index - 1].doorway(chain[index])) }
   poses.push(Pose { at: scene.goal, angle: chain[chain.size - 1].centre().angle })
@@ -49,9 +49,11 @@ fn Place.box(self, chart: Chart) -> PoseBox {
 // A clear cell, and which earlier step leads from it toward the goal.
 data Step { place: Place, toward_goal: u32 }
 
-// The fewest clear boxes that lead from the start to the goal, given that some do.
-fn clear_chain(chart: Chart, scene: Scene) -> List<PoseBox> {
-  var unreached = List.filled(chart.copies, chart.clear)
+// Picks one of the shortest clear chains from the start to the goal, given the cells of them all.
+fn clear_chain(chart: Chart, shortest: [Cells], scene: Scene) -> List<PoseBox> {
+  var allowed = List<Slots>.filled(chart.clear.size, 0)
+  for cells in shortest { allowed[cells.block] |= cells.slots }
+  var unreached = List.filled(chart.copies, allowed)
   var found = List<Place>(), steps = List<Step>()
   for cells in chart.over_goal { take_places(cells, edit unreached, edit found, _ => true) }
   found.sort_with((a, b) => is_earlier(chart, a, b))

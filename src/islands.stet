@@ -30,6 +30,11 @@ pub type Islands {
 
 pub fn Islands.new(aim: Aim) -> Islands { Islands { aim } }
 
+// For a survey in which no cell is free.
+pub fn Islands.none_in(chart: Chart) -> Islands {
+  Islands { aim: :route, free: List.filled(chart.live.size, 0) }
+}
+
 // The island that a free cell is in, together with its shore.
 pub inline fn Islands.around(self, block: u32, slot: Slot) -> [Cells] {
   @all[@island_of[@number(block, slot)]].cells

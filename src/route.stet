@@ -1,5 +1,6 @@
 // A route is a list of poses. From each to the next, the sofa slides in a straight line while it
 // turns steadily the shorter way round, or clockwise if that's exactly a half turn.
+import parallel
 import ./scene { Scene }
 import ./space { Pose, PoseBox, Span, span }
 import ./trig { full_turn, half_turn, quarter_turn }
@@ -12,12 +13,11 @@ pub fn flaw_in(route: [Pose], scene: Scene) -> Flaw? {
   if route.last()?.at != scene.goal { return :wrong_goal }
 
   // A route of one pose is checked as a move that goes nowhere.
-  for number in 1..max(route.size, 2) {
-    move = Move.between(route[number - 1], route[min(number, route.size - 1)])
-    if not move.is_clear(scene) { return :may_touch(number) }
-  }
+  is_clear = parallel.filled_by(max(route.size - 1, 1), from => {
+    Move.between(route[from], route[min(from + 1, route.size - 1)]).is_clear(scene)
+  })
 
-  none
+  :may_touch((try is_clear.find(false)) + 1)
 }
 
 // Leaves out the poses that a straight move can skip, since a chain of boxes has far more of them
@@ -30,23 +30,43 @@ pub fn shortened(take route: List<Pose>, scene: Scene) -> List<Pose> {
   }
 }
 
-// From each pose, this tries skipping twice as far until a wall is in the way.
-fn with_shortcuts(route: [Pose], scene: Scene) -> List<Pose> {
-  var kept: List<Pose> = [route[0]], from = 0
-  last = route.size - 1
-  while from < last {
-    var to = from + 1
-    while to < last {
-      further = min(to + (to - from), last)
-      if not Move.between(route[from], route[further]).is_clear(scene) { break }
-      to = further
-    }
+// Where a shortcut ends depends only on where it begins, and two series of them soon land on the
+// same pose. So threads start out from poses along the way, and little is left to do in order.
+const stretches = 32
 
-    kept.push(route[to])
-    from = to
+fn with_shortcuts(route: [Pose], scene: Scene) -> List<Pose> {
+  last = route.size - 1
+  stretch = max(last.ceil_div(stretches), 16)
+  var ends = List<Int?>.filled(last, none)
+  ends.parallel_chunks(stretch, (first, edit part) => {
+    var from = first
+    while from < first + part.size {
+      to = shortcut_from(from, route, scene)
+      part[from - first] = to
+      from = to
+    }
+  })
+
+  var kept: List<Pose> = [route[0]], from = 0
+  while from < last {
+    from = ends[from] else shortcut_from(from, route, scene)
+    kept.push(route[from])
   }
 
   kept
+}
+
+// This tries skipping twice as far until a wall is in the way.
+fn shortcut_from(from: Int, route: [Pose], scene: Scene) -> Int {
+  last = route.size - 1
+  var to = from + 1
+  while to < last {
+    further = min(to + (to - from), last)
+    if not Move.between(route[from], route[further]).is_clear(scene) { break }
+    to = further
+  }
+
+  to
 }
 
 // The turn from one pose to another, which is positive if it's anticlockwise.

@@ -1,3 +1,4 @@
+import random
 import ./helpers { corner_stairs, mm_point, plan_from }
 import ./oracle { hits_wall_on }
 import ./space { Angle }
@@ -66,4 +67,40 @@ test "shortening keeps only the poses that are needed" {
   up = List.filled_by(6, i => pose(500, -5500 + 1000 * i, 0))
   along = List.filled_by(7, i => pose(500 + 1000 * i, 500, 0))
   expect shortened(up + along, stairs_with("sofa 900 900")) == round_the_corner()
+}
+
+fn plain_shortcuts(route: [Pose], scene: Scene) -> List<Pose> {
+  var kept: List<Pose> = [route[0]], from = 0
+  last = route.size - 1
+  while from < last {
+    var to = from + 1
+    while to < last {
+      further = min(to + (to - from), last)
+      if not Move.between(route[from], route[further]).is_clear(scene) { break }
+      to = further
+    }
+
+    kept.push(route[to])
+    from = to
+  }
+
+  kept
+}
+
+test "shortcuts are the ones that going through in order finds" (seed: u32, count: u8) {
+  scene = stairs_with("sofa 300 300\nobstacle 0..1000 -6000..-5000")
+  var rng = random.new(seed)
+
+  // It goes round and round the obstacle.
+  route = List.filled_by(Int(count) + 1, index => {
+    (east, north) = ((F64(index) * 0.1).cos(), (F64(index) * 0.1).sin())
+    reach = F64(1100 + rng.below(500))
+    pose(
+      500 + (reach * east).to_int_clamped(-2000, 2000),
+      -5500 + (reach * north).to_int_clamped(-2000, 2000),
+      0,
+    )
+  })
+
+  expect with_shortcuts(route, scene) == plain_shortcuts(route, scene)
 }

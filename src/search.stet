@@ -42,7 +42,10 @@ fn search(scene: Scene, limits: Limits) -> Outcome {
   loop {
     islands.catch_up(chart)
     answer: Answer = match (islands.aim, survey.cheapest_chains(chart, islands)) {
-      (:route, :free) => :fits(route.shortened(findings.route(chart, scene), scene))
+      (:route, :free) => {
+        poses = findings.route(chart, survey.shortest_clear_chains(chart), scene)
+        :fits(route.shortened(poses, scene))
+      }
       (:route, :broken) => {
         islands = Islands(:barrier)
         continue

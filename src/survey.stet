@@ -30,10 +30,22 @@ const later_percent = 3
 const fewest_steps = 256
 
 pub fn Survey.cheapest_chains(edit self, chart: Chart, islands: Islands) -> Chains {
+  @cheapest_paying(chart.uncertain, chart, islands)
+}
+
+// The clear cells on the chains that have fewest of them, and no others. There has to be one.
+pub fn Survey.shortest_clear_chains(edit self, chart: Chart) -> List<Cells> {
+  :paid(cells) = @cheapest_paying(chart.clear, chart, Islands.none_in(chart))
+    else panic("a clear chain joins the marks")
+  cells
+}
+
+// Everything below calls the paid cells uncertain, as they usually are.
+fn Survey.cheapest_paying(edit self, paid: [Slots], chart: Chart, islands: Islands) -> Chains {
   last_steps = @from_start.steps() + @from_goal.steps()
   _ = parallel.both_complete(
-    () => @from_start.set_out(chart, islands, chart.over_start),
-    () => @from_goal.set_out(chart, islands, chart.over_goal),
+    () => @from_start.set_out(paid, islands, chart.over_start),
+    () => @from_goal.set_out(paid, islands, chart.over_goal),
   )
 
   if @from_start.has_passed_any(chart.over_goal) { return :free }
@@ -104,11 +116,11 @@ type Walk {
 }
 
 // Goes as far as the first ring.
-simd fn Walk.set_out(edit self, chart: Chart, islands: Islands, from: [Cells]) {
-  count = chart.live.size
+simd fn Walk.set_out(edit self, paid: [Slots], islands: Islands, from: [Cells]) {
+  count = paid.size
   @unreached.clear()
   @unreached.extend(islands.free)
-  for block in 0..count { @unreached[block] |= chart.uncertain[block] }
+  for block in 0..count { @unreached[block] |= paid[block] }
   for edit cells in @by_cost {
     cells.clear()
     cells.grow_to(count, 0)
