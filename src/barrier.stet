@@ -4,6 +4,7 @@
 // letter for each box. `x`, `y` or `a` halves the box along that axis, and is followed by the lower
 // half and then the upper one. A box that isn't cut is `B` if it's blocked, and otherwise `S` or
 // `G`, for the start's or the goal's side. If no S shares a face with a G, every path meets a B.
+import parallel
 import ./scene { Scene }
 import ./space { Axis, PoseBox }
 
@@ -17,7 +18,10 @@ pub table cut_letter(axis: Axis) -> u8 {
   :angle => 'a'
 }
 
-fn axis_of(letter: u8) -> Axis? { Axis.all.first_where(axis => cut_letter(axis) == letter) }
+const axes_by_letter: List<Axis?> =
+  List.filled_by(256, letter => { Axis.all.first_where(axis => cut_letter(axis) == letter) })
+
+inline fn axis_of(letter: u8) -> Axis? { axes_by_letter[letter] }
 
 pub type Flaw =
   | malformed
@@ -35,11 +39,16 @@ pub fn flaw_in(letters: [u8], scene: Scene) -> Flaw? {
 
 fn check(letters: [u8], scene: Scene) {
   if u32.of(letters.size) is none { fail Flaw.malformed }
-  var tree = Tree { letters, summaries: [] }, roots = List<Node>()
-  tree.summaries.reserve_exact(letters.size)
-  for box in scene.first_boxes() { roots.push(tree.read(box, scene)) }
-  if tree.summaries.size != letters.size { fail Flaw.malformed }
+  tree = Tree { letters, summaries: summaries_of(letters) }
+  var roots = List<Node>(), end = 0
+  for box in scene.first_boxes() {
+    roots.push(Node { index: end, box })
+    end = tree.summaries[end].end
+  }
 
+  // The first flaw in the letters' order is the one that's reported, whichever thread finds it.
+  for root in roots { tree.check_inside(root, scene) }
+  if end != letters.size { fail Flaw.malformed }
   for index, root in roots { tree.check_apart(root, roots[(index + 1) % roots.size]) }
 }
 
@@ -49,42 +58,56 @@ data Node { index: Int, box: PoseBox }
 // What's inside a box, and where its letters end.
 data Summary { has_start_side: Bool, has_goal_side: Bool, end: u32 }
 
+// There's a summary for each letter, and then one for any box whose letter is missing.
 type Tree { letters: [u8], summaries: List<Summary> }
 
-// Reads and checks the next box, with everything in it. A box can only be halved about 70 times,
-// which limits the recursion.
-fn Tree.read(edit self, box: PoseBox, scene: Scene) -> Node {
-  index = @summaries.size
-  letter = @letters.get(index) else fail Flaw.malformed
-  @summaries.push(Summary {
-    has_start_side: letter == start_letter,
-    has_goal_side: letter == goal_letter,
-    end: u32(index + 1),
-  })
-
-  if axis_of(letter) is some(axis) {
-    if not box.can_halve(axis) { fail Flaw.malformed }
-    (lower_box, upper_box) = box.halves(axis)
-    lower = @read(lower_box, scene)
-    upper = @read(upper_box, scene)
-    @check_apart(lower, upper)
-
-    (first, second) = (@summaries[lower.index], @summaries[upper.index])
-    @summaries[index] = Summary {
-      has_start_side: first.has_start_side or second.has_start_side,
-      has_goal_side: first.has_goal_side or second.has_goal_side,
-      end: second.end,
+fn summaries_of(letters: [u8]) -> List<Summary> {
+  missing = Summary { has_start_side: false, has_goal_side: false, end: u32(letters.size) }
+  var summaries = List.filled(letters.size + 1, missing)
+  for index, letter in reverse letters {
+    summaries[index] = if axis_of(letter) is none {
+      Summary {
+        has_start_side: letter == start_letter,
+        has_goal_side: letter == goal_letter,
+        end: u32(index + 1),
+      }
+    } else {
+      lower = summaries[index + 1]
+      upper = summaries[lower.end]
+      Summary {
+        has_start_side: lower.has_start_side or upper.has_start_side,
+        has_goal_side: lower.has_goal_side or upper.has_goal_side,
+        end: upper.end,
+      }
     }
-  } else {
-    check_leaf(letter, box, scene)
   }
 
-  Node { index, box }
+  summaries
+}
+
+// The halves of a box with at least this many letters are checked on two threads.
+const letters_to_share = 2000
+
+// Checks a box, with everything in it. A box can only be halved about 70 times, which limits the
+// recursion.
+fn Tree.check_inside(self, node: Node, scene: Scene) {
+  letter = @letters.get(node.index) else fail Flaw.malformed
+  if axis_of(letter) is some(axis) and not node.box.can_halve(axis) { fail Flaw.malformed }
+  (lower, upper) = @children(node) else return check_leaf(letter, node.box, scene)
+
+  if @summaries[node.index].end - node.index < letters_to_share {
+    @check_inside(lower, scene)
+    @check_inside(upper, scene)
+  } else {
+    _ = parallel.both_complete(() => @check_inside(lower, scene), () => @check_inside(upper, scene))
+  }
+
+  @check_apart(lower, upper)
 }
 
 fn check_leaf(letter: u8, box: PoseBox, scene: Scene) {
   if letter == blocked_letter {
-    if scene.judge(box, 0) is not :blocked { fail Flaw.not_blocked(box) }
+    if not scene.is_blocked(box) { fail Flaw.not_blocked(box) }
   } else if letter == start_letter {
     if box.is_over(scene.goal) { fail Flaw.mark_on_wrong_side(box) }
   } else if letter == goal_letter {
@@ -115,7 +138,7 @@ fn Tree.check_no_hole(self, near: Node, far: Node) {
   }
 }
 
-fn Tree.children(self, node: Node) -> (Node, Node)? {
+inline fn Tree.children(self, node: Node) -> (Node, Node)? {
   (lower, upper) = node.box.halves(try axis_of(@letters[node.index]))
   first = node.index + 1
   (Node { index: first, box: lower }, Node { index: @summaries[first].end, box: upper })
@@ -123,14 +146,17 @@ fn Tree.children(self, node: Node) -> (Node, Node)? {
 
 // Visits each box that isn't cut, with its letter. The proof has to have passed its check.
 pub fn each_leaf(letters: [u8], scene: Scene, visit: fn(u8, PoseBox)) {
-  var waiting = scene.first_boxes().reversed()
-  for letter in letters {
-    box = waiting.pop() else panic("a checked proof has a box for each letter")
-    if axis_of(letter) is some(axis) {
+  var waiting = scene.first_boxes().reversed(), at = 0
+  while waiting.pop() is some(next) {
+    var box = next
+    while axis_of(letters[at]) is some(axis) {
       (lower, upper) = box.halves(axis)
-      waiting.extend([upper, lower])
-    } else {
-      visit(letter, box)
+      waiting.push(upper)
+      box = lower
+      at += 1
     }
+
+    visit(letters[at], box)
+    at += 1
   }
 }

@@ -78,3 +78,16 @@ test "the search for holes agrees with trying every pair of boxes" (middles: [Cu
   flaw = flaw_in(letters, scene)
   expect if has_hole { flaw is some(:hole(_)) } else { flaw is none }
 }
+
+test "a proof that's shared among threads reports its first flaw" {
+  // The box from x = 1500 to 2000 is cut into 2,048 blocked ones.
+  var bricks = "B"
+  for axis in "yayayayayay".chars { bricks = "{axis}{bricks}{bricks}" }
+  expect bricks.size > 2 * letters_to_share
+  expect flaw_with_last("xxSxB{bricks}xBG") == none
+
+  all_but_one = bricks.first_bytes(bricks.size - 1)
+  expect flaw_with_last("xxSxB{all_but_one}?xBG") == :malformed
+  expect flaw_with_last("xxSxB{all_but_one.replace("yBB", "ySG")}?xBG") is some(:hole(_))
+  expect flaw_with_last("xxSxB{all_but_one}") == :malformed
+}

@@ -87,6 +87,18 @@ pub fn Scene.is_clear(self, box: PoseBox, margin: Int) -> Bool {
   })
 }
 
+// The same as asking whether `judge` says so, but quicker.
+pub fn Scene.is_blocked(self, box: PoseBox) -> Bool {
+  (quarter, arc) = quarter_and_arc(box)
+  is_cut_into = @turned_sofas[quarter].any(part => {
+    @walls.any_touching(reach(part, box, arc, clear_margin), wall => {
+      gaps(part, Offsets.furthest(wall, box)).all(gap => gap.most(arc) < 0)
+    })
+  })
+
+  is_cut_into or not @floors.any_touching(box.area(), _ => true)
+}
+
 pub fn quarter_and_arc(box: PoseBox) -> (Int, Arc) {
   quarter = box.angle.low / quarter_turn
   turned = quarter * quarter_turn

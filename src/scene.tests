@@ -66,6 +66,7 @@ test "every pose of a clear box is legal, and none of a blocked one is" (
   scene = Scene.of(plan)
   var rng = random.new(seed)
   (box, verdict) = random_leaf(scene, edit rng)
+  expect scene.is_blocked(box) == (verdict is :blocked)
   for _ in 0..20 {
     pose = RealPose {
       x: point_in(box.x, edit rng),
