@@ -2,19 +2,16 @@
 import parallel
 import ./block { Slots, each_slot, only }
 import ./chart { Chart }
+import ./gathering { Gathering }
 import ./islands { Islands }
 import ./links { Cells, Links }
 
-// The lists here only grow, and have room to spare, so that an item can be stored first and counted
-// afterward, with no branch.
+// This is scratch space, which is kept to use its memory again.
 pub type Flood {
   found: List<Cells> = [],
   // The free cells that have just been reached.
   landings: List<Cells> = [],
-  // The next ring's cells for each block, which is 0 between steps, and the blocks that have any.
-  waiting: List<Slots> = [],
-  next: List<u32> = [],
-  next_size: Size = 0,
+  next_ring: Gathering = Gathering(),
 }
 
 pub fn Flood.new() -> Flood { Flood {} }
@@ -63,7 +60,7 @@ pub inline fn Flood.begin(
   edit open: [Slots],
   visit: fn(Cells),
 ) {
-  @waiting.grow_to(open.size, 0)
+  @next_ring.allow_blocks(open.size)
   @admit(first, islands, edit open)
   @finish(islands, edit rings, edit open, visit)
 }
@@ -76,53 +73,17 @@ simd fn beside(ring: [Cells], links: Links, open: [Slots]) -> List<Cells> {
 }
 
 inline fn Flood.admit(edit self, found: [Cells], islands: Islands, edit open: [Slots]) {
-  @make_room(found.size)
-  var size = @next_size
-  edit next = @next[..]
-  edit waiting = @waiting[..]
-  for Cells { block, slots } in found {
-    free = slots & islands.free[block]
-    if free != 0 { @landings.push(Cells { block, slots: free }) }
-    paid = (slots ^ free) & open[block]
-    open[block] ^= paid
-    add_to_ring(Cells { block, slots: paid }, edit waiting, edit next, edit size)
-  }
-
-  @next_size = size
+  edit landings = @landings
+  @next_ring.add(found, cells => {
+    free = cells.slots & islands.free[cells.block]
+    if free != 0 { landings.push(Cells { ..cells, slots: free }) }
+    paid = (cells.slots ^ free) & open[cells.block]
+    open[cells.block] ^= paid
+    paid
+  })
 }
 
-inline fn Flood.cross(
-  edit self,
-  island: [Cells],
-  free: [Slots],
-  edit open: [Slots],
-  visit: fn(Cells),
-) {
-  @make_room(island.size)
-  var size = @next_size
-  edit next = @next[..]
-  edit waiting = @waiting[..]
-  for Cells { block, slots } in island {
-    reached = slots & open[block]
-    open[block] ^= reached
-    visit(Cells { block, slots: reached & free[block] })
-    add_to_ring(Cells { block, slots: reached & ~free[block] }, edit waiting, edit next, edit size)
-  }
-
-  @next_size = size
-}
-
-inline fn Flood.make_room(edit self, more: Int) {
-  needed = min(@next_size + more, @waiting.size + 1)
-  if @next.size < needed { @next.grow_to(needed, 0) }
-}
-
-inline fn add_to_ring(cells: Cells, edit waiting: [Slots], edit next: [u32], edit size: Size) {
-  next[size] = cells.block
-  size += Int((waiting[cells.block] == 0) & (cells.slots != 0))
-  waiting[cells.block] |= cells.slots
-}
-
+// Crosses the islands that have been reached, and completes the ring with their shores.
 inline fn Flood.finish(
   edit self,
   islands: Islands,
@@ -133,15 +94,14 @@ inline fn Flood.finish(
   while @landings.pop() is some(landing) {
     each_slot(landing.slots, slot => {
       if open[landing.block] & only(slot) == 0 { return }
-      @cross(islands.around(landing.block, slot), islands.free, edit open, visit)
+      @next_ring.add(islands.around(landing.block, slot), cells => {
+        (reached, free) = (cells.slots & open[cells.block], islands.free[cells.block])
+        open[cells.block] ^= reached
+        visit(Cells { ..cells, slots: reached & free })
+        reached & ~free
+      })
     })
   }
 
-  edit waiting = @waiting[..]
-  for block in @next[..@next_size] {
-    rings.push(Cells { block, slots: waiting[block] })
-    waiting[block] = 0
-  }
-
-  @next_size = 0
+  @next_ring.move_to(edit rings)
 }

@@ -4,6 +4,7 @@
 import parallel
 import ./block { Contacts, Slot, Slots, beside_slot, each_slot, only, reversed, touched }
 import ./chart { Chart }
+import ./gathering { Gathering }
 import ./links { Cells }
 
 // A cell that's too fine can't be in a route, but nor can it be in a barrier.
@@ -24,8 +25,7 @@ pub type Islands {
   island_of: List<IslandId> = [],
   all: List<Island> = [],
   unused: List<IslandId> = [],
-  // This is 0 for each block, except while an island is being tidied.
-  gathered: List<Slots> = [],
+  gathering: Gathering = Gathering(),
 }
 
 pub fn Islands.new(aim: Aim) -> Islands { Islands { aim } }
@@ -50,7 +50,7 @@ const round_size = 64 * batch_size
 
 // Takes in the blocks that the chart has gained.
 pub fn Islands.catch_up(edit self, chart: Chart) {
-  @gathered.grow_to(chart.live.size, 0)
+  @gathering.allow_blocks(chart.live.size)
   for first in @free.size..chart.live.size by round_size {
     end = min(first + round_size, chart.live.size)
     @number_cells(chart, first, end)
@@ -187,7 +187,7 @@ inline fn Islands.add_shores(
 inline fn Islands.add(edit self, island: IslandId, cells: Cells, chart: Chart) {
   edit grown = @all[island]
   grown.add(cells)
-  if grown.cells.size > 2 * grown.tidy_size + 16 { grown.tidy(chart.live, edit @gathered) }
+  if grown.cells.size > 2 * grown.tidy_size + 16 { grown.tidy(chart.live, edit @gathering) }
 }
 
 inline fn Island.add(edit self, cells: Cells) {
@@ -199,16 +199,9 @@ inline fn Island.add(edit self, cells: Cells) {
 }
 
 // Leaves one item for each block, and none for cells that have been split.
-fn Island.tidy(edit self, live: [Slots], edit gathered: [Slots]) {
-  for cells in @cells { gathered[cells.block] |= cells.slots & live[cells.block] }
-  var kept = 0
-  for index in 0..@cells.size {
-    block = @cells[index].block
-    @cells[kept] = Cells { block, slots: gathered[block] }
-    kept += Int(gathered[block] != 0)
-    gathered[block] = 0
-  }
-
-  @cells.truncate(kept)
-  @tidy_size = kept
+fn Island.tidy(edit self, live: [Slots], edit gathering: Gathering) {
+  gathering.add(@cells, cells => cells.slots & live[cells.block])
+  @cells.clear()
+  gathering.move_to(edit @cells)
+  @tidy_size = @cells.size
 }

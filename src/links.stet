@@ -83,7 +83,7 @@ pub simd fn Links.add(edit self, links: [Link], live: [Slots]) {
   }
 }
 
-pub inline fn Links.prefetch(self, block: u32) { @rows.prefetch(block) }
+pub inline fn Links.prefetch(self, block: Int) { @rows.prefetch(block) }
 
 // Visits a block's links, including the one to itself. Some may list cells that have been split.
 pub inline fn Links.each_link(self, block: u32, visit: fn(u32, Contacts)) {
