@@ -2,7 +2,7 @@
 // up to three times over, so a block has eight slots, and a set of its cells is one byte.
 import ./lanes { Ordinates }
 import ./scene { Verdict }
-import ./space { Axis, PoseBox }
+import ./space { Axis, PoseBox, Span }
 
 pub const cuts_per_generation = 3
 pub const slot_count = 1 << cuts_per_generation
@@ -60,18 +60,14 @@ pub inline fn first_slot(node: Node) -> Slot {
 // How many boxes were judged to make the block: two for each cut.
 pub fn Block.boxes_judged(self) -> Size { 2 * ((@cuts | (@cuts >> 1)) & 0x5554).count_ones() }
 
-pub fn Block.cell(self, slot: Slot) -> PoseBox {
-  var box = @box
-  for below in reverse 0..cuts_per_generation {
-    axis = @axis_at((slot_count + slot) >> (below + 1)) else break
-    (lower, upper) = box.halves(axis)
-    box = if (slot >> below) & 1 == 0 { lower } else { upper }
-  }
-
-  box
+pub inline fn Block.cell(self, slot: Slot) -> PoseBox {
+  Boxes { x, y, angle } = @boxes()
+  PoseBox { x: x.at(slot), y: y.at(slot), angle: angle.at(slot) }
 }
 
 pub data Spans { low: Ordinates, high: Ordinates }
+
+inline fn Spans.at(self, slot: Slot) -> Span { Span { low: @low[slot], high: @high[slot] } }
 
 pub inline fn Spans.middles(self) -> Ordinates {
   var middles = @low
@@ -139,27 +135,33 @@ pub inline fn Block.boxes(self) -> Boxes {
 // that are beside the other's slot n.
 pub type Contacts = u64
 
-// This is `PoseBox.shares_face` for all 64 pairs of slots, where the angle `period` meets 0.
-pub inline fn Boxes.contacts(self, other: Boxes, period: i32) -> Contacts {
-  var found: Contacts = 0
-  for theirs in 0..slot_count {
-    var beside: u32 = 0
-    for slot in 0..slot_count {
-      in_x = min(@x.high[slot], other.x.high[theirs]) - max(@x.low[slot], other.x.low[theirs])
-      in_y = min(@y.high[slot], other.y.high[theirs]) - max(@y.low[slot], other.y.low[theirs])
-      (high, other_high) = (@angle.high[slot], other.angle.high[theirs])
-      (low, other_low) = (@angle.low[slot], other.angle.low[theirs])
-      wraps = max(high, other_high) - min(low, other_low) == period
-      in_angle = if wraps { 0 } else { min(high, other_high) - max(low, other_low) }
+// This is `PoseBox.shares_face` for all 64 pairs of slots. If there's a `period`, that angle
+// meets 0.
+pub inline fn Boxes.contacts(self, other: Boxes, period: i32?) -> Contacts {
+  var beside = [u32(0); slot_count]
+  for own in 0..slot_count {
+    for k in 0..slot_count {
+      (in_x, in_y) = (@x.shared_width(own, other.x, k), @y.shared_width(own, other.y, k))
+      var in_angle = @angle.shared_width(own, other.angle, k)
+      if period is some(turn) {
+        hull = max(@angle.high[own], other.angle.high[k]) - min(@angle.low[own], other.angle.low[k])
+        in_angle = if hull == turn { 0 } else { in_angle }
+      }
+
+      // The least of the three has to be 0, and the middle one more.
       (less, more) = (min(in_x, in_y), max(in_x, in_y))
       shares_face = (min(less, in_angle) == 0) & (max(less, min(more, in_angle)) > 0)
-      beside |= if shares_face { u32(1) << slot } else { 0 }
+      beside[k] |= if shares_face { u32(1) << own } else { 0 }
     }
-
-    found |= u64(beside) << (8 * theirs)
   }
 
-  found
+  var bytes = [u8(0); slot_count]
+  for k in 0..slot_count { bytes[k] = u8(beside[k] & 0xff) }
+  bytes.load_le64(0)
+}
+
+inline fn Spans.shared_width(self, own: Slot, other: Spans, theirs: Slot) -> i32 {
+  min(@high[own], other.high[theirs]) - max(@low[own], other.low[theirs])
 }
 
 const each_byte: u64 = 0x0101_0101_0101_0101

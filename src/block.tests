@@ -20,6 +20,19 @@ fn descent(edit rng: random.Rng) -> List<Block> {
   blocks
 }
 
+test "a slot's cell is what halving down the tree of cuts gives" (seed: u32, slot: Slot) {
+  var rng = random.new(seed)
+  for block in descent(edit rng) {
+    var box = block.box
+    for below in reverse 0..cuts_per_generation {
+      axis = block.axis_at((slot_count + slot) >> (below + 1)) else break
+      box = if (slot >> below) & 1 == 0 { box.halves(axis).0 } else { box.halves(axis).1 }
+    }
+
+    expect block.cell(slot) == box
+  }
+}
+
 test "the contacts between two blocks are the pairs of cells that share a face" (seed: u32) {
   var rng = random.new(seed)
   blocks = descent(edit rng) + descent(edit rng)

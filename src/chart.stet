@@ -4,6 +4,7 @@
 // Threads only compute pure functions of the chart, each into a place that's fixed beforehand, so
 // the chart is the same however the work is shared out.
 import parallel
+import cpu/simd512
 import ./barrier { bytes_per_letter }
 import ./block { Block, Slot, Slots, Split, between, cut_at, each_slot, only, reversed, slot_count }
 import ./links { Cells, Link, Links, Row, bytes_per_row }
@@ -127,6 +128,7 @@ fn Chart.add_children(edit self, first: Int, scene: Scene, resolution: Int) {
 }
 
 simd fn Chart.splits(self, cells: [CellId], scene: Scene, resolution: Int) -> List<Split> {
+  simd512.enable()
   for cell in cells { @blocks.prefetch(block_of(cell)) }
   var splitter = Splitter(scene, resolution), splits = List<Split>()
   splits.reserve_exact(cells.size)
@@ -178,27 +180,22 @@ fn Chart.link_children(edit self, first: Int, limits: Limits) {
   for batch in batches { @links.add(batch.others, @live) }
 }
 
-// A new block's neighbors are all in the cells that were beside its parent.
 simd fn Chart.linked(self, first: Int, end: Int) -> Linked {
-  var linked = Linked {}, nearby = List<u32>()
-  period = @period()
+  (nearby, ends) = @nearby(first, end)
+  var linked = Linked {}, from = 0
   linked.rows.reserve_exact(end - first)
+  linked.others.reserve_exact(nearby.size)
+  period = @period()
   for block in u32(first)..u32(end) {
-    parent = @parents[block]
-    nearby.clear()
-    @links.each_beside(Cells { block: block_of(parent), slots: only(slot_of(parent)) }, cells => {
-      if cells.slots & @live[cells.block] != 0 { nearby.push(cells.block) }
-      each_slot(cells.slots & @splitting[cells.block], slot => {
-        nearby.push(@child_of(cells.block, slot))
-      })
-    })
-
-    boxes = @blocks[block].boxes()
-    var row = Row(block, boxes.contacts(boxes, period))
-    for other in nearby {
-      contacts =
-        boxes.contacts(@blocks[other].boxes(), period) & between(@live[block], @live[other])
+    (angle, boxes) = (@blocks[block].box.angle, @blocks[block].boxes())
+    var row = Row(block, boxes.contacts(boxes, none))
+    for other in nearby[from..ends[block - first]] {
+      theirs = @blocks[other].boxes()
+      may_wrap = angle.hull(@blocks[other].box.angle).width() >= period
+      faces = if may_wrap { boxes.contacts(theirs, period) } else { boxes.contacts(theirs, none) }
+      contacts = faces & between(@live[block], @live[other])
       if contacts == 0 { continue }
+
       link = Link { from: block, to: other, contacts }
       if not row.add(link) { linked.others.push(link) }
       if other < @links.block_count() {
@@ -207,9 +204,36 @@ simd fn Chart.linked(self, first: Int, end: Int) -> Linked {
     }
 
     linked.rows.push(row)
+    from = ends[block - first]
   }
 
   linked
+}
+
+// The blocks that may be beside each new one, and where each one's end. They're the blocks that now
+// hold the cells which were beside its parent. Listing them first lets many be fetched at once.
+inline fn Chart.nearby(self, first: Int, end: Int) -> (List<u32>, List<Size>) {
+  for parent in @parents[first..end] { @links.prefetch(block_of(parent)) }
+  var nearby = List<u32>(), ends = List<Size>()
+  nearby.reserve_exact(8 * (end - first))
+  ends.reserve_exact(end - first)
+  for block in first..end {
+    parent = @parents[block]
+    if @live[block] != 0 {
+      @links.each_beside(Cells { block: block_of(parent), slots: only(slot_of(parent)) }, cells => {
+        if cells.slots & @live[cells.block] != 0 { nearby.push(cells.block) }
+        each_slot(cells.slots & @splitting[cells.block], slot => {
+          child = @child_of(cells.block, slot)
+          if @live[child] != 0 { nearby.push(child) }
+        })
+      })
+    }
+
+    ends.push(nearby.size)
+  }
+
+  for other in nearby { @blocks.prefetch(other) }
+  (nearby, ends)
 }
 
 // Apart from its row, a block takes 44 bytes here and 10 in a survey. A survey may also list every

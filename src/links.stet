@@ -66,8 +66,9 @@ pub fn Links.add_blocks(edit self, rows: [Row]) { @rows.extend(rows) }
 
 // `live` has the cells of each block that haven't been split.
 pub simd fn Links.add(edit self, links: [Link], live: [Slots]) {
+  for link in links.first_items(16) { @rows.prefetch(link.from) }
   for index, link in links {
-    if links.get(index + 8) is some(later) { @rows.prefetch(later.from) }
+    if links.get(index + 16) is some(later) { @rows.prefetch(later.from) }
     edit row = @rows[link.from]
     if row.squeeze_in(link, live) { continue }
 
