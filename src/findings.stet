@@ -5,7 +5,7 @@ import ./block { Node, Slots, each_slot, first_slot, only, slot_count }
 import ./chart { CellId, Chart, block_of, cell_id, root, slot_of }
 import ./links { Cells }
 import ./scene { Scene }
-import ./space { Pose, PoseBox, span }
+import ./space { Point, Pose, PoseBox, span }
 
 // A pose on the way to the goal where the sofa is about as close to a wall as the resolution. It's
 // in the first cell of a free chain that's too fine, in the order of a proof's letters.
@@ -46,6 +46,18 @@ fn Place.box(self, chart: Chart) -> PoseBox {
   PoseBox { ..box, angle: span(box.angle.low + turned, box.angle.high + turned) }
 }
 
+fn Place.is_over(self, mark: Point, chart: Chart) -> Bool {
+  chart.blocks[block_of(@cell)].box.is_over(mark) and @box(chart).is_over(mark)
+}
+
+// Whether these copies of two neighboring cells share a face. Different copies can only meet at
+// their ends.
+fn Place.meets(self, other: Place, chart: Chart) -> Bool {
+  angles = chart.blocks[block_of(@cell)].box.angle
+  if 0 < angles.low and angles.high < chart.period() { return @turns == other.turns }
+  @box(chart).shares_face(other.box(chart))
+}
+
 // A clear cell, and which earlier step leads from it toward the goal.
 data Step { place: Place, toward_goal: u32 }
 
@@ -62,17 +74,22 @@ fn clear_chain(chart: Chart, shortest: [Cells], scene: Scene) -> List<PoseBox> {
   var at = 0
   loop {
     place = steps[at].place
-    box = place.box(chart)
-    if box.is_over(scene.start) { break }
+    if place.is_over(scene.start, chart) { break }
 
     found.clear()
     own = Cells { block: block_of(place.cell), slots: only(slot_of(place.cell)) }
     chart.links.each_beside(own, cells => {
-      take_places(cells, edit unreached, edit found, other => other.box(chart).shares_face(box))
+      if cells.slots == 0 { return }
+      take_places(cells, edit unreached, edit found, other => place.meets(other, chart))
     })
 
     found.sort_with((a, b) => is_closer_kin(chart, place, a, b))
-    for neighbor in found { steps.push(Step { place: neighbor, toward_goal: u32(at) }) }
+    for neighbor in found {
+      chart.links.prefetch(block_of(neighbor.cell))
+      chart.blocks.prefetch(block_of(neighbor.cell))
+      steps.push(Step { place: neighbor, toward_goal: u32(at) })
+    }
+
     at += 1
   }
 

@@ -1,7 +1,7 @@
 // The arithmetic of src/scene.stet and src/trig.stet, on eight gaps at once. It gives exactly the
 // same numbers. Each loop here is a few vector instructions, given the ranges on the types.
 import ./space { max_mm, units_per_mm }
-import ./trig { Sine, one, quarter_turn, sine, table_error }
+import ./trig { Arc, Direction, Sine, one, quarter_turn, sine, table_error }
 
 pub const lane_count = 8
 pub type Lane = Int where 0 <= it < lane_count
@@ -28,6 +28,11 @@ pub inline fn lanes_where(test: fn(Lane) -> Bool) -> u8 {
 
 pub data Directions { cos: Sines, sin: Sines }
 
+inline fn Directions.all(direction: Direction) -> Directions {
+  (cos, sin) = (Sine(i32(direction.cos)), Sine(i32(direction.sin)))
+  Directions { cos: [cos; lane_count], sin: [sin; lane_count] }
+}
+
 // The direction of each lane's angle, less `turned`. Lanes are taken `run` at a time, and have to
 // agree within a run.
 pub inline fn Directions.of(angles: Ordinates, turned: Int, run: Int) -> Directions {
@@ -42,6 +47,14 @@ pub inline fn Directions.of(angles: Ordinates, turned: Int, run: Int) -> Directi
 
 // An `Arc` in each lane.
 pub data Arcs { first: Directions, last: Directions, bulge: [i32; lane_count] }
+
+pub inline fn Arcs.all(arc: Arc) -> Arcs {
+  Arcs {
+    first: Directions.all(arc.first),
+    last: Directions.all(arc.last),
+    bulge: [i32(arc.bulge); lane_count],
+  }
+}
 
 // The width is split into 12 q + r, since its square wouldn't fit a lane.
 pub inline fn bulges(first: Ordinates, last: Ordinates) -> [i32; lane_count] {
@@ -85,6 +98,13 @@ pub inline fn Gaps.least(self, arcs: Arcs, k: Lane) -> Int {
     + Int(arcs.bulge[k]) * Int(min(@per_cos[k], 0) + min(@per_sin[k], 0))
     - table_error * Int(@size(k))
     + Int(@fixed[k]) * one
+}
+
+// The greatest of the lanes' lower bounds.
+pub inline fn Gaps.surest(self, arcs: Arcs) -> Int {
+  var found = Int.min_value()
+  for k in 0..lane_count { found = max(found, @least(arcs, k)) }
+  found
 }
 
 pub inline fn Gaps.most(self, arcs: Arcs, k: Lane) -> Int {

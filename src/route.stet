@@ -4,6 +4,7 @@ import parallel
 import ./scene { Scene }
 import ./space { Pose, PoseBox, Span, span }
 import ./trig { full_turn, half_turn, quarter_turn }
+import ./vicinity { Vicinity }
 
 pub type Flaw = wrong_start | wrong_goal | may_touch(move_number: Int)
 
@@ -59,10 +60,10 @@ fn with_shortcuts(route: [Pose], scene: Scene) -> List<Pose> {
 // This tries skipping twice as far until a wall is in the way.
 fn shortcut_from(from: Int, route: [Pose], scene: Scene) -> Int {
   last = route.size - 1
-  var to = from + 1
+  var to = from + 1, vicinities = List.filled(4, Vicinity())
   while to < last {
     further = min(to + (to - from), last)
-    if not Move.between(route[from], route[further]).is_clear(scene) { break }
+    if not Move.between(route[from], route[further]).is_shortcut(edit vicinities, scene) { break }
     to = further
   }
 
@@ -85,17 +86,35 @@ fn Move.between(from: Pose, to: Pose) -> Move {
   Move { from, east, north, turn, ticks: max(max(east.abs(), north.abs()), max(turn.abs(), 1)) }
 }
 
-fn Move.is_clear(self, scene: Scene) -> Bool { @is_clear_during(0, @ticks, scene) }
+fn Move.is_clear(self, scene: Scene) -> Bool {
+  @is_clear_during(0, @ticks, box => scene.is_clear(box, 0))
+}
 
-fn Move.is_clear_during(self, first: Int, last: Int, scene: Scene) -> Bool {
-  x = passed(@from.at.x, @east, first, last, @ticks)
-  y = passed(@from.at.y, @north, first, last, @ticks)
-  angles = passed(@from.angle, @turn, first, last, @ticks)
-  if every_quarter(angles, angle => scene.is_clear(PoseBox { x, y, angle }, 0)) { return true }
+// The same as `is_clear` for a move that starts on a floor, but quicker. There's a vicinity for
+// each quarter turn. Most moves that fail go well into a wall, so it looks for that first.
+fn Move.is_shortcut(self, edit vicinities: [Vicinity], scene: Scene) -> Bool {
+  for quarters in [2, 3, 1] {
+    tick = @ticks * quarters / 4
+    if @every_box(tick, tick + 1, box => scene.is_blocked(box)) { return false }
+  }
+
+  @is_clear_during(0, @ticks, box => vicinities[box.angle.low / quarter_turn].is_clear(box, scene))
+}
+
+fn Move.is_clear_during(self, first: Int, last: Int, is_clear: fn(PoseBox) -> Bool) -> Bool {
+  if @every_box(first, last, is_clear) { return true }
   if last - first == 1 { return false }
 
   middle = (first + last) / 2
-  @is_clear_during(first, middle, scene) and @is_clear_during(middle, last, scene)
+  @is_clear_during(first, middle, is_clear) and @is_clear_during(middle, last, is_clear)
+}
+
+// Tests boxes that hold every pose from one tick to another.
+fn Move.every_box(self, first: Int, last: Int, test: fn(PoseBox) -> Bool) -> Bool {
+  x = passed(@from.at.x, @east, first, last, @ticks)
+  y = passed(@from.at.y, @north, first, last, @ticks)
+  angles = passed(@from.angle, @turn, first, last, @ticks)
+  every_quarter(angles, angle => test(PoseBox { x, y, angle }))
 }
 
 // The values that a coordinate passes through from one tick to another, rounded outward.

@@ -1,7 +1,7 @@
 import random
-import ./helpers { corner_stairs, mm_point, plan_from }
+import ./helpers { corner_stairs, mm_point, plan_from, random_plan }
 import ./oracle { hits_wall_on }
-import ./space { Angle }
+import ./space { Angle, Point }
 import ./walls { walls_of }
 
 fn pose(x: Int, y: Int, degrees: Int) -> Pose { Pose { at: mm_point(x, y), angle: degrees * 1000 } }
@@ -60,6 +60,28 @@ test "a move that passes the check never meets a wall" (
   route = [Pose { at: plan.start, angle: first }, Pose { at: mm_point(x, y - 4800), angle: second }]
   if Move.between(route[0], route[1]).is_clear(scene) {
     expect not hits_wall_on(route, plan.sofa, walls_of(plan))
+  }
+}
+
+test "a move is a shortcut exactly when it passes the check" (seed: u32) {
+  var rng = random.new(seed), vicinities = List.filled(4, Vicinity())
+  scene = Scene.of(plan_from(random_plan(edit rng)))
+  from = Pose { at: scene.start, angle: rng.below(full_turn) }
+  whole = Move.between(from, pose(rng.below(6000) - 3000, rng.below(6000) - 3000, rng.below(360)))
+
+  // This closes in on where the move first touches a wall, which is where the two could differ.
+  var clear = 0, touching = whole.ticks
+  while touching - clear > 1 {
+    part = (clear + touching) / 2
+    at = Point {
+      x: from.at.x + whole.east * part / whole.ticks,
+      y: from.at.y + whole.north * part / whole.ticks,
+    }
+
+    angle = (from.angle + whole.turn * part / whole.ticks).floor_mod(full_turn)
+    move = Move.between(from, Pose { at, angle })
+    expect move.is_shortcut(edit vicinities, scene) == move.is_clear(scene)
+    if move.is_clear(scene) { clear = part } else { touching = part }
   }
 }
 

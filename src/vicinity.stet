@@ -83,6 +83,14 @@ inline fn terms_of(part: Rect, wall: Offsets) -> Terms {
   terms
 }
 
+// The same as `scene.is_clear(box, 0)`, but quicker for a box that's near the last one.
+pub simd fn Vicinity.is_clear(edit self, box: PoseBox, scene: Scene) -> Bool {
+  @move_to(box, scene)
+  arcs = Arcs.all(quarter_and_arc(box).1)
+  nearest = terms_of(nothing, Offsets.nearest(nothing, box))
+  @pairs.all(pair => pair.plus(nearest).surest(arcs) > 0)
+}
+
 // A gap that may be the widest of its pair's eight. `index` says which it is, and `is_last` that
 // the pair has no more.
 pub data Rival { per_cos: Ordinate, per_sin: Ordinate, fixed: Ordinate, index: u8, is_last: Bool }
@@ -97,9 +105,7 @@ pub inline fn Vicinity.find_rivals(self, box: PoseBox, arcs: Arcs, edit rivals: 
 
   rivals.clear()
   for pair in @pairs {
-    worst_cases = pair.plus(nearest)
-    var surest = Int.min_value()
-    for k in 0..lane_count { surest = max(surest, worst_cases.least(loose, k)) }
+    surest = pair.plus(nearest).surest(loose)
     if surest > (clear_margin + spare_units) * one { continue }
 
     best_cases = pair.plus(furthest)
