@@ -118,8 +118,11 @@ inline fn Chart.child_of(self, block: u32, slot: Slot) -> u32 {
 
 fn Chart.add_children(edit self, first: Int, scene: Scene, resolution: Int) {
   parents = @parents[first..]
-  batches = parallel.filled_by(parents.size.ceil_div(batch_size), number => {
-    @splits(parents.chunk_up_to(number, batch_size), scene, resolution)
+
+  // The first generations have few cells, but those are large and slow to judge.
+  size = (parents.size / 32).clamp(4, batch_size)
+  batches = parallel.filled_by(parents.size.ceil_div(size), number => {
+    @splits(parents.chunk_up_to(number, size), scene, resolution)
   })
 
   for batch in batches {

@@ -1,12 +1,10 @@
 // The arithmetic of src/scene.stet and src/trig.stet, on eight gaps at once. It gives exactly the
 // same numbers. Each loop here is a few vector instructions, given the ranges on the types.
-import ./space { max_mm, units_per_mm }
+import ./space { max_units }
 import ./trig { Arc, Direction, Sine, one, quarter_turn, sine, table_error }
 
 pub const lane_count = 8
 pub type Lane = Int where 0 <= it < lane_count
-
-const max_units = max_mm * units_per_mm
 
 // A coordinate or an angle in each lane.
 pub type Ordinates = [Ordinate; lane_count]

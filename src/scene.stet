@@ -118,7 +118,7 @@ fn widened(range: Span, least: Int, most: Int, margin: Int) -> Span {
   span(range.low + least.floor_div(one) - margin, range.high + most.ceil_div(one) + margin)
 }
 
-pub inline fn is_apart(part: Rect, wall: Rect, box: PoseBox, arc: Arc, margin: Int) -> Bool {
+inline fn is_apart(part: Rect, wall: Rect, box: PoseBox, arc: Arc, margin: Int) -> Bool {
   gaps(part, Offsets.nearest(wall, box)).any(gap => gap.least(arc) > margin * one)
 }
 

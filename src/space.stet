@@ -7,7 +7,8 @@ pub const units_per_mm = 100
 // No coordinate is further than this from 0. At that distance, the error in a sine still moves a
 // point by less than one unit.
 pub const max_mm = 100_000
-pub type Coordinate = Int where -max_mm * units_per_mm <= it <= max_mm * units_per_mm
+pub const max_units = max_mm * units_per_mm
+pub type Coordinate = Int where -max_units <= it <= max_units
 
 // The real numbers from low to high, including both. They're i32s to keep a million boxes small.
 pub data Span { low: i32, high: i32 } where low <= high
@@ -23,7 +24,7 @@ pub fn Span.hull(self, other: Span) -> Span { span(min(@low, other.low), max(@hi
 // Whether the two have more than a point in common, given that neither is a point.
 pub fn Span.overlaps(self, other: Span) -> Bool { @low < other.high and other.low < @high }
 
-pub fn Span.touches(self, other: Span) -> Bool { @low <= other.high and other.low <= @high }
+pub fn Span.touches(self, other: Span) -> Bool { (@low <= other.high) & (other.low <= @high) }
 
 pub inline fn Span.holds(self, inner: Span) -> Bool { (@low <= inner.low) & (inner.high <= @high) }
 
@@ -34,7 +35,7 @@ pub data Rect { x: Span, y: Span }
 
 pub fn Rect.has(self, point: Point) -> Bool { @x.has(point.x) and @y.has(point.y) }
 pub fn Rect.overlaps(self, other: Rect) -> Bool { @x.overlaps(other.x) and @y.overlaps(other.y) }
-pub fn Rect.touches(self, other: Rect) -> Bool { @x.touches(other.x) and @y.touches(other.y) }
+pub fn Rect.touches(self, other: Rect) -> Bool { @x.touches(other.x) & @y.touches(other.y) }
 pub fn Rect.hull(self, other: Rect) -> Rect { Rect { x: @x.hull(other.x), y: @y.hull(other.y) } }
 
 // Turns it a quarter turn anticlockwise about the origin.

@@ -3,10 +3,11 @@
 // A smaller box's bounds aren't always tighter. Its own chord can lie anywhere in the larger box's
 // bulge, with a bulge of its own beyond that, and its sines are rounded differently. So these
 // bounds count the bulge twice, and keep a unit of length in hand, which is more than any rounding.
+import cpu/simd512
 import ./block { each_slot }
 import ./lanes { Arcs, Ordinate, Terms, lane_count, lanes_where }
-import ./scene { Offsets, Scene, clear_margin, gaps, is_apart, quarter_and_arc, reach }
-import ./space { PoseBox, Rect, span }
+import ./scene { Offsets, Scene, clear_margin, gaps, quarter_and_arc, reach }
+import ./space { PoseBox, Rect, Span, max_units, span }
 import ./trig { Arc, one, quarter_turn }
 
 const spare_units = 1
@@ -34,17 +35,14 @@ pub inline fn Vicinity.move_to(edit self, box: PoseBox, scene: Scene) {
   @look_around(box, scene)
 }
 
-fn Vicinity.look_around(edit self, inner: PoseBox, scene: Scene) {
+simd fn Vicinity.look_around(edit self, inner: PoseBox, scene: Scene) {
   quarter = inner.angle.low / quarter_turn
-  parts = scene.turned_sofas[quarter]
+  (parts, turned) = (scene.turned_sofas[quarter], quarter * quarter_turn)
   extra = max(parts[0].x.width(), parts[0].y.width()) / extra_share_of_sofa
   box = PoseBox {
-    x: span(inner.x.low - extra, inner.x.high + extra),
-    y: span(inner.y.low - extra, inner.y.high + extra),
-    angle: span(
-      max(inner.angle.low - extra_angle, quarter * quarter_turn),
-      min(inner.angle.high + extra_angle, (quarter + 1) * quarter_turn),
-    ),
+    x: padded(inner.x, extra, any_coordinate),
+    y: padded(inner.y, extra, any_coordinate),
+    angle: padded(inner.angle, extra_angle, span(turned, turned + quarter_turn)),
   }
 
   @covered = box
@@ -59,13 +57,19 @@ fn Vicinity.look_around(edit self, inner: PoseBox, scene: Scene) {
   (arc, margin) = (Arc { ..tight, bulge: 2 * tight.bulge }, clear_margin + spare_units)
   for part in parts {
     _ = scene.walls.any_touching(reach(part, box, arc, margin), wall => {
-      if not is_apart(part, wall, box, arc, margin) {
-        @pairs.push(terms_of(part, Offsets.nearest(wall, at_origin)))
-      }
-
+      @pairs.push(terms_of(part, Offsets.nearest(wall, at_origin)))
       false
     })
   }
+
+  (arcs, nearest) = (Arcs.all(arc), terms_of(nothing, Offsets.nearest(nothing, box)))
+  @pairs.retain(pair => pair.plus(nearest).surest(arcs) <= margin * one)
+}
+
+const any_coordinate = span(-max_units, max_units)
+
+fn padded(inner: Span, extra: Int, within: Span) -> Span {
+  span(max(inner.low - extra, within.low), min(inner.high + extra, within.high))
 }
 
 const nothing = Rect { x: span(0, 0), y: span(0, 0) }
@@ -85,6 +89,7 @@ inline fn terms_of(part: Rect, wall: Offsets) -> Terms {
 
 // The same as `scene.is_clear(box, 0)`, but quicker for a box that's near the last one.
 pub simd fn Vicinity.is_clear(edit self, box: PoseBox, scene: Scene) -> Bool {
+  simd512.enable()
   @move_to(box, scene)
   arcs = Arcs.all(quarter_and_arc(box).1)
   nearest = terms_of(nothing, Offsets.nearest(nothing, box))
