@@ -239,9 +239,9 @@ inline fn Chart.nearby(self, first: Int, end: Int) -> (List<u32>, List<Size>) {
   (nearby, ends)
 }
 
-// Apart from its row, a block takes 44 bytes here and 10 in a survey. A survey may also list every
-// cell twice.
-const bytes_per_block = 54
+// Apart from its row, a block takes 44 bytes here, 10 in a survey and 6 in the islands. A cell has
+// room for an item in both walks' rings and in an island, though an item usually holds several.
+const bytes_per_block = 60
 const bytes_per_cell = 16
 
 // This goes by counts and not by asking the system, so that it gives up at the same point in every

@@ -44,3 +44,16 @@ for sofa, expected_code, expected_digest in CASES:
     assert hashlib.sha256(written).hexdigest()[:16] == expected_digest, f"{sofa}: the answer changed"
     if expected_code != UNDECIDED:
         subprocess.run([PROGRAM, "check", "plan", "evidence"], check=True, stdout=subprocess.DEVNULL)
+
+# This cap is large enough that the part which is set aside can't hide a chart that's undercounted.
+CAP = 96
+pathlib.Path("plan").write_text(stairwell("1570 650"))
+reports = set()
+for threads in (1, 7):
+    command = [PROGRAM, "solve", "plan", "--memory", str(CAP)]
+    child = subprocess.Popen(command, stdout=subprocess.PIPE, env={**os.environ, "STET_CORES": str(threads)})
+    reports.add(child.stdout.read())
+    peak = os.wait4(child.pid, 0)[2].ru_maxrss / 1024
+    print(f"{peak:.0f} of {CAP} MiB on {threads} threads")
+    assert peak <= CAP, "it went over its memory cap"
+assert len(reports) == 1 and b"memory cap" in reports.pop(), "both should give up at the same point"
