@@ -23,8 +23,10 @@ positions and angles on all cores, and gives the same answer, byte for byte, on 
 | `--evidence FILE` | Saves the route or the proof. `check` exits with 0 if it holds for a plan, and 1 if not. |
 | `--picture FILE` | Draws the answer as SVG. |
 
-A house's staircase takes some 15,000 boxes and 10 ms. On four cores, 90 tight turns in a row take
-1.7 million boxes, 1.1 s and 85 MiB.
+A house's staircase takes some 15,000 boxes and 6 ms. On four cores, a stairwell of 80 flights with a
+sofa that's within a millimetre of the longest takes up to 9 million boxes, 0.7 s and 105 MiB
+(test/stairwell.py). Half of the boxes that are counted for a sofa with no chaise cost nothing, since
+they repeat after a half turn.
 
 ## Plans
 Lengths are whole millimetres, within 100 m of 0. x runs east and y north, and `#` begins a comment.
@@ -61,12 +63,17 @@ and fixed-point sines with known errors (src/trig.stet). src/scene.stet bounds t
 sofa and each wall over a whole box. Each generation finds the chains from start to goal that have the
 fewest uncertain boxes (src/survey.stet), and threads split just those boxes (src/chart.stet).
 
+For speed, the eight pieces of a split box are kept as bits (src/block.stet) and judged side by side
+(src/splitter.stet), against just the walls that can matter there (src/vicinity.stet). Clear boxes that
+are joined up are crossed in one step (src/islands.stet). src/plain.tests has the same search with none
+of that, and is the place to start reading.
+
 ## What's proved, checked and tested
 **Checked on every run.** Before it's printed, a route is checked move by move, and a proof letter by
 letter. It's proved that the search returns neither without passing its check. The checks themselves
-are only tested, and they judge boxes with the same code as the search.
+are only tested, and they judge boxes by the same formulas as the search.
 
-**Proved,** for calls that return:
+**Proved,** of the code that those checks use, for calls that return:
 - Halving a box loses no pose and adds none.
 - Two boxes count as sharing a face exactly when they meet on one axis and overlap on the other two.
 - The range that a coordinate passes through in part of a move is rounded outward.
@@ -74,10 +81,12 @@ are only tested, and they judge boxes with the same code as the search.
   That the true sines and cosines are within that error is only tested.
 
 **Only tested:**
+- That the search gives exactly the plain one's route, proof and counts. It has its own code to halve
+  boxes, find shared faces and bound gaps eight at a time, which the proofs above don't cover.
 - Each of the 90,001 sines in the table, and the bulge of arcs of every even width, against floats.
 - That clear boxes are legal, blocked ones aren't, and routes miss the walls, against a separate model
   that clips polygons. Walls are compared with a model on a grid, and neighbors with trying all pairs.
 - That answers at a corner agree with the textbook formula, and that exact fits are undecided.
 - That 1, 2, 3 and 7 threads write the same bytes, and that the real memory stays under the cap, on up
-  to 1.7 million boxes (test/large.py).
+  to 1.7 million boxes (test/large.py). test/stairwell.py tries the cap on a larger search.
 - Reading plans and evidence, and printing and drawing answers.
