@@ -2,6 +2,7 @@ import random
 import ./helpers { corner_stairs, mm_point, plan_from, random_plan }
 import ./oracle { hits_wall_on }
 import ./space { Angle, Point }
+import ./vicinity { capacity }
 import ./walls { walls_of }
 
 fn pose(x: Int, y: Int, degrees: Int) -> Pose { Pose { at: mm_point(x, y), angle: degrees * 1000 } }
@@ -82,6 +83,16 @@ test "a move is a shortcut exactly when it passes the check" (seed: u32) {
     move = Move.between(from, Pose { at, angle })
     expect move.is_shortcut(edit vicinities, scene) == move.is_clear(scene)
     if move.is_clear(scene) { clear = part } else { touching = part }
+  }
+}
+
+test "a shortcut is judged rightly beside more pins than a vicinity can keep" {
+  pins = List.filled_by(capacity + 1, x => "obstacle {x}..{x} -5040..-5040").join("\n")
+  scene = stairs_with("sofa 900 900\n{pins}")
+  var vicinities = List.filled(4, Vicinity())
+  for (y, is_clear) in [(-5491, true), (-5490, false)] {
+    move = Move.between(pose(500, -5500, 0), pose(500, y, 0))
+    expect move.is_shortcut(edit vicinities, scene) == is_clear
   }
 }
 

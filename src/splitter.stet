@@ -2,7 +2,9 @@
 //
 // Of all the gaps between the sofa's parts and the walls, only two or three can matter anywhere in
 // a small box. Those are found once, and then bounded for all eight slots side by side.
-import ./block { Block, Boxes, Spans, Split, cut_at, cuts_per_generation, slot_count }
+import ./block {
+  Block, Boxes, Node, Spans, Split, cut_at, cuts_per_generation, first_slot, slot_count,
+}
 import ./lanes {
   Arcs, Bounds, Directions, Gaps, Ordinates, Sines, Terms, bulges, lane_count, lanes_where,
 }
@@ -47,7 +49,7 @@ pub inline fn Splitter.split(edit self, box: PoseBox, axis: Axis) -> Split {
   }
 
   edit near = @vicinities[quarter]
-  near.move_to(box, @scene)
+  if not near.move_to(box, @scene) { return split_in_a_crowd(box, axis, @scene, @resolution) }
   near.find_rivals(box, arcs, edit @rivals)
 
   for below in reverse 0..cuts_per_generation {
@@ -73,6 +75,24 @@ pub inline fn Splitter.split(edit self, box: PoseBox, axis: Axis) -> Split {
     clear: lanes_where(k => verdicts[k] == clear),
     too_fine: lanes_where(k => verdicts[k] == too_fine),
     uncertain: lanes_where(k => is_uncertain(verdicts[k])),
+  }
+}
+
+// Judges the pieces one at a time, which takes no memory however many walls are near them.
+fn split_in_a_crowd(box: PoseBox, axis: Axis, scene: Scene, resolution: Int) -> Split {
+  var split = Split { block: Block { box, cuts: 0 } }
+  add_halves(edit split, 1, axis, scene, resolution)
+  split
+}
+
+fn add_halves(edit split: Split, node: Node, axis: Axis, scene: Scene, resolution: Int) {
+  split.block.cuts |= cut_at(node, axis)
+  for half in [2 * node, 2 * node + 1] {
+    slot = first_slot(half)
+    match scene.judge(split.block.cell(slot), resolution) {
+      :uncertain(next) if half < slot_count => add_halves(edit split, half, next, scene, resolution)
+      verdict => split.set(slot, verdict)
+    }
   }
 }
 

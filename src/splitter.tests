@@ -3,6 +3,7 @@ import ./block { each_slot, only }
 import ./helpers { corner_stairs, plan_from, random_plan }
 import ./plain
 import ./scene { Verdict }
+import ./vicinity { capacity }
 
 fn cells_of(split: Split) -> List<plain.Cell> {
   var cells = List<plain.Cell>()
@@ -57,4 +58,16 @@ table Extreme | text: Str {
 test "so it does with the smallest and largest shapes" (extreme: Extreme, seed: u32) {
   var rng = random.new(seed)
   expect_plain_cells("{extreme.text}\n{corner_stairs}", edit rng)
+}
+
+test "so it does among more posts or floors than a vicinity can keep" {
+  kind = each("obstacle", "room")
+  var rng = random.new(1), plan = "sofa 900 500\nchaise left 300 700\n{corner_stairs}\n"
+  for index in 0..capacity + 20 {
+    (x, y) = (3000 + 200 * (index % 20), -7000 + 200 * (index / 20))
+    size = if kind == "room" { 200 } else { 10 }
+    plan.add("{kind} {x}..{x + size} {y}..{y + size}\n")
+  }
+
+  expect_plain_cells(plan, edit rng)
 }

@@ -22,6 +22,7 @@ pub type Vicinity {
   // by that.
   pairs: List<Terms> = [],
 }
+  claim @floors.size <= capacity, @pairs.size <= capacity
 
 pub fn Vicinity.new() -> Vicinity { Vicinity {} }
 
@@ -29,13 +30,16 @@ pub fn Vicinity.new() -> Vicinity { Vicinity {} }
 const extra_angle = 3000
 const extra_share_of_sofa = 24
 
-// Makes sure that the vicinity covers a box.
-pub inline fn Vicinity.move_to(edit self, box: PoseBox, scene: Scene) {
-  if @covered is some(covered) and covered.holds(box) { return }
-  @look_around(box, scene)
+// Each thread has its own vicinities, and the memory cap can't count threads. So a vicinity has to
+// stay small however large the plan is, and keeps no more than this many floors, or pairs.
+pub const capacity = 256
+
+// Makes the vicinity cover a box. Returns false if there's too much around the box to keep.
+pub inline fn Vicinity.move_to(edit self, box: PoseBox, scene: Scene) -> Bool {
+  (@covered is some(covered) and covered.holds(box)) or @look_around(box, scene)
 }
 
-simd fn Vicinity.look_around(edit self, inner: PoseBox, scene: Scene) {
+simd fn Vicinity.look_around(edit self, inner: PoseBox, scene: Scene) -> Bool {
   quarter = inner.angle.low / quarter_turn
   (parts, turned) = (scene.turned_sofas[quarter], quarter * quarter_turn)
   extra = max(parts[0].x.width(), parts[0].y.width()) / extra_share_of_sofa
@@ -45,25 +49,33 @@ simd fn Vicinity.look_around(edit self, inner: PoseBox, scene: Scene) {
     angle: padded(inner.angle, extra_angle, span(turned, turned + quarter_turn)),
   }
 
-  @covered = box
+  @covered = none
   @floors.clear()
-  _ = scene.floors.any_touching(box.area(), floor => {
+  has_too_many_floors = scene.floors.any_touching(box.area(), floor => {
+    if @floors.size == capacity { return true }
     @floors.push(floor)
     false
   })
+
+  if has_too_many_floors { return false }
 
   @pairs.clear()
   tight = quarter_and_arc(box).1
   (arc, margin) = (Arc { ..tight, bulge: 2 * tight.bulge }, clear_margin + spare_units)
   for part in parts {
-    _ = scene.walls.any_touching(reach(part, box, arc, margin), wall => {
+    has_too_many_pairs = scene.walls.any_touching(reach(part, box, arc, margin), wall => {
+      if @pairs.size == capacity { return true }
       @pairs.push(terms_of(part, Offsets.nearest(wall, at_origin)))
       false
     })
+
+    if has_too_many_pairs { return false }
   }
 
   (arcs, nearest) = (Arcs.all(arc), terms_of(nothing, Offsets.nearest(nothing, box)))
   @pairs.retain(pair => pair.plus(nearest).surest(arcs) <= margin * one)
+  @covered = box
+  true
 }
 
 const any_coordinate = span(-max_units, max_units)
@@ -90,7 +102,7 @@ inline fn terms_of(part: Rect, wall: Offsets) -> Terms {
 // The same as `scene.is_clear(box, 0)`, but quicker for a box that's near the last one.
 pub simd fn Vicinity.is_clear(edit self, box: PoseBox, scene: Scene) -> Bool {
   simd512.enable()
-  @move_to(box, scene)
+  if not @move_to(box, scene) { return scene.is_clear(box, 0) }
   arcs = Arcs.all(quarter_and_arc(box).1)
   nearest = terms_of(nothing, Offsets.nearest(nothing, box))
   @pairs.all(pair => pair.plus(nearest).surest(arcs) > 0)
