@@ -1,5 +1,6 @@
 // Sines and cosines in fixed point, with bounds on their error. There are no floats here or in the
 // rest of the search, so this is the only place where a bound on the sofa's position is rounded.
+part proofs/trig
 
 // Angles are counted in thousandths of a degree.
 pub const quarter_turn = 90_000
@@ -70,15 +71,25 @@ pub fn direction(angle: Acute) -> Direction {
 pub data Arc { first: Direction, last: Direction, bulge: Size }
 
 pub fn Arc.between(first: Acute, last: Acute) -> Arc {
+  claim result.runs_between(first, last)
+
   // Over w radians, a sine strays at most w^2 / 8 from its chord. In our units that's the squared
   // angle over 24.46.
   bulge = ((last - first) * (last - first)).ceil_div(24)
   Arc { first: direction(first), last: direction(last), bulge }
 }
 
+pub spec fn Arc.runs_between(self, first: Acute, last: Acute) -> Bool {
+  @first == direction(first)
+    and @last == direction(last)
+    and 24 * @bulge >= (last - first) * (last - first)
+}
+
 // A lower bound on a * cos + b * sin over the arc. The sine and cosine of an acute angle are never
 // below their chords, so the bulge can only lower a term whose factor is negative.
 pub fn Arc.least(self, a: Int, b: Int) -> Int {
+  claim result == @exact_least(a, b)
+
   at_ends = min(a * @first.cos + b * @first.sin, a * @last.cos + b * @last.sin)
   at_ends + @bulge * (min(a, 0) + min(b, 0)) - table_error * (a.abs() + b.abs())
 }
@@ -86,55 +97,44 @@ pub fn Arc.least(self, a: Int, b: Int) -> Int {
 // An upper bound on a * cos + b * sin over the arc.
 pub fn Arc.most(self, a: Int, b: Int) -> Int { -@least(-a, -b) }
 
-// Takes any point that's `part` / `whole` of the way along the chord, and moves it as far as the
-// bulge and the table's error allow. `cos` and `sin` are its coordinates times `whole`.
-pub proof fn bounds_hold_around_the_chord(
-  arc: Arc,
-  a: Int,
-  b: Int,
-  part: Int,
-  whole: Int,
-  cos: Int,
-  sin: Int,
-) {
-  require 0 <= part <= whole
-  require is_near_chord(cos, arc.first.cos, arc.last.cos, arc.bulge, part, whole)
-  require is_near_chord(sin, arc.first.sin, arc.last.sin, arc.bulge, part, whole)
-
-  claim arc.least(a, b) * whole <= a * cos + b * sin <= arc.most(a, b) * whole
-
-  least_holds(arc, a, b, part, whole, cos, sin)
-  least_holds(arc, -a, -b, part, whole, cos, sin)
+// The proofs have no real numbers, so they cover every fraction that could be a sine. This is all
+// that they assume of the true one. `value` and `angle` are both divided by `scale`.
+pub spec fn may_be_sine(value: Int, angle: Int, scale: Int) -> Bool {
+  opaque
+  every first: Acute {
+    every last: Acute {
+      if first < last and first * scale <= angle <= last * scale {
+        bends_like_a_sine(value, angle, scale, first, last)
+      }
+    }
+  }
 }
 
-proof fn least_holds(arc: Arc, a: Int, b: Int, part: Int, whole: Int, cos: Int, sin: Int) {
-  require 0 <= part <= whole
-  require is_near_chord(cos, arc.first.cos, arc.last.cos, arc.bulge, part, whole)
-  require is_near_chord(sin, arc.first.sin, arc.last.sin, arc.bulge, part, whole)
-
-  claim exact_least(arc, a, b) * whole <= a * cos + b * sin
-
-  at_first = a * arc.first.cos + b * arc.first.sin
-  at_last = a * arc.last.cos + b * arc.last.sin
-  mul_monotonic(min(at_first, at_last), at_first, whole - part)
-  mul_monotonic(min(at_first, at_last), at_last, part)
+// Between two acute angles a and b, in radians, sin(t) is above its chord by 0 to
+// (t - a) * (b - t) / 2, since its second derivative is from -1 to 0. The table's chord is within
+// `table_error` of the true one, and pi is less than 22 / 7.
+spec fn bends_like_a_sine(value: Int, angle: Int, scale: Int, first: Acute, last: Acute) -> Bool {
+  (before, after) = (angle - first * scale, last * scale - angle)
+  whole = before + after
+  above = value * one * (last - first) - (sine(first) * after + sine(last) * before)
+  radians_22 = 7 * half_turn * scale
+  above >= -table_error * whole
+    and 2 * (above - table_error * whole) * radians_22 * radians_22
+      <= 22 * 22 * before * after * one * whole
 }
 
-// `Arc.least` with no limit on its numbers, which the lemmas need in order to negate theirs.
-spec fn exact_least(arc: Arc, a: Int, b: Int) -> Int {
-  min(a * arc.first.cos + b * arc.first.sin, a * arc.last.cos + b * arc.last.sin)
-    + arc.bulge * (min(a, 0) + min(b, 0))
+// Whether `least` and `most` are true bounds for the direction (`cos`, `sin`) / `scale`.
+pub spec fn Arc.bounds(self, cos: Int, sin: Int, scale: Int) -> Bool {
+  opaque
+  every a: Int {
+    every b: Int { @exact_least(a, b) * scale <= (a * cos + b * sin) * one }
+  }
+}
+
+// `Arc.least` with no limit on its numbers.
+pub spec fn Arc.exact_least(self, a: Int, b: Int) -> Int {
+  opaque
+  min(a * @first.cos + b * @first.sin, a * @last.cos + b * @last.sin)
+    + @bulge * (min(a, 0) + min(b, 0))
     - table_error * (max(a, -a) + max(b, -b))
-}
-
-spec fn is_near_chord(
-  value: Int,
-  first: Int,
-  last: Int,
-  bulge: Int,
-  part: Int,
-  whole: Int,
-) -> Bool {
-  on_chord = first * (whole - part) + last * part
-  -table_error * whole <= value - on_chord <= (bulge + table_error) * whole
 }
