@@ -38,6 +38,35 @@ pub fn Rect.overlaps(self, other: Rect) -> Bool { @x.overlaps(other.x) and @y.ov
 pub fn Rect.touches(self, other: Rect) -> Bool { @x.touches(other.x) & @y.touches(other.y) }
 pub fn Rect.hull(self, other: Rect) -> Rect { Rect { x: @x.hull(other.x), y: @y.hull(other.y) } }
 
+pub spec fn Rect.holds(self, inner: Rect) -> Bool { @x.holds(inner.x) and @y.holds(inner.y) }
+
+pub spec fn Rect.holds_all(self, rects: [Rect]) -> Bool {
+  every rect in rects { @holds(rect) }
+}
+
+pub spec fn Rect.is_hull_of(self, rects: [Rect]) -> Bool {
+  @holds_all(rects) and every outer: Rect {
+    if outer.holds_all(rects) { outer.holds(self) }
+  }
+}
+
+// The smallest rectangle that holds them all. There has to be at least one.
+pub fn hull_of(rects: [Rect]) -> Rect {
+  claim result.is_hull_of(rects)
+
+  var hull = rects[0]
+  for index, rect in rects {
+    invariant hull.holds_all(rects[..index])
+    invariant every outer: Rect {
+      if outer.holds_all(rects) { outer.holds(hull) }
+    }
+
+    hull = hull.hull(rect)
+  }
+
+  hull
+}
+
 // Turns it a quarter turn anticlockwise about the origin.
 pub fn Rect.turned(self) -> Rect { Rect { x: @y.negated(), y: @x } }
 
