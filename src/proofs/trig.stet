@@ -95,6 +95,15 @@ proof fn near_its_entry(value: Int, angle: Acute, scale: Int) {
   cancel(value * one - sine(angle) * scale, table_error * scale, scale * scale)
 }
 
+const ends_are_within_error: Bool =
+  Int(sines[0]).abs() <= table_error and one - sines[quarter_turn] <= table_error
+
+pub proof fn sines_may_be_0_and_1() {
+  claim may_be_sine(0, 0, 1), may_be_sine(1, quarter_turn, 1)
+
+  prove ends_are_within_error
+}
+
 pub proof fn cancel(a: Int, b: Int, factor: Int) {
   require factor > 0, a * factor <= b * factor
 

@@ -1,0 +1,349 @@
+// Why two rectangles touch exactly when there's no gap beyond a side of either one.
+part of exact
+
+// A part of the sofa at an acute angle, and a wall's sides as measured from the sofa's middle. All
+// but the part's own sides are divided by `scale`.
+pub spec data Pair {
+  left: Int,
+  right: Int,
+  front: Int,
+  back: Int,
+  west: Int,
+  east: Int,
+  south: Int,
+  north: Int,
+  cos: Int,
+  sin: Int,
+  scale: Int,
+}
+
+// `part` has already made the pose's whole quarter turns.
+pub spec fn ExactPose.pair(self, part: Rect, wall: Rect, quarter: Int) -> Pair {
+  (cos, sin) = turned_back(@cos, @sin, quarter)
+  Pair {
+    left: part.x.low,
+    right: part.x.high,
+    front: part.y.low,
+    back: part.y.high,
+    west: wall.x.low * @scale - @x,
+    east: wall.x.high * @scale - @x,
+    south: wall.y.low * @scale - @y,
+    north: wall.y.high * @scale - @y,
+    cos,
+    sin,
+    scale: @scale,
+  }
+}
+
+pub spec fn Pair.has_no_gap(self) -> Bool {
+  opaque
+  @left * @cos - @back * @sin <= @east
+    and @west <= @right * @cos - @front * @sin
+    and @front * @cos + @left * @sin <= @north
+    and @south <= @back * @cos + @right * @sin
+    and @west * @cos + @south * @sin <= @right * @scale * @scale
+    and @left * @scale * @scale <= @east * @cos + @north * @sin
+    and @south * @cos - @east * @sin <= @back * @scale * @scale
+    and @front * @scale * @scale <= @north * @cos - @west * @sin
+}
+
+// Whether `turned` is `part` after 0 to 3 quarter turns anticlockwise.
+pub spec fn is_turned(part: Rect, turned: Rect, quarter: Int) -> Bool {
+  match quarter {
+    0 => turned == part
+    1 => is_negated(part.y, turned.x) and turned.y == part.x
+    2 => is_negated(part.x, turned.x) and is_negated(part.y, turned.y)
+    else => turned.x == part.y and is_negated(part.x, turned.y)
+  }
+}
+
+spec fn is_negated(a: Span, b: Span) -> Bool { b.low == -a.high and b.high == -a.low }
+
+pub proof fn touching_is_having_no_gap(
+  pose: ExactPose,
+  part: Rect,
+  turned: Rect,
+  wall: Rect,
+  quarter: Int,
+) {
+  spec pair = pose.pair(turned, wall, quarter)
+
+  require is_turned(part, turned, quarter), pair.cos >= 0, pair.sin >= 0
+
+  claim pose.touches(part, wall) == pair.has_no_gap()
+
+  prove pair.is_proper()
+  prove every point: Offset {
+    if pose.has_in_both(point, part, wall) { pair.has_no_gap() }
+  } by {
+    turning_keeps_a_point(pose, point, part, turned, wall, quarter)
+    common_point_closes_gaps(pair, point)
+  }
+
+  if pair.has_no_gap() {
+    closed_gaps_leave_a_point(pair)
+    turning_keeps_a_point(pose, pair.common_point(), part, turned, wall, quarter)
+  }
+}
+
+spec fn Pair.is_proper(self) -> Bool {
+  @left <= @right
+    and @front <= @back
+    and @west <= @east
+    and @south <= @north
+    and @cos >= 0
+    and @sin >= 0
+    and @scale > 0
+    and @cos * @cos + @sin * @sin == @scale * @scale
+}
+
+spec fn Pair.has_in_both(self, point: Offset) -> Bool {
+  opaque
+  Offset { east, north, parts } = point
+  whole = @scale * @scale * parts
+  parts > 0
+    and @west * parts <= east <= @east * parts
+    and @south * parts <= north <= @north * parts
+    and @left * whole <= @cos * east + @sin * north <= @right * whole
+    and @front * whole <= @cos * north - @sin * east <= @back * whole
+}
+
+proof fn turning_keeps_a_point(
+  pose: ExactPose,
+  point: Offset,
+  part: Rect,
+  turned: Rect,
+  wall: Rect,
+  quarter: Int,
+) {
+  require is_turned(part, turned, quarter)
+
+  claim pose.has_in_both(point, part, wall) == pose.pair(turned, wall, quarter).has_in_both(point)
+
+  cases quarter == 0, quarter == 1, quarter == 2
+}
+
+proof fn common_point_closes_gaps(pair: Pair, point: Offset) {
+  require pair.is_proper(), pair.has_in_both(point)
+
+  claim pair.has_no_gap()
+
+  Pair { left, right, front, back, west, east, south, north, cos, sin, scale } = pair
+  (parts, square) = (point.parts, scale * scale)
+  whole = square * parts
+  (along, across) = (cos * point.east + sin * point.north, cos * point.north - sin * point.east)
+  prove whole > 0
+  prove cos * along - sin * across == square * point.east
+  prove sin * along + cos * across == square * point.north
+  scale_range(left * whole, along, right * whole, cos)
+  scale_range(left * whole, along, right * whole, sin)
+  scale_range(front * whole, across, back * whole, cos)
+  scale_range(front * whole, across, back * whole, sin)
+  scale_range(west * parts, point.east, east * parts, square)
+  scale_range(south * parts, point.north, north * parts, square)
+  cancel(left * cos - back * sin, east, whole)
+  cancel(west, right * cos - front * sin, whole)
+  cancel(front * cos + left * sin, north, whole)
+  cancel(south, back * cos + right * sin, whole)
+
+  scale_range(west * parts, point.east, east * parts, cos)
+  scale_range(west * parts, point.east, east * parts, sin)
+  scale_range(south * parts, point.north, north * parts, cos)
+  scale_range(south * parts, point.north, north * parts, sin)
+  cancel(west * cos + south * sin, right * square, parts)
+  cancel(left * square, east * cos + north * sin, parts)
+  cancel(south * cos - east * sin, back * square, parts)
+  cancel(front * square, north * cos - west * sin, parts)
+}
+
+pub proof fn scale_range(low: Int, value: Int, high: Int, factor: Int) {
+  require low <= value <= high, factor >= 0
+
+  claim low * factor <= value * factor <= high * factor
+}
+
+// The westernmost point that's in both, and the southernmost of those.
+spec fn Pair.common_point(self) -> Offset {
+  opaque
+  if @sin == 0 {
+    Offset { east: max(@west, @left * @scale), north: max(@south, @front * @scale), parts: 1 }
+  } else if @cos == 0 {
+    Offset { east: max(@west, -@back * @scale), north: max(@south, @left * @scale), parts: 1 }
+  } else {
+    @southernmost_at(@westernmost(), @cos * @sin)
+  }
+}
+
+// This is times `cos * sin`.
+spec fn Pair.westernmost(self) -> Int {
+  opaque
+  square = @scale * @scale
+  max(
+    max(@west * @cos * @sin, (@left * @cos - @back * @sin) * @cos * @sin),
+    max((@left * square - @north * @sin) * @sin, (@south * @cos - @back * square) * @cos),
+  )
+}
+
+spec fn Pair.southernmost_at(self, east: Int, parts: Int) -> Offset {
+  opaque
+  whole = @scale * @scale * parts
+  in_part = max((@left * whole - @cos * east) * @cos, (@front * whole + @sin * east) * @sin)
+  both = @cos * @sin
+  Offset { east: east * both, north: max(@south * parts * both, in_part), parts: parts * both }
+}
+
+// Whether the two overlap on the north-south line at `east` / `parts`.
+spec fn Pair.overlaps_at(self, east: Int, parts: Int) -> Bool {
+  square = @scale * @scale
+  @west * parts <= east <= @east * parts
+    and (@left * @cos - @back * @sin) * parts <= east <= (@right * @cos - @front * @sin) * parts
+    and (@left * square - @north * @sin) * parts <= @cos * east
+    and @cos * east <= (@right * square - @south * @sin) * parts
+    and (@south * @cos - @back * square) * parts <= @sin * east
+    and @sin * east <= (@north * @cos - @front * square) * parts
+}
+
+proof fn closed_gaps_leave_a_point(pair: Pair) {
+  require pair.is_proper(), pair.has_no_gap()
+
+  claim pair.has_in_both(pair.common_point())
+
+  if pair.sin == 0 or pair.cos == 0 {
+    square_pair_has_a_point(pair)
+  } else {
+    prove pair.cos * pair.sin > 0
+    they_overlap_on_a_line(pair)
+    the_line_has_a_point(pair, pair.westernmost(), pair.cos * pair.sin)
+  }
+}
+
+proof fn square_pair_has_a_point(pair: Pair) {
+  require pair.is_proper(), pair.has_no_gap(), pair.sin == 0 or pair.cos == 0
+
+  claim pair.has_in_both(pair.common_point())
+
+  Pair { left, right, front, back, west, east, south, north, cos, sin, scale } = pair
+  if sin == 0 {
+    prove cos == scale
+    cancel(west, right * scale, scale)
+    cancel(left * scale, east, scale)
+    cancel(south, back * scale, scale)
+    cancel(front * scale, north, scale)
+    scale_range(left, left, right, scale)
+    scale_range(front, front, back, scale)
+    scale_range(left * scale, max(west, left * scale), right * scale, scale)
+    scale_range(front * scale, max(south, front * scale), back * scale, scale)
+  } else {
+    prove sin == scale
+    cancel(south, right * scale, scale)
+    cancel(left * scale, north, scale)
+    cancel(-east, back * scale, scale)
+    cancel(front * scale, -west, scale)
+    scale_range(left, left, right, scale)
+    scale_range(front, front, back, scale)
+    scale_range(left * scale, max(south, left * scale), right * scale, scale)
+    scale_range(-back * scale, max(west, -back * scale), -front * scale, scale)
+  }
+}
+
+proof fn they_overlap_on_a_line(pair: Pair) {
+  require pair.is_proper(), pair.has_no_gap(), pair.cos > 0, pair.sin > 0
+
+  claim pair.overlaps_at(pair.westernmost(), pair.cos * pair.sin)
+
+  Pair { left, right, front, back, west, east, south, north, cos, sin, scale } = pair
+  (both, square, found) = (cos * sin, scale * scale, pair.westernmost())
+  (part_west, part_east) = (left * cos - back * sin, right * cos - front * sin)
+  (along_low, along_high) = (left * square - north * sin, right * square - south * sin)
+  (across_low, across_high) = (south * cos - back * square, north * cos - front * square)
+  prove both > 0, square > 0
+  prove left * square == left * (cos * cos + sin * sin),
+    right * square == right * (cos * cos + sin * sin)
+  prove front * square == front * (cos * cos + sin * sin),
+    back * square == back * (cos * cos + sin * sin)
+  mul_monotonic(left, right, cos)
+  mul_monotonic(front, back, sin)
+
+  prove found <= east * both by {
+    mul_monotonic(west, east, both)
+    mul_monotonic(part_west, east, both)
+    mul_monotonic(along_low, east * cos, sin)
+    mul_monotonic(across_low, east * sin, cos)
+  }
+
+  prove found <= part_east * both by {
+    mul_monotonic(west, part_east, both)
+    mul_monotonic(part_west, part_east, both)
+    mul_monotonic(left * cos, right * cos, cos)
+    mul_monotonic(front * sin, back * sin, sin)
+    mul_monotonic(front * cos + left * sin, north, sin)
+    mul_monotonic(south, back * cos + right * sin, cos)
+    mul_monotonic(along_low, part_east * cos, sin)
+    mul_monotonic(across_low, part_east * sin, cos)
+  }
+
+  prove found <= along_high * sin by {
+    mul_monotonic(left * cos, right * cos, cos)
+    mul_monotonic(south, back * cos + right * sin, sin)
+    mul_monotonic(south, back * cos + right * sin, square)
+    mul_monotonic(left, right, square)
+    mul_monotonic(south, north, sin)
+    prove south * square == south * (cos * cos + sin * sin)
+    mul_monotonic(west * cos, along_high, sin)
+    mul_monotonic(part_west * cos, along_high, sin)
+    mul_monotonic(along_low, along_high, sin)
+  }
+
+  prove found <= across_high * cos by {
+    mul_monotonic(front * sin, back * sin, sin)
+    mul_monotonic(front * cos + left * sin, north, cos)
+    mul_monotonic(front * cos + left * sin, north, square)
+    mul_monotonic(front, back, square)
+    mul_monotonic(south, north, cos)
+    prove north * square == north * (cos * cos + sin * sin)
+    mul_monotonic(west * sin, across_high, cos)
+    mul_monotonic(part_west * sin, across_high, cos)
+    mul_monotonic(across_low, across_high, cos)
+  }
+
+  scale_range(along_low * sin, found, along_high * sin, cos)
+  scale_range(across_low * cos, found, across_high * cos, sin)
+}
+
+proof fn the_line_has_a_point(pair: Pair, at: Int, parts: Int) {
+  require pair.is_proper(), pair.cos > 0, pair.sin > 0, parts > 0, pair.overlaps_at(at, parts)
+
+  claim pair.has_in_both(pair.southernmost_at(at, parts))
+
+  Pair { left, right, front, back, west, east, south, north, cos, sin, scale } = pair
+  (both, square, found) = (cos * sin, scale * scale, pair.southernmost_at(at, parts).north)
+  whole = square * parts
+  (along_low, along_high) = (left * whole - cos * at, right * whole - cos * at)
+  (across_low, across_high) = (front * whole + sin * at, back * whole + sin * at)
+  prove both > 0, square > 0
+  prove whole > 0, parts * both > 0
+  prove at * square == at * (cos * cos + sin * sin)
+  scale_range((left * cos - back * sin) * parts, at, (right * cos - front * sin) * parts, square)
+
+  prove found <= north * parts * both by {
+    mul_monotonic(south, north, parts * both)
+    mul_monotonic(along_low, north * parts * sin, cos)
+    mul_monotonic(across_low, north * parts * cos, sin)
+  }
+
+  prove found <= along_high * cos by {
+    mul_monotonic(left, right, whole)
+    mul_monotonic(south * parts * sin, along_high, cos)
+    mul_monotonic(along_low, along_high, cos)
+  }
+
+  prove found <= across_high * sin by {
+    mul_monotonic(front, back, whole)
+    mul_monotonic(south * parts * cos, across_high, sin)
+    mul_monotonic(across_low, across_high, sin)
+  }
+
+  scale_range(west * parts, at, east * parts, both)
+  scale_range(along_low * cos, found, along_high * cos, sin)
+  scale_range(across_low * sin, found, across_high * sin, cos)
+}
