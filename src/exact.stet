@@ -2,7 +2,9 @@
 part proofs/exact
 
 import ./space { PoseBox, Rect, Span }
-import ./trig { cancel, full_turn, may_be_sine, quarter_turn, sines_may_be_0_and_1 }
+import ./trig {
+  Arc, arc_bounds_its_angles, cancel, full_turn, may_be_sine, quarter_turn, sines_may_be_0_and_1,
+}
 
 // A pose that needn't be whole. Each number is divided by `scale`, which can be as large as you
 // like, and the angle may include any number of full turns.
@@ -31,15 +33,19 @@ spec fn is_on_circle(cos: Int, sin: Int, scale: Int) -> Bool {
 
 spec fn may_point_along(cos: Int, sin: Int, angle: Int, scale: Int) -> Bool {
   opaque
-  every quarters: Int {
-    acute = angle - quarters * quarter_turn * scale
-    (acute_cos, acute_sin) = turned_back(cos, sin, quarters.floor_mod(4))
-    if 0 <= acute <= quarter_turn * scale {
-      acute_cos >= 0
-        and acute_sin >= 0
-        and may_be_sine(acute_sin, acute, scale)
-        and may_be_sine(acute_cos, quarter_turn * scale - acute, scale)
-    }
+  every quarters: Int { agrees_after(quarters, cos, sin, angle, scale) }
+}
+
+// If taking off this many quarter turns leaves an acute angle, it leaves that angle's direction.
+spec fn agrees_after(quarters: Int, cos: Int, sin: Int, angle: Int, scale: Int) -> Bool {
+  opaque
+  acute = angle - quarters * quarter_turn * scale
+  (acute_cos, acute_sin) = turned_back(cos, sin, quarters.floor_mod(4))
+  if 0 <= acute <= quarter_turn * scale {
+    acute_cos >= 0
+      and acute_sin >= 0
+      and may_be_sine(acute_sin, acute, scale)
+      and may_be_sine(acute_cos, quarter_turn * scale - acute, scale)
   }
 }
 

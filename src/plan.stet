@@ -1,5 +1,5 @@
 // A sofa and a staircase in plan view, and the text that describes them. README.md has the format.
-import ./space { Coordinate, Point, Rect, Span, max_mm, span, units_per_mm }
+import ./space { Coordinate, Point, Rect, Span, hull_of, max_mm, span, units_per_mm }
 
 pub type Heading = north | east | south | west
 
@@ -53,9 +53,9 @@ pub fn words_of(line: Str) -> List<Str> { line.cut('#').0.words().list() }
 
 // The smallest rectangle that holds every floor.
 pub fn Plan.extent(self) -> Rect {
-  var extent = @floors[0].area
-  for floor in @floors { extent = extent.hull(floor.area) }
-  extent
+  claim every floor in @floors { result.holds(floor.area) }
+
+  hull_of(@floors.map(floor => floor.area))
 }
 
 type Draft {

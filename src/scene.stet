@@ -3,10 +3,15 @@
 // Two rectangles are apart exactly when there's a gap beyond a side of one of them, so a part of
 // the sofa and a wall have eight gaps to look at. Each is a * cos + b * sin + c, which an Arc
 // bounds. The rest of the arithmetic is exact, in units of length times `one`.
+part proofs/scene
+
+import ./exact {
+  ExactPose, Pair, is_arc_of, is_turned, touching_is_having_no_gap, arc_bounds_a_pose,
+}
 import ./plan { Plan }
 import ./rect_tree { RectTree }
 import ./space { Axis, Point, PoseBox, Rect, Span, boxes_over, span }
-import ./trig { Arc, one, quarter_turn }
+import ./trig { Arc, cancel, one, quarter_turn }
 import ./walls { walls_of }
 
 pub type Scene {
@@ -15,25 +20,61 @@ pub type Scene {
   pub readonly turned_sofas: List<List<Rect>>,
   pub readonly floors: RectTree,
   pub readonly walls: RectTree,
-  extent: Rect,
+  pub readonly extent: Rect,
   pub readonly start: Point,
   pub readonly goal: Point,
 }
-
-pub fn Scene.of(plan: Plan) -> Scene {
-  var turned_sofas: List<List<Rect>> = [plan.sofa]
-  for quarter in 0..3 {
-    turned_sofas.push(turned_sofas[quarter].map(part => part.turned()))
+  claim are_turned(@turned_sofas)
+  claim every floor: Rect {
+    if @floors.has(floor) { @extent.holds(floor) }
   }
 
+spec fn are_turned(sofas: [List<Rect>]) -> Bool {
+  sofas.size == 4 and every quarter, sofa in sofas {
+    sofa.size == sofas[0].size
+      and every index, part in sofa { is_turned(sofas[0][index], part, quarter) }
+  }
+}
+
+pub fn Scene.of(plan: Plan) -> Scene {
+  claim result.turned_sofas[0] == plan.sofa, result.start == plan.start, result.goal == plan.goal
+  claim every wall: Rect { result.walls.has(wall) == walls_of(plan).has(wall) }
+  claim every area: Rect {
+    result.floors.has(area) == plan.floors.any(floor => floor.area == area)
+  }
+
+  once = plan.sofa.map(part => part.turned())
+  twice = once.map(part => part.turned())
   Scene {
-    turned_sofas,
+    turned_sofas: [plan.sofa, once, twice, twice.map(part => part.turned())],
     floors: RectTree.of(plan.floors.map(floor => floor.area)),
     walls: RectTree.of(walls_of(plan)),
     extent: plan.extent(),
     start: plan.start,
     goal: plan.goal,
   }
+}
+
+pub spec fn Scene.touches_wall(self, pose: ExactPose) -> Bool {
+  opaque
+  any part in @turned_sofas[0] {
+    any wall: Rect { @walls.has(wall) and pose.touches(part, wall) }
+  }
+}
+
+pub spec fn Scene.is_legal(self, pose: ExactPose) -> Bool {
+  opaque
+  not @touches_wall(pose) and any floor: Rect { @floors.has(floor) and pose.is_on(floor) }
+}
+
+pub spec fn Scene.touches_wall_in(self, box: PoseBox) -> Bool {
+  opaque
+  any pose: ExactPose { pose.is_in(box) and @touches_wall(pose) }
+}
+
+pub spec fn Scene.has_legal_pose(self, box: PoseBox) -> Bool {
+  opaque
+  any pose: ExactPose { pose.is_in(box) and @is_legal(pose) }
 }
 
 // The boxes that every search and every proof starts from. The sofa's middle can't leave them
@@ -56,57 +97,66 @@ pub const clear_margin = 1
 
 // `resolution` is in units of length. A box is too fine once each gap in doubt is known that well.
 pub fn Scene.judge(self, box: PoseBox, resolution: Int) -> Verdict {
-  if not @floors.any_touching(box.area(), _ => true) { return :blocked }
+  claim if result is :clear { not @touches_wall_in(box) }
+  claim if result is :blocked { not @has_legal_pose(box) }
 
-  (quarter, arc) = quarter_and_arc(box)
-  var is_clear = true, worst_doubt = Doubt { x: 0, y: 0, angle: 0 }
-  for part in @turned_sofas[quarter] {
-    is_blocked = @walls.any_touching(reach(part, box, arc, clear_margin), wall => {
-      if is_apart(part, wall, box, arc, clear_margin) { return false }
-      is_clear = false
-      doubt = doubt_unless_blocked(part, wall, box, arc) else return true
-      if doubt.total() > worst_doubt.total() { worst_doubt = doubt }
-      false
-    })
-
-    if is_blocked { return :blocked }
-  }
-
-  if is_clear { return :clear }
-  if worst_doubt.total() <= resolution * one { :too_fine } else { :uncertain(worst_doubt.axis()) }
+  if @is_blocked(box) { return :blocked }
+  if @is_clear(box, clear_margin) { return :clear }
+  doubt = @worst_doubt(box)
+  if doubt.total() <= resolution * one { :too_fine } else { :uncertain(doubt.axis()) }
 }
 
 // True only if the sofa is more than `margin` units from every wall, in every pose of the box.
-pub fn Scene.is_clear(self, box: PoseBox, margin: Int) -> Bool {
+pub fn Scene.is_clear(self, box: PoseBox, margin: Size) -> Bool {
+  claim if result { not @touches_wall_in(box) }
+
   (quarter, arc) = quarter_and_arc(box)
-  not @turned_sofas[quarter].any(part => {
-    @walls.any_touching(
-      reach(part, box, arc, margin),
-      wall => not is_apart(part, wall, box, arc, margin),
-    )
-  })
+  parts = @turned_sofas[quarter]
+  proof clear_parts_touch_nothing(self, box, quarter, arc)
+  parts.all(part => misses_walls(part, @walls, box, arc, margin))
 }
 
-// The same as asking whether `judge` says so, but quicker.
 pub fn Scene.is_blocked(self, box: PoseBox) -> Bool {
-  (quarter, arc) = quarter_and_arc(box)
-  is_cut_into = @turned_sofas[quarter].any(part => {
-    @walls.any_touching(reach(part, box, arc, clear_margin), wall => {
-      gaps(part, Offsets.furthest(wall, box)).all(gap => gap.most(arc) < 0)
-    })
-  })
+  claim if result { not @has_legal_pose(box) }
 
-  is_cut_into or not @floors.any_touching(box.area(), _ => true)
+  (quarter, arc) = quarter_and_arc(box)
+  parts = @turned_sofas[quarter]
+  proof {
+    a_cut_part_is_never_legal(self, box, quarter, arc)
+    a_legal_pose_needs_a_floor(self, box)
+  }
+
+  parts.any(part => is_cut_into(part, @walls, box, arc))
+    or not @floors.any_touching(box.area(), _ => true)
+}
+
+inline fn misses_walls(part: Rect, walls: RectTree, box: PoseBox, arc: Arc, margin: Size) -> Bool {
+  claim if result { has_gap_to_each(part, walls, box, arc) }
+
+  nearby = reach(part, box, arc, margin)
+  not walls.any_touching(nearby, wall => not is_apart(part, wall, box, arc, margin))
+}
+
+inline fn is_cut_into(part: Rect, walls: RectTree, box: PoseBox, arc: Arc) -> Bool {
+  claim if result { has_no_gap_to_one(part, walls, box, arc) }
+
+  walls.any_touching(reach(part, box, arc, clear_margin), wall => is_cut_by(part, wall, box, arc))
 }
 
 pub fn quarter_and_arc(box: PoseBox) -> (Int, Arc) {
+  claim is_arc_of(box.angle, result.0, result.1)
+
   quarter = box.angle.low / quarter_turn
   turned = quarter * quarter_turn
   (quarter, Arc.between(box.angle.low - turned, box.angle.high - turned))
 }
 
 // A rectangle that holds a part of the sofa, and a margin around it, in every pose of the box.
-pub fn reach(part: Rect, box: PoseBox, arc: Arc, margin: Int) -> Rect {
+pub fn reach(part: Rect, box: PoseBox, arc: Arc, margin: Size) -> Rect {
+  claim every wall: Rect { wall.touches(result) or always_has_gap(part, wall, box, arc) } by {
+    out_of_reach_has_gap(part, wall, box, arc, result)
+  }
+
   (x, y) = (part.x, part.y)
   Rect {
     x: widened(box.x, arc.least(x.low, -y.high), arc.most(x.high, -y.low), margin),
@@ -114,17 +164,46 @@ pub fn reach(part: Rect, box: PoseBox, arc: Arc, margin: Int) -> Rect {
   }
 }
 
-fn widened(range: Span, least: Int, most: Int, margin: Int) -> Span {
+fn widened(range: Span, least: Int, most: Int, margin: Size) -> Span {
+  claim is_widened(range, least, most, result)
+
   span(range.low + least.floor_div(one) - margin, range.high + most.ceil_div(one) + margin)
 }
 
-inline fn is_apart(part: Rect, wall: Rect, box: PoseBox, arc: Arc, margin: Int) -> Bool {
+inline fn is_apart(part: Rect, wall: Rect, box: PoseBox, arc: Arc, margin: Size) -> Bool {
+  claim if result { always_has_gap(part, wall, box, arc) } by {
+    open_gap_stays_open(part, wall, box, arc)
+  }
+
   gaps(part, Offsets.nearest(wall, box)).any(gap => gap.least(arc) > margin * one)
 }
 
-// Returns none if no gap can open in any pose. Otherwise the doubt is about the gap that might be
-// widest. Going by the one that's surest to be wide can take a hundred times the boxes.
-inline fn doubt_unless_blocked(part: Rect, wall: Rect, box: PoseBox, arc: Arc) -> Doubt? {
+inline fn is_cut_by(part: Rect, wall: Rect, box: PoseBox, arc: Arc) -> Bool {
+  claim if result { never_has_gap(part, wall, box, arc) } by {
+    closed_gaps_stay_closed(part, wall, box, arc)
+  }
+
+  gaps(part, Offsets.furthest(wall, box)).all(gap => gap.most(arc) < 0)
+}
+
+fn Scene.worst_doubt(self, box: PoseBox) -> Doubt {
+  (quarter, arc) = quarter_and_arc(box)
+  var worst = Doubt { x: 0, y: 0, angle: 0 }
+  for part in @turned_sofas[quarter] {
+    _ = @walls.any_touching(reach(part, box, arc, clear_margin), wall => {
+      if is_apart(part, wall, box, arc, clear_margin) { return false }
+      doubt = doubt_between(part, wall, box, arc)
+      if doubt.total() > worst.total() { worst = doubt }
+      false
+    })
+  }
+
+  worst
+}
+
+// The doubt is about the gap that might be widest. Going by the one that's surest to be wide can
+// take a hundred times the boxes.
+inline fn doubt_between(part: Rect, wall: Rect, box: PoseBox, arc: Arc) -> Doubt {
   best_cases = gaps(part, Offsets.furthest(wall, box))
   var widest = 0, widest_bound = Int.min_value()
   for index, gap in best_cases {
@@ -132,7 +211,7 @@ inline fn doubt_unless_blocked(part: Rect, wall: Rect, box: PoseBox, arc: Arc) -
     if bound > widest_bound { (widest, widest_bound) = (index, bound) }
   }
 
-  if widest_bound < 0 { none } else { doubt_about(widest, best_cases[widest], box, arc) }
+  doubt_about(widest, best_cases[widest], box, arc)
 }
 
 // Where a wall's sides are, measured from the sofa's middle. Every gap grows with `west` and

@@ -1,5 +1,34 @@
-// Why two rectangles touch exactly when there's no gap beyond a side of either one.
+// Why a box's arc bounds each of its poses, and why two rectangles touch exactly when there's no
+// gap beyond a side of either one.
 part of exact
+
+pub spec fn is_arc_of(angles: Span, quarter: Int, arc: Arc) -> Bool {
+  (first, last) = (angles.low - quarter * quarter_turn, angles.high - quarter * quarter_turn)
+  0 <= first <= last <= quarter_turn and arc.runs_between(first, last)
+}
+
+pub proof fn arc_bounds_a_pose(pose: ExactPose, box: PoseBox, quarter: Int, arc: Arc) {
+  spec acute = turned_back(pose.cos, pose.sin, quarter)
+
+  require pose.is_in(box), 0 <= quarter < 4, is_arc_of(box.angle, quarter, arc)
+
+  claim acute.0 >= 0, acute.1 >= 0, arc.bounds(acute.0, acute.1, pose.scale)
+
+  (first, last) = (box.angle.low - quarter * quarter_turn, box.angle.high - quarter * quarter_turn)
+  prove every turns: i32 {
+    if pose.is_turned_within(box.angle, turns) {
+      acute.0 >= 0 and acute.1 >= 0 and arc.bounds(acute.0, acute.1, pose.scale)
+    }
+  } by {
+    quarters = 4 * Int(turns) + quarter
+    angle = pose.angle - quarters * quarter_turn * pose.scale
+    prove quarters.floor_mod(4) == quarter
+    prove first * pose.scale <= angle <= last * pose.scale
+    prove 0 <= angle <= quarter_turn * pose.scale
+    prove agrees_after(quarters, pose.cos, pose.sin, pose.angle, pose.scale)
+    arc_bounds_its_angles(arc, first, last, angle, acute.0, acute.1, pose.scale)
+  }
+}
 
 // A part of the sofa at an acute angle, and a wall's sides as measured from the sofa's middle. All
 // but the part's own sides are divided by `scale`.
