@@ -70,7 +70,12 @@ pub spec fn ExactPose.is_on(self, area: Rect) -> Bool {
 
 pub spec fn ExactPose.is_in(self, box: PoseBox) -> Bool {
   opaque
-  @is_on(box.area()) and any turns: i32 { @is_turned_within(box.angle, turns) }
+  @is_on(box.area()) and @has_angle_in(box.angle)
+}
+
+pub spec fn ExactPose.has_angle_in(self, angles: Span) -> Bool {
+  opaque
+  any turns: i32 { @is_turned_within(angles, turns) }
 }
 
 pub spec fn ExactPose.is_turned_within(self, angles: Span, full_turns: Int) -> Bool {

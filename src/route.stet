@@ -1,24 +1,67 @@
 // A route is a list of poses. From each to the next, the sofa slides in a straight line while it
 // turns steadily the shorter way round, or clockwise if that's exactly a half turn.
+part proofs/route
+
 import parallel
+import ./exact { ExactPose, is_within }
 import ./scene { Scene }
 import ./space { Pose, PoseBox, Span, span }
-import ./trig { full_turn, half_turn, quarter_turn }
+import ./trig { cancel, full_turn, half_turn, quarter_turn }
 import ./vicinity { Vicinity }
 
 pub type Flaw = wrong_start | wrong_goal | may_touch(move_number: Int)
 
+// Rule 1: the route joins the marks, and at no moment does the sofa touch a wall.
+pub spec fn is_safe(route: [Pose], scene: Scene) -> Bool {
+  opaque
+  route.size > 0
+    and route[0].at == scene.start
+    and route[route.size - 1].at == scene.goal
+    and (route.size > 1 or is_safe_move(route[0], route[0], scene))
+    and every to in 1..route.size { is_safe_move(route[to - 1], route[to], scene) }
+}
+
+spec fn is_safe_move(from: Pose, to: Pose, scene: Scene) -> Bool {
+  opaque
+  every instant: Instant {
+    if instant.is_on(from, to.at.x - from.at.x, to.at.y - from.at.y, turn_between(from, to)) {
+      not scene.touches_wall(instant.pose)
+    }
+  }
+}
+
+// A pose, and how much of a move is done there. That's divided by the pose's scale too.
+spec data Instant { pose: ExactPose, done: Int }
+
+spec fn Instant.is_on(self, from: Pose, east: Int, north: Int, turn: Int) -> Bool {
+  opaque
+  0 <= @done <= @pose.scale
+    and @pose.x == from.at.x * @pose.scale + east * @done
+    and @pose.y == from.at.y * @pose.scale + north * @done
+    and @pose.angle == from.angle * @pose.scale + turn * @done
+}
+
 // Checks a route from scratch, using nothing that the search found out.
 pub fn flaw_in(route: [Pose], scene: Scene) -> Flaw? {
+  claim if result is none { is_safe(route, scene) }
+
   if route.first()?.at != scene.start { return :wrong_start }
   if route.last()?.at != scene.goal { return :wrong_goal }
 
   // A route of one pose is checked as a move that goes nowhere.
   is_clear = parallel.filled_by(max(route.size - 1, 1), from => {
-    Move.between(route[from], route[min(from + 1, route.size - 1)]).is_clear(scene)
+    is_clear_between(route[from], route[min(from + 1, route.size - 1)], scene)
   })
 
   :may_touch((try is_clear.find(false)) + 1)
+}
+
+fn is_clear_between(from: Pose, to: Pose, scene: Scene) -> Bool {
+  claim if result { is_safe_move(from, to, scene) }
+
+  move = Move.between(from, to)
+  proof ticks_cover_the_move(move)
+  move.is_clear_during(0, move.ticks, box => scene.is_clear(box, 0))
 }
 
 // Leaves out the poses that a straight move can skip, since a chain of boxes has far more of them
@@ -86,12 +129,8 @@ fn Move.between(from: Pose, to: Pose) -> Move {
   Move { from, east, north, turn, ticks: max(max(east.abs(), north.abs()), max(turn.abs(), 1)) }
 }
 
-fn Move.is_clear(self, scene: Scene) -> Bool {
-  @is_clear_during(0, @ticks, box => scene.is_clear(box, 0))
-}
-
-// The same as `is_clear` for a move that starts on a floor, but quicker. There's a vicinity for
-// each quarter turn. Most moves that fail go well into a wall, so it looks for that first.
+// The same as `is_clear_between` for a move that starts on a floor, but quicker. There's a vicinity
+// for each quarter turn. Most moves that fail go well into a wall, so it looks for that first.
 fn Move.is_shortcut(self, edit vicinities: [Vicinity], scene: Scene) -> Bool {
   for quarters in [2, 3, 1] {
     tick = @ticks * quarters / 4
@@ -102,18 +141,36 @@ fn Move.is_shortcut(self, edit vicinities: [Vicinity], scene: Scene) -> Bool {
 }
 
 fn Move.is_clear_during(self, first: Int, last: Int, is_clear: fn(PoseBox) -> Bool) -> Bool {
+  claim if result {
+    every instant: Instant {
+      if @passes(instant, first, last) {
+        any box: PoseBox { instant.pose.is_in(box) and is_clear(box) }
+      }
+    }
+  }
+
   if @every_box(first, last, is_clear) { return true }
   if last - first == 1 { return false }
 
   middle = (first + last) / 2
+  proof halves_cover_the_ticks(self, first, middle, last)
   @is_clear_during(first, middle, is_clear) and @is_clear_during(middle, last, is_clear)
 }
 
 // Tests boxes that hold every pose from one tick to another.
 fn Move.every_box(self, first: Int, last: Int, test: fn(PoseBox) -> Bool) -> Bool {
+  claim if result {
+    every instant: Instant {
+      if @passes(instant, first, last) {
+        any box: PoseBox { instant.pose.is_in(box) and test(box) }
+      }
+    }
+  }
+
   x = passed(@from.at.x, @east, first, last, @ticks)
   y = passed(@from.at.y, @north, first, last, @ticks)
   angles = passed(@from.angle, @turn, first, last, @ticks)
+  proof spans_hold_each_instant(self, first, last, x, y, angles)
   every_quarter(angles, angle => test(PoseBox { x, y, angle }))
 }
 
@@ -125,17 +182,36 @@ fn passed(start: Int, change: Int, first: Int, last: Int, ticks: Int) -> Span {
     (result.low - start) * ticks <= change * tick <= (result.high - start) * ticks
   }
 
+  claim holds_both_ends(result, start, change, first, last, ticks)
+
   (least, most) = (min(change * first, change * last), max(change * first, change * last))
   span(start + least.floor_div(ticks), start + most.ceil_div(ticks))
 }
 
 // Cuts a span of angles at each quarter turn, and tests the pieces as angles from 0 to a full turn.
 fn every_quarter(angles: Span, test: fn(Span) -> Bool) -> Bool {
+  claim if result {
+    every pose: ExactPose {
+      if pose.is_turned_within(angles, 0) {
+        any piece: Span { pose.has_angle_in(piece) and test(piece) }
+      }
+    }
+  }
+
   var low = Int(angles.low)
   loop {
+    invariant angles.low <= low <= angles.high
+    invariant every pose: ExactPose {
+      if pose.is_turned_within(angles, 0) and pose.angle < low * pose.scale {
+        any piece: Span { pose.has_angle_in(piece) and test(piece) }
+      }
+    }
+
     high = min(Int(angles.high), low.round_down(quarter_turn) + quarter_turn)
     turns = low.round_down(full_turn)
-    if not test(span(low - turns, high - turns)) { return false }
+    part = span(low - turns, high - turns)
+    proof full_turns_change_nothing(low, high, part)
+    if not test(part) { return false }
     if high == angles.high { return true }
     low = high
   }

@@ -59,7 +59,7 @@ test "a move that passes the check never meets a wall" (
   )
   scene = Scene.of(plan)
   route = [Pose { at: plan.start, angle: first }, Pose { at: mm_point(x, y - 4800), angle: second }]
-  if Move.between(route[0], route[1]).is_clear(scene) {
+  if is_clear_between(route[0], route[1], scene) {
     expect not hits_wall_on(route, plan.sofa, walls_of(plan))
   }
 }
@@ -80,9 +80,10 @@ test "a move is a shortcut exactly when it passes the check" (seed: u32) {
     }
 
     angle = (from.angle + whole.turn * part / whole.ticks).floor_mod(full_turn)
-    move = Move.between(from, Pose { at, angle })
-    expect move.is_shortcut(edit vicinities, scene) == move.is_clear(scene)
-    if move.is_clear(scene) { clear = part } else { touching = part }
+    to = Pose { at, angle }
+    is_clear = is_clear_between(from, to, scene)
+    expect Move.between(from, to).is_shortcut(edit vicinities, scene) == is_clear
+    if is_clear { clear = part } else { touching = part }
   }
 }
 
@@ -109,7 +110,7 @@ fn plain_shortcuts(route: [Pose], scene: Scene) -> List<Pose> {
     var to = from + 1
     while to < last {
       further = min(to + (to - from), last)
-      if not Move.between(route[from], route[further]).is_clear(scene) { break }
+      if not is_clear_between(route[from], route[further], scene) { break }
       to = further
     }
 

@@ -1,0 +1,107 @@
+// Why the boxes that a move is checked in hold every instant of it, including those between ticks.
+part of route
+
+spec fn Move.passes(self, instant: Instant, first: Int, last: Int) -> Bool {
+  opaque
+  scale = instant.pose.scale
+  instant.is_on(@from, @east, @north, @turn)
+    and first * scale <= instant.done * @ticks <= last * scale
+}
+
+proof fn ticks_cover_the_move(move: Move) {
+  require move.ticks > 0
+
+  claim every instant: Instant {
+    if instant.is_on(move.from, move.east, move.north, move.turn) {
+      move.passes(instant, 0, move.ticks)
+    }
+  }
+}
+
+proof fn halves_cover_the_ticks(move: Move, first: Int, middle: Int, last: Int) {
+  claim every instant: Instant {
+    if move.passes(instant, first, last) {
+      move.passes(instant, first, middle) or move.passes(instant, middle, last)
+    }
+  }
+}
+
+spec fn holds_both_ends(
+  range: Span,
+  start: Int,
+  change: Int,
+  first: Int,
+  last: Int,
+  ticks: Int,
+) -> Bool {
+  opaque
+  (least, most) = ((range.low - start) * ticks, (range.high - start) * ticks)
+  ticks > 0 and least <= change * first <= most and least <= change * last <= most
+}
+
+proof fn spans_hold_each_instant(
+  move: Move,
+  first: Int,
+  last: Int,
+  x: Span,
+  y: Span,
+  angles: Span,
+) {
+  require holds_both_ends(x, move.from.at.x, move.east, first, last, move.ticks)
+  require holds_both_ends(y, move.from.at.y, move.north, first, last, move.ticks)
+  require holds_both_ends(angles, move.from.angle, move.turn, first, last, move.ticks)
+
+  claim every instant: Instant {
+    if move.passes(instant, first, last) {
+      instant.pose.is_turned_within(angles, 0) and every angle: Span {
+        if instant.pose.has_angle_in(angle) { instant.pose.is_in(PoseBox { x, y, angle }) }
+      }
+    }
+  } by {
+    (done, scale) = (instant.done, instant.pose.scale)
+    holds_between_ends(x, move.from.at.x, move.east, first, last, move.ticks, done, scale)
+    holds_between_ends(y, move.from.at.y, move.north, first, last, move.ticks, done, scale)
+    holds_between_ends(angles, move.from.angle, move.turn, first, last, move.ticks, done, scale)
+  }
+}
+
+proof fn holds_between_ends(
+  range: Span,
+  start: Int,
+  change: Int,
+  first: Int,
+  last: Int,
+  ticks: Int,
+  done: Int,
+  scale: Int,
+) {
+  require holds_both_ends(range, start, change, first, last, ticks)
+  require scale > 0, first * scale <= done * ticks <= last * scale
+
+  claim is_within(start * scale + change * done, scale, range)
+
+  (least, most) = if change >= 0 { (first, last) } else { (last, first) }
+  prove change * least * scale <= change * done * ticks <= change * most * scale by {
+    cases change >= 0
+    mul_monotonic(first * scale, done * ticks, max(change, -change))
+    mul_monotonic(done * ticks, last * scale, max(change, -change))
+  }
+
+  mul_monotonic((range.low - start) * ticks, change * least, scale)
+  mul_monotonic(change * most, (range.high - start) * ticks, scale)
+  cancel((range.low - start) * scale, change * done, ticks)
+  cancel(change * done, (range.high - start) * scale, ticks)
+}
+
+proof fn full_turns_change_nothing(low: Int, high: Int, piece: Span) {
+  spec turns = low.floor_div(full_turn)
+
+  require i32.min_value() <= low <= i32.max_value()
+  require piece.low == low - turns * full_turn, piece.high == high - turns * full_turn
+
+  claim every pose: ExactPose {
+    if low * pose.scale <= pose.angle <= high * pose.scale { pose.has_angle_in(piece) }
+  } by {
+    prove pose.is_turned_within(piece, i32(turns))
+  }
+}
