@@ -4,9 +4,13 @@
 // letter for each box. `x`, `y` or `a` halves the box along that axis, and is followed by the lower
 // half and then the upper one. A box that isn't cut is `B` if it's blocked, and otherwise `S` or
 // `G`, for the start's or the goal's side. If no S shares a face with a G, every path meets a B.
+part proofs/barrier
+
 import parallel
+import ./exact { ExactPose, a_box_has_its_pieces_poses }
 import ./scene { Scene }
 import ./space { Axis, PoseBox }
+import ./trig { full_turn, quarter_turn }
 
 pub const blocked_letter: u8 = 'B'
 pub const start_letter: u8 = 'S'
@@ -32,24 +36,66 @@ pub type Flaw =
 // What the check keeps for each letter, including the letter.
 pub const bytes_per_letter = 9
 
+// Rule 2 says that there's none. A grain is the smallest box, and a sofa that moves without jumping
+// goes from grain to grain through their faces. So any way through would give such a chain.
+pub spec fn may_have_way_through(scene: Scene) -> Bool {
+  opaque
+  any grains: List<PoseBox> { is_way_through(grains, scene) }
+}
+
+spec fn is_way_through(grains: [PoseBox], scene: Scene) -> Bool {
+  opaque
+  grains.size > 0
+    and grains[0].is_over(scene.start)
+    and grains[grains.size - 1].is_over(scene.goal)
+    and (every next in 1..grains.size { grains[next - 1].shares_face(grains[next]) })
+    and every grain in grains {
+      is_grain(grain) and scene.extent.holds(grain.area()) and scene.has_legal_pose(grain)
+    }
+}
+
+spec fn is_grain(box: PoseBox) -> Bool {
+  box.x.width() == box.y.width() == box.angle.width() == 1 and 0 <= box.angle.low < full_turn
+}
+
 pub fn flaw_in(letters: [u8], scene: Scene) -> Flaw? {
+  claim if result is none { not may_have_way_through(scene) }
+
   check(letters, scene) catch flaw { return flaw }
   none
 }
 
 fn check(letters: [u8], scene: Scene) {
+  claim if succeeds { not may_have_way_through(scene) }
+
   if u32.of(letters.size) is none { fail Flaw.malformed }
   tree = Tree { letters, summaries: summaries_of(letters) }
+  boxes = scene.first_boxes()
   var roots = List<Node>(), end = 0
-  for box in scene.first_boxes() {
+  for done, box in boxes {
+    invariant roots.size == done, every index in 0..done { roots[index].box == boxes[index] }
+
     roots.push(Node { index: end, box })
     end = tree.summaries[end].end
   }
 
+  prove are_quarters(roots, scene)
+
   // The first flaw in the letters' order is the one that's reported, whichever thread finds it.
-  for root in roots { tree.check_inside(root, scene) }
+  for done, root in roots {
+    invariant every index in 0..done { tree.is_sound(roots[index], scene) }
+
+    tree.check_inside(root, scene)
+  }
+
   if end != letters.size { fail Flaw.malformed }
-  for index, root in roots { tree.check_apart(root, roots[(index + 1) % roots.size]) }
+  for done, root in roots {
+    invariant every index in 0..done { tree.are_sealed(roots[index], roots[(index + 1) % 4]) }
+
+    tree.check_apart(root, roots[(done + 1) % 4])
+  }
+
+  proof sound_quarters_leave_no_way(tree, roots, scene)
 }
 
 // A box, and where its letter is.
@@ -60,11 +106,16 @@ data Summary { has_start_side: Bool, has_goal_side: Bool, end: u32 }
 
 // There's a summary for each letter, and then one for any box whose letter is missing.
 type Tree { letters: [u8], summaries: List<Summary> }
+  claim are_summaries(@summaries, @letters, 0)
 
 fn summaries_of(letters: [u8]) -> List<Summary> {
+  claim are_summaries(result, letters, 0)
+
   missing = Summary { has_start_side: false, has_goal_side: false, end: u32(letters.size) }
   var summaries = List.filled(letters.size + 1, missing)
   for index, letter in reverse letters {
+    invariant are_summaries(summaries, letters, index)
+
     summaries[index] = if axis_of(letter) is none {
       Summary {
         has_start_side: letter == start_letter,
@@ -91,6 +142,10 @@ const letters_to_share = 2000
 // Checks a box, with everything in it. A box can only be halved about 70 times, which limits the
 // recursion.
 fn Tree.check_inside(self, node: Node, scene: Scene) {
+  claim if succeeds and is_in_a_quarter(node.box) { @is_sound(node, scene) } by {
+    sound_parts_make_a_sound_box(self, node, scene)
+  }
+
   letter = @letters.get(node.index) else fail Flaw.malformed
   if axis_of(letter) is some(axis) and not node.box.can_halve(axis) { fail Flaw.malformed }
   (lower, upper) = @children(node) else return check_leaf(letter, node.box, scene)
@@ -106,6 +161,8 @@ fn Tree.check_inside(self, node: Node, scene: Scene) {
 }
 
 fn check_leaf(letter: u8, box: PoseBox, scene: Scene) {
+  claim if succeeds { is_true_of(letter, box, scene) }
+
   if letter == blocked_letter {
     if not scene.is_blocked(box) { fail Flaw.not_blocked(box) }
   } else if letter == start_letter {
@@ -118,12 +175,19 @@ fn check_leaf(letter: u8, box: PoseBox, scene: Scene) {
 }
 
 fn Tree.check_apart(self, a: Node, b: Node) {
+  claim if succeeds and are_disjoint(a.box, b.box) { @are_sealed(a, b) }
+
   @check_no_hole(a, b)
   @check_no_hole(b, a)
 }
 
 // Fails if an S inside `near` shares a face with a G inside `far`.
 fn Tree.check_no_hole(self, near: Node, far: Node) {
+  claim if succeeds and are_disjoint(near.box, far.box) { @has_no_hole(near, far) } by {
+    a_hole_needs_both_sides_and_a_face(self, near, far)
+    a_hole_is_in_a_half(self, near, far)
+  }
+
   if not @summaries[near.index].has_start_side or not @summaries[far.index].has_goal_side { return }
   if not near.box.shares_face(far.box) { return }
 
@@ -139,6 +203,8 @@ fn Tree.check_no_hole(self, near: Node, far: Node) {
 }
 
 inline fn Tree.children(self, node: Node) -> (Node, Node)? {
+  claim result == @halves(node)
+
   (lower, upper) = node.box.halves(try axis_of(@letters[node.index]))
   first = node.index + 1
   (Node { index: first, box: lower }, Node { index: @summaries[first].end, box: upper })

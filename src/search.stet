@@ -22,8 +22,9 @@ pub fn solve(scene: Scene, limits: Limits) -> Outcome uses nothing {
   claim if result.answer is :fits(poses) { route.flaw_in(poses, scene) is none }
   claim if result.answer is :no_route(letters) { barrier.flaw_in(letters, scene) is none }
 
-  // Rule 1.
+  // Rules 1 and 2.
   claim if result.answer is :fits(poses) { route.is_safe(poses, scene) }
+  claim if result.answer is :no_route(_) { not barrier.may_have_way_through(scene) }
 
   outcome = search(scene, limits)
   match outcome.answer {

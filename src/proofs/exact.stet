@@ -30,6 +30,19 @@ pub proof fn arc_bounds_a_pose(pose: ExactPose, box: PoseBox, quarter: Int, arc:
   }
 }
 
+pub proof fn a_box_has_its_pieces_poses(box: PoseBox, piece: PoseBox, pose: ExactPose) {
+  require box.holds(piece), pose.is_in(piece)
+
+  claim pose.is_in(box)
+
+  prove pose.is_on(box.area())
+  prove every turns: i32 {
+    if pose.is_turned_within(piece.angle, turns) { pose.is_turned_within(box.angle, turns) }
+  }
+
+  prove pose.has_angle_in(box.angle)
+}
+
 // A part of the sofa at an acute angle, and a wall's sides as measured from the sofa's middle. All
 // but the part's own sides are divided by `scale`.
 pub spec data Pair {

@@ -1,0 +1,243 @@
+// Why a proof that passes its check leaves no way through. Each grain has the letter of the uncut
+// box that it's in. A chain of grains with legal poses begins in an S, and can never leave the Ss.
+part of barrier
+
+spec fn are_summaries(summaries: [Summary], letters: [u8], first: Size) -> Bool {
+  summaries.size == letters.size + 1
+    and (every summary in summaries { summary.end <= letters.size })
+    and (every index in first..summaries.size { index <= summaries[index].end })
+    and every index in first..letters.size { sums_up(summaries, index, letters[index]) }
+}
+
+spec fn sums_up(summaries: [Summary], index: Size, letter: u8) -> Bool {
+  require index + 1 < summaries.size, summaries[index + 1].end < summaries.size
+
+  (whole, lower) = (summaries[index], summaries[index + 1])
+  upper = summaries[lower.end]
+  if axis_of(letter) is none { return whole.may_have(letter) }
+  whole.has_start_side == (lower.has_start_side or upper.has_start_side)
+    and whole.has_goal_side == (lower.has_goal_side or upper.has_goal_side)
+}
+
+spec fn Summary.may_have(self, letter: u8) -> Bool {
+  (letter != start_letter or @has_start_side) and (letter != goal_letter or @has_goal_side)
+}
+
+// `children`, for any node at all.
+spec fn Tree.halves(self, node: Node) -> (Node, Node)? {
+  opaque
+
+  claim if result is some((lower, upper)) {
+    0 <= node.index < lower.index <= upper.index <= @letters.size
+      and are_halves(node.box, lower.box, upper.box)
+  }
+
+  axis = try axis_of(try @letters.get(node.index))
+  if not node.box.can_halve(axis) { return none }
+  (lower, upper) = node.box.halves(axis)
+  first = node.index + 1
+  (Node { index: first, box: lower }, Node { index: @summaries[first].end, box: upper })
+}
+
+spec fn are_halves(box: PoseBox, lower: PoseBox, upper: PoseBox) -> Bool {
+  box.holds(lower) and box.holds(upper) and not overlap(lower, upper) and every grain: PoseBox {
+    if is_grain(grain) and box.holds(grain) { lower.holds(grain) or upper.holds(grain) }
+  }
+}
+
+spec fn overlap(a: PoseBox, b: PoseBox) -> Bool {
+  a.x.overlaps(b.x) and a.y.overlaps(b.y) and a.angle.overlaps(b.angle)
+}
+
+spec fn is_in_a_quarter(box: PoseBox) -> Bool {
+  0 <= box.angle.low and box.angle.high <= min(box.angle.low + quarter_turn, full_turn)
+}
+
+spec fn are_disjoint(a: PoseBox, b: PoseBox) -> Bool {
+  is_in_a_quarter(a) and is_in_a_quarter(b) and not overlap(a, b)
+}
+
+const no_letter: u8 = 0
+
+spec fn Tree.letter_at(self, node: Node, grain: PoseBox) -> u8 {
+  decreases max(@letters.size - node.index, 0)
+
+  (lower, upper) = @halves(node) else return @letters.get(node.index) else no_letter
+  if lower.box.holds(grain) { @letter_at(lower, grain) } else { @letter_at(upper, grain) }
+}
+
+// Whether a box has this grain, and gives it this letter.
+spec fn Tree.marks(self, node: Node, grain: PoseBox, letter: u8) -> Bool {
+  opaque
+  is_grain(grain) and node.box.holds(grain) and @letter_at(node, grain) == letter
+}
+
+spec fn is_true_of(letter: u8, box: PoseBox, scene: Scene) -> Bool {
+  (letter == blocked_letter and not scene.has_legal_pose(box))
+    or (letter == start_letter and not box.is_over(scene.goal))
+    or (letter == goal_letter and not box.is_over(scene.start))
+}
+
+spec fn Tree.has_no_hole(self, near: Node, far: Node) -> Bool {
+  opaque
+  every a: PoseBox {
+    every b: PoseBox {
+      if @marks(near, a, start_letter) and @marks(far, b, goal_letter) { not a.shares_face(b) }
+    }
+  }
+}
+
+spec fn Tree.are_sealed(self, a: Node, b: Node) -> Bool {
+  @has_no_hole(a, b) and @has_no_hole(b, a)
+}
+
+spec fn Tree.is_sound(self, node: Node, scene: Scene) -> Bool {
+  opaque
+  @has_no_hole(node, node) and every grain: PoseBox {
+    every letter: u8 {
+      if @marks(node, grain, letter) { is_true_of(letter, grain, scene) }
+    }
+  }
+}
+
+proof fn a_summary_has_each_letter(tree: Tree, node: Node, grain: PoseBox) {
+  require 0 <= node.index <= tree.letters.size
+  decreases tree.letters.size - node.index
+
+  claim tree.summaries[node.index].may_have(tree.letter_at(node, grain))
+
+  if tree.halves(node) is some((lower, upper)) {
+    a_summary_has_each_letter(tree, lower, grain)
+    a_summary_has_each_letter(tree, upper, grain)
+  }
+}
+
+proof fn a_hole_needs_both_sides_and_a_face(tree: Tree, near: Node, far: Node) {
+  claim if tree.summaries.get(near.index)?.has_start_side == false {
+    tree.has_no_hole(near, far)
+  } by {
+    prove every a: PoseBox { not tree.marks(near, a, start_letter) } by {
+      a_summary_has_each_letter(tree, near, a)
+    }
+  }
+
+  claim if tree.summaries.get(far.index)?.has_goal_side == false {
+    tree.has_no_hole(near, far)
+  } by {
+    prove every b: PoseBox { not tree.marks(far, b, goal_letter) } by {
+      a_summary_has_each_letter(tree, far, b)
+    }
+  }
+
+  claim if are_disjoint(near.box, far.box) and not near.box.shares_face(far.box) {
+    tree.has_no_hole(near, far)
+  }
+}
+
+proof fn a_half_marks_each_grain(tree: Tree, node: Node) {
+  claim if tree.halves(node) is some((lower, upper)) {
+    every grain: PoseBox {
+      every letter: u8 {
+        if tree.marks(node, grain, letter) {
+          tree.marks(lower, grain, letter) or tree.marks(upper, grain, letter)
+        }
+      }
+    }
+  }
+}
+
+proof fn a_hole_is_in_a_half(tree: Tree, near: Node, far: Node) {
+  claim if tree.halves(near) is some((lower, upper))
+      and tree.has_no_hole(lower, far)
+      and tree.has_no_hole(upper, far) {
+    tree.has_no_hole(near, far)
+  }
+
+  claim if tree.halves(far) is some((lower, upper))
+      and tree.has_no_hole(near, lower)
+      and tree.has_no_hole(near, upper) {
+    tree.has_no_hole(near, far)
+  }
+
+  a_half_marks_each_grain(tree, near)
+  a_half_marks_each_grain(tree, far)
+}
+
+proof fn sound_parts_make_a_sound_box(tree: Tree, node: Node, scene: Scene) {
+  claim if tree.halves(node) is none
+      and tree.letters.get(node.index) is some(letter)
+      and is_true_of(letter, node.box, scene) {
+    tree.is_sound(node, scene)
+  } by {
+    prove every grain: PoseBox {
+      if node.box.holds(grain) and scene.has_legal_pose(grain) { scene.has_legal_pose(node.box) }
+    } by {
+      prove every pose: ExactPose {
+        if pose.is_in(grain) { pose.is_in(node.box) }
+      } by {
+        a_box_has_its_pieces_poses(node.box, grain, pose)
+      }
+    }
+  }
+
+  claim if tree.halves(node) is some((lower, upper))
+      and tree.is_sound(lower, scene)
+      and tree.is_sound(upper, scene)
+      and tree.are_sealed(lower, upper) {
+    tree.is_sound(node, scene)
+  } by {
+    a_half_marks_each_grain(tree, node)
+  }
+}
+
+spec fn are_quarters(roots: [Node], scene: Scene) -> Bool {
+  roots.size == 4 and every quarter, root in roots {
+    root.box.area() == scene.extent
+      and root.box.angle.low == quarter * quarter_turn
+      and root.box.angle.high == (quarter + 1) * quarter_turn
+  }
+}
+
+spec fn Tree.is_sound_all_round(self, roots: [Node], scene: Scene) -> Bool {
+  are_quarters(roots, scene) and every index in 0..4 {
+    @is_sound(roots[index], scene) and @are_sealed(roots[index], roots[(index + 1) % 4])
+  }
+}
+
+proof fn sound_quarters_leave_no_way(tree: Tree, roots: [Node], scene: Scene) {
+  require tree.is_sound_all_round(roots, scene)
+
+  claim not may_have_way_through(scene)
+
+  prove every grains: List<PoseBox> { not is_way_through(grains, scene) } by {
+    a_way_stays_on_the_start_side(tree, roots, scene, grains, grains.size - 1)
+  }
+}
+
+spec fn quarter_of(grain: PoseBox) -> Int { (Int(grain.angle.low) / quarter_turn).clamp(0, 3) }
+
+proof fn a_way_stays_on_the_start_side(
+  tree: Tree,
+  roots: [Node],
+  scene: Scene,
+  grains: [PoseBox],
+  at: Int,
+) {
+  require tree.is_sound_all_round(roots, scene),
+    is_way_through(grains, scene),
+    0 <= at < grains.size
+  decreases at
+
+  claim tree.marks(roots[quarter_of(grains[at])], grains[at], start_letter)
+
+  (grain, root) = (grains[at], roots[quarter_of(grains[at])])
+  prove tree.marks(root, grain, tree.letter_at(root, grain))
+  prove is_true_of(tree.letter_at(root, grain), grain, scene)
+  if at > 0 {
+    a_way_stays_on_the_start_side(tree, roots, scene, grains, at - 1)
+    (before, after) = (quarter_of(grains[at - 1]), quarter_of(grain))
+    prove grains[at - 1].shares_face(grain)
+    prove before == after or after == (before + 1) % 4 or before == (after + 1) % 4
+    prove tree.has_no_hole(roots[before], root)
+  }
+}
