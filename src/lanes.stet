@@ -1,5 +1,6 @@
 // The arithmetic of src/scene.stet and src/trig.stet, on eight gaps at once. It gives exactly the
 // same numbers. Each loop here is a few vector instructions, given the ranges on the types.
+import ./scene { Gap }
 import ./space { max_units }
 import ./trig { Arc, Direction, Sine, one, quarter_turn, sine, table_error }
 
@@ -46,6 +47,12 @@ pub inline fn Directions.of(angles: Ordinates, turned: Int, run: Int) -> Directi
 // An `Arc` in each lane.
 pub data Arcs { first: Directions, last: Directions, bulge: [i32; lane_count] }
 
+spec fn Arcs.has_at(self, k: Lane, arc: Arc) -> Bool {
+  arc.first == Direction { cos: @first.cos[k], sin: @first.sin[k] }
+    and arc.last == Direction { cos: @last.cos[k], sin: @last.sin[k] }
+    and arc.bulge == @bulge[k]
+}
+
 pub inline fn Arcs.all(arc: Arc) -> Arcs {
   Arcs {
     first: Directions.all(arc.first),
@@ -56,6 +63,10 @@ pub inline fn Arcs.all(arc: Arc) -> Arcs {
 
 // The width is split into 12 q + r, since its square wouldn't fit a lane.
 pub inline fn bulges(first: Ordinates, last: Ordinates) -> [i32; lane_count] {
+  claim every k: Lane {
+    result[k] == (Int(last[k] - first[k]) * (last[k] - first[k])).ceil_div(24)
+  }
+
   var found = [i32(0); lane_count]
   for k in 0..lane_count {
     width = Width(u32(last[k] - first[k]))
@@ -72,12 +83,20 @@ type Width = u32 where it <= quarter_turn
 // from where the sofa is.
 pub data Terms { per_cos: Ordinates, per_sin: Ordinates, fixed: Ordinates }
 
+pub spec fn Terms.at(self, k: Lane) -> Gap {
+  Gap { per_cos: @per_cos[k], per_sin: @per_sin[k], fixed: @fixed[k] }
+}
+
 type Factor = i32 where -2 * max_units <= it <= 2 * max_units
 
 pub data Gaps {
   per_cos: [Factor; lane_count],
   per_sin: [Factor; lane_count],
   fixed: [Factor; lane_count],
+}
+
+pub spec fn Gaps.at(self, k: Lane) -> Gap {
+  Gap { per_cos: @per_cos[k], per_sin: @per_sin[k], fixed: @fixed[k] }
 }
 
 pub inline fn Terms.plus(self, other: Terms) -> Gaps {
@@ -92,6 +111,12 @@ pub inline fn Terms.plus(self, other: Terms) -> Gaps {
 }
 
 pub inline fn Gaps.least(self, arcs: Arcs, k: Lane) -> Int {
+  claim every arc: Arc {
+    if arcs.has_at(k, arc) {
+      result == Int(@fixed[k]) * one + arc.exact_least(@per_cos[k], @per_sin[k])
+    }
+  }
+
   min(@toward(arcs.first, k), @toward(arcs.last, k))
     + Int(arcs.bulge[k]) * Int(min(@per_cos[k], 0) + min(@per_sin[k], 0))
     - table_error * Int(@size(k))
@@ -106,6 +131,12 @@ pub inline fn Gaps.surest(self, arcs: Arcs) -> Int {
 }
 
 pub inline fn Gaps.most(self, arcs: Arcs, k: Lane) -> Int {
+  claim every arc: Arc {
+    if arcs.has_at(k, arc) {
+      result == Int(@fixed[k]) * one - arc.exact_least(-@per_cos[k], -@per_sin[k])
+    }
+  }
+
   max(@toward(arcs.first, k), @toward(arcs.last, k))
     + Int(arcs.bulge[k]) * Int(max(@per_cos[k], 0) + max(@per_sin[k], 0))
     + table_error * Int(@size(k))

@@ -6,9 +6,9 @@ import ./block {
   Block, Boxes, Node, Spans, Split, cut_at, cuts_per_generation, first_slot, slot_count,
 }
 import ./lanes {
-  Arcs, Bounds, Directions, Gaps, Ordinates, Sines, Terms, bulges, lane_count, lanes_where,
+  Arcs, Bounds, Directions, Gaps, Lane, Ordinates, Sines, Terms, bulges, lane_count, lanes_where,
 }
-import ./scene { Scene, clear_margin }
+import ./scene { Gap, Offsets, Scene, clear_margin, gaps }
 import ./space { Axis, PoseBox, Rect }
 import ./trig { one, quarter_turn }
 import ./vicinity { Rival, Vicinity }
@@ -143,6 +143,30 @@ inline fn shifted(rival: Rival, all: Shifts) -> Gaps {
   }
 
   at_origin.plus(Terms { per_cos: all[used[0]], per_sin: all[used[1]], fixed: all[used[2]] })
+}
+
+// Shifting a rival gives the gap that `scene.gaps` does, with the wall measured from somewhere
+// else.
+pub proof fn shifts_move_the_wall(
+  rival: Rival,
+  part: Rect,
+  wall: Offsets,
+  moved: Offsets,
+  from: [Ordinates; 4],
+  k: Lane,
+) {
+  require rival.index < 8
+  require moved.west == wall.west - from[0][k], moved.east == wall.east - from[1][k]
+  require moved.south == wall.south - from[2][k], moved.north == wall.north - from[3][k]
+
+  spec gap = Gap { per_cos: rival.per_cos, per_sin: rival.per_sin, fixed: rival.fixed }
+  claim if gaps(part, wall) returns before
+      and gaps(part, moved) returns after
+      and before[rival.index] == gap {
+    shifted(rival, shifts(from[0], from[1], from[2], from[3])).at(k) == after[rival.index]
+  }
+
+  cases rival.index
 }
 
 // This is `Scene.judge` for each lane.

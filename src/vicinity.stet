@@ -5,7 +5,7 @@
 // bounds count the bulge twice, and keep a unit of length in hand, which is more than any rounding.
 import cpu/simd512
 import ./block { each_slot }
-import ./lanes { Arcs, Ordinate, Terms, lane_count, lanes_where }
+import ./lanes { Arcs, Lane, Ordinate, Terms, lane_count, lanes_where }
 import ./scene { Offsets, Scene, clear_margin, gaps, quarter_and_arc, reach }
 import ./space { PoseBox, Rect, Span, max_units, span }
 import ./trig { Arc, one, quarter_turn }
@@ -88,6 +88,8 @@ const nothing = Rect { x: span(0, 0), y: span(0, 0) }
 const at_origin = PoseBox { x: span(0, 0), y: span(0, 0), angle: span(0, 0) }
 
 inline fn terms_of(part: Rect, wall: Offsets) -> Terms {
+  claim every k: Lane { result.at(k) == gaps(part, wall)[k] }
+
   var terms = Terms { per_cos: [0; lane_count], per_sin: [0; lane_count], fixed: [0; lane_count] }
   all = gaps(part, wall)
   for k in 0..lane_count {
@@ -97,6 +99,19 @@ inline fn terms_of(part: Rect, wall: Offsets) -> Terms {
   }
 
   terms
+}
+
+// A pair's terms and a box's add up to the very gaps that `Scene.judge` bounds.
+pub proof fn terms_add_up_to_gaps(part: Rect, wall: Rect, box: PoseBox, k: Lane) {
+  spec (nearest, furthest) = (Offsets.nearest(wall, box), Offsets.furthest(wall, box))
+  claim if terms_of(part, Offsets.nearest(wall, at_origin)) returns pair
+      and terms_of(nothing, Offsets.nearest(nothing, box)) returns near
+      and terms_of(nothing, Offsets.furthest(nothing, box)) returns far {
+    pair.plus(near).at(k) == gaps(part, nearest)[k]
+      and pair.plus(far).at(k) == gaps(part, furthest)[k]
+  }
+
+  cases k
 }
 
 // The same as `scene.is_clear(box, 0)`, but quicker for a box that's near the last one.
