@@ -83,6 +83,11 @@ pub spec fn ExactPose.is_turned_within(self, angles: Span, full_turns: Int) -> B
   is_within(@angle - full_turns * full_turn * @scale, @scale, angles)
 }
 
+// Whether the two are in the same place, half a turn apart.
+pub spec fn ExactPose.is_opposite(self, other: ExactPose) -> Bool {
+  (@x, @y, @cos, @sin, @scale) == (other.x, other.y, -other.cos, -other.sin, other.scale)
+}
+
 // A point, measured from the sofa's middle. Its numbers are divided by `parts`, as well as by the
 // pose's scale.
 spec data Offset { east: Int, north: Int, parts: Int }

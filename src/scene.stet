@@ -6,12 +6,13 @@
 part proofs/scene
 
 import ./exact {
-  ExactPose, Pair, is_arc_of, is_turned, touching_is_having_no_gap, arc_bounds_a_pose,
+  ExactPose, Pair, is_arc_of, is_turned, opposites_touch_alike, touching_is_having_no_gap,
+  arc_bounds_a_pose,
 }
 import ./plan { Plan }
 import ./rect_tree { RectTree }
 import ./space { Axis, Point, PoseBox, Rect, Span, boxes_over, span }
-import ./trig { Arc, cancel, one, quarter_turn }
+import ./trig { Arc, cancel, half_turn, one, quarter_turn }
 import ./walls { walls_of }
 
 pub type Scene {

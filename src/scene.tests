@@ -102,3 +102,17 @@ test "a single pose is decided unless it's within a few units of touching" (
     expect verdict == :clear
   }
 }
+
+test "a half turn changes no verdict on a symmetric sofa" (example: Example, seed: u32) {
+  scene = Scene.of(plan_from("{example.text}\n{corner_stairs}"))
+  expect scene.is_symmetric() == (example != :chaises)
+
+  var rng = random.new(seed)
+  var box = scene.first_boxes()[rng.below(2)]
+  while scene.is_symmetric() {
+    turned = box_at(box.area(), box.angle.low + half_turn, box.angle.high + half_turn)
+    expect scene.judge(turned, 0) == scene.judge(box, 0)
+    :uncertain(axis) = scene.judge(box, 0) else break
+    box = if rng.below(2) == 0 { box.halves(axis).0 } else { box.halves(axis).1 }
+  }
+}

@@ -101,6 +101,16 @@ pub spec fn is_turned(part: Rect, turned: Rect, quarter: Int) -> Bool {
 
 spec fn is_negated(a: Span, b: Span) -> Bool { b.low == -a.high and b.high == -a.low }
 
+pub proof fn opposites_touch_alike(pose: ExactPose, turned: ExactPose, part: Rect, wall: Rect) {
+  require turned.is_opposite(pose), is_turned(part, part, 2)
+
+  claim pose.touches(part, wall) == turned.touches(part, wall)
+
+  prove every point: Offset {
+    pose.has_in_both(point, part, wall) == turned.has_in_both(point, part, wall)
+  }
+}
+
 pub proof fn touching_is_having_no_gap(
   pose: ExactPose,
   part: Rect,

@@ -246,3 +246,31 @@ proof fn a_legal_pose_needs_a_floor(scene: Scene, box: PoseBox) {
     cancel(box.y.low, floor.y.high, pose.scale)
   }
 }
+
+// This is why the search may chart just half a turn. The two boxes have the same parts and the same
+// arc, which with their area is all that their gaps are worked out from.
+pub proof fn a_half_turn_changes_no_gap(scene: Scene, box: PoseBox, turned: PoseBox) {
+  require scene.is_symmetric(), 0 <= box.angle.low < half_turn
+  require turned.angle.low == box.angle.low + half_turn
+  require turned.angle.high == box.angle.high + half_turn
+
+  claim if quarter_and_arc(box) returns before and quarter_and_arc(turned) returns after {
+    scene.turned_sofas[before.0] == scene.turned_sofas[after.0] and before.1 == after.1
+  }
+
+  prove scene.turned_sofas[3] == scene.turned_sofas[1]
+}
+
+// Nor does a half turn change what the real sofa touches.
+pub proof fn a_half_turn_touches_the_same(scene: Scene, pose: ExactPose, turned: ExactPose) {
+  require scene.is_symmetric(), turned.is_opposite(pose)
+
+  claim scene.touches_wall(pose) == scene.touches_wall(turned)
+
+  prove every index, part in scene.turned_sofas[0] {
+    every wall: Rect { pose.touches(part, wall) == turned.touches(part, wall) }
+  } by {
+    prove is_turned(part, scene.turned_sofas[2][index], 2)
+    opposites_touch_alike(pose, turned, part, wall)
+  }
+}
