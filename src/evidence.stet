@@ -32,6 +32,11 @@ pub type Finding = route_holds | barrier_holds
 pub data Rejected { reason: Text }
 
 pub fn check(text: Str, scene: Scene) -> Finding {
+  claim if succeeds and result is :barrier_holds { not barrier.may_have_way_through(scene) }
+  claim if succeeds and result is :route_holds {
+    route.is_safe(read_poses(text.cut('\n').1 else ""), scene)
+  }
+
   (heading, rest) = text.cut('\n')
   body = rest else ""
   match heading.trim() {
