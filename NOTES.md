@@ -24,8 +24,9 @@
   a wall is then a tight fit.
 - An exact fit in one place doesn't stop the search from finding a route or a barrier elsewhere.
 - The memory cap is at least 16 MiB. It goes by a cautious count of boxes, so a search usually gives
-  up at 65 to 85% of it, perhaps part of the way through a generation. It doesn't cover the plan
+  up at 65 to 90% of it, perhaps part of the way through a generation. It doesn't cover the plan
   itself, its picture, or `check`.
+- If a barrier is found, and there's no room under the cap to check it, the answer is undecided.
 - An undecided run writes `undecided` to its evidence file, so that no earlier answer stays there.
 - An output that would overwrite the plan's file or the other output is refused.
 - `check` may reject a route that clears a wall by only a few hundredths of a millimetre.

@@ -245,21 +245,30 @@ const bytes_per_block = 60
 const bytes_per_cell = 16
 
 // This goes by counts and not by asking the system, so that it gives up at the same point in every
-// run. It leaves room to write out a proof, and to check it once the chart is gone.
+// run. It also gives up once a proof would be too long to check, even with the chart gone.
 fn Chart.ensure_room(self, more_links: Int, limits: Limits) {
   block_count = @parents.size
   most_cells = (block_count - @blocks.size) * slot_count
   boxes = @boxes_judged + @copies * 2 * most_cells
   rows = block_count + @links.spare_count() + more_links
-  bytes = block_count * bytes_per_block
-    + rows * bytes_per_row
-    + (@cell_count + most_cells) * bytes_per_cell
-    + boxes
+  bytes = @bytes_apart_from_links() + rows * bytes_per_row + most_cells * bytes_per_cell + boxes
   is_countable =
     u32.of(max(boxes, (block_count + round_size * slot_count) * slot_count)) is not none
   if max(bytes, boxes * bytes_per_letter) > limits.memory or not is_countable {
     fail OutOfMemory {}
   }
+}
+
+fn Chart.bytes_apart_from_links(self) -> Int {
+  @parents.size * bytes_per_block + @cell_count * bytes_per_cell
+}
+
+// Frees the links, which take more than writing a proof does, so the chart can't be refined or
+// surveyed afterward. Returns false if there's no room to check the proof. The rest of the chart
+// still counts then, since its smaller lists aren't given back to the system when they're freed.
+pub fn Chart.make_room_for_proof(edit self, limits: Limits) -> Bool {
+  @links = Links()
+  @bytes_apart_from_links() + @boxes_judged * bytes_per_letter <= limits.memory
 }
 
 // Where two cells' lines of descent part: the last block that holds both, and the slot of each.

@@ -1,6 +1,9 @@
+import bytes
 import random
 import ./helpers { corner_stairs, plan_from }
+import ./islands { Islands }
 import ./plain
+import ./survey { Survey }
 
 const plenty = Limits { resolution: 100, memory: 1 << 30 }
 
@@ -76,4 +79,33 @@ test "a generation that might not fit is refused" {
   var chart = Chart.first(scene, plenty.resolution)
   chosen = chart.uncertain_cells(() => true)
   expect chart.refine(chosen, scene, Limits { ..plenty, memory: 1000 }) fails OutOfMemory {}
+}
+
+test "a proof is refused if there's only room for its check once the whole chart is gone" {
+  var chart = Chart.first(corner(), plenty.resolution)
+  expect chart.make_room_for_proof(plenty)
+  expect not chart.make_room_for_proof(Limits {
+    ..plenty,
+    memory: chart.boxes_judged * bytes_per_letter,
+  })
+}
+
+fn size_of<T: Owned>(value: T) -> Int { bytes.memory_size(value) else panic("it can be measured") }
+
+// The counts have about a tenth to spare here, so this fails if the lists outgrow them.
+test "the bytes that the cap counts cover what the search holds" {
+  set_time_limit(120s)
+  sofa = each("1228 800", "1500 700\nchaise left 400 900")
+  scene = Scene.of(plan_from("sofa {sofa}\n{corner_stairs}"))
+  var chart = Chart.first(scene, plenty.resolution), islands = Islands(:route), survey = Survey()
+  while chart.blocks.size < 5000 {
+    chart.refine(chart.uncertain_cells(() => true), scene, plenty)
+    islands.catch_up(chart)
+    _ = survey.cheapest_chains(chart, islands)
+  }
+
+  rows = chart.links.block_count() + chart.links.spare_count()
+  expect size_of(chart.links) / rows == bytes_per_row
+  expect size_of(chart) - size_of(chart.links) + size_of(islands) + size_of(survey)
+    <= chart.bytes_apart_from_links()
 }

@@ -55,8 +55,14 @@ fn search(scene: Scene, limits: Limits) -> Outcome {
         continue
       }
       (:barrier, :free) => :too_tight(findings.tight_spot(chart, survey.on_free_chains(chart)))
-      (:barrier, :broken) =>
-        :no_route(findings.proof_letters(chart, survey.start_side(chart, islands)))
+      (:barrier, :broken) => {
+        start_side = survey.start_side(chart, islands)
+        if chart.make_room_for_proof(limits) {
+          :no_route(findings.proof_letters(chart, start_side))
+        } else {
+          :out_of_memory
+        }
+      }
       (_, :paid(cells)) => {
         chart.refine(cells, scene, limits) catch OutOfMemory {} {
           return Outcome { answer: :out_of_memory, boxes: chart.boxes_judged, generations }

@@ -1,7 +1,9 @@
 #!/usr/bin/env python3
-"""Measures the real memory of searches that run into their cap."""
+"""Measures the real memory of searches that run into their cap, or only just finish under it."""
 import os
 import subprocess
+
+from plans import CHAISE, stairwell
 
 PROGRAM = os.environ["PROGRAM"]
 
@@ -12,6 +14,20 @@ def bed_of_nails():
     for number in range(20_000):
         x, y = 200 + number * 1237 % 5600, number // 5
         yield f"obstacle {x}..{x} {y}..{y}\n"
+
+
+def fence(sofa, spacing, stagger=0):
+    """Each gap between two pins has to be ruled out, which makes a proof of millions of letters."""
+    yield f"sofa {sofa}\nroom -9000..9000 -100000..100000\nstart -5000 0\ngoal 5000 0\n"
+    for number, y in enumerate(range(-100_000, 100_001, spacing)):
+        x = stagger * (number % 2)
+        yield f"obstacle {x}..{x} {y}..{y}\n"
+
+
+def write(plan):
+    """A child's peak starts out as this script's own, so a large plan is never held whole."""
+    with open("plan", "w") as file:
+        file.writelines(plan)
 
 
 def solve(cap, threads):
@@ -26,12 +42,31 @@ def solve(cap, threads):
 
 
 def expect_to_run_out(plan, caps):
-    # A child's peak starts out as this script's own, so a large plan is never held whole.
-    with open("plan", "w") as file:
-        file.writelines(plan)
+    write(plan)
     for cap in caps:
         reports = {solve(cap, threads) for threads in (1, 32)}
         assert len(reports) == 1 and "memory cap" in reports.pop(), "both should give up at the same point"
 
 
+def expect_to_just_finish(plan, headline, too_little, enough):
+    """Closes in on the lowest cap that gives an answer, which leaves least room to write and check it."""
+    write(plan)
+    low, high = too_little, enough
+    while high - low > 2:
+        cap = (low + high) // 2
+        report = solve(cap, threads=4)
+        if "memory cap" in report:
+            low = cap
+        else:
+            assert report.startswith(headline), report
+            high = cap
+    assert too_little < low and high < enough, "the lowest cap is no longer in this range"
+
+
 expect_to_run_out(bed_of_nails(), [20])
+expect_to_run_out([stairwell("1570 650")], [32, 48, 64])
+expect_to_run_out([stairwell("1390 550" + CHAISE)], [20, 32, 48, 64])
+expect_to_just_finish([stairwell("1569 650")], "The sofa fits.", 64, 96)
+expect_to_just_finish([stairwell("1389 550" + CHAISE)], "The sofa fits.", 32, 64)
+expect_to_just_finish(fence("900 501", 400, stagger=300), "The sofa won't fit.", 64, 128)
+expect_to_just_finish(fence("1000 1000\nchaise left 10 1001", 999), "The sofa won't fit.", 64, 128)

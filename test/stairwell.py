@@ -6,9 +6,10 @@ import pathlib
 import subprocess
 import time
 
+from plans import CHAISE, stairwell
+
 PROGRAM = os.environ["PROGRAM"]
 FITS, NO_ROUTE, UNDECIDED = 0, 1, 3
-CHAISE = "\nchaise left 500 850"
 
 # The digests are of all that the first, untuned search wrote.
 CASES = [
@@ -19,19 +20,6 @@ CASES = [
     ("1390 550" + CHAISE, UNDECIDED, "9efdc247299aff04"),
     ("1391 550" + CHAISE, NO_ROUTE, "921bfc0e1e32748b"),
 ]
-
-
-def stairwell(sofa, flights=80):
-    lines = [f"sofa {sofa}", "room -3000..1000 -4000..0", "start -1000 -2000"]
-    for number in range(flights):
-        x = 1100 * number
-        heading, top, landing = ("south", 0, "-1100..0") if number % 2 else ("north", 2500, "2500..3600")
-        lines.append(f"flight {x}..{x + 1000} 0..2500 {heading}")
-        if number < flights - 1:
-            lines.append(f"landing {x}..{x + 2100} {landing}")
-            lines.append(f"obstacle {x + 990}..{x + 1110} {top - 60}..{top + 60}")
-    return "\n".join(lines + [f"room {x}..{x + 4000} -4000..0", f"goal {x + 2000} -2000"])
-
 
 for sofa, expected_code, expected_digest in CASES:
     pathlib.Path("plan").write_text(stairwell(sofa))
