@@ -82,18 +82,10 @@ fn check(letters: [u8], scene: Scene) {
   prove are_quarters(roots, scene)
 
   // The first flaw in the letters' order is the one that's reported, whichever thread finds it.
-  for done, root in roots {
-    invariant every index in 0..done { tree.is_sound(roots[index], scene) }
-
-    tree.check_inside(root, scene)
-  }
+  for root in roots { tree.check_inside(root, scene) }
 
   if end != letters.size { fail Flaw.malformed }
-  for done, root in roots {
-    invariant every index in 0..done { tree.are_sealed(roots[index], roots[(index + 1) % 4]) }
-
-    tree.check_apart(root, roots[(done + 1) % 4])
-  }
+  for index, root in roots { tree.check_apart(root, roots[(index + 1) % 4]) }
 
   proof sound_quarters_leave_no_way(tree, roots, scene)
 }
@@ -114,8 +106,6 @@ fn summaries_of(letters: [u8]) -> List<Summary> {
   missing = Summary { has_start_side: false, has_goal_side: false, end: u32(letters.size) }
   var summaries = List.filled(letters.size + 1, missing)
   for index, letter in reverse letters {
-    invariant are_summaries(summaries, letters, index)
-
     summaries[index] = if axis_of(letter) is none {
       Summary {
         has_start_side: letter == start_letter,

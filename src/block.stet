@@ -193,10 +193,6 @@ pub inline fn Boxes.contacts(self, other: Boxes, period: i32?) -> Contacts {
     invariant every theirs: Slot { @are_listed(beside[theirs], own, other, theirs, period) }
 
     for k in 0..slot_count {
-      invariant every theirs: Slot {
-        @are_listed(beside[theirs], own + Int(theirs < k), other, theirs, period)
-      }
-
       beside[k] = with_bit(beside[k], own, @share_face(own, other, k, period))
     }
   }

@@ -46,24 +46,17 @@ fn add(edit nodes: List<Node>, edit rects: [Rect]) {
   bounds = hull_of(rects)
   index = nodes.size
   nodes.push(Node { bounds, end: index + 1 })
-  if rects.size == 1 {
-    proof leaf_is_a_tree(before, nodes, rects)
-    return
-  }
+  if rects.size == 1 { return }
 
   is_wide = bounds.x.width() >= bounds.y.width()
   rects.sort_by(rect => if is_wide { rect.x.middle() } else { rect.y.middle() })
   half = rects.size / 2
   spec (with_root, sorted) = (nodes, rects)
   add(edit nodes, edit rects[..half])
-  spec with_lower = nodes
   add(edit nodes, edit rects[half..])
   spec with_both = nodes
   nodes[index].end = nodes.size
-  proof {
-    halves_add_up(with_root, with_lower, with_both, sorted, half)
-    root_makes_a_tree(before, with_root, with_both, nodes, sorted, given)
-  }
+  proof root_makes_a_tree(before, with_root, with_both, nodes, sorted, given)
 }
 
 // Whether any rectangle that touches the area passes the test. It stops at the first that does.
@@ -72,11 +65,9 @@ pub inline fn RectTree.any_touching(self, area: Rect, test: fn(Rect) -> Bool) ->
 
   var index = 0
   while index < @nodes.size {
-    invariant 0 <= index <= @nodes.size
-    invariant every at in 0..index {
-      if @nodes[at].end == at + 1 and @nodes[at].bounds.touches(area) {
-        not test(@nodes[at].bounds)
-      }
+    // No leaf that's been passed or skipped is a match.
+    invariant every passed, leaf in @nodes[..index] {
+      if leaf.end == passed + 1 and leaf.bounds.touches(area) { not test(leaf.bounds) }
     }
 
     node = @nodes[index]

@@ -60,7 +60,6 @@ fn is_clear_between(from: Pose, to: Pose, scene: Scene) -> Bool {
   claim if result { is_safe_move(from, to, scene) }
 
   move = Move.between(from, to)
-  proof ticks_cover_the_move(move)
   move.is_clear_during(0, move.ticks, box => scene.is_clear(box, 0))
 }
 
@@ -153,7 +152,6 @@ fn Move.is_clear_during(self, first: Int, last: Int, is_clear: fn(PoseBox) -> Bo
   if last - first == 1 { return false }
 
   middle = (first + last) / 2
-  proof halves_cover_the_ticks(self, first, middle, last)
   @is_clear_during(first, middle, is_clear) and @is_clear_during(middle, last, is_clear)
 }
 
@@ -200,7 +198,6 @@ fn every_quarter(angles: Span, test: fn(Span) -> Bool) -> Bool {
 
   var low = Int(angles.low)
   loop {
-    invariant angles.low <= low <= angles.high
     invariant every pose: ExactPose {
       if pose.is_turned_within(angles, 0) and pose.angle < low * pose.scale {
         any piece: Span { pose.has_angle_in(piece) and test(piece) }

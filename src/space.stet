@@ -55,14 +55,7 @@ pub fn hull_of(rects: [Rect]) -> Rect {
   claim result.is_hull_of(rects)
 
   var hull = rects[0]
-  for index, rect in rects {
-    invariant hull.holds_all(rects[..index])
-    invariant every outer: Rect {
-      if outer.holds_all(rects) { outer.holds(hull) }
-    }
-
-    hull = hull.hull(rect)
-  }
+  for rect in rects { hull = hull.hull(rect) }
 
   hull
 }

@@ -165,8 +165,6 @@ pub proof fn shifts_move_the_wall(
       and before[rival.index] == gap {
     shifted(rival, shifts(from[0], from[1], from[2], from[3])).at(k) == after[rival.index]
   }
-
-  cases rival.index
 }
 
 // This is `Scene.judge` for each lane.

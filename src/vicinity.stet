@@ -110,8 +110,6 @@ pub proof fn terms_add_up_to_gaps(part: Rect, wall: Rect, box: PoseBox, k: Lane)
     pair.plus(near).at(k) == gaps(part, nearest)[k]
       and pair.plus(far).at(k) == gaps(part, furthest)[k]
   }
-
-  cases k
 }
 
 // The same as `scene.is_clear(box, 0)`, but quicker for a box that's near the last one.

@@ -5,7 +5,7 @@ import ./space { Rect, Span, span }
 
 // Everything that the sofa mustn't touch: the walls, and then the obstacles.
 pub fn walls_of(plan: Plan) -> List<Rect> {
-  // The rest are lines, so that they're no more than the steps which they cover.
+  // Each obstacle is kept whole. The rest are lines, so the steps that they cover are all of them.
   claim every obstacle in plan.obstacles { result.has(obstacle) }
   claim every wall in result {
     plan.obstacles.has(wall) or is_line(wall) or is_line(mirrored(wall))
@@ -24,15 +24,6 @@ pub fn walls_of(plan: Plan) -> List<Rect> {
   along = north_south_walls(plan.floors)
   in_mirror = north_south_walls(mirrored_floors(plan.floors))
   across = in_mirror.map(wall => mirrored(wall))
-  prove every step: Step { covers_mirrored(across, step) == covers(in_mirror, step) }
-  prove every step: Step {
-    not covers(across, step) and not covers_mirrored(along, step)
-  }
-
-  proof {
-    joining_lists_covers_both(along, across)
-    joining_lists_covers_both(along + across, plan.obstacles)
-  }
 
   along + across + plan.obstacles
 }
@@ -70,13 +61,6 @@ spec fn is_shared(floors: [Floor], index: Int, step: Step) -> Bool {
   any other in 0..floors.size { other != index and reaches(floors[other].area, step) }
 }
 
-proof fn joining_lists_covers_both(a: [Rect], b: [Rect]) {
-  claim every step: Step { covers(a + b, step) == (covers(a, step) or covers(b, step)) }
-  claim every step: Step {
-    covers_mirrored(a + b, step) == (covers_mirrored(a, step) or covers_mirrored(b, step))
-  }
-}
-
 // Swaps x and y, so that east-west walls can be found as north-south ones.
 fn mirrored(area: Rect) -> Rect { Rect { x: area.y, y: area.x } }
 
@@ -104,18 +88,12 @@ fn north_south_walls(floors: [Floor]) -> List<Rect> {
 
   var pieces = List<Rect>()
   for index, floor in floors {
-    invariant every piece in pieces { is_line(piece) }
     invariant every step: Step {
       covers(pieces, step) == any done in 0..index { is_wall_of(floors, done, step) }
     }
 
     west = walls_along(floors, index, floor.area.x.low)
     east = walls_along(floors, index, floor.area.x.high)
-    proof {
-      joining_lists_covers_both(west, east)
-      joining_lists_covers_both(pieces, west + east)
-      prove every step: Step { covers(west + east, step) == is_wall_of(floors, index, step) }
-    }
 
     pieces.append(west + east)
   }
@@ -137,9 +115,6 @@ fn walls_along(floors: [Floor], index: Size, x: i32) -> List<Rect> {
   openings = if is_side { List<Span>() } else { openings_in(floors, index, x) }
   left = without(floor.area.y, openings)
   walls = left.map(y => Rect { x: span(x, x), y })
-  prove every step: Step {
-    covers(walls, step) == (step.x == x and have_step(left, step.y))
-  }
 
   walls
 }
@@ -163,13 +138,6 @@ fn openings_in(floors: [Floor], index: Size, x: i32) -> List<Span> {
   edge = floors[index].area.y
   var openings = List<Span>()
   for done, other in floors {
-    invariant every opening in openings { opening.overlaps(edge) }
-    invariant every y: i32 {
-      if has_step(edge, y) {
-        have_step(openings, y) == is_shared(floors[..done], index, Step { x, y })
-      }
-    }
-
     if done != index and other.area.x.has(x) and other.area.y.overlaps(edge) {
       openings.push(other.area.y)
     }
@@ -193,13 +161,8 @@ fn without(edge: Span, take openings: List<Span>) -> List<Span> {
   var left = List<Span>(), from = edge.low
   for done, opening in openings {
     invariant from >= edge.low, every earlier in openings[..done] { earlier.high <= from }
-    invariant every range in left { range.low < range.high }
     invariant every y: i32 {
       have_step(left, y) == (y < from and has_step(edge, y) and not have_step(openings, y))
-    }
-
-    prove every y: i32 {
-      if from <= y < opening.low { not have_step(openings, y) }
     }
 
     if from < opening.low { left.push(span(from, opening.low)) }
@@ -217,23 +180,16 @@ fn joined(take pieces: List<Rect>) -> List<Rect> {
   claim every wall in result { is_line(wall) }
   claim every step: Step { covers(result, step) == covers(pieces, step) }
 
-  spec given = pieces
   pieces.sort_by(piece => (piece.x.low, piece.y.low))
-  prove every step: Step { covers(pieces, step) == covers(given, step) }
   var walls = List<Rect>()
   for done, piece in pieces {
     invariant every wall in walls { is_line(wall) }
     invariant every step: Step { covers(walls, step) == covers(pieces[..done], step) }
 
-    spec before = walls
     if walls.last() is some(last) and last.touches(piece) {
       walls[walls.size - 1] = last.hull(piece)
     } else {
       walls.push(piece)
-    }
-
-    prove every step: Step {
-      covers(walls, step) == (covers(before, step) or reaches(piece, step))
     }
   }
 

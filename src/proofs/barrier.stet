@@ -121,28 +121,10 @@ proof fn a_hole_needs_both_sides_and_a_face(tree: Tree, near: Node, far: Node) {
     }
   }
 
-  claim if tree.summaries.get(far.index)?.has_goal_side == false {
-    tree.has_no_hole(near, far)
-  } by {
-    prove every b: PoseBox { not tree.marks(far, b, goal_letter) } by {
-      a_summary_has_each_letter(tree, far, b)
-    }
-  }
+  claim if tree.summaries.get(far.index)?.has_goal_side == false { tree.has_no_hole(near, far) }
 
   claim if are_disjoint(near.box, far.box) and not near.box.shares_face(far.box) {
     tree.has_no_hole(near, far)
-  }
-}
-
-proof fn a_half_marks_each_grain(tree: Tree, node: Node) {
-  claim if tree.halves(node) is some((lower, upper)) {
-    every grain: PoseBox {
-      every letter: u8 {
-        if tree.marks(node, grain, letter) {
-          tree.marks(lower, grain, letter) or tree.marks(upper, grain, letter)
-        }
-      }
-    }
   }
 }
 
@@ -158,9 +140,6 @@ proof fn a_hole_is_in_a_half(tree: Tree, near: Node, far: Node) {
       and tree.has_no_hole(near, upper) {
     tree.has_no_hole(near, far)
   }
-
-  a_half_marks_each_grain(tree, near)
-  a_half_marks_each_grain(tree, far)
 }
 
 proof fn sound_parts_make_a_sound_box(tree: Tree, node: Node, scene: Scene) {
@@ -171,12 +150,6 @@ proof fn sound_parts_make_a_sound_box(tree: Tree, node: Node, scene: Scene) {
   } by {
     prove every grain: PoseBox {
       if node.box.holds(grain) and scene.has_legal_pose(grain) { scene.has_legal_pose(node.box) }
-    } by {
-      prove every pose: ExactPose {
-        if pose.is_in(grain) { pose.is_in(node.box) }
-      } by {
-        a_box_has_its_pieces_poses(node.box, grain, pose)
-      }
     }
   }
 
@@ -185,8 +158,6 @@ proof fn sound_parts_make_a_sound_box(tree: Tree, node: Node, scene: Scene) {
       and tree.is_sound(upper, scene)
       and tree.are_sealed(lower, upper) {
     tree.is_sound(node, scene)
-  } by {
-    a_half_marks_each_grain(tree, node)
   }
 }
 
@@ -235,9 +206,8 @@ proof fn a_way_stays_on_the_start_side(
   prove is_true_of(tree.letter_at(root, grain), grain, scene)
   if at > 0 {
     a_way_stays_on_the_start_side(tree, roots, scene, grains, at - 1)
-    (before, after) = (quarter_of(grains[at - 1]), quarter_of(grain))
-    prove grains[at - 1].shares_face(grain)
-    prove before == after or after == (before + 1) % 4 or before == (after + 1) % 4
-    prove tree.has_no_hole(roots[before], root)
+
+    // The last grain was in this quarter or one beside it, so an S there can't be next to a G here.
+    prove tree.has_no_hole(roots[quarter_of(grains[at - 1])], root)
   }
 }

@@ -35,12 +35,9 @@ pub proof fn a_box_has_its_pieces_poses(box: PoseBox, piece: PoseBox, pose: Exac
 
   claim pose.is_in(box)
 
-  prove pose.is_on(box.area())
   prove every turns: i32 {
     if pose.is_turned_within(piece.angle, turns) { pose.is_turned_within(box.angle, turns) }
   }
-
-  prove pose.has_angle_in(box.angle)
 }
 
 // A part of the sofa at an acute angle, and a wall's sides as measured from the sofa's middle. All
@@ -124,11 +121,9 @@ pub proof fn touching_is_having_no_gap(
 
   claim pose.touches(part, wall) == pair.has_no_gap()
 
-  prove pair.is_proper()
   prove every point: Offset {
     if pose.has_in_both(point, part, wall) { pair.has_no_gap() }
   } by {
-    turning_keeps_a_point(pose, point, part, turned, wall, quarter)
     common_point_closes_gaps(pair, point)
   }
 
@@ -171,8 +166,6 @@ proof fn turning_keeps_a_point(
   require is_turned(part, turned, quarter)
 
   claim pose.has_in_both(point, part, wall) == pose.pair(turned, wall, quarter).has_in_both(point)
-
-  cases quarter == 0, quarter == 1, quarter == 2
 }
 
 proof fn common_point_closes_gaps(pair: Pair, point: Offset) {
@@ -184,7 +177,6 @@ proof fn common_point_closes_gaps(pair: Pair, point: Offset) {
   (parts, square) = (point.parts, scale * scale)
   whole = square * parts
   (along, across) = (cos * point.east + sin * point.north, cos * point.north - sin * point.east)
-  prove whole > 0
   prove cos * along - sin * across == square * point.east
   prove sin * along + cos * across == square * point.north
   scale_range(left * whole, along, right * whole, cos)
@@ -193,9 +185,7 @@ proof fn common_point_closes_gaps(pair: Pair, point: Offset) {
   scale_range(front * whole, across, back * whole, sin)
   scale_range(west * parts, point.east, east * parts, square)
   scale_range(south * parts, point.north, north * parts, square)
-  cancel(left * cos - back * sin, east, whole)
   cancel(west, right * cos - front * sin, whole)
-  cancel(front * cos + left * sin, north, whole)
   cancel(south, back * cos + right * sin, whole)
 
   scale_range(west * parts, point.east, east * parts, cos)
@@ -203,9 +193,6 @@ proof fn common_point_closes_gaps(pair: Pair, point: Offset) {
   scale_range(south * parts, point.north, north * parts, cos)
   scale_range(south * parts, point.north, north * parts, sin)
   cancel(west * cos + south * sin, right * square, parts)
-  cancel(left * square, east * cos + north * sin, parts)
-  cancel(south * cos - east * sin, back * square, parts)
-  cancel(front * square, north * cos - west * sin, parts)
 }
 
 pub proof fn scale_range(low: Int, value: Int, high: Int, factor: Int) {
@@ -263,7 +250,6 @@ proof fn closed_gaps_leave_a_point(pair: Pair) {
   if pair.sin == 0 or pair.cos == 0 {
     square_pair_has_a_point(pair)
   } else {
-    prove pair.cos * pair.sin > 0
     they_overlap_on_a_line(pair)
     the_line_has_a_point(pair, pair.westernmost(), pair.cos * pair.sin)
   }
@@ -280,20 +266,10 @@ proof fn square_pair_has_a_point(pair: Pair) {
     cancel(west, right * scale, scale)
     cancel(left * scale, east, scale)
     cancel(south, back * scale, scale)
-    cancel(front * scale, north, scale)
-    scale_range(left, left, right, scale)
-    scale_range(front, front, back, scale)
     scale_range(left * scale, max(west, left * scale), right * scale, scale)
-    scale_range(front * scale, max(south, front * scale), back * scale, scale)
   } else {
     prove sin == scale
-    cancel(south, right * scale, scale)
-    cancel(left * scale, north, scale)
-    cancel(-east, back * scale, scale)
     cancel(front * scale, -west, scale)
-    scale_range(left, left, right, scale)
-    scale_range(front, front, back, scale)
-    scale_range(left * scale, max(south, left * scale), right * scale, scale)
     scale_range(-back * scale, max(west, -back * scale), -front * scale, scale)
   }
 }
@@ -335,23 +311,15 @@ proof fn they_overlap_on_a_line(pair: Pair) {
   }
 
   prove found <= along_high * sin by {
-    mul_monotonic(left * cos, right * cos, cos)
     mul_monotonic(south, back * cos + right * sin, sin)
     mul_monotonic(south, back * cos + right * sin, square)
-    mul_monotonic(left, right, square)
-    mul_monotonic(south, north, sin)
     prove south * square == south * (cos * cos + sin * sin)
     mul_monotonic(west * cos, along_high, sin)
-    mul_monotonic(part_west * cos, along_high, sin)
     mul_monotonic(along_low, along_high, sin)
   }
 
   prove found <= across_high * cos by {
-    mul_monotonic(front * sin, back * sin, sin)
-    mul_monotonic(front * cos + left * sin, north, cos)
     mul_monotonic(front * cos + left * sin, north, square)
-    mul_monotonic(front, back, square)
-    mul_monotonic(south, north, cos)
     prove north * square == north * (cos * cos + sin * sin)
     mul_monotonic(west * sin, across_high, cos)
     mul_monotonic(part_west * sin, across_high, cos)
@@ -359,7 +327,6 @@ proof fn they_overlap_on_a_line(pair: Pair) {
   }
 
   scale_range(along_low * sin, found, along_high * sin, cos)
-  scale_range(across_low * cos, found, across_high * cos, sin)
 }
 
 proof fn the_line_has_a_point(pair: Pair, at: Int, parts: Int) {
@@ -375,27 +342,7 @@ proof fn the_line_has_a_point(pair: Pair, at: Int, parts: Int) {
   prove both > 0, square > 0
   prove whole > 0, parts * both > 0
   prove at * square == at * (cos * cos + sin * sin)
-  scale_range((left * cos - back * sin) * parts, at, (right * cos - front * sin) * parts, square)
 
-  prove found <= north * parts * both by {
-    mul_monotonic(south, north, parts * both)
-    mul_monotonic(along_low, north * parts * sin, cos)
-    mul_monotonic(across_low, north * parts * cos, sin)
-  }
-
-  prove found <= along_high * cos by {
-    mul_monotonic(left, right, whole)
-    mul_monotonic(south * parts * sin, along_high, cos)
-    mul_monotonic(along_low, along_high, cos)
-  }
-
-  prove found <= across_high * sin by {
-    mul_monotonic(front, back, whole)
-    mul_monotonic(south * parts * cos, across_high, sin)
-    mul_monotonic(across_low, across_high, sin)
-  }
-
-  scale_range(west * parts, at, east * parts, both)
   scale_range(along_low * cos, found, along_high * cos, sin)
   scale_range(across_low * sin, found, across_high * sin, cos)
 }

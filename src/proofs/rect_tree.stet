@@ -15,33 +15,6 @@ spec fn adds_tree(before: [Node], after: [Node], rects: [Rect]) -> Bool {
     }
 }
 
-proof fn leaf_is_a_tree(before: [Node], after: [Node], rects: [Rect]) {
-  require rects.size == 1, after.size == before.size + 1, before.is_prefix_of(after)
-  require after[before.size].bounds == rects[0], after[before.size].end == after.size
-
-  claim adds_tree(before, after, rects)
-}
-
-proof fn halves_add_up(before: [Node], between: [Node], after: [Node], rects: [Rect], half: Size) {
-  require half <= rects.size
-  require adds_tree(before, between, rects[..half]), adds_tree(between, after, rects[half..])
-
-  claim adds_tree(before, after, rects)
-
-  prove is_nested(after, before.size)
-  prove every rect: Rect { has_leaf(after, before.size, rect) == rects.has(rect) } by {
-    prove has_leaf(after, before.size, rect)
-      == (has_leaf(between, before.size, rect) or has_leaf(after, between.size, rect))
-    prove rects.has(rect) == (rects[..half].has(rect) or rects[half..].has(rect))
-  }
-
-  prove every outer: Rect {
-    if outer.holds_all(rects) {
-      outer.holds_all(rects[..half]) and outer.holds_all(rects[half..])
-    }
-  }
-}
-
 proof fn root_makes_a_tree(
   before: [Node],
   with_root: [Node],
@@ -59,14 +32,4 @@ proof fn root_makes_a_tree(
   require every index in 0..after.size { index == root or after[index] == with_both[index] }
 
   claim adds_tree(before, after, rects)
-
-  prove every rect: Rect { sorted.has(rect) == rects.has(rect) }
-  prove every outer: Rect {
-    if outer.holds_all(rects) { outer.holds_all(sorted) }
-  }
-
-  prove is_nested(after, root)
-  prove every rect: Rect {
-    has_leaf(after, root, rect) == has_leaf(with_both, root + 1, rect)
-  }
 }

@@ -8,24 +8,6 @@ spec fn Move.passes(self, instant: Instant, first: Int, last: Int) -> Bool {
     and first * scale <= instant.done * @ticks <= last * scale
 }
 
-proof fn ticks_cover_the_move(move: Move) {
-  require move.ticks > 0
-
-  claim every instant: Instant {
-    if instant.is_on(move.from, move.east, move.north, move.turn) {
-      move.passes(instant, 0, move.ticks)
-    }
-  }
-}
-
-proof fn halves_cover_the_ticks(move: Move, first: Int, middle: Int, last: Int) {
-  claim every instant: Instant {
-    if move.passes(instant, first, last) {
-      move.passes(instant, first, middle) or move.passes(instant, middle, last)
-    }
-  }
-}
-
 spec fn holds_both_ends(
   range: Span,
   start: Int,
@@ -79,18 +61,6 @@ proof fn holds_between_ends(
   require scale > 0, first * scale <= done * ticks <= last * scale
 
   claim is_within(start * scale + change * done, scale, range)
-
-  (least, most) = if change >= 0 { (first, last) } else { (last, first) }
-  prove change * least * scale <= change * done * ticks <= change * most * scale by {
-    cases change >= 0
-    mul_monotonic(first * scale, done * ticks, max(change, -change))
-    mul_monotonic(done * ticks, last * scale, max(change, -change))
-  }
-
-  mul_monotonic((range.low - start) * ticks, change * least, scale)
-  mul_monotonic(change * most, (range.high - start) * ticks, scale)
-  cancel((range.low - start) * scale, change * done, ticks)
-  cancel(change * done, (range.high - start) * scale, ticks)
 }
 
 proof fn full_turns_change_nothing(low: Int, high: Int, piece: Span) {

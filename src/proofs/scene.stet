@@ -58,8 +58,6 @@ proof fn is_above(pair: Pair, arc: Arc, a: Int, b: Int, limit: Int) {
   spec value = a * pair.cos + b * pair.sin
   claim if arc.exact_least(a, b) >= limit * one { value >= limit * pair.scale }
   claim if arc.exact_least(a, b) > limit * one { value > limit * pair.scale }
-
-  prove arc.exact_least(a, b) * pair.scale <= value * one
 }
 
 proof fn out_of_reach_has_gap(part: Rect, wall: Rect, box: PoseBox, arc: Arc, area: Rect) {
@@ -90,7 +88,6 @@ proof fn out_of_reach_has_gap(part: Rect, wall: Rect, box: PoseBox, arc: Arc, ar
     cancel(area.x.low, wall.x.high, pair.scale)
     cancel(wall.x.low, area.x.high, pair.scale)
     cancel(area.y.low, wall.y.high, pair.scale)
-    cancel(wall.y.low, area.y.high, pair.scale)
   }
 }
 
@@ -115,11 +112,6 @@ proof fn is_further_above(
   }
 
   is_above(pair, arc, a, b, limit)
-  mul_monotonic(a * scale, more_a, cos)
-  mul_monotonic(b * scale, more_b, sin)
-  if arc.exact_least(a, b) > limit * one {
-    mul_monotonic(limit * scale + 1, a * cos + b * sin, scale)
-  }
 }
 
 proof fn open_gap_stays_open(part: Rect, wall: Rect, box: PoseBox, arc: Arc) {
@@ -234,17 +226,6 @@ proof fn a_legal_pose_needs_a_floor(scene: Scene, box: PoseBox) {
   claim if scene.has_legal_pose(box) {
     any floor: Rect { scene.floors.has(floor) and floor.touches(box.area()) }
   }
-
-  prove every pose: ExactPose {
-    every floor: Rect {
-      if pose.is_in(box) and pose.is_on(floor) { floor.touches(box.area()) }
-    }
-  } by {
-    cancel(floor.x.low, box.x.high, pose.scale)
-    cancel(box.x.low, floor.x.high, pose.scale)
-    cancel(floor.y.low, box.y.high, pose.scale)
-    cancel(box.y.low, floor.y.high, pose.scale)
-  }
 }
 
 // This is why the search may chart just half a turn. The two boxes have the same parts and the same
@@ -271,6 +252,5 @@ pub proof fn a_half_turn_touches_the_same(scene: Scene, pose: ExactPose, turned:
     every wall: Rect { pose.touches(part, wall) == turned.touches(part, wall) }
   } by {
     prove is_turned(part, scene.turned_sofas[2][index], 2)
-    opposites_touch_alike(pose, turned, part, wall)
   }
 }

@@ -30,12 +30,10 @@ pub proof fn arc_bounds_its_angles(
   }
 
   prove is_near_chord(cos * one * width, arc.first.cos, arc.last.cos, arc.bulge, part, whole)
-  prove is_near_chord(sin * one * width, arc.first.sin, arc.last.sin, arc.bulge, part, whole)
   prove every a: Int {
     every b: Int { arc.exact_least(a, b) * scale <= (a * cos + b * sin) * one }
   } by {
     least_holds(arc, a, b, part, whole, cos * one * width, sin * one * width)
-    cancel(arc.exact_least(a, b) * scale, (a * cos + b * sin) * one, width)
   }
 }
 
@@ -76,12 +74,9 @@ proof fn most_in_the_middle(
 
   claim above <= bulge * whole
 
-  prove (before - after) * (before - after) >= 0
-  prove whole * whole == width * width * scale * scale
-  mul_monotonic(width * width, 24 * bulge, scale * scale)
+  // Two lengths that add up to the whole have their greatest product when they're equal.
+  prove 4 * before * after <= whole * whole
   mul_monotonic(before * after, 6 * bulge * scale * scale, whole)
-  mul_nonnegative(before * after, whole)
-  cancel(above, bulge * whole, scale * scale)
 }
 
 proof fn near_its_entry(value: Int, angle: Acute, scale: Int) {
@@ -91,8 +86,6 @@ proof fn near_its_entry(value: Int, angle: Acute, scale: Int) {
 
   first = min(angle, quarter_turn - 1)
   prove bends_like_a_sine(value, angle * scale, scale, first, first + 1)
-  cases angle == quarter_turn
-  cancel(value * one - sine(angle) * scale, table_error * scale, scale * scale)
 }
 
 const ends_are_within_error: Bool =
