@@ -68,25 +68,51 @@ For speed, the eight pieces of a split box are kept as bits (src/block.stet) and
 are joined up are crossed in one step (src/islands.stet). src/plain.tests has the same search with none
 of that, and is the place to start reading.
 
+src/exact.stet, `route.is_safe` and `barrier.may_have_way_through` say what the answers mean. The lemmas
+are in src/proofs/, and you needn't read them to follow the code.
+
 ## What's proved, checked and tested
 **Checked on every run.** Before it's printed, a route is checked move by move, and a proof letter by
-letter. It's proved that the search returns neither without passing its check. The checks themselves
-are only tested, and they judge boxes by the same formulas as the search.
+letter. It's proved that the search returns neither without passing its check, so a bug in the search
+can make it panic or leave a plan undecided, but can't give a wrong answer. The build checks that the
+series pins down each sine closely enough.
 
-**Proved,** of the code that those checks use, for calls that return:
-- Halving a box loses no pose and adds none.
-- Two boxes count as sharing a face exactly when they meet on one axis and overlap on the other two.
-- The range that a coordinate passes through in part of a move is rounded outward.
-- The bounds on `a cos + b sin` hold for every direction within the stated error of an arc's chord.
-  That the true sines and cosines are within that error is only tested.
+**Proved,** for calls that return:
+- A route that passes the check, in `solve` or `check`, joins the marks, and at no moment of any move
+  does the sofa touch a wall.
+- If a barrier passes, there's no way through: no chain of smallest boxes, each with a legal pose and
+  each sharing a face with the next, leads from the start to the goal.
+- No pose of a box that src/scene.stet calls clear touches a wall, and none of one that it calls blocked
+  is legal. Touching means having a point in common (src/exact.stet). That's for every wall, and not
+  just those that the tree of walls finds nearby.
+- The bounds on sines and cosines hold at every angle of an arc of any width, given the table's error.
+- The walls are the obstacles, the flights' sides and the floors' unshared edges, and nothing else.
+- The search's vector code halves boxes, finds shared faces over a full turn, and works out and bounds
+  a gap just as the plain code does.
+- A half turn changes neither what a symmetric sofa touches, nor the parts and the arc that its box is
+  judged by.
+- A vicinity keeps at most 256 floors and 256 walls, however large the plan is.
+
+**Where the proofs stop:**
+- They have no real numbers, so they cover the poses whose position, angle, sine and cosine are
+  fractions, however fine. They take from mathematics how much a sine can bend (`trig.may_be_sine`),
+  and that a continuous motion passes through a chain of boxes.
+- They assume that each of the table's sines is within 2^-30 of the true one, which is only tested.
+- They begin with the plan as it was parsed, and end before the answer is printed.
+- They don't say that a check accepts anything, or that the search ever finds an answer.
 
 **Only tested:**
-- That the search gives exactly the plain one's route, proof and counts. It has its own code to halve
-  boxes, find shared faces and bound gaps eight at a time, which the proofs above don't cover.
-- Each of the 90,001 sines in the table, and the bulge of arcs of every even width, against floats.
-- That clear boxes are legal, blocked ones aren't, and routes miss the walls, against a separate model
-  that clips polygons. Walls are compared with a model on a grid, and neighbors with trying all pairs.
-- That answers at a corner agree with the textbook formula, and that exact fits are undecided.
-- That 1, 2, 3 and 7 threads write the same bytes, and that the real memory stays under the cap, on up
-  to 1.7 million boxes (test/large.py). test/stairwell.py tries the cap on a larger search.
+- Each of the 90,001 sines in the table, against floats, and against exact bounds from turning in small
+  steps. What the proofs assume of a sine's bend is tried on floats.
+- That the search gives exactly the plain one's route, proof and counts. That covers which walls and
+  gaps a vicinity leaves out, the verdicts in lanes, the links, the survey and the chart of half a turn.
+- That good evidence is accepted, that answers at a corner agree with the textbook formula, and that
+  exact fits and searches that run out are undecided.
+- That the proofs' geometry agrees with a separate model that clips polygons, and their walls with a
+  model on a grid.
+- That 1, 2, 3 and 7 threads write the same bytes, on up to 1.7 million boxes (test/large.py). The
+  compiler also checks that the search can't see the clock or the number of threads.
+- The memory cap. Its counts are compared with the sizes of the search's lists. Real memory is measured
+  under caps from 20 to 256 MiB, with and without a chaise, on up to 32 threads, among 20,000 pins, and
+  near the lowest cap that gives a route or a barrier (test/memory.py, and the other scripts).
 - Reading plans and evidence, and printing and drawing answers.
