@@ -87,8 +87,8 @@ series pins down each sine closely enough.
   just those that the tree of walls finds nearby.
 - The bounds on sines and cosines hold at every angle of an arc of any width, given the table's error.
 - The walls are the obstacles, the flights' sides and the floors' unshared edges, and nothing else.
-- The search's vector code halves boxes, finds shared faces over a full turn, and works out and bounds
-  a gap just as the plain code does.
+- The search's vector code halves boxes, finds shared faces over a full turn, works out a gap and bounds
+  it on a given arc just as the plain code does.
 - A half turn changes neither what a symmetric sofa touches, nor the parts and the arc that its box is
   judged by.
 - A vicinity keeps at most 256 floors and 256 walls, however large the plan is.
@@ -105,7 +105,8 @@ series pins down each sine closely enough.
 - Each of the 90,001 sines in the table, against floats, and against exact bounds from turning in small
   steps. What the proofs assume of a sine's bend is tried on floats.
 - That the search gives exactly the plain one's route, proof and counts. That covers which walls and
-  gaps a vicinity leaves out, the verdicts in lanes, the links, the survey and the chart of half a turn.
+  gaps a vicinity leaves out, the arcs and verdicts in lanes, the links, the survey and the chart of
+  half a turn.
 - That good evidence is accepted, that answers at a corner agree with the textbook formula, and that
   exact fits and searches that run out are undecided.
 - That the proofs' geometry agrees with a separate model that clips polygons, and their walls with a
