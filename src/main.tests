@@ -115,6 +115,14 @@ test "an output never overwrites the plan or the other output" with scenarios {
   })
 }
 
+test "a file that's named as both outputs is left as it was" with scenarios {
+  with_tool(() => {
+    expect run_command("solve easy --evidence wide --picture wide")
+      == trouble("an output would overwrite wide")
+    expect read_file("wide") == "sofa 1500 1001\n{hall}"
+  })
+}
+
 test "each kind of answer can be drawn" with scenarios {
   with_tool(() => {
     (arguments, mark) = each(
