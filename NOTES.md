@@ -28,5 +28,6 @@
   itself, its picture, or `check`.
 - If a barrier is found, and there's no room under the cap to check it, the answer is undecided.
 - An undecided run writes `undecided` to its evidence file, so that no earlier answer stays there.
-- An output that would overwrite the plan's file or the other output is refused.
+- An output that would overwrite the plan's file or the other output is refused. That includes a plan
+  that's given as `- < FILE`, but the file behind a pipe can't be known.
 - `check` may reject a route that clears a wall by only a few hundredths of a millimetre.

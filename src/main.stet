@@ -73,11 +73,15 @@ fn run(command: Command) -> u8 {
 }
 
 fn solve(plan_file: Path?, options: Solve) -> u8 {
-  layout = read_plan(plan_file)
+  (layout, redirected) = read_plan(plan_file)
   evidence_file = options.evidence?.path()
   picture_file = options.picture?.path()
-  ensure_different(plan_file, evidence_file)
-  ensure_different(plan_file, picture_file)
+  for output in [evidence_file, picture_file] {
+    ensure_different(plan_file, output)
+    ensure_not_redirected(redirected, output)
+  }
+
+  ensure_different(evidence_file, picture_file)
 
   if options.threads is some(count) { cores.at_most(count) }
   limits = Limits {
@@ -93,7 +97,8 @@ fn solve(plan_file: Path?, options: Solve) -> u8 {
   }
 
   if picture_file is not none {
-    ensure_different(evidence_file, picture_file)  // This can only tell once the first exists.
+    // Some names, such as a link to a new file, only turn out to be the same once it exists.
+    ensure_different(evidence_file, picture_file)
     io.save_or_print(picture_file, add => add(picture.draw(outcome, layout, scene).text()))
   }
 
@@ -102,7 +107,7 @@ fn solve(plan_file: Path?, options: Solve) -> u8 {
 }
 
 fn check(plan_file: Path?, evidence_file: Path) -> u8 {
-  scene = Scene.of(read_plan(plan_file))
+  scene = Scene.of(read_plan(plan_file).0)
   text = io.reader(evidence_file).read_all().into_text_lossy()
   finding = evidence.check(text, scene) catch rejected {
     io.write_stdout("The evidence doesn't hold: {rejected.reason}.\n")
@@ -117,14 +122,32 @@ fn check(plan_file: Path?, evidence_file: Path) -> u8 {
   0
 }
 
-fn ensure_different(first: Path?, second: Path?) {
-  if first is some(a) and second is some(b) and io.is_same_file(a, b) {
-    fail Trouble { message: "an output would overwrite {a}" }
-  }
+fn ensure_not_redirected(redirected: io.Stat?, output: Path?) {
+  (some(plan_file), some(path)) = (redirected, output) else return
+  if io.stat(path) is some(file) and file.is_same_file(plan_file) { fail would_overwrite(path) }
 }
 
-fn read_plan(file: Path?) -> Plan {
-  bytes = io.reader_or_stdin(file).read_all()
+// Neither file has to exist yet.
+fn ensure_different(first: Path?, second: Path?) {
+  (some(a), some(b)) = (first, second) else return
+  is_same_path = io.is_within(a, b) and io.is_within(b, a)
+  if is_same_path or io.is_same_file(a, b) { fail would_overwrite(a) }
+}
+
+fn would_overwrite(file: Path) -> Trouble {
+  Trouble { message: "an output would overwrite {file}" }
+}
+
+// If standard input was redirected from the plan's file, this also says which file that is.
+fn read_plan(file: Path?) -> (Plan, io.Stat?) {
+  if file is none and io.open_stdin() is some(redirected) {
+    return (parse_plan(redirected.read_all()), redirected.stat())
+  }
+
+  (parse_plan(io.reader_or_stdin(file).read_all()), none)
+}
+
+fn parse_plan(bytes: [u8]) -> Plan {
   plan.parse(bytes.utf8_lossy()) catch e {
     place = if e.line_number is some(number) { "line {number} of the plan" } else { "in the plan" }
     fail Trouble { message: "{place}: {e.problem.message}" }
