@@ -130,8 +130,9 @@ fn ensure_not_redirected(redirected: io.Stat?, output: Path?) {
 // Neither file has to exist yet.
 fn ensure_different(first: Path?, second: Path?) {
   (some(a), some(b)) = (first, second) else return
-  is_same_path = io.is_within(a, b) and io.is_within(b, a)
-  if is_same_path or io.is_same_file(a, b) { fail would_overwrite(a) }
+  are_new = io.stat(a) is none and io.stat(b) is none
+  is_same = if are_new { io.is_within(a, b) and io.is_within(b, a) } else { io.is_same_file(a, b) }
+  if is_same { fail would_overwrite(a) }
 }
 
 fn would_overwrite(file: Path) -> Trouble {

@@ -58,3 +58,10 @@ for plan_name, evidence, picture in itertools.product(["-"] + names_of("plan"), 
     with tempfile.TemporaryDirectory(dir=".") as folder:
         furnish(pathlib.Path(folder))
         try_names(pathlib.Path(folder), plan_name, evidence + picture)
+
+# Pipes have no path to compare, and two of them are still different outputs.
+pipes = [os.pipe() for _ in BEGINNINGS]
+options = [f"{option}=/dev/fd/{end}" for option, (_, end) in zip(BEGINNINGS, pipes)]
+subprocess.run([PROGRAM, "solve", "-"] + options, input=PLAN.encode(), pass_fds=[end for _, end in pipes], check=True)
+for beginning, (end, _) in zip(BEGINNINGS.values(), pipes):
+    assert os.read(end, 100).decode().startswith(beginning)
