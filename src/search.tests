@@ -2,6 +2,7 @@ import random
 import ./helpers { corner_stairs, plan_from, random_plan }
 import ./oracle { hits_wall_on }
 import ./plain
+import ./space { units_per_mm }
 import ./walls { walls_of }
 
 const usual = Limits { resolution: 100, memory: 1 << 30 }
@@ -50,6 +51,19 @@ test "an exact fit doesn't hide a longer way round" {
   wider_room = "room 9000..9100 -2000..3000"
   expect answer_to("sofa 1000 1000\n{corner_stairs}\n{detour}\n{last_flight}\n{wider_room}")
     == :fits
+}
+
+// The x of the place that's named as too tight, in millimetres.
+fn tight_x(text: Str, resolution: Size) -> Int {
+  :too_tight(pose) = solve(Scene.of(plan_from(text)), Limits { ..usual, resolution }).answer
+    else panic("it should be too tight to call")
+  pose.at.x / units_per_mm
+}
+
+test "the tight spot is a door that fits exactly, and not a corner that the sofa gets round" {
+  stairs = "sofa 1220 800\n{corner_stairs}"
+  expect answer_to(stairs) == :fits
+  expect (tight_x("{stairs}\nobstacle 4000..4000 0..200", 100) - 4000).abs() <= 610
 }
 
 test "too little memory leaves it undecided" {
