@@ -53,17 +53,36 @@ test "an exact fit doesn't hide a longer way round" {
     == :fits
 }
 
-// The x of the place that's named as too tight, in millimetres.
-fn tight_x(text: Str, resolution: Size) -> Int {
+// How far from a point the place that's named as too tight is, in millimetres.
+fn tight_spot_from(x: Int, y: Int, text: Str, resolution: Size) -> Int {
   :too_tight(pose) = solve(Scene.of(plan_from(text)), Limits { ..usual, resolution }).answer
     else panic("it should be too tight to call")
-  pose.at.x / units_per_mm
+  ((pose.at.x / units_per_mm - x).pow(2) + (pose.at.y / units_per_mm - y).pow(2)).isqrt()
 }
 
 test "the tight spot is a door that fits exactly, and not a corner that the sofa gets round" {
   stairs = "sofa 1220 800\n{corner_stairs}"
   expect answer_to(stairs) == :fits
-  expect (tight_x("{stairs}\nobstacle 4000..4000 0..200", 100) - 4000).abs() <= 610
+  expect tight_spot_from(4000, 600, "{stairs}\nobstacle 4000..4000 0..200", 100) <= 610
+}
+
+test "wherever the only exact fit is, the tight spot has the sofa in it" (seed: u32) {
+  set_time_limit(120s)
+  var rng = random.new(seed)
+  (depth, resolution) = (300 + rng.below(550), 3 + rng.below(5))
+  length = 2 * (1414 - depth - resolution * (5 + rng.below(5)))
+  (jamb, along) = (rng.below(1001 - depth), 2500 + rng.below(500))
+  (low, high, middle) = ("0..{jamb}", "{jamb + depth}..1000", jamb + depth / 2)
+  (x, y, door): (Int, Int, Text) = if rng.below(2) == 0 {
+    line = "{-along}..{-along}"
+    (middle, -along, "obstacle {low} {line}\nobstacle {high} {line}")
+  } else {
+    line = "{1000 + along}..{1000 + along}"
+    (1000 + along, middle, "obstacle {line} {low}\nobstacle {line} {high}")
+  }
+
+  text = "sofa {length} {depth}\n{corner_stairs}\n{door}"
+  expect tight_spot_from(x, y, text, resolution * units_per_mm) <= length / 2 + 2 * resolution
 }
 
 test "too little memory leaves it undecided" {
