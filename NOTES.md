@@ -23,6 +23,8 @@
 - A sofa that's thinner than the resolution may be undecided anywhere, since going sideways through
   a wall is then a tight fit.
 - An exact fit in one place doesn't stop the search from finding a route or a barrier elsewhere.
+- "It's tight near" names a place where the resolution ruled out a route, and not one that's merely
+  close. There may be others.
 - The memory cap is at least 16 MiB. It goes by a cautious count of boxes, so a search usually gives
   up at 65 to 90% of it, perhaps part of the way through a generation. It doesn't cover the plan
   itself, its picture, or `check`.

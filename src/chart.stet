@@ -80,6 +80,10 @@ pub fn Chart.first(scene: Scene, resolution: Int) -> Chart {
 
 pub fn Chart.period(self) -> i32 { i32(full_turn / @copies) }
 
+pub inline fn Chart.too_fine(self, block: Int) -> Slots {
+  @live[block] & ~(@clear[block] | @uncertain[block])
+}
+
 pub inline fn Chart.box_of(self, cell: CellId) -> PoseBox {
   @blocks[block_of(cell)].cell(slot_of(cell))
 }

@@ -7,25 +7,16 @@ import ./links { Cells }
 import ./scene { Scene }
 import ./space { Point, Pose, PoseBox, span }
 
-// A pose on the way to the goal where the sofa is about as close to a wall as the resolution. It's
-// in the first cell of a free chain that's too fine, in the order of a proof's letters.
-pub fn tight_spot(chart: Chart, take wanted: List<Slots>) -> Pose {
-  for block in reverse 0..wanted.size {
-    parent = chart.parents[block]
-    wanted[block] &= ~chart.clear[block]
-    if block != root and wanted[block] != 0 { wanted[block_of(parent)] |= only(slot_of(parent)) }
+// `needed` has the too-fine cells of the chains that have fewest of them. The spot is in the first
+// of those cells, in the order of a proof's letters.
+pub fn tight_spot(chart: Chart, needed: [Cells]) -> Pose {
+  var first = Place { cell: cell_id(needed[0].block, needed[0].slots.trailing_zeros()), turns: 0 }
+  for cells in needed {
+    place = Place { cell: cell_id(cells.block, cells.slots.trailing_zeros()), turns: 0 }
+    if is_earlier(chart, place, first) { first = place }
   }
 
-  if wanted[root] == 0 {
-    panic("a free chain with no cell that's too fine would have been a route")
-  }
-
-  var cell = cell_id(root, wanted[root].trailing_zeros())
-  for block in root + 1..wanted.size {
-    if chart.parents[block] == cell { cell = cell_id(block, wanted[block].trailing_zeros()) }
-  }
-
-  chart.box_of(cell).centre()
+  first.box(chart).centre()
 }
 
 // Each move runs between two poses of one clear box, and so stays inside it.

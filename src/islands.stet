@@ -7,8 +7,22 @@ import ./chart { Chart }
 import ./gathering { Gathering }
 import ./links { Cells }
 
-// A cell that's too fine can't be in a route, but nor can it be in a barrier.
-pub type Aim = route | barrier
+// A cell that's too fine can't be in a route, but nor can it be in a barrier. Once such cells have
+// ruled out both, the tight spot is where a chain needs one even if every uncertain cell is free.
+pub type Aim = route | barrier | tight_spot
+
+inline fn Aim.free_cells(self, chart: Chart, block: Int) -> Slots {
+  match self {
+    :route => chart.clear[block]
+    :barrier => chart.live[block] & ~chart.uncertain[block]
+    :tight_spot => chart.clear[block] | chart.uncertain[block]
+  }
+}
+
+// Everything below calls the paid cells uncertain, as they usually are.
+inline fn Aim.paid_cells(self, chart: Chart, block: Int) -> Slots {
+  if self is :tight_spot { chart.too_fine(block) } else { chart.uncertain[block] }
+}
 
 type IslandId = u32
 
@@ -50,6 +64,9 @@ const round_size = 64 * batch_size
 
 // Takes in the blocks that the chart has gained.
 pub fn Islands.catch_up(edit self, chart: Chart) {
+  // A tight spot's free cells could be split, so its islands are only made from a finished chart.
+  require @aim is not :tight_spot or @free.is_empty()
+
   @gathering.allow_blocks(chart.live.size)
   for first in @free.size..chart.live.size by round_size {
     end = min(first + round_size, chart.live.size)
@@ -71,11 +88,7 @@ inline fn in_batches<T>(first: Int, end: Int, work: pure fn(u32, u32) -> T) -> L
 fn Islands.number_cells(edit self, chart: Chart, first: Int, end: Int) {
   var count = @island_of.size
   for block in first..end {
-    free = match @aim {
-      :route => chart.clear[block]
-      :barrier => chart.live[block] & ~chart.uncertain[block]
-    }
-
+    free = @aim.free_cells(chart, block)
     @free.push(free)
     @first_number.push(u32(count))
     count += free.count_ones()
@@ -149,13 +162,18 @@ simd fn Islands.shores(self, chart: Chart, first: u32, end: u32) -> List<Shore> 
   for block in first..end {
     chart.links.each_link(block, (other, contacts) => {
       if other > block { return }
-      @add_shores(other, Cells { block, slots: chart.uncertain[block] }, contacts, edit found)
+      @add_shores(
+        other,
+        Cells { block, slots: @aim.paid_cells(chart, block) },
+        contacts,
+        edit found,
+      )
     })
 
     if @free[block] == 0 { continue }
     chart.links.each_link(block, (other, contacts) => {
       if other >= block { return }
-      uncertain = Cells { block: other, slots: chart.uncertain[other] }
+      uncertain = Cells { block: other, slots: @aim.paid_cells(chart, other) }
       @add_shores(block, uncertain, reversed(contacts), edit found)
     })
   }

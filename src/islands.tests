@@ -9,12 +9,13 @@ fn live_cells(chart: Chart, cells: Cells) -> List<CellId> {
   found
 }
 
-// The free cells that are joined to one, and the uncertain cells beside them.
-fn flooded(chart: Chart, free: [Slots], first: CellId) -> List<CellId> {
+// The free cells that are joined to one, and the paid cells beside them.
+fn flooded(chart: Chart, islands: Islands, first: CellId) -> List<CellId> {
+  free = islands.free
   var found = Set.of([first]), waiting: List<CellId> = [first]
   while waiting.pop() is some(from) {
     chart.links.each_beside(Cells { block: block_of(from), slots: only(slot_of(from)) }, cells => {
-      slots = cells.slots & (free[cells.block] | chart.uncertain[cells.block])
+      slots = cells.slots & (free[cells.block] | islands.aim.paid_cells(chart, cells.block))
       for cell in live_cells(chart, Cells { ..cells, slots }) {
         if not found.has(cell) and free[cells.block] & only(slot_of(cell)) != 0 {
           waiting.push(cell)
@@ -41,7 +42,7 @@ test "however a chart grows, an island and its shore are what a flood finds" (se
     }
 
     chart.refine(chosen, scene, limits)
-    if rng.below(3) > 0 { islands.catch_up(chart) }
+    if rng.below(3) > 0 and aim is not :tight_spot { islands.catch_up(chart) }
   }
 
   islands.catch_up(chart)
@@ -49,7 +50,7 @@ test "however a chart grows, an island and its shore are what a flood finds" (se
     each_slot(free, slot => {
       if rng.below(islands.island_of.size) >= 20 { return }
       listed = islands.around(u32(block), slot).flat_map(cells => live_cells(chart, cells))
-      expect Set.of(listed).keys().sorted() == flooded(chart, islands.free, cell_id(block, slot))
+      expect Set.of(listed).keys().sorted() == flooded(chart, islands, cell_id(block, slot))
     })
   }
 }

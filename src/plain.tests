@@ -17,8 +17,12 @@ pub fn solve(scene: Scene, resolution: Int) -> Outcome {
         aim = :barrier
         continue
       }
-      (:barrier, some(0)) => :too_tight(chart.tight_spot(survey))
+      (:barrier, some(0)) => {
+        aim = :tight_spot
+        continue
+      }
       (:barrier, none) => :no_route(chart.proof_letters(survey, scene, resolution))
+      (:tight_spot, _) => :too_tight(chart.tight_spot(survey))
       (_, some(_)) => {
         chart = chart.refined(index => survey.matters(index), scene, resolution)
         generations += 1
@@ -92,10 +96,12 @@ pub data Survey {
 }
 
 table toll(verdict: Verdict, aim: Aim) -> Int? {
-  :clear        | _        => 0
-  :uncertain(_) | _        => 1
-  :too_fine     | :barrier => 0
-  _             | _        => none
+  :clear        | _           => 0
+  :uncertain(_) | :tight_spot => 0
+  :uncertain(_) | _           => 1
+  :too_fine     | :tight_spot => 1
+  :too_fine     | :barrier    => 0
+  _             | _           => none
 }
 
 pub fn Survey.of(chart: Chart, scene: Scene, aim: Aim) -> Survey {
@@ -145,10 +151,10 @@ fn Chart.costs_from(self, mark: Point, tolls: [Int?]) -> List<Int?> {
 
 fn Chart.tight_spot(self, survey: Survey) -> Pose {
   for index, cell in @cells {
-    if cell.verdict is :too_fine and survey.cost_through(index) == 0 { return cell.box.centre() }
+    if survey.matters(index) { return cell.box.centre() }
   }
 
-  panic("a free chain with no cell that's too fine would have been a route")
+  panic("cells that are too fine ruled out a route and a barrier")
 }
 
 // Goes through the fewest clear cells, from the middle of one face to the middle of the next.

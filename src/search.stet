@@ -39,7 +39,7 @@ pub fn solve(scene: Scene, limits: Limits) -> Outcome uses nothing {
 }
 
 // It aims for a route until cells that are too fine rule one out, and then for a barrier until they
-// rule that out too.
+// rule that out too. Then it looks for the place where they did.
 fn search(scene: Scene, limits: Limits) -> Outcome {
   var chart = Chart.first(scene, limits.resolution), survey = Survey()
   var islands = Islands(:route), generations = 0
@@ -54,7 +54,10 @@ fn search(scene: Scene, limits: Limits) -> Outcome {
         islands = Islands(:barrier)
         continue
       }
-      (:barrier, :free) => :too_tight(findings.tight_spot(chart, survey.on_free_chains(chart)))
+      (:barrier, :free) => {
+        islands = Islands(:tight_spot)
+        continue
+      }
       (:barrier, :broken) => {
         start_side = survey.start_side(chart, islands)
         if chart.make_room_for_proof(limits) {
@@ -63,6 +66,8 @@ fn search(scene: Scene, limits: Limits) -> Outcome {
           :out_of_memory
         }
       }
+      (:tight_spot, :paid(cells)) => :too_tight(findings.tight_spot(chart, cells))
+      (:tight_spot, _) => panic("cells that are too fine ruled out a route and a barrier")
       (_, :paid(cells)) => {
         chart.refine(cells, scene, limits) catch OutOfMemory {} {
           return Outcome { answer: :out_of_memory, boxes: chart.boxes_judged, generations }

@@ -30,7 +30,8 @@ const later_percent = 3
 const fewest_steps = 256
 
 pub fn Survey.cheapest_chains(edit self, chart: Chart, islands: Islands) -> Chains {
-  @cheapest_paying(chart.uncertain, chart, islands)
+  if islands.aim is not :tight_spot { return @cheapest_paying(chart.uncertain, chart, islands) }
+  @cheapest_paying(List.filled_by(chart.live.size, block => chart.too_fine(block)), chart, islands)
 }
 
 // The clear cells on the chains that have fewest of them, and no others. There has to be one.
@@ -91,15 +92,6 @@ fn Survey.retraced(edit self, meeting: Meeting, chart: Chart, islands: Islands) 
 pub fn Survey.start_side(edit self, chart: Chart, islands: Islands) -> List<Slots> {
   @from_start.go_on(chart, islands, Int.max_value())
   List.filled_by(chart.live.size, block => chart.live[block] & ~@from_start.unreached[block])
-}
-
-// The cells that are on a free chain, for each block. There has to be such a chain.
-pub fn Survey.on_free_chains(self, chart: Chart) -> List<Slots> {
-  List.filled_by(chart.live.size, block => {
-    chart.live[block]
-      & ~(@from_start.unreached[block] | @from_goal.unreached[block])
-      & ~chart.uncertain[block]
-  })
 }
 
 // A breadth-first search from one mark. Ring n is the uncertain cells that cost n to reach,

@@ -33,6 +33,7 @@ fn expect_plain_surveys(
     chosen = choose(chart)
     boxes = Set.of(boxes_in(chart, chosen))
     chart.refine(chosen, scene, limits)
+    if aim is :tight_spot { islands = Islands(aim) }
     islands.catch_up(chart)
     before = model
     model = before.refined(index => boxes.has(before.cells[index].box), scene, limits.resolution)

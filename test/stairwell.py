@@ -11,13 +11,13 @@ from plans import CHAISE, stairwell
 PROGRAM = os.environ["PROGRAM"]
 FITS, NO_ROUTE, UNDECIDED = 0, 1, 3
 
-# The digests are of all that the first, untuned search wrote.
+# The digests are of all that's written. Apart from a tight spot, that's what the untuned search wrote.
 CASES = [
     ("1569 650", FITS, "824677dd34750b9e"),
-    ("1570 650", UNDECIDED, "9747a731dbe8ae2e"),
+    ("1570 650", UNDECIDED, "f1390d62c3d643af"),
     ("1571 650", NO_ROUTE, "1354b378e8b34c82"),
     ("1389 550" + CHAISE, FITS, "241b681b0a990576"),
-    ("1390 550" + CHAISE, UNDECIDED, "9efdc247299aff04"),
+    ("1390 550" + CHAISE, UNDECIDED, "5bf2440bd57a9047"),
     ("1391 550" + CHAISE, NO_ROUTE, "921bfc0e1e32748b"),
 ]
 
