@@ -8,11 +8,11 @@ from plans import CHAISE, stairwell
 PROGRAM = os.environ["PROGRAM"]
 
 
-def bed_of_nails():
-    """The first boxes have all 20,000 walls near them, which no thread may keep a copy of."""
+def bed_of_nails(count):
+    """The first boxes have all the walls near them, which no thread may keep a copy of."""
     yield "sofa 30 20\nchaise left 5 30\nroom 0..6000 0..4000\nstart 100 100\ngoal 5900 3900\n"
-    for number in range(20_000):
-        x, y = 200 + number * 1237 % 5600, number // 5
+    for number in range(count):
+        x, y = 200 + number * 1237 % 5600, number * 4000 // count
         yield f"obstacle {x}..{x} {y}..{y}\n"
 
 
@@ -30,9 +30,9 @@ def write(plan):
         file.writelines(plan)
 
 
-def solve(cap, threads):
+def solve(cap, threads, options=()):
     """Returns the report, having checked the peak memory."""
-    command = [PROGRAM, "solve", "plan", "--evidence", "evidence", "--memory", str(cap)]
+    command = [PROGRAM, "solve", "plan", "--evidence", "evidence", "--memory", str(cap), *options]
     child = subprocess.Popen(command, stdout=subprocess.PIPE, env={**os.environ, "STET_CORES": str(threads)})
     report = child.stdout.read().decode()
     peak = os.wait4(child.pid, 0)[2].ru_maxrss / 1024
@@ -63,7 +63,9 @@ def expect_to_just_finish(plan, headline, too_little, enough):
     assert too_little < low and high < enough, "the lowest cap is no longer in this range"
 
 
-expect_to_run_out(bed_of_nails(), [20])
+write(bed_of_nails(40_000))
+solve(20, 1, ["--picture", "picture"])
+expect_to_run_out(bed_of_nails(20_000), [20])
 expect_to_run_out([stairwell("1570 650")], [32, 48, 64])
 expect_to_run_out([stairwell("1390 550" + CHAISE)], [20, 32, 48, 64])
 expect_to_just_finish([stairwell("1569 650")], "The sofa fits.", 64, 96)
