@@ -16,6 +16,13 @@ def bed_of_nails(count):
         yield f"obstacle {x}..{x} {y}..{y}\n"
 
 
+def long_flights(sofa, goal):
+    """A short plan and a small search, but a picture of 160,000 treads."""
+    yield f"sofa {sofa}\nstart 500 0\ngoal {goal} 2000\n"
+    for x in range(-100_000, 100_000, 1000):
+        yield f"flight {x}..{x + 1000} -100000..100000 north\n"
+
+
 def fence(sofa, spacing, stagger=0):
     """Each gap between two pins has to be ruled out, which makes a proof of millions of letters."""
     yield f"sofa {sofa}\nroom -9000..9000 -100000..100000\nstart -5000 0\ngoal 5000 0\n"
@@ -30,9 +37,9 @@ def write(plan):
         file.writelines(plan)
 
 
-def solve(cap, threads, options=()):
+def solve(cap, threads):
     """Returns the report, having checked the peak memory."""
-    command = [PROGRAM, "solve", "plan", "--evidence", "evidence", "--memory", str(cap), *options]
+    command = [PROGRAM, "solve", "plan", "--evidence", "evidence", "--picture", "picture", "--memory", str(cap)]
     child = subprocess.Popen(command, stdout=subprocess.PIPE, env={**os.environ, "STET_CORES": str(threads)})
     report = child.stdout.read().decode()
     peak = os.wait4(child.pid, 0)[2].ru_maxrss / 1024
@@ -63,8 +70,15 @@ def expect_to_just_finish(plan, headline, too_little, enough):
     assert too_little < low and high < enough, "the lowest cap is no longer in this range"
 
 
-write(bed_of_nails(40_000))
-solve(20, 1, ["--picture", "picture"])
+for sofa, goal, headline in [
+    ("900 800", 500, "The sofa fits."),
+    ("900 800", 1500, "The sofa won't fit."),
+    ("1100 1000", 500, "Undecided: the fit is too tight"),
+]:
+    write(long_flights(sofa, goal))
+    assert solve(20, threads=4).startswith(headline)
+
+expect_to_run_out(bed_of_nails(40_000), [20])
 expect_to_run_out(bed_of_nails(20_000), [20])
 expect_to_run_out([stairwell("1570 650")], [32, 48, 64])
 expect_to_run_out([stairwell("1390 550" + CHAISE)], [20, 32, 48, 64])
