@@ -99,7 +99,7 @@ fn solve(plan_file: Path?, options: Solve) -> u8 {
   if picture_file is not none {
     // Some names, such as a link to a new file, only turn out to be the same once it exists.
     ensure_different(evidence_file, picture_file)
-    io.save_or_print(picture_file, add => add(picture.draw(outcome, layout, scene).text()))
+    io.save_or_print(picture_file, add => picture.draw(outcome, layout, scene, add))
   }
 
   io.write_stdout(report.describe(outcome, layout, scene))

@@ -4,7 +4,7 @@ import ./barrier { start_letter }
 import ./plan { Floor, Plan }
 import ./report { headline }
 import ./scene { Scene }
-import ./search { Outcome }
+import ./search { Answer, Outcome }
 import ./space { Point, Pose, Rect, Span, span, units_per_mm }
 import ./walls { walls_of }
 
@@ -13,29 +13,51 @@ const margin = 20.0
 const caption_pixels = 50.0
 const tread = 250 * units_per_mm
 
-pub fn draw(outcome: Outcome, layout: Plan, scene: Scene) -> Html {
+// It's written a few shapes at a time, since the whole picture may not fit under the memory cap.
+pub fn draw<E>(outcome: Outcome, layout: Plan, scene: Scene, add: fn([u8]) fails E) {
   view = View.of(layout.extent())
-  floors = layout.floors.map(floor => view.floor(floor))
-  walls = walls_of(layout).map(wall => view.rect(wall, "#333", "#333", 3))
-  marks = [view.mark(layout.start, "start"), view.mark(layout.goal, "goal")]
-  (answer, key): (List<Html>, Str) = match outcome.answer {
-    :fits(poses) => (view.route(poses, layout.sofa), "The line follows its middle.")
-    :no_route(letters) =>
-      (view.barrier(letters, layout, scene), "Its middle can't get onto the red, at any angle.")
-    :too_tight(pose) => (view.sofa(layout.sofa, pose, "#d80"), "This is where it's tight.")
-    :out_of_memory => ([], "")
-  }
-
   width = plan_pixels + 2.0 * margin
   bottom = view.y(F64(view.extent.y.low)) + margin
-  """
+  add("""
     <svg xmlns="http://www.w3.org/2000/svg" width="{width}" height="{pixels(bottom + caption_pixels)}" font-family="sans-serif">
     <rect width="100%" height="100%" fill="#fff"/>
-    {floors}{answer}{walls}{marks}<text x="{margin}" y="{pixels(bottom + 12.0)}" font-size="18">{headline(outcome)}</text>
-    <text x="{margin}" y="{pixels(bottom + 34.0)}" font-size="13">{key}</text>
-    </svg>
 
+    """)
+
+  view.each_shape(outcome.answer, layout, scene, shape => add(shape.text()))
+  caption: Html = """
+    <text x="{margin}" y="{pixels(bottom + 12.0)}" font-size="18">{headline(outcome)}</text>
+    <text x="{margin}" y="{pixels(bottom + 34.0)}" font-size="13">{key(outcome.answer)}</text>
     """
+
+  add("{caption.text()}\n</svg>\n")
+}
+
+table key(answer: Answer) -> Str {
+  :fits(_)       => "The line follows its middle."
+  :no_route(_)   => "Its middle can't get onto the red, at any angle."
+  :too_tight(_)  => "This is where it's tight."
+  :out_of_memory => ""
+}
+
+fn View.each_shape<E>(self, answer: Answer, layout: Plan, scene: Scene, add: fn(Html) fails E) {
+  for floor in layout.floors { add(@floor(floor)) }
+  match answer {
+    :fits(poses) => {
+      for pose in poses { add("{@sofa(layout.sofa, pose, "#26b")}") }
+      add(@line_through(poses))
+    }
+    :no_route(letters) => {
+      (may_reach, step) = @reach(letters, scene)
+      for floor in layout.floors { add("{@shade(floor.area, may_reach, step)}") }
+    }
+    :too_tight(pose) => add("{@sofa(layout.sofa, pose, "#d80")}")
+    :out_of_memory => {}
+  }
+
+  for wall in walls_of(layout) { add(@rect(wall, "#333", "#333", 3)) }
+  add(@mark(layout.start, "start"))
+  add(@mark(layout.goal, "goal"))
 }
 
 // Maps the plan onto the page, with north at the top.
@@ -98,18 +120,17 @@ fn View.sofa(self, parts: [Rect], pose: Pose, colour: Str) -> List<Html> {
   })
 }
 
-fn View.route(self, poses: [Pose], parts: [Rect]) -> List<Html> {
-  var shapes = poses.flat_map(pose => @sofa(parts, pose, "#26b"))
+fn View.line_through(self, poses: [Pose]) -> Html {
   line = @points(poses.map(pose => (F64(pose.at.x), F64(pose.at.y))))
-  shapes.push("<polyline points='{line}' fill='none' stroke='#c22' stroke-width='2'/>\n")
-  shapes
+  "<polyline points='{line}' fill='none' stroke='#c22' stroke-width='2'/>\n"
 }
 
 // The proof is seen from above on a grid, so that its picture stays small however many boxes it
 // has.
 const grid_size = 200
 
-fn View.barrier(self, letters: [u8], layout: Plan, scene: Scene) -> List<Html> {
+// Which squares are on the start's side of a barrier, and how wide a square is.
+fn View.reach(self, letters: [u8], scene: Scene) -> (List<List<Bool>>, Int) {
   step = max(@extent.x.width(), @extent.y.width()).ceil_div(grid_size)
   var may_reach = List.filled(grid_size, List.filled(grid_size, false))
   barrier.each_leaf(letters, scene, (letter, box) => {
@@ -118,7 +139,7 @@ fn View.barrier(self, letters: [u8], layout: Plan, scene: Scene) -> List<Html> {
     for edit row in may_reach[up.low..=up.high] { row[across.low..=across.high].fill(true) }
   })
 
-  layout.floors.flat_map(floor => @shade(floor.area, may_reach, step))
+  (may_reach, step)
 }
 
 // The squares of the grid that a span overlaps, along one axis.
