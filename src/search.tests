@@ -113,6 +113,12 @@ test "a corner sofa hooks round a doorway that's narrower than it is either way"
   expect answer_to("sofa 1600 1400\n{rooms}\n{door}") == :no_route
 }
 
+test "a partition can't slip in between two chaises that meet" {
+  sofa = "sofa 2000 500\nchaise left 1000 1500\nchaise right 1000 1500"
+  room = "room -1100..1100 -1400..400\nobstacle 0..0 -1400..-400\nstart 0 0\ngoal 0 0"
+  expect answer_to("{sofa}\n{room}") == :no_route
+}
+
 type Length = Int where 1 <= it <= 3000
 type Depth = Int where 1 <= it <= 1100
 
