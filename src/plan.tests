@@ -33,6 +33,33 @@ test "an odd length isn't rounded" {
   expect plan.sofa == [Rect { x: span(-100_050, 100_050), y: span(-50, 50) }]
 }
 
+type Side = Int where 1 <= it <= 4
+data Chaise { is_left: Bool, width: Side, overhang: Side }
+
+test "a sofa's parts cover just its shape, with no seam" (chaises: List<Chaise>) {
+  // These are the depths of the sofa's four columns, each a millimetre wide.
+  var text = "room 0..9 0..9\nstart 0 0\ngoal 0 0\nsofa 4 2\n", depths = [2; 4]
+  for Chaise { is_left, width, overhang } in chaises {
+    text.add("chaise {if is_left { "left" } else { "right" }} {width} {2 + overhang}\n")
+    for from_end in 0..width {
+      edit depth = depths[if is_left { from_end } else { 3 - from_end }]
+      depth = max(depth, 2 + overhang)
+    }
+  }
+
+  // Any run of columns that's all sofa, from the back to some depth, has to be within one part.
+  parts = parse(text).sofa
+  for west in 0..4 {
+    for east in west + 1..=4 {
+      for depth in 1..=7 {
+        patch = mm_rect(west - 2, east - 2, 1 - depth, 1)
+        expect parts.any(part => part.hull(patch) == part)
+          == depths[west..east].all(column => column >= depth)
+      }
+    }
+  }
+}
+
 fn expect_refusal(text: Str, line_number: Int?, problem: Problem) {
   _ = parse(text) catch found {
     expect found == PlanError { line_number, problem }
