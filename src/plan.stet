@@ -103,7 +103,16 @@ fn Draft.add_chaise(edit self, values: [Str]) {
     else => fail Problem.bad_chaise
   }
 
-  @sofa.push(Rect { x, y: span(body.y.high - depth, body.y.high) })
+  var chaise = Rect { x, y: span(body.y.high - depth, body.y.high) }
+  for edit other in @sofa[1..] { close_seam(edit chaise, edit other) }
+  @sofa.push(chaise)
+}
+
+// For the same reason, where two chaises meet, the shallower reaches right across the other.
+fn close_seam(edit a: Rect, edit b: Rect) {
+  if not a.x.touches(b.x) { return }
+  across = a.x.hull(b.x)
+  if a.y.width() <= b.y.width() { a.x = across } else { b.x = across }
 }
 
 fn Draft.add_floor(edit self, floor: Floor) {
