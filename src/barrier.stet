@@ -9,7 +9,7 @@ part proofs/barrier
 import parallel
 import ./exact { ExactPose, a_box_has_its_pieces_poses }
 import ./scene { Scene }
-import ./space { Axis, PoseBox }
+import ./space { Axis, Point, PoseBox }
 import ./trig { full_turn, quarter_turn }
 
 pub const blocked_letter: u8 = 'B'
@@ -46,12 +46,17 @@ pub spec fn may_have_way_through(scene: Scene) -> Bool {
 spec fn is_way_through(grains: [PoseBox], scene: Scene) -> Bool {
   opaque
   grains.size > 0
-    and grains[0].is_over(scene.start)
-    and grains[grains.size - 1].is_over(scene.goal)
+    and has_mark(grains[0], scene.start)
+    and has_mark(grains[grains.size - 1], scene.goal)
     and (every next in 1..grains.size { grains[next - 1].shares_face(grains[next]) })
     and every grain in grains {
       is_grain(grain) and scene.extent.holds(grain.area()) and scene.has_legal_pose(grain)
     }
+}
+
+// This doesn't use `is_over`, as the check does, since one slip would then change both.
+spec fn has_mark(grain: PoseBox, mark: Point) -> Bool {
+  grain.x.low <= mark.x <= grain.x.high and grain.y.low <= mark.y <= grain.y.high
 }
 
 spec fn is_grain(box: PoseBox) -> Bool {

@@ -64,7 +64,13 @@ spec fn is_shared(floors: [Floor], index: Int, step: Step) -> Bool {
 // Swaps x and y, so that east-west walls can be found as north-south ones.
 fn mirrored(area: Rect) -> Rect { Rect { x: area.y, y: area.x } }
 
-fn mirrored_floors(floors: [Floor]) -> List<Floor> { floors.map(floor => mirrored_floor(floor)) }
+fn mirrored_floors(floors: [Floor]) -> List<Floor> {
+  // The claims of `walls_of` use this too, so they wouldn't notice if it lost a floor.
+  claim result.size == floors.size
+  claim every index, floor in floors { result[index] == mirrored_floor(floor) }
+
+  floors.map(floor => mirrored_floor(floor))
+}
 
 fn mirrored_floor(floor: Floor) -> Floor {
   claim result.area.x == floor.area.y, result.area.y == floor.area.x
