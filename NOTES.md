@@ -7,6 +7,8 @@
   is truly inside a wall. So an exact fit, such as 900 mm in 900 mm, is undecided.
 - A stairwell that passes over itself has no single plan view. Such a plan is refused, and has to be
   asked a storey at a time.
+- Should the memory cap cover the plan itself? Here it doesn't. 40,000 obstacles stay under a cap of
+  20 MiB, but 400,000 take 44 under a cap of 16. The alternative is to refuse such a plan.
 
 ## Rules that must always hold
 1. If I follow the route, the sofa gets from the start to the goal and never touches a wall.
@@ -22,7 +24,8 @@
   roomiest. To leave room for fingers, give a larger sofa.
 - A sofa that's thinner than the resolution may be undecided anywhere, since going sideways through
   a wall is then a tight fit.
-- An exact fit in one place doesn't stop the search from finding a route or a barrier elsewhere.
+- An exact fit in one place doesn't stop the search from finding a route or a barrier elsewhere,
+  as long as the memory lasts.
 - "It's tight near" names a place where the resolution ruled out a route, and not one that's merely
   close. There may be others.
 - The memory cap is at least 16 MiB. It goes by a cautious count of boxes, so a search usually gives

@@ -28,6 +28,10 @@ sofa that's within a millimetre of the longest takes up to 9 million boxes, 0.7 
 (test/stairwell.py). Half of the boxes that are counted for a sofa with no chaise cost nothing, since
 they repeat after a half turn.
 
+A close fit through a slanting gap costs far more than one through a square door. A millimetre to spare
+can take 13 million boxes and 2 s. An exact fit, or hundreds of such gaps, can take a minute or two to
+use up the default memory, and is then undecided.
+
 ## Plans
 Lengths are whole millimetres, within 100 m of 0. x runs east and y north, and `#` begins a comment.
 A plan named `-` is read from standard input.
@@ -114,6 +118,9 @@ series pins down each sine closely enough.
 - That 1, 2, 3 and 7 threads write the same bytes, on up to 1.7 million boxes (test/large.py). The
   compiler also checks that the search can't see the clock or the number of threads.
 - The memory cap. Its counts are compared with the sizes of the search's lists. Real memory is measured
-  under caps from 20 to 256 MiB, with and without a chaise, on up to 32 threads, among 20,000 pins, and
-  near the lowest cap that gives a route or a barrier (test/memory.py, and the other scripts).
+  under caps from 20 to 256 MiB, with and without a chaise, on up to 32 threads, among 40,000 pins, while
+  drawing a huge picture, and near the lowest cap that gives a route, a barrier or a tight spot
+  (test/memory.py, and the other scripts).
+- That the place that's named as tight is the one that's in doubt.
+- That an output never overwrites the plan or the other output (test/outputs.py).
 - Reading plans and evidence, and printing and drawing answers.
