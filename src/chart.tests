@@ -90,6 +90,12 @@ test "a proof is refused if there's only room for its check once the whole chart
   })
 }
 
+test "a proof is refused if there's room to check it, but not to write it as well" {
+  var chart = Chart.first(corner(), plenty.resolution)
+  to_check = chart.bytes_apart_from_links() + chart.boxes_judged * bytes_per_letter
+  expect not chart.make_room_for_proof(Limits { ..plenty, memory: to_check })
+}
+
 fn size_of<T: Owned>(value: T) -> Int { bytes.memory_size(value) else panic("it can be measured") }
 
 // The counts have about a tenth to spare here, so this fails if the lists outgrow them.
