@@ -31,7 +31,7 @@
 - The memory cap is at least 16 MiB. It goes by a cautious count of boxes, so a search usually gives
   up at 65 to 90% of it, perhaps part of the way through a generation. It doesn't cover the plan
   itself, or `check`.
-- If a barrier is found, and there's no room under the cap to check it, the answer is undecided.
+- If a barrier is found, and there's no room under the cap to write and check it, the answer is undecided.
 - An undecided run writes `undecided` to its evidence file, so that no earlier answer stays there.
 - An output that would overwrite the plan's file or the other output is refused. That includes a plan
   that's given as `- < FILE`, but the file behind a pipe can't be known.

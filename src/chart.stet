@@ -267,12 +267,16 @@ fn Chart.bytes_apart_from_links(self) -> Int {
   @parents.size * bytes_per_block + @cell_count * bytes_per_cell
 }
 
-// Frees the links, which take more than writing a proof does, so the chart can't be refined or
-// surveyed afterward. Returns false if there's no room to check the proof. The rest of the chart
-// still counts then, since its smaller lists aren't given back to the system when they're freed.
+// A proof is written from a table of the block that each cell became.
+const bytes_to_write_block = 4 * slot_count
+
+// Frees the links, so the chart can't be refined or surveyed afterward. Returns false if there's no
+// room to write and check the proof. Those add up, together with the rest of the chart, since
+// smaller lists aren't given back to the system when they're freed.
 pub fn Chart.make_room_for_proof(edit self, limits: Limits) -> Bool {
   @links = Links()
-  @bytes_apart_from_links() + @boxes_judged * bytes_per_letter <= limits.memory
+  for_proof = @blocks.size * bytes_to_write_block + @boxes_judged * bytes_per_letter
+  @bytes_apart_from_links() + for_proof <= limits.memory
 }
 
 // Where two cells' lines of descent part: the last block that holds both, and the slot of each.
