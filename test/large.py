@@ -7,6 +7,8 @@ import re
 import subprocess
 import time
 
+from machine import run_on
+
 PROGRAM = os.environ["PROGRAM"]
 FITS, NO_ROUTE, UNDECIDED = 0, 1, 3
 
@@ -37,17 +39,10 @@ def hall_of_posts():
 
 def solve(threads, options):
     """Returns the exit code, everything that was written, and the peak memory in MiB."""
-    command = [PROGRAM, "solve", "plan", "--evidence", "evidence", "--picture", "picture"]
-    # STET_CORES starts that many threads even on a smaller machine, which shakes up their order.
-    with open("out", "w") as out:
-        child = subprocess.Popen(
-            command + options + ["--threads", str(threads)],
-            stdout=out,
-            env={**os.environ, "STET_CORES": str(threads)},
-        )
-        _, status, usage = os.wait4(child.pid, 0)
-    written = [pathlib.Path(name).read_text() for name in ("out", "evidence", "picture")]
-    return os.waitstatus_to_exitcode(status), written, usage.ru_maxrss / 1024
+    outputs = ["--evidence", "evidence", "--picture", "picture"]
+    run = run_on(threads, ["solve", "plan", "--threads", str(threads)] + outputs + options)
+    written = [run.report] + [pathlib.Path(name).read_text() for name in ("evidence", "picture")]
+    return run.code, written, run.peak_mib
 
 
 def expect_same_on_any_threads(plan, expected_code, least_boxes, memory):

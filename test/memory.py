@@ -1,11 +1,7 @@
 #!/usr/bin/env python3
 """Measures the real memory of searches that run into their cap, or only just finish under it."""
-import os
-import subprocess
-
+from machine import run_on
 from plans import CHAISE, stairwell
-
-PROGRAM = os.environ["PROGRAM"]
 
 
 def bed_of_nails(count):
@@ -23,10 +19,10 @@ def long_flights(sofa, goal):
         yield f"flight {x}..{x + 1000} -100000..100000 north\n"
 
 
-def fence(sofa, spacing, stagger=0):
+def fence(sofa, spacing, stagger=0, end=100_000):
     """Each gap between two pins has to be ruled out, which makes a proof of millions of letters."""
-    yield f"sofa {sofa}\nroom -9000..9000 -100000..100000\nstart -5000 0\ngoal 5000 0\n"
-    for number, y in enumerate(range(-100_000, 100_001, spacing)):
+    yield f"sofa {sofa}\nroom -9000..9000 {-end}..{end}\nstart -5000 0\ngoal 5000 0\n"
+    for number, y in enumerate(range(-end, end + 1, spacing)):
         x = stagger * (number % 2)
         yield f"obstacle {x}..{x} {y}..{y}\n"
 
@@ -37,21 +33,18 @@ def write(plan):
         file.writelines(plan)
 
 
-def solve(cap, threads):
+def solve(cap, cpus=64):
     """Returns the report, having checked the peak memory."""
-    command = [PROGRAM, "solve", "plan", "--evidence", "evidence", "--picture", "picture", "--memory", str(cap)]
-    child = subprocess.Popen(command, stdout=subprocess.PIPE, env={**os.environ, "STET_CORES": str(threads)})
-    report = child.stdout.read().decode()
-    peak = os.wait4(child.pid, 0)[2].ru_maxrss / 1024
-    print(f"{peak:.0f} of {cap} MiB on {threads} threads: {report.splitlines()[0]}")
-    assert peak <= cap, "it went over its memory cap"
-    return report
+    run = run_on(cpus, ["solve", "plan", "--evidence", "evidence", "--picture", "picture", "--memory", str(cap)])
+    print(f"{run.peak_mib:.0f} of {cap} MiB on {run.threads} threads: {run.report.splitlines()[0]}")
+    assert run.peak_mib <= cap, "it went over its memory cap"
+    return run.report
 
 
 def expect_to_run_out(plan, caps):
     write(plan)
     for cap in caps:
-        reports = {solve(cap, threads) for threads in (1, 32)}
+        reports = {solve(cap, cpus) for cpus in (1, 64)}
         assert len(reports) == 1 and "memory cap" in reports.pop(), "both should give up at the same point"
 
 
@@ -59,9 +52,9 @@ def expect_to_just_finish(plan, headline, too_little, enough):
     """Closes in on the lowest cap that gives an answer, which leaves least room to write and check it."""
     write(plan)
     low, high = too_little, enough
-    while high - low > 2:
+    while high - low > 1:
         cap = (low + high) // 2
-        report = solve(cap, threads=4)
+        report = solve(cap)
         if "memory cap" in report:
             low = cap
         else:
@@ -76,7 +69,7 @@ for sofa, goal, headline in [
     ("1100 1000", 500, "Undecided: the fit is too tight"),
 ]:
     write(long_flights(sofa, goal))
-    assert solve(20, threads=4).startswith(headline)
+    assert solve(20).startswith(headline)
 
 expect_to_run_out(bed_of_nails(40_000), [20])
 expect_to_run_out(bed_of_nails(20_000), [20])
@@ -88,3 +81,4 @@ expect_to_just_finish([stairwell("1570 650")], "Undecided: the fit is too tight"
 expect_to_just_finish(fence("1000 1000\nchaise left 10 1001", 1000), "Undecided: the fit is too tight", 128, 192)
 expect_to_just_finish(fence("900 501", 400, stagger=300), "The sofa won't fit.", 64, 128)
 expect_to_just_finish(fence("1000 1000\nchaise left 10 1001", 999), "The sofa won't fit.", 64, 128)
+expect_to_just_finish(fence("800 800\nchaise left 200 801", 799, end=77_000), "The sofa won't fit.", 64, 96)

@@ -6,6 +6,7 @@ import pathlib
 import subprocess
 import time
 
+from machine import run_on
 from plans import CHAISE, stairwell
 
 PROGRAM = os.environ["PROGRAM"]
@@ -37,11 +38,9 @@ for sofa, expected_code, expected_digest in CASES:
 CAP = 96
 pathlib.Path("plan").write_text(stairwell("1570 650"))
 reports = set()
-for threads in (1, 7):
-    command = [PROGRAM, "solve", "plan", "--memory", str(CAP)]
-    child = subprocess.Popen(command, stdout=subprocess.PIPE, env={**os.environ, "STET_CORES": str(threads)})
-    reports.add(child.stdout.read())
-    peak = os.wait4(child.pid, 0)[2].ru_maxrss / 1024
-    print(f"{peak:.0f} of {CAP} MiB on {threads} threads")
-    assert peak <= CAP, "it went over its memory cap"
-assert len(reports) == 1 and b"memory cap" in reports.pop(), "both should give up at the same point"
+for cpus in (1, 64):
+    run = run_on(cpus, ["solve", "plan", "--memory", str(CAP)])
+    reports.add(run.report)
+    print(f"{run.peak_mib:.0f} of {CAP} MiB on {run.threads} threads")
+    assert run.peak_mib <= CAP, "it went over its memory cap"
+assert len(reports) == 1 and "memory cap" in reports.pop(), "both should give up at the same point"
