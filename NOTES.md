@@ -29,7 +29,7 @@
 - "It's tight near" names a place where the resolution ruled out a route, and not one that's merely
   close. There may be others.
 - The memory cap is at least 16 MiB. It goes by a cautious count of boxes, so a search usually gives
-  up at 65 to 90% of it, perhaps part of the way through a generation. It doesn't cover the plan
+  up at 60 to 85% of it, perhaps part of the way through a generation. It doesn't cover the plan
   itself, or `check`.
 - If a barrier is found, and there's no room under the cap to write and check it, the answer is undecided.
 - An undecided run writes `undecided` to its evidence file, so that no earlier answer stays there.

@@ -1,7 +1,7 @@
 # Will the Sofa Fit
 
 Finds a sofa's route up a staircase in plan view, or proves that there's none. It splits boxes of
-positions and angles on all cores, and gives the same answer, byte for byte, on any number of them.
+positions and angles on several cores, and gives the same answer, byte for byte, on any number of them.
 
     stet build -o tmp/sofa
     tmp/sofa solve examples/dogleg.plan --picture tmp/route.svg
@@ -19,7 +19,7 @@ positions and angles on all cores, and gives the same answer, byte for byte, on 
 |-|-|
 | `--resolution MM` | Stops splitting a box once its gaps are known this well. The default is 0.1. |
 | `--memory MIB` | Caps the search's memory. The default is 1024. |
-| `--threads N` | Uses at most N threads. The default is one for each core. |
+| `--threads N` | Uses at most N threads. The default is one for each core, up to one for each 64 MiB of `--memory`, or four if that's more. |
 | `--evidence FILE` | Saves the route or the proof. `check` exits with 0 if it holds for a plan, and 1 if not. |
 | `--picture FILE` | Draws the answer as SVG. |
 
@@ -115,12 +115,13 @@ series pins down each sine closely enough.
   exact fits and searches that run out are undecided.
 - That the proofs' geometry agrees with a separate model that clips polygons, and their walls with a
   model on a grid.
-- That 1, 2, 3 and 7 threads write the same bytes, on up to 1.7 million boxes (test/large.py). The
-  compiler also checks that the search can't see the clock or the number of threads.
+- That 1 to 4, 7 and 16 threads write the same bytes, on millions of boxes (test/large.py and
+  test/threads.py). The compiler also checks that the search can't see the clock or the number of threads.
 - The memory cap. Its counts are compared with the sizes of the search's lists. Real memory is measured
-  under caps from 20 to 256 MiB, with and without a chaise, on up to 32 threads, among 40,000 pins, while
-  drawing a huge picture, and near the lowest cap that gives a route, a barrier or a tight spot
-  (test/memory.py, and the other scripts).
+  under caps from 20 to 448 MiB, with and without a chaise, among 40,000 pins, while drawing a huge
+  picture, and at the lowest cap that gives a route, a barrier or a tight spot (test/memory.py, and the
+  other scripts). They use strace to make the program see 64 CPUs, and test/threads.py is skipped if
+  that can't be done.
 - That the place that's named as tight is the one that's in doubt.
 - That an output never overwrites the plan or the other output (test/outputs.py).
 - Reading plans and evidence, and printing and drawing answers.

@@ -3,6 +3,7 @@ import cli
 import cores
 import io
 import system
+import ./budget { Budget, Mebibytes }
 import ./chart { Limits }
 import ./evidence
 import ./picture
@@ -21,11 +22,10 @@ data Solve {
   picture: cli.File?,            // draw the answer here, as SVG
   resolution: Resolution = 0.1,  // stop splitting once a gap is known this well
   memory: Mebibytes = 1024,      // stop before using more than this
-  threads: Threads?,             // use at most this many (default: one for each core)
+  threads: Threads?,             // use at most this many (default: as cores and memory allow)
 }
 
 type Resolution = Millimetres where 0.01 <= it <= 100_000, "has to be from 0.01 to 100000"
-type Mebibytes = Int where 16 <= it <= 1 << 32, "has to be from 16 to 4294967296"
 type Threads = Int where it >= 1, "has to be at least 1"
 
 Command is cli.Cli
@@ -37,9 +37,6 @@ Solve is cli.Cli {
   memory as "--memory MIB",
   threads as "--threads N"
 }
-
-// The part of the memory cap that's set aside for the program's code, stacks and tables.
-const fixed_memory = 12 << 20
 
 const exit_rejected = 1
 const exit_trouble = 2
@@ -83,11 +80,10 @@ fn solve(plan_file: Path?, options: Solve) -> u8 {
 
   ensure_different(evidence_file, picture_file)
 
+  allowed = Budget.within(options.memory)
+  cores.at_most(allowed.threads)
   if options.threads is some(count) { cores.at_most(count) }
-  limits = Limits {
-    resolution: options.resolution.units,
-    memory: (options.memory << 20) - fixed_memory,
-  }
+  limits = Limits { resolution: options.resolution.units, memory: allowed.search_bytes }
 
   scene = Scene.of(layout)
   outcome = search.solve(scene, limits)

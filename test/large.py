@@ -53,7 +53,7 @@ def expect_same_on_any_threads(plan, expected_code, least_boxes, memory):
         code, written, peak = solve(threads, ["--memory", str(memory)])
         seconds = time.monotonic() - began
         boxes = int(re.search(r"Searched ([\d,]+)", written[0])[1].replace(",", ""))
-        print(f"{boxes} boxes on {threads} threads: {seconds:.1f} s, {peak:.0f} of {memory} MiB")
+        print(f"{boxes} boxes on up to {threads} threads: {seconds:.1f} s, {peak:.0f} of {memory} MiB")
 
         first = first or written
         assert code == expected_code, written[0]
@@ -66,6 +66,7 @@ def expect_same_on_any_threads(plan, expected_code, least_boxes, memory):
         subprocess.run([PROGRAM, "check", "plan", "evidence"], check=True)
 
 
+# A child's peak starts out as this script's own, so the lowest cap goes first.
+expect_same_on_any_threads(zigzag("1227 800", 45), UNDECIDED, 200_000, memory=20)
 expect_same_on_any_threads(zigzag("1227 800", 45), FITS, 1_000_000, memory=256)
 expect_same_on_any_threads(hall_of_posts(), NO_ROUTE, 500_000, memory=256)
-expect_same_on_any_threads(zigzag("1227 800", 45), UNDECIDED, 200_000, memory=20)

@@ -79,6 +79,6 @@ expect_to_just_finish([stairwell("1569 650")], "The sofa fits.", 64, 96)
 expect_to_just_finish([stairwell("1389 550" + CHAISE)], "The sofa fits.", 32, 64)
 expect_to_just_finish([stairwell("1570 650")], "Undecided: the fit is too tight", 96, 160)
 expect_to_just_finish(fence("1000 1000\nchaise left 10 1001", 1000), "Undecided: the fit is too tight", 128, 192)
-expect_to_just_finish(fence("900 501", 400, stagger=300), "The sofa won't fit.", 64, 128)
+expect_to_just_finish(fence("900 501", 400, stagger=300), "The sofa won't fit.", 96, 160)
 expect_to_just_finish(fence("1000 1000\nchaise left 10 1001", 999), "The sofa won't fit.", 64, 128)
 expect_to_just_finish(fence("800 800\nchaise left 200 801", 799, end=77_000), "The sofa won't fit.", 64, 96)
