@@ -1,0 +1,24 @@
+import ./helpers { plan_from }
+
+fn drawn(text: Str) -> Text {
+  layout = plan_from(text)
+  outcome = Outcome { answer: :out_of_memory, boxes: 0, generations: 0 }
+  var bytes = List<u8>()
+  draw(outcome, layout, Scene.of(layout), piece => bytes.extend(piece))
+  bytes.utf8_lossy()
+}
+
+// SVG paints nothing for a shape whose corners are all one point, unless its line has a cap.
+fn walls_that_show(svg: Str) -> Int {
+  has_caps = svg.lines()[0].contains("stroke-linecap=\"square\"")
+  svg.lines().count(line => {
+    if not line.contains("stroke='#333'") { return false }
+    points = (line.split('\'').get(1) else panic("a shape begins with its points")).words().list()
+    has_caps or points.any(point => point != points[0])
+  })
+}
+
+test "a pin can be seen" {
+  hall = "sofa 900 800\nroom 0..4000 0..1000\nstart 600 500\ngoal 3400 500"
+  expect walls_that_show(drawn("{hall}\nobstacle 2000..2000 500..500")) == 5
+}
