@@ -22,3 +22,17 @@ test "a pin can be seen" {
   hall = "sofa 900 800\nroom 0..4000 0..1000\nstart 600 500\ngoal 3400 500"
   expect walls_that_show(drawn("{hall}\nobstacle 2000..2000 500..500")) == 5
 }
+
+type Thickness = Int where 0 <= it <= 3
+type Length = Int where 1 <= it <= 100_000
+data Post { x: u8, y: u8, width: Thickness, depth: Thickness }
+
+test "every wall and obstacle can be seen, at any scale" (side: Length, posts: List<Post>) {
+  var text = "sofa 1 1\nroom 0..{side} 0..{side}\nstart 0 0\ngoal 0 0\n"
+  for Post { x, y, width, depth } in posts {
+    (west, south) = (side * x / 256, side * y / 256)
+    text.add("obstacle {west - width}..{west} {south - depth}..{south}\n")
+  }
+
+  expect walls_that_show(drawn(text)) == 4 + posts.size
+}
