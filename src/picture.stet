@@ -18,8 +18,10 @@ pub fn draw<E>(outcome: Outcome, layout: Plan, scene: Scene, add: fn([u8]) fails
   view = View.of(layout.extent())
   width = plan_pixels + 2.0 * margin
   bottom = view.y(F64(view.extent.y.low)) + margin
+
+  // Without a cap on its line, a pin wouldn't be painted at all.
   add("""
-    <svg xmlns="http://www.w3.org/2000/svg" width="{width}" height="{pixels(bottom + caption_pixels)}" font-family="sans-serif">
+    <svg xmlns="http://www.w3.org/2000/svg" width="{width}" height="{pixels(bottom + caption_pixels)}" font-family="sans-serif" stroke-linecap="square">
     <rect width="100%" height="100%" fill="#fff"/>
 
     """)
