@@ -30,6 +30,11 @@ test "a route can be written by hand" {
   expect check(text, hall_with("1500 800")) == :route_holds
 }
 
+test "evidence may begin with a byte-order mark, as a plan may" {
+  expect check("\u{feff}route\n1000 500 0\n4000 500 0", hall_with("1500 800")) == :route_holds
+  expect check("\u{feff}barrier\nBBBB", hall_with("20000 20000")) == :barrier_holds
+}
+
 test "bad evidence is rejected with a reason" {
   expect_rejection(each("", "undecided\n"), "it's neither a route nor a barrier")
   expect_rejection("route", "the route doesn't begin on the start mark")
