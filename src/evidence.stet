@@ -39,7 +39,7 @@ pub fn check(text: Str, scene: Scene) -> Finding {
 
   (heading, rest) = text.cut('\n')
   body = rest else ""
-  match heading.trim() {
+  match heading.trim_prefix("\u{feff}").trim() {
     "route" => {
       if route.flaw_in(read_poses(body), scene) is some(flaw) { fail route_rejection(flaw) }
       :route_holds
