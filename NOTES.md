@@ -9,6 +9,10 @@
   asked a storey at a time.
 - Should the memory cap cover the plan itself? Here it doesn't. 40,000 obstacles stay under a cap of
   20 MiB, but 400,000 take 44 under a cap of 16. The alternative is to refuse such a plan.
+- Should a route keep its distance where there's room? Here any clearance will do, so a sofa of 800 by
+  500 passes 6 mm from a wall on stairs that are a metre wide. The alternative is an option for a margin.
+- Should the search have a limit on its work, as well as its memory? Here it doesn't. A fence of 500
+  slanting gaps, each with a millimetre to spare, is undecided after nearly two minutes.
 
 ## Rules that must always hold
 1. If I follow the route, the sofa gets from the start to the goal and never touches a wall.
@@ -34,5 +38,6 @@
 - If a barrier is found, and there's no room under the cap to write and check it, the answer is undecided.
 - An undecided run writes `undecided` to its evidence file, so that no earlier answer stays there.
 - An output that would overwrite the plan's file or the other output is refused. That includes a plan
-  that's given as `- < FILE`, but the file behind a pipe can't be known.
+  that's given as `- < FILE`, but not one that comes through a pipe, is open for writing too, or has
+  been partly read already.
 - `check` may reject a route that clears a wall by only a few hundredths of a millimetre.

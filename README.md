@@ -30,7 +30,8 @@ they repeat after a half turn.
 
 A close fit through a slanting gap costs far more than one through a square door. A millimetre to spare
 can take 13 million boxes and 2 s. An exact fit, or hundreds of such gaps, can take a minute or two to
-use up the default memory, and is then undecided.
+use up the default memory, and is then undecided. Reading a plan compares each floor with every other,
+which takes 0.3 s for 10,000 floors and 6 s for 40,000.
 
 ## Plans
 Lengths are whole millimetres, within 100 m of 0. x runs east and y north, and `#` begins a comment.
@@ -123,5 +124,6 @@ series pins down each sine closely enough.
   other scripts). They use strace to make the program see 64 CPUs, and test/threads.py is skipped if
   that can't be done.
 - That the place that's named as tight is the one that's in doubt.
-- That an output never overwrites the plan or the other output (test/outputs.py).
+- That an output never overwrites a plan that's named or given as `- < FILE`, or the other output
+  (test/outputs.py).
 - Reading plans and evidence, and printing and drawing answers.
