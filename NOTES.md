@@ -1,29 +1,30 @@
 # Notes
 
 ## Open questions about the spec
-- Does the sofa have to start and finish at a given angle? The spec doesn't say. Here it may face
-  any way on the start mark and on the goal mark, since a mover would turn it round outside.
-- May the sofa touch a wall? A route never does, and a barrier is only made of boxes where the sofa
-  is truly inside a wall. So an exact fit, such as 900 mm in 900 mm, is undecided.
-- A stairwell that passes over itself has no single plan view. Such a plan is refused, and has to be
-  asked a storey at a time.
-- Should the memory cap cover the plan itself? Here it doesn't. 40,000 obstacles stay under a cap of
-  20 MiB, but 400,000 take 44 under a cap of 16. The alternative is to refuse such a plan.
-- Should a route keep its distance where there's room? Here any clearance will do, so a sofa of 800 by
-  500 passes 6 mm from a wall on stairs that are a metre wide. The alternative is an option for a margin.
-- Should the search have a limit on its work, as well as its memory? Here it doesn't. A fence of 500
-  slanting gaps, each with a millimetre to spare, is undecided after nearly two minutes.
+- What if the upright search is undecided, and there's a route with changes? Here that route is given,
+  since it's certain, though the sofa might just have gone upright.
+- Should `check` also say that only upright was tried for a sofa with a chaise? Here only `solve` and
+  its picture do, and `check` keeps its one line.
 
 ## Rules that must always hold
-1. If I follow the route, the sofa gets from the start to the goal and never touches a wall.
-2. If I'm told that it won't fit, there's no way through in this plan: no blocked box hides a legal
-   position, and the barrier has no hole.
-3. Rounding never flatters an answer, even in a sine or a cosine.
+1. If I follow the route, the sofa gets from the start to the goal, ends upright, and never touches a
+   wall or a ceiling, even while it changes stance.
+2. If I'm told that it won't fit, no mix of allowed stances and changes gets it through: no blocked box
+   hides a legal position, and the barrier has no hole.
+3. Rounding never flatters an answer, even in a sine, a cosine or a diagonal.
 4. I get the same route or proof, byte for byte, on any number of threads.
-5. The search stays within the memory that I allow it.
-6. If the resolution or the memory runs out, I'm told that it's undecided, and never given a guess.
+5. The search stays within the memory that I allow it, with all stances together.
+6. If the resolution or the memory leaves a possibility that matters in doubt, I'm told that it's
+   undecided, and never given a guess.
 
 ## Other rules
+- A ceiling is an obstacle to a stance or a change that's at least as tall as its headroom.
+- The sofa starts in any stance. One with a chaise, or with no height, stays upright.
+- A change is on the spot, and keeps the angle, except that on end is 90 degrees more than on its back.
+- If it fits upright all the way, it's kept upright. Otherwise changes are few, but may not be the fewest.
+- Without a height, a route's line that names a stance isn't a pose, even if the stance is `upright`.
+- A route never touches a wall, and a barrier is only made of boxes where the sofa is truly inside one.
+  So an exact fit, such as 900 mm in 900 mm, is undecided.
 - A route may pass within a hundredth of a millimetre of a wall, and needn't be the shortest or the
   roomiest. To leave room for fingers, give a larger sofa.
 - A sofa that's thinner than the resolution may be undecided anywhere, since going sideways through
