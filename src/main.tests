@@ -65,8 +65,10 @@ test "a bad plan is reported, and isn't mistaken for an answer" with scenarios {
   with_tool(() => {
     expect run_command("solve x") == trouble("\"x\": no such file or folder")
     expect run_command("solve -", input: "\nsofa 1")
-      == trouble("line 2 of the plan: expected sofa LENGTH DEPTH")
+      == trouble("line 2 of the plan: expected sofa LENGTH DEPTH [HEIGHT]")
     expect run_command("solve -", input: hall) == trouble("in the plan: there's no sofa")
+    expect run_command("solve -", input: "sofa 1500 800\n{hall}\nceiling 0..0 0..1000 1981")
+      == trouble("in the plan: a ceiling needs the sofa's height, as in sofa LENGTH DEPTH HEIGHT")
   })
 }
 

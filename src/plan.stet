@@ -6,24 +6,33 @@ pub type Heading = north | east | south | west
 // A flight, with the way that it climbs, or else a landing or a room.
 pub data Floor { area: Rect, climbs: Heading? }
 
+// In whole millimetres.
+pub type Height = Int where 1 <= it <= max_mm
+
+pub data Ceiling { area: Rect, headroom: Height }
+
 // The sofa is its body and any chaises, as they lie at an angle of 0 with the body's middle at the
-// origin. Its back is then to the north.
+// origin. Its back is then to the north. There are no ceilings unless it has a height.
 pub data Plan {
   sofa: List<Rect>,
+  height: Height?,
   floors: List<Floor>,
   obstacles: List<Rect>,
+  ceilings: List<Ceiling>,
   start: Point,
   goal: Point,
 }
 
 pub table Problem | message: Str {
-  unknown_line    | "expected sofa, chaise, room, landing, flight, obstacle, start or goal"
-  bad_sofa        | "expected sofa LENGTH DEPTH"
+  unknown_line    | "expected sofa, chaise, room, landing, flight, obstacle, ceiling, start or goal"
+  bad_sofa        | "expected sofa LENGTH DEPTH [HEIGHT]"
   bad_chaise      | "expected chaise left|right WIDTH DEPTH"
   bad_area        | "expected two ranges, as in 0..900 2000..4500"
   bad_flight      | "expected flight X1..X2 Y1..Y2 north|east|south|west"
+  bad_ceiling     | "expected ceiling X1..X2 Y1..Y2 HEIGHT"
   bad_mark        | "expected a position, X Y"
   bad_number      | "expected whole millimetres, from -100000 to 100000"
+  bad_height      | "expected a height in whole millimetres, from 1 to 100000"
   backward_range  | "a range has to run from low to high"
   no_size         | "a sofa or a floor has to be more than 0 mm each way"
   early_chaise    | "a chaise has to come after its sofa"
@@ -31,6 +40,7 @@ pub table Problem | message: Str {
   repeated        | "a plan has only one sofa, one start and one goal"
   overlap         | "this floor overlaps an earlier one, and a plan can only have one storey there"
   no_sofa         | "there's no sofa"
+  no_height       | "a ceiling needs the sofa's height, as in sofa LENGTH DEPTH HEIGHT"
   no_start        | "there's no start"
   no_goal         | "there's no goal"
   start_off_floor | "the start isn't on any floor"
@@ -58,10 +68,22 @@ pub fn Plan.extent(self) -> Rect {
   hull_of(@floors.map(floor => floor.area))
 }
 
+// The ceilings that are obstacles to something that's this many millimetres tall.
+pub fn Plan.ceilings_up_to(self, height: Int) -> List<Rect> {
+  claim every area: Rect {
+    result.has(area)
+      == any ceiling in @ceilings { ceiling.area == area and height >= ceiling.headroom }
+  }
+
+  @ceilings.filter(ceiling => ceiling.headroom <= height).map(ceiling => ceiling.area)
+}
+
 type Draft {
   sofa: List<Rect> = [],
+  height: Height? = none,
   floors: List<Floor> = [],
   obstacles: List<Rect> = [],
+  ceilings: List<Ceiling> = [],
   start: Point? = none,
   goal: Point? = none,
 }
@@ -75,6 +97,7 @@ fn Draft.add(edit self, words: [Str]) {
     "room" | "landing" => @add_floor(Floor { area: parse_area(values), climbs: none })
     "flight" => @add_floor(parse_flight(values))
     "obstacle" => @obstacles.push(parse_area(values))
+    "ceiling" => @ceilings.push(parse_ceiling(values))
     "start" => set_mark(edit @start, values)
     "goal" => set_mark(edit @goal, values)
     else => fail Problem.unknown_line
@@ -82,11 +105,13 @@ fn Draft.add(edit self, words: [Str]) {
 }
 
 fn Draft.add_body(edit self, values: [Str]) {
-  [length, depth] = values else fail Problem.bad_sofa
+  [length, depth, ..] = values else fail Problem.bad_sofa
+  if values.size > 3 { fail Problem.bad_sofa }
   if not @sofa.is_empty() { fail Problem.repeated }
 
   (half_length, half_depth) = (parse_size(length) / 2, parse_size(depth) / 2)
   @sofa.push(Rect { x: span(-half_length, half_length), y: span(-half_depth, half_depth) })
+  if values.get(2) is some(height) { @height = parse_height(height) }
 }
 
 // A chaise reaches right to the sofa's back. If it were only joined on at the front, a thin wall
@@ -123,12 +148,21 @@ fn Draft.add_floor(edit self, floor: Floor) {
 
 fn Draft.finish(self) -> Plan {
   if @sofa.is_empty() { fail Problem.no_sofa }
+  if @height is none and not @ceilings.is_empty() { fail Problem.no_height }
   start = @start else fail Problem.no_start
   goal = @goal else fail Problem.no_goal
   if not @floors.any(floor => floor.area.has(start)) { fail Problem.start_off_floor }
   if not @floors.any(floor => floor.area.has(goal)) { fail Problem.goal_off_floor }
 
-  Plan { sofa: @sofa, floors: @floors, obstacles: @obstacles, start, goal }
+  Plan {
+    sofa: @sofa,
+    height: @height,
+    floors: @floors,
+    obstacles: @obstacles,
+    ceilings: @ceilings,
+    start,
+    goal,
+  }
 }
 
 fn set_mark(edit mark: Point?, values: [Str]) {
@@ -141,6 +175,16 @@ fn parse_flight(values: [Str]) -> Floor {
   [_, _, word] = values else fail Problem.bad_flight
   heading = Heading.from_name(word) else fail Problem.bad_flight
   Floor { area: parse_area(values[..2]), climbs: heading }
+}
+
+fn parse_ceiling(values: [Str]) -> Ceiling {
+  [_, _, headroom] = values else fail Problem.bad_ceiling
+  Ceiling { area: parse_area(values[..2]), headroom: parse_height(headroom) }
+}
+
+fn parse_height(word: Str) -> Height {
+  mm = word.to_int() else fail Problem.bad_height
+  Height.of(mm) else fail Problem.bad_height
 }
 
 fn parse_area(values: [Str]) -> Rect {

@@ -2,7 +2,7 @@ import ./helpers { mm_point, mm_rect }
 
 const whole_plan = """
   # Up one flight.
-  sofa 2000 800
+  sofa 2000 800 750
   chaise left 700 1500
   chaise right 600 1000
 
@@ -10,6 +10,7 @@ const whole_plan = """
   flight -450..450 0..2500 north
   landing -450..3000 2500..5000
   obstacle 400..450 0..0
+  ceiling -450..450 0..0 1981
   start 0 -1500
   goal 1500 3800
   """
@@ -24,6 +25,8 @@ test "every kind of line is read" {
   expect plan.floors.map(floor => floor.climbs) == [none, :north, none]
   expect plan.floors[1].area == mm_rect(-450, 450, 0, 2500)
   expect plan.obstacles == [mm_rect(400, 450, 0, 0)]
+  expect plan.height == 750
+  expect plan.ceilings == [Ceiling { area: mm_rect(-450, 450, 0, 0), headroom: 1981 }]
   expect (plan.start, plan.goal) == (mm_point(0, -1500), mm_point(1500, 3800))
   expect plan.extent() == mm_rect(-1500, 3000, -3000, 5000)
 }
@@ -71,7 +74,7 @@ fn expect_refusal(text: Str, line_number: Int?, problem: Problem) {
 
 test "a mistake in a line is reported with its number" {
   expect_refusal("\ncouch 1 1", 2, :unknown_line)
-  expect_refusal("sofa 1", 1, :bad_sofa)
+  expect_refusal(each("sofa 1", "sofa 1 1 1 1"), 1, :bad_sofa)
   expect_refusal(each("sofa 0 1", "sofa 1 -1", "room 0..0 0..1"), 1, :no_size)
   expect_refusal(each("sofa 1.5 1", "start 100001 0", "room -100001..0 0..1"), 1, :bad_number)
   expect_refusal(each("sofa 1 1\nsofa 1 1", "goal 1 1\ngoal 1 1"), 2, :repeated)
@@ -83,6 +86,14 @@ test "a mistake in a line is reported with its number" {
   expect_refusal(each("flight 0..1 0..1", "flight 0..1 0..1 up"), 1, :bad_flight)
   expect_refusal("start 1", 1, :bad_mark)
   expect_refusal("room 0..2 0..2\nflight 1..3 1..3 east", 2, :overlap)
+}
+
+test "a height is from 1 to 100000 whole millimetres" {
+  line = each("sofa 1 1", "ceiling 0..1 0..1")
+  expect_refusal("{line} {each("0", "-1", "100001", "1.5", "tall")}", 1, :bad_height)
+  expect_refusal(each("ceiling 0..1 0..1", "ceiling 0..1 0..1 1 1"), 1, :bad_ceiling)
+  plan = parse("ceiling 0..9 0..9 1\nsofa 1 1 100000\nroom 0..9 0..9\nstart 0 0\ngoal 9 9")
+  expect (plan.height, plan.ceilings[0].headroom) == (100_000, 1)
 }
 
 test "a plan needs a sofa, and both marks on its floors" {

@@ -19,8 +19,8 @@ pub type Scene {
   // The sofa's parts after 0 to 3 quarter turns. What's left of an angle is then acute, so its sine
   // and cosine are never negative.
   pub readonly turned_sofas: List<List<Rect>>,
-  pub readonly floors: RectTree,
-  pub readonly walls: RectTree,
+  pub readonly floors: Frozen<RectTree>,
+  pub readonly walls: Walls,
   pub readonly extent: Rect,
   pub readonly start: Point,
   pub readonly goal: Point,
@@ -29,6 +29,17 @@ pub type Scene {
   claim every floor: Rect {
     if @floors.has(floor) { @extent.holds(floor) }
   }
+
+// All that the sofa mustn't touch. From here on, a ceiling that's too low is just another wall.
+pub type Walls { solid: Frozen<RectTree>, low_ceilings: RectTree }
+
+pub spec fn Walls.has(self, wall: Rect) -> Bool { @solid.has(wall) or @low_ceilings.has(wall) }
+
+pub inline fn Walls.any_touching(self, area: Rect, test: fn(Rect) -> Bool) -> Bool {
+  claim result == any wall: Rect { @has(wall) and wall.touches(area) and test(wall) }
+
+  @solid.any_touching(area, test) or @low_ceilings.any_touching(area, test)
+}
 
 spec fn are_turned(sofas: [List<Rect>]) -> Bool {
   sofas.size == 4 and every quarter, sofa in sofas {
@@ -39,17 +50,31 @@ spec fn are_turned(sofas: [List<Rect>]) -> Bool {
 
 pub fn Scene.of(plan: Plan) -> Scene {
   claim result.turned_sofas[0] == plan.sofa, result.start == plan.start, result.goal == plan.goal
-  claim every wall: Rect { result.walls.has(wall) == walls_of(plan).has(wall) }
+  claim every wall: Rect {
+    result.walls.has(wall)
+      == (walls_of(plan).has(wall)
+        or plan.height is some(height) and plan.ceilings_up_to(height).has(wall))
+  }
+
   claim every area: Rect {
     result.floors.has(area) == plan.floors.any(floor => floor.area == area)
+  }
+
+  low_ceilings = if plan.height is some(height) {
+    plan.ceilings_up_to(height)
+  } else {
+    List<Rect>()
   }
 
   once = plan.sofa.map(part => part.turned())
   twice = once.map(part => part.turned())
   Scene {
     turned_sofas: [plan.sofa, once, twice, twice.map(part => part.turned())],
-    floors: RectTree.of(plan.floors.map(floor => floor.area)),
-    walls: RectTree.of(walls_of(plan)),
+    floors: Frozen.of(RectTree.of(plan.floors.map(floor => floor.area))),
+    walls: Walls {
+      solid: Frozen.of(RectTree.of(walls_of(plan))),
+      low_ceilings: RectTree.of(low_ceilings),
+    },
     extent: plan.extent(),
     start: plan.start,
     goal: plan.goal,
@@ -131,14 +156,14 @@ pub fn Scene.is_blocked(self, box: PoseBox) -> Bool {
     or not @floors.any_touching(box.area(), _ => true)
 }
 
-inline fn misses_walls(part: Rect, walls: RectTree, box: PoseBox, arc: Arc, margin: Size) -> Bool {
+inline fn misses_walls(part: Rect, walls: Walls, box: PoseBox, arc: Arc, margin: Size) -> Bool {
   claim if result { has_gap_to_each(part, walls, box, arc) }
 
   nearby = reach(part, box, arc, margin)
   not walls.any_touching(nearby, wall => not is_apart(part, wall, box, arc, margin))
 }
 
-inline fn is_cut_into(part: Rect, walls: RectTree, box: PoseBox, arc: Arc) -> Bool {
+inline fn is_cut_into(part: Rect, walls: Walls, box: PoseBox, arc: Arc) -> Bool {
   claim if result { has_no_gap_to_one(part, walls, box, arc) }
 
   walls.any_touching(reach(part, box, arc, clear_margin), wall => is_cut_by(part, wall, box, arc))

@@ -119,6 +119,13 @@ test "a partition can't slip in between two chaises that meet" {
   expect answer_to("{sofa}\n{room}") == :no_route
 }
 
+test "a ceiling stops a sofa that's at least as tall as its headroom, even if it's only a lintel" {
+  plan = "sofa 900 500 750\nchaise left 300 700\n{corner_stairs}\nceiling 0..9000 -8000..3000 2400"
+  area = each("0..1000 -3000..-3000", "0..1000 0..1000", "-100000..100000 -100000..100000")
+  expect answer_to("{plan}\nceiling {area} 751") == :fits
+  expect answer_to("{plan}\nceiling {area} 750") == :no_route
+}
+
 type Length = Int where 1 <= it <= 3000
 type Depth = Int where 1 <= it <= 1100
 

@@ -3,7 +3,15 @@ import ./plan { Heading }
 import ./space { Point }
 
 fn plan_of(floors: List<Floor>) -> Plan {
-  Plan { sofa: [], floors, obstacles: [], start: mm_point(0, 0), goal: mm_point(0, 0) }
+  Plan {
+    sofa: [],
+    height: none,
+    floors,
+    obstacles: [],
+    ceilings: [],
+    start: mm_point(0, 0),
+    goal: mm_point(0, 0),
+  }
 }
 
 test "a flight and a landing in line share their side walls" {

@@ -34,14 +34,14 @@ spec fn never_has_gap(part: Rect, wall: Rect, box: PoseBox, arc: Arc) -> Bool {
   }
 }
 
-spec fn has_gap_to_each(part: Rect, walls: RectTree, box: PoseBox, arc: Arc) -> Bool {
+spec fn has_gap_to_each(part: Rect, walls: Walls, box: PoseBox, arc: Arc) -> Bool {
   opaque
   every wall: Rect {
     if walls.has(wall) { always_has_gap(part, wall, box, arc) }
   }
 }
 
-spec fn has_no_gap_to_one(part: Rect, walls: RectTree, box: PoseBox, arc: Arc) -> Bool {
+spec fn has_no_gap_to_one(part: Rect, walls: Walls, box: PoseBox, arc: Arc) -> Bool {
   opaque
   any wall: Rect { walls.has(wall) and never_has_gap(part, wall, box, arc) }
 }
