@@ -1,5 +1,6 @@
 // A sofa and a staircase in plan view, and the text that describes them. README.md has the format.
 import ./space { Coordinate, Point, Rect, Span, hull_of, max_mm, span, units_per_mm }
+import ./stance { Bulk }
 
 pub type Heading = north | east | south | west
 
@@ -66,6 +67,12 @@ pub fn Plan.extent(self) -> Rect {
   claim every floor in @floors { result.holds(floor.area) }
 
   hull_of(@floors.map(floor => floor.area))
+}
+
+// The room that the sofa's body takes upright, if it has a height.
+pub fn Plan.bulk(self) -> Bulk? {
+  (x, y) = (@sofa[0].x.width(), @sofa[0].y.width())
+  Bulk { east_west: x / units_per_mm, north_south: y / units_per_mm, height: try @height }
 }
 
 // The ceilings that are obstacles to something that's this many millimetres tall.

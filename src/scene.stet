@@ -12,10 +12,13 @@ import ./exact {
 import ./plan { Plan }
 import ./rect_tree { RectTree }
 import ./space { Axis, Point, PoseBox, Rect, Span, boxes_over, span }
+import ./stance { Layer }
 import ./trig { Arc, cancel, half_turn, one, quarter_turn }
 import ./walls { walls_of }
 
+// A plan as the sofa meets it in one stance or change.
 pub type Scene {
+  pub readonly layer: Layer,
   // The sofa's parts after 0 to 3 quarter turns. What's left of an angle is then acute, so its sine
   // and cosine are never negative.
   pub readonly turned_sofas: List<List<Rect>>,
@@ -49,6 +52,7 @@ spec fn are_turned(sofas: [List<Rect>]) -> Bool {
 }
 
 pub fn Scene.of(plan: Plan) -> Scene {
+  claim result.layer is :upright
   claim result.turned_sofas[0] == plan.sofa, result.start == plan.start, result.goal == plan.goal
   claim every wall: Rect {
     result.walls.has(wall)
@@ -66,10 +70,9 @@ pub fn Scene.of(plan: Plan) -> Scene {
     List<Rect>()
   }
 
-  once = plan.sofa.map(part => part.turned())
-  twice = once.map(part => part.turned())
   Scene {
-    turned_sofas: [plan.sofa, once, twice, twice.map(part => part.turned())],
+    layer: :upright,
+    turned_sofas: quarter_turns_of(plan.sofa),
     floors: Frozen.of(RectTree.of(plan.floors.map(floor => floor.area))),
     walls: Walls {
       solid: Frozen.of(RectTree.of(walls_of(plan))),
@@ -79,6 +82,27 @@ pub fn Scene.of(plan: Plan) -> Scene {
     start: plan.start,
     goal: plan.goal,
   }
+}
+
+// The same place with another footprint and other ceilings. The two share their floors and walls.
+pub fn Scene.in_layer(self, layer: Layer, sofa: [Rect], take low_ceilings: List<Rect>) -> Scene {
+  Scene {
+    layer,
+    turned_sofas: quarter_turns_of(sofa),
+    floors: @floors,
+    walls: Walls { solid: @walls.solid, low_ceilings: RectTree.of(low_ceilings) },
+    extent: @extent,
+    start: @start,
+    goal: @goal,
+  }
+}
+
+fn quarter_turns_of(sofa: [Rect]) -> List<List<Rect>> {
+  claim are_turned(result), result[0] == sofa
+
+  once = sofa.map(part => part.turned())
+  twice = once.map(part => part.turned())
+  [copy sofa, once, twice, twice.map(part => part.turned())]
 }
 
 pub spec fn Scene.touches_wall(self, pose: ExactPose) -> Bool {

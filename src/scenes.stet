@@ -1,0 +1,48 @@
+// A plan's scene for each stance and change that its sofa can take.
+import ./plan { Plan }
+import ./scene { Scene }
+import ./space { Rect }
+import ./stance { Layer }
+import ./walls { walls_of }
+
+// The scenes are in the order of `Layer.all`. A sofa that stays upright has only the first.
+pub type Scenes { pub readonly all: List<Scene>, pub readonly has_height: Bool }
+  claim @all.size == 1 or @all.size == Layer.all.size
+  claim every index, scene in @all {
+    Int(scene.layer) == index
+      and scene.extent == @all[0].extent
+      and scene.start == @all[0].start
+      and scene.goal == @all[0].goal
+  }
+
+pub fn Scenes.of(plan: Plan) -> Scenes {
+  claim (result.all.size > 1) == (plan.height is not none and plan.sofa.size == 1)
+  claim result.all[0].turned_sofas[0] == plan.sofa
+  claim result.all[0].start == plan.start, result.all[0].goal == plan.goal
+
+  // Each layer has its own footprint, and just the ceilings that it doesn't pass under.
+  claim if plan.bulk() is some(sofa) {
+    every scene in result.all {
+      bulk = scene.layer.bulk(sofa)
+      (scene.layer is :upright or scene.turned_sofas[0] == [bulk.footprint()])
+        and every wall: Rect {
+          scene.walls.has(wall)
+            == (walls_of(plan).has(wall) or plan.ceilings_up_to(bulk.height).has(wall))
+        }
+    }
+  }
+
+  var all: List<Scene> = [Scene.of(plan)]
+  if plan.bulk() is some(sofa) and plan.sofa.size == 1 {
+    for layer in Layer.all[1..] {
+      bulk = layer.bulk(sofa)
+      all.push(all[0].in_layer(layer, [bulk.footprint()], plan.ceilings_up_to(bulk.height)))
+    }
+  }
+
+  Scenes { all, has_height: plan.height is not none }
+}
+
+pub fn Scenes.upright(self) -> read Scene { @all[0] }
+pub fn Scenes.has(self, layer: Layer) -> Bool { Int(layer) < @all.size }
+pub fn Scenes.at(self, layer: Layer) -> read Scene { @all[Int(layer)] }
