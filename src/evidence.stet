@@ -1,19 +1,20 @@
 // An answer as a file, which someone else can check against the plan without searching again.
 import ./barrier
 import ./plan { words_of }
-import ./report { Degrees, Millimetres, pose_columns, roughly }
-import ./route
-import ./scene { Scene }
+import ./report { Degrees, Millimetres, waypoint_columns, roughly }
+import ./route { Waypoint }
+import ./scenes { Scenes }
 import ./search { Answer }
 import ./space { Angle, Coordinate, Point, Pose }
+import ./stance { Stance }
 
 const letters_per_line = 100
 
-pub fn write<E>(answer: Answer, add: fn([u8]) fails E) {
+pub fn write<E>(answer: Answer, has_height: Bool, add: fn([u8]) fails E) {
   match answer {
-    :fits(poses) => {
+    :fits(points) => {
       add("route\n")
-      for pose in poses { add("{pose_columns(pose)}\n") }
+      for point in points { add("{waypoint_columns(point, has_height).trim_end()}\n") }
     }
     :no_route(letters) => {
       add("barrier\n")
@@ -31,37 +32,51 @@ pub fn write<E>(answer: Answer, add: fn([u8]) fails E) {
 pub type Finding = route_holds | barrier_holds
 pub data Rejected { reason: Text }
 
-pub fn check(text: Str, scene: Scene) -> Finding {
-  claim if succeeds and result is :barrier_holds { not barrier.may_have_way_through(scene) }
+pub fn check(text: Str, scenes: Scenes) -> Finding {
+  claim if succeeds and result is :barrier_holds {
+    not barrier.may_have_way_through(scenes.upright())
+  }
+
   claim if succeeds and result is :route_holds {
-    route.is_safe(read_poses(text.cut('\n').1 else ""), scene)
+    route.is_safe(read_route(text.cut('\n').1 else "", scenes.has_height), scenes)
   }
 
   (heading, rest) = text.cut('\n')
   body = rest else ""
   match heading.trim_prefix("\u{feff}").trim() {
     "route" => {
-      if route.flaw_in(read_poses(body), scene) is some(flaw) { fail route_rejection(flaw) }
+      points = read_route(body, scenes.has_height)
+      if route.flaw_in(points, scenes) is some(flaw) { fail route_rejection(flaw) }
       :route_holds
     }
     "barrier" => {
       letters = body.bytes.filter(byte => not byte.is_space())
-      if barrier.flaw_in(letters, scene) is some(flaw) { fail barrier_rejection(flaw) }
+      if barrier.flaw_in(letters, scenes.upright()) is some(flaw) { fail barrier_rejection(flaw) }
       :barrier_holds
     }
     else => fail Rejected { reason: "it's neither a route nor a barrier" }
   }
 }
 
-fn read_poses(body: Str) -> List<Pose> {
-  var poses = List<Pose>()
+fn read_route(body: Str, has_height: Bool) -> List<Waypoint> {
+  var points = List<Waypoint>()
   for index, line in body.lines() {
     words = words_of(line)
     if words.is_empty() { continue }
-    poses.push(read_pose(words) else fail Rejected { reason: "line {index + 2} isn't a pose" })
+    point = read_waypoint(words, has_height)
+      else fail Rejected { reason: "line {index + 2} isn't a pose" }
+    points.push(point)
   }
 
-  poses
+  points
+}
+
+fn read_waypoint(words: [Str], has_height: Bool) -> Waypoint? {
+  if has_height and words is [_, _, _, name] {
+    return Waypoint { pose: try read_pose(words[..3]), stance: try Stance.from_name(name) }
+  }
+
+  Waypoint { pose: try read_pose(words), stance: :upright }
 }
 
 fn read_pose(words: [Str]) -> Pose? {
@@ -78,6 +93,9 @@ fn route_rejection(flaw: route.Flaw) -> Rejected {
   reason: Text = match flaw {
     :wrong_start => "the route doesn't begin on the start mark"
     :wrong_goal => "the route doesn't end on the goal mark"
+    :cannot_take(stance) => "this sofa can't take the stance {stance.name}"
+    :not_upright => "the route doesn't end upright"
+    :not_on_the_spot(number) => "move {number} isn't a change on the spot"
     :may_touch(number) => "move {number} may touch a wall"
   }
 

@@ -1,7 +1,8 @@
 // Helpers that several modules' tests share.
 import random
 import ./plan { Plan }
-import ./space { Point, Rect, span, units_per_mm }
+import ./route { Waypoint }
+import ./space { Point, Pose, Rect, span, units_per_mm }
 
 pub fn mm_rect(x_low: Int, x_high: Int, y_low: Int, y_high: Int) -> Rect {
   Rect {
@@ -14,6 +15,26 @@ pub fn mm_point(x: Int, y: Int) -> Point { Point { x: x * units_per_mm, y: y * u
 
 pub fn plan_from(text: Str) -> Plan {
   plan.parse(text) catch _ { panic("the test's plan is bad") }
+}
+
+pub fn upright(poses: [Pose]) -> List<Waypoint> {
+  poses.map(pose => Waypoint { pose, stance: :upright })
+}
+
+// Stairs that a sofa of 2000 by 900 by 750 can only climb on its back, and only turn on end.
+pub fn narrow_stairs(headroom: Int) -> Text {
+  """
+    room -2000..850 -3500..0
+    flight 0..850 0..2500 north
+    landing 0..1800 2500..3450
+    flight 950..1800 0..2500 south
+    room 950..4500 -3500..0
+    ceiling -2000..4500 -3500..3450 {headroom}
+    ceiling 0..850 0..0 1981
+    ceiling 950..1800 0..0 1981
+    start -500 -1750
+    goal 2800 -1750
+    """
 }
 
 // Two flights 1,000 mm wide at a right angle, with a large room at each end.

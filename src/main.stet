@@ -9,7 +9,7 @@ import ./evidence
 import ./picture
 import ./plan { Plan }
 import ./report { Millimetres }
-import ./scene { Scene }
+import ./scenes { Scenes }
 import ./search { Answer }
 
 // Finds a sofa's route up a staircase, or proves that there's none.
@@ -85,27 +85,27 @@ fn solve(plan_file: Path?, options: Solve) -> u8 {
   if options.threads is some(count) { cores.at_most(count) }
   limits = Limits { resolution: options.resolution.units, memory: allowed.search_bytes }
 
-  scene = Scene.of(layout)
-  outcome = search.solve(scene, limits)
+  scenes = Scenes.of(layout)
+  outcome = search.solve(scenes, limits)
 
   if evidence_file is not none {
-    io.save_or_print(evidence_file, add => evidence.write(outcome.answer, add))
+    io.save_or_print(evidence_file, add => evidence.write(outcome.answer, scenes.has_height, add))
   }
 
   if picture_file is not none {
     // Some names, such as a link to a new file, only turn out to be the same once it exists.
     ensure_different(evidence_file, picture_file)
-    io.save_or_print(picture_file, add => picture.draw(outcome, layout, scene, add))
+    io.save_or_print(picture_file, add => picture.draw(outcome, layout, scenes.upright(), add))
   }
 
-  io.write_stdout(report.describe(outcome, layout, scene))
+  io.write_stdout(report.describe(outcome, layout, scenes))
   exit_code(outcome.answer)
 }
 
 fn check(plan_file: Path?, evidence_file: Path) -> u8 {
-  scene = Scene.of(read_plan(plan_file).0)
+  scenes = Scenes.of(read_plan(plan_file).0)
   text = io.reader(evidence_file).read_all().into_text_lossy()
-  finding = evidence.check(text, scene) catch rejected {
+  finding = evidence.check(text, scenes) catch rejected {
     io.write_stdout("The evidence doesn't hold: {rejected.reason}.\n")
     return exit_rejected
   }

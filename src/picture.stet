@@ -45,7 +45,8 @@ table key(answer: Answer) -> Str {
 fn View.each_shape<E>(self, answer: Answer, layout: Plan, scene: Scene, add: fn(Html) fails E) {
   for floor in layout.floors { add(@floor(floor)) }
   match answer {
-    :fits(poses) => {
+    :fits(points) => {
+      poses = points.map(point => point.pose)
       for pose in poses { add("{@sofa(layout.sofa, pose, "#26b")}") }
       add(@line_through(poses))
     }

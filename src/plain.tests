@@ -2,17 +2,20 @@
 // one thread and with no memory cap. The program has to give exactly its outcomes.
 import ./barrier { blocked_letter, cut_letter, goal_letter, start_letter }
 import ./islands { Aim }
+import ./helpers { upright }
 import ./route
 import ./scene { Scene, Verdict }
+import ./scenes { Scenes }
 import ./search { Answer, Outcome }
 import ./space { Axis, Point, Pose, PoseBox }
 
-pub fn solve(scene: Scene, resolution: Int) -> Outcome {
+pub fn solve(scenes: Scenes, resolution: Int) -> Outcome {
+  scene = scenes.upright()
   var chart = Chart.first(scene, resolution), aim = Aim.route, generations = 0
   loop {
     survey = Survey.of(chart, scene, aim)
     answer: Answer = match (aim, survey.cheapest) {
-      (:route, some(0)) => :fits(route.shortened(chart.route(scene), scene))
+      (:route, some(0)) => :fits(route.shortened(upright(chart.route(scene)), scenes))
       (:route, none) => {
         aim = :barrier
         continue

@@ -1,10 +1,12 @@
 // Puts an outcome into words.
 import ./barrier { blocked_letter, goal_letter, start_letter }
 import ./plan { Floor, Plan }
-import ./route { turn_between }
+import ./route { Waypoint, turn_between }
 import ./scene { Scene }
+import ./scenes { Scenes }
 import ./search { Outcome }
 import ./space { Pose, Span, units_per_mm }
+import ./stance { Stance }
 
 // These hold the search's units exactly, so a printed route is the very one that was checked.
 pub type Millimetres = Decimal(2)
@@ -19,10 +21,10 @@ pub fn headline(outcome: Outcome) -> Str {
   }
 }
 
-pub fn describe(outcome: Outcome, layout: Plan, scene: Scene) -> Text {
+pub fn describe(outcome: Outcome, layout: Plan, scenes: Scenes) -> Text {
   details = match outcome.answer {
-    :fits(poses) => route_table(poses)
-    :no_route(letters) => barrier_summary(letters, layout, scene)
+    :fits(points) => route_table(points, scenes.has_height)
+    :no_route(letters) => barrier_summary(letters, layout, scenes.upright())
     :too_tight(pose) => "It's tight near {roughly(pose)}.\n"
     :out_of_memory => ""
   }
@@ -69,25 +71,42 @@ pub fn roughly(pose: Pose) -> Text {
   "x {x}, y {y}, angle {Degrees.units(pose.angle).to_int(:half_even)}"
 }
 
-pub fn pose_columns(pose: Pose) -> Text {
+pub fn waypoint_columns(point: Waypoint, has_height: Bool) -> Text {
   columns(
-    Millimetres.units(pose.at.x).text(),
-    Millimetres.units(pose.at.y).text(),
-    Degrees.units(pose.angle).text(),
+    Millimetres.units(point.pose.at.x).text(),
+    Millimetres.units(point.pose.at.y).text(),
+    Degrees.units(point.pose.angle).text(),
+    point.stance.name,
+    has_height,
   )
 }
 
-fn columns(x: Str, y: Str, angle: Str) -> Text {
-  "{x.pad_start(10)} {y.pad_start(10)} {angle.pad_start(8)}"
+fn columns(x: Str, y: Str, angle: Str, stance: Str, has_height: Bool) -> Text {
+  pose = "{x.pad_start(10)} {y.pad_start(10)} {angle.pad_start(8)}"
+  if has_height { "{pose} {stance.pad_end(7)}" } else { pose }
 }
 
-fn route_table(poses: [Pose]) -> Text {
-  var rows = "{columns("x", "y", "angle")}\n{pose_columns(poses[0])}  start\n"
-  for index in 1..poses.size {
-    rows.add("{pose_columns(poses[index])}  {move_in_words(poses[index - 1], poses[index])}\n")
+fn route_table(points: [Waypoint], has_height: Bool) -> Text {
+  var rows = "{columns("x", "y", "angle", "stance", has_height).trim_end()}\n"
+  rows.add("{waypoint_columns(points[0], has_height)}  start\n")
+  for index in 1..points.size {
+    (from, to) = (points[index - 1], points[index])
+    words: Text = if from.stance == to.stance {
+      move_in_words(from.pose, to.pose)
+    } else {
+      change_in_words(to.stance)
+    }
+
+    rows.add("{waypoint_columns(to, has_height)}  {words}\n")
   }
 
   rows
+}
+
+pub table change_in_words(to: Stance) -> Str {
+  :upright => "set it upright"
+  :back    => "lay it on its back"
+  :end     => "stand it on end"
 }
 
 const compass = [

@@ -1,5 +1,5 @@
 import ./chart { Limits }
-import ./helpers { corner_stairs, plan_from }
+import ./helpers { corner_stairs, plan_from, upright }
 import ./space { Point }
 
 fn pose(x: Int, y: Int, angle: Int) -> Pose { Pose { at: Point { x, y }, angle } }
@@ -13,8 +13,8 @@ test "a route is printed exactly, with each move in words" {
   ]
 
   layout = plan_from("sofa 1 1\n{corner_stairs}")
-  outcome = Outcome { answer: :fits(poses), boxes: 1234, generations: 1 }
-  expect describe(outcome, layout, Scene.of(layout)) == """
+  outcome = Outcome { answer: :fits(upright(poses)), boxes: 1234, generations: 1 }
+  expect describe(outcome, layout, Scenes.of(layout)) == """
     The sofa fits.
              x          y    angle
          -0.05    1000.01  359.999  start
@@ -26,9 +26,29 @@ test "a route is printed exactly, with each move in words" {
     """
 }
 
+test "given a height, each pose shows its stance, and each change is put in words" {
+  points: List<Waypoint> = [
+    Waypoint { pose: pose(0, 0, 0), stance: :upright },
+    Waypoint { pose: pose(0, 0, 0), stance: :back },
+    Waypoint { pose: pose(100, 0, 0), stance: :back },
+    Waypoint { pose: pose(100, 0, 90_000), stance: :end },
+    Waypoint { pose: pose(100, 0, 90_000), stance: :upright },
+  ]
+
+  expect route_table(points, true) == """
+             x          y    angle stance
+          0.00       0.00    0.000 upright  start
+          0.00       0.00    0.000 back     lay it on its back
+          1.00       0.00    0.000 back     slide 1.0 mm east
+          1.00       0.00   90.000 end      stand it on end
+          1.00       0.00   90.000 upright  set it upright
+
+    """
+}
+
 fn reason_for(lines: Str) -> Text {
   layout = plan_from("{lines}\n{corner_stairs}")
-  scene = Scene.of(layout)
+  scene = Scenes.of(layout)
   outcome = search.solve(scene, Limits { resolution: 100, memory: 1 << 30 })
   describe(outcome, layout, scene).lines()[2]
 }

@@ -1,24 +1,52 @@
-// A route is a list of poses. From each to the next, the sofa slides in a straight line while it
-// turns steadily the shorter way round, or clockwise if that's exactly a half turn.
+// A route is a list of poses, each with a stance. From each to the next, the sofa slides in a
+// straight line while it turns steadily the shorter way round, or clockwise if that's exactly a
+// half turn. Or else it changes its stance on the spot.
 part proofs/route
 
 import parallel
 import ./exact { ExactPose, is_within }
 import ./scene { Scene }
+import ./scenes { Scenes }
 import ./space { Pose, PoseBox, Span, span }
+import ./stance { Layer, Stance, layer_between }
 import ./trig { cancel, full_turn, half_turn, quarter_turn }
 import ./vicinity { Vicinity }
 
-pub type Flaw = wrong_start | wrong_goal | may_touch(move_number: Int)
+pub data Waypoint { pose: Pose, stance: Stance }
 
-// Rule 1: the route joins the marks, and at no moment does the sofa touch a wall.
-pub spec fn is_safe(route: [Pose], scene: Scene) -> Bool {
+pub type Flaw =
+  | wrong_start
+  | wrong_goal
+  | cannot_take(Stance)
+  | not_upright
+  | not_on_the_spot(move_number: Int)
+  | may_touch(move_number: Int)
+
+// Rule 1: the route joins the marks and ends upright, and at no moment does the sofa touch a wall.
+pub spec fn is_safe(route: [Waypoint], scenes: Scenes) -> Bool {
   opaque
   route.size > 0
-    and route[0].at == scene.start
-    and route[route.size - 1].at == scene.goal
-    and (route.size > 1 or is_safe_move(route[0], route[0], scene))
-    and every to in 1..route.size { is_safe_move(route[to - 1], route[to], scene) }
+    and route[0].pose.at == scenes.all[0].start
+    and route[route.size - 1].pose.at == scenes.all[0].goal
+    and route[route.size - 1].stance is :upright
+    and (route.size > 1 or is_safe_step(route[0], route[0], scenes))
+    and every to in 1..route.size { is_safe_step(route[to - 1], route[to], scenes) }
+}
+
+// This spells out a change's angles, since a slip in `Layer.turn_to` would change the check too.
+spec fn is_safe_step(from: Waypoint, to: Waypoint, scenes: Scenes) -> Bool {
+  opaque
+  scene = scenes.all.get(Int(layer_between(from.stance, to.stance))) else return false
+  (a, b) = (from.pose, to.pose)
+  match (from.stance, to.stance) {
+    (:back, :end) => is_quarter_turn(a, b) and is_safe_move(a, a, scene)
+    (:end, :back) => is_quarter_turn(b, a) and is_safe_move(b, b, scene)
+    else => (from.stance == to.stance or a == b) and is_safe_move(a, b, scene)
+  }
+}
+
+spec fn is_quarter_turn(on_back: Pose, on_end: Pose) -> Bool {
+  on_end.at == on_back.at and on_end.angle == (on_back.angle + quarter_turn) % full_turn
 }
 
 spec fn is_safe_move(from: Pose, to: Pose, scene: Scene) -> Bool {
@@ -42,18 +70,37 @@ spec fn Instant.is_on(self, from: Pose, east: Int, north: Int, turn: Int) -> Boo
 }
 
 // Checks a route from scratch, using nothing that the search found out.
-pub fn flaw_in(route: [Pose], scene: Scene) -> Flaw? {
-  claim if result is none { is_safe(route, scene) }
+pub fn flaw_in(route: [Waypoint], scenes: Scenes) -> Flaw? {
+  claim if result is none { is_safe(route, scenes) }
 
-  if route.first()?.at != scene.start { return :wrong_start }
-  if route.last()?.at != scene.goal { return :wrong_goal }
+  if route.first()?.pose.at != scenes.upright().start { return :wrong_start }
+  if route.last()?.pose.at != scenes.upright().goal { return :wrong_goal }
+  if route.first_where(point => not scenes.has(point.stance.layer())) is some(point) {
+    return :cannot_take(point.stance)
+  }
+
+  if route.last()?.stance != :upright { return :not_upright }
 
   // A route of one pose is checked as a move that goes nowhere.
-  is_clear = parallel.filled_by(max(route.size - 1, 1), from => {
-    is_clear_between(route[from], route[min(from + 1, route.size - 1)], scene)
+  flaws = parallel.filled_by(max(route.size - 1, 1), from => {
+    flaw_in_step(route[from], route[min(from + 1, route.size - 1)], from + 1, scenes)
   })
 
-  :may_touch((try is_clear.find(false)) + 1)
+  flaws[try flaws.find_where(flaw => flaw is not none)]
+}
+
+fn flaw_in_step(from: Waypoint, to: Waypoint, number: Int, scenes: Scenes) -> Flaw? {
+  claim if result is none { is_safe_step(from, to, scenes) }
+
+  layer = layer_between(from.stance, to.stance)
+  (first, last) = (from.pose_in(layer), to.pose_in(layer))
+  if layer.is_change() and first != last { return :not_on_the_spot(number) }
+  if is_clear_between(first, last, scenes.at(layer)) { none } else { :may_touch(number) }
+}
+
+// Where the footprint of its stance lies, or that of a change to or from it.
+pub fn Waypoint.pose_in(self, layer: Layer) -> Pose {
+  Pose { at: @pose.at, angle: layer.angle_from(@stance, @pose.angle) }
 }
 
 fn is_clear_between(from: Pose, to: Pose, scene: Scene) -> Bool {
@@ -65,7 +112,19 @@ fn is_clear_between(from: Pose, to: Pose, scene: Scene) -> Bool {
 
 // Leaves out the poses that a straight move can skip, since a chain of boxes has far more of them
 // than a mover wants to read.
-pub fn shortened(take route: List<Pose>, scene: Scene) -> List<Pose> {
+pub fn shortened(route: [Waypoint], scenes: Scenes) -> List<Waypoint> {
+  var kept = List<Waypoint>()
+  for leg in route.chunks_by(point => point.stance) {
+    stance = leg[0].stance
+    for pose in shortened_leg(leg.map(point => point.pose), scenes.at(stance.layer())) {
+      kept.push(Waypoint { pose, stance })
+    }
+  }
+
+  kept
+}
+
+fn shortened_leg(take route: List<Pose>, scene: Scene) -> List<Pose> {
   loop {
     shorter = with_shortcuts(route, scene)
     if shorter.size == route.size { return route }

@@ -7,43 +7,47 @@ import ./walls { walls_of }
 
 fn pose(x: Int, y: Int, degrees: Int) -> Pose { Pose { at: mm_point(x, y), angle: degrees * 1000 } }
 
-fn stairs_with(lines: Str) -> Scene { Scene.of(plan_from("{lines}\n{corner_stairs}")) }
+fn stairs_with(lines: Str) -> Scenes { Scenes.of(plan_from("{lines}\n{corner_stairs}")) }
+
+fn upright_flaw(poses: [Pose], scenes: Scenes) -> Flaw? { flaw_in(helpers.upright(poses), scenes) }
 
 fn round_the_corner() -> List<Pose> { [pose(500, -5500, 0), pose(500, 500, 0), pose(6500, 500, 0)] }
 
 test "a route has to join the marks" {
   scene = stairs_with("sofa 900 900")
   route = round_the_corner()
-  expect flaw_in(route, scene) == none
-  expect flaw_in([], scene) == :wrong_start
-  expect flaw_in(route[1..], scene) == :wrong_start
-  expect flaw_in(route[..2], scene) == :wrong_goal
+  expect upright_flaw(route, scene) == none
+  expect upright_flaw([], scene) == :wrong_start
+  expect upright_flaw(route[1..], scene) == :wrong_start
+  expect upright_flaw(route[..2], scene) == :wrong_goal
 }
 
 test "a route mustn't cut a corner, touch a wall or pass over a pin" {
   route = round_the_corner()
-  expect flaw_in([route[0], route[2]], stairs_with("sofa 900 900")) == :may_touch(1)
-  expect flaw_in(route, stairs_with("sofa 999 999")) == none
-  expect flaw_in(route, stairs_with("sofa 900 1000")) == :may_touch(1)
-  expect flaw_in(route, stairs_with("sofa 900 900\nobstacle 2345..2345 949..949")) == :may_touch(2)
+  expect upright_flaw([route[0], route[2]], stairs_with("sofa 900 900")) == :may_touch(1)
+  expect upright_flaw(route, stairs_with("sofa 999 999")) == none
+  expect upright_flaw(route, stairs_with("sofa 900 1000")) == :may_touch(1)
+  expect upright_flaw(route, stairs_with("sofa 900 900\nobstacle 2345..2345 949..949"))
+    == :may_touch(2)
 }
 
 test "a route that stays put is still checked" {
   room = "room 0..1000 0..3000\nstart 500 1500\ngoal 500 1500"
-  scene = Scene.of(plan_from("sofa 2000 800\n{room}"))
-  expect flaw_in([pose(500, 1500, 90)], scene) == none
-  expect flaw_in([pose(500, 1500, 0)], scene) == :may_touch(1)
+  scene = Scenes.of(plan_from("sofa 2000 800\n{room}"))
+  expect upright_flaw([pose(500, 1500, 90)], scene) == none
+  expect upright_flaw([pose(500, 1500, 0)], scene) == :may_touch(1)
 }
 
 test "a turn is checked all the way round, including past 0" {
   room = "room 0..1000 0..3000\nstart 500 1500\ngoal 500 1500"
-  upright = Scene.of(plan_from("sofa 2000 100\n{room}"))
-  expect flaw_in([pose(500, 1500, 80), pose(500, 1500, 100)], upright) == none
-  expect flaw_in([pose(500, 1500, 100), pose(500, 1500, 260)], upright) == :may_touch(1)
-  expect flaw_in([pose(500, 1500, 80), pose(500, 1500, 280)], upright) == :may_touch(1)
+  upright = Scenes.of(plan_from("sofa 2000 100\n{room}"))
+  expect upright_flaw([pose(500, 1500, 80), pose(500, 1500, 100)], upright) == none
+  expect upright_flaw([pose(500, 1500, 100), pose(500, 1500, 260)], upright) == :may_touch(1)
+  expect upright_flaw([pose(500, 1500, 80), pose(500, 1500, 280)], upright) == :may_touch(1)
 
-  flat = Scene.of(plan_from("sofa 100 2000\n{room}"))
-  expect flaw_in([pose(500, 1500, 350), pose(500, 1500, 10), pose(500, 1500, 350)], flat) == none
+  flat = Scenes.of(plan_from("sofa 100 2000\n{room}"))
+  expect upright_flaw([pose(500, 1500, 350), pose(500, 1500, 10), pose(500, 1500, 350)], flat)
+    == none
 }
 
 type Offset = Int where -1500 <= it <= 1500
@@ -89,7 +93,8 @@ test "a move is a shortcut exactly when it passes the check" (seed: u32) {
 
 test "a shortcut is judged rightly beside more pins than a vicinity can keep" {
   pins = List.filled_by(capacity + 1, x => "obstacle {x}..{x} -5040..-5040").join("\n")
-  scene = stairs_with("sofa 900 900\n{pins}")
+  scenes = stairs_with("sofa 900 900\n{pins}")
+  scene = scenes.upright()
   var vicinities = List.filled(4, Vicinity())
   for (y, is_clear) in [(-5491, true), (-5490, false)] {
     move = Move.between(pose(500, -5500, 0), pose(500, y, 0))
@@ -100,7 +105,15 @@ test "a shortcut is judged rightly beside more pins than a vicinity can keep" {
 test "shortening keeps only the poses that are needed" {
   up = List.filled_by(6, i => pose(500, -5500 + 1000 * i, 0))
   along = List.filled_by(7, i => pose(500 + 1000 * i, 500, 0))
-  expect shortened(up + along, stairs_with("sofa 900 900")) == round_the_corner()
+  expect shortened(helpers.upright(up + along), stairs_with("sofa 900 900"))
+    == helpers.upright(round_the_corner())
+}
+
+test "shortening keeps the poses on both sides of a change" {
+  on_back = List.filled_by(4, i => Waypoint { pose: pose(500, -5500 + 100 * i, 0), stance: :back })
+  rest = helpers.upright([on_back[3].pose, pose(500, -5000, 0), pose(500, -4000, 0)])
+  expect shortened(on_back + rest, stairs_with("sofa 900 900 700"))
+    == [on_back[0], on_back[3], rest[0], rest[2]]
 }
 
 fn plain_shortcuts(route: [Pose], scene: Scene) -> List<Pose> {
@@ -122,7 +135,8 @@ fn plain_shortcuts(route: [Pose], scene: Scene) -> List<Pose> {
 }
 
 test "shortcuts are the ones that going through in order finds" (seed: u32, count: u8) {
-  scene = stairs_with("sofa 300 300\nobstacle 0..1000 -6000..-5000")
+  scenes = stairs_with("sofa 300 300\nobstacle 0..1000 -6000..-5000")
+  scene = scenes.upright()
   var rng = random.new(seed)
 
   // It goes round and round the obstacle.

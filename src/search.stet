@@ -3,13 +3,13 @@ import ./barrier
 import ./chart { Chart, Limits, OutOfMemory }
 import ./findings
 import ./islands { Islands }
-import ./route
-import ./scene { Scene }
+import ./route { Waypoint }
+import ./scenes { Scenes }
 import ./space { Pose }
 import ./survey { Survey }
 
 pub type Answer =
-  | fits(route: List<Pose>)
+  | fits(route: List<Waypoint>)
   | no_route(proof_letters: List<u8>)
   | too_tight(near: Pose)  // It's undecided at this resolution.
   | out_of_memory          // It's undecided within this much memory.
@@ -18,18 +18,20 @@ pub data Outcome { answer: Answer, boxes: Size, generations: Size }
 
 // Searches, and then checks what it found. A wrong answer would be a bug, and is never returned.
 // With no ports, it can't see the clock or how many threads there are.
-pub fn solve(scene: Scene, limits: Limits) -> Outcome uses nothing {
-  claim if result.answer is :fits(poses) { route.flaw_in(poses, scene) is none }
-  claim if result.answer is :no_route(letters) { barrier.flaw_in(letters, scene) is none }
+pub fn solve(scenes: Scenes, limits: Limits) -> Outcome uses nothing {
+  claim if result.answer is :fits(poses) { route.flaw_in(poses, scenes) is none }
+  claim if result.answer is :no_route(letters) {
+    barrier.flaw_in(letters, scenes.upright()) is none
+  }
 
   // Rules 1 and 2.
-  claim if result.answer is :fits(poses) { route.is_safe(poses, scene) }
-  claim if result.answer is :no_route(_) { not barrier.may_have_way_through(scene) }
+  claim if result.answer is :fits(poses) { route.is_safe(poses, scenes) }
+  claim if result.answer is :no_route(_) { not barrier.may_have_way_through(scenes.upright()) }
 
-  outcome = search(scene, limits)
+  outcome = search(scenes, limits)
   match outcome.answer {
-    :fits(poses) => if route.flaw_in(poses, scene) is not none { panic("the route is flawed") }
-    :no_route(letters) => if barrier.flaw_in(letters, scene) is not none {
+    :fits(poses) => if route.flaw_in(poses, scenes) is not none { panic("the route is flawed") }
+    :no_route(letters) => if barrier.flaw_in(letters, scenes.upright()) is not none {
       panic("the barrier is flawed")
     }
     :too_tight(_) | :out_of_memory => {}
@@ -40,7 +42,8 @@ pub fn solve(scene: Scene, limits: Limits) -> Outcome uses nothing {
 
 // It aims for a route until cells that are too fine rule one out, and then for a barrier until they
 // rule that out too. Then it looks for the place where they did.
-fn search(scene: Scene, limits: Limits) -> Outcome {
+fn search(scenes: Scenes, limits: Limits) -> Outcome {
+  scene = scenes.upright()
   var chart = Chart.first(scene, limits.resolution), survey = Survey()
   var islands = Islands(:route), generations = 0
   loop {
@@ -48,7 +51,7 @@ fn search(scene: Scene, limits: Limits) -> Outcome {
     answer: Answer = match (islands.aim, survey.cheapest_chains(chart, islands)) {
       (:route, :free) => {
         poses = findings.route(chart, survey.shortest_clear_chains(chart), scene)
-        :fits(route.shortened(poses, scene))
+        :fits(route.shortened(poses.map(pose => Waypoint { pose, stance: :upright }), scenes))
       }
       (:route, :broken) => {
         islands = Islands(:barrier)

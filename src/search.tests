@@ -12,10 +12,10 @@ type Kind = fits | no_route | too_tight | out_of_memory
 // Solves a plan, and tries any route on the oracle.
 fn answer_to(text: Str, limits: Limits = usual) -> Kind {
   plan = plan_from(text)
-  scene = Scene.of(plan)
+  scene = Scenes.of(plan)
   match solve(scene, limits).answer {
-    :fits(poses) => {
-      expect not hits_wall_on(poses, plan.sofa, walls_of(plan))
+    :fits(points) => {
+      expect not hits_wall_on(points.map(point => point.pose), plan.sofa, walls_of(plan))
       :fits
     }
     :no_route(_) => :no_route
@@ -55,7 +55,7 @@ test "an exact fit doesn't hide a longer way round" {
 
 // How far from a point the place that's named as too tight is, in millimetres.
 fn tight_spot_from(x: Int, y: Int, text: Str, resolution: Size) -> Int {
-  :too_tight(pose) = solve(Scene.of(plan_from(text)), Limits { ..usual, resolution }).answer
+  :too_tight(pose) = solve(Scenes.of(plan_from(text)), Limits { ..usual, resolution }).answer
     else panic("it should be too tight to call")
   ((pose.at.x / units_per_mm - x).pow(2) + (pose.at.y / units_per_mm - y).pow(2)).isqrt()
 }
@@ -187,7 +187,7 @@ test "a route and a barrier are never both found, in a mirror or going back" (
 }
 
 fn expect_plain_outcome(text: Str, resolution: Int) {
-  scene = Scene.of(plan_from(text))
+  scene = Scenes.of(plan_from(text))
   expect solve(scene, Limits { ..usual, resolution }) == plain.solve(scene, resolution)
 }
 
