@@ -259,6 +259,26 @@ pub proof fn contacts_are_shared_faces(
   }
 }
 
+// Which cells have poses in common, and not just a face, with which of a block in another layer.
+// These are turned first, and their angles repeat after `period`.
+pub inline fn Boxes.overlaps(self, other: Boxes, turn: Int, period: i32) -> Contacts {
+  var angle = @angle
+  for k in 0..slot_count {
+    low = (@angle.low[k] + turn).floor_mod(period)
+    (angle.low[k], angle.high[k]) = (i32(low), i32(low + @angle.high[k] - @angle.low[k]))
+  }
+
+  var over = [u32(0); slot_count]
+  for own in 0..slot_count {
+    for k in 0..slot_count {
+      in_area = min(@x.shared_width(own, other.x, k), @y.shared_width(own, other.y, k))
+      over[k] = with_bit(over[k], own, min(in_area, angle.shared_width(own, other.angle, k)) > 0)
+    }
+  }
+
+  low_bytes(over)
+}
+
 inline fn Spans.shared_width(self, own: Slot, other: Spans, theirs: Slot) -> i32 {
   min(@high[own], other.high[theirs]) - max(@low[own], other.low[theirs])
 }

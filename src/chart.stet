@@ -1,16 +1,22 @@
 // The boxes that aren't blocked, and which of them share a face. A generation adds a block for each
 // cell that it splits, and leaves the rest of the chart where it is.
 //
+// Given a scene for each stance and change, it has a layer of boxes for each. A change's cells are
+// linked to those that they overlap in its two stances, so a chain can pass from layer to layer.
+//
 // Threads only compute pure functions of the chart, each into a place that's fixed beforehand, so
 // the chart is the same however the work is shared out.
 import parallel
 import cpu/simd512
 import ./barrier { bytes_per_letter }
-import ./block { Block, Slot, Slots, Split, between, cut_at, each_slot, only, reversed, slot_count }
+import ./block {
+  Block, Boxes, Slot, Slots, Split, between, cut_at, each_slot, only, reversed, slot_count,
+}
 import ./links { Cells, Link, Links, Row, bytes_per_row }
 import ./scene { Scene }
 import ./space { Axis, Point, PoseBox, span }
 import ./splitter { Splitter }
+import ./stance { Layer }
 import ./trig { full_turn }
 
 // A cell's block and slot in one number.
@@ -20,7 +26,7 @@ pub inline fn cell_id(block: Int, slot: Slot) -> CellId { u32(block * slot_count
 pub inline fn block_of(cell: CellId) -> u32 { cell / slot_count }
 pub inline fn slot_of(cell: CellId) -> Slot { Int(cell % slot_count) }
 
-// The cells of this block are the scene's first boxes.
+// The cells of this block are the upright scene's first boxes. Any other layers' roots come next.
 pub const root = 0
 
 type Copies = Int where 1 <= it <= 2
@@ -31,15 +37,17 @@ pub type Chart {
   // its ends joined. A chain costs the same there, since the marks are at every angle.
   pub readonly copies: Copies,
   pub readonly blocks: List<Block> = [],
-  // The cell that the block was made from. It's always in an earlier block, except for the root's.
+  // The cell that the block was made from. It's always in an earlier block, except for a root's.
   pub readonly parents: List<CellId> = [],
+  // This is empty if the sofa stays upright.
+  layers: List<Layer> = [],
   // The cells that are neither blocked nor split, and then those of them that are clear or
   // uncertain. The rest are too fine.
   pub readonly live: List<Slots> = [],
   pub readonly clear: List<Slots> = [],
   pub readonly uncertain: List<Slots> = [],
   pub readonly links: Links = Links(),
-  // The cells that are over each mark, some of which may have been split.
+  // The cells that are over each mark, some of which may have been split. The goal's are upright.
   pub readonly over_start: List<Cells> = [],
   pub readonly over_goal: List<Cells> = [],
   // This counts every box so far in every copy, including those that were blocked or have been
@@ -60,22 +68,45 @@ const round_size = 4096
 // How many cells a thread takes at a time.
 const batch_size = 64
 
-pub fn Chart.first(scene: Scene, resolution: Int) -> Chart {
-  boxes = scene.first_boxes()
+// `scenes` has either every layer, or just the upright one.
+pub fn Chart.first(scenes: [Scene], resolution: Int) -> Chart {
+  boxes = scenes[0].first_boxes()
   whole = PoseBox { ..boxes[0], angle: span(0, full_turn) }
   cuts = cut_at(1, :angle) | cut_at(2, :angle) | cut_at(3, :angle)
-  var split = Split { block: Block { box: whole, cuts } }
-  copies = if scene.is_symmetric() { 2 } else { 1 }
-  for quarter, box in boxes[..boxes.size / copies] {
-    split.set(2 * quarter, scene.judge(box, resolution))
+  copies = if scenes.all(scene => scene.is_symmetric()) { 2 } else { 1 }
+  var chart = Chart { copies, parents: List.filled(scenes.size, 0) }
+  if scenes.size > 1 { chart.layers = scenes.map(scene => scene.layer) }
+  for scene in scenes {
+    var split = Split { block: Block { box: whole, cuts } }
+    for quarter, box in boxes[..boxes.size / copies] {
+      split.set(2 * quarter, scene.judge(box, resolution))
+    }
+
+    chart.add(split, scene)
   }
 
-  var chart = Chart { copies, parents: [0] }
-  chart.add(split, scene)
-  chart.boxes_judged = boxes.size
-  cells = split.block.boxes()
-  chart.links.add_blocks([Row(root, cells.contacts(cells, chart.period()))])
+  chart.boxes_judged = scenes.size * boxes.size
+  chart.link_roots(Block { box: whole, cuts }.boxes())
   chart
+}
+
+// Every root has these cells.
+fn Chart.link_roots(edit self, cells: Boxes) {
+  faces = cells.contacts(cells, @period())
+  @links.add_blocks(List.filled_by(@blocks.size, block => Row(u32(block), faces)))
+  for from, layer in @layers {
+    for to, other in @layers {
+      turn = layer.turn_into(other) else continue
+      contacts = cells.overlaps(cells, turn, @period())
+      @links.add([Link { from: u32(from), to: u32(to), contacts }], @live)
+    }
+  }
+}
+
+pub inline fn Chart.is_layered(self) -> Bool { not @layers.is_empty() }
+
+pub inline fn Chart.layer_of(self, block: Int) -> Layer {
+  if @is_layered() { @layers[block] } else { :upright }
 }
 
 pub fn Chart.period(self) -> i32 { i32(full_turn / @copies) }
@@ -90,12 +121,12 @@ pub inline fn Chart.box_of(self, cell: CellId) -> PoseBox {
 
 // Splits the chosen cells, which have to be uncertain. If that might take more memory than is
 // allowed, it fails before allocating it.
-pub fn Chart.refine(edit self, chosen: [Cells], scene: Scene, limits: Limits) {
+pub fn Chart.refine(edit self, chosen: [Cells], scenes: [Scene], limits: Limits) {
   for round in chosen.chunks(round_size) {
     first = @blocks.size
     @number_children(round)
     @ensure_room(0, limits)
-    @add_children(first, scene, limits.resolution)
+    @add_children(first, scenes, limits.resolution)
     @link_children(first, limits)
     for cells in round { @splitting[cells.block] = 0 }
   }
@@ -120,29 +151,36 @@ inline fn Chart.child_of(self, block: u32, slot: Slot) -> u32 {
   @first_child[block] + u32((@splitting[block] & (only(slot) - 1)).count_ones())
 }
 
-fn Chart.add_children(edit self, first: Int, scene: Scene, resolution: Int) {
+fn Chart.add_children(edit self, first: Int, scenes: [Scene], resolution: Int) {
   parents = @parents[first..]
 
   // The first generations have few cells, but those are large and slow to judge.
   size = (parents.size / 32).clamp(4, batch_size)
   batches = parallel.filled_by(parents.size.ceil_div(size), number => {
-    @splits(parents.chunk_up_to(number, size), scene, resolution)
+    @splits(parents.chunk_up_to(number, size), scenes, resolution)
   })
 
   for batch in batches {
-    for split in batch { @add(split, scene) }
+    for split in batch {
+      layer = @layer_of(block_of(@parents[@blocks.size]))
+      if @is_layered() { @layers.push(layer) }
+      @add(split, scenes[Int(layer)])
+    }
   }
 }
 
-simd fn Chart.splits(self, cells: [CellId], scene: Scene, resolution: Int) -> List<Split> {
+simd fn Chart.splits(self, cells: [CellId], scenes: [Scene], resolution: Int) -> List<Split> {
   simd512.enable()
   for cell in cells { @blocks.prefetch(block_of(cell)) }
-  var splitter = Splitter(scene, resolution), splits = List<Split>()
+  var splits = List<Split>()
   splits.reserve_exact(cells.size)
-  for cell in cells {
-    axis = @blocks[block_of(cell)].axis_at(slot_count + slot_of(cell))
-      else panic("only uncertain cells are chosen")
-    splits.push(splitter.split(@box_of(cell), axis))
+  for run in cells.chunks_by(cell => @layer_of(block_of(cell))) {
+    var splitter = Splitter(scenes[Int(@layer_of(block_of(run[0])))], resolution)
+    for cell in run {
+      axis = @blocks[block_of(cell)].axis_at(slot_count + slot_of(cell))
+        else panic("only uncertain cells are chosen")
+      splits.push(splitter.split(@box_of(cell), axis))
+    }
   }
 
   splits
@@ -152,7 +190,10 @@ inline fn Chart.add(edit self, split: Split, scene: Scene) {
   block = split.block
   live = split.clear | split.too_fine | split.uncertain
   note_cells_over(scene.start, block, @blocks.size, edit @over_start)
-  note_cells_over(scene.goal, block, @blocks.size, edit @over_goal)
+  if scene.layer is :upright {
+    note_cells_over(scene.goal, block, @blocks.size, edit @over_goal)
+  }
+
   @blocks.push(block)
   @live.push(live)
   @clear.push(split.clear)
@@ -177,6 +218,9 @@ inline fn note_cells_over(mark: Point, block: Block, number: Int, edit found: Li
 type Linked { rows: List<Row> = [], others: List<Link> = [] }
 
 fn Chart.link_children(edit self, first: Int, limits: Limits) {
+  // A cell can overlap a whole layer, so the links have to be counted before they're even listed.
+  if @is_layered() { @ensure_room(@count_nearby(first), limits) }
+
   batches = parallel.filled_by((@blocks.size - first).ceil_div(batch_size), number => {
     from = first + number * batch_size
     @linked(from, min(from + batch_size, @blocks.size))
@@ -195,11 +239,21 @@ simd fn Chart.linked(self, first: Int, end: Int) -> Linked {
   period = @period()
   for block in u32(first)..u32(end) {
     (angle, boxes) = (@blocks[block].box.angle, @blocks[block].boxes())
+    layer = @layer_of(block)
     var row = Row(block, boxes.contacts(boxes, none))
     for other in nearby[from..ends[block - first]] {
       theirs = @blocks[other].boxes()
       may_wrap = angle.hull(@blocks[other].box.angle).width() >= period
-      faces = if may_wrap { boxes.contacts(theirs, period) } else { boxes.contacts(theirs, none) }
+      faces = if @layer_of(other) != layer {
+        turn =
+          layer.turn_into(@layer_of(other)) else panic("only a change and its stances are linked")
+        boxes.overlaps(theirs, turn, period)
+      } else if may_wrap {
+        boxes.contacts(theirs, period)
+      } else {
+        boxes.contacts(theirs, none)
+      }
+
       contacts = faces & between(@live[block], @live[other])
       if contacts == 0 { continue }
 
@@ -225,22 +279,33 @@ inline fn Chart.nearby(self, first: Int, end: Int) -> (List<u32>, List<Size>) {
   nearby.reserve_exact(8 * (end - first))
   ends.reserve_exact(end - first)
   for block in first..end {
-    parent = @parents[block]
-    if @live[block] != 0 {
-      @links.each_beside(Cells { block: block_of(parent), slots: only(slot_of(parent)) }, cells => {
-        if cells.slots & @live[cells.block] != 0 { nearby.push(cells.block) }
-        each_slot(cells.slots & @splitting[cells.block], slot => {
-          child = @child_of(cells.block, slot)
-          if @live[child] != 0 { nearby.push(child) }
-        })
-      })
-    }
-
+    @each_nearby(block, other => nearby.push(other))
     ends.push(nearby.size)
   }
 
   for other in nearby { @blocks.prefetch(other) }
   (nearby, ends)
+}
+
+inline fn Chart.each_nearby(self, block: Int, visit: fn(u32)) {
+  if @live[block] == 0 { return }
+  parent = @parents[block]
+  @links.each_beside(Cells { block: block_of(parent), slots: only(slot_of(parent)) }, cells => {
+    if cells.slots & @live[cells.block] != 0 { visit(cells.block) }
+    each_slot(cells.slots & @splitting[cells.block], slot => {
+      child = @child_of(cells.block, slot)
+      if @live[child] != 0 { visit(child) }
+    })
+  })
+}
+
+fn Chart.count_nearby(self, first: Int) -> Int {
+  var count = 0
+  for block in first..@blocks.size {
+    @each_nearby(block, _ => { count += 1 })
+  }
+
+  count
 }
 
 // Apart from its row, a block takes 44 bytes here, 10 in a survey and 6 in the islands. A cell has
@@ -264,7 +329,7 @@ fn Chart.ensure_room(self, more_links: Int, limits: Limits) {
 }
 
 fn Chart.bytes_apart_from_links(self) -> Int {
-  @parents.size * bytes_per_block + @cell_count * bytes_per_cell
+  @parents.size * bytes_per_block + @cell_count * bytes_per_cell + @layers.size
 }
 
 // A proof is written from a table of the block that each cell became.
@@ -280,6 +345,7 @@ pub fn Chart.make_room_for_proof(edit self, limits: Limits) -> Bool {
 }
 
 // Where two cells' lines of descent part: the last block that holds both, and the slot of each.
+// They have to be in the same layer.
 pub fn Chart.fork(self, first: CellId, second: CellId) -> (CellId, CellId) {
   var a = first, b = second
   while block_of(a) != block_of(b) {

@@ -1,14 +1,15 @@
 import bytes
 import random
-import ./helpers { corner_stairs, plan_from }
+import ./helpers { corner_stairs, narrow_stairs, plan_from }
 import ./islands { Islands }
 import ./plain
+import ./scenes { Scenes }
 import ./survey { Survey }
 
 const plenty = Limits { resolution: 100, memory: 1 << 30 }
 
-fn corner() -> Scene {
-  Scene.of(plan_from("sofa 1500 700\nchaise left 400 900\n{corner_stairs}"))
+fn corner() -> List<Scene> {
+  [Scene.of(plan_from("sofa 1500 700\nchaise left 400 900\n{corner_stairs}"))]
 }
 
 // These are in the order of a proof's letters, as the plain chart's are.
@@ -40,12 +41,12 @@ fn Chart.neighbors(self, cell: CellId) -> List<CellId> {
 }
 
 test "whichever cells are split, the links join exactly the cells that share a face" (seed: u8) {
-  scene = corner()
-  var rng = random.new(seed), chart = Chart.first(scene, plenty.resolution)
+  scenes = corner()
+  var rng = random.new(seed), chart = Chart.first(scenes, plenty.resolution)
   for _ in 0..6 {
     var chosen = chart.uncertain_cells(() => rng.below(chart.cell_count) < 4)
     rng.shuffle(edit chosen)
-    chart.refine(chosen, scene, plenty)
+    chart.refine(chosen, scenes, plenty)
   }
 
   cells = chart.live_cells().sorted().map(cell => (cell, chart.box_of(cell)))
@@ -55,15 +56,45 @@ test "whichever cells are split, the links join exactly the cells that share a f
   }
 }
 
+test "so they do among layers, where a change joins the cells that it overlaps" (seed: u8) {
+  scenes = Scenes.of(plan_from("sofa 2000 900 750\n{narrow_stairs(2400)}")).all
+  var rng = random.new(seed), chart = Chart.first(scenes, plenty.resolution)
+  for _ in 0..6 {
+    var chosen = chart.uncertain_cells(() => rng.below(chart.cell_count) < 6)
+    rng.shuffle(edit chosen)
+    chart.refine(chosen, scenes, plenty)
+  }
+
+  var cells = List<(CellId, Layer, PoseBox)>()
+  for block, live in chart.live {
+    each_slot(
+      live,
+      slot => cells.push(
+        (cell_id(block, slot), chart.layer_of(block), chart.blocks[block].cell(slot))
+      ),
+    )
+  }
+
+  // The chart only has the first half turn.
+  for (cell, layer, box) in cells {
+    turned = PoseBox { ..box, angle: span(box.angle.low + 180_000, box.angle.high + 180_000) }
+    expected = cells.filter(((_, other_layer, other)) => {
+      [box, turned].any(own => plain.are_neighbors(layer, own, other_layer, other))
+    })
+
+    expect chart.neighbors(cell) == expected.map(other => other.0)
+  }
+}
+
 test "a chart of several rounds has the cells and links of the plain one" {
   set_time_limit(120s)
-  scene = corner()
-  var chart = Chart.first(scene, plenty.resolution), chosen = List<Cells>()
-  var expected = plain.Chart.first(scene, plenty.resolution)
+  scenes = corner()
+  var chart = Chart.first(scenes, plenty.resolution), chosen = List<Cells>()
+  var expected = plain.Chart.first(scenes, plenty.resolution)
   while chosen.size <= round_size {
     chosen = chart.uncertain_cells(() => true)
-    chart.refine(chosen, scene, plenty)
-    expected = expected.refined(_ => true, scene, plenty.resolution)
+    chart.refine(chosen, scenes, plenty)
+    expected = expected.refined(_ => true, scenes, plenty.resolution)
   }
 
   cells = chart.live_cells()
@@ -75,10 +106,10 @@ test "a chart of several rounds has the cells and links of the plain one" {
 }
 
 test "a generation that might not fit is refused" {
-  scene = corner()
-  var chart = Chart.first(scene, plenty.resolution)
+  scenes = corner()
+  var chart = Chart.first(scenes, plenty.resolution)
   chosen = chart.uncertain_cells(() => true)
-  expect chart.refine(chosen, scene, Limits { ..plenty, memory: 1000 }) fails OutOfMemory {}
+  expect chart.refine(chosen, scenes, Limits { ..plenty, memory: 1000 }) fails OutOfMemory {}
 }
 
 test "a proof is refused if there's only room for its check once the whole chart is gone" {
@@ -101,11 +132,11 @@ fn size_of<T: Owned>(value: T) -> Int { bytes.memory_size(value) else panic("it 
 // The counts have about a tenth to spare here, so this fails if the lists outgrow them.
 test "the bytes that the cap counts cover what the search holds" {
   set_time_limit(120s)
-  sofa = each("1228 800", "1500 700\nchaise left 400 900")
-  scene = Scene.of(plan_from("sofa {sofa}\n{corner_stairs}"))
-  var chart = Chart.first(scene, plenty.resolution), islands = Islands(:route), survey = Survey()
+  sofa = each("1228 800", "1900 900 800", "1500 700\nchaise left 400 900")
+  scenes = Scenes.of(plan_from("sofa {sofa}\n{corner_stairs}")).all
+  var chart = Chart.first(scenes, plenty.resolution), islands = Islands(:route), survey = Survey()
   while chart.blocks.size < 5000 {
-    chart.refine(chart.uncertain_cells(() => true), scene, plenty)
+    chart.refine(chart.uncertain_cells(() => true), scenes, plenty)
     islands.catch_up(chart)
     _ = survey.cheapest_chains(chart, islands)
   }

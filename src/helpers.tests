@@ -72,3 +72,31 @@ pub fn random_plan(edit rng: random.Rng) -> Text {
   text.add("goal {places[[1, 1, 1, 0, 2][rng.below(5)]]}\n")
   text
 }
+
+// A sofa with a height, in three rooms in an L. Their doors are about as wide as it is deep or
+// tall, and their ceilings and lintels about as high as it is in some stance or change.
+pub fn random_plan_with_heights(edit rng: random.Rng) -> Text {
+  sizes = [900 + rng.below(700), 400 + rng.below(400), 300 + rng.below(400)]
+  var text = "sofa {sizes[0]} {sizes[1]} {sizes[2]}\nstart -1000 -1000\ngoal 1200 500\n"
+  north = 900 + rng.below(1200)
+  for area in ["-2000..0 -2000..0", "-{north}..0 0..{north}", "0..2400 -500..{max(north, 1500)}"] {
+    text.add("room {area}\n")
+    if rng.below(2) == 0 {
+      text.add("ceiling {area} {sizes[rng.below(2)] + rng.below(900)}\n")
+    }
+  }
+
+  text.add("obstacle 0..0 -500..0\n")
+  for is_first in [true, false] {
+    width = sizes[1 + rng.below(2)] + rng.below(300) - 30
+    door = if is_first { "-{width}..0 0..0" } else { "0..0 0..{width}" }
+    text.add(
+      if is_first { "obstacle -2000..-{width} 0..0\n" } else { "obstacle 0..0 {width}..2100\n" }
+    )
+    if rng.below(2) == 0 {
+      text.add("ceiling {door} {sizes[rng.below(3)] + rng.below(400)}\n")
+    }
+  }
+
+  text
+}

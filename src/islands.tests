@@ -1,7 +1,7 @@
 import random
 import ./chart { CellId, Limits, block_of, cell_id, slot_of }
-import ./helpers { plan_from, random_plan }
-import ./scene { Scene }
+import ./helpers { plan_from, random_plan, random_plan_with_heights }
+import ./scenes { Scenes }
 
 fn live_cells(chart: Chart, cells: Cells) -> List<CellId> {
   var found = List<CellId>()
@@ -32,16 +32,20 @@ fn flooded(chart: Chart, islands: Islands, first: CellId) -> List<CellId> {
 test "however a chart grows, an island and its shore are what a flood finds" (seed: u32, aim: Aim) {
   set_time_limit(120s)
   var rng = random.new(seed), islands = Islands(aim)
-  scene = Scene.of(plan_from(random_plan(edit rng)))
+  scenes = Scenes.of(
+    plan_from(
+      if seed % 2 == 0 { random_plan(edit rng) } else { random_plan_with_heights(edit rng) }
+    )
+  ).all
   limits = Limits { resolution: 60_000, memory: 1 << 30 }
-  var chart = Chart.first(scene, limits.resolution)
+  var chart = Chart.first(scenes, limits.resolution)
   for _ in 0..12 {
     var chosen = List<Cells>()
     for block, slots in chart.uncertain {
       if rng.below(chart.uncertain.size) < 8 { chosen.push(Cells { block: u32(block), slots }) }
     }
 
-    chart.refine(chosen, scene, limits)
+    chart.refine(chosen, scenes, limits)
     if rng.below(3) > 0 and aim is not :tight_spot { islands.catch_up(chart) }
   }
 

@@ -7,11 +7,12 @@ import ./route
 import ./scene { Scene, Verdict }
 import ./scenes { Scenes }
 import ./search { Answer, Outcome }
-import ./space { Axis, Point, Pose, PoseBox }
+import ./space { Axis, Pose, PoseBox, span }
+import ./stance { Layer }
 
 pub fn solve(scenes: Scenes, resolution: Int) -> Outcome {
   scene = scenes.upright()
-  var chart = Chart.first(scene, resolution), aim = Aim.route, generations = 0
+  var chart = Chart.first([scene], resolution), aim = Aim.route, generations = 0
   loop {
     survey = Survey.of(chart, scene, aim)
     answer: Answer = match (aim, survey.cheapest) {
@@ -27,7 +28,7 @@ pub fn solve(scenes: Scenes, resolution: Int) -> Outcome {
       (:barrier, none) => :no_route(chart.proof_letters(survey, scene, resolution))
       (:tight_spot, _) => :too_tight(chart.tight_spot(survey))
       (_, some(_)) => {
-        chart = chart.refined(index => survey.matters(index), scene, resolution)
+        chart = chart.refined(index => survey.matters(index), [scene], resolution)
         generations += 1
         continue
       }
@@ -37,26 +38,49 @@ pub fn solve(scenes: Scenes, resolution: Int) -> Outcome {
   }
 }
 
-pub data Cell { box: PoseBox, verdict: Verdict }
+pub data Cell { box: PoseBox, verdict: Verdict, layer: Layer = :upright }
+
+// Whether the sofa can pass from one cell to the other, by moving or as it changes stance.
+pub fn are_neighbors(layer: Layer, box: PoseBox, other_layer: Layer, other: PoseBox) -> Bool {
+  if layer == other_layer { return box.shares_face(other) }
+  leads_to(layer, box, other_layer, other) or leads_to(other_layer, other, layer, box)
+}
+
+fn leads_to(change: Layer, box: PoseBox, stance: Layer, other: PoseBox) -> Bool {
+  angle = match (change, stance) {
+    (:upright_and_back, :upright | :back)
+      | (:upright_and_end, :upright | :end)
+      | (:back_and_end, :back) => box.angle
+    (:back_and_end, :end) if box.angle.low < 270_000 =>
+      span(box.angle.low + 90_000, box.angle.high + 90_000)
+    (:back_and_end, :end) => span(box.angle.low - 270_000, box.angle.high - 270_000)
+    else => return false
+  }
+
+  box.area().overlaps(other.area()) and angle.overlaps(other.angle)
+}
 
 // The cells are in the order of a proof's letters.
 pub data Chart { cells: List<Cell> = [], neighbors: List<List<Int>> = [], boxes_judged: Int = 0 }
 
-pub fn Chart.first(scene: Scene, resolution: Int) -> Chart {
+pub fn Chart.first(scenes: [Scene], resolution: Int) -> Chart {
   var chart = Chart {}
-  for box in scene.first_boxes() { chart.add_pieces(box, 0, scene, resolution) }
+  for scene in scenes {
+    for box in scene.first_boxes() { chart.add_pieces(box, 0, scene, resolution) }
+  }
+
   everything = List.filled_by(chart.cells.size, index => index)
   chart.neighbors = everything.map(index => chart.beside(index, everything))
   chart
 }
 
 // Halves each chosen cell, and then the halves that are still uncertain, three times in all.
-pub fn Chart.refined(self, is_chosen: fn(Int) -> Bool, scene: Scene, resolution: Int) -> Chart {
+pub fn Chart.refined(self, is_chosen: fn(Int) -> Bool, scenes: [Scene], resolution: Int) -> Chart {
   var next = Chart { boxes_judged: @boxes_judged }, heirs = List<List<Int>>()
   for index, cell in @cells {
     first = next.cells.size
     if cell.verdict is :uncertain(axis) and is_chosen(index) {
-      next.add_halves(cell.box, axis, 2, scene, resolution)
+      next.add_halves(cell.box, axis, 2, scenes[Int(cell.layer)], resolution)
     } else {
       next.cells.push(cell)
     }
@@ -82,12 +106,13 @@ fn Chart.add_pieces(edit self, box: PoseBox, cuts: Int, scene: Scene, resolution
   match scene.judge(box, resolution) {
     :uncertain(axis) if cuts > 0 => @add_halves(box, axis, cuts - 1, scene, resolution)
     :blocked => {}
-    verdict => @cells.push(Cell { box, verdict })
+    verdict => @cells.push(Cell { box, verdict, layer: scene.layer })
   }
 }
 
 fn Chart.beside(self, index: Int, others: [Int]) -> List<Int> {
-  others.filter(other => @cells[index].box.shares_face(@cells[other].box))
+  Cell { layer, box, .. } = @cells[index]
+  others.filter(other => are_neighbors(layer, box, @cells[other].layer, @cells[other].box))
 }
 
 // What each cell costs to pass through, if it's open, and the cheapest chain to it from each mark.
@@ -111,8 +136,11 @@ pub fn Survey.of(chart: Chart, scene: Scene, aim: Aim) -> Survey {
   tolls = chart.cells.map(cell => toll(cell.verdict, aim))
   var survey = Survey {
     tolls,
-    from_start: chart.costs_from(scene.start, tolls),
-    from_goal: chart.costs_from(scene.goal, tolls),
+    from_start: chart.costs_from(cell => cell.box.is_over(scene.start), tolls),
+    from_goal: chart.costs_from(
+      cell => cell.layer is :upright and cell.box.is_over(scene.goal),
+      tolls,
+    ),
   }
 
   for index in 0..tolls.size {
@@ -132,10 +160,10 @@ pub fn Survey.matters(self, index: Int) -> Bool {
   @tolls[index] == 1 and @cheapest is not none and @cost_through(index) == @cheapest
 }
 
-fn Chart.costs_from(self, mark: Point, tolls: [Int?]) -> List<Int?> {
+fn Chart.costs_from(self, is_first: fn(Cell) -> Bool, tolls: [Int?]) -> List<Int?> {
   var costs = List<Int?>.filled(tolls.size, none), waiting = Deque<(Int, Int)>()
   for index, cell in @cells {
-    if cell.box.is_over(mark) { waiting.push_back((index, 0)) }
+    if is_first(cell) { waiting.push_back((index, 0)) }
   }
 
   // The cheapest ways into a cell are at the front.

@@ -44,7 +44,7 @@ pub fn solve(scenes: Scenes, limits: Limits) -> Outcome uses nothing {
 // rule that out too. Then it looks for the place where they did.
 fn search(scenes: Scenes, limits: Limits) -> Outcome {
   scene = scenes.upright()
-  var chart = Chart.first(scene, limits.resolution), survey = Survey()
+  var chart = Chart.first(scenes.all[..1], limits.resolution), survey = Survey()
   var islands = Islands(:route), generations = 0
   loop {
     islands.catch_up(chart)
@@ -72,7 +72,7 @@ fn search(scenes: Scenes, limits: Limits) -> Outcome {
       (:tight_spot, :paid(cells)) => :too_tight(findings.tight_spot(chart, cells))
       (:tight_spot, _) => panic("cells that are too fine ruled out a route and a barrier")
       (_, :paid(cells)) => {
-        chart.refine(cells, scene, limits) catch OutOfMemory {} {
+        chart.refine(cells, scenes.all[..1], limits) catch OutOfMemory {} {
           return Outcome { answer: :out_of_memory, boxes: chart.boxes_judged, generations }
         }
 

@@ -32,7 +32,7 @@ fn expect_plain_cells(plan: Str, edit rng: random.Rng) {
     while cell.verdict is :uncertain(axis) {
       split = splitter.split(cell.box, axis)
       expected =
-        plain.Chart { cells: [cell], neighbors: [[]] }.refined(_ => true, scene, resolution)
+        plain.Chart { cells: [cell], neighbors: [[]] }.refined(_ => true, [scene], resolution)
       expect cells_of(split) == expected.cells
       expect split.block.boxes_judged() == expected.boxes_judged
 

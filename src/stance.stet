@@ -40,6 +40,17 @@ pub fn Layer.turn_to(self, stance: Stance) -> Int {
   if self is :back_and_end and stance is :end { quarter_turn } else { 0 }
 }
 
+// The same from any layer to another. It's none unless one is a change, and the other its stance.
+pub fn Layer.turn_into(self, other: Layer) -> Int? {
+  if @is_change() == other.is_change() { return none }
+  (change, stance, sign) = if @is_change() { (self, other.first, 1) } else { (other, @first, -1) }
+  if stance == change.first or stance == change.second {
+    sign * change.turn_to(stance)
+  } else {
+    none
+  }
+}
+
 // The angle of this layer's footprint, if the sofa is at this angle in one of its stances.
 pub fn Layer.angle_from(self, stance: Stance, angle: Angle) -> Angle {
   (angle - @turn_to(stance)).floor_mod(full_turn)

@@ -27,16 +27,16 @@ fn expect_plain_surveys(
 ) {
   scene = Scene.of(plan_from(text))
   limits = Limits { resolution, memory: 1 << 30 }
-  var chart = Chart.first(scene, limits.resolution), islands = Islands(aim), survey = Survey()
-  var model = plain.Chart.first(scene, limits.resolution)
+  var chart = Chart.first([scene], limits.resolution), islands = Islands(aim), survey = Survey()
+  var model = plain.Chart.first([scene], limits.resolution)
   for _ in 0..generations {
     chosen = choose(chart)
     boxes = Set.of(boxes_in(chart, chosen))
-    chart.refine(chosen, scene, limits)
+    chart.refine(chosen, [scene], limits)
     if aim is :tight_spot { islands = Islands(aim) }
     islands.catch_up(chart)
     before = model
-    model = before.refined(index => boxes.has(before.cells[index].box), scene, limits.resolution)
+    model = before.refined(index => boxes.has(before.cells[index].box), [scene], limits.resolution)
 
     expected = plain.Survey.of(model, scene, aim)
     match survey.cheapest_chains(chart, islands) {
