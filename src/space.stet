@@ -151,9 +151,20 @@ fn shared_turn(a: Span, b: Span) -> Int {
   if a.hull(b).width() == full_turn { 0 } else { shared_width(a, b) }
 }
 
-// The middle of the face between two boxes, which is a pose of both.
+// Whether two boxes have more than their faces in common.
+pub fn PoseBox.overlaps(self, other: PoseBox) -> Bool {
+  @area().overlaps(other.area()) and @angle.overlaps(other.angle)
+}
+
+// `turn` has to be a whole number of quarter turns.
+pub fn PoseBox.turned(self, turn: Int) -> PoseBox {
+  low = (@angle.low + turn).floor_mod(full_turn)
+  PoseBox { ..self, angle: span(low, low + @angle.width()) }
+}
+
+// The middle of what two boxes have in common, which is a pose of both.
 pub fn PoseBox.doorway(self, other: PoseBox) -> Pose {
-  require @shares_face(other)
+  require @shares_face(other) or @overlaps(other)
 
   angle = if @angle.hull(other.angle).width() == full_turn {
     span(0, 0)
