@@ -4,12 +4,17 @@
 // letter for each box. `x`, `y` or `a` halves the box along that axis, and is followed by the lower
 // half and then the upper one. A box that isn't cut is `B` if it's blocked, and otherwise `S` or
 // `G`, for the start's or the goal's side. If no S shares a face with a G, every path meets a B.
+//
+// A sofa that can change stance has such a proof for each layer, one after another. A change's
+// layer is tied to those of its two stances: no S in one may overlap a G in the other.
 part proofs/barrier
 
 import parallel
 import ./exact { ExactPose, a_box_has_its_pieces_poses }
 import ./scene { Scene }
+import ./scenes { Scenes }
 import ./space { Axis, Point, PoseBox }
+import ./stance { Layer, Stance, layer_between }
 import ./trig { full_turn, quarter_turn }
 
 pub const blocked_letter: u8 = 'B'
@@ -32,26 +37,52 @@ pub type Flaw =
   | not_blocked(PoseBox)
   | mark_on_wrong_side(PoseBox)
   | hole(PoseBox)  // This box on the start's side has a neighbor on the goal's.
+  | leak(PoseBox)  // The sofa may get from one side to the other by changing stance here.
+
+pub data FlawIn { layer: Layer, flaw: Flaw }
 
 // What the check keeps for each letter, including the letter.
 pub const bytes_per_letter = 9
 
 // Rule 2 says that there's none. A grain is the smallest box, and a sofa that moves without jumping
-// goes from grain to grain through their faces. So any way through would give such a chain.
-pub spec fn may_have_way_through(scene: Scene) -> Bool {
+// goes from grain to grain through their faces, or changes stance inside one. So any way through
+// would give such a chain.
+pub spec fn may_have_way_through(scenes: Scenes) -> Bool {
   opaque
-  any grains: List<PoseBox> { is_way_through(grains, scene) }
+  any way: List<Held> { is_way_through(way, scenes) }
 }
 
-spec fn is_way_through(grains: [PoseBox], scene: Scene) -> Bool {
+data Held { stance: Stance, grain: PoseBox }
+
+spec fn is_way_through(way: [Held], scenes: Scenes) -> Bool {
   opaque
-  grains.size > 0
-    and has_mark(grains[0], scene.start)
-    and has_mark(grains[grains.size - 1], scene.goal)
-    and (every next in 1..grains.size { grains[next - 1].shares_face(grains[next]) })
-    and every grain in grains {
-      is_grain(grain) and scene.extent.holds(grain.area()) and scene.has_legal_pose(grain)
-    }
+  way.size > 0
+    and has_mark(way[0].grain, scenes.all[0].start)
+    and has_mark(way[way.size - 1].grain, scenes.all[0].goal)
+    and way[way.size - 1].stance is :upright
+    and (every next in 1..way.size { may_follow(way[next - 1], way[next], scenes) })
+    and every held in way { has_room(held.grain, held.stance.layer(), scenes) }
+}
+
+// This spells out a change's angles, since a slip in `Layer.turn_to` would change the check too.
+spec fn may_follow(from: Held, to: Held, scenes: Scenes) -> Bool {
+  opaque
+  (a, b, layer) = (from.grain, to.grain, layer_between(from.stance, to.stance))
+  if from.stance == to.stance { return a.shares_face(b) }
+  match (from.stance, to.stance) {
+    (:back, :end) => is_turned_by(a, quarter_turn, b) and has_room(a, layer, scenes)
+    (:end, :back) => is_turned_by(b, quarter_turn, a) and has_room(b, layer, scenes)
+    else => a == b and has_room(a, layer, scenes)
+  }
+}
+
+spec fn is_turned_by(grain: PoseBox, turn: Int, turned: PoseBox) -> Bool {
+  turned.area() == grain.area() and turned.angle.low == (grain.angle.low + turn) % full_turn
+}
+
+spec fn has_room(grain: PoseBox, layer: Layer, scenes: Scenes) -> Bool {
+  scene = scenes.all.get(Int(layer)) else return false
+  is_grain(grain) and scene.extent.holds(grain.area()) and scene.has_legal_pose(grain)
 }
 
 // This doesn't use `is_over`, as the check does, since one slip would then change both.
@@ -63,36 +94,82 @@ spec fn is_grain(box: PoseBox) -> Bool {
   box.x.width() == box.y.width() == box.angle.width() == 1 and 0 <= box.angle.low < full_turn
 }
 
-pub fn flaw_in(letters: [u8], scene: Scene) -> Flaw? {
-  claim if result is none { not may_have_way_through(scene) }
+pub fn flaw_in(letters: [u8], scenes: Scenes) -> FlawIn? {
+  claim if result is none { not may_have_way_through(scenes) }
 
-  check(letters, scene) catch flaw { return flaw }
+  check(letters, scenes) catch flaw { return flaw }
   none
 }
 
-fn check(letters: [u8], scene: Scene) {
-  claim if succeeds { not may_have_way_through(scene) }
+fn check(letters: [u8], scenes: Scenes) {
+  claim if succeeds { not may_have_way_through(scenes) }
 
-  if u32.of(letters.size) is none { fail Flaw.malformed }
+  if u32.of(letters.size) is none { fail FlawIn { layer: :upright, flaw: :malformed } }
   tree = Tree { letters, summaries: summaries_of(letters) }
+  var layers = List<List<Node>>(), end = 0
+  for done, scene in scenes.all {
+    invariant layers.size == done,
+      every index in 0..done { tree.is_sound_all_round(layers[index], scenes.all[index]) }
+
+    is_last = done == scenes.all.size - 1
+    layers.push(tree.checked_roots(edit end, scene, is_last) catch flaw {
+      fail FlawIn { layer: scene.layer, flaw }
+    })
+  }
+
+  if layers.size > 1 {
+    for from in Stance.all {
+      for to in Stance.all {
+        if from == to { continue }
+        layer = layer_between(from, to)
+        tree.check_tied(
+          layers[Int(layer)],
+          layers[Int(from.layer())],
+          layer.turn_to(from),
+        ) catch flaw {
+          fail FlawIn { layer, flaw }
+        }
+      }
+    }
+  }
+
+  proof sound_layers_leave_no_way(tree, layers, scenes)
+}
+
+// Checks the layer whose letters begin at `end`, and moves that past them.
+fn Tree.checked_roots(self, edit end: Int, scene: Scene, is_last: Bool) -> List<Node> {
+  claim if succeeds { @is_sound_all_round(result, scene) }
+
   boxes = scene.first_boxes()
-  var roots = List<Node>(), end = 0
+  var roots = List<Node>()
   for done, box in boxes {
     invariant roots.size == done, every index in 0..done { roots[index].box == boxes[index] }
 
     roots.push(Node { index: end, box })
-    end = tree.summaries[end].end
+    end = @summaries[end].end
   }
 
   prove are_quarters(roots, scene)
 
   // The first flaw in the letters' order is the one that's reported, whichever thread finds it.
-  for root in roots { tree.check_inside(root, scene) }
+  for root in roots { @check_inside(root, scene) }
 
-  if end != letters.size { fail Flaw.malformed }
-  for index, root in roots { tree.check_apart(root, roots[(index + 1) % 4]) }
+  if is_last and end != @letters.size { fail Flaw.malformed }
+  for index, root in roots { @check_apart(root, roots[(index + 1) % 4]) }
 
-  proof sound_quarters_leave_no_way(tree, roots, scene)
+  roots
+}
+
+// Checks a change's layer against one of its stances', whose angles are `turn` more.
+fn Tree.check_tied(self, change: [Node], stance: [Node], turn: Int) {
+  require change.size == 4, stance.size == 4, turn == 0 or turn == quarter_turn
+
+  claim if succeeds { @are_tied(change, stance, turn) }
+
+  for quarter, root in change {
+    other = stance[(quarter + turn / quarter_turn) % 4]
+    @check_no_leak(root, other, Int(other.box.angle.low) - root.box.angle.low, true)
+  }
 }
 
 // A box, and where its letter is.
@@ -161,7 +238,7 @@ fn check_leaf(letter: u8, box: PoseBox, scene: Scene) {
   if letter == blocked_letter {
     if not scene.is_blocked(box) { fail Flaw.not_blocked(box) }
   } else if letter == start_letter {
-    if box.is_over(scene.goal) { fail Flaw.mark_on_wrong_side(box) }
+    if scene.layer is :upright and box.is_over(scene.goal) { fail Flaw.mark_on_wrong_side(box) }
   } else if letter == goal_letter {
     if box.is_over(scene.start) { fail Flaw.mark_on_wrong_side(box) }
   } else {
@@ -197,6 +274,37 @@ fn Tree.check_no_hole(self, near: Node, far: Node) {
   }
 }
 
+// Fails if an S inside either box overlaps a G inside the other. They're in different layers, and
+// the angles of `b` are `turn` more. The two take turns to be halved, so that both close in on
+// where their sides might meet.
+fn Tree.check_no_leak(self, a: Node, b: Node, turn: Int, is_a_the_change: Bool) {
+  claim if succeeds { @has_no_leak(a, b, turn) }
+
+  (in_a, in_b) = (@summaries[a.index], @summaries[b.index])
+  if not (in_a.has_start_side and in_b.has_goal_side)
+      and not (in_a.has_goal_side and in_b.has_start_side) {
+    return
+  }
+
+  if not overlap_after(a.box, turn, b.box) { return }
+
+  if @children(a) is some((lower, upper)) {
+    @check_no_leak(b, lower, -turn, not is_a_the_change)
+    @check_no_leak(b, upper, -turn, not is_a_the_change)
+  } else if @children(b) is some((lower, upper)) {
+    @check_no_leak(a, lower, turn, is_a_the_change)
+    @check_no_leak(a, upper, turn, is_a_the_change)
+  } else {
+    fail Flaw.leak(if is_a_the_change { a.box } else { b.box })
+  }
+}
+
+fn overlap_after(a: PoseBox, turn: Int, b: PoseBox) -> Bool {
+  a.area().overlaps(b.area())
+    and a.angle.low + turn < b.angle.high
+    and b.angle.low < a.angle.high + turn
+}
+
 inline fn Tree.children(self, node: Node) -> (Node, Node)? {
   claim result == @halves(node)
 
@@ -205,19 +313,23 @@ inline fn Tree.children(self, node: Node) -> (Node, Node)? {
   (Node { index: first, box: lower }, Node { index: @summaries[first].end, box: upper })
 }
 
-// Visits each box that isn't cut, with its letter. The proof has to have passed its check.
-pub fn each_leaf(letters: [u8], scene: Scene, visit: fn(u8, PoseBox)) {
-  var waiting = scene.first_boxes().reversed(), at = 0
-  while waiting.pop() is some(next) {
-    var box = next
-    while axis_of(letters[at]) is some(axis) {
-      (lower, upper) = box.halves(axis)
-      waiting.push(upper)
-      box = lower
+// Visits each box that isn't cut, with its layer and its letter. The proof has to have passed its
+// check.
+pub fn each_leaf(letters: [u8], scenes: Scenes, visit: fn(Layer, u8, PoseBox)) {
+  var at = 0
+  for scene in scenes.all {
+    var waiting = scene.first_boxes().reversed()
+    while waiting.pop() is some(next) {
+      var box = next
+      while axis_of(letters[at]) is some(axis) {
+        (lower, upper) = box.halves(axis)
+        waiting.push(upper)
+        box = lower
+        at += 1
+      }
+
+      visit(scene.layer, letters[at], box)
       at += 1
     }
-
-    visit(letters[at], box)
-    at += 1
   }
 }

@@ -105,6 +105,10 @@ fn Chart.link_roots(edit self, cells: Boxes) {
 
 pub inline fn Chart.is_layered(self) -> Bool { not @layers.is_empty() }
 
+pub fn Chart.root_count(self) -> Int {
+  if @is_layered() { Layer.all.size } else { 1 }
+}
+
 pub inline fn Chart.layer_of(self, block: Int) -> Layer {
   if @is_layered() { @layers[block] } else { :upright }
 }

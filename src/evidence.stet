@@ -5,7 +5,7 @@ import ./report { Degrees, Millimetres, waypoint_columns, roughly }
 import ./route { Waypoint }
 import ./scenes { Scenes }
 import ./search { Answer }
-import ./space { Angle, Coordinate, Point, Pose }
+import ./space { Angle, Coordinate, Point, Pose, PoseBox }
 import ./stance { Stance }
 
 const letters_per_line = 100
@@ -25,7 +25,7 @@ pub fn write<E>(answer: Answer, has_height: Bool, add: fn([u8]) fails E) {
     }
 
     // This is written too, so that the file never keeps an answer from an earlier run.
-    :too_tight(_) | :out_of_memory => add("undecided\n")
+    :too_tight(_, _) | :out_of_memory => add("undecided\n")
   }
 }
 
@@ -33,9 +33,7 @@ pub type Finding = route_holds | barrier_holds
 pub data Rejected { reason: Text }
 
 pub fn check(text: Str, scenes: Scenes) -> Finding {
-  claim if succeeds and result is :barrier_holds {
-    not barrier.may_have_way_through(scenes.upright())
-  }
+  claim if succeeds and result is :barrier_holds { not barrier.may_have_way_through(scenes) }
 
   claim if succeeds and result is :route_holds {
     route.is_safe(read_route(text.cut('\n').1 else "", scenes.has_height), scenes)
@@ -51,7 +49,10 @@ pub fn check(text: Str, scenes: Scenes) -> Finding {
     }
     "barrier" => {
       letters = body.bytes.filter(byte => not byte.is_space())
-      if barrier.flaw_in(letters, scenes.upright()) is some(flaw) { fail barrier_rejection(flaw) }
+      if barrier.flaw_in(letters, scenes) is some(flaw) {
+        fail barrier_rejection(flaw, scenes.has_height)
+      }
+
       :barrier_holds
     }
     else => fail Rejected { reason: "it's neither a route nor a barrier" }
@@ -102,13 +103,16 @@ fn route_rejection(flaw: route.Flaw) -> Rejected {
   Rejected { reason }
 }
 
-fn barrier_rejection(flaw: barrier.Flaw) -> Rejected {
-  reason: Text = match flaw {
-    :malformed => "the letters don't spell out this plan's boxes"
-    :not_blocked(box) => "the box around {roughly(box.centre())} may have a legal pose"
-    :mark_on_wrong_side(box) => "the box around {roughly(box.centre())} is on the wrong side"
-    :hole(box) => "the barrier has a hole beside the box around {roughly(box.centre())}"
+fn barrier_rejection(found: barrier.FlawIn, has_height: Bool) -> Rejected {
+  (before, box, after): (Str, PoseBox, Str) = match found.flaw {
+    :malformed => return Rejected { reason: "the letters don't spell out this plan's boxes" }
+    :not_blocked(at) => ("", at, " may have a legal pose")
+    :mark_on_wrong_side(at) => ("", at, " is on the wrong side")
+    :hole(at) => ("the barrier has a hole beside ", at, "")
+    :leak(at) => ("a change of stance may get past the barrier in ", at, "")
   }
 
-  Rejected { reason }
+  Rejected {
+    reason: "{before}the box around {roughly(box.centre(), found.layer, has_height)}{after}",
+  }
 }

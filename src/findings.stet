@@ -6,17 +6,18 @@ import ./chart { CellId, Chart, block_of, cell_id, root, slot_of }
 import ./links { Cells }
 import ./scene { Scene }
 import ./space { Point, Pose, PoseBox, span }
+import ./stance { Layer }
 
 // `needed` has the too-fine cells of the chains that have fewest of them. The spot is in the first
 // of those cells, in the order of a proof's letters.
-pub fn tight_spot(chart: Chart, needed: [Cells]) -> Pose {
+pub fn tight_spot(chart: Chart, needed: [Cells]) -> (Pose, Layer) {
   var first = Place { cell: cell_id(needed[0].block, needed[0].slots.trailing_zeros()), turns: 0 }
   for cells in needed {
     place = Place { cell: cell_id(cells.block, cells.slots.trailing_zeros()), turns: 0 }
     if is_earlier(chart, place, first) { first = place }
   }
 
-  first.box(chart).centre()
+  (first.box(chart).centre(), chart.layer_of(block_of(first.cell)))
 }
 
 // Each move runs between two poses of one clear box, and so stays inside it.
@@ -113,6 +114,8 @@ fn take_places(
 
 // Whether one cell's letter comes before another's in a proof.
 fn is_earlier(chart: Chart, a: Place, b: Place) -> Bool {
+  (layer_a, layer_b) = (chart.layer_of(block_of(a.cell)), chart.layer_of(block_of(b.cell)))
+  if layer_a != layer_b { return Int(layer_a) < Int(layer_b) }
   if a.turns != b.turns { return a.turns < b.turns }
   (above_a, above_b) = chart.fork(a.cell, b.cell)
   above_a < above_b
@@ -130,11 +133,14 @@ fn last_shared_block(chart: Chart, a: Place, b: Place) -> u32 {
 
 pub fn proof_letters(chart: Chart, start_side: [Slots]) -> List<u8> {
   var children = List<u32>.filled(chart.blocks.size * slot_count, root)
-  for block in root + 1..chart.blocks.size { children[chart.parents[block]] = u32(block) }
+  for block in chart.root_count()..chart.blocks.size { children[chart.parents[block]] = u32(block) }
 
   var writer = Writer { chart, start_side, children, letters: [] }
   writer.letters.reserve_exact(chart.boxes_judged)
-  for quarter in 0..4 { writer.write(root, 4 + quarter % (4 / chart.copies)) }
+  for block in 0..chart.root_count() {
+    for quarter in 0..4 { writer.write(u32(block), 4 + quarter % (4 / chart.copies)) }
+  }
+
   take writer.letters
 }
 

@@ -42,9 +42,9 @@ const exit_rejected = 1
 const exit_trouble = 2
 
 table exit_code(answer: Answer) -> u8 {
-  :fits(_)                        => 0
-  :no_route(_)                    => 1
-  :too_tight(_) or :out_of_memory => 3
+  :fits(_)                           => 0
+  :no_route(_)                       => 1
+  :too_tight(_, _) or :out_of_memory => 3
 }
 
 // Bad input, or a file that couldn't be read or written.
@@ -95,7 +95,7 @@ fn solve(plan_file: Path?, options: Solve) -> u8 {
   if picture_file is not none {
     // Some names, such as a link to a new file, only turn out to be the same once it exists.
     ensure_different(evidence_file, picture_file)
-    io.save_or_print(picture_file, add => picture.draw(outcome, layout, scenes.upright(), add))
+    io.save_or_print(picture_file, add => picture.draw(outcome, layout, scenes, add))
   }
 
   io.write_stdout(report.describe(outcome, layout, scenes))

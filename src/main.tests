@@ -1,6 +1,6 @@
 // These tests run the real main on a simulated machine.
 import server/scenarios { CommandResult, read_file, run_command }
-import ./helpers { corner_stairs }
+import ./helpers { corner_stairs, narrow_stairs }
 
 const hall = "room 0..5000 0..1000\nstart 1000 500\ngoal 4000 500"
 
@@ -26,6 +26,9 @@ fn with_tool(scene: fn()) {
       ("wide", "sofa 1500 1001\n{hall}"),
       ("exact", "sofa 1500 1000\n{hall}"),
       ("tight", "sofa 1229 800\n{corner_stairs}"),
+      ("high", "sofa 2000 900 750\n{narrow_stairs(2195)}"),
+      ("low", "sofa 2000 900 750\n{narrow_stairs(2194)}"),
+      ("chaise", "sofa 2000 900 750\nchaise left 100 901\n{narrow_stairs(2400)}"),
       ("needle", "sofa 2825 1\n{zigzag()}"),
     ],
     scene,
@@ -96,6 +99,28 @@ test "saved evidence holds for its own plan, and not for another" with scenarios
     expect_answer("check wide route", 1, "The evidence doesn't hold: move 1 may touch a wall.")
     expect run_command("check easy proof").exit_code == 1
     expect run_command("check easy x") == trouble("\"x\": no such file or folder")
+  })
+}
+
+test "a millimetre of headroom decides whether it can be stood on end" with scenarios {
+  with_tool(() => {
+    expect_answer("solve high --evidence route", 0, "The sofa fits.")
+    expect_answer("check high route", 0, "The route holds: the sofa fits.")
+    expect_answer("solve low --evidence proof", 1, "The sofa won't fit.")
+    expect_answer("check low proof", 0, "The barrier holds: the sofa won't fit.")
+    expect run_command("check low route").exit_code == 1
+    expect run_command("check high proof").exit_code == 1
+  })
+}
+
+test "a sofa with a chaise is only tried upright, and its barrier holds for no other"
+    with scenarios {
+  with_tool(() => {
+    found = run_command("solve chaise --evidence proof")
+    expect found.exit_code == 1 and found.stdout.contains("only upright was tried")
+    expect not run_command("solve low").stdout.contains("only upright")
+    expect_answer("check chaise proof", 0, "The barrier holds: the sofa won't fit.")
+    expect run_command("check low proof").exit_code == 1
   })
 }
 

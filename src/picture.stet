@@ -3,7 +3,7 @@ import markup
 import ./barrier { start_letter }
 import ./plan { Floor, Plan }
 import ./report { headline }
-import ./scene { Scene }
+import ./scenes { Scenes }
 import ./search { Answer, Outcome }
 import ./space { Point, Pose, Rect, Span, span, units_per_mm }
 import ./walls { walls_of }
@@ -14,7 +14,7 @@ const caption_pixels = 50.0
 const tread = 250 * units_per_mm
 
 // It's written a few shapes at a time, since the whole picture may not fit under the memory cap.
-pub fn draw<E>(outcome: Outcome, layout: Plan, scene: Scene, add: fn([u8]) fails E) {
+pub fn draw<E>(outcome: Outcome, layout: Plan, scenes: Scenes, add: fn([u8]) fails E) {
   view = View.of(layout.extent())
   width = plan_pixels + 2.0 * margin
   bottom = view.y(F64(view.extent.y.low)) + margin
@@ -26,7 +26,7 @@ pub fn draw<E>(outcome: Outcome, layout: Plan, scene: Scene, add: fn([u8]) fails
 
     """)
 
-  view.each_shape(outcome.answer, layout, scene, shape => add(shape.text()))
+  view.each_shape(outcome.answer, layout, scenes, shape => add(shape.text()))
   caption: Html = """
     <text x="{margin}" y="{pixels(bottom + 12.0)}" font-size="18">{headline(outcome)}</text>
     <text x="{margin}" y="{pixels(bottom + 34.0)}" font-size="13">{key(outcome.answer)}</text>
@@ -36,13 +36,13 @@ pub fn draw<E>(outcome: Outcome, layout: Plan, scene: Scene, add: fn([u8]) fails
 }
 
 table key(answer: Answer) -> Str {
-  :fits(_)       => "The line follows its middle."
-  :no_route(_)   => "Its middle can't get onto the red, at any angle."
-  :too_tight(_)  => "This is where it's tight."
-  :out_of_memory => ""
+  :fits(_)         => "The line follows its middle."
+  :no_route(_)     => "Its middle can't get onto the red, at any angle."
+  :too_tight(_, _) => "This is where it's tight."
+  :out_of_memory   => ""
 }
 
-fn View.each_shape<E>(self, answer: Answer, layout: Plan, scene: Scene, add: fn(Html) fails E) {
+fn View.each_shape<E>(self, answer: Answer, layout: Plan, scenes: Scenes, add: fn(Html) fails E) {
   for floor in layout.floors { add(@floor(floor)) }
   match answer {
     :fits(points) => {
@@ -51,10 +51,10 @@ fn View.each_shape<E>(self, answer: Answer, layout: Plan, scene: Scene, add: fn(
       add(@line_through(poses))
     }
     :no_route(letters) => {
-      (may_reach, step) = @reach(letters, scene)
+      (may_reach, step) = @reach(letters, scenes)
       for floor in layout.floors { add("{@shade(floor.area, may_reach, step)}") }
     }
-    :too_tight(pose) => add("{@sofa(layout.sofa, pose, "#d80")}")
+    :too_tight(pose, layer) => add("{@sofa(scenes.at(layer).turned_sofas[0], pose, "#d80")}")
     :out_of_memory => {}
   }
 
@@ -133,11 +133,11 @@ fn View.line_through(self, poses: [Pose]) -> Html {
 const grid_size = 200
 
 // Which squares are on the start's side of a barrier, and how wide a square is.
-fn View.reach(self, letters: [u8], scene: Scene) -> (List<List<Bool>>, Int) {
+fn View.reach(self, letters: [u8], scenes: Scenes) -> (List<List<Bool>>, Int) {
   step = max(@extent.x.width(), @extent.y.width()).ceil_div(grid_size)
   var may_reach = List.filled(grid_size, List.filled(grid_size, false))
-  barrier.each_leaf(letters, scene, (letter, box) => {
-    if letter != start_letter { return }
+  barrier.each_leaf(letters, scenes, (layer, letter, box) => {
+    if letter != start_letter or layer.is_change() { return }
     (across, up) = (squares(box.x, @extent.x, step), squares(box.y, @extent.y, step))
     for edit row in may_reach[up.low..=up.high] { row[across.low..=across.high].fill(true) }
   })

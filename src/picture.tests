@@ -4,7 +4,7 @@ fn drawn(text: Str) -> Text {
   layout = plan_from(text)
   outcome = Outcome { answer: :out_of_memory, boxes: 0, generations: 0 }
   var bytes = List<u8>()
-  draw(outcome, layout, Scene.of(layout), piece => bytes.extend(piece))
+  draw(outcome, layout, Scenes.of(layout), piece => bytes.extend(piece))
   bytes.utf8_lossy()
 }
 

@@ -26,7 +26,7 @@ pub fn solve(scenes: Scenes, resolution: Int) -> Outcome {
         continue
       }
       (:barrier, none) => :no_route(chart.proof_letters(survey, scene, resolution))
-      (:tight_spot, _) => :too_tight(chart.tight_spot(survey))
+      (:tight_spot, _) => :too_tight(chart.tight_spot(survey), :upright)
       (_, some(_)) => {
         chart = chart.refined(index => survey.matters(index), [scene], resolution)
         generations += 1

@@ -2,11 +2,10 @@
 import ./barrier { blocked_letter, goal_letter, start_letter }
 import ./plan { Floor, Plan }
 import ./route { Waypoint, turn_between }
-import ./scene { Scene }
 import ./scenes { Scenes }
 import ./search { Outcome }
 import ./space { Pose, Span, units_per_mm }
-import ./stance { Stance }
+import ./stance { Layer, Stance }
 
 // These hold the search's units exactly, so a printed route is the very one that was checked.
 pub type Millimetres = Decimal(2)
@@ -16,7 +15,7 @@ pub fn headline(outcome: Outcome) -> Str {
   match outcome.answer {
     :fits(_) => "The sofa fits."
     :no_route(_) => "The sofa won't fit."
-    :too_tight(_) => "Undecided: the fit is too tight to call at this resolution."
+    :too_tight(_, _) => "Undecided: the fit is too tight to call at this resolution."
     :out_of_memory => "Undecided: the search reached its memory cap."
   }
 }
@@ -24,8 +23,8 @@ pub fn headline(outcome: Outcome) -> Str {
 pub fn describe(outcome: Outcome, layout: Plan, scenes: Scenes) -> Text {
   details = match outcome.answer {
     :fits(points) => route_table(points, scenes.has_height)
-    :no_route(letters) => barrier_summary(letters, layout, scenes.upright())
-    :too_tight(pose) => "It's tight near {roughly(pose)}.\n"
+    :no_route(letters) => barrier_summary(letters, layout, scenes)
+    :too_tight(pose, layer) => "It's tight near {roughly(pose, layer, scenes.has_height)}.\n"
     :out_of_memory => ""
   }
 
@@ -34,11 +33,13 @@ pub fn describe(outcome: Outcome, layout: Plan, scenes: Scenes) -> Text {
 }
 
 // Says what the proof shows about where the sofa is stopped.
-fn barrier_summary(letters: [u8], layout: Plan, scene: Scene) -> Text {
+fn barrier_summary(letters: [u8], layout: Plan, scenes: Scenes) -> Text {
+  scene = scenes.upright()
   var blocked = 0, may_start = false, may_finish = false, out_of_reach = copy layout.floors
-  barrier.each_leaf(letters, scene, (letter, box) => {
+  barrier.each_leaf(letters, scenes, (layer, letter, box) => {
     if letter == blocked_letter { blocked += 1 }
-    if letter == goal_letter and box.is_over(scene.goal) { may_finish = true }
+    if layer.is_change() { return }
+    if letter == goal_letter and layer is :upright and box.is_over(scene.goal) { may_finish = true }
     if letter == start_letter {
       if box.is_over(scene.start) { may_start = true }
       out_of_reach.retain(floor => not floor.area.overlaps(box.area()))
@@ -48,14 +49,24 @@ fn barrier_summary(letters: [u8], layout: Plan, scene: Scene) -> Text {
   reason: Text = if not may_start {
     "It can't stand on the start mark at any angle.\n"
   } else if not may_finish {
-    "It can't stand on the goal mark at any angle.\n"
+    "It can't stand {if scenes.has_height { "upright " } else { "" }}on the goal mark at any angle.\n"
   } else if out_of_reach.first() is some(floor) {
     "Its middle can't get onto {floor_in_words(floor)}.\n"
   } else {
     ""
   }
 
-  "A barrier of {blocked.with_commas()} blocked boxes cuts the start off from the goal.\n{reason}"
+  caveat: Text = if stances_tried(scenes) is some(words) { "{words}\n" } else { "" }
+  "A barrier of {blocked.with_commas()} blocked boxes cuts the start off from the goal.\n{reason}{caveat}"
+}
+
+pub fn stances_tried(scenes: Scenes) -> Str? {
+  if not scenes.has_height { return none }
+  if scenes.has(:back) {
+    "It was tried upright, on its back and on end."
+  } else {
+    "It has a chaise, so only upright was tried."
+  }
 }
 
 fn floor_in_words(floor: Floor) -> Text {
@@ -65,10 +76,19 @@ fn floor_in_words(floor: Floor) -> Text {
 
 fn range_in_mm(range: Span) -> Text { "{range.low / units_per_mm}..{range.high / units_per_mm}" }
 
-pub fn roughly(pose: Pose) -> Text {
+pub fn roughly(pose: Pose, layer: Layer, has_height: Bool) -> Text {
   x = Millimetres.units(pose.at.x).to_int(:half_even)
   y = Millimetres.units(pose.at.y).to_int(:half_even)
-  "x {x}, y {y}, angle {Degrees.units(pose.angle).to_int(:half_even)}"
+  place = "x {x}, y {y}, angle {Degrees.units(pose.angle).to_int(:half_even)}"
+  if has_height { "{place} ({layer_in_words(layer)})" } else { place }
+}
+
+pub fn layer_in_words(layer: Layer) -> Text {
+  if layer.is_change() {
+    "changing between {layer.first.name} and {layer.second.name}"
+  } else {
+    layer.name
+  }
 }
 
 pub fn waypoint_columns(point: Waypoint, has_height: Bool) -> Text {

@@ -60,3 +60,11 @@ test "a barrier says where the sofa is stopped" {
     == "It can't stand on the goal mark at any angle."
   expect reason_for("sofa 1500 1200") == "Its middle can't get onto the floor at 0..1000 0..1000."
 }
+
+test "given a height, a barrier and a tight spot say which stance they mean" {
+  expect reason_for("sofa 500 400 500\nceiling 5000..8000 -1000..2000 450")
+    == "It can't stand upright on the goal mark at any angle."
+  expect roughly(pose(100, 200, 3000), :end, true) == "x 1, y 2, angle 3 (end)"
+  expect roughly(pose(100, 200, 3000), :back_and_end, true)
+    == "x 1, y 2, angle 3 (changing between back and end)"
+}

@@ -1,18 +1,20 @@
 // The branch-and-bound search, and the answers that it gives.
 import ./barrier
+import ./changes
 import ./chart { Chart, Limits, OutOfMemory }
 import ./findings
 import ./islands { Islands }
 import ./route { Waypoint }
 import ./scenes { Scenes }
 import ./space { Pose }
+import ./stance { Layer }
 import ./survey { Survey }
 
 pub type Answer =
   | fits(route: List<Waypoint>)
   | no_route(proof_letters: List<u8>)
-  | too_tight(near: Pose)  // It's undecided at this resolution.
-  | out_of_memory          // It's undecided within this much memory.
+  | too_tight(near: Pose, Layer)  // It's undecided at this resolution.
+  | out_of_memory                 // It's undecided within this much memory.
 
 pub data Outcome { answer: Answer, boxes: Size, generations: Size }
 
@@ -20,35 +22,50 @@ pub data Outcome { answer: Answer, boxes: Size, generations: Size }
 // With no ports, it can't see the clock or how many threads there are.
 pub fn solve(scenes: Scenes, limits: Limits) -> Outcome uses nothing {
   claim if result.answer is :fits(poses) { route.flaw_in(poses, scenes) is none }
-  claim if result.answer is :no_route(letters) {
-    barrier.flaw_in(letters, scenes.upright()) is none
-  }
+  claim if result.answer is :no_route(letters) { barrier.flaw_in(letters, scenes) is none }
 
   // Rules 1 and 2.
   claim if result.answer is :fits(poses) { route.is_safe(poses, scenes) }
-  claim if result.answer is :no_route(_) { not barrier.may_have_way_through(scenes.upright()) }
+  claim if result.answer is :no_route(_) { not barrier.may_have_way_through(scenes) }
 
   outcome = search(scenes, limits)
   match outcome.answer {
     :fits(poses) => if route.flaw_in(poses, scenes) is not none { panic("the route is flawed") }
-    :no_route(letters) => if barrier.flaw_in(letters, scenes.upright()) is not none {
+    :no_route(letters) => if barrier.flaw_in(letters, scenes) is not none {
       panic("the barrier is flawed")
     }
-    :too_tight(_) | :out_of_memory => {}
+    :too_tight(_, _) | :out_of_memory => {}
   }
 
   outcome
 }
 
+// Other stances are only tried if no upright route is found. They get a new chart, so that they
+// have all of the memory even if the upright search used it up.
+fn search(scenes: Scenes, limits: Limits) -> Outcome {
+  (boxes, generations) = {
+    upright = search_layers(1, scenes, limits)
+    if scenes.all.size == 1 or upright.answer is :fits(_) { return upright }
+    (upright.boxes, upright.generations)
+  }
+
+  var outcome = search_layers(scenes.all.size, scenes, limits)
+  outcome.boxes += boxes
+  outcome.generations += generations
+  outcome
+}
+
 // It aims for a route until cells that are too fine rule one out, and then for a barrier until they
 // rule that out too. Then it looks for the place where they did.
-fn search(scenes: Scenes, limits: Limits) -> Outcome {
-  scene = scenes.upright()
-  var chart = Chart.first(scenes.all[..1], limits.resolution), survey = Survey()
+fn search_layers(count: Int, scenes: Scenes, limits: Limits) -> Outcome {
+  (layers, scene) = (scenes.all[..count], scenes.upright())
+  var chart = Chart.first(layers, limits.resolution), survey = Survey()
   var islands = Islands(:route), generations = 0
   loop {
     islands.catch_up(chart)
     answer: Answer = match (islands.aim, survey.cheapest_chains(chart, islands)) {
+      (:route, :free) if chart.is_layered() =>
+        :fits(route.shortened(changes.route(chart, scene), scenes))
       (:route, :free) => {
         poses = findings.route(chart, survey.shortest_clear_chains(chart), scene)
         :fits(route.shortened(poses.map(pose => Waypoint { pose, stance: :upright }), scenes))
@@ -69,10 +86,13 @@ fn search(scenes: Scenes, limits: Limits) -> Outcome {
           :out_of_memory
         }
       }
-      (:tight_spot, :paid(cells)) => :too_tight(findings.tight_spot(chart, cells))
+      (:tight_spot, :paid(cells)) => {
+        (near, layer) = findings.tight_spot(chart, cells)
+        :too_tight(near, layer)
+      }
       (:tight_spot, _) => panic("cells that are too fine ruled out a route and a barrier")
       (_, :paid(cells)) => {
-        chart.refine(cells, scenes.all[..1], limits) catch OutOfMemory {} {
+        chart.refine(cells, layers, limits) catch OutOfMemory {} {
           return Outcome { answer: :out_of_memory, boxes: chart.boxes_judged, generations }
         }
 

@@ -19,7 +19,7 @@ fn answer_to(text: Str, limits: Limits = usual) -> Kind {
       :fits
     }
     :no_route(_) => :no_route
-    :too_tight(_) => :too_tight
+    :too_tight(_, _) => :too_tight
     :out_of_memory => :out_of_memory
   }
 }
@@ -55,7 +55,7 @@ test "an exact fit doesn't hide a longer way round" {
 
 // How far from a point the place that's named as too tight is, in millimetres.
 fn tight_spot_from(x: Int, y: Int, text: Str, resolution: Size) -> Int {
-  :too_tight(pose) = solve(Scenes.of(plan_from(text)), Limits { ..usual, resolution }).answer
+  :too_tight(pose, _) = solve(Scenes.of(plan_from(text)), Limits { ..usual, resolution }).answer
     else panic("it should be too tight to call")
   ((pose.at.x / units_per_mm - x).pow(2) + (pose.at.y / units_per_mm - y).pow(2)).isqrt()
 }

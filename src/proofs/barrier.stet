@@ -74,7 +74,7 @@ spec fn Tree.marks(self, node: Node, grain: PoseBox, letter: u8) -> Bool {
 
 spec fn is_true_of(letter: u8, box: PoseBox, scene: Scene) -> Bool {
   (letter == blocked_letter and not scene.has_legal_pose(box))
-    or (letter == start_letter and not box.is_over(scene.goal))
+    or (letter == start_letter and not (scene.layer is :upright and box.is_over(scene.goal)))
     or (letter == goal_letter and not box.is_over(scene.start))
 }
 
@@ -175,39 +175,146 @@ spec fn Tree.is_sound_all_round(self, roots: [Node], scene: Scene) -> Bool {
   }
 }
 
-proof fn sound_quarters_leave_no_way(tree: Tree, roots: [Node], scene: Scene) {
-  require tree.is_sound_all_round(roots, scene)
+// No grain is on the start's side in one of the two layers, and on the goal's in the other.
+spec fn Tree.has_no_leak(self, a: Node, b: Node, turn: Int) -> Bool {
+  opaque
+  every in_a: PoseBox {
+    every in_b: PoseBox {
+      if in_a.area() == in_b.area() and in_a.angle.low + turn == in_b.angle.low {
+        not (@marks(a, in_a, start_letter) and @marks(b, in_b, goal_letter))
+          and not (@marks(a, in_a, goal_letter) and @marks(b, in_b, start_letter))
+      }
+    }
+  }
+}
 
-  claim not may_have_way_through(scene)
+spec fn Tree.are_tied(self, change: [Node], stance: [Node], turn: Int) -> Bool {
+  change.size == 4 and stance.size == 4 and every quarter, root in change {
+    other = stance[(quarter + turn / quarter_turn).floor_mod(4)]
+    @has_no_leak(root, other, Int(other.box.angle.low) - root.box.angle.low)
+  }
+}
 
-  prove every grains: List<PoseBox> { not is_way_through(grains, scene) } by {
-    a_way_stays_on_the_start_side(tree, roots, scene, grains, grains.size - 1)
+spec fn Tree.is_sound_throughout(self, layers: [List<Node>], scenes: Scenes) -> Bool {
+  layers.size == scenes.all.size
+    and (every index, roots in layers { @is_sound_all_round(roots, scenes.all[index]) })
+    and (layers.size == 1 or every from: Stance {
+      every to: Stance {
+        layer = layer_between(from, to)
+        from == to or @are_tied(layers[Int(layer)], layers[Int(from.layer())], layer.turn_to(from))
+      }
+    })
+}
+
+proof fn sound_layers_leave_no_way(tree: Tree, layers: [List<Node>], scenes: Scenes) {
+  require tree.is_sound_throughout(layers, scenes)
+
+  claim not may_have_way_through(scenes)
+
+  prove every way: List<Held> { not is_way_through(way, scenes) } by {
+    a_way_stays_on_the_start_side(tree, layers, scenes, way, way.size - 1)
   }
 }
 
 spec fn quarter_of(grain: PoseBox) -> Int { (Int(grain.angle.low) / quarter_turn).clamp(0, 3) }
 
+// Whether a layer gives a grain this letter.
+spec fn Tree.gives(self, layers: [List<Node>], layer: Layer, grain: PoseBox, letter: u8) -> Bool {
+  roots = layers.get(Int(layer)) else return false
+  roots.get(quarter_of(grain)) is some(root) and @marks(root, grain, letter)
+}
+
+proof fn a_grain_with_room_is_on_a_side(
+  tree: Tree,
+  layers: [List<Node>],
+  scenes: Scenes,
+  layer: Layer,
+  grain: PoseBox,
+) {
+  require tree.is_sound_throughout(layers, scenes), has_room(grain, layer, scenes)
+
+  claim tree.gives(layers, layer, grain, start_letter)
+    or tree.gives(layers, layer, grain, goal_letter)
+  claim if has_mark(grain, scenes.all[0].start) { tree.gives(layers, layer, grain, start_letter) }
+  claim if has_mark(grain, scenes.all[0].goal) and layer is :upright {
+    not tree.gives(layers, layer, grain, start_letter)
+  }
+
+  root = layers[Int(layer)][quarter_of(grain)]
+  prove tree.marks(root, grain, tree.letter_at(root, grain))
+  prove is_true_of(tree.letter_at(root, grain), grain, scenes.all[Int(layer)])
+}
+
+proof fn a_step_stays_on_the_start_side(
+  tree: Tree,
+  layers: [List<Node>],
+  scenes: Scenes,
+  from: Held,
+  to: Held,
+) {
+  require tree.is_sound_throughout(layers, scenes), may_follow(from, to, scenes)
+  require has_room(from.grain, from.stance.layer(), scenes),
+    has_room(to.grain, to.stance.layer(), scenes)
+  require tree.gives(layers, from.stance.layer(), from.grain, start_letter)
+
+  claim tree.gives(layers, to.stance.layer(), to.grain, start_letter)
+
+  layer = layer_between(from.stance, to.stance)
+  a_grain_with_room_is_on_a_side(tree, layers, scenes, to.stance.layer(), to.grain)
+  if from.stance == to.stance {
+    // The last grain was in this quarter or one beside it, so an S there can't be next to a G here.
+    roots = layers[Int(layer)]
+    prove tree.has_no_hole(roots[quarter_of(from.grain)], roots[quarter_of(to.grain)])
+  } else {
+    grain = if from.stance is :end { to.grain } else { from.grain }
+    a_grain_with_room_is_on_a_side(tree, layers, scenes, layer, grain)
+    tied_grains_are_on_one_side(tree, layers, scenes, from, to.stance, grain)
+    tied_grains_are_on_one_side(tree, layers, scenes, to, from.stance, grain)
+  }
+}
+
+proof fn tied_grains_are_on_one_side(
+  tree: Tree,
+  layers: [List<Node>],
+  scenes: Scenes,
+  held: Held,
+  other: Stance,
+  grain: PoseBox,
+) {
+  spec (own, change) = (held.stance.layer(), layer_between(held.stance, other))
+
+  require tree.is_sound_throughout(layers, scenes), layers.size > 1, held.stance != other
+  require is_grain(grain),
+    is_grain(held.grain),
+    is_turned_by(grain, change.turn_to(held.stance), held.grain)
+
+  claim not (tree.gives(layers, change, grain, start_letter)
+    and tree.gives(layers, own, held.grain, goal_letter))
+  claim not (tree.gives(layers, change, grain, goal_letter)
+    and tree.gives(layers, own, held.grain, start_letter))
+
+  prove tree.are_tied(layers[Int(change)], layers[Int(own)], change.turn_to(held.stance))
+  (a, b) = (layers[Int(change)][quarter_of(grain)], layers[Int(own)][quarter_of(held.grain)])
+  prove tree.has_no_leak(a, b, Int(b.box.angle.low) - a.box.angle.low)
+}
+
 proof fn a_way_stays_on_the_start_side(
   tree: Tree,
-  roots: [Node],
-  scene: Scene,
-  grains: [PoseBox],
+  layers: [List<Node>],
+  scenes: Scenes,
+  way: [Held],
   at: Int,
 ) {
-  require tree.is_sound_all_round(roots, scene),
-    is_way_through(grains, scene),
-    0 <= at < grains.size
+  require tree.is_sound_throughout(layers, scenes), is_way_through(way, scenes), 0 <= at < way.size
   decreases at
 
-  claim tree.marks(roots[quarter_of(grains[at])], grains[at], start_letter)
+  spec (layer, grain) = (way[at].stance.layer(), way[at].grain)
+  claim tree.gives(layers, layer, grain, start_letter)
+  claim not (has_mark(grain, scenes.all[0].goal) and layer is :upright)
 
-  (grain, root) = (grains[at], roots[quarter_of(grains[at])])
-  prove tree.marks(root, grain, tree.letter_at(root, grain))
-  prove is_true_of(tree.letter_at(root, grain), grain, scene)
+  a_grain_with_room_is_on_a_side(tree, layers, scenes, layer, grain)
   if at > 0 {
-    a_way_stays_on_the_start_side(tree, roots, scene, grains, at - 1)
-
-    // The last grain was in this quarter or one beside it, so an S there can't be next to a G here.
-    prove tree.has_no_hole(roots[quarter_of(grains[at - 1])], root)
+    a_way_stays_on_the_start_side(tree, layers, scenes, way, at - 1)
+    a_step_stays_on_the_start_side(tree, layers, scenes, way[at - 1], way[at])
   }
 }
