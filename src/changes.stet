@@ -1,7 +1,7 @@
 // Finds the chains through a layered chart that have the fewest changes of stance. A survey can't,
 // since it crosses any clear cell for nothing, even in a change's layer.
 import ./block { Slots, each_slot, only, slot_count }
-import ./chart { CellId, Chart, block_of, cell_id, slot_of }
+import ./chart { CellId, Chart, Limits, OutOfMemory, block_of, cell_id, slot_of }
 import ./links { Cells }
 import ./route { Waypoint }
 import ./scene { Scene }
@@ -81,9 +81,62 @@ inline fn Costs.each_next(self, cell: CellId, visit: fn(CellId)) {
   })
 }
 
+// The uncertain cells that stand in the way of the fewest changes: those on the chains that have
+// fewest changes, and then fewest uncertain cells.
+fn cells_in_doubt(chart: Chart) -> List<Cells> {
+  open = List.filled_by(chart.clear.size, block => chart.clear[block] | chart.uncertain[block])
+  costs = Costs(chart, open, chart.uncertain)
+  var waiting = costs.first_cells(), on_chain = List<Slots>.filled(open.size, 0)
+  for cell in waiting { on_chain[block_of(cell)] |= only(slot_of(cell)) }
+  while waiting.pop() is some(from) {
+    costs.each_next(from, cell => {
+      if on_chain[block_of(cell)] & only(slot_of(cell)) == 0 { waiting.push(cell) }
+      on_chain[block_of(cell)] |= only(slot_of(cell))
+    })
+  }
+
+  var found = List<Cells>()
+  for block, reached in on_chain {
+    slots = reached & chart.uncertain[block]
+    if slots != 0 { found.push(Cells { block: u32(block), slots }) }
+  }
+
+  found
+}
+
+// Saving a change isn't worth a long search, so the effort is counted in boxes that are walked
+// over. A house may use this much, and a larger chart may be walked this many times.
+const least_effort = 10_000_000
+const least_walks = 100
+
+// The first clear chain takes whichever stance was cleared first at each door, and so may change at
+// every one. This goes on splitting where that could save a change. It returns a route with few
+// changes, and how many more generations it took. The chart can't be used afterward.
+pub fn route_with_few(
+  edit chart: Chart,
+  scenes: [Scene],
+  limits: Limits,
+) -> (List<Waypoint>, Size) {
+  first = route(chart, scenes[0])
+
+  // The upright search has already tried for none.
+  if count_in(first) <= 1 { return (first, 0) }
+
+  var effort = max(least_effort, least_walks * chart.boxes_judged), generations = 0
+  while effort > 0 {
+    effort -= chart.boxes_judged
+    cells = cells_in_doubt(chart)
+    if cells.is_empty() { break }
+    chart.refine(cells, scenes, limits) catch OutOfMemory {} { return (first, generations) }
+    generations += 1
+  }
+
+  (route(chart, scenes[0]), generations)
+}
+
 // A route through clear cells, with the fewest changes and then the fewest cells. There has to be
 // one.
-pub fn route(chart: Chart, scene: Scene) -> List<Waypoint> {
+fn route(chart: Chart, scene: Scene) -> List<Waypoint> {
   costs = Costs(chart, chart.clear, chart.clear)
   var chain: List<CellId> = [costs.first_cells()[0]]
   loop {

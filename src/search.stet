@@ -64,8 +64,15 @@ fn search_layers(count: Int, scenes: Scenes, limits: Limits) -> Outcome {
   loop {
     islands.catch_up(chart)
     answer: Answer = match (islands.aim, survey.cheapest_chains(chart, islands)) {
-      (:route, :free) if chart.is_layered() =>
-        :fits(route.shortened(changes.route(chart, scene), scenes))
+      (:route, :free) if chart.is_layered() => {
+        (points, more) = changes.route_with_few(edit chart, layers, limits)
+        generations += more
+
+        // If one change follows another on the same spot, the leg between them is a single pose.
+        var short = route.shortened(points, scenes)
+        short.dedup()
+        :fits(short)
+      }
       (:route, :free) => {
         poses = findings.route(chart, survey.shortest_clear_chains(chart), scene)
         :fits(route.shortened(poses.map(pose => Waypoint { pose, stance: :upright }), scenes))
