@@ -1,7 +1,8 @@
 // A plain model of the geometry for the tests. It works on one pose at a time, in floats, by
 // clipping one polygon to another, and shares no arithmetic with the program.
-import ./plan { Floor }
-import ./space { Pose, Rect }
+import ./plan { Floor, Plan }
+import ./route { Waypoint }
+import ./space { Pose, Rect, span }
 
 // A pose in units of length and thousandths of a degree, which needn't be whole.
 pub data RealPose { x: F64, y: F64, angle: F64 }
@@ -51,6 +52,37 @@ pub fn hits_wall_on(route: [Pose], sofa: [Rect], walls: [Rect]) -> Bool {
       hits_wall(sofa, walls, pose, 0.0)
     })
   })
+}
+
+// The same for a route that may change stance, by the README's table, among ceilings too.
+pub fn hits_anything_on(route: [Waypoint], plan: Plan, walls: [Rect]) -> Bool {
+  h = plan.height else return hits_wall_on(route.map(point => point.pose), plan.sofa, walls)
+  (l, d) = (plan.sofa[0].x.width() / 100, plan.sofa[0].y.width() / 100)
+  (route.size - 1).any_below(index => {
+    (from, to) = (route[index], route[index + 1])
+    (across, up, tall) = match (from.stance, to.stance) {
+      (:upright, :upright) => (l, d, h)
+      (:back, :back) => (l, h, d)
+      (:end, :end) => (h, d, l)
+      (:upright, :back) | (:back, :upright) => (l, diagonal(d, h), diagonal(d, h))
+      (:upright, :end) | (:end, :upright) => (diagonal(l, h), d, diagonal(l, h))
+      (:back, :end) | (:end, :back) => (diagonal(l, d), h, diagonal(l, d))
+    }
+
+    poses = match (from.stance, to.stance) {
+      (:back, :end) => [from.pose, from.pose]
+      (:end, :back) => [to.pose, to.pose]
+      else => [from.pose, to.pose]
+    }
+
+    body = Rect { x: span(-50 * across, 50 * across), y: span(-50 * up, 50 * up) }
+    low = plan.ceilings.filter(ceiling => tall >= ceiling.headroom).map(ceiling => ceiling.area)
+    hits_wall_on(poses, [body] + plan.sofa[1..], walls + low)
+  })
+}
+
+fn diagonal(a: Int, b: Int) -> Int {
+  F64(a * a + b * b).sqrt().ceil().to_int() else panic("it's small")
 }
 
 fn corners(area: Rect) -> List<Corner> {

@@ -10,12 +10,22 @@ import ./search { Answer, Outcome }
 import ./space { Axis, Pose, PoseBox, span }
 import ./stance { Layer }
 
+// A route that changes stance is left empty, since `fewest_changes` is all that's asked of it.
 pub fn solve(scenes: Scenes, resolution: Int) -> Outcome {
+  first = solve_in(scenes.all[..1], scenes, resolution)
+  if scenes.all.size == 1 or first.answer is :fits(_) { return first }
+
+  Outcome { answer, boxes, generations } = solve_in(scenes.all, scenes, resolution)
+  Outcome { answer, boxes: first.boxes + boxes, generations: first.generations + generations }
+}
+
+fn solve_in(layers: [Scene], scenes: Scenes, resolution: Int) -> Outcome {
   scene = scenes.upright()
-  var chart = Chart.first([scene], resolution), aim = Aim.route, generations = 0
+  var chart = Chart.first(layers, resolution), aim = Aim.route, generations = 0
   loop {
     survey = Survey.of(chart, scene, aim)
     answer: Answer = match (aim, survey.cheapest) {
+      (:route, some(0)) if layers.size > 1 => :fits([])
       (:route, some(0)) => :fits(route.shortened(upright(chart.route(scene)), scenes))
       (:route, none) => {
         aim = :barrier
@@ -25,16 +35,34 @@ pub fn solve(scenes: Scenes, resolution: Int) -> Outcome {
         aim = :tight_spot
         continue
       }
-      (:barrier, none) => :no_route(chart.proof_letters(survey, scene, resolution))
-      (:tight_spot, _) => :too_tight(chart.tight_spot(survey), :upright)
+      (:barrier, none) => :no_route(chart.proof_letters(survey, layers, resolution))
+      (:tight_spot, _) => chart.tight_spot(survey)
       (_, some(_)) => {
-        chart = chart.refined(index => survey.matters(index), [scene], resolution)
+        chart = chart.refined(index => survey.matters(index), layers, resolution)
         generations += 1
         continue
       }
     }
 
     return Outcome { answer, boxes: chart.boxes_judged, generations }
+  }
+}
+
+// How few cells of changes a clear chain can have, if everything is split as far as it can be.
+// There has to be such a chain.
+pub fn fewest_changes(scenes: Scenes, resolution: Int) -> Int {
+  change_toll = 1_000_000
+  var chart = Chart.first(scenes.all, resolution)
+  loop {
+    tolls = chart.cells.map(cell => {
+      toll(cell.verdict, :route)
+        .map(own => own + if cell.layer.is_change() { change_toll } else { 0 })
+    })
+
+    survey = Survey.paying(tolls, chart, scenes.upright())
+    cost = survey.cheapest else panic("there's no route")
+    if cost % change_toll == 0 { return cost / change_toll }
+    chart = chart.refined(index => survey.cost_through(index) == cost, scenes.all, resolution)
   }
 }
 
@@ -133,7 +161,10 @@ table toll(verdict: Verdict, aim: Aim) -> Int? {
 }
 
 pub fn Survey.of(chart: Chart, scene: Scene, aim: Aim) -> Survey {
-  tolls = chart.cells.map(cell => toll(cell.verdict, aim))
+  Survey.paying(chart.cells.map(cell => toll(cell.verdict, aim)), chart, scene)
+}
+
+fn Survey.paying(take tolls: List<Int?>, chart: Chart, scene: Scene) -> Survey {
   var survey = Survey {
     tolls,
     from_start: chart.costs_from(cell => cell.box.is_over(scene.start), tolls),
@@ -161,28 +192,28 @@ pub fn Survey.matters(self, index: Int) -> Bool {
 }
 
 fn Chart.costs_from(self, is_first: fn(Cell) -> Bool, tolls: [Int?]) -> List<Int?> {
-  var costs = List<Int?>.filled(tolls.size, none), waiting = Deque<(Int, Int)>()
+  var costs = List<Int?>.filled(tolls.size, none), waiting = Heap<(Int, Int)>()
   for index, cell in @cells {
-    if is_first(cell) { waiting.push_back((index, 0)) }
+    if is_first(cell) { waiting.push((0, index), (a, b) => a < b) }
   }
 
-  // The cheapest ways into a cell are at the front.
-  while waiting.pop_front() is some((index, cost_before)) {
+  while waiting.pop((a, b) => a < b) is some((cost_before, index)) {
     if costs[index] is not none { continue }
     cell_toll = tolls[index] else continue
     costs[index] = cost_before + cell_toll
     for neighbor in @neighbors[index] {
-      way_in = (neighbor, cost_before + cell_toll)
-      if cell_toll == 0 { waiting.push_front(way_in) } else { waiting.push_back(way_in) }
+      if costs[neighbor] is none {
+        waiting.push((cost_before + cell_toll, neighbor), (a, b) => a < b)
+      }
     }
   }
 
   costs
 }
 
-fn Chart.tight_spot(self, survey: Survey) -> Pose {
+fn Chart.tight_spot(self, survey: Survey) -> Answer {
   for index, cell in @cells {
-    if survey.matters(index) { return cell.box.centre() }
+    if survey.matters(index) { return :too_tight(cell.box.centre(), cell.layer) }
   }
 
   panic("cells that are too fine ruled out a route and a barrier")
@@ -221,16 +252,21 @@ fn Chart.route(self, scene: Scene) -> List<Pose> {
 }
 
 // The chart doesn't keep its cuts or its blocked boxes. Judging the boxes again finds them.
-fn Chart.proof_letters(self, survey: Survey, scene: Scene, resolution: Int) -> List<u8> {
-  var letters = List<u8>(), next_cell = 0, waiting = scene.first_boxes().reversed()
-  while waiting.pop() is some(box) {
-    if @cells.get(next_cell)?.box == box {
+fn Chart.proof_letters(self, survey: Survey, scenes: [Scene], resolution: Int) -> List<u8> {
+  var letters = List<u8>(), next_cell = 0, waiting = List<(Int, PoseBox)>()
+  for layer, scene in reverse scenes {
+    waiting.extend(scene.first_boxes().reversed().map(box => (layer, box)))
+  }
+
+  while waiting.pop() is some((layer, box)) {
+    scene = scenes[layer]
+    if @cells.get(next_cell) is some(cell) and (cell.layer, cell.box) == (scene.layer, box) {
       letters.push(if survey.from_start[next_cell] is none { goal_letter } else { start_letter })
       next_cell += 1
     } else if scene.judge(box, resolution) is :uncertain(axis) {
       letters.push(cut_letter(axis))
       (lower, upper) = box.halves(axis)
-      waiting.extend([upper, lower])
+      waiting.extend([(layer, upper), (layer, lower)])
     } else {
       letters.push(blocked_letter)
     }

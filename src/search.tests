@@ -1,8 +1,9 @@
 import random
-import ./helpers { corner_stairs, plan_from, random_plan }
-import ./oracle { hits_wall_on }
+import ./helpers { corner_stairs, narrow_stairs, plan_from, random_plan, random_plan_with_heights }
+import ./oracle { hits_anything_on }
 import ./plain
 import ./space { units_per_mm }
+import ./stance { Stance }
 import ./walls { walls_of }
 
 const usual = Limits { resolution: 100, memory: 1 << 30 }
@@ -15,7 +16,7 @@ fn answer_to(text: Str, limits: Limits = usual) -> Kind {
   scene = Scenes.of(plan)
   match solve(scene, limits).answer {
     :fits(points) => {
-      expect not hits_wall_on(points.map(point => point.pose), plan.sofa, walls_of(plan))
+      expect not hits_anything_on(points, plan, walls_of(plan))
       :fits
     }
     :no_route(_) => :no_route
@@ -215,4 +216,99 @@ test "a symmetric sofa that has to turn past a half turn takes the plain search'
   landings = "landing 0..2100 2500..3600\nlanding 1100..3200 -1100..0"
   last = "flight 2200..3200 0..2500 north\nstart 500 1000\ngoal {each(1600, 2700)} 1200"
   expect_plain_outcome("sofa {each("1600 650", "300 300")}\n{flights}\n{landings}\n{last}", 300)
+}
+
+test "any plan with heights has the plain search's outcome, or a safe route with as few changes" (
+  seed: u32,
+) {
+  set_time_limit(120s)
+  var rng = random.new(seed)
+  plan = plan_from(random_plan_with_heights(edit rng))
+  (scenes, resolution) = (Scenes.of(plan), [5000, 8000][rng.below(2)])
+  (found, expected) =
+    (solve(scenes, Limits { ..usual, resolution }), plain.solve(scenes, resolution))
+  if expected.answer != :fits([]) {
+    expect found == expected
+    return
+  }
+
+  :fits(points) = found.answer else panic("the plain search found a route")
+  expect not hits_anything_on(points, plan, walls_of(plan))
+  expect changes.count_in(points) <= max(plain.fewest_changes(scenes, resolution), 1)
+}
+
+test "a barrier through every stance is exactly the plain search's" {
+  set_time_limit(120s)
+  expect_plain_outcome("sofa 2000 900 750\n{narrow_stairs(2194)}", 100)
+}
+
+fn stances_for(text: Str) -> List<Stance> {
+  expect answer_to(text) == :fits
+  :fits(points) = solve(Scenes.of(plan_from(text)), usual).answer else panic("it fits")
+  var stances = points.map(point => point.stance)
+  stances.dedup()
+  stances
+}
+
+test "a sofa that only just fits upright is kept upright, on the route that it has with no height" {
+  routes = ["1222 800", "1222 800 100"].map(
+    sofa => solve(Scenes.of(plan_from("sofa {sofa}\n{corner_stairs}")), usual)
+  )
+  expect routes[0].answer is :fits(_) and routes[1] == routes[0]
+}
+
+fn two_rooms(sofa: Str, door_width: Int, lintel: Int) -> Text {
+  door =
+    "obstacle 0..0 0..1000\nobstacle 0..0 {1000 + door_width}..3000\nceiling 0..0 0..3000 {lintel}"
+  "sofa {sofa}\nroom -3000..3000 0..3000\nstart -1500 1500\ngoal 1500 1500\n{door}"
+}
+
+test "it starts in whichever stance the door needs" {
+  expect stances_for(two_rooms("2000 900 750", 800, 1981)) == [:back, :upright]
+  expect stances_for(two_rooms("700 900 950", 1000, 800)) == [:end, :upright]
+  expect answer_to(two_rooms("2000 900 750", 800, 900)) == :no_route
+}
+
+test "an exact fit is undecided only if no other stance will do" {
+  expect stances_for(two_rooms("2000 900 750", 900, 1981)) == [:back, :upright]
+  expect answer_to(two_rooms("2000 900 750", 750, 1981)) == :too_tight
+  expect answer_to(two_rooms("2000 900 750", 749, 1981)) == :no_route
+}
+
+test "an exact fit on its back doesn't matter if it can't be set upright afterward" {
+  expect answer_to("{two_rooms("2000 900 750", 750, 1981)}\nceiling 0..3000 0..3000 1172")
+    == :no_route
+}
+
+test "a change that fits exactly is undecided, and is named as the tight spot" {
+  // It can only get in on its back, and the diagonal of 800 by 600 is 1000.
+  hall = "sofa 2000 800 600\nroom -3000..0 0..700\nstart -1500 350\ngoal 1500 450\nceiling -3000..3000 0..2000 1500"
+  expect stances_for("{hall}\nroom 0..3000 0..1005") == [:back, :upright]
+  expect answer_to("{hall}\nroom 0..3000 0..995") == :no_route
+  expect solve(Scenes.of(plan_from("{hall}\nroom 0..3000 0..1000")), usual).answer
+    is :too_tight(_, :upright_and_back)
+}
+
+test "a crossing that's too narrow to turn in is taken on end, if there's headroom" {
+  // It comes in lengthways going east, and has to leave lengthways going north.
+  halls = "room -3000..0 -250..250\nroom 0..500 -250..3000\nroom 500..1200 -250..250\nroom 0..500 -1000..-250"
+  text =
+    "sofa 1400 490 480\n{halls}\nstart -2000 0\ngoal 250 2000\nceiling -1000..-1000 -250..250 1000"
+  expect stances_for(text).has(:end)
+  expect answer_to("{text}\nceiling 0..500 -250..250 1400") == :no_route
+}
+
+test "too little memory for all the stances leaves it undecided" {
+  text = "sofa 2000 900 750\n{narrow_stairs(each(2194, 2400))}"
+  expect answer_to(text, Limits { ..usual, memory: each(0, 300_000) }) == :out_of_memory
+}
+
+test "the smallest and largest sofas are tried in every stance" {
+  floor = "room -100000..100000 -100000..100000\nstart -20000 0\ngoal 20000 0"
+  expect stances_for(
+    "sofa 100000 99999 100000\n{floor}\nceiling -69000..-69000 -100000..100000 100000"
+  ) == [:back, :upright]
+  expect answer_to("sofa 100000 100000 100000\n{floor}\nceiling 0..0 -100000..100000 100000")
+    == :no_route
+  expect answer_to("sofa 1 1 1\n{floor}\nceiling 0..9 -100000..100000 1") == :no_route
 }
