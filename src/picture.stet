@@ -1,16 +1,19 @@
 // Draws a plan and its answer as SVG. A picture is no part of a proof, so it's free to use floats.
 import markup
 import ./barrier { start_letter }
-import ./plan { Floor, Plan }
-import ./report { headline }
+import ./plan { Ceiling, Floor, Plan }
+import ./report { change_in_words, headline, layer_in_words, stances_tried }
+import ./route { Waypoint }
 import ./scenes { Scenes }
 import ./search { Answer, Outcome }
 import ./space { Point, Pose, Rect, Span, span, units_per_mm }
+import ./stance { Stance, layer_between }
 import ./walls { walls_of }
 
 const plan_pixels = 800.0
 const margin = 20.0
 const caption_pixels = 50.0
+const legend_pixels = 20.0
 const tread = 250 * units_per_mm
 
 // It's written a few shapes at a time, since the whole picture may not fit under the memory cap.
@@ -18,10 +21,11 @@ pub fn draw<E>(outcome: Outcome, layout: Plan, scenes: Scenes, add: fn([u8]) fai
   view = View.of(layout.extent())
   width = plan_pixels + 2.0 * margin
   bottom = view.y(F64(view.extent.y.low)) + margin
+  height = bottom + caption_pixels + if scenes.has_height { legend_pixels } else { 0.0 }
 
   // Without a cap on its line, a pin wouldn't be painted at all.
   add("""
-    <svg xmlns="http://www.w3.org/2000/svg" width="{width}" height="{pixels(bottom + caption_pixels)}" font-family="sans-serif" stroke-linecap="square">
+    <svg xmlns="http://www.w3.org/2000/svg" width="{width}" height="{pixels(height)}" font-family="sans-serif" stroke-linecap="square">
     <rect width="100%" height="100%" fill="#fff"/>
 
     """)
@@ -32,8 +36,34 @@ pub fn draw<E>(outcome: Outcome, layout: Plan, scenes: Scenes, add: fn([u8]) fai
     <text x="{margin}" y="{pixels(bottom + 34.0)}" font-size="13">{key(outcome.answer)}</text>
     """
 
-  add("{caption.text()}\n</svg>\n")
+  add("{caption.text()}\n")
+  if scenes.has_height {
+    line: Html = "<text x='{margin}' y='{pixels(bottom + 34.0 + legend_pixels)}' font-size='13'>{legend(outcome.answer, scenes)}</text>\n"
+    add(line.text())
+  }
+
+  add("</svg>\n")
 }
+
+fn legend(answer: Answer, scenes: Scenes) -> Text {
+  ceilings = "Dashes are ceilings, with their headroom."
+  match answer {
+    :fits(_) =>
+      "{ceilings} It's blue upright, green on its back, purple on end and orange as it changes."
+    :no_route(_) if stances_tried(scenes) is some(words) => "{ceilings} {words}"
+    :too_tight(_, layer) => "{ceilings} The footprint is for: {layer_in_words(layer)}."
+    else => ceilings
+  }
+}
+
+table colour_of(stance: Stance) -> Str {
+  :upright => "#26b"
+  :back    => "#294"
+  :end     => "#93c"
+}
+
+const change_colour = "#e60"
+const ceiling_colour = "#578"
 
 table key(answer: Answer) -> Str {
   :fits(_)         => "The line follows its middle."
@@ -46,9 +76,17 @@ fn View.each_shape<E>(self, answer: Answer, layout: Plan, scenes: Scenes, add: f
   for floor in layout.floors { add(@floor(floor)) }
   match answer {
     :fits(points) => {
-      poses = points.map(point => point.pose)
-      for pose in poses { add("{@sofa(layout.sofa, pose, "#26b")}") }
-      add(@line_through(poses))
+      for Waypoint { pose, stance } in points {
+        add("{@sofa(scenes.at(stance.layer()).turned_sofas[0], pose, colour_of(stance))}")
+      }
+
+      for to in 1..points.size {
+        if points[to - 1].stance != points[to].stance {
+          add(@change(points[to - 1], points[to].stance, scenes))
+        }
+      }
+
+      add(@line_through(points.map(point => point.pose)))
     }
     :no_route(letters) => {
       (may_reach, step) = @reach(letters, scenes)
@@ -59,6 +97,10 @@ fn View.each_shape<E>(self, answer: Answer, layout: Plan, scenes: Scenes, add: f
   }
 
   for wall in walls_of(layout) { add(@rect(wall, "#333", "#333", 3)) }
+  for ceiling in layout.ceilings {
+    if ceiling.area.touches(@extent) { add(@ceiling(ceiling)) }
+  }
+
   add(@mark(layout.start, "start"))
   add(@mark(layout.goal, "goal"))
 }
@@ -103,6 +145,22 @@ fn View.floor(self, floor: Floor) -> Html {
   }
 
   "{shapes}"
+}
+
+// Only the part that's over the plan is drawn, with its headroom inside its north-west corner.
+fn View.ceiling(self, ceiling: Ceiling) -> Html {
+  area = Rect { x: ceiling.area.x.common(@extent.x), y: ceiling.area.y.common(@extent.y) }
+  (x, y) = (@x(F64(area.x.low)) + 4.0, @y(F64(area.y.high)) + 14.0)
+  outline: Html = "<polygon points='{@points(corners(area))}' fill='{ceiling_colour}' fill-opacity='0.06' stroke='{ceiling_colour}' stroke-width='2' stroke-dasharray='4 8'/>"
+  "{outline}<text x='{pixels(x)}' y='{pixels(y)}' font-size='12' fill='{ceiling_colour}'>{ceiling.headroom}</text>\n"
+}
+
+// The words go above the spot, so that they can be read beside a mark's.
+fn View.change(self, from: Waypoint, to: Stance, scenes: Scenes) -> Html {
+  layer = layer_between(from.stance, to)
+  footprint = @sofa(scenes.at(layer).turned_sofas[0], from.pose_in(layer), change_colour)
+  (x, y) = (@x(F64(from.pose.at.x)), @y(F64(from.pose.at.y)))
+  "{footprint}<circle cx='{pixels(x)}' cy='{pixels(y)}' r='5' fill='{change_colour}'/><text x='{pixels(x)}' y='{pixels(y - 10.0)}' font-size='13' text-anchor='middle'>{change_in_words(to)}</text>\n"
 }
 
 fn View.mark(self, at: Point, label: Str) -> Html {

@@ -1,8 +1,8 @@
-import ./helpers { plan_from }
+import ./helpers { mm_point, plan_from }
 
-fn drawn(text: Str) -> Text {
+fn drawn(text: Str, answer: Answer = :out_of_memory) -> Text {
   layout = plan_from(text)
-  outcome = Outcome { answer: :out_of_memory, boxes: 0, generations: 0 }
+  outcome = Outcome { answer, boxes: 0, generations: 0 }
   var bytes = List<u8>()
   draw(outcome, layout, Scenes.of(layout), piece => bytes.extend(piece))
   bytes.utf8_lossy()
@@ -35,4 +35,43 @@ test "every wall and obstacle can be seen, at any scale" (side: Length, posts: L
   }
 
   expect walls_that_show(drawn(text)) == 4 + posts.size
+}
+
+// A pixel is 10 mm, and the middle of the room is at 420, 420.
+const square_room = "sofa 2000 800 600\nroom -4000..4000 -4000..4000\nstart 0 0\ngoal 0 0"
+
+fn shapes_in(svg: Str, colour: Str) -> List<Text> {
+  svg.lines().filter(line => line.contains("stroke='{colour}'")).map(line => {
+    "{line.split('\'').get(1) else panic("a shape begins with its points")}"
+  })
+}
+
+test "each ceiling is drawn where it's over the plan, with its headroom" {
+  svg = drawn(
+    "{square_room}\nceiling 0..9000 0..0 1981\nceiling -1000..0 1000..2000 2400\nceiling 5000..6000 0..1 7"
+  )
+  expect shapes_in(svg, ceiling_colour) == [
+    "420.0,420.0 820.0,420.0 820.0,420.0 420.0,420.0",
+    "320.0,320.0 420.0,320.0 420.0,220.0 320.0,220.0",
+  ]
+  expect svg.contains(">1981</text>") and svg.contains(">2400</text>")
+}
+
+test "each stance has its own footprint, and a change has its footprint and its words" {
+  on_end = Waypoint { pose: Pose { at: mm_point(0, 0), angle: 90_000 }, stance: :end }
+  on_back = Waypoint { pose: Pose { ..on_end.pose, angle: 0 }, stance: :back }
+  svg = drawn(square_room, :fits([on_end, on_back, Waypoint { ..on_back, stance: :upright }]))
+  expect shapes_in(svg, colour_of(:end)) == ["460.0,450.0 460.0,390.0 380.0,390.0 380.0,450.0"]
+  expect shapes_in(svg, colour_of(:back)) == ["320.0,450.0 520.0,450.0 520.0,390.0 320.0,390.0"]
+  expect shapes_in(svg, colour_of(:upright)) == ["320.0,460.0 520.0,460.0 520.0,380.0 320.0,380.0"]
+  expect shapes_in(svg, change_colour) == [
+    "312.3,450.0 527.8,450.0 527.8,390.0 312.3,390.0",
+    "320.0,470.0 520.0,470.0 520.0,370.0 320.0,370.0",
+  ]
+  expect svg.contains(">lay it on its back</text>") and svg.contains(">set it upright</text>")
+}
+
+test "a chaise's barrier says in the picture that only upright was tried" {
+  text = "{square_room}\nchaise left 100 900\nceiling -9000..9000 -9000..9000 600"
+  expect drawn(text, :no_route(copy "BBBB".bytes)).contains("only upright was tried")
 }

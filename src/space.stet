@@ -26,6 +26,11 @@ pub fn Span.overlaps(self, other: Span) -> Bool { @low < other.high and other.lo
 
 pub fn Span.touches(self, other: Span) -> Bool { (@low <= other.high) & (other.low <= @high) }
 
+// The two have to touch.
+pub fn Span.common(self, other: Span) -> Span {
+  Span { low: max(@low, other.low), high: min(@high, other.high) }
+}
+
 pub inline fn Span.holds(self, inner: Span) -> Bool { (@low <= inner.low) & (inner.high <= @high) }
 
 pub data Point { x: Coordinate, y: Coordinate }
@@ -169,13 +174,11 @@ pub fn PoseBox.doorway(self, other: PoseBox) -> Pose {
   angle = if @angle.hull(other.angle).width() == full_turn {
     span(0, 0)
   } else {
-    common(@angle, other.angle)
+    @angle.common(other.angle)
   }
 
-  PoseBox { x: common(@x, other.x), y: common(@y, other.y), angle }.centre()
+  PoseBox { x: @x.common(other.x), y: @y.common(other.y), angle }.centre()
 }
-
-fn common(a: Span, b: Span) -> Span { Span { low: max(a.low, b.low), high: min(a.high, b.high) } }
 
 // Two boxes are neighbors exactly when they meet along one axis and overlap along the other two.
 pub proof fn faces_are_shared_as_described(a: PoseBox, b: PoseBox) {

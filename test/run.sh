@@ -19,7 +19,7 @@ expect_text() {
   grep -qF -- "$2" "$1" || { echo "expected '$2' in $1, but got: $(cat "$1")"; exit 1; }
 }
 
-for name in dogleg corner-sofa; do
+for name in dogleg corner-sofa on-end; do
   expect_exit 0 "$PROGRAM" solve "$examples/$name.plan" --evidence route --picture route.svg
   expect_exit 0 "$PROGRAM" check "$examples/$name.plan" route
   expect_text out 'The route holds'
