@@ -317,6 +317,11 @@ fn Chart.count_nearby(self, first: Int) -> Int {
 const bytes_per_block = 60
 const bytes_per_cell = 16
 
+// A layered chart has to keep room for src/changes.stet too, which has a cost for each slot, a few
+// bytes more for each block, and cells that are waiting their turn.
+const more_per_layered_block = 8 * slot_count + 16
+const more_per_layered_cell = 16
+
 // This goes by counts and not by asking the system, so that it gives up at the same point in every
 // run. It also gives up once a proof would be too long to check, even with the chart gone.
 fn Chart.ensure_room(self, more_links: Int, limits: Limits) {
@@ -324,7 +329,11 @@ fn Chart.ensure_room(self, more_links: Int, limits: Limits) {
   most_cells = (block_count - @blocks.size) * slot_count
   boxes = @boxes_judged + @copies * 2 * most_cells
   rows = block_count + @links.spare_count() + more_links
-  bytes = @bytes_apart_from_links() + rows * bytes_per_row + most_cells * bytes_per_cell + boxes
+  bytes = @bytes_apart_from_links()
+    + rows * bytes_per_row
+    + most_cells * bytes_per_cell
+    + boxes
+    + @bytes_to_count_changes(most_cells)
   is_countable =
     u32.of(max(boxes, (block_count + round_size * slot_count) * slot_count)) is not none
   if max(bytes, boxes * bytes_per_letter) > limits.memory or not is_countable {
@@ -332,8 +341,14 @@ fn Chart.ensure_room(self, more_links: Int, limits: Limits) {
   }
 }
 
-fn Chart.bytes_apart_from_links(self) -> Int {
+// These are in smaller lists, which aren't given back to the system when they're freed.
+pub fn Chart.bytes_apart_from_links(self) -> Int {
   @parents.size * bytes_per_block + @cell_count * bytes_per_cell + @layers.size
+}
+
+fn Chart.bytes_to_count_changes(self, more_cells: Int) -> Int {
+  if not @is_layered() { return 0 }
+  @parents.size * more_per_layered_block + (@cell_count + more_cells) * more_per_layered_cell
 }
 
 // A proof is written from a table of the block that each cell became.

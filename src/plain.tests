@@ -27,6 +27,7 @@ fn solve_in(layers: [Scene], scenes: Scenes, resolution: Int) -> Outcome {
     answer: Answer = match (aim, survey.cheapest) {
       (:route, some(0)) if layers.size > 1 => :fits([])
       (:route, some(0)) => :fits(route.shortened(upright(chart.route(scene)), scenes))
+      (:route, none) if layers.size < scenes.all.size => :no_route([])
       (:route, none) => {
         aim = :barrier
         continue

@@ -6,7 +6,12 @@ import ./stance { Layer }
 import ./walls { walls_of }
 
 // The scenes are in the order of `Layer.all`. A sofa that stays upright has only the first.
-pub type Scenes { pub readonly all: List<Scene>, pub readonly has_height: Bool }
+pub type Scenes {
+  pub readonly all: List<Scene>,
+  pub readonly has_height: Bool,
+  // The cap leaves out the plan, but not the ceilings that each further layer has a copy of.
+  pub readonly extra_bytes: Size,
+}
   claim @all.size == 1 or @all.size == Layer.all.size
   claim every index, scene in @all {
     Int(scene.layer) == index
@@ -14,6 +19,9 @@ pub type Scenes { pub readonly all: List<Scene>, pub readonly has_height: Bool }
       and scene.start == @all[0].start
       and scene.goal == @all[0].goal
   }
+
+// That's two nodes of a tree, and the list that it was made from.
+const bytes_per_ceiling = 64
 
 pub fn Scenes.of(plan: Plan) -> Scenes {
   claim (result.all.size > 1) == (plan.height is not none and plan.sofa.size == 1)
@@ -32,15 +40,17 @@ pub fn Scenes.of(plan: Plan) -> Scenes {
     }
   }
 
-  var all: List<Scene> = [Scene.of(plan)]
+  var all: List<Scene> = [Scene.of(plan)], extra_bytes = 0
   if plan.bulk() is some(sofa) and plan.sofa.size == 1 {
     for layer in Layer.all[1..] {
       bulk = layer.bulk(sofa)
-      all.push(all[0].in_layer(layer, [bulk.footprint()], plan.ceilings_up_to(bulk.height)))
+      low_ceilings = plan.ceilings_up_to(bulk.height)
+      extra_bytes += low_ceilings.size * bytes_per_ceiling
+      all.push(all[0].in_layer(layer, [bulk.footprint()], low_ceilings))
     }
   }
 
-  Scenes { all, has_height: plan.height is not none }
+  Scenes { all, has_height: plan.height is not none, extra_bytes }
 }
 
 pub fn Scenes.upright(self) -> read Scene { @all[0] }

@@ -41,53 +41,50 @@ pub fn solve(scenes: Scenes, limits: Limits) -> Outcome uses nothing {
 }
 
 // Other stances are only tried if no upright route is found. They get a new chart, so that they
-// have all of the memory even if the upright search used it up.
+// have some memory even if the upright search used it up.
 fn search(scenes: Scenes, limits: Limits) -> Outcome {
-  (boxes, generations) = {
-    upright = search_layers(1, scenes, limits)
-    if scenes.all.size == 1 or upright.answer is :fits(_) { return upright }
-    (upright.boxes, upright.generations)
-  }
-
-  var outcome = search_layers(scenes.all.size, scenes, limits)
-  outcome.boxes += boxes
-  outcome.generations += generations
-  outcome
+  var spent = Spent { bytes: scenes.extra_bytes }
+  answer = search_layers(1, scenes, limits, edit spent)
+    else search_layers(scenes.all.size, scenes, limits, edit spent)
+    else panic("a search of every layer has an answer")
+  Outcome { answer, boxes: spent.boxes, generations: spent.generations }
 }
 
+// The bytes are those that a new chart can't count on having.
+data Spent { boxes: Size = 0, generations: Size = 0, bytes: Size }
+
 // It aims for a route until cells that are too fine rule one out, and then for a barrier until they
-// rule that out too. Then it looks for the place where they did.
-fn search_layers(count: Int, scenes: Scenes, limits: Limits) -> Outcome {
+// rule that out too. Then it looks for the place where they did. If there are more layers than it's
+// given, it only answers with a route.
+fn search_layers(count: Int, scenes: Scenes, whole: Limits, edit spent: Spent) -> Answer? {
   (layers, scene) = (scenes.all[..count], scenes.upright())
+  has_more = count < scenes.all.size
+  limits = Limits { ..whole, memory: max(whole.memory - spent.bytes, 0) }
   var chart = Chart.first(layers, limits.resolution), survey = Survey()
-  var islands = Islands(:route), generations = 0
-  loop {
+  var islands = Islands(:route), answer: Answer? = none
+  while answer is none {
     islands.catch_up(chart)
-    answer: Answer = match (islands.aim, survey.cheapest_chains(chart, islands)) {
+    match (islands.aim, survey.cheapest_chains(chart, islands)) {
       (:route, :free) if chart.is_layered() => {
         (points, more) = changes.route_with_few(edit chart, layers, limits)
-        generations += more
+        spent.generations += more
 
         // If one change follows another on the same spot, the leg between them is a single pose.
         var short = route.shortened(points, scenes)
         short.dedup()
-        :fits(short)
+        answer = :fits(short)
       }
       (:route, :free) => {
         poses = findings.route(chart, survey.shortest_clear_chains(chart), scene)
-        :fits(route.shortened(poses.map(pose => Waypoint { pose, stance: :upright }), scenes))
+        answer =
+          :fits(route.shortened(poses.map(pose => Waypoint { pose, stance: :upright }), scenes))
       }
-      (:route, :broken) => {
-        islands = Islands(:barrier)
-        continue
-      }
-      (:barrier, :free) => {
-        islands = Islands(:tight_spot)
-        continue
-      }
+      (:route, :broken) if has_more => break
+      (:route, :broken) => islands = Islands(:barrier)
+      (:barrier, :free) => islands = Islands(:tight_spot)
       (:barrier, :broken) => {
         start_side = survey.start_side(chart, islands)
-        if chart.make_room_for_proof(limits) {
+        answer = if chart.make_room_for_proof(limits) {
           :no_route(findings.proof_letters(chart, start_side))
         } else {
           :out_of_memory
@@ -95,19 +92,21 @@ fn search_layers(count: Int, scenes: Scenes, limits: Limits) -> Outcome {
       }
       (:tight_spot, :paid(cells)) => {
         (near, layer) = findings.tight_spot(chart, cells)
-        :too_tight(near, layer)
+        answer = :too_tight(near, layer)
       }
       (:tight_spot, _) => panic("cells that are too fine ruled out a route and a barrier")
       (_, :paid(cells)) => {
         chart.refine(cells, layers, limits) catch OutOfMemory {} {
-          return Outcome { answer: :out_of_memory, boxes: chart.boxes_judged, generations }
+          if not has_more { answer = :out_of_memory }
+          break
         }
 
-        generations += 1
-        continue
+        spent.generations += 1
       }
     }
-
-    return Outcome { answer, boxes: chart.boxes_judged, generations }
   }
+
+  spent.boxes += chart.boxes_judged
+  spent.bytes += chart.bytes_apart_from_links()
+  answer
 }
