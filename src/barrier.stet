@@ -278,7 +278,10 @@ fn Tree.check_no_hole(self, near: Node, far: Node) {
 // the angles of `b` are `turn` more. The two take turns to be halved, so that both close in on
 // where their sides might meet.
 fn Tree.check_no_leak(self, a: Node, b: Node, turn: Int, is_a_the_change: Bool) {
-  claim if succeeds { @has_no_leak(a, b, turn) }
+  claim if succeeds { @has_no_leak(a, b, turn) } by {
+    a_leak_needs_both_sides_and_an_overlap(self, a, b, turn)
+    a_leak_is_in_a_half(self, a, b, turn)
+  }
 
   (in_a, in_b) = (@summaries[a.index], @summaries[b.index])
   if not (in_a.has_start_side and in_b.has_goal_side)

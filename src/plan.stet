@@ -71,6 +71,14 @@ pub fn Plan.extent(self) -> Rect {
 
 // The room that the sofa's body takes upright, if it has a height.
 pub fn Plan.bulk(self) -> Bulk? {
+  // The claims of `Scenes.of` use this too, so they wouldn't notice if it mixed up the sizes.
+  claim (result is none) == (@height is none)
+  claim if result is some(bulk) {
+    @height == bulk.height
+      and bulk.east_west == @sofa[0].x.width() / units_per_mm
+      and bulk.north_south == @sofa[0].y.width() / units_per_mm
+  }
+
   (x, y) = (@sofa[0].x.width(), @sofa[0].y.width())
   Bulk { east_west: x / units_per_mm, north_south: y / units_per_mm, height: try @height }
 }

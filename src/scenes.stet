@@ -28,6 +28,16 @@ pub fn Scenes.of(plan: Plan) -> Scenes {
   claim result.all[0].turned_sofas[0] == plan.sofa
   claim result.all[0].start == plan.start, result.all[0].goal == plan.goal
 
+  claim every scene in result.all {
+    every area: Rect {
+      scene.floors.has(area) == plan.floors.any(floor => floor.area == area)
+    }
+  }
+
+  claim if plan.height is none {
+    every wall: Rect { result.all[0].walls.has(wall) == walls_of(plan).has(wall) }
+  }
+
   // Each layer has its own footprint, and just the ceilings that it doesn't pass under.
   claim if plan.bulk() is some(sofa) {
     every scene in result.all {

@@ -188,6 +188,39 @@ spec fn Tree.has_no_leak(self, a: Node, b: Node, turn: Int) -> Bool {
   }
 }
 
+proof fn a_leak_needs_both_sides_and_an_overlap(tree: Tree, a: Node, b: Node, turn: Int) {
+  claim if tree.summaries.get(a.index) is some(in_a)
+      and tree.summaries.get(b.index) is some(in_b)
+      and not (in_a.has_start_side and in_b.has_goal_side)
+      and not (in_a.has_goal_side and in_b.has_start_side) {
+    tree.has_no_leak(a, b, turn)
+  } by {
+    prove every grain: PoseBox {
+      tree.summaries[a.index].may_have(tree.letter_at(a, grain))
+        and tree.summaries[b.index].may_have(tree.letter_at(b, grain))
+    } by {
+      a_summary_has_each_letter(tree, a, grain)
+      a_summary_has_each_letter(tree, b, grain)
+    }
+  }
+
+  claim if not overlap_after(a.box, turn, b.box) { tree.has_no_leak(a, b, turn) }
+}
+
+proof fn a_leak_is_in_a_half(tree: Tree, a: Node, b: Node, turn: Int) {
+  claim if tree.halves(a) is some((lower, upper))
+      and tree.has_no_leak(b, lower, -turn)
+      and tree.has_no_leak(b, upper, -turn) {
+    tree.has_no_leak(a, b, turn)
+  }
+
+  claim if tree.halves(b) is some((lower, upper))
+      and tree.has_no_leak(a, lower, turn)
+      and tree.has_no_leak(a, upper, turn) {
+    tree.has_no_leak(a, b, turn)
+  }
+}
+
 spec fn Tree.are_tied(self, change: [Node], stance: [Node], turn: Int) -> Bool {
   change.size == 4 and stance.size == 4 and every quarter, root in change {
     other = stance[(quarter + turn / quarter_turn).floor_mod(4)]
