@@ -18,10 +18,7 @@
    undecided, and never given a guess.
 
 ## Other rules
-- A ceiling is an obstacle to a stance or a change that's at least as tall as its headroom.
-- The sofa starts in any stance. One with a chaise, or with no height, stays upright.
-- A change is on the spot, and keeps the angle, except that on end is 90 degrees more than on its back.
-- If it fits upright all the way, it's kept upright. Otherwise changes are few, but may not be the fewest.
+- Given a height, a tight spot or a flaw in a barrier names its stance or change.
 - Without a height, a route's line that names a stance isn't a pose, even if the stance is `upright`.
 - A route never touches a wall, and a barrier is only made of boxes where the sofa is truly inside one.
   So an exact fit, such as 900 mm in 900 mm, is undecided.
@@ -37,6 +34,10 @@
   up at 60 to 85% of it, perhaps part of the way through a generation. It doesn't cover the plan
   itself, or `check`.
 - If a barrier is found, and there's no room under the cap to write and check it, the answer is undecided.
+- With heights, the cap does cover the copies of the ceilings that each further stance and change
+  keeps. The search of all stances also has less room after a large upright search, and may give up
+  at half of the cap.
+- The search for fewer changes stops after a fixed effort, or at the cap. The route found so far stands.
 - An undecided run writes `undecided` to its evidence file, so that no earlier answer stays there.
 - An output that would overwrite the plan's file or the other output is refused. That includes a plan
   that's given as `- < FILE`, but not one that comes through a pipe, is open for writing too, or has

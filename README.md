@@ -1,7 +1,8 @@
 # Will the Sofa Fit
 
-Finds a sofa's route up a staircase in plan view, or proves that there's none. It splits boxes of
-positions and angles on several cores, and gives the same answer, byte for byte, on any number of them.
+Finds a sofa's route up a staircase in plan view, or proves that there's none. Given its height, it also
+tries it on its back and on end. It splits boxes of positions and angles on several cores, and gives the
+same answer, byte for byte, on any number of them.
 
     stet build -o tmp/sofa
     tmp/sofa solve examples/dogleg.plan --picture tmp/route.svg
@@ -10,7 +11,7 @@ positions and angles on several cores, and gives the same answer, byte for byte,
 
 | `solve` exits with | Meaning |
 |-|-|
-| 0 | It fits, and here's a route that never touches a wall. |
+| 0 | It fits, and here's a route that never touches a wall or a ceiling. |
 | 1 | It won't fit in this model: a barrier of blocked boxes cuts the start off from the goal. |
 | 3 | Undecided: the resolution or the memory ran out. |
 | 2 | A bad plan or option, or a file that couldn't be read or written. |
@@ -28,6 +29,9 @@ sofa that's within a millimetre of the longest takes up to 9 million boxes, 0.7 
 (test/stairwell.py). Half of the boxes that are counted for a sofa with no chaise cost nothing, since
 they repeat after a half turn.
 
+With heights, a house that it can't cross upright takes 25,000 to 300,000 boxes, and 10 to 200 ms. The
+stairwell takes up to 23 million boxes, 2 s and 170 MiB (test/stances.py).
+
 A close fit through a slanting gap costs far more than one through a square door. A millimetre to spare
 can take 13 million boxes and 2 s. An exact fit, or hundreds of such gaps, can take a minute or two to
 use up the default memory, and is then undecided. Reading a plan compares each floor with every other,
@@ -37,7 +41,7 @@ which takes 0.3 s for 10,000 floors and 6 s for 40,000.
 Lengths are whole millimetres, within 100 m of 0. x runs east and y north, and `#` begins a comment.
 A plan named `-` is read from standard input.
 
-    sofa 1700 550                           # length and depth
+    sofa 1700 550 800                       # length, depth, and optionally height
     chaise left 500 900                     # optional: side as you face it, width, depth from the back
     room    -2000..2000  -5500..-2000       # a range of x, and a range of y
     flight      0..1100  -2000..0     north # and the way that it climbs
@@ -45,16 +49,57 @@ A plan named `-` is read from standard input.
     flight   1100..3100      0..1100  east
     room     3100..6600  -1500..2500
     obstacle 1050..1150    -50..50          # a post, a radiator, or with no thickness a partition
+    ceiling     0..1100  -2000..-2000 1981  # optional: headroom, here under a lintel
     start 0 -3750                           # where the middle of the sofa's body starts and ends,
     goal  4850 500                          # at any angle
 
 Floors are walled all round, except where two share an edge. A flight's sides are always walled.
-Floors can't overlap. The model is flat, so it can't tilt the sofa or lift it over a banister.
+Floors can't overlap. Ceilings may, and need the sofa's height. Where there's none, headroom is
+unlimited. Heights are from 1 to 100000.
+
+## Stances
+A sofa with a height and no chaise starts in any stance, may change on the way, and finishes upright.
+
+    tmp/sofa solve examples/on-end.plan
+
+             x          y    angle stance
+       -500.00   -1750.00   78.750 back     start
+        ...
+        450.19    1142.37   90.175 back     slide 2036.1 mm north as you turn 0.7 degrees anticlockwise
+        450.19    1142.37  180.175 end      stand it on end
+        450.19    2961.32  180.175 end      slide 1819.0 mm north
+        ...
+       2468.75   -1545.32  101.250 upright  set it upright
+       2800.00   -1750.00  101.250 upright  slide 389.4 mm south-east
+
+For a sofa of L by D by H, each footprint is centred on the pose, and given east-west by north-south at
+an angle of 0. diag(A, B) is the diagonal of A by B, rounded up to a whole millimetre.
+
+| Stance, or change either way | Footprint | How tall |
+|-|-|-|
+| `upright` | L by D | H |
+| `back` | L by H | D |
+| `end` | H by D | L |
+| upright and back | L by diag(D, H) | diag(D, H) |
+| upright and end | diag(L, H) by D | diag(L, H) |
+| back and end | diag(L, D) by H | diag(L, D) |
+
+A ceiling is an obstacle to whatever is at least as tall as its headroom. A change happens on the spot,
+wherever its footprint is clear, even on a flight. It keeps the angle, except between back and end: the
+angle on end is 90 degrees more, and the change's footprint lies at the back's angle.
+
+If it fits upright all the way, it's kept upright. Otherwise changes are few, but may not be the fewest.
+A sofa with a chaise stays upright, though ceilings still count.
+
+**Limits.** Flights have no slope, so give the headroom over one as it is above the treads. The sofa is
+never carried at a tilt, or lifted over a banister. A mover may manage what this says won't fit.
 
 ## Routes and proofs
 A route is a list of poses: x and y of the body's middle, and degrees anticlockwise from lying
 east-west with its back to the north. Between poses, the sofa slides straight while it turns steadily
 the shorter way. Its evidence file is the line `route`, and then `X Y ANGLE` for each pose.
+Given a height, that's `X Y ANGLE STANCE`, where a missing stance is upright, and a change is one move
+between two lines.
 
 A proof's file is the line `barrier`, and then a letter for each box. It starts from four boxes, which
 cover the floors for a quarter turn each. `x`, `y` or `a` halves a box along that axis, and is followed
@@ -62,11 +107,19 @@ by its lower half and then its upper one. An uncut box is `B` for blocked, or el
 start's or the goal's side. The proof holds if every B is blocked, no G is over the start, no S is over
 the goal, and no S shares a face with a G.
 
+If the sofa can change stance, there are six such layers of boxes, one after another, in the order of
+the table above. An S may then be over the goal in any layer but the upright one. No S in a change's
+layer may overlap a G in either of its stances' layers, nor a G an S.
+
 ## How it works
 Everything that decides an answer is in integers: hundredths of a millimetre, thousandths of a degree,
 and fixed-point sines with known errors (src/trig.stet). src/scene.stet bounds the gaps between the
 sofa and each wall over a whole box. Each generation finds the chains from start to goal that have the
 fewest uncertain boxes (src/survey.stet), and threads split just those boxes (src/chart.stet).
+
+If there's no upright route, a second search charts all six layers (src/stance.stet, src/scenes.stet),
+with each change's boxes linked to those that they overlap in its two stances. Once it has a route, it
+goes on for a while where that could save a change (src/changes.stet).
 
 For speed, the eight pieces of a split box are kept as bits (src/block.stet) and judged side by side
 (src/splitter.stet), against just the walls that can matter there (src/vicinity.stet). Clear boxes that
@@ -83,10 +136,16 @@ can make it panic or leave a plan undecided, but can't give a wrong answer. The 
 series pins down each sine closely enough.
 
 **Proved,** for calls that return:
-- A route that passes the check, in `solve` or `check`, joins the marks, and at no moment of any move
-  does the sofa touch a wall.
-- If a barrier passes, there's no way through: no chain of smallest boxes, each with a legal pose and
-  each sharing a face with the next, leads from the start to the goal.
+- A route that passes the check, in `solve` or `check`, joins the marks and ends upright. Its changes
+  are on the spot, and at no moment of any move or change does the footprint touch a wall, or a ceiling
+  that's too low for it.
+- If a barrier passes, there's no way through: no chain of smallest boxes, each with a legal pose,
+  leads from the start in any stance to the goal upright. In a chain, each box shares a face with the
+  next, or else the stance changes where the change has a legal pose too.
+- A sofa has all six layers just when it has a height and no chaise. Each has the plan's floors and
+  walls, and just the ceilings that are too low for it. A diagonal is rounded up to the next whole
+  millimetre, and a change takes at least the room of both its stances. That the sizes are the ones
+  in the table above is only tested.
 - No pose of a box that src/scene.stet calls clear touches a wall, and none of one that it calls blocked
   is legal. Touching means having a point in common (src/exact.stet). That's for every wall, and not
   just those that the tree of walls finds nearby.
@@ -111,15 +170,16 @@ series pins down each sine closely enough.
   steps. What the proofs assume of a sine's bend is tried on floats.
 - That the search gives exactly the plain one's route, proof and counts. That covers which walls and
   gaps a vicinity leaves out, the arcs and verdicts in lanes, the links, the survey and the chart of
-  half a turn.
+  half a turn. Where a route changes stance, it's only compared by its number of changes.
+- That a sofa which fits upright is kept upright, and that changes are few.
 - That good evidence is accepted, that answers at a corner agree with the textbook formula, and that
   exact fits and searches that run out are undecided.
 - That the proofs' geometry agrees with a separate model that clips polygons, and their walls with a
   model on a grid.
-- That 1 to 4, 7 and 16 threads write the same bytes, on millions of boxes (test/large.py and
-  test/threads.py). The compiler also checks that the search can't see the clock or the number of threads.
+- That 1 to 4, 7 and 16 threads write the same bytes, on millions of boxes (test/large.py,
+  test/threads.py and test/stances.py). The compiler also checks that the search can't see the clock or the number of threads.
 - The memory cap. Its counts are compared with the sizes of the search's lists. Real memory is measured
-  under caps from 20 to 448 MiB, with and without a chaise, among 40,000 pins, while drawing a huge
+  under caps from 20 to 448 MiB, with and without a chaise or heights, among 40,000 pins, while drawing a huge
   picture, and at the lowest cap that gives a route, a barrier or a tight spot (test/memory.py, and the
   other scripts). They use strace to make the program see 64 CPUs, and test/threads.py is skipped if
   that can't be done.
