@@ -108,6 +108,7 @@ fn check(letters: [u8], scenes: Scenes) {
   tree = Tree { letters, summaries: summaries_of(letters) }
   var layers = List<List<Node>>(), end = 0
   for done, scene in scenes.all {
+    // Each layer is sound by itself, before any two are compared.
     invariant layers.size == done,
       every index in 0..done { tree.is_sound_all_round(layers[index], scenes.all[index]) }
 
@@ -148,8 +149,6 @@ fn Tree.checked_roots(self, edit end: Int, scene: Scene, is_last: Bool) -> List<
     roots.push(Node { index: end, box })
     end = @summaries[end].end
   }
-
-  prove are_quarters(roots, scene)
 
   // The first flaw in the letters' order is the one that's reported, whichever thread finds it.
   for root in roots { @check_inside(root, scene) }
@@ -280,7 +279,6 @@ fn Tree.check_no_hole(self, near: Node, far: Node) {
 fn Tree.check_no_leak(self, a: Node, b: Node, turn: Int, is_a_the_change: Bool) {
   claim if succeeds { @has_no_leak(a, b, turn) } by {
     a_leak_needs_both_sides_and_an_overlap(self, a, b, turn)
-    a_leak_is_in_a_half(self, a, b, turn)
   }
 
   (in_a, in_b) = (@summaries[a.index], @summaries[b.index])

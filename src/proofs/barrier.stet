@@ -199,26 +199,13 @@ proof fn a_leak_needs_both_sides_and_an_overlap(tree: Tree, a: Node, b: Node, tu
       tree.summaries[a.index].may_have(tree.letter_at(a, grain))
         and tree.summaries[b.index].may_have(tree.letter_at(b, grain))
     } by {
+      // A box only gives a grain a side that its summary has, and that goes for both boxes.
       a_summary_has_each_letter(tree, a, grain)
       a_summary_has_each_letter(tree, b, grain)
     }
   }
 
   claim if not overlap_after(a.box, turn, b.box) { tree.has_no_leak(a, b, turn) }
-}
-
-proof fn a_leak_is_in_a_half(tree: Tree, a: Node, b: Node, turn: Int) {
-  claim if tree.halves(a) is some((lower, upper))
-      and tree.has_no_leak(b, lower, -turn)
-      and tree.has_no_leak(b, upper, -turn) {
-    tree.has_no_leak(a, b, turn)
-  }
-
-  claim if tree.halves(b) is some((lower, upper))
-      and tree.has_no_leak(a, lower, turn)
-      and tree.has_no_leak(a, upper, turn) {
-    tree.has_no_leak(a, b, turn)
-  }
 }
 
 spec fn Tree.are_tied(self, change: [Node], stance: [Node], turn: Int) -> Bool {
@@ -274,7 +261,6 @@ proof fn a_grain_with_room_is_on_a_side(
   }
 
   root = layers[Int(layer)][quarter_of(grain)]
-  prove tree.marks(root, grain, tree.letter_at(root, grain))
   prove is_true_of(tree.letter_at(root, grain), grain, scenes.all[Int(layer)])
 }
 
@@ -327,8 +313,6 @@ proof fn tied_grains_are_on_one_side(
     and tree.gives(layers, own, held.grain, start_letter))
 
   prove tree.are_tied(layers[Int(change)], layers[Int(own)], change.turn_to(held.stance))
-  (a, b) = (layers[Int(change)][quarter_of(grain)], layers[Int(own)][quarter_of(held.grain)])
-  prove tree.has_no_leak(a, b, Int(b.box.angle.low) - a.box.angle.low)
 }
 
 proof fn a_way_stays_on_the_start_side(
