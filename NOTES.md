@@ -1,10 +1,9 @@
 # Notes
 
 ## Open questions about the spec
-- What if the upright search is undecided, and there's a route with changes? Here that route is given,
-  since it's certain, though the sofa might just have gone upright.
-- Should `check` also say that only upright was tried for a sofa with a chaise? Here only `solve` and
-  its picture do, and `check` keeps its one line.
+- What if no route keeps the margin? The sofa might still fit, so by rule 2 it isn't told that it won't.
+  Here `solve` says "No route keeps a margin of 20 mm", and exits with 1, as for any barrier. It doesn't
+  search again with less room. Should it, or should that answer have an exit code of its own?
 
 ## Rules that must always hold
 1. If I follow the route, the sofa gets from the start to the goal, ends upright, and never touches a
@@ -16,14 +15,26 @@
 5. The search stays within the memory that I allow it, with all stances together.
 6. If the resolution or the memory leaves a possibility that matters in doubt, I'm told that it's
    undecided, and never given a guess.
+7. If I follow a route that I asked for with a margin, the sofa keeps that room from every wall and
+   ceiling, at every moment.
+8. With no margin, or a margin of 0, I get the same report, evidence and picture as before there were
+   margins, and as fast.
 
 ## Other rules
+- If the upright search is undecided, and there's a route with changes, that route is given.
+- For a sofa with a chaise, `solve` and its picture say that only upright was tried. `check` keeps its
+  one line.
 - Given a height, a tight spot or a flaw in a barrier names its stance or change.
 - Without a height, a route's line that names a stance isn't a pose, even if the stance is `upright`.
 - A route never touches a wall, and a barrier is only made of boxes where the sofa is truly inside one.
   So an exact fit, such as 900 mm in 900 mm, is undecided.
-- A route may pass within a hundredth of a millimetre of a wall, and needn't be the shortest or the
-  roomiest. To leave room for fingers, give a larger sofa.
+- A route may have just a hundredth of a millimetre to spare beyond its margin, and needn't be the
+  shortest or the roomiest.
+- A margin is kept from obstacles too, on the start and goal marks too, and sideways from the edge of a
+  ceiling that's too low.
+- A tight spot is drawn with the sofa at its true size, as a route is.
+- Evidence doesn't record its margin. Given a margin, `check` says that the sofa won't fit only if the
+  barrier also holds with none. Otherwise it says that no route keeps the margin.
 - A sofa that's thinner than the resolution may be undecided anywhere, since going sideways through
   a wall is then a tight fit.
 - An exact fit in one place doesn't stop the search from finding a route or a barrier elsewhere,
@@ -42,4 +53,4 @@
 - An output that would overwrite the plan's file or the other output is refused. That includes a plan
   that's given as `- < FILE`, but not one that comes through a pipe, is open for writing too, or has
   been partly read already.
-- `check` may reject a route that clears a wall by only a few hundredths of a millimetre.
+- `check` may reject a route that clears a wall, or keeps its margin, by only a few hundredths of a millimetre.
