@@ -1,15 +1,18 @@
 // The arithmetic of src/scene.stet and src/trig.stet, on eight gaps at once. It gives exactly the
 // same numbers. Each loop here is a few vector instructions, given the ranges on the types.
 import ./scene { Gap }
-import ./space { max_units }
+import ./space { max_margin, max_units, units_per_mm }
 import ./trig { Arc, Direction, Sine, one, quarter_turn, sine, table_error }
 
 pub const lane_count = 8
 pub type Lane = Int where 0 <= it < lane_count
 
+// The deepest chaise reaches almost `max_units` from the sofa's middle, and its margin goes beyond.
+const max_ordinate = max_units + max_margin * units_per_mm
+
 // A coordinate or an angle in each lane.
 pub type Ordinates = [Ordinate; lane_count]
-pub type Ordinate = i32 where -max_units <= it <= max_units
+pub type Ordinate = i32 where -max_ordinate <= it <= max_ordinate
 
 pub type Sines = [Sine; lane_count]
 
@@ -87,7 +90,7 @@ pub spec fn Terms.at(self, k: Lane) -> Gap {
   Gap { per_cos: @per_cos[k], per_sin: @per_sin[k], fixed: @fixed[k] }
 }
 
-type Factor = i32 where -2 * max_units <= it <= 2 * max_units
+type Factor = i32 where -2 * max_ordinate <= it <= 2 * max_ordinate
 
 pub data Gaps {
   per_cos: [Factor; lane_count],

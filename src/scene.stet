@@ -11,7 +11,7 @@ import ./exact {
 }
 import ./plan { Plan }
 import ./rect_tree { RectTree }
-import ./space { Axis, Point, PoseBox, Rect, Span, boxes_over, span }
+import ./space { Axis, Margin, Point, PoseBox, Rect, Span, boxes_over, span }
 import ./stance { Layer }
 import ./trig { Arc, cancel, half_turn, one, quarter_turn }
 import ./walls { walls_of }
@@ -19,8 +19,8 @@ import ./walls { walls_of }
 // A plan as the sofa meets it in one stance or change.
 pub type Scene {
   pub readonly layer: Layer,
-  // The sofa's parts after 0 to 3 quarter turns. What's left of an angle is then acute, so its sine
-  // and cosine are never negative.
+  // The sofa's parts, grown by any margin, after 0 to 3 quarter turns. What's left of an angle is
+  // then acute, so its sine and cosine are never negative.
   pub readonly turned_sofas: List<List<Rect>>,
   pub readonly floors: Frozen<RectTree>,
   pub readonly walls: Walls,
@@ -51,13 +51,14 @@ spec fn are_turned(sofas: [List<Rect>]) -> Bool {
   }
 }
 
-pub fn Scene.of(plan: Plan) -> Scene {
+pub fn Scene.of(plan: Plan, margin: Margin = 0) -> Scene {
   claim result.layer is :upright
-  claim result.turned_sofas[0] == plan.sofa, result.start == plan.start, result.goal == plan.goal
+  claim result.turned_sofas[0] == plan.sofa.map(part => part.grown(margin))
+  claim result.start == plan.start, result.goal == plan.goal
   claim every wall: Rect {
     result.walls.has(wall)
       == (walls_of(plan).has(wall)
-        or plan.height is some(height) and plan.ceilings_up_to(height).has(wall))
+        or plan.height is some(height) and plan.ceilings_up_to(height + margin).has(wall))
   }
 
   claim every area: Rect {
@@ -65,14 +66,14 @@ pub fn Scene.of(plan: Plan) -> Scene {
   }
 
   low_ceilings = if plan.height is some(height) {
-    plan.ceilings_up_to(height)
+    plan.ceilings_up_to(height + margin)
   } else {
     List<Rect>()
   }
 
   Scene {
     layer: :upright,
-    turned_sofas: quarter_turns_of(plan.sofa),
+    turned_sofas: quarter_turns_of(plan.sofa.map(part => part.grown(margin))),
     floors: Frozen.of(RectTree.of(plan.floors.map(floor => floor.area))),
     walls: Walls {
       solid: Frozen.of(RectTree.of(walls_of(plan))),

@@ -10,6 +10,10 @@ pub const max_mm = 100_000
 pub const max_units = max_mm * units_per_mm
 pub type Coordinate = Int where -max_units <= it <= max_units
 
+// The room that a route keeps all round the sofa, in whole millimetres.
+pub const max_margin = 1000
+pub type Margin = Int where 0 <= it <= max_margin, "has to be from 0 to 1000"
+
 // The real numbers from low to high, including both. They're i32s to keep a million boxes small.
 pub data Span { low: i32, high: i32 } where low <= high
 
@@ -63,6 +67,12 @@ pub fn hull_of(rects: [Rect]) -> Rect {
   for rect in rects { hull = hull.hull(rect) }
 
   hull
+}
+
+// It keeps its square corners.
+pub fn Rect.grown(self, margin: Margin) -> Rect {
+  extra = margin * units_per_mm
+  Rect { x: span(@x.low - extra, @x.high + extra), y: span(@y.low - extra, @y.high + extra) }
 }
 
 // Turns it a quarter turn anticlockwise about the origin.

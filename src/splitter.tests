@@ -3,6 +3,7 @@ import ./block { each_slot, only }
 import ./helpers { corner_stairs, plan_from, random_plan }
 import ./plain
 import ./scene { Verdict }
+import ./space { Margin, max_margin }
 import ./vicinity { capacity }
 
 fn cells_of(split: Split) -> List<plain.Cell> {
@@ -23,8 +24,8 @@ fn cells_of(split: Split) -> List<plain.Cell> {
 }
 
 // Splits one random uncertain cell after another, down to the resolution, from each first box.
-fn expect_plain_cells(plan: Str, edit rng: random.Rng) {
-  scene = Scene.of(plan_from(plan))
+fn expect_plain_cells(plan: Str, edit rng: random.Rng, margin: Margin = 0) {
+  scene = Scene.of(plan_from(plan), margin)
   resolution = [0, 1, 10, 1000][rng.below(4)]
   var splitter = Splitter(scene, resolution)
   for first in scene.first_boxes().repeat(2) {
@@ -58,6 +59,14 @@ table Extreme | text: Str {
 test "so it does with the smallest and largest shapes" (extreme: Extreme, seed: u32) {
   var rng = random.new(seed)
   expect_plain_cells("{extreme.text}\n{corner_stairs}", edit rng)
+}
+
+test "so it does when the largest margin takes a chaise beyond the largest coordinate" (
+  extreme: Extreme,
+  seed: u32,
+) {
+  var rng = random.new(seed)
+  expect_plain_cells("{extreme.text}\n{corner_stairs}", edit rng, max_margin)
 }
 
 test "so it does among more posts or floors than a vicinity can keep" {
