@@ -34,8 +34,8 @@ pub fn hits_wall(sofa: [Rect], walls: [Rect], pose: RealPose, growth: F64) -> Bo
   })
 }
 
-// Whether the sofa meets a wall at any of 50 moments in each move of a route.
-pub fn hits_wall_on(route: [Pose], sofa: [Rect], walls: [Rect]) -> Bool {
+// Whether the sofa or its margin, in millimetres, meets a wall at any of 50 moments in each move.
+pub fn hits_wall_on(route: [Pose], sofa: [Rect], walls: [Rect], margin: Int = 0) -> Bool {
   (route.size - 1).any_below(index => {
     (from, to) = (route[index], route[index + 1])
     var turn = to.angle - from.angle
@@ -49,14 +49,14 @@ pub fn hits_wall_on(route: [Pose], sofa: [Rect], walls: [Rect]) -> Bool {
         angle: F64(from.angle) + share * F64(turn),
       }
 
-      hits_wall(sofa, walls, pose, 0.0)
+      hits_wall(sofa, walls, pose, 100.0 * F64(margin))
     })
   })
 }
 
 // The same for a route that may change stance, by the README's table, among ceilings too.
-pub fn hits_anything_on(route: [Waypoint], plan: Plan, walls: [Rect]) -> Bool {
-  h = plan.height else return hits_wall_on(route.map(point => point.pose), plan.sofa, walls)
+pub fn hits_anything_on(route: [Waypoint], plan: Plan, walls: [Rect], margin: Int = 0) -> Bool {
+  h = plan.height else return hits_wall_on(route.map(point => point.pose), plan.sofa, walls, margin)
   (l, d) = (plan.sofa[0].x.width() / 100, plan.sofa[0].y.width() / 100)
   (route.size - 1).any_below(index => {
     (from, to) = (route[index], route[index + 1])
@@ -76,8 +76,10 @@ pub fn hits_anything_on(route: [Waypoint], plan: Plan, walls: [Rect]) -> Bool {
     }
 
     body = Rect { x: span(-50 * across, 50 * across), y: span(-50 * up, 50 * up) }
-    low = plan.ceilings.filter(ceiling => tall >= ceiling.headroom).map(ceiling => ceiling.area)
-    hits_wall_on(poses, [body] + plan.sofa[1..], walls + low)
+    low = plan.ceilings
+      .filter(ceiling => ceiling.headroom - tall <= margin)
+      .map(ceiling => ceiling.area)
+    hits_wall_on(poses, [body] + plan.sofa[1..], walls + low, margin)
   })
 }
 

@@ -2,7 +2,7 @@ import random
 import ./helpers { corner_stairs, narrow_stairs, plan_from, random_plan, random_plan_with_heights }
 import ./oracle { hits_anything_on }
 import ./plain
-import ./space { units_per_mm }
+import ./space { Margin, max_margin, units_per_mm }
 import ./stance { Stance }
 import ./walls { walls_of }
 
@@ -11,12 +11,12 @@ const usual = Limits { resolution: 100, memory: 1 << 30 }
 type Kind = fits | no_route | too_tight | out_of_memory
 
 // Solves a plan, and tries any route on the oracle.
-fn answer_to(text: Str, limits: Limits = usual) -> Kind {
+fn answer_to(text: Str, limits: Limits = usual, margin: Margin = 0) -> Kind {
   plan = plan_from(text)
-  scene = Scenes.of(plan)
+  scene = Scenes.of(plan, margin)
   match solve(scene, limits).answer {
     :fits(points) => {
-      expect not hits_anything_on(points, plan, walls_of(plan))
+      expect not hits_anything_on(points, plan, walls_of(plan), margin)
       :fits
     }
     :no_route(_) => :no_route
@@ -242,9 +242,9 @@ test "a barrier through every stance is exactly the plain search's" {
   expect_plain_outcome("sofa 2000 900 750\n{narrow_stairs(2194)}", 100)
 }
 
-fn stances_for(text: Str) -> List<Stance> {
-  expect answer_to(text) == :fits
-  :fits(points) = solve(Scenes.of(plan_from(text)), usual).answer else panic("it fits")
+fn stances_for(text: Str, margin: Margin = 0) -> List<Stance> {
+  expect answer_to(text, margin: margin) == :fits
+  :fits(points) = solve(Scenes.of(plan_from(text), margin), usual).answer else panic("it fits")
   var stances = points.map(point => point.stance)
   stances.dedup()
   stances
@@ -311,4 +311,50 @@ test "the smallest and largest sofas are tried in every stance" {
   expect answer_to("sofa 100000 100000 100000\n{floor}\nceiling 0..0 -100000..100000 100000")
     == :no_route
   expect answer_to("sofa 1 1 1\n{floor}\nceiling 0..9 -100000..100000 1") == :no_route
+}
+
+test "any route keeps its margin, and a margin never makes a sofa fit" (
+  seed: u32,
+  has_heights: Bool,
+) {
+  set_time_limit(120s)
+  var rng = random.new(seed)
+  text = if has_heights { random_plan_with_heights(edit rng) } else { random_plan(edit rng) }
+  coarse = Limits { ..usual, resolution: 2000 }
+  expect (answer_to(text, coarse, 1 + rng.below(60)), answer_to(text, coarse)) != (:fits, :no_route)
+}
+
+test "with no height or chaise, a margin gives just what a larger sofa does" {
+  length = each(1182, 1195)
+  expect solve(Scenes.of(plan_from("sofa {length} 760\n{corner_stairs}"), 20), usual)
+    == solve(Scenes.of(plan_from("sofa {length + 40} 800\n{corner_stairs}")), usual)
+}
+
+test "it's kept upright for as long as that leaves the margin" {
+  text = two_rooms("2000 900 750", 950, 1981)
+  expect stances_for(text, 24) == [:upright]
+  expect stances_for(text, each(26, 99)) == [:back, :upright]
+  expect answer_to(text, margin: 100) == :too_tight
+  expect answer_to(text, margin: 101) == :no_route
+}
+
+test "a change needs the margin once above its diagonal" {
+  // To be stood on end, it needs 2194 mm.
+  expect stances_for("sofa 2000 900 750\n{narrow_stairs(2215)}", 20).has(:end)
+  expect answer_to("sofa 2000 900 750\n{narrow_stairs(2214)}", margin: 20) == :no_route
+}
+
+test "a partition between two chaises needs the margin from each" {
+  sofa = "sofa 2000 500\nchaise left 950 1500\nchaise right 950 1500"
+  text = "{sofa}\nroom -1200..1200 -1400..400\nobstacle 0..0 -1400..-400\nstart 0 0\ngoal 0 0"
+  expect [49, 50, 51].map(margin => answer_to(text, margin: margin))
+    == [:fits, :too_tight, :no_route]
+}
+
+test "the largest sofas can have the largest margin" {
+  floor = "room -100000..100000 -100000..100000\nstart -20000 0\ngoal 20000 0"
+  expect answer_to("sofa 100000 100000 100000\n{floor}", margin: max_margin) == :fits
+  expect answer_to("sofa 1 1\nchaise left 1 100000\n{floor}", margin: max_margin) == :fits
+  lintel = "ceiling 0..0 -100000..100000 100000"
+  expect answer_to("sofa 99000 99000 99000\n{floor}\n{lintel}", margin: max_margin) == :no_route
 }
