@@ -77,12 +77,12 @@ fn View.each_shape<E>(self, answer: Answer, layout: Plan, scenes: Scenes, add: f
   match answer {
     :fits(points) => {
       for Waypoint { pose, stance } in points {
-        add("{@sofa(scenes.at(stance.layer()).turned_sofas[0], pose, colour_of(stance))}")
+        add("{@sofa(layout.footprint(stance.layer()), pose, colour_of(stance))}")
       }
 
       for to in 1..points.size {
         if points[to - 1].stance != points[to].stance {
-          add(@change(points[to - 1], points[to].stance, scenes))
+          add(@change(points[to - 1], points[to].stance, layout))
         }
       }
 
@@ -92,7 +92,7 @@ fn View.each_shape<E>(self, answer: Answer, layout: Plan, scenes: Scenes, add: f
       (may_reach, step) = @reach(letters, scenes)
       for floor in layout.floors { add("{@shade(floor.area, may_reach, step)}") }
     }
-    :too_tight(pose, layer) => add("{@sofa(scenes.at(layer).turned_sofas[0], pose, "#d80")}")
+    :too_tight(pose, layer) => add("{@sofa(layout.footprint(layer), pose, "#d80")}")
     :out_of_memory => {}
   }
 
@@ -156,9 +156,9 @@ fn View.ceiling(self, ceiling: Ceiling) -> Html {
 }
 
 // The words go above the spot, so that they can be read beside a mark's.
-fn View.change(self, from: Waypoint, to: Stance, scenes: Scenes) -> Html {
+fn View.change(self, from: Waypoint, to: Stance, layout: Plan) -> Html {
   layer = layer_between(from.stance, to)
-  footprint = @sofa(scenes.at(layer).turned_sofas[0], from.pose_in(layer), change_colour)
+  footprint = @sofa(layout.footprint(layer), from.pose_in(layer), change_colour)
   (x, y) = (@x(F64(from.pose.at.x)), @y(F64(from.pose.at.y)))
   "{footprint}<circle cx='{pixels(x)}' cy='{pixels(y)}' r='5' fill='{change_colour}'/><text x='{pixels(x)}' y='{pixels(y - 10.0)}' font-size='13' text-anchor='middle'>{change_in_words(to)}</text>\n"
 }

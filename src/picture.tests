@@ -1,10 +1,12 @@
 import ./helpers { mm_point, plan_from }
+import ./space { Margin }
+import ./stance { Layer }
 
-fn drawn(text: Str, answer: Answer = :out_of_memory) -> Text {
+fn drawn(text: Str, answer: Answer = :out_of_memory, margin_mm: Margin = 0) -> Text {
   layout = plan_from(text)
   outcome = Outcome { answer, boxes: 0, generations: 0 }
   var bytes = List<u8>()
-  draw(outcome, layout, Scenes.of(layout), piece => bytes.extend(piece))
+  draw(outcome, layout, Scenes.of(layout, margin_mm), piece => bytes.extend(piece))
   bytes.utf8_lossy()
 }
 
@@ -74,4 +76,18 @@ test "each stance has its own footprint, and a change has its footprint and its 
 test "a chaise's barrier says in the picture that only upright was tried" {
   text = "{square_room}\nchaise left 100 900\nceiling -9000..9000 -9000..9000 600"
   expect drawn(text, :no_route(copy "BBBB".bytes)).contains("only upright was tried")
+}
+
+test "a margin changes nothing in the picture of a route or a tight spot" {
+  pose = Pose { at: mm_point(0, 0), angle: 30_000 }
+  (text, answer): (Text, Answer) = match each(0..3) {
+    0 => (
+      square_room,
+      :fits([Stance.end, :upright, :back].map(stance => Waypoint { pose, stance })),
+    )
+    1 => ("{square_room}\nchaise left 100 900", :fits([Waypoint { pose, stance: :upright }]))
+    else => (square_room, :too_tight(pose, each(Layer.all)))
+  }
+
+  expect drawn(text, answer, 50) == drawn(text, answer)
 }

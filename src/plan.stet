@@ -1,6 +1,6 @@
 // A sofa and a staircase in plan view, and the text that describes them. README.md has the format.
 import ./space { Coordinate, Point, Rect, Span, hull_of, max_mm, span, units_per_mm }
-import ./stance { Bulk }
+import ./stance { Bulk, Layer }
 
 pub type Heading = north | east | south | west
 
@@ -81,6 +81,12 @@ pub fn Plan.bulk(self) -> Bulk? {
 
   (x, y) = (@sofa[0].x.width(), @sofa[0].y.width())
   Bulk { east_west: x / units_per_mm, north_south: y / units_per_mm, height: try @height }
+}
+
+// The sofa's parts in one of its layers, at their true size.
+pub fn Plan.footprint(self, layer: Layer) -> List<Rect> {
+  if layer is :upright { return @sofa }
+  [layer.bulk(@bulk() else panic("only a sofa with a height has other layers")).footprint()]
 }
 
 // The ceilings that are obstacles to something that's this many millimetres tall.
