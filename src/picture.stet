@@ -32,7 +32,7 @@ pub fn draw<E>(outcome: Outcome, layout: Plan, scenes: Scenes, add: fn([u8]) fai
 
   view.each_shape(outcome.answer, layout, scenes, shape => add(shape.text()))
   caption: Html = """
-    <text x="{margin}" y="{pixels(bottom + 12.0)}" font-size="18">{headline(outcome)}</text>
+    <text x="{margin}" y="{pixels(bottom + 12.0)}" font-size="18">{headline(outcome, scenes.margin)}</text>
     <text x="{margin}" y="{pixels(bottom + 34.0)}" font-size="13">{key(outcome.answer)}</text>
     """
 

@@ -91,3 +91,8 @@ test "a margin changes nothing in the picture of a route or a tight spot" {
 
   expect drawn(text, answer, 50) == drawn(text, answer)
 }
+
+test "the picture of a barrier with a margin doesn't say that the sofa won't fit" {
+  svg = drawn("{square_room}\nchaise left 100 900", :no_route(copy "BBBB".bytes), 20)
+  expect svg.contains(">No route keeps a margin of 20 mm.<") and not svg.contains("t fit")
+}

@@ -4,16 +4,18 @@ import ./plan { Floor, Plan }
 import ./route { Waypoint, turn_between }
 import ./scenes { Scenes }
 import ./search { Outcome }
-import ./space { Pose, Span, units_per_mm }
+import ./space { Margin, Pose, Span, units_per_mm }
 import ./stance { Layer, Stance }
 
 // These hold the search's units exactly, so a printed route is the very one that was checked.
 pub type Millimetres = Decimal(2)
 pub type Degrees = Decimal(3)
 
-pub fn headline(outcome: Outcome) -> Str {
+// Rule 2: a barrier with a margin doesn't show that the sofa itself won't fit.
+pub fn headline(outcome: Outcome, margin: Margin) -> Text {
   match outcome.answer {
     :fits(_) => "The sofa fits."
+    :no_route(_) if margin > 0 => "No route keeps a margin of {margin} mm."
     :no_route(_) => "The sofa won't fit."
     :too_tight(_, _) => "Undecided: the fit is too tight to call at this resolution."
     :out_of_memory => "Undecided: the search reached its memory cap."
@@ -29,7 +31,8 @@ pub fn describe(outcome: Outcome, layout: Plan, scenes: Scenes) -> Text {
   }
 
   generations = outcome.generations.with_noun("generation")
-  "{headline(outcome)}\n{details}Searched {outcome.boxes.with_commas()} boxes in {generations}.\n"
+  verdict = headline(outcome, scenes.margin)
+  "{verdict}\n{details}Searched {outcome.boxes.with_commas()} boxes in {generations}.\n"
 }
 
 // Says what the proof shows about where the sofa is stopped.
@@ -46,17 +49,19 @@ fn barrier_summary(letters: [u8], layout: Plan, scenes: Scenes) -> Text {
     }
   })
 
+  subject = if scenes.margin > 0 { "With that margin, it" } else { "It" }
   reason: Text = if not may_start {
-    "It can't stand on the start mark at any angle.\n"
+    "{subject} can't stand on the start mark at any angle.\n"
   } else if not may_finish {
-    "It can't stand {if scenes.has_height { "upright " } else { "" }}on the goal mark at any angle.\n"
+    "{subject} can't stand {if scenes.has_height { "upright " } else { "" }}on the goal mark at any angle.\n"
   } else if out_of_reach.first() is some(floor) {
-    "Its middle can't get onto {floor_in_words(floor)}.\n"
+    "{subject}s middle can't get onto {floor_in_words(floor)}.\n"
   } else {
     ""
   }
 
-  caveat: Text = if stances_tried(scenes) is some(words) { "{words}\n" } else { "" }
+  var caveat: Text = if stances_tried(scenes) is some(words) { "{words}\n" } else { "" }
+  if scenes.margin > 0 { caveat.add("A smaller margin wasn't tried.\n") }
   "A barrier of {blocked.with_commas()} blocked boxes cuts the start off from the goal.\n{reason}{caveat}"
 }
 

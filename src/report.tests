@@ -46,9 +46,9 @@ test "given a height, each pose shows its stance, and each change is put in word
     """
 }
 
-fn reason_for(lines: Str) -> Text {
+fn reason_for(lines: Str, margin: Margin = 0) -> Text {
   layout = plan_from("{lines}\n{corner_stairs}")
-  scene = Scenes.of(layout)
+  scene = Scenes.of(layout, margin)
   outcome = search.solve(scene, Limits { resolution: 100, memory: 1 << 30 })
   describe(outcome, layout, scene).lines()[2]
 }
@@ -67,4 +67,13 @@ test "given a height, a barrier and a tight spot say which stance they mean" {
   expect roughly(pose(100, 200, 3000), :end, true) == "x 1, y 2, angle 3 (end)"
   expect roughly(pose(100, 200, 3000), :back_and_end, true)
     == "x 1, y 2, angle 3 (changing between back and end)"
+}
+
+test "a barrier with a margin doesn't say that the sofa can't do what it can without one" {
+  expect reason_for("sofa 500 500\nobstacle 500..500 -5200..-5200", 200)
+    == "With that margin, it can't stand on the start mark at any angle."
+  expect reason_for("sofa 500 500\nobstacle 6500..6500 800..800", 200)
+    == "With that margin, it can't stand on the goal mark at any angle."
+  expect reason_for("sofa 900 900", 200)
+    == "With that margin, its middle can't get onto the floor at 0..1000 0..1000."
 }
