@@ -5,7 +5,7 @@ import ./report { Degrees, Millimetres, waypoint_columns, roughly }
 import ./route { Waypoint }
 import ./scenes { Scenes }
 import ./search { Answer }
-import ./space { Angle, Coordinate, Point, Pose, PoseBox }
+import ./space { Angle, Coordinate, Margin, Point, Pose, PoseBox }
 import ./stance { Stance }
 
 const letters_per_line = 100
@@ -44,7 +44,7 @@ pub fn check(text: Str, scenes: Scenes) -> Finding {
   match heading.trim_prefix("\u{feff}").trim() {
     "route" => {
       points = read_route(body, scenes.has_height)
-      if route.flaw_in(points, scenes) is some(flaw) { fail route_rejection(flaw) }
+      if route.flaw_in(points, scenes) is some(flaw) { fail route_rejection(flaw, scenes.margin) }
       :route_holds
     }
     "barrier" => {
@@ -90,13 +90,14 @@ fn read_pose(words: [Str]) -> Pose? {
 
 fn read_coordinate(word: Str) -> Coordinate? { Coordinate.of((try Millimetres.read(word)).units) }
 
-fn route_rejection(flaw: route.Flaw) -> Rejected {
+fn route_rejection(flaw: route.Flaw, margin: Margin) -> Rejected {
   reason: Text = match flaw {
     :wrong_start => "the route doesn't begin on the start mark"
     :wrong_goal => "the route doesn't end on the goal mark"
     :cannot_take(stance) => "this sofa can't take the stance {stance.name}"
     :not_upright => "the route doesn't end upright"
     :not_on_the_spot(number) => "move {number} isn't a change on the spot"
+    :may_touch(number) if margin > 0 => "move {number} may come too near a wall"
     :may_touch(number) => "move {number} may touch a wall"
   }
 

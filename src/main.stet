@@ -11,18 +11,26 @@ import ./plan { Plan }
 import ./report { Millimetres }
 import ./scenes { Scenes }
 import ./search { Answer }
+import ./space { Margin }
 
 // Finds a sofa's route up a staircase, or proves that there's none.
 type Command =
-  | solve(plan: cli.FileOrDash, Solve)               // search for a route or a proof
-  | check(plan: cli.FileOrDash, evidence: cli.File)  // check a saved route or proof against a plan
+  // search for a route or a proof
+  | solve(plan: cli.FileOrDash, Solve)
+  // check a saved route or proof against a plan
+  | check(plan: cli.FileOrDash, evidence: cli.File, Check)
 
 data Solve {
   evidence: cli.File?,           // save the route or the proof here
   picture: cli.File?,            // draw the answer here, as SVG
+  margin: Margin = 0,            // keep this much room all round the sofa
   resolution: Resolution = 0.1,  // stop splitting once a gap is known this well
   memory: Mebibytes = 1024,      // stop before using more than this
   threads: Threads?,             // use at most this many (default: as cores and memory allow)
+}
+
+data Check {
+  margin: Margin = 0,  // accept a route only if it keeps this much room all round
 }
 
 type Resolution = Millimetres where 0.01 <= it <= 100_000, "has to be from 0.01 to 100000"
@@ -33,10 +41,13 @@ Command is cli.Cli
 Solve is cli.Cli {
   evidence as "--evidence FILE",
   picture as "--picture FILE",
+  margin as "--margin MM",
   resolution as "--resolution MM",
   memory as "--memory MIB",
   threads as "--threads N"
 }
+
+Check is cli.Cli { margin as "--margin MM" }
 
 const exit_rejected = 1
 const exit_trouble = 2
@@ -65,7 +76,8 @@ fn main() -> u8 {
 fn run(command: Command) -> u8 {
   match command {
     :solve(plan_file, options) => solve(plan_file.path(), options)
-    :check(plan_file, evidence_file) => check(plan_file.path(), evidence_file.path())
+    :check(plan_file, evidence_file, options) =>
+      check(plan_file.path(), evidence_file.path(), options.margin)
   }
 }
 
@@ -85,7 +97,7 @@ fn solve(plan_file: Path?, options: Solve) -> u8 {
   if options.threads is some(count) { cores.at_most(count) }
   limits = Limits { resolution: options.resolution.units, memory: allowed.search_bytes }
 
-  scenes = Scenes.of(layout)
+  scenes = Scenes.of(layout, options.margin)
   outcome = search.solve(scenes, limits)
 
   if evidence_file is not none {
@@ -102,8 +114,9 @@ fn solve(plan_file: Path?, options: Solve) -> u8 {
   exit_code(outcome.answer)
 }
 
-fn check(plan_file: Path?, evidence_file: Path) -> u8 {
-  scenes = Scenes.of(read_plan(plan_file).0)
+fn check(plan_file: Path?, evidence_file: Path, margin: Margin) -> u8 {
+  layout = read_plan(plan_file).0
+  scenes = Scenes.of(layout, margin)
   text = io.reader(evidence_file).read_all().into_text_lossy()
   finding = evidence.check(text, scenes) catch rejected {
     io.write_stdout("The evidence doesn't hold: {rejected.reason}.\n")
@@ -112,10 +125,18 @@ fn check(plan_file: Path?, evidence_file: Path) -> u8 {
 
   io.write_stdout(match finding {
     :route_holds => "The route holds: the sofa fits.\n"
+    :barrier_holds if margin > 0 and not holds_with_no_margin(text, layout) =>
+      "The barrier holds: no route keeps a margin of {margin} mm.\n"
     :barrier_holds => "The barrier holds: the sofa won't fit.\n"
   })
 
   0
+}
+
+// Rule 2: only then does a barrier show that the sofa itself won't fit.
+fn holds_with_no_margin(text: Str, layout: Plan) -> Bool {
+  _ = evidence.check(text, Scenes.of(layout)) catch _ { return false }
+  true
 }
 
 fn ensure_not_redirected(redirected: io.Stat?, output: Path?) {

@@ -1,5 +1,5 @@
 // These tests run the real main on a simulated machine.
-import server/scenarios { CommandResult, read_file, run_command }
+import server/scenarios { CommandResult, read_file, run_command, write_file }
 import ./helpers { corner_stairs, narrow_stairs }
 
 const hall = "room 0..5000 0..1000\nstart 1000 500\ngoal 4000 500"
@@ -28,6 +28,7 @@ fn with_tool(scene: fn()) {
       ("tight", "sofa 1229 800\n{corner_stairs}"),
       ("high", "sofa 2000 900 750\n{narrow_stairs(2195)}"),
       ("low", "sofa 2000 900 750\n{narrow_stairs(2194)}"),
+      ("house", "sofa 2000 900 750\n{narrow_stairs(2400)}"),
       ("chaise", "sofa 2000 900 750\nchaise left 100 901\n{narrow_stairs(2400)}"),
       ("needle", "sofa 2825 1\n{zigzag()}"),
     ],
@@ -162,5 +163,109 @@ test "each kind of answer can be drawn" with scenarios {
     expect run_command("solve {arguments} --picture out.svg").stderr == ""
     svg = read_file("out.svg") else panic("there's no picture")
     expect svg.starts_with("<svg ") and svg.contains(mark) and svg.ends_with("</svg>\n")
+  })
+}
+
+const route_holds = CommandResult { exit_code: 0, stdout: "The route holds: the sofa fits.\n" }
+
+fn too_near(move: Int) -> CommandResult {
+  CommandResult {
+    exit_code: 1,
+    stdout: "The evidence doesn't hold: move {move} may come too near a wall.\n",
+  }
+}
+
+test "a route that's found with a margin keeps it, and any smaller one" with scenarios {
+  with_tool(() => {
+    expect_answer("solve house --margin 20 --evidence route", 0, "The sofa fits.")
+    for margin in [20, 19, 0] {
+      expect run_command("check house route --margin {margin}") == route_holds
+    }
+
+    expect_answer("solve house --evidence route", 0, "The sofa fits.")
+    expect run_command("check house route --margin 20").stdout.contains("too near a wall")
+  })
+}
+
+fn stood_on_end_at(y: Int) -> Text {
+  """
+    route
+    -500 -1750 90 back
+    425 -1750 90 back
+    425 {y} 90 back
+    425 {y} 180 end
+    425 2975 180 end
+    1375 2975 180 end
+    1375 2300 180 end
+    1375 2300 90 back
+    1375 -1750 90 back
+    2800 -1750 90 back
+    2800 -1750 90 upright
+    """
+}
+
+test "a change keeps the margin beyond its diagonal" with scenarios {
+  with_tool(() => {
+    write_file("route", stood_on_end_at(2332))
+    expect run_command("check house route --margin 20") == route_holds
+    write_file("route", stood_on_end_at(2334))
+    expect run_command("check house route --margin 20") == too_near(3)
+  })
+}
+
+test "a route keeps the margin under a lintel, and beside a chaise" with scenarios {
+  with_tool(() => {
+    lines = each(
+      "sofa 1500 600 800\nceiling 3000..3000 0..2000 820",
+      "sofa 1500 600\nchaise left 500 900\nobstacle 2950..3050 780..880",
+    )
+
+    write_file("plan", "{lines}\nroom 0..6000 0..5000\nstart 1500 1500\ngoal 4500 1500")
+    write_file("route", "route\n1500 1500 0\n4500 1500 0\n")
+    expect run_command("check plan route --margin 19") == route_holds
+    expect run_command("check plan route --margin {each(20, 21)}") == too_near(1)
+  })
+}
+
+test "a sofa that only lacks the margin is never told that it won't fit" with scenarios {
+  with_tool(() => {
+    found = run_command("solve easy --margin 101 --evidence proof")
+    expect found.exit_code == 1 and not found.stdout.contains("won't fit")
+    expect found.stdout.starts_with("No route keeps a margin of 101 mm.\n")
+    expect found.stdout.contains("\nA smaller margin wasn't tried.\n")
+    expect_answer(
+      "check easy proof --margin 101",
+      0,
+      "The barrier holds: no route keeps a margin of 101 mm.",
+    )
+    expect run_command("check easy proof {each("--margin 99", "--margin 0")}").exit_code == 1
+  })
+}
+
+test "a barrier that needs no margin still shows that the sofa won't fit" with scenarios {
+  with_tool(() => {
+    expect_answer("solve wide --evidence proof", 1, "The sofa won't fit.")
+    expect_answer("check wide proof --margin 1000", 0, "The barrier holds: the sofa won't fit.")
+  })
+}
+
+test "a margin of 0 is the same as none" with scenarios {
+  with_tool(() => {
+    plan = each("easy", "wide", "exact", "house", "chaise")
+    expect run_command("solve {plan} --margin 0 --evidence a --picture a.svg")
+      == run_command("solve {plan} --evidence b --picture b.svg")
+    expect read_file("a") == read_file("b") and read_file("a.svg") == read_file("b.svg")
+    expect run_command("check wide a --margin 0") == run_command("check wide a")
+  })
+}
+
+test "a margin is whole millimetres, from 0 to 1000" with scenarios {
+  with_tool(() => {
+    command = each("solve easy", "check easy easy")
+    for value in [" 1001", " -1", " 1.5", " 20mm", " 99999999999999999999", "=", ""] {
+      found = run_command("{command} --margin{value}")
+      expect (found.exit_code, found.stdout) == (2, "")
+      expect found.stderr.lines()[0].contains("margin")
+    }
   })
 }
