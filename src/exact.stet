@@ -107,3 +107,29 @@ spec fn ExactPose.has_in_both(self, point: Offset, part: Rect, wall: Rect) -> Bo
     and is_within(@cos * east + @sin * north, @scale * @scale * parts, part.x)
     and is_within(@cos * north - @sin * east, @scale * @scale * parts, part.y)
 }
+
+// Whether some point of a part is at most this many units from a wall, in a straight line.
+pub spec fn ExactPose.comes_within(self, distance: Int, part: Rect, wall: Rect) -> Bool {
+  opaque
+  any line: Line {
+    @spans(line, part, wall) and line.is_at_most(distance * @scale)
+  }
+}
+
+// A line from a point, whose numbers are divided as that point's are.
+spec data Line { from: Offset, east: Int, north: Int }
+
+spec fn Line.is_at_most(self, length: Int) -> Bool {
+  @east * @east + @north * @north <= (length * @from.parts) * (length * @from.parts)
+}
+
+// Whether a line begins in a part of the sofa, and ends in a wall.
+spec fn ExactPose.spans(self, line: Line, part: Rect, wall: Rect) -> Bool {
+  opaque
+  Offset { east, north, parts } = line.from
+  parts > 0
+    and is_within(@cos * east + @sin * north, @scale * @scale * parts, part.x)
+    and is_within(@cos * north - @sin * east, @scale * @scale * parts, part.y)
+    and is_within(@x * parts + east + line.east, @scale * parts, wall.x)
+    and is_within(@y * parts + north + line.north, @scale * parts, wall.y)
+}

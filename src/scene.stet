@@ -11,7 +11,7 @@ import ./exact {
 }
 import ./plan { Plan }
 import ./rect_tree { RectTree }
-import ./space { Axis, Margin, Point, PoseBox, Rect, Span, boxes_over, span }
+import ./space { Axis, Margin, Point, PoseBox, Rect, Span, are_grown, boxes_over, span }
 import ./stance { Layer }
 import ./trig { Arc, cancel, half_turn, one, quarter_turn }
 import ./walls { walls_of }
@@ -53,7 +53,7 @@ spec fn are_turned(sofas: [List<Rect>]) -> Bool {
 
 pub fn Scene.of(plan: Plan, margin: Margin = 0) -> Scene {
   claim result.layer is :upright
-  claim result.turned_sofas[0] == plan.sofa.map(part => part.grown(margin))
+  claim are_grown(result.turned_sofas[0], plan.sofa, margin)
   claim result.start == plan.start, result.goal == plan.goal
   claim every wall: Rect {
     result.walls.has(wall)

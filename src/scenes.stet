@@ -1,8 +1,9 @@
 // A plan's scene for each stance and change that its sofa can take. A margin makes the sofa
 // larger and taller in each of them, so the search and the checks needn't know about it.
+import ./exact { ExactPose, a_grown_part_touches_what_is_near }
 import ./plan { Plan }
 import ./scene { Scene }
-import ./space { Margin, Rect }
+import ./space { Margin, Rect, are_grown, units_per_mm }
 import ./stance { Layer }
 import ./walls { walls_of }
 
@@ -28,7 +29,7 @@ const bytes_per_ceiling = 64
 pub fn Scenes.of(plan: Plan, margin: Margin = 0) -> Scenes {
   claim (result.all.size > 1) == (plan.height is not none and plan.sofa.size == 1)
   claim result.margin == margin
-  claim result.all[0].turned_sofas[0] == plan.sofa.map(part => part.grown(margin))
+  claim are_grown(result.all[0].turned_sofas[0], plan.sofa, margin)
   claim result.all[0].start == plan.start, result.all[0].goal == plan.goal
 
   claim every scene in result.all {
@@ -45,7 +46,7 @@ pub fn Scenes.of(plan: Plan, margin: Margin = 0) -> Scenes {
   claim if plan.bulk() is some(sofa) {
     every scene in result.all {
       bulk = scene.layer.bulk(sofa)
-      (scene.layer is :upright or scene.turned_sofas[0] == [bulk.footprint().grown(margin)])
+      (scene.layer is :upright or are_grown(scene.turned_sofas[0], [bulk.footprint()], margin))
         and every wall: Rect {
           scene.walls.has(wall)
             == (walls_of(plan).has(wall) or plan.ceilings_up_to(bulk.height + margin).has(wall))
@@ -64,6 +65,48 @@ pub fn Scenes.of(plan: Plan, margin: Margin = 0) -> Scenes {
   }
 
   Scenes { all, has_height: plan.height is not none, margin, extra_bytes }
+}
+
+// Rule 7. A safe route touches nothing in its scenes, and this is what that means for the sofa at
+// its true size. Each wall is more than the margin away, and each ceiling is that far above or
+// aside.
+pub proof fn touching_nothing_keeps_the_margin(
+  plan: Plan,
+  margin: Margin,
+  layer: Layer,
+  pose: ExactPose,
+  part: Rect,
+) {
+  spec room = margin * units_per_mm
+  claim if Scenes.of(plan, margin) returns scenes
+      and scenes.has(layer)
+      and not scenes.at(layer).touches_wall(pose)
+      and plan.footprint(layer).has(part) {
+    (every wall in walls_of(plan) { not pose.comes_within(room, part, wall) })
+      and if plan.bulk() is some(sofa) {
+        every ceiling in plan.ceilings {
+          ceiling.headroom - layer.bulk(sofa).height > margin
+            or not pose.comes_within(room, part, ceiling.area)
+        }
+      }
+  }
+
+  if Scenes.of(plan, margin) returns scenes
+      and scenes.has(layer)
+      and plan.footprint(layer) returns parts {
+    scene = scenes.at(layer)
+    prove scene.layer == layer
+    prove are_grown(scene.turned_sofas[0], parts, margin)
+    prove every index, held in parts {
+      every wall: Rect {
+        if scene.walls.has(wall) and pose.comes_within(room, held, wall) {
+          scene.touches_wall(pose)
+        }
+      }
+    } by {
+      a_grown_part_touches_what_is_near(pose, room, held, scene.turned_sofas[0][index], wall)
+    }
+  }
 }
 
 pub fn Scenes.upright(self) -> read Scene { @all[0] }

@@ -75,6 +75,20 @@ pub fn Rect.grown(self, margin: Margin) -> Rect {
   Rect { x: span(@x.low - extra, @x.high + extra), y: span(@y.low - extra, @y.high + extra) }
 }
 
+// This doesn't use `grown`, since one slip would then change both the code and its claims.
+pub spec fn are_grown(outer: [Rect], inner: [Rect], margin: Margin) -> Bool {
+  outer.size == inner.size
+    and every index, part in inner { outer[index].is_beyond(part, margin * units_per_mm) }
+}
+
+// Whether each side is just this many units further out.
+pub spec fn Rect.is_beyond(self, inner: Rect, extra: Int) -> Bool {
+  @x.low == inner.x.low - extra
+    and @x.high == inner.x.high + extra
+    and @y.low == inner.y.low - extra
+    and @y.high == inner.y.high + extra
+}
+
 // Turns it a quarter turn anticlockwise about the origin.
 pub fn Rect.turned(self) -> Rect { Rect { x: @y.negated(), y: @x } }
 

@@ -346,3 +346,47 @@ proof fn the_line_has_a_point(pair: Pair, at: Int, parts: Int) {
   scale_range(along_low * cos, found, along_high * cos, sin)
   scale_range(across_low * sin, found, across_high * sin, cos)
 }
+
+// However it's turned, a part that has grown on every side covers all that's that near to it.
+pub proof fn a_grown_part_touches_what_is_near(
+  pose: ExactPose,
+  distance: Int,
+  part: Rect,
+  grown: Rect,
+  wall: Rect,
+) {
+  require distance >= 0, grown.is_beyond(part, distance)
+
+  claim if pose.comes_within(distance, part, wall) { pose.touches(grown, wall) }
+
+  prove every line: Line {
+    if pose.spans(line, part, wall) and line.is_at_most(distance * pose.scale) {
+      pose.touches(grown, wall)
+    }
+  } by {
+    (from, length) = (line.from, distance * pose.scale * line.from.parts)
+    prove pose.cos * pose.cos + pose.sin * pose.sin == pose.scale * pose.scale
+    a_shadow_is_no_longer(line.east, line.north, length, pose.cos, pose.sin, pose.scale)
+    a_shadow_is_no_longer(line.north, -line.east, length, pose.cos, pose.sin, pose.scale)
+    end = Offset { east: from.east + line.east, north: from.north + line.north, parts: from.parts }
+    prove pose.has_in_both(end, grown, wall)
+  }
+}
+
+proof fn a_shadow_is_no_longer(east: Int, north: Int, length: Int, cos: Int, sin: Int, scale: Int) {
+  require length >= 0, east * east + north * north <= length * length
+  require scale > 0, cos * cos + sin * sin == scale * scale
+
+  claim -length * scale <= cos * east + sin * north <= length * scale
+
+  (along, across) = (cos * east + sin * north, cos * north - sin * east)
+  prove along * along + across * across == (east * east + north * north) * (scale * scale)
+  mul_monotonic(east * east + north * north, length * length, scale * scale)
+  a_smaller_square_has_a_smaller_root(along, across, length * scale)
+}
+
+proof fn a_smaller_square_has_a_smaller_root(a: Int, b: Int, limit: Int) {
+  require limit >= 0, a * a + b * b <= limit * limit
+
+  claim -limit <= a <= limit
+}
