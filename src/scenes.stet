@@ -95,8 +95,6 @@ pub proof fn touching_nothing_keeps_the_margin(
       and scenes.has(layer)
       and plan.footprint(layer) returns parts {
     scene = scenes.at(layer)
-    prove scene.layer == layer
-    prove are_grown(scene.turned_sofas[0], parts, margin)
     prove every index, held in parts {
       every wall: Rect {
         if scene.walls.has(wall) and pose.comes_within(room, held, wall) {

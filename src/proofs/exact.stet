@@ -365,7 +365,6 @@ pub proof fn a_grown_part_touches_what_is_near(
     }
   } by {
     (from, length) = (line.from, distance * pose.scale * line.from.parts)
-    prove pose.cos * pose.cos + pose.sin * pose.sin == pose.scale * pose.scale
     a_shadow_is_no_longer(line.east, line.north, length, pose.cos, pose.sin, pose.scale)
     a_shadow_is_no_longer(line.north, -line.east, length, pose.cos, pose.sin, pose.scale)
     end = Offset { east: from.east + line.east, north: from.north + line.north, parts: from.parts }
@@ -380,8 +379,9 @@ proof fn a_shadow_is_no_longer(east: Int, north: Int, length: Int, cos: Int, sin
   claim -length * scale <= cos * east + sin * north <= length * scale
 
   (along, across) = (cos * east + sin * north, cos * north - sin * east)
+
+  // Turning a line doesn't change its length.
   prove along * along + across * across == (east * east + north * north) * (scale * scale)
-  mul_monotonic(east * east + north * north, length * length, scale * scale)
   a_smaller_square_has_a_smaller_root(along, across, length * scale)
 }
 
