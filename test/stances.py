@@ -40,31 +40,35 @@ def checksum(name):
     return total
 
 
-def solve(cpus, cap):
+def solve(cpus, cap, options):
     """Returns the exit code, the report and each file's checksum, having checked the peak memory."""
-    run = run_on(cpus, ["solve", "plan", "--evidence", "evidence", "--picture", "picture", "--memory", str(cap)])
+    outputs = ["--evidence", "evidence", "--picture", "picture"]
+    run = run_on(cpus, ["solve", "plan", *outputs, "--memory", str(cap), *options])
     print(f"{run.peak_mib:.0f} of {cap} MiB on {run.threads} threads: {run.report.splitlines()[0]}")
     assert run.peak_mib <= cap, "it went over its memory cap"
     return run.code, run.report, checksum("evidence"), checksum("picture")
 
 
-def expect(plan, cap, code, machines=(1, 64)):
+def expect(plan, cap, code, machines=(1, 64), options=()):
     with open("plan", "w") as file:
         file.writelines(plan)
-    first, *others = [solve(cpus, cap) for cpus in machines]
+    first, *others = [solve(cpus, cap, options) for cpus in machines]
     assert first[0] == code, first[1]
     assert all(other == first for other in others), "the answer depends on the machine"
     if code != UNDECIDED:
-        subprocess.run([PROGRAM, "check", "plan", "evidence"], check=True)
+        subprocess.run([PROGRAM, "check", "plan", "evidence", *options], check=True)
     return first[1]
 
 
-def expect_to_run_out(plan, cap, machines=(1, 64)):
-    assert "memory cap" in expect(plan, cap, UNDECIDED, machines)
+def expect_to_run_out(plan, cap, machines=(1, 64), options=()):
+    assert "memory cap" in expect(plan, cap, UNDECIDED, machines, options)
 
 
 expect_to_run_out(nails("obstacle {}\n"), 20, [64])
 expect_to_run_out(nails("ceiling {} 20\n"), 20, [64])
+
+# Only the margin puts these ceilings in any layer's way.
+expect_to_run_out(nails("ceiling {} 41\n"), 20, [64], ["--margin", "21"])
 
 # The upright search takes most of the cap here, and doesn't give all of it back.
 for cap in (40, 44, 52, 64):
@@ -80,6 +84,12 @@ assert report.count("stand it on end") == 79, "it changes more often than it has
 expect([stairwell("1571 650 649"), LOW_CEILING], 256, FITS)
 expect([stairwell("1570 650 650"), LOW_CEILING], 448, UNDECIDED, [2, 64])
 expect(fence("1000 1000 1000", 999), 448, NO_ROUTE, [2, 64])
+
+# The same stairwell with a margin, and then the deepest chaise with the largest one.
+expect([stairwell("1560 760 660"), LINTELS], 64, FITS, [1, 3, 64], ["--margin", "20"])
+expect([stairwell("1531 610")], 256, NO_ROUTE, [2, 64], ["--margin", "20"])
+FIELD = "room -100000..100000 -100000..100000\nstart -90000 0\ngoal 90000 0\nobstacle 0..0 0..100000"
+expect(["sofa 1 1\nchaise left 1 100000\n", FIELD], 64, FITS, [1, 64], ["--margin", "1000"])
 
 house = (pathlib.Path(__file__).parent.parent / "examples/on-end.plan").read_text()
 for headroom, code in [("2195", FITS), ("2194", NO_ROUTE)]:
