@@ -12,12 +12,13 @@ same answer, byte for byte, on any number of them.
 | `solve` exits with | Meaning |
 |-|-|
 | 0 | It fits, and here's a route that never touches a wall or a ceiling. |
-| 1 | It won't fit in this model: a barrier of blocked boxes cuts the start off from the goal. |
+| 1 | It won't fit in this model: a barrier of blocked boxes cuts the start off from the goal. With a margin, it only means that no route keeps that margin. |
 | 3 | Undecided: the resolution or the memory ran out. |
 | 2 | A bad plan or option, or a file that couldn't be read or written. |
 
 | Option | What it does |
 |-|-|
+| `--margin MM` | Keeps this much room all round the sofa, in whole millimetres from 0 to 1000. The default is 0. `check` takes it too. |
 | `--resolution MM` | Stops splitting a box once its gaps are known this well. The default is 0.1. |
 | `--memory MIB` | Caps the search's memory. The default is 1024. |
 | `--threads N` | Uses at most N threads. The default is one for each core, up to one for each 64 MiB of `--memory`, or four if that's more. |
@@ -94,6 +95,22 @@ A sofa with a chaise stays upright, though ceilings still count.
 **Limits.** Flights have no slope, so give the headroom over one as it is above the treads. The sofa is
 never carried at a tilt, or lifted over a banister. A mover may manage what this says won't fit.
 
+## Room for fingers
+With no margin, a route may all but graze a wall. To leave room for hands and a blanket:
+
+    tmp/sofa solve examples/on-end.plan --margin 20 --evidence tmp/route.txt
+    tmp/sofa check examples/on-end.plan tmp/route.txt --margin 20
+
+Every footprint, including a chaise's and each change's, then needs 20 mm more on every side, with square
+corners, and 20 mm more headroom. A diagonal is worked out from the sofa's own size, before that's added.
+An exact fit still isn't clear, and the sofa is kept upright if it can go all the way with that room.
+
+The route is printed, saved and drawn with the sofa at its true size. `check` accepts it only if it keeps
+the margin that `check` is given, and otherwise says which move "may come too near a wall".
+
+If there's a barrier, `solve` says "No route keeps a margin of 20 mm". The sofa may still fit with less.
+Give `check` the same margin for that proof.
+
 ## Routes and proofs
 A route is a list of poses: x and y of the body's middle, and degrees anticlockwise from lying
 east-west with its back to the north. Between poses, the sofa slides straight while it turns steadily
@@ -139,9 +156,13 @@ series pins down each sine closely enough.
 - A route that passes the check, in `solve` or `check`, joins the marks and ends upright. Its changes
   are on the spot, and at no moment of any move or change does the footprint touch a wall, or a ceiling
   that's too low for it.
-- If a barrier passes, there's no way through: no chain of smallest boxes, each with a legal pose,
-  leads from the start in any stance to the goal upright. In a chain, each box shares a face with the
-  next, or else the stance changes where the change has a legal pose too.
+- With a margin, each footprint is just that much larger on every side, and the sofa that much taller.
+  So wherever such a route goes, the sofa at its true size is more than the margin from every wall, in a
+  straight line, and each ceiling is more than that above it or to one side.
+- If a barrier passes, there's no way through with the margin that it was checked for: no chain of
+  smallest boxes, each with a legal pose, leads from the start in any stance to the goal upright. In a
+  chain, each box shares a face with the next, or else the stance changes where the change has a legal
+  pose too.
 - A sofa has all six layers just when it has a height and no chaise. Each has the plan's floors and
   walls, and just the ceilings that are too low for it. A diagonal is rounded up to the next whole
   millimetre, and a change takes at least the room of both its stances. That the sizes are the ones
@@ -162,7 +183,7 @@ series pins down each sine closely enough.
   fractions, however fine. They take from mathematics how much a sine can bend (`trig.may_be_sine`),
   and that a continuous motion passes through a chain of boxes.
 - They assume that each of the table's sines is within 2^-30 of the true one, which is only tested.
-- They begin with the plan as it was parsed, and end before the answer is printed.
+- They begin with the plan and the margin as they were parsed, and end before the answer is printed.
 - They don't say that a check accepts anything, or that the search ever finds an answer.
 
 **Only tested:**
@@ -172,6 +193,8 @@ series pins down each sine closely enough.
   gaps a vicinity leaves out, the arcs and verdicts in lanes, the links, the survey and the chart of
   half a turn. Where a route changes stance, it's only compared by its number of changes.
 - That a sofa which fits upright is kept upright, and that changes are few.
+- That a barrier which needs its margin is never reported as "won't fit", that the sofa is drawn at its
+  true size, and that a margin of 0 changes nothing.
 - That good evidence is accepted, that answers at a corner agree with the textbook formula, and that
   exact fits and searches that run out are undecided.
 - That the proofs' geometry agrees with a separate model that clips polygons, and their walls with a
