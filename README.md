@@ -114,7 +114,8 @@ Give `check` the same margin for that proof.
 ## Routes and proofs
 A route is a list of poses: x and y of the body's middle, and degrees anticlockwise from lying
 east-west with its back to the north. Between poses, the sofa slides straight while it turns steadily
-the shorter way. Its evidence file is the line `route`, and then `X Y ANGLE` for each pose.
+the shorter way, or clockwise for an exact half turn. Its evidence file is the line `route`, and then
+`X Y ANGLE` for each pose.
 Given a height, that's `X Y ANGLE STANCE`, where a missing stance is upright, and a change is one move
 between two lines.
 
@@ -147,44 +148,51 @@ src/exact.stet, `route.is_safe` and `barrier.may_have_way_through` say what the 
 are in src/proofs/, and you needn't read them to follow the code.
 
 ## What's proved, checked and tested
-**Checked on every run.** Before it's printed, a route is checked move by move, and a proof letter by
-letter. It's proved that the search returns neither without passing its check, so a bug in the search
-can make it panic or leave a plan undecided, but can't give a wrong answer. The build checks that the
-series pins down each sine closely enough.
+**Checked on every run.** Before it's printed, a route is checked move by move, and a barrier box by box.
+It's proved that the search returns neither without passing its check. So a bug in the search can make it
+panic, leave a plan undecided or give a clumsy route, but can't give an unsafe route or a false barrier.
 
-**Proved,** for calls that return:
-- A route that passes the check, in `solve` or `check`, joins the marks and ends upright. Its changes
-  are on the spot, and at no moment of any move or change does the footprint touch a wall, or a ceiling
-  that's too low for it.
-- With a margin, each footprint is just that much larger on every side, and the sofa that much taller.
-  So wherever such a route goes, the sofa at its true size is more than the margin from every wall, in a
-  straight line, and each ceiling is more than that above it or to one side.
-- If a barrier passes, there's no way through with the margin that it was checked for: no chain of
-  smallest boxes, each with a legal pose, leads from the start in any stance to the goal upright. In a
-  chain, each box shares a face with the next, or else the stance changes where the change has a legal
-  pose too.
-- A sofa has all six layers just when it has a height and no chaise. Each has the plan's floors and
-  walls, and just the ceilings that are too low for it. A diagonal is rounded up to the next whole
-  millimetre, and a change takes at least the room of both its stances. That the sizes are the ones
-  in the table above is only tested.
+**Proved about the answers,** in both `solve` and `check`:
+- A route that passes goes from the start to the goal, changes stance only on the spot, and ends upright.
+  At no moment does the footprint touch a wall, or a ceiling that's too low for it. That's if you turn
+  the shorter way, and clockwise for an exact half turn.
+- With a margin, the sofa on that route is always more than the margin from every wall, in a straight
+  line. Each ceiling is more than the margin above it or to one side.
+- If a barrier passes, no mix of the allowed stances and changes gets the sofa from the start to the goal,
+  ending upright. With a margin, that's only proved of the enlarged sofa. Its corners are square, so it
+  may be stopped where the real one could keep that far from every wall.
+- A margin adds just that much to each side of every footprint, and to every height.
+- All three stances and their changes are allowed just when the sofa has a height and no chaise. Each
+  meets all the plan's walls, and just the ceilings that are too low for it.
+- A diagonal is rounded up to a whole millimetre, and a change takes at least the room of both its
+  stances.
+- The walls are the obstacles, the flights' sides and the floors' unshared edges, and nothing else.
+
+**Proved about the code behind them:**
 - No pose of a box that src/scene.stet calls clear touches a wall, and none of one that it calls blocked
   is legal. Touching means having a point in common (src/exact.stet). That's for every wall, and not
   just those that the tree of walls finds nearby.
 - The bounds on sines and cosines hold at every angle of an arc of any width, given the table's error.
-- The walls are the obstacles, the flights' sides and the floors' unshared edges, and nothing else.
 - The search's vector code halves boxes, finds shared faces over a full turn, works out a gap and bounds
   it on a given arc just as the plain code does.
 - A half turn changes neither what a symmetric sofa touches, nor the parts and the arc that its box is
   judged by.
-- A vicinity keeps at most 256 floors and 256 walls, however large the plan is.
+- The search's list of what's near a box (src/vicinity.stet) keeps at most 256 floors and 256 walls,
+  however large the plan is.
 
 **Where the proofs stop:**
-- They have no real numbers, so they cover the poses whose position, angle, sine and cosine are
-  fractions, however fine. They take from mathematics how much a sine can bend (`trig.may_be_sine`),
-  and that a continuous motion passes through a chain of boxes.
-- They assume that each of the table's sines is within 2^-30 of the true one, which is only tested.
-- They begin with the plan and the margin as they were parsed, and end before the answer is printed.
-- They don't say that a check accepts anything, or that the search ever finds an answer.
+- They're about this model, whose flights are flat. On a real slope, a sofa can need more headroom than
+  a route allows for.
+- They take the sofa's size in each stance and change as the code works it out. That those are the sizes
+  in the table above is only tested.
+- They begin once the plan has been read and the margin handed to the search or the check, and end before
+  the answer is printed. That `--margin` gets there is only tested, as is the report's account of where
+  the sofa is stopped.
+- They don't say that a check accepts anything, that the search finds an answer, or that it never panics.
+- They use fractions, however fine, in place of real numbers. They take from mathematics how much a sine
+  can bend (`trig.may_be_sine`), and that a moving sofa passes from box to box through their faces.
+- They assume that each of the table's sines is within 2^-30 of the true one. The build checks that
+  against the series that it sums, and the series is only tested.
 
 **Only tested:**
 - Each of the 90,001 sines in the table, against floats, and against exact bounds from turning in small
