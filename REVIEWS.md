@@ -46,3 +46,47 @@
    test/plans.py, and end its last post at 2561 in place of 2560. It won't fit, in 0.5 s. With the last room
    cut into 10,000 tiles that takes 7 s, and with 40,000 it takes 30 s, for the same 3,419,000 boxes.
    README.md gives 0.3 s and 6 s to read so many. No real house has them, so I don't count it as a bug.
+
+## 2027-01-07, at 02c18a7: one bug, in the place that's named as tight
+
+**Tried,** on the built program, where the review above didn't look:
+- 20,000 houses in round numbers, with furniture, lintels and exact fits. None took 0.4 s on one thread.
+- 7,800 of them against the build from before margins, with the same bytes in every report, evidence file and
+  picture. Five stairwells took about as long in both. Each house also kept its answer when it was moved, turned,
+  or had its lines split, doubled and shuffled. Each route's words and drawn footprints matched its evidence, and
+  no goal that I put in a barrier's red could be reached. I read the pictures as coordinates, and rendered none.
+- 2,100 hotels, cluttered halls and buildings of up to 900 rooms. All kept under their caps, and `check` accepted
+  every route and barrier. The slowest took 22 s. A run that hit its cap gave the same bytes on 1 to 4 threads.
+- Outputs to pipes and standard streams, closed streams, and piping `solve` into `check`.
+- Plans with several exact doors, widening and narrowing each to see whether the one that's named matters.
+
+**Bug: "It's tight near" can name a door that leads nowhere.** The verdict is right, but a mover would measure, or
+take apart, the wrong door. Run `solve` on this plan, with no options:
+
+    sofa 2200 750
+    room    0..7000 -3500..-100   # the hall
+    room    0..3000     0..2050   # a study
+    room 3100..7000     0..4000   # the lounge
+    room 1550..2300  -100..0      # door A, hall to study: 750 mm
+    room 3000..3100  1000..1800   # study to lounge: 800 mm
+    room 3600..4350  -100..0      # door B, hall to lounge: 750 mm
+    start 3500 -1800
+    goal 5000 2000
+
+- **It says** undecided, and "It's tight near x 1925, y -160, angle 90". That's door A, and `--picture` draws the
+  sofa there with "This is where it's tight."
+- **The right answer** is undecided, and tight at door B, near x 3975. NOTES.md says that the place is one "where
+  the resolution ruled out a route", and README.md that it's "the one that's in doubt". No route goes by door A,
+  since the sofa can't get on through the study. With door B's line deleted, `solve` says "won't fit" and `check`
+  accepts the proof, even with door A 50 mm wider. With door B 1 mm wider, the sofa fits.
+- It named door A in 80 of 4,916 plans of this shape where that door leads nowhere. It named a door that doesn't
+  matter in 4 of 1,061 undecided houses with several exact doors, one of them with heights. The build from before
+  margins gives the same report for this plan.
+
+**For the owner to decide.** These are small, and the five above still stand.
+1. **The picture's words can be covered.** With `ceiling 0..6000 0..4000 2400` and `ceiling 0..1000 3000..4000 1500`,
+   which share a north-west corner, the two headrooms are written on the same spot. In `room 0..6000 0..4000`,
+   `obstacle 0..2500 -1000..500` is painted dark grey behind the black verdict. Should the words be kept clear?
+2. **The report and an output don't share standard output well.** `solve PLAN --evidence out > out` loses the report
+   with no warning. `solve PLAN --evidence /dev/stdout | sofa check PLAN /dev/stdin` says that good evidence
+   "doesn't hold", since the report follows it. Should the first be refused, and the second leave the report out?
