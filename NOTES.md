@@ -1,9 +1,7 @@
 # Notes
 
 ## Open questions about the spec
-- What if no route keeps the margin? The sofa might still fit, so by rule 2 it isn't told that it won't.
-  Here `solve` says "No route keeps a margin of 20 mm", and exits with 1, as for any barrier. It doesn't
-  search again with less room. Should it, or should that answer have an exit code of its own?
+None.
 
 ## Rules that must always hold
 1. If I follow the route, the sofa gets from the start to the goal, ends upright, and never touches a
@@ -33,6 +31,7 @@
 - A margin is kept from obstacles too, on the start and goal marks too, and sideways from the edge of a
   ceiling that's too low.
 - A tight spot is drawn with the sofa at its true size, as a route is.
+- If no route keeps the margin, `solve` says so, exits with 1, and tries no smaller one.
 - Evidence doesn't record its margin. Given a margin, `check` says that the sofa won't fit only if the
   barrier also holds with none. Otherwise it says that no route keeps the margin.
 - A sofa that's thinner than the resolution may be undecided anywhere, since going sideways through
