@@ -269,3 +269,44 @@ test "a margin is whole millimetres, from 0 to 1000" with scenarios {
     }
   })
 }
+
+// Nothing but the headroom above the treads keeps it from going up on end.
+const low_stairs = """
+  sofa 2000 900 750
+  room -2000..850 -3500..0
+  flight 0..850 0..2500 north
+  landing 0..1800 2500..3450
+  flight 950..1800 0..2500 south
+  room 950..4500 -3500..0
+  ceiling 0..1800 0..2500 2010
+  start -500 -1750
+  goal 2800 -1750
+  """
+
+test "a route under a ceiling on the stairs comes with a warning, but its check doesn't"
+    with scenarios {
+  with_tool(() => {
+    write_file("plan", low_stairs)
+    found = run_command("solve plan --evidence route")
+    expect found.exit_code == 0
+    expect found.stdout.contains(
+      "\nFlights were taken as flat, so on the stairs it may need more headroom than this.\nSearched "
+    )
+    expect run_command("check plan route") == route_holds
+
+    write_file(
+      "route",
+      """
+        route
+        -500 -1750 0 end
+        425 -1750 0 end
+        425 2975 0 end
+        1375 2975 0 end
+        1375 -1750 0 end
+        2800 -1750 0 end
+        2800 -1750 0 upright
+        """,
+    )
+    expect run_command("check plan route") == route_holds
+  })
+}
