@@ -77,3 +77,36 @@ test "a barrier with a margin doesn't say that the sofa can't do what it can wit
   expect reason_for("sofa 900 900", 200)
     == "With that margin, its middle can't get onto the floor at 0..1000 0..1000."
 }
+
+type FloorKind = room | landing | flight
+
+test "any route on a plan with a flight and a ceiling has the warning, and nothing else does" (
+  kinds: [FloorKind; 2],
+  climbs: plan.Heading,
+  headroom: plan.Height?,
+  margin: Margin,
+) {
+  var text = "sofa 100 100 100\nstart 500 500\ngoal 500 500\n"
+  for index, kind in kinds {
+    way = if kind is :flight { climbs.name } else { "" }
+    text.add("{kind.name} {index * 2000}..{index * 2000 + 1000} 0..1000 {way}\n")
+  }
+
+  if headroom is some(height) { text.add("ceiling 0..1000 0..0 {height}") }
+  layout = plan_from(text)
+  answers: List<search.Answer> = [
+    :fits(upright([pose(0, 0, 0)])),
+    :no_route(copy "B".repeat(24).bytes),
+    :too_tight(pose(0, 0, 0), :end),
+    :out_of_memory,
+  ]
+
+  warning = "Flights were taken as flat, so on the stairs it may need more headroom than this.\n"
+  for answer in answers {
+    outcome = Outcome { answer, boxes: 4, generations: 1 }
+    found = describe(outcome, layout, Scenes.of(layout, margin))
+    is_due = answer is :fits(_) and kinds.has(:flight) and headroom is not none
+    expect found.count(warning) == Int(is_due)
+    expect found.ends_with("\n{warning}Searched 4 boxes in 1 generation.\n") == is_due
+  }
+}
