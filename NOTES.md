@@ -15,11 +15,14 @@ None.
    undecided, and never given a guess.
 7. If I follow a route that I asked for with a margin, the sofa keeps that room from every wall and
    ceiling, at every moment.
-8. With no margin, or a margin of 0, I get the same report, evidence and picture as before there were
-   margins, and as fast.
+8. A margin of 0 gives me the same bytes as none. Either way, I get the same routes and proofs as before
+   there were margins, and as fast. So it is with the report and the picture, apart from the warning
+   about flights.
 
 ## Other rules
 - If the upright search is undecided, and there's a route with changes, that route is given.
+- The warning about flights is only in `solve`'s report, just before "Searched". It's there even if
+  the ceiling isn't over a flight, or the route doesn't use one.
 - For a sofa with a chaise, `solve` and its picture say that only upright was tried. `check` keeps its
   one line.
 - Given a height, a tight spot or a flaw in a barrier names its stance or change.

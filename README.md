@@ -92,8 +92,17 @@ angle on end is 90 degrees more, and the change's footprint lies at the back's a
 If it fits upright all the way, it's kept upright. Otherwise changes are few, but may not be the fewest.
 A sofa with a chaise stays upright, though ceilings still count.
 
-**Limits.** Flights have no slope, so give the headroom over one as it is above the treads. The sofa is
-never carried at a tilt, or lifted over a banister. A mover may manage what this says won't fit.
+**Limits.** Flights are taken as flat, so on a real stair a sofa that "fits" may jam under the ceiling.
+`solve` warns of this whenever it finds a route on a plan with both a flight and a ceiling.
+
+To allow for the slope, measure the headroom above the treads, and take off what the stair rises under
+the sofa. That's its footprint's length along the flight, times a step's rise, divided by the step's
+depth. A 40 degree stair rises some 750 mm under a sofa that takes 900 mm on end, so give 2010 mm of
+headroom as 1260. If the new route is longer along the flight, in another stance or at another angle,
+work it out again for that length.
+
+The sofa is never carried at a tilt, or lifted over a banister. A mover may manage what this says won't
+fit.
 
 ## Room for fingers
 With no margin, a route may all but graze a wall. To leave room for hands and a blanket:

@@ -24,7 +24,7 @@ pub fn headline(outcome: Outcome, margin: Margin) -> Text {
 
 pub fn describe(outcome: Outcome, layout: Plan, scenes: Scenes) -> Text {
   details = match outcome.answer {
-    :fits(points) => route_table(points, scenes.has_height)
+    :fits(points) => route_table(points, scenes.has_height) + slope_warning(layout)
     :no_route(letters) => barrier_summary(letters, layout, scenes)
     :too_tight(pose, layer) => "It's tight near {roughly(pose, layer, scenes.has_height)}.\n"
     :out_of_memory => ""
@@ -33,6 +33,12 @@ pub fn describe(outcome: Outcome, layout: Plan, scenes: Scenes) -> Text {
   generations = outcome.generations.with_noun("generation")
   verdict = headline(outcome, scenes.margin)
   "{verdict}\n{details}Searched {outcome.boxes.with_commas()} boxes in {generations}.\n"
+}
+
+// A plan can't give a flight's slope, which only matters if there's a ceiling.
+fn slope_warning(layout: Plan) -> Str {
+  if layout.ceilings.is_empty() or layout.floors.all(floor => floor.climbs is none) { return "" }
+  "Flights were taken as flat, so on the stairs it may need more headroom than this.\n"
 }
 
 // Says what the proof shows about where the sofa is stopped.
