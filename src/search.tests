@@ -54,11 +54,17 @@ test "an exact fit doesn't hide a longer way round" {
     == :fits
 }
 
-// How far from a point the place that's named as too tight is, in millimetres.
-fn tight_spot_from(x: Int, y: Int, text: Str, resolution: Size) -> Int {
+// The place that's named as too tight, in millimetres.
+fn tight_spot_in(text: Str, resolution: Size) -> (Int, Int) {
   :too_tight(pose, _) = solve(Scenes.of(plan_from(text)), Limits { ..usual, resolution }).answer
     else panic("it should be too tight to call")
-  ((pose.at.x / units_per_mm - x).pow(2) + (pose.at.y / units_per_mm - y).pow(2)).isqrt()
+  (pose.at.x / units_per_mm, pose.at.y / units_per_mm)
+}
+
+// How far that is from a point.
+fn tight_spot_from(x: Int, y: Int, text: Str, resolution: Size) -> Int {
+  (east, north) = tight_spot_in(text, resolution)
+  ((east - x).pow(2) + (north - y).pow(2)).isqrt()
 }
 
 test "the tight spot is a door that fits exactly, and not a corner that the sofa gets round" {
@@ -84,6 +90,22 @@ test "wherever the only exact fit is, the tight spot has the sofa in it" (seed: 
 
   text = "sofa {length} {depth}\n{corner_stairs}\n{door}"
   expect tight_spot_from(x, y, text, resolution * units_per_mm) <= length / 2 + 2 * resolution
+}
+
+test "the tight spot is the door to the lounge, and not the one to a study that leads nowhere" {
+  text = """
+    sofa 2200 750
+    room 0..7000 -3500..-100
+    room 0..3000 0..2050
+    room 3100..7000 0..4000
+    room 1550..2300 -100..0
+    room 3000..3100 1000..1800
+    room 3600..4350 -100..0
+    start 3500 -1800
+    goal 5000 2000
+    """
+
+  expect 3600 <= tight_spot_in(text, 10).0 <= 4350
 }
 
 test "too little memory leaves it undecided" {
