@@ -108,6 +108,37 @@ test "the tight spot is the door to the lounge, and not the one to a study that 
   expect 3600 <= tight_spot_in(text, 10).0 <= 4350
 }
 
+// The study is too small to turn in, but only just, so a search may leave that in doubt.
+test "of several exact doors, the tight spot is in one that the sofa can't do without" (
+  seed: u32,
+  has_height: Bool,
+) {
+  set_time_limit(120s)
+  var rng = random.new(seed)
+  (to_study, to_lounge, to_bedroom) =
+    (750 + rng.below(850), 3200 + rng.below(2800), 3200 + rng.below(2800))
+  doors: List<(Int, Int)> = [(to_study, -50), (to_lounge, -50), (to_bedroom, 4000)]
+  side = 200 + rng.below(900)
+  var marks = ["3500 -1800", ["5000 2000", "5000 6000"][rng.below(2)]]
+  rng.shuffle(edit marks)
+  house = """
+    sofa 2200 750{if has_height { " 800\nceiling 0..7000 -3500..8000 1000" } else { "" }}
+    room 0..7000 -3500..-50
+    room 0..3000 0..{2050 + rng.below(100)}
+    room 3000..3100 {side}..{side + 800}
+    room 3100..7000 0..4000
+    room 3100..7000 4050..8000
+    start {marks[0]}
+    goal {marks[1]}
+    """
+
+  lines = doors.map(((west, south)) => "room {west}..{west + 750} {south}..{south + 50}")
+  (x, y) = tight_spot_in("{house}\n{lines.join("\n")}", 2 * units_per_mm)
+  named = doors.find_where(((west, south)) => west <= x <= west + 750 and (y - south).abs() <= 1200)
+    else panic("it's tight in no door")
+  expect answer_to("{house}\n{lines.filter(line => line != lines[named]).join("\n")}") == :no_route
+}
+
 test "too little memory leaves it undecided" {
   expect answer_to("sofa 1222 800\n{corner_stairs}", Limits { ..usual, memory: each(0, 50_000) })
     == :out_of_memory
