@@ -17,7 +17,9 @@ None.
    ceiling, at every moment.
 8. A margin of 0 gives me the same bytes as none. Either way, I get the same routes and proofs as before
    there were margins, and as fast. So it is with the report and the picture, apart from the warning
-   about flights.
+   about flights and rule 9.
+9. The place that's named as tight is on a way that may lead from the start to the goal, and never on a
+   dead end.
 
 ## Other rules
 - If the upright search is undecided, and there's a route with changes, that route is given.
@@ -42,7 +44,8 @@ None.
 - An exact fit in one place doesn't stop the search from finding a route or a barrier elsewhere,
   as long as the memory lasts.
 - "It's tight near" names a place where the resolution ruled out a route, and not one that's merely
-  close. There may be others.
+  close. There may be others. The sofa may also be able to pass there at another angle, or in another
+  stance, than the one that's named.
 - The memory cap is at least 16 MiB. It goes by a cautious count of boxes, so a search usually gives
   up at 60 to 85% of it, perhaps part of the way through a generation. It doesn't cover the plan
   itself, or `check`.

@@ -223,7 +223,7 @@ panic, leave a plan undecided or give a clumsy route, but can't give an unsafe r
   picture, and at the lowest cap that gives a route, a barrier or a tight spot (test/memory.py, and the
   other scripts). They use strace to make the program see 64 CPUs, and test/threads.py is skipped if
   that can't be done.
-- That the place that's named as tight is the one that's in doubt.
+- That the place that's named as tight is in doubt, and on a way from the start to the goal.
 - That an output never overwrites a plan that's named or given as `- < FILE`, or the other output
   (test/outputs.py).
 - Reading plans and evidence, and printing and drawing answers.

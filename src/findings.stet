@@ -5,7 +5,7 @@ import ./block { Node, Slots, each_slot, first_slot, only, slot_count }
 import ./chart { CellId, Chart, block_of, cell_id, root, slot_of }
 import ./links { Cells }
 import ./scene { Scene }
-import ./space { Point, Pose, PoseBox, span }
+import ./space { Point, Pose, PoseBox, Rect, span, units_per_mm }
 import ./stance { Layer }
 
 // `needed` has the too-fine cells of the chains that have fewest of them. The spot is in the first
@@ -18,6 +18,21 @@ pub fn tight_spot(chart: Chart, needed: [Cells]) -> (Pose, Layer) {
   }
 
   (first.box(chart).centre(), chart.layer_of(block_of(first.cell)))
+}
+
+// Whether any of these cells is over a spot, as nearly as the resolution and a report's whole
+// millimetres can tell.
+pub fn is_on_way(at: Point, way: [Cells], chart: Chart, resolution: Size) -> Bool {
+  reach = resolution + units_per_mm
+  around = Rect { x: span(at.x - reach, at.x + reach), y: span(at.y - reach, at.y + reach) }
+  var is_near = false
+  for Cells { block, slots } in way {
+    each_slot(slots, slot => {
+      if chart.box_of(cell_id(block, slot)).area().touches(around) { is_near = true }
+    })
+  }
+
+  is_near
 }
 
 // Each move runs between two poses of one clear box, and so stays inside it.

@@ -8,12 +8,13 @@ import ./gathering { Gathering }
 import ./links { Cells }
 
 // A cell that's too fine can't be in a route, but nor can it be in a barrier. Once such cells have
-// ruled out both, the tight spot is where a chain needs one even if every uncertain cell is free.
-pub type Aim = route | barrier | tight_spot
+// ruled out both, there's a way through just them and clear cells. A tight spot is where a chain
+// needs one even if every uncertain cell is free.
+pub type Aim = route | barrier | way | tight_spot
 
 inline fn Aim.free_cells(self, chart: Chart, block: Int) -> Slots {
   match self {
-    :route => chart.clear[block]
+    :route | :way => chart.clear[block]
     :barrier => chart.live[block] & ~chart.uncertain[block]
     :tight_spot => chart.clear[block] | chart.uncertain[block]
   }
@@ -21,7 +22,7 @@ inline fn Aim.free_cells(self, chart: Chart, block: Int) -> Slots {
 
 // Everything below calls the paid cells uncertain, as they usually are.
 inline fn Aim.paid_cells(self, chart: Chart, block: Int) -> Slots {
-  if self is :tight_spot { chart.too_fine(block) } else { chart.uncertain[block] }
+  if self is :way | :tight_spot { chart.too_fine(block) } else { chart.uncertain[block] }
 }
 
 type IslandId = u32

@@ -7,7 +7,7 @@ import ./route
 import ./scene { Scene, Verdict }
 import ./scenes { Scenes }
 import ./search { Answer, Outcome }
-import ./space { Axis, Pose, PoseBox, span }
+import ./space { Axis, Pose, PoseBox, span, units_per_mm }
 import ./stance { Layer }
 
 // A route that changes stance is left empty, since `fewest_changes` is all that's asked of it.
@@ -33,11 +33,11 @@ fn solve_in(layers: [Scene], scenes: Scenes, resolution: Int) -> Outcome {
         continue
       }
       (:barrier, some(0)) => {
-        aim = :tight_spot
+        aim = :way
         continue
       }
       (:barrier, none) => :no_route(chart.proof_letters(survey, layers, resolution))
-      (:tight_spot, _) => chart.tight_spot(survey)
+      (:way | :tight_spot, _) => chart.tight_spot(survey, scene, resolution)
       (_, some(_)) => {
         chart = chart.refined(index => survey.matters(index), layers, resolution)
         generations += 1
@@ -153,12 +153,12 @@ pub data Survey {
 }
 
 table toll(verdict: Verdict, aim: Aim) -> Int? {
-  :clear        | _           => 0
-  :uncertain(_) | :tight_spot => 0
-  :uncertain(_) | _           => 1
-  :too_fine     | :tight_spot => 1
-  :too_fine     | :barrier    => 0
-  _             | _           => none
+  :clear        | _                   => 0
+  :uncertain(_) | :tight_spot         => 0
+  :uncertain(_) | :route or :barrier  => 1
+  :too_fine     | :way or :tight_spot => 1
+  :too_fine     | :barrier            => 0
+  _             | _                   => none
 }
 
 pub fn Survey.of(chart: Chart, scene: Scene, aim: Aim) -> Survey {
@@ -212,9 +212,29 @@ fn Chart.costs_from(self, is_first: fn(Cell) -> Bool, tolls: [Int?]) -> List<Int
   costs
 }
 
-fn Chart.tight_spot(self, survey: Survey) -> Answer {
+// The first too-fine cell that's needed, if the way passes there. If not, only the way's are open.
+fn Chart.tight_spot(self, way: Survey, scene: Scene, resolution: Int) -> Answer {
+  var tolls = @cells.map(cell => toll(cell.verdict, :tight_spot)), is_on_way = false
+  var spot = @first_needed(tolls, scene)
+  at = spot.box.centre().at
   for index, cell in @cells {
-    if survey.matters(index) { return :too_tight(cell.box.centre(), cell.layer) }
+    if way.matters(index) {
+      (x, y) = (cell.box.x, cell.box.y)
+      gaps = [x.low - at.x, at.x - x.high, y.low - at.y, at.y - y.high]
+      if gaps.all(gap => gap <= resolution + units_per_mm) { is_on_way = true }
+    } else if cell.verdict is :too_fine {
+      tolls[index] = none
+    }
+  }
+
+  if not is_on_way { spot = @first_needed(tolls, scene) }
+  :too_tight(spot.box.centre(), spot.layer)
+}
+
+fn Chart.first_needed(self, tolls: List<Int?>, scene: Scene) -> Cell {
+  survey = Survey.paying(tolls, self, scene)
+  for index, cell in @cells {
+    if survey.matters(index) { return cell }
   }
 
   panic("cells that are too fine ruled out a route and a barrier")

@@ -4,6 +4,7 @@ import ./changes
 import ./chart { Chart, Limits, OutOfMemory }
 import ./findings
 import ./islands { Islands }
+import ./links { Cells }
 import ./route { Waypoint }
 import ./scenes { Scenes }
 import ./space { Pose }
@@ -54,14 +55,14 @@ fn search(scenes: Scenes, limits: Limits) -> Outcome {
 data Spent { boxes: Size = 0, generations: Size = 0, bytes: Size }
 
 // It aims for a route until cells that are too fine rule one out, and then for a barrier until they
-// rule that out too. Then it looks for the place where they did. If there are more layers than it's
-// given, it only answers with a route.
+// rule that out too. Then it finds the ways through the fewest of them, and a place on those where
+// one is needed. If there are more layers than it's given, it only answers with a route.
 fn search_layers(count: Int, scenes: Scenes, whole: Limits, edit spent: Spent) -> Answer? {
   (layers, scene) = (scenes.all[..count], scenes.upright())
   has_more = count < scenes.all.size
   limits = Limits { ..whole, memory: max(whole.memory - spent.bytes, 0) }
   var chart = Chart.first(layers, limits.resolution), survey = Survey()
-  var islands = Islands(:route), answer: Answer? = none
+  var islands = Islands(:route), way = List<Cells>(), answer: Answer? = none
   while answer is none {
     islands.catch_up(chart)
     match (islands.aim, survey.cheapest_chains(chart, islands)) {
@@ -81,7 +82,7 @@ fn search_layers(count: Int, scenes: Scenes, whole: Limits, edit spent: Spent) -
       }
       (:route, :broken) if has_more => break
       (:route, :broken) => islands = Islands(:barrier)
-      (:barrier, :free) => islands = Islands(:tight_spot)
+      (:barrier, :free) => islands = Islands(:way)
       (:barrier, :broken) => {
         start_side = survey.start_side(chart, islands)
         answer = if chart.make_room_for_proof(limits) {
@@ -90,11 +91,21 @@ fn search_layers(count: Int, scenes: Scenes, whole: Limits, edit spent: Spent) -
           :out_of_memory
         }
       }
-      (:tight_spot, :paid(cells)) => {
-        (near, layer) = findings.tight_spot(chart, cells)
-        answer = :too_tight(near, layer)
+      (:way, :paid(cells)) => {
+        way = cells
+        islands = Islands(:tight_spot)
       }
-      (:tight_spot, _) => panic("cells that are too fine ruled out a route and a barrier")
+      (:tight_spot, :paid(cells)) => {
+        var spot = findings.tight_spot(chart, cells)
+
+        // Rule 9. Those chains cross uncertain cells for nothing, so they may be in a dead end.
+        if not findings.is_on_way(spot.0.at, way, chart, limits.resolution) {
+          spot = findings.tight_spot(chart, survey.needed_among(way, chart, islands))
+        }
+
+        answer = :too_tight(spot.0, spot.1)
+      }
+      (:way | :tight_spot, _) => panic("cells that are too fine ruled out a route and a barrier")
       (_, :paid(cells)) => {
         chart.refine(cells, layers, limits) catch OutOfMemory {} {
           if not has_more { answer = :out_of_memory }

@@ -106,6 +106,7 @@ test "the tight spot is the door to the lounge, and not the one to a study that 
     """
 
   expect 3600 <= tight_spot_in(text, 10).0 <= 4350
+  expect_plain_outcome(text, each(10, 200))
 }
 
 // The study is too small to turn in, but only just, so a search may leave that in doubt.

@@ -30,8 +30,22 @@ const later_percent = 3
 const fewest_steps = 256
 
 pub fn Survey.cheapest_chains(edit self, chart: Chart, islands: Islands) -> Chains {
-  if islands.aim is not :tight_spot { return @cheapest_paying(chart.uncertain, chart, islands) }
+  if islands.aim is :route | :barrier { return @cheapest_paying(chart.uncertain, chart, islands) }
   @cheapest_paying(List.filled_by(chart.live.size, block => chart.too_fine(block)), chart, islands)
+}
+
+// The paid cells on the cheapest chains that pay for none but these. There has to be such a chain.
+pub fn Survey.needed_among(
+  edit self,
+  allowed: [Cells],
+  chart: Chart,
+  islands: Islands,
+) -> List<Cells> {
+  var paid = List<Slots>.filled(chart.live.size, 0)
+  for cells in allowed { paid[cells.block] |= cells.slots }
+  :paid(needed) = @cheapest_paying(paid, chart, islands)
+    else panic("a chain joins the marks, and needs one of these cells")
+  needed
 }
 
 // The clear cells on the chains that have fewest of them, and no others. There has to be one.
