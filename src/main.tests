@@ -151,6 +151,17 @@ test "a file that's named as both outputs is left as it was" with scenarios {
   })
 }
 
+test "an output doesn't replace a plan that's piped in, or another plan" with scenarios {
+  with_tool(() => {
+    text = "sofa 1500 800\n{hall}"
+    expect run_command(
+      each("solve - --evidence easy", "solve wide --evidence new --picture easy"),
+      input: text,
+    ) == trouble("an output would overwrite easy")
+    expect read_file("easy") == text and read_file("new") is none
+  })
+}
+
 test "each kind of answer can be drawn" with scenarios {
   with_tool(() => {
     (arguments, mark) = each(
