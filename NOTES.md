@@ -20,6 +20,7 @@ None.
    about flights and rule 9.
 9. The place that's named as tight is on a way that may lead from the start to the goal, and never on a
    dead end.
+10. An output never replaces a valid plan.
 
 ## Other rules
 - If the upright search is undecided, and there's a route with changes, that route is given.
@@ -55,7 +56,8 @@ None.
   at half of the cap.
 - The search for fewer changes stops after a fixed effort, or at the cap. The route found so far stands.
 - An undecided run writes `undecided` to its evidence file, so that no earlier answer stays there.
-- An output that would overwrite the plan's file or the other output is refused. That includes a plan
-  that's given as `- < FILE`, but not one that comes through a pipe, is open for writing too, or has
-  been partly read already.
+- An output that would overwrite the other output is refused. So is one that's an existing file which
+  can't be read, since it may hold a plan.
+- If a plan is saved under an output's name during the search, that output is refused when its turn comes.
+  The evidence is written before the picture.
 - `check` may reject a route that clears a wall, or keeps its margin, by only a few hundredths of a millimetre.

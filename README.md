@@ -25,6 +25,10 @@ same answer, byte for byte, on any number of them.
 | `--evidence FILE` | Saves the route or the proof. `check` exits with 0 if it holds for a plan, and 1 if not. |
 | `--picture FILE` | Draws the answer as SVG. |
 
+If an output is an ordinary file that holds a valid plan, `solve` says that it "would overwrite" it, exits
+with 2 and writes nothing. A plan with a mistake in it isn't recognized. It's only safe if it's the plan
+that's being solved, since `solve` then stops at the mistake.
+
 A house's staircase takes some 15,000 boxes and 6 ms. On four cores, a stairwell of 80 flights with a
 sofa that's within a millimetre of the longest takes up to 9 million boxes, 0.7 s and 105 MiB
 (test/stairwell.py). Half of the boxes that are counted for a sofa with no chaise cost nothing, since
@@ -224,6 +228,6 @@ panic, leave a plan undecided or give a clumsy route, but can't give an unsafe r
   other scripts). They use strace to make the program see 64 CPUs, and test/threads.py is skipped if
   that can't be done.
 - That the place that's named as tight is in doubt, and on a way from the start to the goal.
-- That an output never overwrites a plan that's named or given as `- < FILE`, or the other output
-  (test/outputs.py).
+- That an output never overwrites a valid plan or the other output (test/outputs.py). It's proved that no
+  file is written without first looking for a plan in it, but recognizing one is only tested.
 - Reading plans and evidence, and printing and drawing answers.

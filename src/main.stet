@@ -49,6 +49,10 @@ Solve is cli.Cli {
 
 Check is cli.Cli { margin as "--margin MM" }
 
+// Rule 10: no file is written without first looking for a plan in it.
+claim before io.save_or_print(output, _) { ensure_no_plan_in(output) returned _ }
+claim never uses files except [files.read, io.save_or_print]
+
 const exit_rejected = 1
 const exit_trouble = 2
 
@@ -82,12 +86,12 @@ fn run(command: Command) -> u8 {
 }
 
 fn solve(plan_file: Path?, options: Solve) -> u8 {
-  (layout, redirected) = read_plan(plan_file)
+  layout = read_plan(plan_file)
   evidence_file = options.evidence?.path()
   picture_file = options.picture?.path()
   for output in [evidence_file, picture_file] {
     ensure_different(plan_file, output)
-    ensure_not_redirected(redirected, output)
+    if output is some(path) { ensure_no_plan_in(path) }
   }
 
   ensure_different(evidence_file, picture_file)
@@ -100,14 +104,14 @@ fn solve(plan_file: Path?, options: Solve) -> u8 {
   scenes = Scenes.of(layout, options.margin)
   outcome = search.solve(scenes, limits)
 
-  if evidence_file is not none {
-    io.save_or_print(evidence_file, add => evidence.write(outcome.answer, scenes.has_height, add))
+  if evidence_file is some(path) {
+    save(path, add => evidence.write(outcome.answer, scenes.has_height, add))
   }
 
-  if picture_file is not none {
+  if picture_file is some(path) {
     // Some names, such as a link to a new file, only turn out to be the same once it exists.
     ensure_different(evidence_file, picture_file)
-    io.save_or_print(picture_file, add => picture.draw(outcome, layout, scenes, add))
+    save(path, add => picture.draw(outcome, layout, scenes, add))
   }
 
   io.write_stdout(report.describe(outcome, layout, scenes))
@@ -115,7 +119,7 @@ fn solve(plan_file: Path?, options: Solve) -> u8 {
 }
 
 fn check(plan_file: Path?, evidence_file: Path, margin: Margin) -> u8 {
-  layout = read_plan(plan_file).0
+  layout = read_plan(plan_file)
   scenes = Scenes.of(layout, margin)
   text = io.reader(evidence_file).read_all().into_text_lossy()
   finding = evidence.check(text, scenes) catch rejected {
@@ -139,9 +143,23 @@ fn holds_with_no_margin(text: Str, layout: Plan) -> Bool {
   true
 }
 
-fn ensure_not_redirected(redirected: io.Stat?, output: Path?) {
-  (some(plan_file), some(path)) = (redirected, output) else return
-  if io.stat(path) is some(file) and file.is_same_file(plan_file) { fail would_overwrite(path) }
+// Rule 10. A search can take minutes, so a plan may have been put there since the run began.
+fn save(output: Path, fill: fn(fn([u8]) fails io.Error) fails io.Error) {
+  ensure_no_plan_in(output)
+  io.save_or_print(output, fill)
+}
+
+fn ensure_no_plan_in(output: Path) {
+  if io.stat(output)?.kind is not some(:file) { return }
+  var trial = plan.Trial()
+  {
+    io.open(output).read_with(piece => trial.add(piece))
+    trial.finish()
+  } catch plan.Problem(_) {
+    return
+  }
+
+  fail would_overwrite(output)
 }
 
 // Neither file has to exist yet.
@@ -156,16 +174,8 @@ fn would_overwrite(file: Path) -> Trouble {
   Trouble { message: "an output would overwrite {file}" }
 }
 
-// If standard input was redirected from the plan's file, this also says which file that is.
-fn read_plan(file: Path?) -> (Plan, io.Stat?) {
-  if file is none and io.open_stdin() is some(redirected) {
-    return (parse_plan(redirected.read_all()), redirected.stat())
-  }
-
-  (parse_plan(io.reader_or_stdin(file).read_all()), none)
-}
-
-fn parse_plan(bytes: [u8]) -> Plan {
+fn read_plan(file: Path?) -> Plan {
+  bytes = io.reader_or_stdin(file).read_all()
   plan.parse(bytes.utf8_lossy()) catch e {
     place = if e.line_number is some(number) { "line {number} of the plan" } else { "in the plan" }
     fail Trouble { message: "{place}: {e.problem.message}" }

@@ -59,6 +59,52 @@ pub fn parse(text: Str) -> Plan {
   draft.finish() catch problem { fail PlanError { line_number: none, problem } }
 }
 
+// Finds out whether a file is a valid plan, a piece at a time. It fails at the first mistake, so
+// that a large file of another kind is never held in memory.
+pub type Trial {
+  draft: Draft = Draft {},
+  // This has no runs of spaces, and ends at any '#'.
+  line: List<u8> = [],
+  is_first_line: Bool = true,
+}
+
+pub fn Trial.new() -> Trial { Trial {} }
+
+// By this many bytes, a line's first word is either whole or too long to be a keyword.
+const telling_size = 32
+
+pub fn Trial.add(edit self, piece: [u8]) {
+  for byte in piece {
+    last = @line.last() else ' '
+    if byte == '\n' {
+      @draft.add(words_of(@text()))
+      @line.clear()
+      @is_first_line = false
+    } else if last != '#' and not (byte.is_space() and last.is_space()) {
+      @line.push(byte)
+      if @line.size == telling_size { ensure_keyword(@text()) }
+    }
+  }
+}
+
+pub fn Trial.finish(edit self) {
+  @add("\n")
+  _ = @draft.finish()
+}
+
+fn Trial.text(self) -> Text {
+  text = @line.utf8_lossy()
+  if @is_first_line { text.trim_prefix("\u{feff}") } else { text }
+}
+
+// Any other problem may only be that the line isn't finished.
+fn ensure_keyword(line: Str) {
+  var draft = Draft {}
+  draft.add(words_of(line)) catch problem {
+    if problem is :unknown_line { fail problem }
+  }
+}
+
 // A line's words, without any comment.
 pub fn words_of(line: Str) -> List<Str> { line.cut('#').0.words().list() }
 

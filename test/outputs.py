@@ -8,6 +8,8 @@ import pathlib
 import subprocess
 import tempfile
 
+from machine import run_on
+
 PROGRAM = os.environ["PROGRAM"]
 PLAN = "sofa 1500 800\nroom 0..5000 0..1000\nstart 1000 500\ngoal 4000 500\n"
 PLANS = {"plan": PLAN, "other": "# Next door\n" + PLAN.replace("1500", "1600")}
@@ -95,3 +97,12 @@ with subprocess.Popen(command, pass_fds=[writer], stderr=subprocess.PIPE) as chi
     assert len(proof.readall()) > capacity, "the proof is too short to hold the run up"
     assert child.wait() == 2 and b"would overwrite" in child.stderr.read(), "a late plan wasn't refused"
 assert pathlib.Path("late").read_text() == PLAN
+
+# Finding that a large file is no plan keeps within the memory cap, whatever its lines are like.
+for beginning, filler in [("barrier\n", "B" * 100 + "\n"), (PLAN, "\0"), ("# ", "x"), ("", " ")]:
+    with open("large", "w") as large:
+        large.write(beginning)
+        large.writelines(filler * (100_000 // len(filler)) for _ in range(400))
+    pathlib.Path("plan").write_text(PLAN)
+    run = run_on(1, ["solve", "plan", "--evidence", "large", "--memory", "24"])
+    assert run.code == 0 and run.peak_mib <= 24, f"{run.peak_mib:.0f} MiB for a file of {filler!r}"
