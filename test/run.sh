@@ -40,3 +40,10 @@ expect_exit 2 "$PROGRAM" solve "$examples/dogleg.plan" --evidence no-folder/rout
 cp "$examples/dogleg.plan" plan
 expect_exit 2 "$PROGRAM" solve - --evidence plan < plan
 cmp plan "$examples/dogleg.plan"
+
+# The report and an output don't share standard output.
+expect_exit 0 "$PROGRAM" solve plan --evidence out
+expect_text err 'The sofa fits.'
+mv out route
+expect_exit 0 "$PROGRAM" check plan route
+"$PROGRAM" solve plan --evidence /dev/stdout | expect_exit 0 "$PROGRAM" check plan /dev/stdin
