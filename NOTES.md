@@ -17,10 +17,11 @@ None.
    ceiling, at every moment.
 8. A margin of 0 gives me the same bytes as none. Either way, I get the same routes and proofs as before
    there were margins, and as fast. So it is with the report and the picture, apart from the warning
-   about flights and rule 9.
+   about flights, rule 9, and where the report goes if an output takes its place.
 9. The place that's named as tight is on a way that may lead from the start to the goal, and never on a
    dead end.
 10. An output never replaces a valid plan.
+11. Evidence that `solve` writes to standard output is byte for byte what it would save in a file.
 
 ## Other rules
 - If the upright search is undecided, and there's a route with changes, that route is given.
@@ -60,4 +61,8 @@ None.
   can't be read, since it may hold a plan.
 - If a plan is saved under an output's name during the search, that output is refused when its turn comes.
   The evidence is written before the picture.
+- If standard output is added to a file by `>>`, an output named `/dev/stdout` is added too. One that's
+  given the file's own name replaces it, as usual. Either way, the report goes to standard error.
+- If standard error goes there too, as by `2>&1`, the report follows the output. But a file that's given
+  by its own name gets only the output, so the report is lost.
 - `check` may reject a route that clears a wall, or keeps its margin, by only a few hundredths of a millimetre.

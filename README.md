@@ -29,6 +29,11 @@ If an output is an ordinary file that holds a valid plan, `solve` says that it "
 with 2 and writes nothing. A plan with a mistake in it isn't recognized. It's only safe if it's the plan
 that's being solved, since `solve` then stops at the mistake.
 
+If an output goes to the same file or pipe as standard output, by any name, the report is printed on
+standard error instead. `/dev/null` doesn't count.
+
+    tmp/sofa solve examples/dogleg.plan --evidence /dev/stdout | tmp/sofa check examples/dogleg.plan /dev/stdin
+
 A house's staircase takes some 15,000 boxes and 6 ms. On four cores, a stairwell of 80 flights with a
 sofa that's within a millimetre of the longest takes up to 9 million boxes, 0.7 s and 105 MiB
 (test/stairwell.py). Half of the boxes that are counted for a sofa with no chaise cost nothing, since
@@ -230,4 +235,5 @@ panic, leave a plan undecided or give a clumsy route, but can't give an unsafe r
 - That the place that's named as tight is in doubt, and on a way from the start to the goal.
 - That an output never overwrites a valid plan or the other output (test/outputs.py). It's proved that no
   file is written without first looking for a plan in it, but recognizing one is only tested.
+- That an output on standard output is just what a file would get (test/streams.py).
 - Reading plans and evidence, and printing and drawing answers.

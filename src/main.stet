@@ -3,6 +3,7 @@ import cli
 import cores
 import io
 import system
+import unix { Stderr }
 import ./budget { Budget, Mebibytes }
 import ./chart { Limits }
 import ./evidence
@@ -95,6 +96,8 @@ fn solve(plan_file: Path?, options: Solve) -> u8 {
   }
 
   ensure_different(evidence_file, picture_file)
+  is_stdout_taken =
+    [evidence_file, picture_file].any(output => output is some(path) and is_stdout(path))
 
   allowed = Budget.within(options.memory)
   cores.at_most(allowed.threads)
@@ -114,7 +117,8 @@ fn solve(plan_file: Path?, options: Solve) -> u8 {
     save(path, add => picture.draw(outcome, layout, scenes, add))
   }
 
-  io.write_stdout(report.describe(outcome, layout, scenes))
+  words = report.describe(outcome, layout, scenes)
+  if is_stdout_taken { write_stderr(words) } else { io.write_stdout(words) }
   exit_code(outcome.answer)
 }
 
@@ -143,10 +147,29 @@ fn holds_with_no_margin(text: Str, layout: Plan) -> Bool {
   true
 }
 
-// Rule 10. A search can take minutes, so a plan may have been put there since the run began.
 fn save(output: Path, fill: fn(fn([u8]) fails io.Error) fails io.Error) {
+  // A search can take minutes, so a plan may have been put there since the run began.
   ensure_no_plan_in(output)
-  io.save_or_print(output, fill)
+
+  // Saving replaces a file, which would leave standard output with nothing. That's only wanted if
+  // the file has something older in it, or is about to get the report.
+  if is_stdout(output)
+      and io.stat(output)?.size == 0
+      and not io.is_same_file(output, "/dev/stderr") {
+    io.with_stdout(fill)
+  } else {
+    io.save_or_print(output, fill)
+  }
+}
+
+// Whether it's the file or pipe that standard output goes to. Nothing can be spoiled in /dev/null.
+fn is_stdout(output: Path) -> Bool {
+  io.is_same_file(output, "/dev/stdout") and not io.is_same_file(output, "/dev/null")
+}
+
+// Unlike `io.print_error`, this fails if the text is lost.
+fn write_stderr(text: Str) {
+  if Stderr.write(text) is :failed(_) { fail Trouble { message: "the report couldn't be written" } }
 }
 
 fn ensure_no_plan_in(output: Path) {

@@ -96,6 +96,12 @@ for code, plan in PLANS.items():
             assert solve(["--evidence", name], log).stderr == report, f"{name} after >>"
         assert pathlib.Path("log").read_bytes() == kept + saved["--evidence"], f"{name} after >>"
 
+    # After 2>&1, the report follows the evidence in the stream, but stays out of a file that's named itself.
+    for name, added in [("/dev/stdout", report), ("log", b"")]:
+        with open("log", "wb") as log:
+            assert solve(["--evidence", name], log, log).returncode == code
+        assert pathlib.Path("log").read_bytes() == saved["--evidence"] + added, f"{name} after 2>&1"
+
 # A report that's lost is an error, wherever it was going.
 with open("/dev/full", "w") as full:
     assert solve(["--evidence", "/dev/stdout"], subprocess.PIPE, full).returncode == 2
