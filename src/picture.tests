@@ -59,6 +59,39 @@ test "each ceiling is drawn where it's over the plan, with its headroom" {
   expect svg.contains(">1981</text>") and svg.contains(">2400</text>")
 }
 
+// Where a headroom's words begin, in pixels.
+data Words { x: F64, y: F64, text: Text }
+
+fn number_in(text: Str?) -> F64 { text?.to_float() else panic("it should be a number") }
+
+fn headrooms_in(svg: Str) -> List<Words> {
+  svg.lines().filter(line => line.contains("font-size='12'")).map(line => {
+    parts = (line.cut_text("<text ").1 else panic("it has words")).split('\'').list()
+    text = parts[parts.size - 1].trim_prefix(">").trim_suffix("</text>")
+    Words { x: number_in(parts[1]), y: number_in(parts[3]), text }
+  })
+}
+
+// These are the sizes in DejaVu Sans, which is the widest of the usual fonts.
+fn Words.east(self) -> F64 { @x + 7.7 * F64(@text.size) }
+
+fn Words.overlaps(self, other: Words) -> Bool {
+  @x < other.east() and other.x < @east() and (@y - other.y).abs() < 14.0
+}
+
+const long_room = "sofa 2000 800 600\nroom 0..6000 0..4000\nstart 3000 2000\ngoal 3000 2000"
+
+test "two ceilings that share a corner can both be read" {
+  svg = drawn("{long_room}\nceiling 0..6000 0..4000 2400\nceiling 0..1000 3000..4000 1500")
+  [whole, corner] = headrooms_in(svg) else panic("there should be two")
+  expect (whole.text, corner.text) == ("2400", "1500") and not whole.overlaps(corner)
+}
+
+test "an obstacle isn't painted behind the verdict" {
+  expect drawn("{long_room}\nobstacle 0..2500 -1000..500")
+    == drawn("{long_room}\nobstacle 0..2500 0..500")
+}
+
 test "each stance has its own footprint, and a change has its footprint and its words" {
   on_end = Waypoint { pose: Pose { at: mm_point(0, 0), angle: 90_000 }, stance: :end }
   on_back = Waypoint { pose: Pose { ..on_end.pose, angle: 0 }, stance: :back }
