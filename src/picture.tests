@@ -1,3 +1,4 @@
+import random
 import ./helpers { mm_point, plan_from }
 import ./space { Margin }
 import ./stance { Layer }
@@ -90,6 +91,88 @@ test "two ceilings that share a corner can both be read" {
 test "an obstacle isn't painted behind the verdict" {
   expect drawn("{long_room}\nobstacle 0..2500 -1000..500")
     == drawn("{long_room}\nobstacle 0..2500 0..500")
+}
+
+// Ceilings of all sizes, whose corners are crowded together. No two have the same headroom.
+fn crowded_ceilings(edit rng: random.Rng) -> Text {
+  var text = "{square_room}\n", headrooms = [7, 85, 990, 1500, 1981, 2010, 2400, 100_000]
+  rng.shuffle(edit headrooms)
+  for headroom in headrooms[..2 + rng.below(7)] {
+    [west, north] =
+      List.filled_by(2, _ => rng.below(3) * rng.below(400)) else panic("there are two")
+    [width, depth] =
+      List.filled_by(2, _ => [0, 300, 900, 3000][rng.below(4)]) else panic("there are two")
+    text.add("ceiling {west}..{west + width} {north - depth}..{north} {headroom}\n")
+  }
+
+  text
+}
+
+test "no two headrooms overlap, and one only gives way if it has to" (seed: u32) {
+  var rng = random.new(seed)
+  text = crowded_ceilings(edit rng)
+  (ceilings, found) = (plan_from(text).ceilings, headrooms_in(drawn(text)))
+  for index, words in found {
+    expect not found[..index].any(other => other.overlaps(words))
+  }
+
+  corners = ceilings.map(ceiling => Words {
+    x: 424.0 + F64(ceiling.area.x.low) / 1000.0,
+    y: 434.0 - F64(ceiling.area.y.high) / 1000.0,
+    text: "{ceiling.headroom}",
+  })
+
+  for index, Ceiling { area, headroom } in ceilings {
+    corner = corners[index]
+    (width, depth) = (F64(area.x.width()) / 1000.0, F64(area.y.width()) / 1000.0)
+    rivals = corners.filter(other => {
+      other != corner
+        and other.x < corner.east() + 5.0
+        and corner.x < other.east() + 5.0
+        and (other.y - corner.y).abs() < 16.0
+    })
+
+    words = found.first_where(shown => shown.text == corner.text) else {
+      expect rivals.any(other => number_in(other.text) < F64(headroom))
+      expect min(width, depth) < 300.0
+      continue
+    }
+
+    // Wherever it's moved, it stays over its own ceiling, or along a lintel.
+    (right, down) = (words.x - corner.x, words.y - corner.y)
+    expect right.abs() < 0.1 or right > 0.0 and words.east() < corner.x - 4.0 + width
+    expect down.abs() < 0.1 or down > 0.0 and words.y < corner.y - 14.0 + depth
+    if rivals.is_empty() { expect right.abs() < 0.1 and down.abs() < 0.1 }
+  }
+}
+
+test "if only one ceiling has room then its headroom moves, and if neither has the higher is left out" {
+  (small, large) = ("0..100 -100..0", "0..3000 -3000..0")
+  (lower, higher, expected): (Str, Str, List<Text>) = each(
+    (small, large, ["1500", "2400"]),
+    (large, small, ["1500", "2400"]),
+    (small, small, ["1500"]),
+  )
+  var lines = ["ceiling {lower} 1500", "ceiling {higher} 2400"]
+  if each(false, true) { lines.reverse() }
+  found = headrooms_in(drawn("{square_room}\n{lines.join("\n")}"))
+  expect found.map(words => words.text).sorted() == expected
+}
+
+data Patch { x: i8, y: i8, width: u8, depth: u8, is_ceiling: Bool }
+
+test "nothing in a plan is painted outside its floors' extent" (patches: List<Patch>) {
+  var text = "{square_room}\n"
+  for Patch { x, y, width, depth, is_ceiling } in patches {
+    area = [(x, width), (y, depth)]
+      .map(((low, size)) => "{Int(low) * 50}..{(Int(low) + size) * 50}")
+      .join(" ")
+    text.add(if is_ceiling { "ceiling {area} 2000\n" } else { "obstacle {area}\n" })
+  }
+
+  for points in shapes_in(drawn(text), "#333") + shapes_in(drawn(text), ceiling_colour) {
+    expect points.replace(",", " ").words().all(number => 20.0 <= number_in(number) <= 820.0)
+  }
 }
 
 test "each stance has its own footprint, and a change has its footprint and its words" {
