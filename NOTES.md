@@ -17,7 +17,8 @@ None.
    ceiling, at every moment.
 8. A margin of 0 gives me the same bytes as none. Either way, I get the same routes and proofs as before
    there were margins, and as fast. So it is with the report and the picture, apart from the warning
-   about flights, rule 9, and where the report goes if an output takes its place.
+   about flights, rule 9, where the report goes if an output takes its place, headrooms that would
+   overlap, and obstacles beyond the floors.
 9. The place that's named as tight is on a way that may lead from the start to the goal, and never on a
    dead end.
 10. An output never replaces a valid plan.
@@ -37,6 +38,10 @@ None.
   shortest or the roomiest.
 - A margin is kept from obstacles too, on the start and goal marks too, and sideways from the edge of a
   ceiling that's too low.
+- The picture has only the part of an obstacle or a ceiling that's within the floors' extent.
+- No two headrooms overlap in the picture. Each is written in its ceiling's north-west corner, and if two
+  would meet, the higher moves elsewhere in its ceiling, or along its lintel. If it has no room, the lower
+  moves, and if neither has, the higher is left out. Every ceiling's dashes are still drawn.
 - A tight spot is drawn with the sofa at its true size, as a route is.
 - If no route keeps the margin, `solve` says so, exits with 1, and tries no smaller one.
 - Evidence doesn't record its margin. Given a margin, `check` says that the sofa won't fit only if the

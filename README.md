@@ -45,7 +45,8 @@ stairwell takes up to 23 million boxes, 2 s and 170 MiB (test/stances.py).
 A close fit through a slanting gap costs far more than one through a square door. A millimetre to spare
 can take 13 million boxes and 2 s. An exact fit, or hundreds of such gaps, can take a minute or two to
 use up the default memory, and is then undecided. Reading a plan compares each floor with every other,
-which takes 0.3 s for 10,000 floors and 6 s for 40,000.
+which takes 0.3 s for 10,000 floors and 6 s for 40,000. Finding room in a picture for the headrooms of
+40,000 ceilings can take 2 to 12 s, if they all lie over one another.
 
 ## Plans
 Lengths are whole millimetres, within 100 m of 0. x runs east and y north, and `#` begins a comment.

@@ -1,6 +1,7 @@
 // Draws a plan and its answer as SVG. A picture is no part of a proof, so it's free to use floats.
 import markup
 import ./barrier { start_letter }
+import ./labels { Label, Shift }
 import ./plan { Ceiling, Floor, Plan }
 import ./report { change_in_words, headline, layer_in_words, stances_tried }
 import ./route { Waypoint }
@@ -96,9 +97,16 @@ fn View.each_shape<E>(self, answer: Answer, layout: Plan, scenes: Scenes, add: f
     :out_of_memory => {}
   }
 
-  for wall in walls_of(layout) { add(@rect(wall, "#333", "#333", 3)) }
+  for wall in walls_of(layout) {
+    if wall.touches(@extent) { add(@rect(@clipped(wall), "#333", "#333", 3)) }
+  }
+
+  shifts = labels.lay_out(layout.ceilings.filter_map(ceiling => @label(ceiling)))
+  var count = 0
   for ceiling in layout.ceilings {
-    if ceiling.area.touches(@extent) { add(@ceiling(ceiling)) }
+    if not ceiling.area.touches(@extent) { continue }
+    add(@ceiling(ceiling, shifts[count]))
+    count += 1
   }
 
   add(@mark(layout.start, "start"))
@@ -115,6 +123,12 @@ fn View.of(extent: Rect) -> View {
 fn View.x(self, x: F64) -> F64 { margin + (x - F64(@extent.x.low)) * @scale }
 fn View.y(self, y: F64) -> F64 { margin + (F64(@extent.y.high) - y) * @scale }
 fn pixels(n: F64) -> Text { n.to_fixed(1) }
+fn whole(n: F64) -> Int { n.floor().to_int() else panic("it's on the page") }
+
+// The part of an area that's within the floors' extent. The two have to touch.
+fn View.clipped(self, area: Rect) -> Rect {
+  Rect { x: area.x.common(@extent.x), y: area.y.common(@extent.y) }
+}
 
 fn View.points(self, points: [(F64, F64)]) -> Text {
   points.map(((x, y)) => "{pixels(@x(x))},{pixels(@y(y))}").join(" ")
@@ -147,11 +161,23 @@ fn View.floor(self, floor: Floor) -> Html {
   "{shapes}"
 }
 
-// Only the part that's over the plan is drawn, with its headroom inside its north-west corner.
-fn View.ceiling(self, ceiling: Ceiling) -> Html {
-  area = Rect { x: ceiling.area.x.common(@extent.x), y: ceiling.area.y.common(@extent.y) }
-  (x, y) = (@x(F64(area.x.low)) + 4.0, @y(F64(area.y.high)) + 14.0)
+fn View.label(self, ceiling: Ceiling) -> Label? {
+  if not ceiling.area.touches(@extent) { return none }
+  Rect { x, y } = @clipped(ceiling.area)
+  area = Rect {
+    x: span(whole(@x(F64(x.low))), whole(@x(F64(x.high)))),
+    y: span(whole(@y(F64(y.high))), whole(@y(F64(y.low)))),
+  }
+
+  Label { area, headroom: ceiling.headroom }
+}
+
+// Its headroom is written this far from its north-west corner, if at all.
+fn View.ceiling(self, ceiling: Ceiling, shift: Shift?) -> Html {
+  area = @clipped(ceiling.area)
   outline: Html = "<polygon points='{@points(corners(area))}' fill='{ceiling_colour}' fill-opacity='0.06' stroke='{ceiling_colour}' stroke-width='2' stroke-dasharray='4 8'/>"
+  Shift { right, down } = shift else return "{outline}\n"
+  (x, y) = (@x(F64(area.x.low)) + 4.0 + F64(right), @y(F64(area.y.high)) + 14.0 + F64(down))
   "{outline}<text x='{pixels(x)}' y='{pixels(y)}' font-size='12' fill='{ceiling_colour}'>{ceiling.headroom}</text>\n"
 }
 
