@@ -360,3 +360,32 @@ test "a route under a ceiling on the stairs comes with a warning, but its check 
     expect run_command("check plan route") == route_holds
   })
 }
+
+fn study_house(doors: Str) -> Text {
+  """
+    sofa 2200 750
+    room 0..7000 -3500..-100
+    room 0..3000 0..2050
+    room 3100..7000 0..4000
+    room 3000..3100 1000..1800
+    {doors}
+    start 3500 -1800
+    goal 5000 2000
+    """
+}
+
+test "a millimetre at the door that's named gets it through, and 50 at the other doesn't"
+    with scenarios {
+  with_tool(() => {
+    write_file("plan", study_house("room 1550..2300 -100..0\nroom 3600..4350 -100..0"))
+    found = run_command("solve plan")
+    expect found.exit_code == 3 and found.stdout.contains("It's tight near x 3975, ")
+
+    write_file("plan", study_house("room 1550..2300 -100..0\nroom 3600..4351 -100..0"))
+    expect_answer("solve plan --evidence saved", 0, "The sofa fits.")
+
+    write_file("plan", study_house("room 1550..2350 -100..0"))
+    expect_answer("solve plan --evidence saved", 1, "The sofa won't fit.")
+    expect_answer("check plan saved", 0, "The barrier holds: the sofa won't fit.")
+  })
+}
