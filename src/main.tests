@@ -201,6 +201,14 @@ test "an output is refused just when it holds a valid plan, however that's writt
   })
 }
 
+test "a byte-order mark is only allowed for at the very start of an output" with scenarios {
+  with_tool(() => {
+    (beginning, exit_code): (Str, u8) = each(("\u{feff} ", 2), (" \u{feff}", 0), ("\n\u{feff}", 0))
+    write_file("output", "{beginning}sofa 1500 800\n{hall}")
+    expect run_command("solve easy --evidence output").exit_code == exit_code
+  })
+}
+
 test "each kind of answer can be drawn" with scenarios {
   with_tool(() => {
     (arguments, mark) = each(

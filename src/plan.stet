@@ -75,7 +75,7 @@ const telling_size = 32
 
 pub fn Trial.add(edit self, piece: [u8]) {
   for byte in piece {
-    last = @line.last() else ' '
+    last = @line.last() else 0
     if byte == '\n' {
       @draft.add(words_of(@text()))
       @line.clear()
