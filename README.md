@@ -235,6 +235,6 @@ panic, leave a plan undecided or give a clumsy route, but can't give an unsafe r
   that can't be done.
 - That the place that's named as tight is in doubt, and on a way from the start to the goal.
 - That an output never overwrites a valid plan or the other output (test/outputs.py). It's proved that no
-  file is written without first looking for a plan in it, but recognizing one is only tested.
+  file is saved without first looking for a plan in it, but recognizing one is only tested.
 - That an output on standard output is just what a file would get (test/streams.py).
 - Reading plans and evidence, and printing and drawing answers.

@@ -50,7 +50,7 @@ Solve is cli.Cli {
 
 Check is cli.Cli { margin as "--margin MM" }
 
-// Rule 10: no file is written without first looking for a plan in it.
+// Rule 10: no file is saved without first looking for a plan in it.
 claim before io.save_or_print(output, _) { ensure_no_plan_in(output) returned _ }
 claim never uses files except [files.read, io.save_or_print]
 
