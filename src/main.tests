@@ -4,6 +4,7 @@ import server/scenarios { CommandResult, read_file, run_command, write_file }
 import ./helpers { corner_stairs, narrow_stairs, random_plan_with_heights }
 
 const hall = "room 0..5000 0..1000\nstart 1000 500\ngoal 4000 500"
+const stool = "sofa 100 100\nroom 0..300 0..300\nstart 100 150\ngoal 200 150\n"
 
 // Ten corners in a row, which take more boxes than the lowest memory cap has room for.
 fn zigzag() -> Text {
@@ -104,6 +105,27 @@ test "saved evidence holds for its own plan, and not for another" with scenarios
   })
 }
 
+test "a route is rejected for a half turn into a wall, or a stance or change that isn't allowed"
+    with scenarios {
+  with_chaise = "sofa 1000 400 700\nchaise left 300 1500\nroom -2000..1000 -2000..2000"
+  (lines, poses, reason) = each(
+    (with_chaise, "0 0 0\n0 0 180\n0 0 0", "move 2 may touch a wall"),
+    (with_chaise, "0 0 0 back\n0 0 0 upright", "this sofa can't take the stance back"),
+    (
+      "sofa 2000 900 750\nroom -2000..2000 -2000..2000",
+      "0 0 0 upright\n0 0 0 back\n0 0 0 end\n0 0 0 upright",
+      "move 2 isn't a change on the spot",
+    ),
+  )
+
+  with_tool(() => {
+    write_file("plan", "{lines}\nstart 0 0\ngoal 0 0\n")
+    write_file("route", "route\n{poses}\n")
+    expect run_command("check plan route")
+      == CommandResult { exit_code: 1, stdout: "The evidence doesn't hold: {reason}.\n" }
+  })
+}
+
 test "a millimetre of headroom decides whether it can be stood on end" with scenarios {
   with_tool(() => {
     expect_answer("solve high --evidence route", 0, "The sofa fits.")
@@ -160,6 +182,23 @@ test "an output doesn't replace a plan that's piped in, or another plan" with sc
       input: text,
     ) == trouble("an output would overwrite easy")
     expect read_file("easy") == text and read_file("new") is none
+  })
+}
+
+test "two names for one new file are refused as outputs" with scenarios {
+  with_tool(() => {
+    write_file("plan", stool)
+    expect run_command("solve plan --evidence out --picture ./out")
+      == trouble("an output would overwrite out")
+  })
+}
+
+test "an output may replace a plan that's unfinished" with scenarios {
+  with_tool(() => {
+    write_file("plan", stool)
+    write_file("draft", stool.trim_suffix("goal 200 150\n"))
+    expect_answer("solve plan --evidence draft", 0, "The sofa fits.")
+    expect run_command("check plan draft") == route_holds
   })
 }
 
@@ -304,6 +343,17 @@ test "a barrier that needs no margin still shows that the sofa won't fit" with s
   with_tool(() => {
     expect_answer("solve wide --evidence proof", 1, "The sofa won't fit.")
     expect_answer("check wide proof --margin 1000", 0, "The barrier holds: the sofa won't fit.")
+  })
+}
+
+test "a margin that's larger than the room is ruled out by the first four boxes" with scenarios {
+  with_tool(() => {
+    write_file("plan", stool)
+    write_file("proof", "barrier\nBBBB\n")
+    expect run_command("check plan proof --margin 1000") == CommandResult {
+      exit_code: 0,
+      stdout: "The barrier holds: no route keeps a margin of 1000 mm.\n",
+    }
   })
 }
 

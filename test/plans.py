@@ -1,5 +1,9 @@
-"""A plan that several scripts share."""
+"""Plans that several scripts share."""
 CHAISE = "\nchaise left 500 850"
+
+# An exact fit through a slanting gap, which uses up any cap in a few hundred generations.
+SLANT = """sofa 2000 1000\nroom -4000..4000 -4000..4000\nstart 0 -2000\ngoal 0 2500
+obstacle -4000..0 0..0\nobstacle 600..4000 800..800"""
 
 
 def stairwell(sofa, flights=80):

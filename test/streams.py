@@ -6,6 +6,8 @@ import os
 import pathlib
 import subprocess
 
+from plans import SLANT
+
 PROGRAM = os.environ["PROGRAM"]
 STAIRS = """sofa 2000 900 750
 room -2000..850 -3500..0
@@ -102,6 +104,12 @@ for code, plan in PLANS.items():
             assert solve(["--evidence", name], log, log).returncode == code
         assert pathlib.Path("log").read_bytes() == saved["--evidence"] + added, f"{name} after 2>&1"
 
+# A search that runs out of memory keeps the two apart as well.
+pathlib.Path("plan").write_text(SLANT)
+run = solve(["--memory", "16", "--evidence", "/dev/stdout"], subprocess.PIPE)
+assert (run.returncode, run.stdout) == (3, b"undecided\n") and b"memory cap" in run.stderr
+
 # A report that's lost is an error, wherever it was going.
+pathlib.Path("plan").write_text(PLANS[3])
 with open("/dev/full", "w") as full:
     assert solve(["--evidence", "/dev/stdout"], subprocess.PIPE, full).returncode == 2

@@ -4,11 +4,7 @@ import os
 import pathlib
 
 from machine import run_on
-from plans import stairwell
-
-# An exact fit through a slanting gap, which uses up any cap in a few hundred generations.
-SLANT = """sofa 2000 1000\nroom -4000..4000 -4000..4000\nstart 0 -2000\ngoal 0 2500
-obstacle -4000..0 0..0\nobstacle 600..4000 800..800"""
+from plans import SLANT, stairwell
 
 
 def solve(cpus, cap):
