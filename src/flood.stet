@@ -1,4 +1,4 @@
-// One step of a breadth-first search, from a ring of uncertain cells to the next.
+// One step of a breadth-first search, from a ring of paid cells to the next.
 import parallel
 import ./block { Slots, each_slot, only }
 import ./chart { Chart }
@@ -20,7 +20,7 @@ pub fn Flood.new() -> Flood { Flood {} }
 const batch_size = 512
 
 // Goes on from the end of `rings`, starting at `first`, to the cells that are `open`. It passes
-// through free ones, which it visits, and adds the uncertain ones that it stops at to `rings`. None
+// through free ones, which it visits, and adds the paid ones that it stops at to `rings`. None
 // of those is open afterward.
 pub inline fn Flood.spread(
   edit self,

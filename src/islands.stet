@@ -2,32 +2,15 @@
 // at no cost. Free cells are never split, so islands only grow and merge. Keeping them from one
 // generation to the next saves a survey from creeping across each of them a cell at a time.
 import parallel
+import ./aim { Aim }
 import ./block { Contacts, Slot, Slots, beside_slot, each_slot, only, reversed, touched }
 import ./chart { Chart }
 import ./gathering { Gathering }
 import ./links { Cells }
 
-// A cell that's too fine can't be in a route, but nor can it be in a barrier. Once such cells have
-// ruled out both, there's a way through just them and clear cells. A tight spot is where a chain
-// needs one even if every uncertain cell is free.
-pub type Aim = route | barrier | way | tight_spot
-
-inline fn Aim.free_cells(self, chart: Chart, block: Int) -> Slots {
-  match self {
-    :route | :way => chart.clear[block]
-    :barrier => chart.live[block] & ~chart.uncertain[block]
-    :tight_spot => chart.clear[block] | chart.uncertain[block]
-  }
-}
-
-// Everything below calls the paid cells uncertain, as they usually are.
-inline fn Aim.paid_cells(self, chart: Chart, block: Int) -> Slots {
-  if self is :way | :tight_spot { chart.too_fine(block) } else { chart.uncertain[block] }
-}
-
 type IslandId = u32
 
-// These are the island's own cells, and the uncertain ones beside them. Some may be listed twice,
+// These are the island's own cells, and the paid ones beside them. Some may be listed twice,
 // or have been split since it was last tidied.
 type Island { cells: List<Cells> = [], tidy_size: Size = 0 }
 
@@ -154,7 +137,7 @@ fn Islands.merged(edit self, a: IslandId, b: IslandId) -> IslandId {
   larger
 }
 
-// Some uncertain cells that are beside an island.
+// Some paid cells that are beside an island.
 data Shore { island: IslandId, cells: Cells }
 
 // Each link is looked at from its later block.
@@ -174,25 +157,25 @@ simd fn Islands.shores(self, chart: Chart, first: u32, end: u32) -> List<Shore> 
     if @free[block] == 0 { continue }
     chart.links.each_link(block, (other, contacts) => {
       if other >= block { return }
-      uncertain = Cells { block: other, slots: @aim.paid_cells(chart, other) }
-      @add_shores(block, uncertain, reversed(contacts), edit found)
+      paid = Cells { block: other, slots: @aim.paid_cells(chart, other) }
+      @add_shores(block, paid, reversed(contacts), edit found)
     })
   }
 
   found
 }
 
-// `contacts` are from the uncertain cells' block to the other.
+// `contacts` are from the paid cells' block to the other.
 inline fn Islands.add_shores(
   self,
   block: u32,
-  uncertain: Cells,
+  paid: Cells,
   contacts: Contacts,
   edit found: List<Shore>,
 ) {
-  each_slot(@free[block] & touched(contacts, uncertain.slots), slot => {
+  each_slot(@free[block] & touched(contacts, paid.slots), slot => {
     island = @island_of[@number(block, slot)]
-    cells = Cells { ..uncertain, slots: beside_slot(contacts, slot) & uncertain.slots }
+    cells = Cells { ..paid, slots: beside_slot(contacts, slot) & paid.slots }
     if edit found.last() is some(last)
         and last.island == island
         and last.cells.block == cells.block {

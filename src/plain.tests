@@ -1,7 +1,7 @@
 // The search as it's plainest to write: a list of cells that's made afresh in each generation, on
 // one thread and with no memory cap. The program has to give exactly its outcomes.
 import ./barrier { blocked_letter, cut_letter, goal_letter, start_letter }
-import ./islands { Aim }
+import ./aim { Aim }
 import ./helpers { upright }
 import ./route
 import ./scene { Scene, Verdict }

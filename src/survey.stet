@@ -1,5 +1,5 @@
 // Finds the cheapest chains of cells from the start to the goal, where a chain's cost is the number
-// of uncertain cells in it. The cells on those chains are the ones that still matter.
+// of paid cells in it (src/aim.stet). The cells on those chains are the ones that still matter.
 //
 // A walk sets out from each mark, on a thread of its own. Once they've met, each retraces its steps
 // from where they did.
@@ -12,10 +12,11 @@ import ./links { Cells }
 
 pub type Chains =
   | broken  // No chain joins the marks.
-  | free    // One does that has no uncertain cell.
-  // These are the uncertain cells on every cheapest chain. Splitting them either clears a chain or
-  // makes it dearer, so large cells are split before small ones. Allowing even one more than the
-  // cheapest would let in every dead end beside a clear room, and take a hundred times the boxes.
+  | free    // One does that has no paid cell.
+  // These are the paid cells on every cheapest chain. If they're uncertain, splitting them either
+  // clears a chain or makes it dearer, so large cells are split before small ones. Allowing even
+  // one more than the cheapest would let in every dead end beside a clear room, and take a hundred
+  // times the boxes.
   | paid(List<Cells>)
 
 // This is kept from one generation to the next, to use its memory again.
@@ -30,8 +31,7 @@ const later_percent = 3
 const fewest_steps = 256
 
 pub fn Survey.cheapest_chains(edit self, chart: Chart, islands: Islands) -> Chains {
-  if islands.aim is :route | :barrier { return @cheapest_paying(chart.uncertain, chart, islands) }
-  @cheapest_paying(List.filled_by(chart.live.size, block => chart.too_fine(block)), chart, islands)
+  @cheapest_paying(block => islands.aim.paid_cells(chart, block), chart, islands)
 }
 
 // The paid cells on the cheapest chains that pay for none but these. There has to be such a chain.
@@ -43,20 +43,24 @@ pub fn Survey.needed_among(
 ) -> List<Cells> {
   var paid = List<Slots>.filled(chart.live.size, 0)
   for cells in allowed { paid[cells.block] |= cells.slots }
-  :paid(needed) = @cheapest_paying(paid, chart, islands)
+  :paid(needed) = @cheapest_paying(block => paid[block], chart, islands)
     else panic("a chain joins the marks, and needs one of these cells")
   needed
 }
 
 // The clear cells on the chains that have fewest of them, and no others. There has to be one.
 pub fn Survey.shortest_clear_chains(edit self, chart: Chart) -> List<Cells> {
-  :paid(cells) = @cheapest_paying(chart.clear, chart, Islands.none_in(chart))
+  :paid(cells) = @cheapest_paying(block => chart.clear[block], chart, Islands.none_in(chart))
     else panic("a clear chain joins the marks")
   cells
 }
 
-// Everything below calls the paid cells uncertain, as they usually are.
-fn Survey.cheapest_paying(edit self, paid: [Slots], chart: Chart, islands: Islands) -> Chains {
+fn Survey.cheapest_paying(
+  edit self,
+  paid: pure fn(Int) -> Slots,
+  chart: Chart,
+  islands: Islands,
+) -> Chains {
   last_steps = @from_start.steps() + @from_goal.steps()
   _ = parallel.both_complete(
     () => @from_start.set_out(paid, islands, chart.over_start),
@@ -80,7 +84,7 @@ fn Survey.cheapest_paying(edit self, paid: [Slots], chart: Chart, islands: Islan
 // The cells that are at one point along the cheapest chains, and what each walk paid to reach them.
 data Meeting { cells: List<Cells>, from_start: Int, from_goal: Int }
 
-// Every cheapest chain has just one uncertain cell in each of a walk's rings, up to its own cost.
+// Every cheapest chain has just one paid cell in each of a walk's rings, up to its own cost.
 // Those are the cells of that ring which the other walk came to first.
 fn Survey.meeting(self, chart: Chart) -> Meeting? {
   if @from_start.has_passed_any(chart.over_goal) {
@@ -108,7 +112,7 @@ pub fn Survey.start_side(edit self, chart: Chart, islands: Islands) -> List<Slot
   List.filled_by(chart.live.size, block => chart.live[block] & ~@from_start.unreached[block])
 }
 
-// A breadth-first search from one mark. Ring n is the uncertain cells that cost n to reach,
+// A breadth-first search from one mark. Ring n is the paid cells that cost n to reach,
 // counting themselves.
 type Walk {
   unreached: List<Slots> = [],
@@ -122,11 +126,11 @@ type Walk {
 }
 
 // Goes as far as the first ring.
-simd fn Walk.set_out(edit self, paid: [Slots], islands: Islands, from: [Cells]) {
-  count = paid.size
+simd fn Walk.set_out(edit self, paid: pure fn(Int) -> Slots, islands: Islands, from: [Cells]) {
+  count = islands.free.size
   @unreached.clear()
   @unreached.extend(islands.free)
-  for block in 0..count { @unreached[block] |= paid[block] }
+  for block in 0..count { @unreached[block] |= paid(block) }
   for edit cells in @by_cost {
     cells.clear()
     cells.grow_to(count, 0)
@@ -165,14 +169,14 @@ simd fn Walk.go_on(edit self, chart: Chart, islands: Islands, steps: Int) {
   }
 }
 
-// The first ring that has any of these uncertain cells, and which of them it has.
+// The first ring that has any of these paid cells, and which of them it has.
 fn Walk.first_among(self, wanted: [Cells]) -> (Int, List<Cells>)? {
   if wanted.all(cells => @unreached[cells.block] & cells.slots == cells.slots) { return none }
 
   var marked = List<Slots>.filled(@unreached.size, 0)
   for cells in wanted { marked[cells.block] = cells.slots }
   first = @rings.find_where(cells => marked[cells.block] & cells.slots != 0)
-    else panic("an uncertain cell that's been reached is in a ring")
+    else panic("a paid cell that's been reached is in a ring")
   cost = @ring_ends.partition_point(end => end <= first)
   found = @rings[first..@ring_ends[cost]].filter_map(cells => {
     slots = marked[cells.block] & cells.slots
@@ -182,7 +186,7 @@ fn Walk.first_among(self, wanted: [Cells]) -> (Int, List<Cells>)? {
   (cost, found)
 }
 
-// Some cells of one ring, and then the uncertain cells on the cheapest ways from them to the mark.
+// Some cells of one ring, and then the paid cells on the cheapest ways from them to the mark.
 simd fn Walk.retraced(
   edit self,
   chart: Chart,

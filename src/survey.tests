@@ -2,7 +2,7 @@ import random
 import ./block { each_slot }
 import ./chart { Limits, cell_id }
 import ./helpers { corner_stairs, plan_from, random_plan }
-import ./islands { Aim }
+import ./aim { Aim }
 import ./plain
 import ./scene { Scene }
 import ./space { PoseBox }
