@@ -354,13 +354,13 @@ fn Chart.bytes_to_count_changes(self, more_cells: Int) -> Int {
 // A proof is written from a table of the block that each cell became.
 const bytes_to_write_block = 4 * slot_count
 
-// Frees the links, so the chart can't be refined or surveyed afterward. Returns false if there's no
+// Frees the links, so the chart can't be refined or surveyed afterward. It fails if there's no
 // room to write and check the proof. Those add up, together with the rest of the chart, since
 // smaller lists aren't given back to the system when they're freed.
-pub fn Chart.make_room_for_proof(edit self, limits: Limits) -> Bool {
+pub fn Chart.make_room_for_proof(edit self, limits: Limits) {
   @links = Links()
   for_proof = @blocks.size * bytes_to_write_block + @boxes_judged * bytes_per_letter
-  @bytes_apart_from_links() + for_proof <= limits.memory
+  if @bytes_apart_from_links() + for_proof > limits.memory { fail OutOfMemory {} }
 }
 
 // Where two cells' lines of descent part: the last block that holds both, and the slot of each.

@@ -114,17 +114,15 @@ test "a generation that might not fit is refused" {
 
 test "a proof is refused if there's only room for its check once the whole chart is gone" {
   var chart = Chart.first(corner(), plenty.resolution)
-  expect chart.make_room_for_proof(plenty)
-  expect not chart.make_room_for_proof(Limits {
-    ..plenty,
-    memory: chart.boxes_judged * bytes_per_letter,
-  })
+  chart.make_room_for_proof(plenty)
+  just_letters = Limits { ..plenty, memory: chart.boxes_judged * bytes_per_letter }
+  expect chart.make_room_for_proof(just_letters) fails OutOfMemory {}
 }
 
 test "a proof is refused if there's room to check it, but not to write it as well" {
   var chart = Chart.first(corner(), plenty.resolution)
   to_check = chart.bytes_apart_from_links() + chart.boxes_judged * bytes_per_letter
-  expect not chart.make_room_for_proof(Limits { ..plenty, memory: to_check })
+  expect chart.make_room_for_proof(Limits { ..plenty, memory: to_check }) fails OutOfMemory {}
 }
 
 fn size_of<T: Owned>(value: T) -> Int { bytes.memory_size(value) else panic("it can be measured") }
