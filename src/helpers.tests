@@ -100,3 +100,27 @@ pub fn random_plan_with_heights(edit rng: random.Rng) -> Text {
 
   text
 }
+
+// These may spoil a plan, or leave it valid.
+const insertions = [
+  "",
+  "\n",
+  "\r\n",
+  " ",
+  "\t",
+  "#",
+  "\n# caf\u{e9}\n",
+  "\u{feff}",
+  "0",
+  "x",
+  "\nroom ",
+]
+
+// Each of three insertions is at the very start or anywhere, and may be repeated this many times.
+pub fn with_insertions(take text: Text, repeats: Size, edit rng: random.Rng) -> Text {
+  for at in List.filled_by(3, _ => rng.below(text.size) * rng.below(2)).sorted().reversed() {
+    text.insert(at, insertions[rng.below(insertions.size)].repeat([1, 1, repeats][rng.below(3)]))
+  }
+
+  text
+}

@@ -174,11 +174,11 @@ fn write_stderr(text: Str) {
 
 fn ensure_no_plan_in(output: Path) {
   if io.stat(output)?.kind is not some(:file) { return }
-  var trial = plan.Trial()
+  var parser = plan.Parser()
   {
-    io.open(output).read_with(piece => trial.add(piece))
-    trial.finish()
-  } catch plan.Problem(_) {
+    io.open(output).read_with(piece => parser.add(piece))
+    _ = parser.finish()
+  } catch plan.PlanError(_) {
     return
   }
 
@@ -199,7 +199,7 @@ fn would_overwrite(file: Path) -> Trouble {
 
 fn read_plan(file: Path?) -> Plan {
   bytes = io.reader_or_stdin(file).read_all()
-  plan.parse(bytes.utf8_lossy()) catch e {
+  plan.parse(bytes) catch e {
     place = if e.line_number is some(number) { "line {number} of the plan" } else { "in the plan" }
     fail Trouble { message: "{place}: {e.problem.message}" }
   }

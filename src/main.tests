@@ -1,7 +1,7 @@
 // These tests run the real main on a simulated machine.
 import random
 import server/scenarios { CommandResult, read_file, run_command, write_file }
-import ./helpers { corner_stairs, narrow_stairs, random_plan_with_heights }
+import ./helpers { corner_stairs, narrow_stairs, random_plan_with_heights, with_insertions }
 
 const hall = "room 0..5000 0..1000\nstart 1000 500\ngoal 4000 500"
 const stool = "sofa 100 100\nroom 0..300 0..300\nstart 100 150\ngoal 200 150\n"
@@ -202,29 +202,10 @@ test "an output may replace a plan that's unfinished" with scenarios {
   })
 }
 
-// These may spoil a plan, or leave it valid.
-const insertions = [
-  "",
-  "\n",
-  "\r\n",
-  " ",
-  "\t",
-  "#",
-  "\n# caf\u{e9}\n",
-  "\u{feff}",
-  "0",
-  "x",
-  "\nroom ",
-]
-
 test "an output is refused just when it holds a valid plan, however that's written" (seed: u32)
     with scenarios {
   var rng = random.new(seed)
-  var text = random_plan_with_heights(edit rng)
-  for at in List.filled_by(3, _ => rng.below(text.size) * rng.below(2)).sorted().reversed() {
-    text.insert(at, insertions[rng.below(insertions.size)].repeat([1, 1, 70_000][rng.below(3)]))
-  }
-
+  text = with_insertions(random_plan_with_heights(edit rng), 70_000, edit rng)
   with_tool(() => {
     write_file("output", text)
     is_valid = run_command("check output easy").exit_code != 2

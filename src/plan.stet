@@ -50,58 +50,62 @@ pub table Problem | message: Str {
 
 pub data PlanError { line_number: Int?, problem: Problem }
 
-pub fn parse(text: Str) -> Plan {
-  var draft = Draft {}
-  for index, line in text.lines() {
-    draft.add(words_of(line)) catch problem { fail PlanError { line_number: index + 1, problem } }
+pub fn parse(text: [u8]) -> Plan {
+  var parser = Parser()
+  parser.add(text)
+  parser.finish()
+}
+
+// Reads a plan a piece at a time. It fails at the first mistake, so that a large file of another
+// kind is never held in memory.
+pub type Parser {
+  draft: Draft = Draft {},
+  line_number: Int = 1,
+  // What earlier pieces had of that line. It has no runs of spaces, and ends at any '#'.
+  line: List<u8> = [],
+}
+
+pub fn Parser.new() -> Parser { Parser {} }
+
+pub fn Parser.add(edit self, piece: [u8]) {
+  var rest = piece
+  while rest.find('\n') is some(end) {
+    @line.extend(rest[..end])
+    @end_line()
+    rest = rest[end + 1..]
   }
 
-  draft.finish() catch problem { fail PlanError { line_number: none, problem } }
+  @keep_unfinished(rest)
 }
 
-// Finds out whether a file is a valid plan, a piece at a time. It fails at the first mistake, so
-// that a large file of another kind is never held in memory.
-pub type Trial {
-  draft: Draft = Draft {},
-  // This has no runs of spaces, and ends at any '#'.
-  line: List<u8> = [],
-  is_first_line: Bool = true,
+pub fn Parser.finish(edit self) -> Plan {
+  @end_line()
+  @draft.finish() catch problem { fail PlanError { line_number: none, problem } }
 }
 
-pub fn Trial.new() -> Trial { Trial {} }
+fn Parser.end_line(edit self) {
+  @draft.add_line(@line, @line_number)
+  @line.clear()
+  @line_number += 1
+}
 
 // By this many bytes, a line's first word is either whole or too long to be a keyword.
 const telling_size = 32
 
-pub fn Trial.add(edit self, piece: [u8]) {
-  for byte in piece {
+fn Parser.keep_unfinished(edit self, bytes: [u8]) {
+  for byte in bytes {
     last = @line.last() else 0
-    if byte == '\n' {
-      @draft.add(words_of(@text()))
-      @line.clear()
-      @is_first_line = false
-    } else if last != '#' and not (byte.is_space() and last.is_space()) {
-      @line.push(byte)
-      if @line.size == telling_size { ensure_keyword(@text()) }
-    }
+    if last == '#' or byte.is_space() and last.is_space() { continue }
+    @line.push(byte)
+    if @line.size == telling_size { @ensure_keyword() }
   }
 }
 
-pub fn Trial.finish(edit self) {
-  @add("\n")
-  _ = @draft.finish()
-}
-
-fn Trial.text(self) -> Text {
-  text = @line.utf8_lossy()
-  if @is_first_line { text.trim_prefix("\u{feff}") } else { text }
-}
-
 // Any other problem may only be that the line isn't finished.
-fn ensure_keyword(line: Str) {
-  var draft = Draft {}
-  draft.add(words_of(line)) catch problem {
-    if problem is :unknown_line { fail problem }
+fn Parser.ensure_keyword(self) {
+  var scratch = Draft {}
+  scratch.add_line(@line, @line_number) catch found {
+    if found.problem is :unknown_line { fail found }
   }
 }
 
@@ -153,6 +157,13 @@ type Draft {
   ceilings: List<Ceiling> = [],
   start: Point? = none,
   goal: Point? = none,
+}
+
+// Only the first line may begin with a byte-order mark. A comment needn't be in UTF-8.
+fn Draft.add_line(edit self, line: [u8], line_number: Int) {
+  text = line.utf8() else return @add_line(line.utf8_lossy(), line_number)
+  words = words_of(if line_number == 1 { text.trim_prefix("\u{feff}") } else { text })
+  @add(words) catch problem { fail PlanError { line_number, problem } }
 }
 
 fn Draft.add(edit self, words: [Str]) {

@@ -1,4 +1,5 @@
-import ./helpers { mm_point, mm_rect }
+import random
+import ./helpers { mm_point, mm_rect, with_insertions }
 
 const whole_plan = """
   # Up one flight.
@@ -108,5 +109,35 @@ test "a damaged plan is read or refused, without a panic" (position: u16, new_by
   var bytes = copy whole_plan.bytes
   index = Int(position) % bytes.size
   if new_byte is some(byte) { bytes[index] = byte } else { bytes.truncate(index) }
-  _ = parse(bytes.utf8_lossy()) catch _ { return }
+  _ = parse(bytes) catch _ { return }
+}
+
+// The plainest way to read a plan, which needs all of it at once.
+fn parse_whole_lines(text: Str) -> Plan {
+  var draft = Draft {}
+  for index, line in text.lines() {
+    draft.add(words_of(line)) catch problem { fail PlanError { line_number: index + 1, problem } }
+  }
+
+  draft.finish() catch problem { fail PlanError { line_number: none, problem } }
+}
+
+fn parse_in_pieces(text: [u8], size: Int) -> Plan {
+  var parser = Parser()
+  for piece in text.chunks(size) { parser.add(piece) }
+  parser.finish()
+}
+
+type Reading = valid(Plan) | refused(PlanError)
+
+fn reading(parse_it: fn() -> Plan fails PlanError) -> Reading {
+  :valid(parse_it() catch found { return :refused(found) })
+}
+
+test "pieces of any size give the same plan or mistake as whole lines" (seed: u32) {
+  var rng = random.new(seed)
+  text = with_insertions(whole_plan, 40, edit rng)
+  for size in [1, 2 + rng.below(60), text.size] {
+    expect reading(() => parse_in_pieces(text, size)) == reading(() => parse_whole_lines(text))
+  }
 }
