@@ -3,12 +3,12 @@ import cli
 import cores
 import io
 import system
-import unix { Stderr }
 import ./budget { Budget, Mebibytes }
 import ./chart { Limits }
 import ./evidence
+import ./outputs { OutputError, Outputs, ensure_no_plan_in }
 import ./picture
-import ./plan { Plan }
+import ./plan { Plan, PlanError }
 import ./report { Millimetres }
 import ./scenes { Scenes }
 import ./search { Answer }
@@ -63,14 +63,12 @@ table exit_code(answer: Answer) -> u8 {
   :too_tight(_, _) or :out_of_memory => 3
 }
 
-// Bad input, or a file that couldn't be read or written.
-type Trouble { message: Text }
-
 fn main() -> u8 {
   command = cli.read<Command>("sofa") catch e { return cli.report(e) }
   run(command) catch e {
     message = match e {
-      Trouble(trouble) => trouble.message
+      PlanError(mistake) => mistake.message()
+      OutputError(refusal) => refusal.message()
       io.Error(reason) => "{reason}"
     }
 
@@ -88,16 +86,7 @@ fn run(command: Command) -> u8 {
 
 fn solve(plan_file: Path?, options: Solve) -> u8 {
   layout = read_plan(plan_file)
-  evidence_file = options.evidence?.path()
-  picture_file = options.picture?.path()
-  for output in [evidence_file, picture_file] {
-    ensure_different(plan_file, output)
-    if output is some(path) { ensure_no_plan_in(path) }
-  }
-
-  ensure_different(evidence_file, picture_file)
-  is_stdout_taken =
-    [evidence_file, picture_file].any(output => output is some(path) and is_stdout(path))
+  destinations = Outputs.checked(plan_file, options.evidence?.path(), options.picture?.path())
 
   allowed = Budget.within(options.memory)
   cores.at_most(allowed.threads)
@@ -107,18 +96,9 @@ fn solve(plan_file: Path?, options: Solve) -> u8 {
   scenes = Scenes.of(layout, options.margin)
   outcome = search.solve(scenes, limits)
 
-  if evidence_file is some(path) {
-    save(path, add => evidence.write(outcome.answer, scenes.has_height, add))
-  }
-
-  if picture_file is some(path) {
-    // Some names, such as a link to a new file, only turn out to be the same once it exists.
-    ensure_different(evidence_file, picture_file)
-    save(path, add => picture.draw(outcome, layout, scenes, add))
-  }
-
-  words = report.describe(outcome, layout, scenes)
-  if is_stdout_taken { write_stderr(words) } else { io.write_stdout(words) }
+  destinations.save_evidence(add => evidence.write(outcome.answer, scenes.has_height, add))
+  destinations.save_picture(add => picture.draw(outcome, layout, scenes, add))
+  destinations.print_report(report.describe(outcome, layout, scenes))
   exit_code(outcome.answer)
 }
 
@@ -147,60 +127,4 @@ fn holds_with_no_margin(text: Str, layout: Plan) -> Bool {
   true
 }
 
-fn save(output: Path, fill: fn(fn([u8]) fails io.Error) fails io.Error) {
-  // A search can take minutes, so a plan may have been put there since the run began.
-  ensure_no_plan_in(output)
-
-  // Saving replaces a file, which would leave standard output with nothing. That's only wanted if
-  // the file has something older in it, or is about to get the report.
-  if is_stdout(output)
-      and io.stat(output)?.size == 0
-      and not io.is_same_file(output, "/dev/stderr") {
-    io.with_stdout(fill)
-  } else {
-    io.save_or_print(output, fill)
-  }
-}
-
-// Whether it's the file or pipe that standard output goes to. Nothing can be spoiled in /dev/null.
-fn is_stdout(output: Path) -> Bool {
-  io.is_same_file(output, "/dev/stdout") and not io.is_same_file(output, "/dev/null")
-}
-
-// Unlike `io.print_error`, this fails if the text is lost.
-fn write_stderr(text: Str) {
-  if Stderr.write(text) is :failed(_) { fail Trouble { message: "the report couldn't be written" } }
-}
-
-fn ensure_no_plan_in(output: Path) {
-  if io.stat(output)?.kind is not some(:file) { return }
-  var parser = plan.Parser()
-  {
-    io.open(output).read_with(piece => parser.add(piece))
-    _ = parser.finish()
-  } catch plan.PlanError(_) {
-    return
-  }
-
-  fail would_overwrite(output)
-}
-
-// Neither file has to exist yet.
-fn ensure_different(first: Path?, second: Path?) {
-  (some(a), some(b)) = (first, second) else return
-  are_new = io.stat(a) is none and io.stat(b) is none
-  is_same = if are_new { io.is_within(a, b) and io.is_within(b, a) } else { io.is_same_file(a, b) }
-  if is_same { fail would_overwrite(a) }
-}
-
-fn would_overwrite(file: Path) -> Trouble {
-  Trouble { message: "an output would overwrite {file}" }
-}
-
-fn read_plan(file: Path?) -> Plan {
-  bytes = io.reader_or_stdin(file).read_all()
-  plan.parse(bytes) catch e {
-    place = if e.line_number is some(number) { "line {number} of the plan" } else { "in the plan" }
-    fail Trouble { message: "{place}: {e.problem.message}" }
-  }
-}
+fn read_plan(file: Path?) -> Plan { plan.parse(io.reader_or_stdin(file).read_all()) }

@@ -50,6 +50,11 @@ pub table Problem | message: Str {
 
 pub data PlanError { line_number: Int?, problem: Problem }
 
+pub fn PlanError.message(self) -> Text {
+  place = if @line_number is some(number) { "line {number} of the plan" } else { "in the plan" }
+  "{place}: {@problem.message}"
+}
+
 pub fn parse(text: [u8]) -> Plan {
   var parser = Parser()
   parser.add(text)

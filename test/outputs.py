@@ -82,6 +82,13 @@ for name in ["/dev/stdout", "/dev/fd/1", "/dev/fd/{}"]:
         assert run.returncode == 2 and "would overwrite" in run.stderr, f"{name} wasn't refused"
         assert pathlib.Path("other").read_text() == PLAN
 
+# So is one in a named pipe, which can only be known by its name.
+os.mkfifo("named-pipe")
+command = [PROGRAM, "solve", "named-pipe", "--evidence", "./named-pipe"]
+with subprocess.Popen(["timeout", "60"] + command, stderr=subprocess.PIPE) as child:
+    pathlib.Path("named-pipe").write_text(PLAN)
+    assert child.wait() == 2 and b"would overwrite named-pipe" in child.stderr.read(), "a named pipe wasn't refused"
+
 # So is one that's saved after the run began. A proof that overfills its pipe holds the run up meanwhile.
 pathlib.Path("fence").write_text(
     "sofa 900 501\nroom -9000..9000 0..8000\nstart -5000 4000\ngoal 5000 4000\n"
