@@ -6,15 +6,23 @@ import ./space { Rect, span }
 // A headroom belongs in the north-west corner of its ceiling's area.
 pub data Label { area: Rect, headroom: Height }
 
-// How far a label is from that corner.
-pub data Shift { right: i32 = 0, down: i32 = 0 }
+// How far a label has been moved from that corner.
+pub type Shift { right: i32 = 0, down: i32 = 0 }
+
+pub const font_size = 12
 
 // These leave a pixel over for rounding, even in a wide font.
 const digit_width = 8
 const line_height = 15
+const baseline = line_height - 1
 
-// What a label that's moved keeps between itself and the next, or its ceiling's edge.
+// What a label keeps from its ceiling's edge, and from the next label if it's moved.
 const gap = 4
+
+// Where a label's text starts. It's given its ceiling's exact corner, in fractions of a pixel.
+pub fn Shift.text_start(self, west: F64, north: F64) -> (F64, F64) {
+  (west + F64(gap) + F64(@right), north + F64(baseline) + F64(@down))
+}
 
 fn Label.width(self) -> Int { "{@headroom}".size * digit_width + 1 }
 

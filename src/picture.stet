@@ -12,7 +12,7 @@ import ./stance { Stance, layer_between }
 import ./walls { walls_of }
 
 const plan_pixels = 800.0
-const margin = 20.0
+const border = 20.0
 const caption_pixels = 50.0
 const legend_pixels = 20.0
 const tread = 250 * units_per_mm
@@ -20,8 +20,8 @@ const tread = 250 * units_per_mm
 // It's written a few shapes at a time, since the whole picture may not fit under the memory cap.
 pub fn draw<E>(outcome: Outcome, layout: Plan, scenes: Scenes, add: fn([u8]) fails E) {
   view = View.of(layout.extent())
-  width = plan_pixels + 2.0 * margin
-  bottom = view.y(F64(view.extent.y.low)) + margin
+  width = plan_pixels + 2.0 * border
+  bottom = view.y(F64(view.extent.y.low)) + border
   height = bottom + caption_pixels + if scenes.has_height { legend_pixels } else { 0.0 }
 
   // Without a cap on its line, a pin wouldn't be painted at all.
@@ -33,13 +33,13 @@ pub fn draw<E>(outcome: Outcome, layout: Plan, scenes: Scenes, add: fn([u8]) fai
 
   view.each_shape(outcome.answer, layout, scenes, shape => add(shape.text()))
   caption: Html = """
-    <text x="{margin}" y="{pixels(bottom + 12.0)}" font-size="18">{headline(outcome, scenes.margin)}</text>
-    <text x="{margin}" y="{pixels(bottom + 34.0)}" font-size="13">{key(outcome.answer)}</text>
+    <text x="{border}" y="{pixels(bottom + 12.0)}" font-size="18">{headline(outcome, scenes.margin)}</text>
+    <text x="{border}" y="{pixels(bottom + 34.0)}" font-size="13">{key(outcome.answer)}</text>
     """
 
   add("{caption.text()}\n")
   if scenes.has_height {
-    line: Html = "<text x='{margin}' y='{pixels(bottom + 34.0 + legend_pixels)}' font-size='13'>{legend(outcome.answer, scenes)}</text>\n"
+    line: Html = "<text x='{border}' y='{pixels(bottom + 34.0 + legend_pixels)}' font-size='13'>{legend(outcome.answer, scenes)}</text>\n"
     add(line.text())
   }
 
@@ -101,16 +101,17 @@ fn View.each_shape<E>(self, answer: Answer, layout: Plan, scenes: Scenes, add: f
     if wall.touches(@extent) { add(@rect(@clipped(wall), "#333", "#333", 3)) }
   }
 
-  shifts = labels.lay_out(layout.ceilings.filter_map(ceiling => @label(ceiling)))
-  var count = 0
-  for ceiling in layout.ceilings {
-    if not ceiling.area.touches(@extent) { continue }
-    add(@ceiling(ceiling, shifts[count]))
-    count += 1
-  }
-
+  @each_ceiling(layout.ceilings, add)
   add(@mark(layout.start, "start"))
   add(@mark(layout.goal, "goal"))
+}
+
+// It lists positions and not ceilings, since a copy of them all may not fit under the memory cap.
+fn View.each_ceiling<E>(self, ceilings: [Ceiling], add: fn(Html) fails E) {
+  var shown = List.filled_by(ceilings.size, index => u32(index))
+  shown.retain(index => ceilings[index].area.touches(@extent))
+  shifts = labels.lay_out(shown.map(index => @label(ceilings[index])))
+  for number, index in shown { add(@ceiling(ceilings[index], shifts[number])) }
 }
 
 // Maps the plan onto the page, with north at the top.
@@ -120,8 +121,8 @@ fn View.of(extent: Rect) -> View {
   View { extent, scale: plan_pixels / F64(max(extent.x.width(), extent.y.width())) }
 }
 
-fn View.x(self, x: F64) -> F64 { margin + (x - F64(@extent.x.low)) * @scale }
-fn View.y(self, y: F64) -> F64 { margin + (F64(@extent.y.high) - y) * @scale }
+fn View.x(self, x: F64) -> F64 { border + (x - F64(@extent.x.low)) * @scale }
+fn View.y(self, y: F64) -> F64 { border + (F64(@extent.y.high) - y) * @scale }
 fn pixels(n: F64) -> Text { n.to_fixed(1) }
 fn whole(n: F64) -> Int { n.floor().to_int() else panic("it's on the page") }
 
@@ -161,8 +162,7 @@ fn View.floor(self, floor: Floor) -> Html {
   "{shapes}"
 }
 
-fn View.label(self, ceiling: Ceiling) -> Label? {
-  if not ceiling.area.touches(@extent) { return none }
+fn View.label(self, ceiling: Ceiling) -> Label {
   Rect { x, y } = @clipped(ceiling.area)
   area = Rect {
     x: span(whole(@x(F64(x.low))), whole(@x(F64(x.high)))),
@@ -172,13 +172,13 @@ fn View.label(self, ceiling: Ceiling) -> Label? {
   Label { area, headroom: ceiling.headroom }
 }
 
-// Its headroom is written this far from its north-west corner, if at all.
-fn View.ceiling(self, ceiling: Ceiling, shift: Shift?) -> Html {
+// Its headroom is left out if it has no place.
+fn View.ceiling(self, ceiling: Ceiling, place: Shift?) -> Html {
   area = @clipped(ceiling.area)
   outline: Html = "<polygon points='{@points(corners(area))}' fill='{ceiling_colour}' fill-opacity='0.06' stroke='{ceiling_colour}' stroke-width='2' stroke-dasharray='4 8'/>"
-  Shift { right, down } = shift else return "{outline}\n"
-  (x, y) = (@x(F64(area.x.low)) + 4.0 + F64(right), @y(F64(area.y.high)) + 14.0 + F64(down))
-  "{outline}<text x='{pixels(x)}' y='{pixels(y)}' font-size='12' fill='{ceiling_colour}'>{ceiling.headroom}</text>\n"
+  shift = place else return "{outline}\n"
+  (x, y) = shift.text_start(@x(F64(area.x.low)), @y(F64(area.y.high)))
+  "{outline}<text x='{pixels(x)}' y='{pixels(y)}' font-size='{labels.font_size}' fill='{ceiling_colour}'>{ceiling.headroom}</text>\n"
 }
 
 // The words go above the spot, so that they can be read beside a mark's.

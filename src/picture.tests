@@ -3,11 +3,11 @@ import ./helpers { mm_point, plan_from }
 import ./space { Margin }
 import ./stance { Layer }
 
-fn drawn(text: Str, answer: Answer = :out_of_memory, margin_mm: Margin = 0) -> Text {
+fn drawn(text: Str, answer: Answer = :out_of_memory, margin: Margin = 0) -> Text {
   layout = plan_from(text)
   outcome = Outcome { answer, boxes: 0, generations: 0 }
   var bytes = List<u8>()
-  draw(outcome, layout, Scenes.of(layout, margin_mm), piece => bytes.extend(piece))
+  draw(outcome, layout, Scenes.of(layout, margin), piece => bytes.extend(piece))
   bytes.utf8_lossy()
 }
 
