@@ -1,6 +1,6 @@
 import bytes
 import random
-import ./helpers { corner_stairs, narrow_stairs, plan_from }
+import ./helpers { corner_stairs, narrow_stairs, plan_from, upright_scene }
 import ./islands { Islands }
 import ./plain
 import ./scenes { Scenes }
@@ -9,7 +9,7 @@ import ./survey { Survey }
 const plenty = Limits { resolution: 100, memory: 1 << 30 }
 
 fn corner() -> List<Scene> {
-  [Scene.of(plan_from("sofa 1500 700\nchaise left 400 900\n{corner_stairs}"))]
+  [upright_scene(plan_from("sofa 1500 700\nchaise left 400 900\n{corner_stairs}"))]
 }
 
 // These are in the order of a proof's letters, as the plain chart's are.

@@ -2,7 +2,9 @@
 import random
 import ./plan { Plan }
 import ./route { Waypoint }
-import ./space { Point, Pose, Rect, span, units_per_mm }
+import ./scene { Scene }
+import ./scenes { Scenes }
+import ./space { Margin, Point, Pose, Rect, span, units_per_mm }
 
 pub fn mm_rect(x_low: Int, x_high: Int, y_low: Int, y_high: Int) -> Rect {
   Rect {
@@ -16,6 +18,8 @@ pub fn mm_point(x: Int, y: Int) -> Point { Point { x: x * units_per_mm, y: y * u
 pub fn plan_from(text: Str) -> Plan {
   plan.parse(text) catch _ { panic("the test's plan is bad") }
 }
+
+pub fn upright_scene(plan: Plan, margin: Margin = 0) -> Scene { Scenes.of(plan, margin).all[0] }
 
 pub fn upright(poses: [Pose]) -> List<Waypoint> {
   poses.map(pose => Waypoint { pose, stance: :upright })

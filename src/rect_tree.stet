@@ -38,6 +38,9 @@ pub fn RectTree.of(take rects: List<Rect>) -> RectTree {
   RectTree { nodes }
 }
 
+// How many rectangles it has. Every node that isn't one has two children.
+pub fn RectTree.size(self) -> Size { (@nodes.size + 1) / 2 }
+
 fn add(edit nodes: List<Node>, edit rects: [Rect]) {
   claim is_permutation(rects, old rects)
   claim adds_tree(old nodes, nodes, old rects)

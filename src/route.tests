@@ -1,5 +1,5 @@
 import random
-import ./helpers { corner_stairs, mm_point, plan_from, random_plan }
+import ./helpers { corner_stairs, mm_point, plan_from, random_plan, upright_scene }
 import ./oracle { hits_wall_on }
 import ./space { Angle, Point }
 import ./vicinity { capacity }
@@ -61,7 +61,7 @@ test "a move that passes the check never meets a wall" (
   plan = plan_from(
     "sofa 1500 500\nchaise left 400 900\nobstacle 1500..1500 -5500..-5000\n{corner_stairs}"
   )
-  scene = Scene.of(plan)
+  scene = upright_scene(plan)
   route = [Pose { at: plan.start, angle: first }, Pose { at: mm_point(x, y - 4800), angle: second }]
   if is_clear_between(route[0], route[1], scene) {
     expect not hits_wall_on(route, plan.sofa, walls_of(plan))
@@ -70,7 +70,7 @@ test "a move that passes the check never meets a wall" (
 
 test "a move is a shortcut exactly when it passes the check" (seed: u32) {
   var rng = random.new(seed), vicinities = List.filled(4, Vicinity())
-  scene = Scene.of(plan_from(random_plan(edit rng)))
+  scene = upright_scene(plan_from(random_plan(edit rng)))
   from = Pose { at: scene.start, angle: rng.below(full_turn) }
   whole = Move.between(from, pose(rng.below(6000) - 3000, rng.below(6000) - 3000, rng.below(360)))
 

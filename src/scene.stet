@@ -38,6 +38,8 @@ pub type Walls { solid: Frozen<RectTree>, low_ceilings: RectTree }
 
 pub spec fn Walls.has(self, wall: Rect) -> Bool { @solid.has(wall) or @low_ceilings.has(wall) }
 
+pub fn Walls.ceiling_count(self) -> Size { @low_ceilings.size() }
+
 pub inline fn Walls.any_touching(self, area: Rect, test: fn(Rect) -> Bool) -> Bool {
   claim result == any wall: Rect { @has(wall) and wall.touches(area) and test(wall) }
 
@@ -51,50 +53,56 @@ spec fn are_turned(sofas: [List<Rect>]) -> Bool {
   }
 }
 
-pub fn Scene.of(plan: Plan, margin: Margin = 0) -> Scene {
-  claim result.layer is :upright
-  claim are_grown(result.turned_sofas[0], plan.sofa, margin)
-  claim result.start == plan.start, result.goal == plan.goal
-  claim every wall: Rect {
-    result.walls.has(wall)
-      == (walls_of(plan).has(wall)
-        or plan.height is some(height) and plan.ceilings_up_to(height + margin).has(wall))
+// The part of a plan that's the same in every layer, which its scenes share.
+pub type Building {
+  pub readonly floors: Frozen<RectTree>,
+  pub readonly walls: Frozen<RectTree>,
+  pub readonly extent: Rect,
+}
+  claim every floor: Rect {
+    if @floors.has(floor) { @extent.holds(floor) }
   }
 
+pub fn Building.of(plan: Plan) -> Building {
+  claim every wall: Rect { result.walls.has(wall) == walls_of(plan).has(wall) }
   claim every area: Rect {
     result.floors.has(area) == plan.floors.any(floor => floor.area == area)
   }
 
-  low_ceilings = if plan.height is some(height) {
-    plan.ceilings_up_to(height + margin)
+  Building {
+    floors: Frozen.of(RectTree.of(plan.floors.map(floor => floor.area))),
+    walls: Frozen.of(RectTree.of(walls_of(plan))),
+    extent: plan.extent(),
+  }
+}
+
+// The margin makes the sofa larger on every side, and taller.
+pub fn Scene.of(plan: Plan, building: Building, layer: Layer, margin: Margin) -> Scene {
+  claim result.layer == layer
+  claim are_grown(result.turned_sofas[0], plan.footprint(layer), margin)
+  claim result.start == plan.start, result.goal == plan.goal
+  claim result.floors == building.floors, result.extent == building.extent
+  claim every wall: Rect {
+    result.walls.has(wall)
+      == (building.walls.has(wall)
+        or plan.bulk() is some(sofa)
+          and plan.ceilings_up_to(layer.bulk(sofa).height + margin).has(wall))
+  }
+
+  low_ceilings = if plan.bulk() is some(sofa) {
+    plan.ceilings_up_to(layer.bulk(sofa).height + margin)
   } else {
     List<Rect>()
   }
 
   Scene {
-    layer: :upright,
-    turned_sofas: quarter_turns_of(plan.sofa.map(part => part.grown(margin))),
-    floors: Frozen.of(RectTree.of(plan.floors.map(floor => floor.area))),
-    walls: Walls {
-      solid: Frozen.of(RectTree.of(walls_of(plan))),
-      low_ceilings: RectTree.of(low_ceilings),
-    },
-    extent: plan.extent(),
+    layer,
+    turned_sofas: quarter_turns_of(plan.footprint(layer).map(part => part.grown(margin))),
+    floors: building.floors,
+    walls: Walls { solid: building.walls, low_ceilings: RectTree.of(low_ceilings) },
+    extent: building.extent,
     start: plan.start,
     goal: plan.goal,
-  }
-}
-
-// The same place with another footprint and other ceilings. The two share their floors and walls.
-pub fn Scene.in_layer(self, layer: Layer, sofa: [Rect], take low_ceilings: List<Rect>) -> Scene {
-  Scene {
-    layer,
-    turned_sofas: quarter_turns_of(sofa),
-    floors: @floors,
-    walls: Walls { solid: @walls.solid, low_ceilings: RectTree.of(low_ceilings) },
-    extent: @extent,
-    start: @start,
-    goal: @goal,
   }
 }
 

@@ -1,5 +1,5 @@
 import random
-import ./helpers { corner_stairs, mm_rect, plan_from }
+import ./helpers { corner_stairs, mm_rect, plan_from, upright_scene }
 import ./oracle { RealPose, hits_wall, is_off_floor }
 
 fn box_at(area: Rect, first_angle: Int, last_angle: Int) -> PoseBox {
@@ -7,7 +7,7 @@ fn box_at(area: Rect, first_angle: Int, last_angle: Int) -> PoseBox {
 }
 
 test "a sofa on a flight is clear along it and blocked across it" {
-  scene = Scene.of(plan_from("sofa 2000 800\n{corner_stairs}"))
+  scene = upright_scene(plan_from("sofa 2000 800\n{corner_stairs}"))
   on_flight = mm_rect(480, 520, -2500, -500)
   expect scene.judge(box_at(on_flight, 90_000, 92_000), 100) == :clear
   expect scene.judge(box_at(on_flight, 0, 45_000), 100) == :blocked
@@ -15,19 +15,19 @@ test "a sofa on a flight is clear along it and blocked across it" {
 }
 
 test "the axis to halve is the one that leaves most in doubt" {
-  scene = Scene.of(plan_from("sofa 2000 800\n{corner_stairs}"))
+  scene = upright_scene(plan_from("sofa 2000 800\n{corner_stairs}"))
   expect scene.judge(box_at(mm_rect(480, 520, -1520, -1480), 90_000, 120_000), 100)
     == :uncertain(:angle)
   expect scene.judge(box_at(mm_rect(300, 700, -1900, -1100), 90_000, 90_100), 100) == :uncertain(:x)
 }
 
 test "outside the building is blocked, however much room there is" {
-  scene = Scene.of(plan_from("sofa 200 200\n{corner_stairs}"))
+  scene = upright_scene(plan_from("sofa 200 200\n{corner_stairs}"))
   expect scene.judge(box_at(mm_rect(5000, 8000, -7000, -4000), 0, 90_000), 100) == :blocked
 }
 
 test "a sofa that just touches a wall is neither clear nor blocked" {
-  scene = Scene.of(plan_from("sofa 2000 800\n{corner_stairs}"))
+  scene = upright_scene(plan_from("sofa 2000 800\n{corner_stairs}"))
   angle = each(90_000, 270_000)
   touching = box_at(mm_rect(400, 400, -1500, -1500), angle, angle)
   expect scene.judge(touching, 100) == :too_fine
@@ -63,7 +63,7 @@ test "every pose of a clear box is legal, and none of a blocked one is" (
   seed: u32,
 ) {
   plan = plan_from("{example.text}\n{corner_stairs}")
-  scene = Scene.of(plan)
+  scene = upright_scene(plan)
   var rng = random.new(seed)
   (box, verdict) = random_leaf(scene, edit rng)
   expect scene.is_blocked(box) == (verdict is :blocked)
@@ -90,7 +90,7 @@ test "a single pose is decided unless it's within a few units of touching" (
   seed: u32,
 ) {
   plan = plan_from("{example.text}\n{corner_stairs}")
-  scene = Scene.of(plan)
+  scene = upright_scene(plan)
   var rng = random.new(seed)
   centre = random_leaf(scene, edit rng).0.centre()
   area = Rect { x: span(centre.at.x, centre.at.x), y: span(centre.at.y, centre.at.y) }
@@ -104,7 +104,7 @@ test "a single pose is decided unless it's within a few units of touching" (
 }
 
 test "a half turn changes no verdict on a symmetric sofa" (example: Example, seed: u32) {
-  scene = Scene.of(plan_from("{example.text}\n{corner_stairs}"))
+  scene = upright_scene(plan_from("{example.text}\n{corner_stairs}"))
   expect scene.is_symmetric() == (example != :chaises)
 
   var rng = random.new(seed)

@@ -2,7 +2,7 @@
 // larger and taller in each of them, so the search and the checks needn't know about it.
 import ./exact { ExactPose, a_grown_part_touches_what_is_near }
 import ./plan { Plan }
-import ./scene { Scene }
+import ./scene { Building, Scene }
 import ./space { Margin, Rect, are_grown, units_per_mm }
 import ./stance { Layer }
 import ./walls { walls_of }
@@ -54,16 +54,10 @@ pub fn Scenes.of(plan: Plan, margin: Margin = 0) -> Scenes {
     }
   }
 
-  var all: List<Scene> = [Scene.of(plan, margin)], extra_bytes = 0
-  if plan.bulk() is some(sofa) and plan.sofa.size == 1 {
-    for layer in Layer.all[1..] {
-      bulk = layer.bulk(sofa)
-      low_ceilings = plan.ceilings_up_to(bulk.height + margin)
-      extra_bytes += low_ceilings.size * bytes_per_ceiling
-      all.push(all[0].in_layer(layer, [bulk.footprint().grown(margin)], low_ceilings))
-    }
-  }
-
+  building = Building.of(plan)
+  layer_count = if plan.height is not none and plan.sofa.size == 1 { Layer.all.size } else { 1 }
+  all = Layer.all[..layer_count].map(layer => Scene.of(plan, building, layer, margin))
+  extra_bytes = all[1..].sum(scene => scene.walls.ceiling_count()) * bytes_per_ceiling
   Scenes { all, has_height: plan.height is not none, margin, extra_bytes }
 }
 

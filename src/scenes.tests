@@ -49,6 +49,17 @@ test "each layer has the margin on every side, added after its diagonal is worke
   expect sizes == [(2040, 940), (2040, 790), (790, 940), (2040, 1212), (2177, 940), (2234, 790)]
 }
 
+test "the cap counts each further layer's copy of the ceilings that are too low for it" {
+  count = each(0..6)
+  ceilings = "ceiling 0..0 0..4000 2000\n".repeat(count)
+
+  // Those are the layers on end, and changing to or from it.
+  expect Scenes.of(plan_from("sofa 2000 900 750\n{hall}\n{ceilings}")).extra_bytes
+    == 3 * count * bytes_per_ceiling
+  expect Scenes.of(plan_from("sofa 2000 2000 2000\n{hall}\n{ceilings}")).extra_bytes
+    == 5 * count * bytes_per_ceiling
+}
+
 test "a chaise has the margin on every side too" {
   scenes = Scenes.of(plan_from("sofa 1500 600\nchaise left 500 900\n{hall}"), 20)
   expect scenes.upright().turned_sofas[0]

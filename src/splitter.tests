@@ -1,6 +1,6 @@
 import random
 import ./block { each_slot, only }
-import ./helpers { corner_stairs, plan_from, random_plan }
+import ./helpers { corner_stairs, plan_from, random_plan, upright_scene }
 import ./plain
 import ./scene { Verdict }
 import ./space { Margin, max_margin }
@@ -25,7 +25,7 @@ fn cells_of(split: Split) -> List<plain.Cell> {
 
 // Splits one random uncertain cell after another, down to the resolution, from each first box.
 fn expect_plain_cells(plan: Str, edit rng: random.Rng, margin: Margin = 0) {
-  scene = Scene.of(plan_from(plan), margin)
+  scene = upright_scene(plan_from(plan), margin)
   resolution = [0, 1, 10, 1000][rng.below(4)]
   var splitter = Splitter(scene, resolution)
   for first in scene.first_boxes().repeat(2) {

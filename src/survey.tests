@@ -1,10 +1,9 @@
 import random
 import ./block { each_slot }
 import ./chart { Limits, cell_id }
-import ./helpers { corner_stairs, plan_from, random_plan }
+import ./helpers { corner_stairs, plan_from, random_plan, upright_scene }
 import ./aim { Aim }
 import ./plain
-import ./scene { Scene }
 import ./space { PoseBox }
 
 fn boxes_in(chart: Chart, groups: [Cells]) -> List<PoseBox> {
@@ -25,7 +24,7 @@ fn expect_plain_surveys(
   generations: Int,
   choose: fn(Chart) -> List<Cells>,
 ) {
-  scene = Scene.of(plan_from(text))
+  scene = upright_scene(plan_from(text))
   limits = Limits { resolution, memory: 1 << 30 }
   var chart = Chart.first([scene], limits.resolution), islands = Islands(aim), survey = Survey()
   var model = plain.Chart.first([scene], limits.resolution)
