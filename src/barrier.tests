@@ -69,9 +69,9 @@ fn write(cuts: Cuts, box: PoseBox, edit letters: List<u8>, edit leaves: List<(u8
 }
 
 test "the search for holes agrees with trying every pair of boxes" (middles: [Cuts; 4]) {
-  scene = bricked_up()
+  scenes = bricked_up()
   var letters = List<u8>(), leaves = List<(u8, PoseBox)>()
-  for index, box in scene.upright().first_boxes() {
+  for index, box in scenes.upright().first_boxes() {
     // Only the part from x = 1500 to 2000 varies, and it's solid brick with more on both sides.
     west = Cuts.cut(:x, :leaf(:start), :cut(:x, :leaf(:blocked), middles[index]))
     write(:cut(:x, west, :cut(:x, :leaf(:blocked), :leaf(:goal))), box, edit letters, edit leaves)
@@ -81,7 +81,7 @@ test "the search for holes agrees with trying every pair of boxes" (middles: [Cu
     leaves.any(((b, far)) => a == start_letter and b == goal_letter and near.shares_face(far))
   })
 
-  flaw = upright_flaw(letters, scene)
+  flaw = upright_flaw(letters, scenes)
   expect if has_hole { flaw is some(:hole(_)) } else { flaw is none }
 }
 

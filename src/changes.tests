@@ -1,5 +1,5 @@
 import random
-import ./helpers { narrow_stairs, plan_from, random_plan_with_heights }
+import ./helpers { ample, narrow_stairs, plan_from, random_plan_with_heights }
 import ./islands { Islands }
 import ./route { flaw_in }
 import ./scenes { Scenes }
@@ -13,7 +13,7 @@ fn cleared(scenes: Scenes, resolution: Size) -> Chart? {
     match survey.cheapest_chains(chart, islands) {
       :free => return chart
       :broken => return none
-      :paid(cells) => chart.refine(cells, scenes.all, Limits { resolution, memory: 1 << 30 })
+      :paid(cells) => chart.refine(cells, scenes.all, ample(resolution))
     }
   }
 }
@@ -52,7 +52,7 @@ test "changes that the first clear chain didn't need are searched away" {
   var chart = cleared(scenes, 100) else panic("it fits")
   expect count_in(route(chart, scenes.upright())) > 3
 
-  points = route_with_few(edit chart, scenes.all, Limits { resolution: 100, memory: 1 << 30 }).0
+  points = route_with_few(edit chart, scenes.all, ample()).0
   expect flaw_in(points, scenes) == none and count_in(points) == 1
 }
 

@@ -1,12 +1,14 @@
 import bytes
 import random
-import ./helpers { corner_stairs, narrow_stairs, plan_from, upright_scene }
+import ./helpers {
+  ample, corner_stairs, narrow_stairs, plan_from, random_few, uncertain_by_cell, upright_scene,
+}
 import ./islands { Islands }
 import ./plain
 import ./scenes { Scenes }
 import ./survey { Survey }
 
-const plenty = Limits { resolution: 100, memory: 1 << 30 }
+const plenty = ample()
 
 fn corner() -> List<Scene> {
   [upright_scene(plan_from("sofa 1500 700\nchaise left 400 900\n{corner_stairs}"))]
@@ -17,17 +19,6 @@ fn Chart.live_cells(self) -> List<CellId> {
   var found = List<CellId>()
   for block, live in @live { each_slot(live, slot => found.push(cell_id(block, slot))) }
   found.sort_with((a, b) => @fork(a, b).0 < @fork(a, b).1)
-  found
-}
-
-fn Chart.uncertain_cells(self, is_wanted: fn() -> Bool) -> List<Cells> {
-  var found = List<Cells>()
-  for block, uncertain in @uncertain {
-    each_slot(uncertain, slot => {
-      if is_wanted() { found.push(Cells { block: u32(block), slots: only(slot) }) }
-    })
-  }
-
   found
 }
 
@@ -44,9 +35,7 @@ test "whichever cells are split, the links join exactly the cells that share a f
   scenes = corner()
   var rng = random.new(seed), chart = Chart.first(scenes, plenty.resolution)
   for _ in 0..6 {
-    var chosen = chart.uncertain_cells(() => rng.below(chart.cell_count) < 4)
-    rng.shuffle(edit chosen)
-    chart.refine(chosen, scenes, plenty)
+    chart.refine(random_few(4, uncertain_by_cell(chart), edit rng), scenes, plenty)
   }
 
   cells = chart.live_cells().sorted().map(cell => (cell, chart.box_of(cell)))
@@ -60,9 +49,7 @@ test "so they do among layers, where a change joins the cells that it overlaps" 
   scenes = Scenes.of(plan_from("sofa 2000 900 750\n{narrow_stairs(2400)}")).all
   var rng = random.new(seed), chart = Chart.first(scenes, plenty.resolution)
   for _ in 0..6 {
-    var chosen = chart.uncertain_cells(() => rng.below(chart.cell_count) < 6)
-    rng.shuffle(edit chosen)
-    chart.refine(chosen, scenes, plenty)
+    chart.refine(random_few(6, uncertain_by_cell(chart), edit rng), scenes, plenty)
   }
 
   var cells = List<(CellId, Layer, PoseBox)>()
@@ -92,7 +79,7 @@ test "a chart of several rounds has the cells and links of the plain one" {
   var chart = Chart.first(scenes, plenty.resolution), chosen = List<Cells>()
   var expected = plain.Chart.first(scenes, plenty.resolution)
   while chosen.size <= round_size {
-    chosen = chart.uncertain_cells(() => true)
+    chosen = uncertain_by_cell(chart)
     chart.refine(chosen, scenes, plenty)
     expected = expected.refined(_ => true, scenes, plenty.resolution)
   }
@@ -108,7 +95,7 @@ test "a chart of several rounds has the cells and links of the plain one" {
 test "a generation that might not fit is refused" {
   scenes = corner()
   var chart = Chart.first(scenes, plenty.resolution)
-  chosen = chart.uncertain_cells(() => true)
+  chosen = uncertain_by_cell(chart)
   expect chart.refine(chosen, scenes, Limits { ..plenty, memory: 1000 }) fails OutOfMemory {}
 }
 
@@ -134,7 +121,7 @@ test "the bytes that the cap counts cover what the search holds" {
   scenes = Scenes.of(plan_from("sofa {sofa}\n{corner_stairs}")).all
   var chart = Chart.first(scenes, plenty.resolution), islands = Islands(:route), survey = Survey()
   while chart.blocks.size < 5000 {
-    chart.refine(chart.uncertain_cells(() => true), scenes, plenty)
+    chart.refine(uncertain_by_cell(chart), scenes, plenty)
     islands.catch_up(chart)
     _ = survey.cheapest_chains(chart, islands)
   }

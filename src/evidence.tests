@@ -1,5 +1,4 @@
-import ./chart { Limits }
-import ./helpers { narrow_stairs, plan_from, upright }
+import ./helpers { ample, narrow_stairs, plan_from, upright }
 
 fn hall_with(sofa: Str) -> Scenes {
   Scenes.of(plan_from("sofa {sofa}\nroom 0..5000 0..1000\nstart 1000 500\ngoal 4000 500"))
@@ -143,8 +142,7 @@ test "a route ends upright, and only has stances that the sofa can take" {
 const letters = "xyaBSG"
 
 test "no edit of a proof makes it hold for a sofa that fits" (edits: List<(u16, u8)>) {
-  limits = Limits { resolution: 100, memory: 1 << 30 }
-  var bytes = written(search.solve(hall_with("1500 1100"), limits).answer)
+  var bytes = written(search.solve(hall_with("1500 1100"), ample()).answer)
   expect check(bytes.utf8_lossy(), hall_with("1500 1100")) == :barrier_holds
 
   for (position, letter) in edits { bytes[Int(position) % bytes.size] = letters[letter % 6] }

@@ -1,5 +1,8 @@
 // Helpers that several modules' tests share.
 import random
+import ./block { each_slot, only }
+import ./chart { Chart, Limits }
+import ./links { Cells }
 import ./plan { Plan }
 import ./route { Waypoint }
 import ./scene { Scene }
@@ -25,21 +28,71 @@ pub fn upright(poses: [Pose]) -> List<Waypoint> {
   poses.map(pose => Waypoint { pose, stance: :upright })
 }
 
-// Stairs that a sofa of 2000 by 900 by 750 can only climb on its back, and only turn on end.
+// Limits with more memory than any test needs.
+pub fn ample(resolution: Size = 100) -> Limits { Limits { resolution, memory: 1 << 30 } }
+
+// A chart's uncertain cells, with an item for each block.
+pub fn uncertain_by_block(chart: Chart) -> List<Cells> {
+  List.filled_by(chart.uncertain.size, block => Cells {
+    block: u32(block),
+    slots: chart.uncertain[block],
+  })
+}
+
+// The same, with an item for each cell.
+pub fn uncertain_by_cell(chart: Chart) -> List<Cells> {
+  var found = List<Cells>()
+  for Cells { block, slots } in uncertain_by_block(chart) {
+    each_slot(slots, slot => found.push(Cells { block, slots: only(slot) }))
+  }
+
+  found
+}
+
+// About this many of the items, in any order.
+pub fn random_few(count: Int, among: [Cells], edit rng: random.Rng) -> List<Cells> {
+  var chosen = among.filter(_ => rng.below(among.size) < count)
+  rng.shuffle(edit chosen)
+  chosen
+}
+
+// Stairs that a sofa of 2000 by 900 by 750 can't climb upright, and can only turn on end.
+pub const open_narrow_stairs = """
+  room -2000..850 -3500..0
+  flight 0..850 0..2500 north
+  landing 0..1800 2500..3450
+  flight 950..1800 0..2500 south
+  room 950..4500 -3500..0
+  start -500 -1750
+  goal 2800 -1750
+  """
+
+// The same under a ceiling, with lintels that it can only pass on its back.
 pub fn narrow_stairs(headroom: Int) -> Text {
   """
-    room -2000..850 -3500..0
-    flight 0..850 0..2500 north
-    landing 0..1800 2500..3450
-    flight 950..1800 0..2500 south
-    room 950..4500 -3500..0
+    {open_narrow_stairs}
     ceiling -2000..4500 -3500..3450 {headroom}
     ceiling 0..850 0..0 1981
     ceiling 950..1800 0..0 1981
-    start -500 -1750
-    goal 2800 -1750
     """
 }
+
+// A hall, a study and a lounge, with a sofa that can't get on through the study.
+pub fn study_house(doors_from_hall: Str) -> Text {
+  """
+    sofa 2200 750
+    room 0..7000 -3500..-100
+    room 0..3000 0..2050
+    room 3100..7000 0..4000
+    room 3000..3100 1000..1800
+    {doors_from_hall}
+    start 3500 -1800
+    goal 5000 2000
+    """
+}
+
+// The study's door and the lounge's, each just as wide as that sofa is deep.
+pub const exact_doors = "room 1550..2300 -100..0\nroom 3600..4350 -100..0"
 
 // Two flights 1,000 mm wide at a right angle, with a large room at each end.
 pub const corner_stairs = """

@@ -1,6 +1,8 @@
 import random
 import ./chart { CellId, Limits, block_of, cell_id, slot_of }
-import ./helpers { plan_from, random_plan, random_plan_with_heights }
+import ./helpers {
+  ample, plan_from, random_few, random_plan, random_plan_with_heights, uncertain_by_block,
+}
 import ./scenes { Scenes }
 
 fn live_cells(chart: Chart, cells: Cells) -> List<CellId> {
@@ -37,15 +39,10 @@ test "however a chart grows, an island and its shore are what a flood finds" (se
       if seed % 2 == 0 { random_plan(edit rng) } else { random_plan_with_heights(edit rng) }
     )
   ).all
-  limits = Limits { resolution: 60_000, memory: 1 << 30 }
+  limits = ample(60_000)
   var chart = Chart.first(scenes, limits.resolution)
   for _ in 0..12 {
-    var chosen = List<Cells>()
-    for block, slots in chart.uncertain {
-      if rng.below(chart.uncertain.size) < 8 { chosen.push(Cells { block: u32(block), slots }) }
-    }
-
-    chart.refine(chosen, scenes, limits)
+    chart.refine(random_few(8, uncertain_by_block(chart), edit rng), scenes, limits)
     if rng.below(3) > 0 and aim is not :tight_spot { islands.catch_up(chart) }
   }
 

@@ -1,7 +1,10 @@
 // These tests run the real main on a simulated machine.
 import random
 import server/scenarios { CommandResult, read_file, run_command, write_file }
-import ./helpers { corner_stairs, narrow_stairs, random_plan_with_heights, with_insertions }
+import ./helpers {
+  corner_stairs, exact_doors, narrow_stairs, open_narrow_stairs, random_plan_with_heights,
+  study_house, with_insertions,
+}
 
 const hall = "room 0..5000 0..1000\nstart 1000 500\ngoal 4000 500"
 const stool = "sofa 100 100\nroom 0..300 0..300\nstart 100 150\ngoal 200 150\n"
@@ -19,7 +22,7 @@ fn zigzag() -> Text {
   text + "room 20000..21000 20000..24000\ngoal 20500 22000"
 }
 
-fn with_tool(scene: fn()) {
+fn with_tool(steps: fn()) {
   scenarios.run(
     main,
     autostart: false,
@@ -34,7 +37,7 @@ fn with_tool(scene: fn()) {
       ("chaise", "sofa 2000 900 750\nchaise left 100 901\n{narrow_stairs(2400)}"),
       ("needle", "sofa 2825 1\n{zigzag()}"),
     ],
-    scene,
+    steps,
   )
 }
 
@@ -359,23 +362,11 @@ test "a margin is whole millimetres, from 0 to 1000" with scenarios {
   })
 }
 
-// Nothing but the headroom above the treads keeps it from going up on end.
-const low_stairs = """
-  sofa 2000 900 750
-  room -2000..850 -3500..0
-  flight 0..850 0..2500 north
-  landing 0..1800 2500..3450
-  flight 950..1800 0..2500 south
-  room 950..4500 -3500..0
-  ceiling 0..1800 0..2500 2010
-  start -500 -1750
-  goal 2800 -1750
-  """
-
 test "a route under a ceiling on the stairs comes with a warning, but its check doesn't"
     with scenarios {
   with_tool(() => {
-    write_file("plan", low_stairs)
+    // Nothing but the headroom above the treads keeps it from going up on end.
+    write_file("plan", "sofa 2000 900 750\n{open_narrow_stairs}\nceiling 0..1800 0..2500 2010")
     found = run_command("solve plan --evidence route")
     expect found.exit_code == 0
     expect found.stdout.contains(
@@ -400,23 +391,10 @@ test "a route under a ceiling on the stairs comes with a warning, but its check 
   })
 }
 
-fn study_house(doors: Str) -> Text {
-  """
-    sofa 2200 750
-    room 0..7000 -3500..-100
-    room 0..3000 0..2050
-    room 3100..7000 0..4000
-    room 3000..3100 1000..1800
-    {doors}
-    start 3500 -1800
-    goal 5000 2000
-    """
-}
-
 test "a millimetre at the door that's named gets it through, and 50 at the other doesn't"
     with scenarios {
   with_tool(() => {
-    write_file("plan", study_house("room 1550..2300 -100..0\nroom 3600..4350 -100..0"))
+    write_file("plan", study_house(exact_doors))
     found = run_command("solve plan")
     expect found.exit_code == 3 and found.stdout.contains("It's tight near x 3975, ")
 

@@ -1,5 +1,4 @@
-import ./chart { Limits }
-import ./helpers { corner_stairs, plan_from, upright }
+import ./helpers { ample, corner_stairs, plan_from, upright }
 import ./space { Point }
 
 fn pose(x: Int, y: Int, angle: Int) -> Pose { Pose { at: Point { x, y }, angle } }
@@ -48,9 +47,9 @@ test "given a height, each pose shows its stance, and each change is put in word
 
 fn reason_for(lines: Str, margin: Margin = 0) -> Text {
   layout = plan_from("{lines}\n{corner_stairs}")
-  scene = Scenes.of(layout, margin)
-  outcome = search.solve(scene, Limits { resolution: 100, memory: 1 << 30 })
-  describe(outcome, layout, scene).lines()[2]
+  scenes = Scenes.of(layout, margin)
+  outcome = search.solve(scenes, ample())
+  describe(outcome, layout, scenes).lines()[2]
 }
 
 test "a barrier says where the sofa is stopped" {

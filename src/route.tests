@@ -14,12 +14,12 @@ fn upright_flaw(poses: [Pose], scenes: Scenes) -> Flaw? { flaw_in(helpers.uprigh
 fn round_the_corner() -> List<Pose> { [pose(500, -5500, 0), pose(500, 500, 0), pose(6500, 500, 0)] }
 
 test "a route has to join the marks" {
-  scene = stairs_with("sofa 900 900")
+  scenes = stairs_with("sofa 900 900")
   route = round_the_corner()
-  expect upright_flaw(route, scene) == none
-  expect upright_flaw([], scene) == :wrong_start
-  expect upright_flaw(route[1..], scene) == :wrong_start
-  expect upright_flaw(route[..2], scene) == :wrong_goal
+  expect upright_flaw(route, scenes) == none
+  expect upright_flaw([], scenes) == :wrong_start
+  expect upright_flaw(route[1..], scenes) == :wrong_start
+  expect upright_flaw(route[..2], scenes) == :wrong_goal
 }
 
 test "a route mustn't cut a corner, touch a wall or pass over a pin" {
@@ -33,9 +33,9 @@ test "a route mustn't cut a corner, touch a wall or pass over a pin" {
 
 test "a route that stays put is still checked" {
   room = "room 0..1000 0..3000\nstart 500 1500\ngoal 500 1500"
-  scene = Scenes.of(plan_from("sofa 2000 800\n{room}"))
-  expect upright_flaw([pose(500, 1500, 90)], scene) == none
-  expect upright_flaw([pose(500, 1500, 0)], scene) == :may_touch(1)
+  scenes = Scenes.of(plan_from("sofa 2000 800\n{room}"))
+  expect upright_flaw([pose(500, 1500, 90)], scenes) == none
+  expect upright_flaw([pose(500, 1500, 0)], scenes) == :may_touch(1)
 }
 
 test "a turn is checked all the way round, including past 0" {

@@ -1,20 +1,21 @@
 import random
-import ./helpers { corner_stairs, narrow_stairs, plan_from, random_plan, random_plan_with_heights }
+import ./helpers {
+  ample, corner_stairs, exact_doors, narrow_stairs, plan_from, random_plan,
+  random_plan_with_heights, study_house,
+}
 import ./oracle { hits_anything_on }
 import ./plain
 import ./space { Margin, max_margin, units_per_mm }
 import ./stance { Stance }
 import ./walls { walls_of }
 
-const usual = Limits { resolution: 100, memory: 1 << 30 }
-
 type Kind = fits | no_route | too_tight | out_of_memory
 
 // Solves a plan, and tries any route on the oracle.
-fn answer_to(text: Str, limits: Limits = usual, margin: Margin = 0) -> Kind {
+fn answer_to(text: Str, limits: Limits = ample(), margin: Margin = 0) -> Kind {
   plan = plan_from(text)
-  scene = Scenes.of(plan, margin)
-  match solve(scene, limits).answer {
+  scenes = Scenes.of(plan, margin)
+  match solve(scenes, limits).answer {
     :fits(points) => {
       expect not hits_anything_on(points, plan, walls_of(plan), margin)
       :fits
@@ -31,11 +32,9 @@ test "the longest sofa that turns a corner is 2 * (sqrt(2) * width - depth), or 
 }
 
 test "a finer resolution decides a tighter fit" {
-  expect answer_to("sofa 1228 800\n{corner_stairs}", Limits { ..usual, resolution: 2000 })
-    == :too_tight
-  expect answer_to("sofa 1227 800\n{corner_stairs}", Limits { ..usual, resolution: 10 }) == :fits
-  expect answer_to("sofa 1229 800\n{corner_stairs}", Limits { ..usual, resolution: 10 })
-    == :no_route
+  expect answer_to("sofa 1228 800\n{corner_stairs}", ample(2000)) == :too_tight
+  expect answer_to("sofa 1227 800\n{corner_stairs}", ample(10)) == :fits
+  expect answer_to("sofa 1229 800\n{corner_stairs}", ample(10)) == :no_route
 }
 
 test "an exact fit is undecided" {
@@ -56,7 +55,7 @@ test "an exact fit doesn't hide a longer way round" {
 
 // The place that's named as too tight, in millimetres.
 fn tight_spot_in(text: Str, resolution: Size) -> (Int, Int) {
-  :too_tight(pose, _) = solve(Scenes.of(plan_from(text)), Limits { ..usual, resolution }).answer
+  :too_tight(pose, _) = solve(Scenes.of(plan_from(text)), ample(resolution)).answer
     else panic("it should be too tight to call")
   (pose.at.x / units_per_mm, pose.at.y / units_per_mm)
 }
@@ -93,18 +92,7 @@ test "wherever the only exact fit is, the tight spot has the sofa in it" (seed: 
 }
 
 test "the tight spot is the door to the lounge, and not the one to a study that leads nowhere" {
-  text = """
-    sofa 2200 750
-    room 0..7000 -3500..-100
-    room 0..3000 0..2050
-    room 3100..7000 0..4000
-    room 1550..2300 -100..0
-    room 3000..3100 1000..1800
-    room 3600..4350 -100..0
-    start 3500 -1800
-    goal 5000 2000
-    """
-
+  text = study_house(exact_doors)
   expect 3600 <= tight_spot_in(text, 10).0 <= 4350
   expect_plain_outcome(text, each(10, 200))
 }
@@ -141,7 +129,7 @@ test "of several exact doors, the tight spot is in one that the sofa can't do wi
 }
 
 test "too little memory leaves it undecided" {
-  expect answer_to("sofa 1222 800\n{corner_stairs}", Limits { ..usual, memory: each(0, 50_000) })
+  expect answer_to("sofa 1222 800\n{corner_stairs}", Limits { ..ample(), memory: each(0, 50_000) })
     == :out_of_memory
 }
 
@@ -193,7 +181,7 @@ test "any sofa at a corner gets the textbook's answer" (length: Length, depth: D
   // thinner than the resolution is a tight fit anywhere.
   room_to_spare = max(max(1000.0 - long, room_to_turn), -short / 2.0)
 
-  found = answer_to("sofa {length} {depth}\n{corner_stairs}", Limits { ..usual, resolution: 1000 })
+  found = answer_to("sofa {length} {depth}\n{corner_stairs}", ample(1000))
   if room_to_spare > 30.0 {
     expect found == :fits
   } else if room_to_spare < -30.0 {
@@ -233,7 +221,7 @@ test "a route and a barrier are never both found, in a mirror or going back" (
   posts: [Post; 3],
 ) {
   set_time_limit(120s)
-  coarse = Limits { ..usual, resolution: 4000 }
+  coarse = ample(4000)
   answers = [(false, false), (true, true)].map(((is_mirrored, is_reversed)) => {
     answer_to(room_of_posts(sofa, posts, is_mirrored, is_reversed), coarse)
   })
@@ -242,8 +230,8 @@ test "a route and a barrier are never both found, in a mirror or going back" (
 }
 
 fn expect_plain_outcome(text: Str, resolution: Int) {
-  scene = Scenes.of(plan_from(text))
-  expect solve(scene, Limits { ..usual, resolution }) == plain.solve(scene, resolution)
+  scenes = Scenes.of(plan_from(text))
+  expect solve(scenes, ample(resolution)) == plain.solve(scenes, resolution)
 }
 
 test "each kind of answer at a corner is exactly the plain search's" {
@@ -279,8 +267,7 @@ test "any plan with heights has the plain search's outcome, or a safe route with
   var rng = random.new(seed)
   plan = plan_from(random_plan_with_heights(edit rng))
   (scenes, resolution) = (Scenes.of(plan), [5000, 8000][rng.below(2)])
-  (found, expected) =
-    (solve(scenes, Limits { ..usual, resolution }), plain.solve(scenes, resolution))
+  (found, expected) = (solve(scenes, ample(resolution)), plain.solve(scenes, resolution))
   if expected.answer != :fits([]) {
     expect found == expected
     return
@@ -298,7 +285,7 @@ test "a barrier through every stance is exactly the plain search's" {
 
 fn stances_for(text: Str, margin: Margin = 0) -> List<Stance> {
   expect answer_to(text, margin: margin) == :fits
-  :fits(points) = solve(Scenes.of(plan_from(text), margin), usual).answer else panic("it fits")
+  :fits(points) = solve(Scenes.of(plan_from(text), margin), ample()).answer else panic("it fits")
   var stances = points.map(point => point.stance)
   stances.dedup()
   stances
@@ -306,7 +293,7 @@ fn stances_for(text: Str, margin: Margin = 0) -> List<Stance> {
 
 test "a sofa that only just fits upright is kept upright, on the route that it has with no height" {
   routes = ["1222 800", "1222 800 100"].map(
-    sofa => solve(Scenes.of(plan_from("sofa {sofa}\n{corner_stairs}")), usual)
+    sofa => solve(Scenes.of(plan_from("sofa {sofa}\n{corner_stairs}")), ample())
   )
   expect routes[0].answer is :fits(_) and routes[1] == routes[0]
 }
@@ -339,7 +326,7 @@ test "a change that fits exactly is undecided, and is named as the tight spot" {
   hall = "sofa 2000 800 600\nroom -3000..0 0..700\nstart -1500 350\ngoal 1500 450\nceiling -3000..3000 0..2000 1500"
   expect stances_for("{hall}\nroom 0..3000 0..1005") == [:back, :upright]
   expect answer_to("{hall}\nroom 0..3000 0..995") == :no_route
-  expect solve(Scenes.of(plan_from("{hall}\nroom 0..3000 0..1000")), usual).answer
+  expect solve(Scenes.of(plan_from("{hall}\nroom 0..3000 0..1000")), ample()).answer
     is :too_tight(_, :upright_and_back)
 }
 
@@ -354,7 +341,7 @@ test "a crossing that's too narrow to turn in is taken on end, if there's headro
 
 test "too little memory for all the stances leaves it undecided" {
   text = "sofa 2000 900 750\n{narrow_stairs(each(2194, 2400))}"
-  expect answer_to(text, Limits { ..usual, memory: each(0, 300_000) }) == :out_of_memory
+  expect answer_to(text, Limits { ..ample(), memory: each(0, 300_000) }) == :out_of_memory
 }
 
 test "the smallest and largest sofas are tried in every stance" {
@@ -374,14 +361,14 @@ test "any route keeps its margin, and a margin never makes a sofa fit" (
   set_time_limit(120s)
   var rng = random.new(seed)
   text = if has_heights { random_plan_with_heights(edit rng) } else { random_plan(edit rng) }
-  coarse = Limits { ..usual, resolution: 2000 }
+  coarse = ample(2000)
   expect (answer_to(text, coarse, 1 + rng.below(60)), answer_to(text, coarse)) != (:fits, :no_route)
 }
 
 test "with no height or chaise, a margin gives just what a larger sofa does" {
   length = each(1182, 1195)
-  expect solve(Scenes.of(plan_from("sofa {length} 760\n{corner_stairs}"), 20), usual)
-    == solve(Scenes.of(plan_from("sofa {length + 40} 800\n{corner_stairs}")), usual)
+  expect solve(Scenes.of(plan_from("sofa {length} 760\n{corner_stairs}"), 20), ample())
+    == solve(Scenes.of(plan_from("sofa {length + 40} 800\n{corner_stairs}")), ample())
 }
 
 test "it's kept upright for as long as that leaves the margin" {

@@ -1,7 +1,9 @@
 import random
 import ./block { each_slot }
 import ./chart { Limits, cell_id }
-import ./helpers { corner_stairs, plan_from, random_plan, upright_scene }
+import ./helpers {
+  ample, corner_stairs, plan_from, random_few, random_plan, uncertain_by_block, upright_scene,
+}
 import ./aim { Aim }
 import ./plain
 import ./space { PoseBox }
@@ -25,7 +27,7 @@ fn expect_plain_surveys(
   choose: fn(Chart) -> List<Cells>,
 ) {
   scene = upright_scene(plan_from(text))
-  limits = Limits { resolution, memory: 1 << 30 }
+  limits = ample(resolution)
   var chart = Chart.first([scene], limits.resolution), islands = Islands(aim), survey = Survey()
   var model = plain.Chart.first([scene], limits.resolution)
   for _ in 0..generations {
@@ -54,26 +56,17 @@ fn expect_plain_surveys(
   }
 }
 
-fn uncertain_cells(chart: Chart, is_wanted: fn() -> Bool) -> List<Cells> {
-  var found = List<Cells>()
-  for block, slots in chart.uncertain {
-    if is_wanted() { found.push(Cells { block: u32(block), slots }) }
-  }
-
-  found
-}
-
 test "whichever cells are split, the survey chooses what the plain one does" (seed: u32, aim: Aim) {
   set_time_limit(120s)
   var rng = random.new(seed)
   text = "{random_plan(edit rng)}chaise left 100 900"
   expect_plain_surveys(text, 30_000, aim, 8, chart => {
-    uncertain_cells(chart, () => rng.below(chart.uncertain.size) < 6)
+    random_few(6, uncertain_by_block(chart), edit rng)
   })
 }
 
 test "so it does where a ring is wide enough to share among threads" {
   set_time_limit(120s)
   text = "sofa 1200 700\nchaise left 300 800\n{corner_stairs}"
-  expect_plain_surveys(text, 100, :route, 6, chart => uncertain_cells(chart, () => true))
+  expect_plain_surveys(text, 100, :route, 6, uncertain_by_block)
 }
