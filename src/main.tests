@@ -51,17 +51,9 @@ fn trouble(message: Str) -> CommandResult {
   CommandResult { exit_code: 2, stderr: "sofa: {message}\n" }
 }
 
-test "each answer has its own exit code" with scenarios {
-  with_tool(() => {
-    expect_answer("solve easy", 0, "The sofa fits.")
-    expect_answer("solve wide", 1, "The sofa won't fit.")
-    too_tight = "Undecided: the fit is too tight to call at this resolution."
-    expect_answer("solve exact", 3, too_tight)
-    expect_answer("solve tight", 1, "The sofa won't fit.")
-    expect_answer("solve tight --resolution 20", 3, too_tight)
-    expect_answer("solve needle --memory 16", 3, "Undecided: the search reached its memory cap.")
-  })
-}
+const route_holds = CommandResult { exit_code: 0, stdout: "The route holds: the sofa fits.\n" }
+
+// --- Plans and options ---
 
 test "the plan can come from standard input" with scenarios {
   with_tool(() => {
@@ -96,6 +88,64 @@ test "an option that's out of range is refused" with scenarios {
   })
 }
 
+test "a margin is whole millimetres, from 0 to 1000" with scenarios {
+  with_tool(() => {
+    command = each("solve easy", "check easy easy")
+    for value in [" 1001", " -1", " 1.5", " 20mm", " 99999999999999999999", "=", ""] {
+      found = run_command("{command} --margin{value}")
+      expect (found.exit_code, found.stdout) == (2, "")
+      expect found.stderr.lines()[0].contains("margin")
+    }
+  })
+}
+
+// --- Answers ---
+
+test "each answer has its own exit code" with scenarios {
+  with_tool(() => {
+    expect_answer("solve easy", 0, "The sofa fits.")
+    expect_answer("solve wide", 1, "The sofa won't fit.")
+    too_tight = "Undecided: the fit is too tight to call at this resolution."
+    expect_answer("solve exact", 3, too_tight)
+    expect_answer("solve tight", 1, "The sofa won't fit.")
+    expect_answer("solve tight --resolution 20", 3, too_tight)
+    expect_answer("solve needle --memory 16", 3, "Undecided: the search reached its memory cap.")
+  })
+}
+
+test "each kind of answer can be drawn" with scenarios {
+  with_tool(() => {
+    (arguments, mark) = each(
+      ("easy", "<polyline"),
+      ("tight", "#f3b6b0"),
+      ("exact", "#d80"),
+      ("needle --memory 16", "memory cap"),
+    )
+
+    expect run_command("solve {arguments} --picture out.svg").stderr == ""
+    svg = read_file("out.svg") else panic("there's no picture")
+    expect svg.starts_with("<svg ") and svg.contains(mark) and svg.ends_with("</svg>\n")
+  })
+}
+
+test "a millimetre at the door that's named gets it through, and 50 at the other doesn't"
+    with scenarios {
+  with_tool(() => {
+    write_file("plan", study_house(exact_doors))
+    found = run_command("solve plan")
+    expect found.exit_code == 3 and found.stdout.contains("It's tight near x 3975, ")
+
+    write_file("plan", study_house("room 1550..2300 -100..0\nroom 3600..4351 -100..0"))
+    expect_answer("solve plan --evidence saved", 0, "The sofa fits.")
+
+    write_file("plan", study_house("room 1550..2350 -100..0"))
+    expect_answer("solve plan --evidence saved", 1, "The sofa won't fit.")
+    expect_answer("check plan saved", 0, "The barrier holds: the sofa won't fit.")
+  })
+}
+
+// --- Evidence ---
+
 test "saved evidence holds for its own plan, and not for another" with scenarios {
   with_tool(() => {
     expect_answer("solve easy --evidence route", 0, "The sofa fits.")
@@ -129,6 +179,16 @@ test "a route is rejected for a half turn into a wall, or a stance or change tha
   })
 }
 
+test "an undecided run doesn't leave earlier evidence in place" with scenarios {
+  with_tool(() => {
+    expect run_command("solve easy --evidence saved").exit_code == 0
+    expect run_command("solve exact --evidence saved").exit_code == 3
+    expect read_file("saved") == "undecided\n"
+  })
+}
+
+// --- Stances and ceilings ---
+
 test "a millimetre of headroom decides whether it can be stood on end" with scenarios {
   with_tool(() => {
     expect_answer("solve high --evidence route", 0, "The sofa fits.")
@@ -151,109 +211,52 @@ test "a sofa with a chaise is only tried upright, and its barrier holds for no o
   })
 }
 
-test "an undecided run doesn't leave earlier evidence in place" with scenarios {
-  with_tool(() => {
-    expect run_command("solve easy --evidence saved").exit_code == 0
-    expect run_command("solve exact --evidence saved").exit_code == 3
-    expect read_file("saved") == "undecided\n"
-  })
-}
-
-test "an output never overwrites the plan or the other output" with scenarios {
-  with_tool(() => {
-    expect run_command("solve easy --evidence ./easy") == trouble("an output would overwrite easy")
-    expect run_command("solve easy --picture easy") == trouble("an output would overwrite easy")
-    expect run_command("solve easy --evidence a --picture a")
-      == trouble("an output would overwrite a")
-    expect read_file("easy") == "sofa 1500 800\n{hall}"
-  })
-}
-
-test "a file that's named as both outputs is left as it was" with scenarios {
-  with_tool(() => {
-    expect run_command("solve easy --evidence wide --picture wide")
-      == trouble("an output would overwrite wide")
-    expect read_file("wide") == "sofa 1500 1001\n{hall}"
-  })
-}
-
-test "an output doesn't replace a plan that's piped in, or another plan" with scenarios {
-  with_tool(() => {
-    text = "sofa 1500 800\n{hall}"
-    expect run_command(
-      each("solve - --evidence easy", "solve wide --evidence new --picture easy"),
-      input: text,
-    ) == trouble("an output would overwrite easy")
-    expect read_file("easy") == text and read_file("new") is none
-  })
-}
-
-test "two names for one new file are refused as outputs" with scenarios {
-  with_tool(() => {
-    write_file("plan", stool)
-    expect run_command("solve plan --evidence out --picture ./out")
-      == trouble("an output would overwrite out")
-  })
-}
-
-test "an output may replace a plan that's unfinished" with scenarios {
-  with_tool(() => {
-    write_file("plan", stool)
-    write_file("draft", stool.trim_suffix("goal 200 150\n"))
-    expect_answer("solve plan --evidence draft", 0, "The sofa fits.")
-    expect run_command("check plan draft") == route_holds
-  })
-}
-
-test "an output is refused just when it holds a valid plan, however that's written" (seed: u32)
+test "a route under a ceiling on the stairs comes with a warning, but its check doesn't"
     with scenarios {
-  var rng = random.new(seed)
-  text = with_insertions(random_plan_with_heights(edit rng), 70_000, edit rng)
   with_tool(() => {
-    write_file("output", text)
-    is_valid = run_command("check output easy").exit_code != 2
-    found = run_command("solve easy {["--evidence", "--picture"][rng.below(2)]} output")
-    expect found
-      == if is_valid {
-        trouble("an output would overwrite output")
-      } else {
-        run_command("solve easy")
-      }
-
-    expect (read_file("output") == text) == is_valid
-  })
-}
-
-test "a byte-order mark is only allowed for at the very start of an output" with scenarios {
-  with_tool(() => {
-    (beginning, exit_code): (Str, u8) = each(("\u{feff} ", 2), (" \u{feff}", 0), ("\n\u{feff}", 0))
-    write_file("output", "{beginning}sofa 1500 800\n{hall}")
-    expect run_command("solve easy --evidence output").exit_code == exit_code
-  })
-}
-
-test "each kind of answer can be drawn" with scenarios {
-  with_tool(() => {
-    (arguments, mark) = each(
-      ("easy", "<polyline"),
-      ("tight", "#f3b6b0"),
-      ("exact", "#d80"),
-      ("needle --memory 16", "memory cap"),
+    // Nothing but the headroom above the treads keeps it from going up on end.
+    write_file("plan", "sofa 2000 900 750\n{open_narrow_stairs}\nceiling 0..1800 0..2500 2010")
+    found = run_command("solve plan --evidence route")
+    expect found.exit_code == 0
+    expect found.stdout.contains(
+      "\nFlights were taken as flat, so on the stairs it may need more headroom than this.\nSearched "
     )
+    expect run_command("check plan route") == route_holds
 
-    expect run_command("solve {arguments} --picture out.svg").stderr == ""
-    svg = read_file("out.svg") else panic("there's no picture")
-    expect svg.starts_with("<svg ") and svg.contains(mark) and svg.ends_with("</svg>\n")
+    write_file(
+      "route",
+      """
+        route
+        -500 -1750 0 end
+        425 -1750 0 end
+        425 2975 0 end
+        1375 2975 0 end
+        1375 -1750 0 end
+        2800 -1750 0 end
+        2800 -1750 0 upright
+        """,
+    )
+    expect run_command("check plan route") == route_holds
   })
 }
 
-const route_holds = CommandResult { exit_code: 0, stdout: "The route holds: the sofa fits.\n" }
+// --- Margins ---
 
 fn too_near(move: Int) -> CommandResult {
   CommandResult {
     exit_code: 1,
     stdout: "The evidence doesn't hold: move {move} may come too near a wall.\n",
   }
+}
+
+test "a margin of 0 is the same as none" with scenarios {
+  with_tool(() => {
+    plan = each("easy", "wide", "exact", "house", "chaise")
+    expect run_command("solve {plan} --margin 0 --evidence a --picture a.svg")
+      == run_command("solve {plan} --evidence b --picture b.svg")
+    expect read_file("a") == read_file("b") and read_file("a.svg") == read_file("b.svg")
+    expect run_command("check wide a --margin 0") == run_command("check wide a")
+  })
 }
 
 test "a route that's found with a margin keeps it, and any smaller one" with scenarios {
@@ -341,68 +344,77 @@ test "a margin that's larger than the room is ruled out by the first four boxes"
   })
 }
 
-test "a margin of 0 is the same as none" with scenarios {
+// --- What an output may replace ---
+
+test "an output never overwrites the plan or the other output" with scenarios {
   with_tool(() => {
-    plan = each("easy", "wide", "exact", "house", "chaise")
-    expect run_command("solve {plan} --margin 0 --evidence a --picture a.svg")
-      == run_command("solve {plan} --evidence b --picture b.svg")
-    expect read_file("a") == read_file("b") and read_file("a.svg") == read_file("b.svg")
-    expect run_command("check wide a --margin 0") == run_command("check wide a")
+    expect run_command("solve easy --evidence ./easy") == trouble("an output would overwrite easy")
+    expect run_command("solve easy --picture easy") == trouble("an output would overwrite easy")
+    expect run_command("solve easy --evidence a --picture a")
+      == trouble("an output would overwrite a")
+    expect read_file("easy") == "sofa 1500 800\n{hall}"
   })
 }
 
-test "a margin is whole millimetres, from 0 to 1000" with scenarios {
+test "a file that's named as both outputs is left as it was" with scenarios {
   with_tool(() => {
-    command = each("solve easy", "check easy easy")
-    for value in [" 1001", " -1", " 1.5", " 20mm", " 99999999999999999999", "=", ""] {
-      found = run_command("{command} --margin{value}")
-      expect (found.exit_code, found.stdout) == (2, "")
-      expect found.stderr.lines()[0].contains("margin")
-    }
+    expect run_command("solve easy --evidence wide --picture wide")
+      == trouble("an output would overwrite wide")
+    expect read_file("wide") == "sofa 1500 1001\n{hall}"
   })
 }
 
-test "a route under a ceiling on the stairs comes with a warning, but its check doesn't"
+test "two names for one new file are refused as outputs" with scenarios {
+  with_tool(() => {
+    write_file("plan", stool)
+    expect run_command("solve plan --evidence out --picture ./out")
+      == trouble("an output would overwrite out")
+  })
+}
+
+test "an output doesn't replace a plan that's piped in, or another plan" with scenarios {
+  with_tool(() => {
+    text = "sofa 1500 800\n{hall}"
+    expect run_command(
+      each("solve - --evidence easy", "solve wide --evidence new --picture easy"),
+      input: text,
+    ) == trouble("an output would overwrite easy")
+    expect read_file("easy") == text and read_file("new") is none
+  })
+}
+
+test "an output may replace a plan that's unfinished" with scenarios {
+  with_tool(() => {
+    write_file("plan", stool)
+    write_file("draft", stool.trim_suffix("goal 200 150\n"))
+    expect_answer("solve plan --evidence draft", 0, "The sofa fits.")
+    expect run_command("check plan draft") == route_holds
+  })
+}
+
+test "an output is refused just when it holds a valid plan, however that's written" (seed: u32)
     with scenarios {
+  var rng = random.new(seed)
+  text = with_insertions(random_plan_with_heights(edit rng), 70_000, edit rng)
   with_tool(() => {
-    // Nothing but the headroom above the treads keeps it from going up on end.
-    write_file("plan", "sofa 2000 900 750\n{open_narrow_stairs}\nceiling 0..1800 0..2500 2010")
-    found = run_command("solve plan --evidence route")
-    expect found.exit_code == 0
-    expect found.stdout.contains(
-      "\nFlights were taken as flat, so on the stairs it may need more headroom than this.\nSearched "
-    )
-    expect run_command("check plan route") == route_holds
+    write_file("output", text)
+    is_valid = run_command("check output easy").exit_code != 2
+    found = run_command("solve easy {["--evidence", "--picture"][rng.below(2)]} output")
+    expect found
+      == if is_valid {
+        trouble("an output would overwrite output")
+      } else {
+        run_command("solve easy")
+      }
 
-    write_file(
-      "route",
-      """
-        route
-        -500 -1750 0 end
-        425 -1750 0 end
-        425 2975 0 end
-        1375 2975 0 end
-        1375 -1750 0 end
-        2800 -1750 0 end
-        2800 -1750 0 upright
-        """,
-    )
-    expect run_command("check plan route") == route_holds
+    expect (read_file("output") == text) == is_valid
   })
 }
 
-test "a millimetre at the door that's named gets it through, and 50 at the other doesn't"
-    with scenarios {
+test "a byte-order mark is only allowed for at the very start of an output" with scenarios {
   with_tool(() => {
-    write_file("plan", study_house(exact_doors))
-    found = run_command("solve plan")
-    expect found.exit_code == 3 and found.stdout.contains("It's tight near x 3975, ")
-
-    write_file("plan", study_house("room 1550..2300 -100..0\nroom 3600..4351 -100..0"))
-    expect_answer("solve plan --evidence saved", 0, "The sofa fits.")
-
-    write_file("plan", study_house("room 1550..2350 -100..0"))
-    expect_answer("solve plan --evidence saved", 1, "The sofa won't fit.")
-    expect_answer("check plan saved", 0, "The barrier holds: the sofa won't fit.")
+    (beginning, exit_code): (Str, u8) = each(("\u{feff} ", 2), (" \u{feff}", 0), ("\n\u{feff}", 0))
+    write_file("output", "{beginning}sofa 1500 800\n{hall}")
+    expect run_command("solve easy --evidence output").exit_code == exit_code
   })
 }
