@@ -1,16 +1,9 @@
 #!/usr/bin/env python3
 """Tries what only the built program can show: real threads, a million boxes and real memory."""
-import os
-import pathlib
 import random
 import re
-import subprocess
-import time
 
-from machine import run_on
-
-PROGRAM = os.environ["PROGRAM"]
-FITS, NO_ROUTE, UNDECIDED = 0, 1, 3
+from solving import FITS, NO_ROUTE, UNDECIDED, expect
 
 
 def zigzag(sofa, pairs_of_flights):
@@ -37,36 +30,13 @@ def hall_of_posts():
     return "\n".join(lines)
 
 
-def solve(threads, options):
-    """Returns the exit code, everything that was written, and the peak memory in MiB."""
-    outputs = ["--evidence", "evidence", "--picture", "picture"]
-    run = run_on(threads, ["solve", "plan", "--threads", str(threads)] + outputs + options)
-    written = [run.report] + [pathlib.Path(name).read_text() for name in ("evidence", "picture")]
-    return run.code, written, run.peak_mib
-
-
-def expect_same_on_any_threads(plan, expected_code, least_boxes, memory):
-    pathlib.Path("plan").write_text(plan)
-    first = None
-    for threads in (1, 2, 3, 7):
-        began = time.monotonic()
-        code, written, peak = solve(threads, ["--memory", str(memory)])
-        seconds = time.monotonic() - began
-        boxes = int(re.search(r"Searched ([\d,]+)", written[0])[1].replace(",", ""))
-        print(f"{boxes} boxes on up to {threads} threads: {seconds:.1f} s, {peak:.0f} of {memory} MiB")
-
-        first = first or written
-        assert code == expected_code, written[0]
-        assert written == first, f"{threads} threads gave a different answer from one"
+def expect_same_on_any_threads(plan, code, least_boxes, memory):
+    for run in expect(plan, memory, code, [1, 2, 3, 7], asks_for_threads=True):
+        boxes = int(re.search(r"Searched ([\d,]+)", run.report)[1].replace(",", ""))
         assert boxes >= least_boxes, "this plan no longer tries a large search"
-        assert peak <= memory, "it went over its memory cap"
-        assert seconds < 60, "it should take seconds, even on a busy machine"
-
-    if expected_code != UNDECIDED:
-        subprocess.run([PROGRAM, "check", "plan", "evidence"], check=True)
+        assert run.seconds < 60, "it should take seconds, even on a busy machine"
 
 
-# A child's peak starts out as this script's own, so the lowest cap goes first.
 expect_same_on_any_threads(zigzag("1227 800", 45), UNDECIDED, 200_000, memory=20)
 expect_same_on_any_threads(zigzag("1227 800", 45), FITS, 1_000_000, memory=256)
 expect_same_on_any_threads(hall_of_posts(), NO_ROUTE, 500_000, memory=256)

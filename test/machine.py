@@ -9,9 +9,10 @@ import pathlib
 import re
 import shutil
 import subprocess
+import time
 
 PROGRAM = os.environ["PROGRAM"]
-Run = collections.namedtuple("Run", "code report peak_mib threads")
+Run = collections.namedtuple("Run", "code report peak_mib threads seconds")
 
 
 def strace(cpus):
@@ -28,8 +29,10 @@ def can_trace():
 def run_on(cpus, arguments):
     """There can be up to 64 CPUs. The threads that it started are None if they couldn't be counted."""
     command = (strace(cpus) if can_trace() else []) + [PROGRAM] + arguments
+    began = time.monotonic()
     child = subprocess.Popen(command, stdout=subprocess.PIPE, env={**os.environ, "STET_CORES": str(cpus)})
     report = child.stdout.read().decode()
     _, status, usage = os.wait4(child.pid, 0)
+    seconds = time.monotonic() - began
     threads = 1 + len(re.findall(r"clone3?\(", pathlib.Path("trace").read_text())) if can_trace() else None
-    return Run(os.waitstatus_to_exitcode(status), report, usage.ru_maxrss / 1024, threads)
+    return Run(os.waitstatus_to_exitcode(status), report, usage.ru_maxrss / 1024, threads, seconds)

@@ -8,9 +8,8 @@ import pathlib
 import subprocess
 import tempfile
 
-from machine import run_on
+from machine import PROGRAM, run_on
 
-PROGRAM = os.environ["PROGRAM"]
 PLAN = "sofa 1500 800\nroom 0..5000 0..1000\nstart 1000 500\ngoal 4000 500\n"
 PLANS = {"plan": PLAN, "other": "# Next door\n" + PLAN.replace("1500", "1600")}
 BEFORE = {**PLANS, "old": "an earlier answer\n", "new": None}

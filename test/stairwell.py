@@ -1,16 +1,13 @@
 #!/usr/bin/env python3
 """Solves a stairwell of 80 flights for six sofas that only just fit or don't, and times each."""
 import hashlib
-import os
 import pathlib
 import subprocess
 import time
 
-from machine import run_on
+from machine import PROGRAM
 from plans import CHAISE, stairwell
-
-PROGRAM = os.environ["PROGRAM"]
-FITS, NO_ROUTE, UNDECIDED = 0, 1, 3
+from solving import FITS, NO_ROUTE, UNDECIDED, expect_evidence_to_hold, expect_to_run_out, write_plan
 
 # The digests are of all that's written. Apart from a tight spot, that's what the untuned search wrote.
 CASES = [
@@ -23,7 +20,7 @@ CASES = [
 ]
 
 for sofa, expected_code, expected_digest in CASES:
-    pathlib.Path("plan").write_text(stairwell(sofa))
+    write_plan(stairwell(sofa))
     began = time.monotonic()
     run = subprocess.run([PROGRAM, "solve", "plan", "--evidence", "evidence"], stdout=subprocess.PIPE)
     print(f"{' '.join(sofa.split())}: {time.monotonic() - began:.3f} s")
@@ -32,15 +29,7 @@ for sofa, expected_code, expected_digest in CASES:
     assert run.returncode == expected_code, run.stdout
     assert hashlib.sha256(written).hexdigest()[:16] == expected_digest, f"{sofa}: the answer changed"
     if expected_code != UNDECIDED:
-        subprocess.run([PROGRAM, "check", "plan", "evidence"], check=True, stdout=subprocess.DEVNULL)
+        expect_evidence_to_hold()
 
 # This cap is large enough that the part which is set aside can't hide a chart that's undercounted.
-CAP = 96
-pathlib.Path("plan").write_text(stairwell("1570 650"))
-reports = set()
-for cpus in (1, 64):
-    run = run_on(cpus, ["solve", "plan", "--memory", str(CAP)])
-    reports.add(run.report)
-    print(f"{run.peak_mib:.0f} of {CAP} MiB on {run.threads} threads")
-    assert run.peak_mib <= CAP, "it went over its memory cap"
-assert len(reports) == 1 and "memory cap" in reports.pop(), "both should give up at the same point"
+expect_to_run_out(stairwell("1570 650"), 96)

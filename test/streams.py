@@ -6,9 +6,10 @@ import os
 import pathlib
 import subprocess
 
+from machine import PROGRAM
 from plans import SLANT
+from solving import FITS, NO_ROUTE, UNDECIDED
 
-PROGRAM = os.environ["PROGRAM"]
 STAIRS = """sofa 2000 900 750
 room -2000..850 -3500..0
 flight 0..850 0..2500 north
@@ -28,9 +29,9 @@ start 3500 -1800
 goal 5000 2000
 """
 PLANS = {
-    0: STAIRS,
-    1: STUDY + "room 1550..2350 -100..0\n",
-    3: STUDY + "room 1550..2300 -100..0\nroom 3600..4350 -100..0\n",
+    FITS: STAIRS,
+    NO_ROUTE: STUDY + "room 1550..2350 -100..0\n",
+    UNDECIDED: STUDY + "room 1550..2300 -100..0\nroom 3600..4350 -100..0\n",
 }
 OPTIONS = ["--evidence", "--picture"]
 STREAM_NAMES = ["/dev/stdout", "/dev/fd/1", "/proc/self/fd/1", "link-stdout", "/dev/fd/{}"]
@@ -107,9 +108,9 @@ for code, plan in PLANS.items():
 # A search that runs out of memory keeps the two apart as well.
 pathlib.Path("plan").write_text(SLANT)
 run = solve(["--memory", "16", "--evidence", "/dev/stdout"], subprocess.PIPE)
-assert (run.returncode, run.stdout) == (3, b"undecided\n") and b"memory cap" in run.stderr
+assert (run.returncode, run.stdout) == (UNDECIDED, b"undecided\n") and b"memory cap" in run.stderr
 
 # A report that's lost is an error, wherever it was going.
-pathlib.Path("plan").write_text(PLANS[3])
+pathlib.Path("plan").write_text(PLANS[UNDECIDED])
 with open("/dev/full", "w") as full:
     assert solve(["--evidence", "/dev/stdout"], subprocess.PIPE, full).returncode == 2
