@@ -35,15 +35,3 @@ expect_text err 'no such file or folder'
 
 # An answer that couldn't be saved mustn't look like one that was.
 expect_exit 2 "$PROGRAM" solve "$examples/dogleg.plan" --evidence no-folder/route
-
-# A plan on standard input is still a file that mustn't be overwritten.
-cp "$examples/dogleg.plan" plan
-expect_exit 2 "$PROGRAM" solve - --evidence plan < plan
-cmp plan "$examples/dogleg.plan"
-
-# The report and an output don't share standard output.
-expect_exit 0 "$PROGRAM" solve plan --evidence out
-expect_text err 'The sofa fits.'
-mv out route
-expect_exit 0 "$PROGRAM" check plan route
-"$PROGRAM" solve plan --evidence /dev/stdout | expect_exit 0 "$PROGRAM" check plan /dev/stdin

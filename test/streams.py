@@ -105,6 +105,14 @@ for code, plan in PLANS.items():
             assert solve(["--evidence", name], log, log).returncode == code
         assert pathlib.Path("log").read_bytes() == saved["--evidence"] + added, f"{name} after 2>&1"
 
+# `check` accepts a route that has come that way, through a file or straight from the pipe.
+pathlib.Path("plan").write_text(STAIRS)
+code, _, report = through("file", ["--evidence", "out"])
+assert code == FITS and report.startswith(b"The sofa fits.")
+subprocess.run([PROGRAM, "check", "plan", "out"], check=True)
+with subprocess.Popen([PROGRAM, "solve", "plan", "--evidence", "/dev/stdout"], stdout=subprocess.PIPE) as solver:
+    subprocess.run([PROGRAM, "check", "plan", "/dev/stdin"], stdin=solver.stdout, check=True)
+
 # A search that runs out of memory keeps the two apart as well.
 pathlib.Path("plan").write_text(SLANT)
 run = solve(["--memory", "16", "--evidence", "/dev/stdout"], subprocess.PIPE)
